@@ -1,0 +1,250 @@
+// The English that residents know, and what each word literally does. It's the same in every town.
+import unicode
+import ./images { Foreign, Owner, Quality }
+import ./topics { Idea }
+import ./trades { Action, Thing }
+
+pub type Noun = thing(Thing) | foreign(Foreign)
+
+// A verb that has an action of its own in "stop the drip", but defers in "stop the drip growing".
+pub table Helper | action: Action {
+  keep           | :keep
+  stop           | :end
+  make           | :grow
+  help           | :mend
+}
+
+// What comes between two clauses. After `also` or `either`, one verb may serve both.
+pub type Link = pause | also | either
+
+pub type Word =
+  | noun(Noun)
+  | plain(Idea)  // An idea under its own name, which isn't an image.
+  | verb(Action)
+  | give  // What giving and taking do depends on whose the thing is.
+  | grab
+  | helper(Helper)
+  | adjective(Action)
+  | quality(Quality)
+  | possessive(Owner)
+  | article
+  | speaker
+  | listener
+  | pronoun
+  | negation
+  | absence
+  | copula
+  | intention
+  | preposition
+  | source
+  | why
+  | link(Link)
+  | unknown
+
+// Lists the verbs that have an action, besides those that residents use of some thing.
+table other_verbs(action: Action) -> Str {
+  :grow   => """
+    grow grew grown increase add extend stretch enlarge expand deepen broaden strengthen boost
+    build built rebuild create bake knead spin spun weave wove woven braid twist plait wind wound
+    refill replenish flood overflow pump prime heap pile stack stock plant sow sown bloom blossom
+    flower flourish thrive ripen nourish fed breed bred light lit kindle rekindle relight ignite
+    fuel blaze glow shine shone flare swollen prolong triple gather enrich tighten gush
+    """
+  :shrink => """
+    shrink shrank shrunk lessen reduce decrease diminish dwindle ease lighten soften weaken halve
+    slacken fray wear wore worn wither wilt fade shave clip pare whittle chip pinch pluck pick eat
+    ate eaten bite bit gnaw drink drank sip leak spill spilt siphon bail wipe soak sponge dust brush
+    dampen darken flicker mow rake unravel spend spent squander steal stole stolen dissolve
+    """
+  :share  => """
+    share split swap exchange trade borrow pour serve spread connect link show carry bear taste
+    sample enjoy visit
+    """
+  :keep   => """
+    held kept protect preserve defend secure fasten bind bound anchor clutch grip cling hug cradle
+    cherish treasure hoard lock close shut hide hid hidden bottle caught watch stow maintain stay
+    remain last
+    """
+  :mend   => """
+    repair restore heal cure renew revive refresh retie knit darn sew stitch weld caulk plumb unclog
+    unblock unsnarl disentangle wash scrub rinse grease tame calm settle sort solve care
+    """
+  :end    => """
+    end break broke broken destroy ruin wreck kill die snap snip slash chop hack tear tore torn rip
+    untie undid undone unpick crack shatter burnt scorch extinguish douse smother blow blew blown
+    block clog plug flush swept weed trample stamp squash swat devour throw threw thrown toss
+    discard dump rid erase vanish disappear lose lost rot bury chase shoo cancel finish
+    """
+}
+
+table other_names(thing: Thing) -> Str {
+  :rope    => "cord line string thread twine cable"
+  :knot    => "tangle snarl"
+  :spool   => "reel bobbin spindle"
+  :pipe    => "plumbing pipework"
+  :drip    => "droplet trickle"
+  :puddle  => "pool"
+  :cistern => "tank"
+  :barrel  => "cask keg"
+  :loaf    => "loaves bread baking"
+  :crock   => "jar pot"
+  :lamp    => "lantern lamplight flame fire"
+  :smoke   => "soot"
+  :ember   => "coal"
+  :vine    => "creeper ivy"
+  :seed    => "seedling"
+  :hive    => "beehive bee beekeeping"
+  :wax     => "beeswax"
+  :comb    => "honeycomb honey"
+  else     => ""
+}
+
+table other_forms(quality: Quality) -> Str {
+  :down   => "downward downwards downstairs low lower below beneath under bottom sink sank sunk fall fell fallen drop descend"
+  :up     => "upward upwards upstairs upper uplift high above top raise rise rose risen lift hoist climb soar"
+  :warm   => "warmth hot heat"
+  :cold   => "cool chill chilly icy freeze frozen"
+  :wet    => "damp moist soggy"
+  :dry    => "parched"
+  :smooth => "sleek silky"
+  :rough  => "coarse"
+  :sweet  => "sweeten sugary"
+  :sour   => "tart"
+}
+
+fn other_words() -> List<(Word, Str)> {
+  [
+    (:give, "give gave given offer lend lent bring brought send sent hand grant"),
+    (:grab, "take took taken"),
+    (:helper(:keep), "keep"),
+    (:helper(:stop), "stop prevent quit"),
+    (:helper(:make), "make made"),
+    (:helper(:help), "help"),
+    (
+      :adjective(:grow),
+      "big large long wide thick full bright strong deep fat tall huge more plenty endless",
+    ),
+    (:adjective(:shrink), "small short little less few weak faint loose tiny"),
+    (:adjective(:share), "together between"),
+    (:adjective(:keep), "tight firm steady forever"),
+    (:adjective(:mend), "whole fresh new straight better"),
+    (:adjective(:end), "gone away dead"),
+    (:possessive(:mine), "my mine"),
+    (:possessive(:yours), "your yours"),
+    (:possessive(:ours), "our ours"),
+    (:article, "the a an some this that these those every each any his her their its"),
+    (:speaker, "i me we us myself"),
+    (:listener, "you yourself"),
+    (:pronoun, "it them"),
+    (:negation, "not never cannot dont wont cant nobody nothing neither"),
+    (:absence, "no without"),
+    (:copula, "am is are was were be been being has have had seem look feel felt"),
+    (
+      :intention,
+      "will shall may might would could can should must let hope wish want promise please to",
+    ),
+    (:preposition, "in into on onto with by at like through near inside"),
+    (:source, "from"),
+    (:why, "why"),
+    (:link(:pause), "but if then so because while when until unless though although provided"),
+    (:link(:also), "and"),
+    (:link(:either), "or nor"),
+  ]
+}
+
+// Lists every spelling with its meaning.
+fn entries() -> List<(Text, Word)> {
+  var groups = List<(Word, Text)>()
+  for thing in Thing.all {
+    groups.push((:noun(:thing(thing)), "{thing.name} {other_names(thing)}"))
+    for action in Action.all { groups.push((:verb(action), thing.verb(action))) }
+  }
+
+  for foreign in Foreign.all { groups.push((:noun(:foreign(foreign)), foreign.name)) }
+  for action in Action.all { groups.push((:verb(action), other_verbs(action))) }
+  for quality in Quality.all {
+    groups.push((:quality(quality), "{quality.name} {other_forms(quality)}"))
+  }
+
+  for (word, spellings) in other_words() { groups.push((word, spellings)) }
+
+  var all = List<(Text, Word)>()
+  for (word, spellings) in groups {
+    for spelling in spellings.words() { all.push((spelling, word)) }
+  }
+
+  all
+}
+
+const dictionary: Map<Text, Word> = Map.of_pairs(entries())
+
+// Returns the words of a line, without regard to case. Punctuation becomes links.
+pub fn read_words(line: Str) -> List<Word> {
+  var words = List<Word>(), spelling = ""
+  for char in unicode.lower(line).chars {
+    if char is '\'' | '’' {
+      spelling.push('\'')
+    } else if unicode.is_letter(char) {
+      spelling.push_char(char)
+    } else {
+      words.append(expand(spelling))
+      spelling.clear()
+      if char == ',' { words.push(:link(:also)) }
+      if char is '.' | ';' | ':' | '!' | '?' | '—' { words.push(:link(:pause)) }
+    }
+  }
+
+  words + expand(spelling)
+}
+
+// Returns the words in one spelling, which is two for a contraction.
+fn expand(quoted: Str) -> List<Word> {
+  spelling = quoted.trim_chars("'")
+  if spelling.is_empty() { return [] }
+  if spelling.ends_with("n't") { return [:negation] }
+
+  (base, ending) = spelling.cut('\'')
+  word = look_up(base)
+  match ending else "" {
+    "ll" | "d" => [word, :intention]
+    "m" | "re" | "ve" => [word, :copula]
+    "s" if word is :pronoun | :article => [word, :copula]
+    else => [word]
+  }
+}
+
+fn look_up(spelling: Str) -> Word {
+  if dictionary.get(spelling) is some(word) { return word }
+  if Idea.from_name(spelling) is some(idea) { return :plain(idea) }
+
+  for ending in Ending.all {
+    stem = spelling.strip_suffix(ending.name) else continue
+    for base in base_forms(stem) {
+      if dictionary.get(base) is some(word) and can_take(word, ending) { return word }
+    }
+  }
+
+  :unknown
+}
+
+type Ending = s | es | ed | ing | er | est | ly
+
+table can_take(word: Word, ending: Ending) -> Bool {
+  :noun(_)                  | :s or :es   => true
+  :verb(_) or :give or :grab or :helper(_) or :copula or :intention | :s or :es or :ed or :ing => true
+  :adjective(_) or :verb(_) | :er or :est => true
+  :quality(_)               | _           => true
+  _                         | _           => false
+}
+
+// Lists what a stem may have been before it took an ending, as in splic-ing, dri-ed or cutt-ing.
+fn base_forms(stem: Str) -> List<Text> {
+  if stem.size < 2 or not stem.is_ascii() { return [] }
+
+  shorter = stem[..stem.size - 1]
+  last = stem[stem.size - 1]
+  var forms: List<Text> = [stem, "{stem}e"]
+  if last == 'i' { forms.push("{shorter}y") }
+  if last == stem[stem.size - 2] { forms.push(shorter) }
+  forms
+}

@@ -1,0 +1,35 @@
+test "no spelling has two meanings" {
+  clashes = entries().filter(((spelling, word)) => dictionary.get(spelling) != word)
+  expect clashes == []
+}
+
+test "endings are taken off" {
+  expect read_words("knots splicing cutting dried bigger warmly") == [
+    :noun(:thing(:knot)),
+    :verb(:mend),
+    :verb(:end),
+    :quality(:dry),
+    :adjective(:grow),
+    :quality(:warm),
+  ]
+}
+
+test "a word that only looks like another with an ending is unknown" {
+  expect read_words(each("beer", "bed", "need", "thing", "only", "café")) == [:unknown]
+}
+
+test "contractions, capitals and punctuation" {
+  expect read_words("I’ll CUT 'it', won't I?") == [
+    :speaker,
+    :intention,
+    :verb(:end),
+    :pronoun,
+    :link(:also),
+    :negation,
+    :speaker,
+    :link(:pause),
+  ]
+}
+
+expect read_words("grief") == [:plain(:grief)]
+expect read_words(" 12 -- ") == []
