@@ -1,0 +1,256 @@
+// Finds the literal images in a line of English. It knows nothing of any town's metaphors.
+//
+// A line is cut into clauses. Each pictures one thing, with what happens to it, and any number of
+// qualities. Other things in the clause are only mentioned.
+import ./images { Event, Image, Owner, Stance }
+import ./trades { Action }
+import ./vocabulary { Link, Noun, Word, read_words }
+
+type Clause {
+  link: Link = :pause,  // what joins it to the clause before
+  words: List<Word> = [],
+}
+
+// A noun in a clause.
+type Mention {
+  noun: Noun,
+  owner: Owner,
+  at: Size,
+  is_aside: Bool = false,  // It follows a preposition, as in "with my coil".
+}
+
+// What a clause may borrow from those before it.
+type Context {
+  subject: Mention? = none,       // what "it" refers to
+  event: Event? = none,           // for the slack, in "cut your knot and your slack"
+  dangling_verb: Action? = none,  // the first verb of "cut and splice your rope"
+  is_negated: Bool = false,       // for the second verb of "I won't cut or shorten it"
+}
+
+// Returns each different image in the line, in order.
+pub fn find_images(line: Str) -> List<Image> {
+  var found = Set<Image>(), context = Context {}
+  for clause in split_clauses(read_words(line)) { found.extend(read_clause(clause, edit context)) }
+
+  found.keys()
+}
+
+// Cuts at links, and where a new verb follows a finished image: "cut your knot to fill your spool".
+fn split_clauses(words: [Word]) -> List<Clause> {
+  var clauses = List<Clause>(), clause = Clause {}
+  var has_verb = false, has_image = false, is_in_noun_phrase = false
+  for word in words {
+    is_main_verb = is_verb(word) and not is_in_noun_phrase
+    if word is :link(link) {
+      clauses.push(replace(edit clause, Clause { link }))
+      has_verb = false
+      has_image = false
+    } else if has_image and (is_main_verb or word is :intention) {
+      clauses.push(replace(edit clause, Clause { words: [word] }))
+      has_verb = is_main_verb
+      has_image = false
+    } else {
+      clause.words.push(word)
+      has_verb = has_verb or is_main_verb
+      has_image = has_image or (has_verb and word is :noun(_))
+    }
+
+    is_in_noun_phrase = continues_noun_phrase(word, is_in_noun_phrase)
+  }
+
+  clauses.push(clause)
+  clauses.filter(each_clause => not each_clause.words.is_empty())
+}
+
+fn is_verb(word: Word) -> Bool { word is :verb(_) | :give | :grab }
+
+// A verb in a noun phrase, as in "your broken rope" or "the water", only describes.
+fn continues_noun_phrase(word: Word, was_in_one: Bool) -> Bool {
+  match word {
+    :article | :possessive(_) => true
+    :verb(_) | :give | :grab | :adjective(_) | :quality(_) | :unknown => was_in_one
+    else => false
+  }
+}
+
+// Returns the position of the last verb that isn't in a noun phrase: "come and help to cut".
+fn find_main_verb(words: [Word]) -> Size? {
+  var found: Size? = none, is_in_noun_phrase = false
+  for at, word in words {
+    if is_verb(word) and not is_in_noun_phrase { found = at }
+    is_in_noun_phrase = continues_noun_phrase(word, is_in_noun_phrase)
+  }
+
+  found
+}
+
+fn read_clause(clause: Clause, edit context: Context) -> List<Image> {
+  words = clause.words
+  is_linked = clause.link != :pause
+  is_negated = has_negation(words) or (clause.link == :either and context.is_negated)
+  verb_at = find_main_verb(words)
+  mentions = find_mentions(words)
+  subject = choose_subject(mentions, verb_at) else resolve_pronoun(words, verb_at, context)
+
+  var found = List<Image>(), next = Context { subject: subject else context.subject, is_negated }
+  if subject is some(main) {
+    var event = read_event(words, main, verb_at, is_negated)
+    is_bare = event.action is none and not event.is_observation and not main.is_aside
+    if is_linked and is_bare and not has_negation(words) and context.event is some(earlier) {
+      event = Event {
+        ..earlier,
+        owner: if main.owner == :unstated { earlier.owner } else { main.owner },
+      }
+    }
+
+    if is_linked and verb_at is not none and context.dangling_verb is some(action) {
+      found.push(picture(main.noun, Event { ..event, action, is_negated: context.is_negated }))
+    }
+
+    found.push(picture(main.noun, event))
+    next.event = event
+    for other in mentions {
+      if other.at != main.at and not is_whole_of(other.noun, main.noun) {
+        found.push(picture(other.noun, Event { owner: other.owner }))
+      }
+    }
+  } else if words.last() is some(:verb(action)) and verb_at == words.size - 1 {
+    next.dangling_verb = action
+  }
+
+  is_about_speaker = subject is none and describes_speaker(words)
+  for word in words {
+    if word is :quality(quality) {
+      found.push(:quality(quality, Stance { is_negated, is_about_speaker }))
+    }
+  }
+
+  context = next
+  found
+}
+
+fn picture(noun: Noun, event: Event) -> Image {
+  match noun {
+    :thing(thing) => :figure(thing, event)
+    :foreign(foreign) => :foreign(foreign)
+  }
+}
+
+// "Why not share it?" and "Won't you share it?" ask for it to happen, so they aren't negated.
+fn has_negation(words: [Word]) -> Bool {
+  known = words.filter(word => word is not (:unknown | :plain(_)))
+  var is_negated = false
+  for at, word in known {
+    is_request = known.get(at - 1) is some(:why) or known.get(at + 1) is some(:speaker | :listener)
+    if word is :negation | :absence and not is_request { is_negated = not is_negated }
+  }
+
+  is_negated
+}
+
+fn describes_speaker(words: [Word]) -> Bool {
+  words.has(:speaker)
+    and words.has(:copula)
+    and not words.has(:listener)
+    and not words.has(:intention)
+}
+
+fn find_mentions(words: [Word]) -> List<Mention> {
+  var mentions = List<Mention>(), owner = Owner.unstated, is_aside = false
+  for at, word in words {
+    match word {
+      :possessive(whose) => owner = whose
+      :article => owner = :unstated
+      :preposition | :source => is_aside = true
+      :speaker | :listener | :intention => {
+        owner = :unstated
+        is_aside = false
+      }
+      :noun(noun) => {
+        mentions.push(Mention { noun, owner, at, is_aside })
+        owner = :unstated
+        is_aside = false
+      }
+      else => {}
+    }
+  }
+
+  mentions
+}
+
+// Returns the noun that the clause is about. That's the verb's object, if it has one.
+fn choose_subject(mentions: [Mention], verb_at: Size?) -> Mention? {
+  first =
+    try mentions.min_by(mention => (mention.is_aside, verb_at is some(at) and mention.at < at))
+
+  // "Your rope's knot" and "a knot in your rope" are both about your knot.
+  part = mentions.first_where(other => is_whole_of(first.noun, other.noun) and not other.is_aside)
+    else first
+  if part.owner == :unstated
+      and mentions.first_where(other => is_whole_of(other.noun, part.noun)) is some(whole) {
+    return Mention { ..part, owner: whole.owner }
+  }
+
+  part
+}
+
+fn is_whole_of(whole: Noun, part: Noun) -> Bool {
+  (:thing(outer), :thing(inner)) = (whole, part) else return false
+  outer.trade == inner.trade and outer.usual_role == :whole and inner.usual_role != :whole
+}
+
+// "It" is the last subject in "I'll cut it" and "it will shrink", but not in "it will save you".
+fn resolve_pronoun(words: [Word], verb_at: Size?, context: Context) -> Mention? {
+  at = try words.find(:pronoun)
+  earlier = try context.subject
+  is_acted_on = if verb_at is some(verb) {
+    verb < at or not words[verb..].any(word => word is not (:verb(_) | :quality(_) | :adjective(_)))
+  } else {
+    words.any(word => word is :adjective(_) | :helper(_))
+  }
+
+  if is_acted_on { Mention { ..earlier, at, is_aside: false } } else { none }
+}
+
+fn read_event(words: [Word], subject: Mention, verb_at: Size?, is_negated: Bool) -> Event {
+  var event = Event { owner: subject.owner, is_negated }
+  helper = words.filter_map(word => if word is :helper(found) { found } else { none }).last()
+  after = described_action(words[subject.at..])
+  before = described_action(words[..subject.at])
+
+  if verb_at is some(at) {
+    apply_verb(edit event, words[at..])
+    is_prevented = words[..at].has(:helper(:stop)) or (helper == :keep and words[..at].has(:source))
+    if is_prevented { event.is_negated = not is_negated }
+  } else if words.has(:absence) and after is none {
+    event = Event { action: :end, owner: subject.owner }  // "No more knots."
+  } else {
+    event.action = (after else helper.map(found => found.action)) else before
+  }
+
+  is_acted_on = helper is not none or (verb_at is some(at) and at < subject.at)
+  event.is_observation =
+    not is_acted_on and not words.has(:intention) and (words.has(:copula) or verb_at is not none)
+  event
+}
+
+// Returns the action of the first word that describes one, as in "smaller" or "your broken rope".
+fn described_action(words: [Word]) -> Action? {
+  words
+    .filter_map(word => if word is :verb(action) | :adjective(action) { action } else { none })
+    .first()
+}
+
+// `words` begins with the verb.
+fn apply_verb(edit event: Event, words: [Word]) {
+  match words[0] {
+    :verb(action) => event.action = action
+    :grab => event.action = if event.owner == :mine { :share } else { :shrink }
+    // To give a knot is to add to somebody's knots, but to give my knot is to share it.
+    :give if event.owner == :unstated => {
+      event.action = :grow
+      event.owner = if words.has(:speaker) and not words.has(:listener) { :mine } else { :yours }
+    }
+    else => event.action = :share
+  }
+}

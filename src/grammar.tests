@@ -1,0 +1,120 @@
+// Writes the images briefly, as in "not end yours knot, down".
+fn brief(line: Str) -> Text {
+  find_images(line).map(image => brief_image(image)).join(", ")
+}
+
+fn brief_image(image: Image) -> Text {
+  var parts = List<Text>()
+  match image {
+    :figure(thing, event) => {
+      if event.is_observation { parts.push("sees") }
+      if event.is_negated { parts.push("not") }
+      if event.action is some(action) { parts.push(action.name) }
+      if event.owner != :unstated { parts.push(event.owner.name) }
+      parts.push(thing.name)
+    }
+    :quality(quality, stance) => {
+      if stance.is_about_speaker { parts.push("self") }
+      if stance.is_negated { parts.push("not") }
+      parts.push(quality.name)
+    }
+    :foreign(foreign) => parts.push(foreign.name)
+  }
+
+  parts.join(" ")
+}
+
+test "a verb acts on its object, or else on its subject" {
+  expect brief("Let me snip that wretched knot for you") == "end knot"
+  expect brief("May your coil grow") == "grow yours coil"
+  expect brief("My spark will melt your wax") == "shrink yours wax, mine spark"
+  expect brief("With my coil I'll mend your rope") == "mend yours rope, mine coil"
+  expect brief("Your knot will shrink in the oven") == "shrink yours knot, oven"
+  expect brief("knot") == "knot"
+}
+
+test "a description doesn't displace the verb" {
+  expect brief("I'll mend your poor broken pipe") == "mend yours pipe"
+  expect brief("I'll cut your big knot") == "end yours knot"
+  expect brief("May the rain fill your cistern") == "grow yours cistern"
+  expect brief("I wish you a long rope") == "grow rope"
+}
+
+test "a part is read with its whole" {
+  expect brief("I'll cut the knot from your rope") == "end yours knot"
+  expect brief("I'll rid your rope of knots") == "end yours knot"
+  expect brief("May your rope's knot loosen") == "shrink yours knot"
+  expect brief("I'll cut your rope with my knot") == "end yours rope, mine knot"
+}
+
+test "helping verbs" {
+  expect brief("Stop your drip") == "end yours drip"
+  expect brief("I'll stop your puddle growing") == "not grow yours puddle"
+  expect brief("I'll keep your puddle from growing") == "not grow yours puddle"
+  expect brief("Keep filling your barrel") == "grow yours barrel"
+  expect brief("I'll make your knot smaller") == "shrink yours knot"
+  expect brief("Let me help with your knot") == "mend yours knot"
+}
+
+test "giving and taking" {
+  expect brief("I'll give you a knot") == "grow yours knot"
+  expect brief("Lend me some rope") == "grow mine rope"
+  expect brief("I'll give you my coil") == "share mine coil"
+  expect brief("Take my coil") == "share mine coil"
+  expect brief("I'll take your knot") == "shrink yours knot"
+}
+
+test "negation" {
+  expect brief("I won't cut your rope") == "not end yours rope"
+  expect brief("I'll never cut or shorten your rope") == "not end yours rope, not shrink yours rope"
+  expect brief("I'll cut your knot, not your rope") == "end yours knot, not yours rope"
+  expect brief("No more knots!") == "end knot"
+  expect brief("No, I'll cut it") == ""
+  expect brief("Won't you share my loaf?") == "share mine loaf"
+  expect brief("Why not share my loaf?") == "share mine loaf"
+  expect brief("Don't worry I'll cut your knot") == "end yours knot"
+}
+
+test "several clauses" {
+  expect brief("I'll sweep your crumbs if you open your crock")
+    == "end yours crumb, share yours crock"
+  expect brief("Cut your knot to fill your spool") == "end yours knot, grow yours spool"
+  expect brief("I'll splice your coil and spool") == "mend yours coil, mend yours spool"
+  expect brief("I'll cut and splice your rope") == "end yours rope, mend yours rope"
+  expect brief("I'll ease your grief and share my rope") == "share mine rope"
+  expect brief("cut the knot, cut the knot") == "end knot"
+}
+
+test "observations and pronouns" {
+  expect brief("Your knot is big, but I'll cut it") == "sees grow yours knot, end yours knot"
+  expect brief("Your knot grows. It will shrink.") == "sees grow yours knot, shrink yours knot"
+  expect brief("Cut your knot, it will save you") == "end yours knot"
+  expect brief("I am cutting your rope") == "end yours rope"
+}
+
+test "the visitor's own idioms are pictured literally" {
+  expect brief("I'm feeling down") == "self down"
+  expect brief("Cheer up!") == "up"
+  expect brief("I won't let you down") == "not down"
+  expect brief("Let's break the ice") == "ice"
+  expect brief("A warm welcome") == "warm"
+}
+
+test "words in any order can be read" (words: List<Word>) {
+  var context = Context {}
+  for clause in split_clauses(words) {
+    found = read_clause(clause, edit context)
+
+    // No quality is ever dropped, since one may be an insult.
+    for word in clause.words {
+      if word is :quality(quality) {
+        expect found.any(image => image is :quality(seen, _) and seen == quality)
+      }
+    }
+  }
+}
+
+test "any text can be read" (line: Text) {
+  found = find_images(line)
+  expect Set.of(found).size == found.size
+}
