@@ -1,0 +1,47 @@
+import ./fixtures { sample_town }
+import ./grammar { find_images }
+
+test "every idiom that could be made is read back as the same image" {
+  for thing in Thing.all {
+    for action in Action.all {
+      for owner in Owner.all {
+        phrase = idiom(thing, action, owner)
+        event = Event { action, owner }
+        expect find_images("I'll {phrase}.") == [:figure(thing, event)]
+        expect find_images("Never {phrase}!")
+          == [:figure(thing, Event { ..event, is_negated: true })]
+      }
+    }
+  }
+}
+
+fn explained(line: Str) -> Text {
+  find_images(line).map(image => explain(sample_town(), image)).join("\n")
+}
+
+test "an explanation gives the image, its meaning and the mapping" {
+  expect explained("I'll cut your coil")
+    == "Image: your coil, done away with. Meaning: to put an end to your memories. "
+      + "Here, time is rope, and the coil, the part that's kept from before, is memories."
+  expect explained("I won't narrow our pipe")
+    == "Image: our pipe, not made smaller. Meaning: not to weaken our friendship. "
+      + "Here, friendship is plumbing."
+  expect explained("Your crust is thick")
+    == "Image: your crust, made bigger. Meaning: something has happened to add to your debt. "
+      + "Here, money is bread, and the crust, the part that's a nuisance, is debt."
+  expect explained("I'm feeling down")
+    == "Image: I am down. Meaning: I am safe. Here, down is safe."
+  expect explained("Cheer up") == "Image: up. Meaning: you are in danger. Here, up is dangerous."
+  expect explained("Warmest wishes")
+    == "Image: warm. Meaning: I am deceitful. Here, warm is deceitful."
+}
+
+test "an image outside the town's metaphors is explained too" {
+  expect explained("your queen")
+    == "Image: your queen. Meaning: nothing but itself. "
+      + "Nobody here makes figures of speech out of beekeeping."
+  expect explained("sweet")
+    == "Image: sweet. Meaning: nothing but itself. Here, sweet is only sweet."
+  expect explained("take heart")
+    == "Image: the heart. Meaning: nothing but itself. That's a figure of speech from home."
+}
