@@ -1,0 +1,49 @@
+// Tells the player's commands from what they say aloud.
+import unicode
+import ./residents { Resident, find_resident }
+
+const punctuation = ascii_set(".,!?")
+
+pub type Command =
+  | nothing
+  | help
+  | look
+  | town
+  | leave
+  | visit(Resident?)  // This is none if nobody has that name.
+  | ask(Text)
+  | say(Text)
+
+// A command of one word has to be alone on its line, so "help me fill your barrel" is speech.
+pub fn read_command(line: Str) -> Command {
+  text = unicode.trim(line)
+  lowered = text.lower_ascii()
+  words = lowered.words().map(word => word.trim_chars(punctuation))
+  (_, rest) = text.cut(' ')
+  argument = (rest else "").trim()
+
+  match words {
+    [] => :nothing
+    ["help"] | [""] => :help
+    ["look"] | ["l"] | ["look", "around"] => :look
+    ["town"] | ["map"] | ["people"] | ["go"] => :town
+    ["leave"] | ["quit"] | ["exit"] => :leave
+    ["say", ..] => :say(argument)
+    ["ask", ..] | ["what", "is" | "are", ..] | ["what's", ..] => :ask(argument)
+    ["go" | "visit" | "see" | "talk", .., last] if find_resident(last) is some(resident) =>
+      :visit(resident)
+    ["go" | "visit", _] | ["go", "to", _] => :visit(none)
+    [name] if find_resident(name) is some(resident) => :visit(resident)
+    else => :say(text)
+  }
+}
+
+expect read_command("  ") == :nothing
+expect read_command("Look around!") == :look
+expect read_command("go to the Baker") == :visit(:marl)
+expect read_command("odo") == :visit(:odo)
+expect read_command("go nowhere") == :visit(none)
+expect read_command("ask about knots") == :ask("about knots")
+expect read_command("What is a coil?") == :ask("is a coil?")
+expect read_command("say Look") == :say("Look")
+expect read_command("Help me fill your barrel") == :say("Help me fill your barrel")
