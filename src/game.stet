@@ -1,7 +1,9 @@
 // One visit to Underside. It takes the player's lines and returns paragraphs, and uses no ports.
 import random
 import ./commands { read_command }
+import ./hearing { hear }
 import ./questions
+import ./reactions { react, react_to_no_image }
 import ./residents { Resident, scenery }
 import ./town { Town }
 import ./trades { Thing }
@@ -48,7 +50,7 @@ pub fn Game.respond(edit self, line: Str) -> List<Text> {
       @look()
     }
     :ask(question) => @ask(question)
-    :say(_) => ["{@listener.called} nods politely."]
+    :say(remark) => @say(remark)
   }
 }
 
@@ -74,4 +76,11 @@ fn Game.ask(self, question: Str) -> List<Text> {
   if subjects.is_empty() { return questions.answer(@town, @listener, none) }
 
   subjects.flat_map(subject => questions.answer(@town, @listener, subject))
+}
+
+fn Game.say(self, remark: Str) -> List<Text> {
+  readings = hear(@town, remark)
+  if readings.is_empty() { return react_to_no_image(@listener, remark) }
+
+  readings.map(reading => react(@listener, reading))
 }

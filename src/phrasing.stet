@@ -4,7 +4,7 @@ import ./topics { Idea }
 import ./town { Town }
 import ./trades { Action, Role, Thing }
 
-table possessive(owner: Owner) -> Str {
+pub table possessive(owner: Owner) -> Str {
   :mine     => "my"
   :yours    => "your"
   :ours     => "our"
