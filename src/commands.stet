@@ -9,6 +9,9 @@ pub type Command =
   | help
   | look
   | town
+  | words
+  | why
+  | why_all
   | leave
   | visit(Resident?)  // This is none if nobody has that name.
   | ask(Text)
@@ -27,6 +30,9 @@ pub fn read_command(line: Str) -> Command {
     ["help"] | [""] => :help
     ["look"] | ["l"] | ["look", "around"] => :look
     ["town"] | ["map"] | ["people"] | ["go"] => :town
+    ["words"] => :words
+    ["why"] | ["explain"] => :why
+    ["why" | "explain", "all"] => :why_all
     ["leave"] | ["quit"] | ["exit"] => :leave
     ["say", ..] => :say(argument)
     ["ask", ..] | ["what", "is" | "are", ..] | ["what's", ..] => :ask(argument)
@@ -47,3 +53,5 @@ expect read_command("ask about knots") == :ask("about knots")
 expect read_command("What is a coil?") == :ask("is a coil?")
 expect read_command("say Look") == :say("Look")
 expect read_command("Help me fill your barrel") == :say("Help me fill your barrel")
+expect read_command("Why?") == :why
+expect read_command("Why not share my loaf?") == :say("Why not share my loaf?")

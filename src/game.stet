@@ -1,12 +1,14 @@
 // One visit to Underside. It takes the player's lines and returns paragraphs, and uses no ports.
 import random
 import ./commands { read_command }
+import ./exchanges { Exchange }
 import ./hearing { hear }
+import ./phrasing { literal_effect }
 import ./questions
 import ./reactions { react, react_to_no_image }
 import ./residents { Resident, scenery }
 import ./town { Town }
-import ./trades { Thing }
+import ./trades { Action, Thing }
 
 const arrival = """
   The basket stops, and you climb out into Underside, a town that hangs beneath an island. You have
@@ -22,13 +24,31 @@ const help: List<Text> = [
   "Type what you'd like to say, or one of these:",
   "- ask THING: ask about something literal, as in `ask knot` or `ask down`",
   "- go NAME: visit a resident",
+  "- why, why all: find out what your last remark meant here, or all of them",
+  "- words: see how to build a figure of speech",
   "- look, town: see where you are, or who else there is",
   "- leave: take the basket home",
 ]
 
-pub type Game { pub readonly town: Town, listener: Resident, pub readonly is_over: Bool = false }
+pub type Game {
+  pub readonly town: Town,
+  listener: Resident,
+  exchanges: List<Exchange> = [],
+  pub readonly is_over: Bool = false,
+}
   // The metaphors never change during a game.
   claim every method { @town == old @town }
+
+  // Whoever heard an image, and whenever, they took it to mean what the town's metaphors say.
+  claim every exchange in @exchanges {
+    every reading in exchange.readings { reading.meaning == @town.follow(reading.image) }
+  }
+
+  // Nothing that was said is forgotten or rewritten, so it can always be explained.
+  claim every method {
+    @exchanges.size >= (old @exchanges).size
+      and @exchanges[..(old @exchanges).size] == old @exchanges
+  }
 
 pub fn Game.new(seed: Int) -> Game {
   var rng = random.new(seed)
@@ -43,6 +63,9 @@ pub fn Game.respond(edit self, line: Str) -> List<Text> {
     :help => help
     :look => @look()
     :town => @directory()
+    :words => phrase_guide()
+    :why => explain_all(@exchanges.last_items(1))
+    :why_all => explain_all(@exchanges)
     :leave => @leave()
     :visit(none) => ["Nobody here has that name."] + @directory()
     :visit(some(resident)) => {
@@ -78,9 +101,36 @@ fn Game.ask(self, question: Str) -> List<Text> {
   subjects.flat_map(subject => questions.answer(@town, @listener, subject))
 }
 
-fn Game.say(self, remark: Str) -> List<Text> {
+fn Game.say(edit self, remark: Str) -> List<Text> {
+  // Every remark is recorded, with all of its images.
+  claim @exchanges.size == (old @exchanges).size + 1
+  claim @exchanges[@exchanges.size - 1].readings == hear(@town, remark)
+
   readings = hear(@town, remark)
+  @exchanges.push(Exchange { listener: @listener, remark, readings })
   if readings.is_empty() { return react_to_no_image(@listener, remark) }
 
   readings.map(reading => react(@listener, reading))
+}
+
+fn explain_all(exchanges: [Exchange]) -> List<Text> {
+  if exchanges.is_empty() { return ["You haven't said anything yet."] }
+
+  exchanges.flat_map(exchange => exchange.explain())
+}
+
+fn phrase_guide() -> List<Text> {
+  introduction = """
+    Name a thing, say whose it is, and say what happens to it, as in "Let me splice your rope" or
+    "May our garden grow". You can join several with "and" or "if", and add a quality such as down
+    or cold. Any verb goes with any thing, and many more are understood than these. It can be:
+    """
+
+  var lines: List<Text> = [introduction]
+  for action in Action.all {
+    verbs = Set.of(Thing.all.map(thing => thing.verb(action))).keys()
+    lines.push("- {literal_effect(action)}: {verbs.first_items(7).join(", ")}")
+  }
+
+  lines
 }

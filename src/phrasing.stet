@@ -1,7 +1,6 @@
 // Puts images and meanings into English: as a resident's idiom, literally, and in plain words.
 import ./images { Event, Image, Meaning, Owner, Sense, Stance }
 import ./topics { Idea }
-import ./town { Town }
 import ./trades { Action, Role, Thing }
 
 pub table possessive(owner: Owner) -> Str {
@@ -91,8 +90,8 @@ fn negation(is_negated: Bool) -> Str {
 }
 
 // Returns the piece of the town's mapping that an image rests on.
-pub fn describe_mapping(town: Town, image: Image) -> Text {
-  match (image, town.follow(image)) {
+pub fn describe_mapping(image: Image, meaning: Meaning) -> Text {
+  match (image, meaning) {
     (:figure(thing, _), :idea(idea, _)) => {
       metaphor = "Here, {idea.topic.name} is {thing.trade.title}"
       if idea.role == :whole { return "{metaphor}." }
@@ -103,10 +102,4 @@ pub fn describe_mapping(town: Town, image: Image) -> Text {
     (:quality(quality, _), _) => "Here, {quality.name} is only {quality.name}."
     (:foreign(_), _) => "That's a figure of speech from home."
   }
-}
-
-// Accounts for one image: what it pictures, what that means here, and why.
-pub fn explain(town: Town, image: Image) -> Text {
-  "Image: {describe_image(image)}. Meaning: {describe_meaning(town.follow(image))}. "
-    + describe_mapping(town, image)
 }

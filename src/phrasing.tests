@@ -16,7 +16,10 @@ test "every idiom that could be made is read back as the same image" {
 }
 
 fn explained(line: Str) -> Text {
-  find_images(line).map(image => explain(sample_town(), image)).join("\n")
+  image = find_images(line)[0]
+  meaning = sample_town().follow(image)
+  "Image: {describe_image(image)}. Meaning: {describe_meaning(meaning)}. "
+    + describe_mapping(image, meaning)
 }
 
 test "an explanation gives the image, its meaning and the mapping" {

@@ -1,0 +1,38 @@
+// A record of something that the player said, from which it can be explained afterward.
+import ./hearing { Feeling, Reading, feeling_about }
+import ./phrasing { describe_image, describe_mapping, describe_meaning }
+import ./residents { Resident }
+
+pub data Exchange { listener: Resident, remark: Text, readings: List<Reading> }
+
+// Returns a heading, and then an item for each image.
+pub fn Exchange.explain(self) -> List<Text> {
+  claim result.size >= 1 + @readings.size
+  claim every at, reading in @readings { result[1 + at] == explain_reading(reading) }
+
+  heading = "You said to {@listener.called}, \"{@remark}\":"
+  if @readings.is_empty() {
+    return [heading, "- There was no image in it, so nothing to follow."]
+  }
+
+  var lines: List<Text> = [heading]
+  lines.append(@readings.map(reading => explain_reading(reading)))
+  lines
+}
+
+fn explain_reading(reading: Reading) -> Text {
+  "- Image: {describe_image(reading.image)}. Meaning: {describe_meaning(reading.meaning)}. "
+    + "{describe_mapping(reading.image, reading.meaning)} {consequence(reading)}"
+}
+
+fn consequence(reading: Reading) -> Str {
+  match feeling_about(reading.meaning) {
+    :pleased => "That was good to hear."
+    :hurt => "That was upsetting."
+    :worried => "That was worrying."
+    :baffled => "So it was taken literally."
+    :attentive if reading.meaning is :idea(_, event) and event.action is none =>
+      "No word that they know said what happens to it. Type `words` for some that do."
+    :attentive => "That was understood."
+  }
+}
