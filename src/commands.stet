@@ -9,6 +9,8 @@ pub type Command =
   | help
   | look
   | town
+  | listen
+  | notes
   | words
   | why
   | why_all
@@ -30,6 +32,8 @@ pub fn read_command(line: Str) -> Command {
     ["help"] | [""] => :help
     ["look"] | ["l"] | ["look", "around"] => :look
     ["town"] | ["map"] | ["people"] | ["go"] => :town
+    ["listen"] => :listen
+    ["notes"] | ["notebook"] => :notes
     ["words"] => :words
     ["why"] | ["explain"] => :why
     ["why" | "explain", "all"] => :why_all

@@ -1,7 +1,12 @@
-// Towns for the tests.
+// Towns and checks that several tests share.
 import random
+import ./hearing { hear }
+import ./images { Quality }
 import ./metaphors { Customs, Metaphor }
+import ./sayings { Saying }
+import ./topics { Topic }
 import ./town { Town }
+import ./trades { Trade }
 
 // Time is a rope, friendship is plumbing and money is bread, in which crumbs are the everyday
 // thing. Cold is honest.
@@ -23,4 +28,49 @@ pub fn sample_town() -> Town {
 pub fn town_from_seed(seed: Int) -> Town {
   var rng = random.new(seed)
   Town.generate(edit rng)
+}
+
+// Returns a town for each trade and custom that could stand for the topic. Between them they have
+// every honest quality.
+pub fn towns_with(topic: Topic) -> List<Town> {
+  var towns = List<Town>()
+  topics = Topic.all.filter(other => other != topic)
+  for trade in Trade.all {
+    trades = Trade.all.filter(other => other != trade)
+    for swaps in 0..4 {
+      customs = Customs {
+        swaps_everyday_and_nuisance: swaps % 2 == 1,
+        swaps_origin_and_store: swaps >= 2,
+      }
+
+      towns.push(Town {
+        metaphors: [
+          Metaphor { trade, topic, customs },
+          Metaphor { trade: trades[0], topic: topics[0] },
+          Metaphor { trade: trades[1], topic: topics[1] },
+        ],
+        honest_quality: Quality.all[2 + towns.size % 8],
+      })
+    }
+  }
+
+  towns
+}
+
+// Says whether a resident's words, if the player repeated them, would be heard as they were meant.
+// The frame may negate the idiom, as in "Nothing will ever cut our rope".
+fn means_its_point(town: Town, saying: Saying) -> Bool {
+  [reading] = hear(town, saying.spoken(town)) else return false
+  match (reading.meaning, saying.point) {
+    (:idea(heard, event), :idea(action, owner, idea)) =>
+      heard == idea and event.action == action and event.owner == owner
+    (:sense(heard, _), :sense(sense)) => heard == sense
+    else => false
+  }
+}
+
+// Returns each wording of the saying, in any town, that wouldn't be heard as it was meant.
+pub fn misheard(saying: Saying) -> List<Text> {
+  towns = towns_with(saying.topic() else :time)
+  towns.filter(town => not means_its_point(town, saying)).map(town => saying.spoken(town))
 }

@@ -2,7 +2,9 @@
 import random
 import ./commands { read_command }
 import ./exchanges { Exchange }
+import ./gossip { Scene, choose_scenes }
 import ./hearing { hear }
+import ./notebook { Notebook }
 import ./phrasing { literal_effect }
 import ./questions
 import ./reactions { react, react_to_no_image }
@@ -22,9 +24,11 @@ const greeting = """
 
 const help: List<Text> = [
   "Type what you'd like to say, or one of these:",
+  "- listen: overhear how people put things",
   "- ask THING: ask about something literal, as in `ask knot` or `ask down`",
   "- go NAME: visit a resident",
   "- why, why all: find out what your last remark meant here, or all of them",
+  "- notes: read what you've found out",
   "- words: see how to build a figure of speech",
   "- look, town: see where you are, or who else there is",
   "- leave: take the basket home",
@@ -33,6 +37,8 @@ const help: List<Text> = [
 pub type Game {
   pub readonly town: Town,
   listener: Resident,
+  scenes: List<Scene>,  // The one that has gone unheard the longest is first.
+  notebook: Notebook = Notebook.new(),
   exchanges: List<Exchange> = [],
   pub readonly is_over: Bool = false,
 }
@@ -52,7 +58,8 @@ pub type Game {
 
 pub fn Game.new(seed: Int) -> Game {
   var rng = random.new(seed)
-  Game { town: Town.generate(edit rng), listener: :hessa }
+  town = Town.generate(edit rng)
+  Game { town, listener: :hessa, scenes: choose_scenes(town, edit rng) }
 }
 
 pub fn Game.opening(self) -> List<Text> { [arrival, greeting] + help + @look() }
@@ -63,9 +70,11 @@ pub fn Game.respond(edit self, line: Str) -> List<Text> {
     :help => help
     :look => @look()
     :town => @directory()
+    :listen => @overhear()
+    :notes => @notebook.pages(@town)
     :words => phrase_guide()
-    :why => explain_all(@exchanges.last_items(1))
-    :why_all => explain_all(@exchanges)
+    :why => @explain_last(1)
+    :why_all => @explain_last(@exchanges.size)
     :leave => @leave()
     :visit(none) => ["Nobody here has that name."] + @directory()
     :visit(some(resident)) => {
@@ -94,9 +103,20 @@ fn Game.directory(self) -> List<Text> {
   })
 }
 
-fn Game.ask(self, question: Str) -> List<Text> {
+fn Game.overhear(edit self) -> List<Text> {
+  scene = @scenes.remove(0)
+  @scenes.push(scene)
+  @notebook.note_scene(scene)
+  [scene.text(@town)]
+}
+
+fn Game.ask(edit self, question: Str) -> List<Text> {
   subjects = questions.find_subjects(question)
   if subjects.is_empty() { return questions.answer(@town, @listener, none) }
+
+  for subject in subjects {
+    if subject is :noun(:thing(thing)) { @notebook.note_answer(thing) }
+  }
 
   subjects.flat_map(subject => questions.answer(@town, @listener, subject))
 }
@@ -113,8 +133,13 @@ fn Game.say(edit self, remark: Str) -> List<Text> {
   readings.map(reading => react(@listener, reading))
 }
 
-fn explain_all(exchanges: [Exchange]) -> List<Text> {
+fn Game.explain_last(edit self, count: Size) -> List<Text> {
+  exchanges = @exchanges.last_items(count)
   if exchanges.is_empty() { return ["You haven't said anything yet."] }
+
+  for exchange in exchanges {
+    for reading in exchange.readings { @notebook.note_meaning(reading.image) }
+  }
 
   exchanges.flat_map(exchange => exchange.explain())
 }

@@ -63,3 +63,22 @@ test "words lists verbs for every action" {
   expect game.respond("words").count(line => line.starts_with("- ")) == Action.all.size
   expect game.page("words").contains("done away with: cut, ")
 }
+
+test "listening goes through every scene before it repeats one" {
+  var game = Game.new(1)
+  heard = List.filled_by(20, _ => game.page("listen"))
+  expect Set.of(heard[..19]).size == 19
+  expect heard[19] == heard[0]
+}
+
+test "the notebook has what was shown, and no more" {
+  var game = Game.new(1)
+  expect game.page("notes").starts_with("Your notebook is empty.")
+  scene = game.page("listen")
+  _ = game.page("ask knot")
+  _ = game.page("Cheer up")
+  shown = "Overheard:\n- {scene}\nLiteral things:\n- knot: the part that's a nuisance"
+  expect game.page("notes") == shown
+  _ = game.page("why")
+  expect game.page("notes") == "{shown}\nMeanings you're sure of:\n- up = dangerous"
+}

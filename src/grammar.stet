@@ -103,7 +103,7 @@ fn read_clause(clause: Clause, edit context: Context) -> List<Image> {
       }
     }
 
-    if is_linked and verb_at is not none and context.dangling_verb is some(action) {
+    if is_linked and verb_at == 0 and context.dangling_verb is some(action) {
       found.push(picture(main.noun, Event { ..event, action, is_negated: context.is_negated }))
     }
 
@@ -114,7 +114,9 @@ fn read_clause(clause: Clause, edit context: Context) -> List<Image> {
         found.push(picture(other.noun, Event { owner: other.owner }))
       }
     }
-  } else if words.last() is some(:verb(action)) and verb_at == words.size - 1 {
+  } else if words.last() is some(:verb(action))
+      and verb_at == words.size - 1
+      and not words.has(:preposition) {
     next.dangling_verb = action
   }
 

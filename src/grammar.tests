@@ -82,6 +82,8 @@ test "several clauses" {
   expect brief("I'll splice your coil and spool") == "mend yours coil, mend yours spool"
   expect brief("I'll cut and splice your rope") == "end yours rope, mend yours rope"
   expect brief("I'll ease your grief and share my rope") == "share mine rope"
+  expect brief("Stay, I'll cut your knot") == "end yours knot"
+  expect brief("At last, cut your knot") == "end yours knot"
   expect brief("cut the knot, cut the knot") == "end knot"
 }
 
