@@ -1,0 +1,115 @@
+// What a resident needs to hear, and whether a remark says it. Needs are meanings and not phrases,
+// so there's no list of right answers.
+import ./hearing { Reading, feeling_about }
+import ./images { Event, Meaning, Sense, Stance }
+import ./topics { Idea }
+
+pub type Need =
+  | comfort(Idea)  // less of a nuisance, or more of anything else
+  | invitation(Idea)
+  | request(Idea)
+  | discount
+  | safety
+  | sincerity
+
+pub fn Need.idea(self) -> Idea? {
+  match self {
+    :comfort(idea) | :invitation(idea) | :request(idea) => idea
+    :discount => Idea.prices
+    :safety | :sincerity => none
+  }
+}
+
+pub fn Need.is_met_by(self, meaning: Meaning) -> Bool {
+  // Nothing that a resident needs to hear is hurtful.
+  claim if result { feeling_about(meaning) != :hurt }
+
+  match meaning {
+    :idea(idea, event) => @idea() == idea and is_wanted(self, idea, event)
+    :sense(sense, stance) => is_reassuring(self, sense, stance)
+    :only_literal => false
+  }
+}
+
+fn is_wanted(need: Need, idea: Idea, event: Event) -> Bool {
+  action = event.action else return false
+  is_nuisance = idea.role == :nuisance
+  may_be_theirs = event.owner != :mine
+
+  // "I'll never cut your rope" is a promise to keep it.
+  if event.is_negated {
+    return need is :comfort(_) and not is_nuisance and may_be_theirs and action is :shrink | :end
+  }
+
+  match need {
+    :comfort(_) if is_nuisance => may_be_theirs and action is :shrink | :end | :mend | :share
+    :comfort(_) if action == :share => event.owner != :yours
+    :comfort(_) => may_be_theirs and action is :grow | :mend | :keep
+    :invitation(_) =>
+      action == :share or (not is_nuisance and action == :grow and event.owner == :ours)
+    :request(_) if action == :share => may_be_theirs
+    :request(_) => not is_nuisance and action == :grow and event.owner is :mine | :ours
+    :discount => may_be_theirs and action == :shrink
+    :safety | :sincerity => false
+  }
+}
+
+fn is_reassuring(need: Need, sense: Sense, stance: Stance) -> Bool {
+  match need {
+    :safety => not stance.is_about_speaker
+      and sense == if stance.is_negated { Sense.dangerous } else { Sense.safe }
+    :sincerity => sense == if stance.is_negated { Sense.deceitful } else { Sense.honest }
+    else => false
+  }
+}
+
+pub type Verdict =
+  | upset
+  | scattered  // It wandered over too many subjects, as it would if the player listed every thing.
+  | heard(List<Need>)  // These are the needs that it meets, which may be none.
+
+// One image beside the point is a flourish. More than one buries it.
+const max_flourishes = 1
+
+pub fn judge(needs: [Need], readings: [Reading]) -> Verdict {
+  // Nobody is won over by a remark that hurts them, whatever else is in it.
+  claim (result == :upset) == readings.any(reading => feeling_about(reading.meaning) == :hurt)
+
+  // Otherwise it meets just the needs that its meanings meet, however it was worded.
+  claim if result is :heard(met) {
+    every need: Need {
+      met.has(need)
+        == (needs.has(need) and readings.any(reading => need.is_met_by(reading.meaning)))
+    }
+  }
+
+  // A remark is never refused if each of its images says something that's needed.
+  claim if readings.all(reading => needs.any(need => need.is_met_by(reading.meaning))) {
+    result is :heard(_)
+  }
+
+  if readings.any(reading => feeling_about(reading.meaning) == :hurt) { return :upset }
+  if readings.count(reading => is_beside_the_point(needs, reading.meaning)) > max_flourishes {
+    return :scattered
+  }
+
+  :heard(needs.filter(need => readings.any(reading => need.is_met_by(reading.meaning))))
+}
+
+fn is_beside_the_point(needs: [Need], meaning: Meaning) -> Bool {
+  :idea(idea, event) = meaning else return false
+  event.action is not none and not needs.any(need => need.idea() == idea)
+}
+
+// Says in plain words what the player should try to say to the resident with this name.
+pub fn Need.goal(self, name: Str) -> Text {
+  match self {
+    :comfort(idea) =>
+      "Offer to {if idea.role == :nuisance { idea.less } else { idea.more }} {name}'s {idea.noun}"
+    :invitation(idea) => "Invite {name} to share your {idea.noun}"
+    :request(idea) => "Ask for a share of {name}'s {idea.noun}"
+    :discount => "Ask {name} to reduce the prices"
+    :safety => "Promise that it will be safe"
+    :sincerity => "Swear that your offer is honest"
+  }
+}
