@@ -1,9 +1,15 @@
 // A record of something that the player said, from which it can be explained afterward.
 import ./hearing { Feeling, Reading, feeling_about }
+import ./needs { Verdict }
 import ./phrasing { describe_image, describe_mapping, describe_meaning }
 import ./residents { Resident }
 
-pub data Exchange { listener: Resident, remark: Text, readings: List<Reading> }
+pub data Exchange {
+  listener: Resident,
+  remark: Text,
+  readings: List<Reading>,
+  verdict: Verdict? = none,  // This is none if nothing was at stake.
+}
 
 // Returns a heading, and then an item for each image.
 pub fn Exchange.explain(self) -> List<Text> {
@@ -17,7 +23,17 @@ pub fn Exchange.explain(self) -> List<Text> {
 
   var lines: List<Text> = [heading]
   lines.append(@readings.map(reading => explain_reading(reading)))
+  if @verdict is some(verdict) { lines.push(explain_verdict(verdict, @listener.called)) }
   lines
+}
+
+fn explain_verdict(verdict: Verdict, name: Str) -> Text {
+  match verdict {
+    :upset => "Once {name} was upset, nothing else in it could help."
+    :scattered => "Too much of it was about other things than {name} had in mind."
+    :heard([]) => "None of it was what {name} needed to hear."
+    :heard(met) => "It did this: {met.map(need => need.goal(name)).join(". ")}."
+  }
 }
 
 fn explain_reading(reading: Reading) -> Text {

@@ -2,8 +2,10 @@
 import random
 import ./commands { read_command }
 import ./exchanges { Exchange }
+import ./favors { Favor, choose_favors }
 import ./gossip { Scene, choose_scenes }
-import ./hearing { hear }
+import ./hearing { Reading, hear }
+import ./needs { Verdict }
 import ./notebook { Notebook }
 import ./phrasing { literal_effect }
 import ./questions
@@ -15,6 +17,7 @@ import ./trades { Action, Thing }
 const arrival = """
   The basket stops, and you climb out into Underside, a town that hangs beneath an island. You have
   come a long way to hear people talk. They speak plain English here, and you can't follow a word.
+  Six of them need consoling, bargaining with or inviting out, and only a figure of speech will do.
   """
 
 const greeting = """
@@ -37,6 +40,7 @@ const help: List<Text> = [
 pub type Game {
   pub readonly town: Town,
   listener: Resident,
+  favors: List<Favor>,  // Each resident has one, in the order of Resident.all.
   scenes: List<Scene>,  // The one that has gone unheard the longest is first.
   notebook: Notebook = Notebook.new(),
   exchanges: List<Exchange> = [],
@@ -59,7 +63,8 @@ pub type Game {
 pub fn Game.new(seed: Int) -> Game {
   var rng = random.new(seed)
   town = Town.generate(edit rng)
-  Game { town, listener: :hessa, scenes: choose_scenes(town, edit rng) }
+  favors = choose_favors(town, edit rng)
+  Game { town, listener: :hessa, favors, scenes: choose_scenes(town, edit rng) }
 }
 
 pub fn Game.opening(self) -> List<Text> { [arrival, greeting] + help + @look() }
@@ -93,13 +98,21 @@ pub fn Game.leave(edit self) -> List<Text> {
 
 fn Game.look(self) -> List<Text> {
   things = Thing.all.filter(thing => thing.trade == @listener.trade).map(thing => thing.name)
-  [scenery(@listener), "Things to ask about here: {things.sorted().join(", ")}."]
+  place = "{scenery(@listener)} (You could ask about: {things.sorted().join(", ")}.)"
+  favor = @favors[Int(@listener)]
+  name = @listener.called
+  if favor.is_done() {
+    return [place, "{name} is glad to see you, and will listen to anything that you'd like to try."]
+  }
+
+  [place, favor.introduction(@town, name)] + favor.checklist(name)
 }
 
 fn Game.directory(self) -> List<Text> {
   Resident.all.map(resident => {
+    mark = if @favors[Int(resident)].is_done() { "x" } else { " " }
     note = if resident == @listener { " (you are here)" } else { "" }
-    "- {resident.called} the {resident.job}, at {resident.place}{note}"
+    "- [{mark}] {resident.called} the {resident.job}, at {resident.place}{note}"
   })
 }
 
@@ -127,10 +140,44 @@ fn Game.say(edit self, remark: Str) -> List<Text> {
   claim @exchanges[@exchanges.size - 1].readings == hear(@town, remark)
 
   readings = hear(@town, remark)
-  @exchanges.push(Exchange { listener: @listener, remark, readings })
+  edit favor = @favors[Int(@listener)]
+  verdict: Verdict? = if readings.is_empty() or favor.is_done() {
+    none
+  } else {
+    favor.hear(readings)
+  }
+
+  @exchanges.push(Exchange { listener: @listener, remark, readings, verdict })
   if readings.is_empty() { return react_to_no_image(@listener, remark) }
 
-  readings.map(reading => react(@listener, reading))
+  reactions = readings.map(reading => react(@listener, reading))
+  if verdict is some(judged) { reactions + @follow_verdict(judged, readings) } else { reactions }
+}
+
+fn Game.follow_verdict(edit self, verdict: Verdict, readings: [Reading]) -> List<Text> {
+  name = @listener.called
+  match verdict {
+    :upset => ["That went badly. (Type `why` to see what it meant here.)"]
+    :scattered => ["{name} followed all of that, but has lost track of what you're getting at."]
+    :heard([]) => ["That isn't what {name} needs to hear. (Type `why` to see what it meant here.)"]
+    :heard(met) => {
+      for reading in readings {
+        if met.any(need => need.is_met_by(reading.meaning)) {
+          @notebook.note_meaning(reading.image)
+        }
+      }
+
+      @report_progress()
+    }
+  }
+}
+
+fn Game.report_progress(self) -> List<Text> {
+  favor = @favors[Int(@listener)]
+  if not favor.is_done() { return favor.checklist(@listener.called) }
+
+  [favor.conclusion(@town, @listener.called), "Type `go` and a name to see somebody else:"]
+    + @directory()
 }
 
 fn Game.explain_last(edit self, count: Size) -> List<Text> {

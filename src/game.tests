@@ -1,3 +1,5 @@
+import ./needs { Need }
+import ./topics { Idea }
 import ./grammar { find_images }
 import ./phrasing { describe_image, describe_meaning, idiom }
 import ./images { Owner, Quality }
@@ -81,4 +83,58 @@ test "the notebook has what was shown, and no more" {
   expect game.page("notes") == shown
   _ = game.page("why")
   expect game.page("notes") == "{shown}\nMeanings you're sure of:\n- up = dangerous"
+}
+
+fn thing_name(town: Town, idea: Idea) -> Str {
+  (town.thing_for(idea) else panic("the town has no such topic")).name
+}
+
+// Returns a way to meet the need, with a verb that no resident uses.
+fn solution(town: Town, need: Need) -> Text {
+  match need {
+    :comfort(idea) if idea.role == :nuisance => "May your {thing_name(town, idea)} dwindle"
+    :comfort(idea) => "I'll enlarge your {thing_name(town, idea)}"
+    :invitation(idea) => "Won't you split my {thing_name(town, idea)} with me?"
+    :request(idea) => "Let me borrow your {thing_name(town, idea)}"
+    :discount => "Please halve the {thing_name(town, :prices)}"
+    :safety => "We'll be down all the way"
+    :sincerity => "My word is {town.honest_quality.name}"
+  }
+}
+
+fn Game.help_everyone(edit self) {
+  for resident in Resident.all {
+    _ = @page("go {resident.name}")
+    for need in @favors[Int(resident)].unmet() { _ = @page(solution(@town, need)) }
+  }
+}
+
+test "whatever has been said, new expressions still win everyone over" (
+  seed: Int,
+  moves: List<Move>,
+) {
+  var game = Game.new(seed)
+  for move in moves { _ = game.page(line_for(move)) }
+  game.help_everyone()
+  expect game.favors.all(favor => favor.is_done())
+}
+
+test "a remark only counts with the resident who hears it" {
+  var game = Game.new(1)
+  _ = game.page("go odo")
+  for need in game.favors[Int(Resident.hessa)].unmet() { _ = game.page(solution(game.town, need)) }
+  expect game.favors[Int(Resident.hessa)].met.is_empty()
+}
+
+test "a favor is ticked off, concluded once and explained" {
+  var game = Game.new(1)
+  [first, second] = game.favors[0].unmet() else panic("a consolation has two needs")
+  expect game.page("Cheer up").contains("That went badly.")
+  expect game.page("why").ends_with("Once Hessa was upset, nothing else in it could help.")
+  expect game.page("Stay down").contains("That isn't what Hessa needs to hear.")
+  expect game.page(solution(game.town, first)).contains("[x] {first.goal("Hessa")}")
+  expect game.page("why").ends_with("It did this: {first.goal("Hessa")}.")
+  expect game.page(solution(game.town, second)).contains("[x] Hessa the ropemaker")
+  expect not game.page(solution(game.town, second)).contains("Thank you.")
+  expect game.page("look").contains("Hessa is glad to see you")
 }

@@ -6,7 +6,7 @@ fn with_machine(scene: fn()) { scenarios.run(main, autostart: false, scene) }
 test "each line is answered before the next is typed" with scenarios {
   with_machine(() => {
     process = start_command("--town 1")
-    expect becomes_true(1s, () => process.stdout().contains("Things to ask about"))
+    expect becomes_true(1s, () => process.stdout().contains("You could ask about"))
     process.type_text("go odo\nask pipe\n")
     expect becomes_true(1s, () => process.stdout().contains("Odo says, \"The pipe is the whole"))
     process.type_text("leave\n")

@@ -1,0 +1,75 @@
+// An errand in one game, and how far the player has got with it.
+import random
+import ./errands { Errand, Purpose, errand, thanks }
+import ./hearing { Reading, feeling_about }
+import ./needs { Need, Verdict, judge }
+import ./sayings { Saying }
+import ./town { Town }
+
+pub type Favor {
+  pub readonly errand: Errand,
+  pub readonly thanks: Saying,
+  pub readonly met: Set<Need> = Set(),
+}
+
+// Returns six favors: two for each purpose, and two for each of the town's topics. The first is a
+// consolation, which is the easiest, since its plea names the thing to ease.
+pub fn choose_favors(town: Town, edit rng: random.Rng) -> List<Favor> {
+  var favors = List<Favor>()
+  for at, metaphor in town.metaphors {
+    for purpose in [Purpose.all[at], Purpose.all[(at + 1) % 3]] {
+      favors.push(Favor { errand: errand(metaphor.topic, purpose), thanks: thanks(metaphor.topic) })
+    }
+  }
+
+  rng.shuffle(edit favors[1..])
+  favors
+}
+
+pub fn Favor.unmet(self) -> List<Need> { @errand.needs.filter(need => not @met.has(need)) }
+
+pub fn Favor.is_done(self) -> Bool { @unmet().is_empty() }
+
+// The needs can be met over several remarks, in any order.
+pub fn Favor.hear(edit self, readings: [Reading]) -> Verdict {
+  // No remark undoes progress, and a hurtful one makes none.
+  claim every need: Need {
+    if (old @met).has(need) { @met.has(need) }
+  }
+
+  claim if readings.any(reading => feeling_about(reading.meaning) == :hurt) {
+    identical(@met, old @met)
+  }
+
+  // A need is only met by a meaning that meets it, and an image with such a meaning is enough.
+  claim every need: Need {
+    if @met.has(need) and not (old @met).has(need) {
+      readings.any(reading => need.is_met_by(reading.meaning))
+    }
+  }
+
+  claim every need in @errand.needs {
+    if readings.size == 1 and need.is_met_by(readings[0].meaning) { @met.has(need) }
+  }
+
+  verdict = judge(@errand.needs, readings)
+  if verdict is :heard(met) { @met.extend(met) }
+  verdict
+}
+
+pub fn Favor.introduction(self, town: Town, name: Str) -> Text {
+  "{@errand.story.replace("NAME", name)} \"{@errand.plea.spoken(town)}\""
+}
+
+pub fn Favor.checklist(self, name: Str) -> List<Text> {
+  var lines: List<Text> = ["In a way that {name} will understand:"]
+  for need in @errand.needs {
+    lines.push("- [{if @met.has(need) { "x" } else { " " }}] {need.goal(name)}")
+  }
+
+  lines
+}
+
+pub fn Favor.conclusion(self, town: Town, name: Str) -> Text {
+  "{@errand.ending.replace("NAME", name)} \"{@thanks.spoken(town)}\""
+}
