@@ -1,5 +1,6 @@
 // One visit to Underside. It takes the player's lines and returns paragraphs, and uses no ports.
 import random
+import ./coinage { Phrasebook }
 import ./commands { read_command }
 import ./exchanges { Exchange }
 import ./favors { Favor, choose_favors }
@@ -42,6 +43,7 @@ pub type Game {
   listener: Resident,
   favors: List<Favor>,  // Each resident has one, in the order of Resident.all.
   scenes: List<Scene>,  // The one that has gone unheard the longest is first.
+  phrasebook: Phrasebook,
   notebook: Notebook = Notebook.new(),
   exchanges: List<Exchange> = [],
   pub readonly is_over: Bool = false,
@@ -64,7 +66,10 @@ pub fn Game.new(seed: Int) -> Game {
   var rng = random.new(seed)
   town = Town.generate(edit rng)
   favors = choose_favors(town, edit rng)
-  Game { town, listener: :hessa, favors, scenes: choose_scenes(town, edit rng) }
+  scenes = choose_scenes(town, edit rng)
+  stock =
+    scenes.map(scene => scene.saying) + favors.flat_map(favor => [favor.errand.plea, favor.thanks])
+  Game { town, listener: :hessa, favors, scenes, phrasebook: Phrasebook.new(stock) }
 }
 
 pub fn Game.opening(self) -> List<Text> { [arrival, greeting] + help + @look() }
@@ -151,24 +156,46 @@ fn Game.say(edit self, remark: Str) -> List<Text> {
   if readings.is_empty() { return react_to_no_image(@listener, remark) }
 
   reactions = readings.map(reading => react(@listener, reading))
-  if verdict is some(judged) { reactions + @follow_verdict(judged, readings) } else { reactions }
+  if verdict is some(judged) {
+    reactions + @follow_verdict(remark, judged, readings)
+  } else {
+    reactions
+  }
 }
 
-fn Game.follow_verdict(edit self, verdict: Verdict, readings: [Reading]) -> List<Text> {
+fn Game.follow_verdict(
+  edit self,
+  remark: Str,
+  verdict: Verdict,
+  readings: [Reading],
+) -> List<Text> {
   name = @listener.called
   match verdict {
     :upset => ["That went badly. (Type `why` to see what it meant here.)"]
     :scattered => ["{name} followed all of that, but has lost track of what you're getting at."]
     :heard([]) => ["That isn't what {name} needs to hear. (Type `why` to see what it meant here.)"]
     :heard(met) => {
-      for reading in readings {
-        if met.any(need => need.is_met_by(reading.meaning)) {
-          @notebook.note_meaning(reading.image)
-        }
-      }
-
-      @report_progress()
+      apt = readings.filter(reading => met.any(need => need.is_met_by(reading.meaning)))
+      @credit(remark, apt) + @report_progress()
     }
+  }
+}
+
+// Notes what the apt images mean, and has the town take up any that are new.
+fn Game.credit(edit self, remark: Str, apt: [Reading]) -> List<Text> {
+  var is_new = false
+  for reading in apt {
+    @notebook.note_meaning(reading.image)
+    if @phrasebook.adopt(remark, reading.meaning) is some(scene) {
+      @scenes.insert(0, scene)
+      is_new = true
+    }
+  }
+
+  if is_new {
+    ["* Nobody in Underside has ever said that before. It will be all over town by supper."]
+  } else {
+    []
   }
 }
 

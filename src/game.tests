@@ -138,3 +138,13 @@ test "a favor is ticked off, concluded once and explained" {
   expect not game.page(solution(game.town, second)).contains("Thank you.")
   expect game.page("look").contains("Hessa is glad to see you")
 }
+
+test "a new expression that works is admired, and then overheard" {
+  var game = Game.new(1)
+  :comfort(idea) = game.favors[0].unmet()[0] else panic("the first favor is a consolation")
+  thing = thing_name(game.town, idea)
+  expect not game.page("I'll hoard your {thing}").contains("ever said that before")
+  expect game.page("I'll mend your {thing}").contains("ever said that before")
+  expect not game.page("I'll repair your {thing}").contains("ever said that before")
+  expect game.page("listen").contains("As the visitor says")
+}
