@@ -1,5 +1,6 @@
 // An errand in one game, and how far the player has got with it.
 import random
+import ./coinage { Gist }
 import ./errands { Errand, Purpose, errand, thanks }
 import ./hearing { Reading, feeling_about }
 import ./needs { Need, Verdict, judge }
@@ -24,6 +25,27 @@ pub fn choose_favors(town: Town, edit rng: random.Rng) -> List<Favor> {
 
   rng.shuffle(edit favors[1..])
   favors
+}
+
+// The last favor is a toast, with something new from each of the town's metaphors.
+pub fn farewell_toast(town: Town, worn_out: [Gist]) -> Favor {
+  toast = Errand {
+    story: """
+      Word has got round, and the whole town has hung a table from the very lowest deck in your
+      honor. You're expected to give the toast, and they've heard all the old ones. NAME taps a glass.
+      """,
+    plea: Saying { frame: "Is everybody _? Then let's hear it.", point: :sense(:safe) },
+    needs: town.metaphors.map(metaphor => Need.blessing(metaphor.topic, copy worn_out)),
+    ending: """
+      There's a silence, while four hundred people follow your images to the end. Then they stamp
+      until the table swings. NAME leans over, wiping one eye.
+      """,
+  }
+
+  Favor {
+    errand: toast,
+    thanks: Saying { frame: "You've hardly any accent. Stay _, always.", point: :sense(:safe) },
+  }
 }
 
 pub fn Favor.unmet(self) -> List<Need> { @errand.needs.filter(need => not @met.has(need)) }

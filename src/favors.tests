@@ -1,4 +1,4 @@
-import ./fixtures { sample_town, town_from_seed }
+import ./fixtures { misheard, sample_town, town_from_seed }
 import ./hearing { hear }
 
 test "a town has six different favors, two of each kind" (seed: Int) {
@@ -21,4 +21,9 @@ test "needs are met over several remarks, and a blunder between them costs nothi
   _ = favor.hear(hear(town, "I'll undo your knot"))
   expect favor.is_done()
   expect favor.conclusion(town, "Odo").ends_with(`"Thank you. May you always lash your rope."`)
+}
+
+test "what's said at the toast is heard as it's meant" {
+  toast = farewell_toast(sample_town(), [])
+  expect misheard(toast.errand.plea) == [] and misheard(toast.thanks) == []
 }

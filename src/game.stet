@@ -3,7 +3,7 @@ import random
 import ./coinage { Phrasebook }
 import ./commands { read_command }
 import ./exchanges { Exchange }
-import ./favors { Favor, choose_favors }
+import ./favors { Favor, choose_favors, farewell_toast }
 import ./gossip { Scene, choose_scenes }
 import ./hearing { Reading, hear }
 import ./needs { Verdict }
@@ -41,7 +41,8 @@ const help: List<Text> = [
 pub type Game {
   pub readonly town: Town,
   listener: Resident,
-  favors: List<Favor>,  // Each resident has one, in the order of Resident.all.
+  // Each resident has one, in the order of Resident.all. The toast follows those.
+  favors: List<Favor>,
   scenes: List<Scene>,  // The one that has gone unheard the longest is first.
   phrasebook: Phrasebook,
   notebook: Notebook = Notebook.new(),
@@ -101,10 +102,22 @@ pub fn Game.leave(edit self) -> List<Text> {
   ["\"Stay down,\" says the woman at the winch, and the basket takes you home."]
 }
 
+fn Game.is_at_feast(self) -> Bool { @favors.size > Resident.all.size }
+
+// Returns the position of the favor that the player's remarks count toward.
+fn Game.current(self) -> Size {
+  if @is_at_feast() { Resident.all.size } else { Int(@listener) }
+}
+
 fn Game.look(self) -> List<Text> {
   things = Thing.all.filter(thing => thing.trade == @listener.trade).map(thing => thing.name)
-  place = "{scenery(@listener)} (You could ask about: {things.sorted().join(", ")}.)"
-  favor = @favors[Int(@listener)]
+  place = if @is_at_feast() {
+    "You're at the feast, next to {@listener.called}."
+  } else {
+    "{scenery(@listener)} (You could ask about: {things.sorted().join(", ")}.)"
+  }
+
+  favor = @favors[@current()]
   name = @listener.called
   if favor.is_done() {
     return [place, "{name} is glad to see you, and will listen to anything that you'd like to try."]
@@ -145,7 +158,7 @@ fn Game.say(edit self, remark: Str) -> List<Text> {
   claim @exchanges[@exchanges.size - 1].readings == hear(@town, remark)
 
   readings = hear(@town, remark)
-  edit favor = @favors[Int(@listener)]
+  edit favor = @favors[@current()]
   verdict: Verdict? = if readings.is_empty() or favor.is_done() {
     none
   } else {
@@ -173,12 +186,18 @@ fn Game.follow_verdict(
   match verdict {
     :upset => ["That went badly. (Type `why` to see what it meant here.)"]
     :scattered => ["{name} followed all of that, but has lost track of what you're getting at."]
+    :heard([]) if @is_worn_out(readings) => ["It's kindly meant, but everybody has heard that one."]
     :heard([]) => ["That isn't what {name} needs to hear. (Type `why` to see what it meant here.)"]
     :heard(met) => {
       apt = readings.filter(reading => met.any(need => need.is_met_by(reading.meaning)))
-      @credit(remark, apt) + @report_progress()
+      @credit(remark, apt) + @move_on()
     }
   }
+}
+
+fn Game.is_worn_out(self, readings: [Reading]) -> Bool {
+  @favors[@current()].unmet()
+    .any(need => readings.any(reading => need.is_tired_of(reading.meaning)))
 }
 
 // Notes what the apt images mean, and has the town take up any that are new.
@@ -199,12 +218,21 @@ fn Game.credit(edit self, remark: Str, apt: [Reading]) -> List<Text> {
   }
 }
 
-fn Game.report_progress(self) -> List<Text> {
-  favor = @favors[Int(@listener)]
+fn Game.move_on(edit self) -> List<Text> {
+  favor = @favors[@current()]
   if not favor.is_done() { return favor.checklist(@listener.called) }
 
-  [favor.conclusion(@town, @listener.called), "Type `go` and a name to see somebody else:"]
-    + @directory()
+  conclusion = favor.conclusion(@town, @listener.called)
+  if @is_at_feast() {
+    return [conclusion, "You've done all that you came for. Stay and talk, or type `leave`."]
+  }
+
+  if not @favors.all(other => other.is_done()) {
+    return [conclusion, "Type `go` and a name to see somebody else:"] + @directory()
+  }
+
+  @favors.push(farewell_toast(@town, @phrasebook.in_use.keys()))
+  [conclusion] + @look()
 }
 
 fn Game.explain_last(edit self, count: Size) -> List<Text> {

@@ -99,7 +99,25 @@ fn solution(town: Town, need: Need) -> Text {
     :discount => "Please halve the {thing_name(town, :prices)}"
     :safety => "We'll be down all the way"
     :sincerity => "My word is {town.honest_quality.name}"
+    :blessing(_, _) => first_that_meets(town, need) else panic("there's nothing new left to say")
   }
+}
+
+// Lists everything that can be promised about the town's topics.
+fn promises(town: Town) -> List<Text> {
+  things = Thing.all.filter(thing => town.idea_of(thing) is not none)
+  phrases = things.flat_map(
+    thing => Action.all.flat_map(action => Owner.all.map(owner => idiom(thing, action, owner)))
+  )
+  phrases.map(phrase => "I'll {phrase}") + phrases.map(phrase => "I'll never {phrase}")
+}
+
+fn first_that_meets(town: Town, need: Need) -> Text? {
+  promises(town).first_where(promise => need.is_met_by(hear(town, promise)[0].meaning))
+}
+
+fn Game.give_toast(edit self) {
+  for need in @favors[@current()].unmet() { _ = @page(solution(@town, need)) }
 }
 
 fn Game.help_everyone(edit self) {
@@ -116,6 +134,8 @@ test "whatever has been said, new expressions still win everyone over" (
   var game = Game.new(seed)
   for move in moves { _ = game.page(line_for(move)) }
   game.help_everyone()
+  expect game.is_at_feast()
+  game.give_toast()
   expect game.favors.all(favor => favor.is_done())
 }
 
@@ -147,4 +167,26 @@ test "a new expression that works is admired, and then overheard" {
   expect game.page("I'll mend your {thing}").contains("ever said that before")
   expect not game.page("I'll repair your {thing}").contains("ever said that before")
   expect game.page("listen").contains("As the visitor says")
+}
+
+test "a toast is possible, even after every expression that the favors allow has been used up" {
+  var game = Game.new(each(0..60))
+  needs = game.favors.flat_map(favor => favor.errand.needs)
+  for promise in promises(game.town) {
+    meaning = hear(game.town, promise)[0].meaning
+    if needs.any(need => need.is_met_by(meaning)) { _ = game.phrasebook.adopt(promise, meaning) }
+  }
+
+  game.help_everyone()
+  game.give_toast()
+  expect game.is_at_feast() and game.favors.all(favor => favor.is_done())
+}
+
+test "the toast can't be one that the town has heard" {
+  var game = Game.new(1)
+  game.help_everyone()
+  expect game.page("look").contains("Is everybody down?")
+  expect game.page(game.favors[0].thanks.spoken(game.town)).contains("everybody has heard that one")
+  expect game.favors[game.current()].met.is_empty()
+  expect game.page("go ines").starts_with("You're at the feast, next to Ines.")
 }

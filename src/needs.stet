@@ -1,8 +1,9 @@
 // What a resident needs to hear, and whether a remark says it. Needs are meanings and not phrases,
 // so there's no list of right answers.
+import ./coinage { Gist }
 import ./hearing { Reading, feeling_about }
 import ./images { Event, Meaning, Sense, Stance }
-import ./topics { Idea }
+import ./topics { Idea, Topic }
 
 pub type Need =
   | comfort(Idea)  // less of a nuisance, or more of anything else
@@ -11,13 +12,29 @@ pub type Need =
   | discount
   | safety
   | sincerity
+  | blessing(Topic, worn_out: List<Gist>)  // any kind wish on the topic that isn't worn out
 
 pub fn Need.idea(self) -> Idea? {
   match self {
     :comfort(idea) | :invitation(idea) | :request(idea) => idea
     :discount => Idea.prices
-    :safety | :sincerity => none
+    :safety | :sincerity | :blessing(_, _) => none
   }
+}
+
+pub fn Need.topic(self) -> Topic? {
+  if self is :blessing(topic, _) { topic } else { @idea().map(idea => idea.topic) }
+}
+
+fn Need.is_about(self, idea: Idea) -> Bool {
+  if self is :blessing(topic, _) { idea.topic == topic } else { @idea() == idea }
+}
+
+// Says whether this need would be met by the meaning, if only it were new.
+pub fn Need.is_tired_of(self, meaning: Meaning) -> Bool {
+  self is :blessing(topic, _)
+    and Need.blessing(topic, []).is_met_by(meaning)
+    and not @is_met_by(meaning)
 }
 
 pub fn Need.is_met_by(self, meaning: Meaning) -> Bool {
@@ -25,7 +42,7 @@ pub fn Need.is_met_by(self, meaning: Meaning) -> Bool {
   claim if result { feeling_about(meaning) != :hurt }
 
   match meaning {
-    :idea(idea, event) => @idea() == idea and is_wanted(self, idea, event)
+    :idea(idea, event) => @is_about(idea) and is_wanted(self, idea, event)
     :sense(sense, stance) => is_reassuring(self, sense, stance)
     :only_literal => false
   }
@@ -35,6 +52,13 @@ fn is_wanted(need: Need, idea: Idea, event: Event) -> Bool {
   action = event.action else return false
   is_nuisance = idea.role == :nuisance
   may_be_theirs = event.owner != :mine
+
+  if need is :blessing(_, worn_out) {
+    is_for_them = may_be_theirs or action == :share
+    return is_for_them
+      and feeling_about(:idea(idea, event)) == :pleased
+      and not worn_out.has(Gist { idea, action })
+  }
 
   // "I'll never cut your rope" is a promise to keep it.
   if event.is_negated {
@@ -50,7 +74,7 @@ fn is_wanted(need: Need, idea: Idea, event: Event) -> Bool {
     :request(_) if action == :share => may_be_theirs
     :request(_) => not is_nuisance and action == :grow and event.owner is :mine | :ours
     :discount => may_be_theirs and action == :shrink
-    :safety | :sincerity => false
+    :safety | :sincerity | :blessing(_, _) => false
   }
 }
 
@@ -98,7 +122,7 @@ pub fn judge(needs: [Need], readings: [Reading]) -> Verdict {
 
 fn is_beside_the_point(needs: [Need], meaning: Meaning) -> Bool {
   :idea(idea, event) = meaning else return false
-  event.action is not none and not needs.any(need => need.idea() == idea)
+  event.action is not none and not needs.any(need => need.is_about(idea))
 }
 
 // Says in plain words what the player should try to say to the resident with this name.
@@ -111,5 +135,6 @@ pub fn Need.goal(self, name: Str) -> Text {
     :discount => "Ask {name} to reduce the prices"
     :safety => "Promise that it will be safe"
     :sincerity => "Swear that your offer is honest"
+    :blessing(topic, _) => "Make a kind wish about {topic.name} that nobody has made before"
   }
 }

@@ -74,3 +74,16 @@ test "one hurtful image spoils the rest, and so does listing everything" {
 }
 
 expect Need.comfort(:grief).goal("Odo") == "Offer to ease Odo's grief"
+
+test "a blessing has to be kind, new and for the listeners" {
+  need = Need.blessing(:time, [Gist { idea: :time, action: :grow }])
+  expect meets(need, each("May your coil grow", "May your knots vanish", "Let's share my spool"))
+  expect not meets(
+    need,
+    each("Stretch your rope", "Fill my spool", "Cut your coil", "Fill your barrel", "rope"),
+  )
+  expect need.is_tired_of(hear(sample_town(), "Stretch your rope")[0].meaning)
+  expect not need.is_tired_of(
+    hear(sample_town(), each("Cut your rope", "Mend your rope"))[0].meaning
+  )
+}
