@@ -11,6 +11,7 @@ pub type Command =
   | town
   | listen
   | notes
+  | hint
   | words
   | why
   | why_all
@@ -34,6 +35,7 @@ pub fn read_command(line: Str) -> Command {
     ["town"] | ["map"] | ["people"] | ["go"] => :town
     ["listen"] => :listen
     ["notes"] | ["notebook"] => :notes
+    ["hint"] => :hint
     ["words"] => :words
     ["why"] | ["explain"] => :why
     ["why" | "explain", "all"] => :why_all

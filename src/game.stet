@@ -6,7 +6,8 @@ import ./exchanges { Exchange }
 import ./favors { Favor, choose_favors, farewell_toast }
 import ./gossip { Scene, choose_scenes }
 import ./hearing { Reading, hear }
-import ./needs { Verdict }
+import ./hints { hint }
+import ./needs { Need, Verdict }
 import ./notebook { Notebook }
 import ./phrasing { literal_effect }
 import ./questions
@@ -33,7 +34,7 @@ const help: List<Text> = [
   "- go NAME: visit a resident",
   "- why, why all: find out what your last remark meant here, or all of them",
   "- notes: read what you've found out",
-  "- words: see how to build a figure of speech",
+  "- words, hint: see how to build a figure of speech, or get a nudge",
   "- look, town: see where you are, or who else there is",
   "- leave: take the basket home",
 ]
@@ -83,6 +84,7 @@ pub fn Game.respond(edit self, line: Str) -> List<Text> {
     :town => @directory()
     :listen => @overhear()
     :notes => @notebook.pages(@town)
+    :hint => @nudge()
     :words => phrase_guide()
     :why => @explain_last(1)
     :why_all => @explain_last(@exchanges.size)
@@ -134,11 +136,30 @@ fn Game.directory(self) -> List<Text> {
   })
 }
 
+fn Game.nudge(self) -> List<Text> {
+  need =
+    @favors[@current()].unmet().first() else return ["Nothing more is needed here. Try `town`."]
+  [hint(@town, need)]
+}
+
+// New scenes come first if they bear on the favor at hand.
 fn Game.overhear(edit self) -> List<Text> {
-  scene = @scenes.remove(0)
+  needs = @favors[@current()].errand.needs
+  apt = @scenes.find_where(
+    scene => not @notebook.has_scene(scene) and needs.any(need => is_relevant(scene, need))
+  )
+  scene = @scenes.remove(apt else 0)
   @scenes.push(scene)
   @notebook.note_scene(scene)
   [scene.text(@town)]
+}
+
+fn is_relevant(scene: Scene, need: Need) -> Bool {
+  match scene.saying.point {
+    :idea(_, _, idea) => need.topic() == idea.topic
+    :sense(:safe | :dangerous) => need == :safety
+    :sense(:honest | :deceitful) => need == :sincerity
+  }
 }
 
 fn Game.ask(edit self, question: Str) -> List<Text> {

@@ -190,3 +190,24 @@ test "the toast can't be one that the town has heard" {
   expect game.favors[game.current()].met.is_empty()
   expect game.page("go ines").starts_with("You're at the feast, next to Ines.")
 }
+
+test "the first scenes bear on the favor at hand" (seed: Int) {
+  var game = Game.new(seed)
+  for _ in 0..5 {
+    _ = game.page("listen")
+    expect game.scenes.last()?.saying.topic() == game.favors[0].errand.plea.topic()
+  }
+}
+
+test "there's a hint for every need, until none is left" (seed: Int) {
+  var game = Game.new(seed)
+  for resident in Resident.all[..] + [Resident.wren] {
+    _ = game.page("go {resident.name}")
+    for need in game.favors[game.current()].unmet() {
+      expect game.page("hint") == hint(game.town, need)
+      _ = game.page(solution(game.town, need))
+    }
+  }
+
+  expect game.page("hint").starts_with("Nothing more is needed")
+}

@@ -16,6 +16,8 @@ pub fn Notebook.new() -> Notebook { Notebook {} }
 
 pub fn Notebook.note_scene(edit self, scene: Scene) { _ = @overheard.push_unique(scene) }
 
+pub fn Notebook.has_scene(self, scene: Scene) -> Bool { @overheard.has(scene) }
+
 pub fn Notebook.note_answer(edit self, thing: Thing) { _ = @asked_about.add(thing) }
 
 // Records that the player now knows what this image stands for.
