@@ -3,6 +3,7 @@ import random
 import ./coinage { Phrasebook }
 import ./commands { read_command }
 import ./exchanges { Exchange }
+import ./farewell
 import ./favors { Favor, choose_favors, farewell_toast }
 import ./gossip { Scene, choose_scenes }
 import ./hearing { Reading, hear }
@@ -101,7 +102,12 @@ pub fn Game.respond(edit self, line: Str) -> List<Text> {
 
 pub fn Game.leave(edit self) -> List<Text> {
   @is_over = true
-  ["\"Stay down,\" says the woman at the winch, and the basket takes you home."]
+  helped = @favors.first_items(Resident.all.size).count(favor => favor.is_done())
+  toast = if @is_at_feast() and @favors[@current()].is_done() { ", and gave the toast" } else { "" }
+  departure = "\"Stay down,\" says the woman at the winch, and the basket takes you away. "
+    + "You won over {helped} of the {Resident.all.size} residents{toast}."
+
+  [departure] + farewell.account(@town, @phrasebook.coined.keys(), @exchanges)
 }
 
 fn Game.is_at_feast(self) -> Bool { @favors.size > Resident.all.size }

@@ -211,3 +211,18 @@ test "there's a hint for every need, until none is left" (seed: Int) {
 
   expect game.page("hint").starts_with("Nothing more is needed")
 }
+
+test "leaving says how far the player got" {
+  var game = Game.new(1)
+  expect game.page("leave").contains("You won over 0 of the 6 residents.") and game.is_over
+
+  game = Game.new(1)
+  game.help_everyone()
+  expect game.page("leave").contains("You won over 6 of the 6 residents.")
+
+  game = Game.new(1)
+  game.help_everyone()
+  game.give_toast()
+  expect not game.is_over
+  expect game.page("quit").contains("You won over 6 of the 6 residents, and gave the toast.")
+}

@@ -28,6 +28,11 @@ pub fn lay_out(paragraphs: [Text]) -> Text {
   page
 }
 
+// Returns a list under its heading, or nothing if it has no items.
+pub fn section(heading: Text, items: List<Text>) -> List<Text> {
+  if items.is_empty() { [] } else { [heading] + items }
+}
+
 fn leads_to_item(text: Str) -> Bool { text.starts_with("- ") or text.ends_with(":") }
 
 fn wrap(text: Str, columns: Int) -> List<Text> {

@@ -1,6 +1,7 @@
 // What the visitor has found out so far. It only holds what they've been shown.
 import ./gossip { Scene }
 import ./images { Image, Quality }
+import ./layout { section }
 import ./phrasing { describe_role }
 import ./town { Town }
 import ./trades { Thing }
@@ -53,8 +54,4 @@ pub fn Notebook.pages(self, town: Town) -> List<Text> {
   } else {
     all
   }
-}
-
-fn section(heading: Text, items: List<Text>) -> List<Text> {
-  if items.is_empty() { [] } else { [heading] + items }
 }
