@@ -4,7 +4,7 @@
 // qualities. Other things in the clause are only mentioned.
 import ./images { Event, Image, Owner, Stance }
 import ./trades { Action }
-import ./vocabulary { Link, Noun, Word, read_words }
+import ./vocabulary { Helper, Link, Noun, Word, read_words }
 
 type Clause {
   link: Link = :pause,  // what joins it to the clause before
@@ -38,20 +38,27 @@ pub fn find_images(line: Str) -> List<Image> {
 // Cuts at links, and where a new verb follows a finished image: "cut your knot to fill your spool".
 fn split_clauses(words: [Word]) -> List<Clause> {
   var clauses = List<Clause>(), clause = Clause {}
-  var has_verb = false, has_image = false, is_in_noun_phrase = false
+  var has_verb = false, has_noun = false, has_image = false, is_in_noun_phrase = false
   for word in words {
     is_main_verb = is_verb(word) and not is_in_noun_phrase
+    starts_anew = (has_image and (is_main_verb or word is :exchange))
+      or (has_verb and has_noun and word is :intention)
     if word is :link(link) {
       clauses.push(replace(edit clause, Clause { link }))
       has_verb = false
+      has_noun = false
       has_image = false
-    } else if has_image and (is_main_verb or word is :intention) {
-      clauses.push(replace(edit clause, Clause { words: [word] }))
+    } else if starts_anew {
+      // In a bargain, what follows "for" is what the speaker wants.
+      first = if word is :exchange { Word.desire } else { word }
+      clauses.push(replace(edit clause, Clause { words: [first] }))
       has_verb = is_main_verb
+      has_noun = false
       has_image = false
     } else {
       clause.words.push(word)
       has_verb = has_verb or is_main_verb
+      has_noun = has_noun or word is :noun(_)
       has_image = has_image or (has_verb and word is :noun(_))
     }
 
@@ -208,7 +215,7 @@ fn resolve_pronoun(words: [Word], verb_at: Size?, context: Context) -> Mention? 
   is_acted_on = if verb_at is some(verb) {
     verb < at or not words[verb..].any(word => word is not (:verb(_) | :quality(_) | :adjective(_)))
   } else {
-    words.any(word => word is :adjective(_) | :helper(_))
+    words.any(word => word is :adjective(_) | :helper(_) | :particle)
   }
 
   if is_acted_on { Mention { ..earlier, at, is_aside: false } } else { none }
@@ -216,24 +223,42 @@ fn resolve_pronoun(words: [Word], verb_at: Size?, context: Context) -> Mention? 
 
 fn read_event(words: [Word], subject: Mention, verb_at: Size?, is_negated: Bool) -> Event {
   var event = Event { owner: subject.owner, is_negated }
-  helper = words.filter_map(word => if word is :helper(found) { found } else { none }).last()
-  after = described_action(words[subject.at..])
-  before = described_action(words[..subject.at])
-
+  helper = find_helper(words)
   if verb_at is some(at) {
     apply_verb(edit event, words[at..])
     is_prevented = words[..at].has(:helper(:stop)) or (helper == :keep and words[..at].has(:source))
     if is_prevented { event.is_negated = not is_negated }
-  } else if words.has(:absence) and after is none {
+
+    // To eat a loaf or hold a rope with somebody is to share it.
+    if event.action is some(:shrink | :keep) and words.has(:together) { event.action = :share }
+  } else if words.has(:absence) and described_action(words[subject.at..]) is none {
     event = Event { action: :end, owner: subject.owner }  // "No more knots."
   } else {
-    event.action = (after else helper.map(found => found.action)) else before
+    event.action = implied_action(words, subject)
   }
 
-  is_acted_on = helper is not none or (verb_at is some(at) and at < subject.at)
-  event.is_observation =
-    not is_acted_on and not words.has(:intention) and (words.has(:copula) or verb_at is not none)
+  is_acted_on =
+    helper is not none or (verb_at is some(at) and at < subject.at) or event.action == :share
+  is_stated = words.has(:copula) or words.has(:desire) or verb_at is not none
+  event.is_observation = is_stated and not is_acted_on and not words.has(:intention)
   event
+}
+
+fn find_helper(words: [Word]) -> Helper? {
+  words.filter_map(word => if word is :helper(helper) { helper } else { none }).last()
+}
+
+// Returns what happens in a clause that has no main verb, going by the surest sign first.
+fn implied_action(words: [Word], subject: Mention) -> Action? {
+  before = words[..subject.at]
+  after = words[subject.at..]
+  if words.has(:together) { return :share }
+  if described_action(after) is some(action) { return action }
+  if after.has(:particle) { return :end }
+  if find_helper(words) is some(helper) { return helper.action }
+  if before.has(:portion) or (before.has(:desire) and subject.owner != :unstated) { return :share }
+  if described_action(before) is some(action) { return action }
+  if before.has(:particle) { :end } else { none }
 }
 
 // Returns the action of the first word that describes one, as in "smaller" or "your broken rope".

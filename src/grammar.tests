@@ -64,6 +64,30 @@ test "giving and taking" {
   expect brief("I'll take your knot") == "shrink yours knot"
 }
 
+test "sharing, without a verb for it" {
+  expect brief("Come and have a crumb with me") == "share crumb"
+  expect brief("Eat a crumb with me") == "share crumb"
+  expect brief("Would you like half of my crumb?") == "share mine crumb"
+  expect brief("Let me have a little of your moss") == "share yours moss"
+  expect brief("Let's tie our ropes together") == "share ours rope"
+  expect brief("Step into my hive") == "share mine hive"
+  expect brief("I need your oven") == "share yours oven"
+  expect brief("I'll bake you a fresh loaf for a peek in your oven")
+    == "grow loaf, share yours oven"
+  expect brief("I'll fill your crock in return for your oven")
+    == "grow yours crock, share yours oven"
+  expect brief("You have a big knot") == "sees grow knot"
+}
+
+test "a particle shows what an unknown verb does" {
+  expect brief("Let me pull that vine off you") == "end vine"
+  expect brief("I'll smoke out the swarm") == "end swarm"
+  expect brief("May your rope never run out") == "not end yours rope"
+  expect brief("Your knot is big. I'll prise it out") == "sees grow yours knot, end yours knot"
+  expect brief("I'll blow out your candle") == "end yours candle"
+  expect brief("Come out to my garden") == "share mine garden"
+}
+
 test "negation" {
   expect brief("I won't cut your rope") == "not end yours rope"
   expect brief("I'll never cut or shorten your rope") == "not end yours rope, not shrink yours rope"
@@ -82,6 +106,7 @@ test "several clauses" {
   expect brief("I'll splice your coil and spool") == "mend yours coil, mend yours spool"
   expect brief("I'll cut and splice your rope") == "end yours rope, mend yours rope"
   expect brief("I'll ease your grief and share my rope") == "share mine rope"
+  expect brief("May your knot shrink may your coil grow") == "shrink yours knot, grow yours coil"
   expect brief("Stay, I'll cut your knot") == "end yours knot"
   expect brief("At last, cut your knot") == "end yours knot"
   expect brief("cut the knot, cut the knot") == "end knot"

@@ -60,9 +60,10 @@ fn is_wanted(need: Need, idea: Idea, event: Event) -> Bool {
       and not worn_out.has(Gist { idea, action })
   }
 
-  // "I'll never cut your rope" is a promise to keep it.
+  // "I'll never cut your rope" is a promise to keep it, and "your knot won't last" one to end it.
   if event.is_negated {
-    return need is :comfort(_) and not is_nuisance and may_be_theirs and action is :shrink | :end
+    is_harmful = if is_nuisance { action is :grow | :keep } else { action is :shrink | :end }
+    return need is :comfort(_) and may_be_theirs and is_harmful
   }
 
   match need {

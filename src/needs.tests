@@ -11,6 +11,7 @@ test "there are many ways to ease a wait" {
     "May that snarl wither",
     "Let me bear the tangle with you",
     "No more knots",
+    "Your knot won't last forever",
     "Your knot is huge, but we'll nibble it away",
   )
   expect meets(:comfort(:waiting), remark)

@@ -25,6 +25,13 @@ pub type Word =
   | grab
   | helper(Helper)
   | adjective(Action)
+  | particle  // "Pull it off" does away with a thing, whatever the verb.
+  | together
+  | portion  // "Half of my loaf" and "come into my garden" share a thing without a verb for it.
+  | desire
+  | exchange
+  | alongside
+  | of
   | quality(Quality)
   | possessive(Owner)
   | article
@@ -67,12 +74,12 @@ table other_verbs(action: Action) -> Str {
     """
   :mend   => """
     repair restore heal cure renew revive refresh retie knit darn sew stitch weld caulk plumb unclog
-    unblock unsnarl disentangle wash scrub rinse grease tame calm settle sort solve care
+    unblock unsnarl disentangle wash scrub rinse grease tame calm settle sort solve care weed
     """
   :end    => """
     end break broke broken destroy ruin wreck kill die snap snip slash chop hack tear tore torn rip
-    untie undid undone unpick crack shatter burnt scorch extinguish douse smother blow blew blown
-    block clog plug flush swept weed trample stamp squash swat devour throw threw thrown toss
+    untie undid undone unpick crack shatter burnt scorch extinguish douse smother evaporate
+    block clog plug flush swept trample stamp squash swat devour throw threw thrown toss
     discard dump rid erase vanish disappear lose lost rot bury chase shoo cancel finish
     """
 }
@@ -125,10 +132,16 @@ fn other_words() -> List<(Word, Str)> {
       "big large long wide thick full bright strong deep fat tall huge more plenty endless",
     ),
     (:adjective(:shrink), "small short little less few weak faint loose tiny"),
-    (:adjective(:share), "together between"),
     (:adjective(:keep), "tight firm steady forever"),
     (:adjective(:mend), "whole fresh new straight better"),
     (:adjective(:end), "gone away dead"),
+    (:particle, "off out"),
+    (:together, "together between"),
+    (:portion, "half piece portion peek glimpse come enter step sit invite"),
+    (:desire, "want need have like beg buy"),
+    (:exchange, "for"),
+    (:alongside, "with"),
+    (:of, "of"),
     (:possessive(:mine), "my mine"),
     (:possessive(:yours), "your yours"),
     (:possessive(:ours), "our ours"),
@@ -138,12 +151,12 @@ fn other_words() -> List<(Word, Str)> {
     (:pronoun, "it them"),
     (:negation, "not never cannot dont wont cant nobody nothing neither"),
     (:absence, "no without"),
-    (:copula, "am is are was were be been being has have had seem look feel felt"),
+    (:copula, "am is are was were be been being has had seem look feel felt"),
     (
       :intention,
-      "will shall may might would could can should must let hope wish want promise please to",
+      "will shall may might would could can should must let hope wish promise please to",
     ),
-    (:preposition, "in into on onto with by at like through near inside"),
+    (:preposition, "in into on onto by at through near inside"),
     (:source, "from"),
     (:why, "why"),
     (:link(:pause), "but if then so because while when until unless though although provided"),
@@ -194,7 +207,21 @@ pub fn read_words(line: Str) -> List<Word> {
     }
   }
 
-  words + expand(spelling)
+  words.append(expand(spelling))
+  List.filled_by(words.size, at => in_context(words.get(at - 1), words[at], words.get(at + 1)))
+}
+
+// Settles what a word does when that depends on its neighbors.
+fn in_context(before: Word?, word: Word, after: Word?) -> Word {
+  match (before, word, after) {
+    (_, :alongside, some(:speaker | :listener)) => :together
+    (_, :alongside, _) => :preposition
+    // "A bite of my loaf" offers some, and doesn't threaten the rest.
+    (some(:article), :verb(:shrink) | :adjective(:shrink), some(:of)) => :portion
+    // In "I'll smoke out the swarm", the smoke isn't an image.
+    (some(:intention), :noun(_), some(:particle | :article | :possessive(_))) => :unknown
+    else => word
+  }
 }
 
 // Returns the words in one spelling, which is two for a contraction.

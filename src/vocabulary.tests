@@ -15,7 +15,7 @@ test "endings are taken off" {
 }
 
 test "a word that only looks like another with an ending is unknown" {
-  expect read_words(each("beer", "bed", "need", "thing", "only", "café")) == [:unknown]
+  expect read_words(each("beer", "bed", "heed", "thing", "only", "café")) == [:unknown]
 }
 
 test "contractions, capitals and punctuation" {
