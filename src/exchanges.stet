@@ -47,7 +47,7 @@ fn consequence(reading: Reading) -> Str {
     :hurt => "That was upsetting."
     :worried => "That was worrying."
     :baffled => "So it was taken literally."
-    :attentive if reading.meaning is :idea(_, event) and event.action is none =>
+    :attentive if reading.lacks_action() =>
       "No word that they know said what happens to it. Type `words` for some that do."
     :attentive => "That was understood."
   }

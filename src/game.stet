@@ -210,14 +210,24 @@ fn Game.follow_verdict(
   readings: [Reading],
 ) -> List<Text> {
   name = @listener.called
+  is_worn_out = @is_worn_out(readings)
   match verdict {
     :upset => ["That went badly. (Type `why` to see what it meant here.)"]
     :scattered => ["{name} followed all of that, but has lost track of what you're getting at."]
-    :heard([]) if @is_worn_out(readings) => ["It's kindly meant, but everybody has heard that one."]
+    :heard([]) if is_worn_out => ["It's kindly meant, but everybody has heard that one."]
+    :heard([]) if readings.any(reading => reading.lacks_action()) => [
+      "{name} can picture the thing, but not what happens to it. (Type `words` for some verbs.)",
+    ]
     :heard([]) => ["That isn't what {name} needs to hear. (Type `why` to see what it meant here.)"]
     :heard(met) => {
       apt = readings.filter(reading => met.any(need => need.is_met_by(reading.meaning)))
-      @credit(remark, apt) + @move_on()
+      murmur: List<Text> = if is_worn_out {
+        ["Everybody had heard part of that before."]
+      } else {
+        []
+      }
+
+      murmur + @credit(remark, apt) + @move_on()
     }
   }
 }

@@ -188,6 +188,10 @@ test "the toast can't be one that the town has heard" {
   expect game.page("look").contains("Is everybody down?")
   expect game.page(game.favors[0].thanks.spoken(game.town)).contains("everybody has heard that one")
   expect game.favors[game.current()].met.is_empty()
+  fresh = solution(game.town, game.favors[game.current()].unmet()[1])
+  expect game.page("{fresh}. {game.favors[0].thanks.spoken(game.town)}")
+    .contains("heard part of that")
+  expect game.favors[game.current()].met.size == 1
   expect game.page("go ines").starts_with("You're at the feast, next to Ines.")
 }
 
@@ -225,4 +229,10 @@ test "leaving says how far the player got" {
   game.give_toast()
   expect not game.is_over
   expect game.page("quit").contains("You won over 6 of the 6 residents, and gave the toast.")
+}
+
+test "the player is told at once if their verb wasn't known" {
+  var game = Game.new(1)
+  thing = thing_name(game.town, game.town.metaphors[0].topic.idea(:whole))
+  expect game.page("I'll defenestrate your {thing}").contains("but not what happens to it")
 }

@@ -7,6 +7,9 @@ import ./trades { Action }
 
 pub data Reading { image: Image, meaning: Meaning }
 
+// Says whether an idea was only mentioned, as it is when the verb isn't a known one.
+pub fn Reading.lacks_action(self) -> Bool { @meaning is :idea(_, event) and event.action is none }
+
 pub fn hear(town: Town, remark: Str) -> List<Reading> {
   claim result.map(reading => reading.image) == find_images(remark)
   claim every reading in result { reading.meaning == town.follow(reading.image) }

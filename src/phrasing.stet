@@ -85,6 +85,8 @@ fn describe_sense(sense: Sense, stance: Stance) -> Text {
   }
 }
 
+pub fn capitalized(phrase: Str) -> Text { phrase[..1].upper_ascii() + phrase[1..] }
+
 fn negation(is_negated: Bool) -> Str {
   if is_negated { "not " } else { "" }
 }

@@ -1,6 +1,6 @@
 // Answers `ask`.
 import ./lore
-import ./phrasing { literal_effect }
+import ./phrasing { capitalized, literal_effect }
 import ./residents { Resident, expert_in }
 import ./town { Town }
 import ./trades { Action, Thing }
@@ -17,7 +17,9 @@ pub fn answer(town: Town, asked: Resident, subject: Word?) -> List<Text> {
   name = asked.called
   match subject {
     some(:noun(:thing(thing))) => answer_about_thing(town, asked, thing)
-    some(:quality(quality)) => ["{name} says, \"{lore.about_quality(town, quality)}\""]
+    some(:quality(quality)) => [
+      "\"{capitalized(quality.name)}?\" says {name}. \"{lore.about_quality(town, quality)}\"",
+    ]
     some(:noun(:foreign(foreign))) => [
       "\"It's just the {foreign.name},\" says {name}. \"Is it something else, where you come from?\"",
     ]

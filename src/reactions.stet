@@ -1,7 +1,7 @@
 // How a listener answers each image. They repeat the picture, and respond to what it means.
 import ./hearing { Feeling, Reading, feeling_about }
 import ./images { Event, Image, Owner, Sense, Stance }
-import ./phrasing { idiom, possessive }
+import ./phrasing { capitalized, idiom, possessive }
 import ./residents { Resident }
 import ./topics { Idea }
 import ./vocabulary { read_words }
@@ -46,8 +46,6 @@ fn echo(image: Image) -> Text {
   capitalized(phrase)
 }
 
-fn capitalized(phrase: Str) -> Text { phrase[..1].upper_ascii() + phrase[1..] }
-
 table turned(owner: Owner) -> Owner {
   :mine     => :yours
   :yours    => :mine
@@ -62,11 +60,19 @@ fn respond_to_idea(listener: Resident, idea: Idea, event: Event, feeling: Feelin
   }
 
   if event.action == :share {
-    line = if feeling == :pleased { "The two of us? That's good of you." } else { "Suit yourself." }
+    welcome = if event.owner == :yours {
+      "With you? I don't see why not."
+    } else {
+      "The two of us? That's good of you."
+    }
+
+    line = if feeling == :pleased { welcome } else { "Suit yourself." }
     return "{gesture(idea)}. \"{line}\""
   }
 
-  if event.owner == :mine { return "{gesture(idea)}. \"Well, I hope you manage it.\"" }
+  if event.owner == :mine {
+    return "{gesture(idea)}. \"I'd be glad to see that, for your sake.\""
+  }
 
   is_pleased = feeling == :pleased
   "{manner(listener, is_pleased)}. \"{reply(idea, is_pleased)}\""

@@ -15,6 +15,7 @@ test "a listener repeats the image, and answers its meaning" {
     == `"Smash your barrel?" Odo fingers a neighbor's spare key. "But why would you do that to yourself?"`
   expect answer(:ines, "Share my rope")
     == `"Share your rope?" Ines glances at the town clock. "The two of us? That's good of you."`
+  expect answer(:ines, "Share your rope").ends_with(`"With you? I don't see why not."`)
   expect answer(:marl, "the spool")
     == `"The spool?" Marl leafs ahead through next year's almanac, and waits for you to go on.`
 }

@@ -42,8 +42,8 @@ pub table scenery(resident: Resident) -> Str {
     his knees among the beans, eighty years old and purple with contentment.
     """
   :wren  => """
-    The hives of Humming Ledge are strung out like bells. Wren, who is twelve and has inherited
-    them, wears a veil that comes to her ankles.
+    The hives of Humming Ledge are strung out like bells. Wren is very small, and wears the
+    last beekeeper's veil, which comes to her ankles.
     """
 }
 
