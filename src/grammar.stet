@@ -25,6 +25,7 @@ type Context {
   event: Event? = none,           // for the slack, in "cut your knot and your slack"
   dangling_verb: Action? = none,  // the first verb of "cut and splice your rope"
   is_negated: Bool = false,       // for the second verb of "I won't cut or shorten it"
+  is_wish: Bool = false,          // for the root, in "may your vine grow and your root wither"
 }
 
 // Returns each different image in the line, in order.
@@ -95,13 +96,16 @@ fn read_clause(clause: Clause, edit context: Context) -> List<Image> {
   words = clause.words
   is_linked = clause.link != :pause
   is_negated = has_negation(words) or (clause.link == :either and context.is_negated)
+  is_wish = words.has(:intention) or (is_linked and context.is_wish and not words.has(:copula))
   verb_at = find_main_verb(words)
   mentions = find_mentions(words)
   subject = choose_subject(mentions, verb_at) else resolve_pronoun(words, verb_at, context)
 
-  var found = List<Image>(), next = Context { subject: subject else context.subject, is_negated }
+  var found = List<Image>()
+  var next = Context { subject: subject else context.subject, is_negated, is_wish }
   if subject is some(main) {
     var event = read_event(words, main, verb_at, is_negated)
+    if is_wish { event.is_observation = false }
     is_bare = event.action is none and not event.is_observation and not main.is_aside
     if is_linked and is_bare and not has_negation(words) and context.event is some(earlier) {
       event = Event {
@@ -240,7 +244,7 @@ fn read_event(words: [Word], subject: Mention, verb_at: Size?, is_negated: Bool)
   is_acted_on =
     helper is not none or (verb_at is some(at) and at < subject.at) or event.action == :share
   is_stated = words.has(:copula) or words.has(:desire) or verb_at is not none
-  event.is_observation = is_stated and not is_acted_on and not words.has(:intention)
+  event.is_observation = is_stated and not is_acted_on
   event
 }
 

@@ -116,6 +116,10 @@ test "observations and pronouns" {
   expect brief("Your knot is big, but I'll cut it") == "sees grow yours knot, end yours knot"
   expect brief("Your knot grows. It will shrink.") == "sees grow yours knot, shrink yours knot"
   expect brief("Cut your knot, it will save you") == "end yours knot"
+  expect brief("May your vine grow and your root wither") == "grow yours vine, shrink yours root"
+  expect brief("May your vine grow, and your root be cut") == "grow yours vine, end yours root"
+  expect brief("I'll mend your vine, and your root is weak")
+    == "mend yours vine, sees shrink yours root"
   expect brief("I am cutting your rope") == "end yours rope"
 }
 

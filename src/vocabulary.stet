@@ -151,10 +151,10 @@ fn other_words() -> List<(Word, Str)> {
     (:pronoun, "it them"),
     (:negation, "not never cannot dont wont cant nobody nothing neither"),
     (:absence, "no without"),
-    (:copula, "am is are was were be been being has had seem look feel felt"),
+    (:copula, "am is are was were been being has had seem look feel felt"),
     (
       :intention,
-      "will shall may might would could can should must let hope wish promise please to",
+      "will shall may might would could can should must let hope wish promise please to be",
     ),
     (:preposition, "in into on onto by at through near inside"),
     (:source, "from"),
