@@ -184,6 +184,11 @@ fn Game.say(edit self, remark: Str) -> List<Text> {
   claim @exchanges.size == (old @exchanges).size + 1
   claim @exchanges[@exchanges.size - 1].readings == hear(@town, remark)
 
+  // The listener answers the very meanings that are recorded.
+  claim every at, reading in @exchanges[@exchanges.size - 1].readings {
+    result.get(at) == react(old @listener, reading)
+  }
+
   readings = hear(@town, remark)
   edit favor = @favors[@current()]
   verdict: Verdict? = if readings.is_empty() or favor.is_done() {

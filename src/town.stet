@@ -77,6 +77,12 @@ pub fn Town.sense_of(self, quality: Quality) -> Sense? {
 
 // Returns what an image means here.
 pub fn Town.follow(self, image: Image) -> Meaning {
+  claim never panics
+
+  // Down is safe and up is dangerous, in every town.
+  claim if image is :quality(:down, stance) { result == :sense(:safe, stance) }
+  claim if image is :quality(:up, stance) { result == :sense(:dangerous, stance) }
+
   match image {
     :figure(thing, event) => if @idea_of(thing) is some(idea) {
       :idea(idea, event)
@@ -94,6 +100,8 @@ pub fn Town.follow(self, image: Image) -> Meaning {
 
 // Returns the image that a resident would use, or none if the town has no metaphor for it.
 pub fn Town.express(self, meaning: Meaning) -> Image? {
+  claim never panics
+
   // Anything at all about one of the town's topics can be said, and is understood as it was meant.
   claim if meaning is :idea(idea, _) {
     (result is not none) == @metaphors.any(metaphor => metaphor.topic == idea.topic)
