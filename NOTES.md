@@ -15,3 +15,19 @@
 4. Whenever I'm misunderstood, I can find out afterward what image I used and what it means here.
 5. Down is always safe, and up is always dangerous.
 6. Nobody is won over by something that hurts them, and nothing that I say can make the game unwinnable.
+
+## Other rules
+- A town has three metaphors, out of six trades and six topics, and one pair of qualities for honest
+  and deceitful. Any other thing or quality is taken literally, which puzzles but doesn't offend.
+- A metaphor matches five parts by role: the whole, the everyday part, the nuisance, where more comes
+  from, and what's kept from before. Which thing plays which role varies between towns.
+- One part of each metaphor is left out of the overheard scenes, to be worked out by asking.
+- Any known verb goes with any thing. A verb grows, shrinks, shares, keeps, mends or ends it.
+- Naming an idea outright, as in "I'll ease your grief", moves nobody.
+- A favor's needs can be met over several remarks, in any order.
+- One image beside the point is allowed. With two, the remark is followed but meets no need, so that
+  listing every thing doesn't work.
+- Observing that something is bad ("your knot is big") doesn't hurt. Promising or wishing it does.
+- An expression is new if neither the town's stock sayings nor an earlier success of yours does the
+  same to the same thing. A synonym isn't new. Only the toast has to be new.
+- The end of the input ends the visit, as `leave` does.
