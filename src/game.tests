@@ -236,3 +236,24 @@ test "the player is told at once if their verb wasn't known" {
   thing = thing_name(game.town, game.town.metaphors[0].topic.idea(:whole))
   expect game.page("I'll defenestrate your {thing}").contains("but not what happens to it")
 }
+
+// Returns the reply to a remark, and then its explanation.
+fn said_in(town: Int, resident: Resident, remark: Str) -> Text {
+  var game = Game.new(town)
+  _ = game.page("go {resident.name}")
+  "{game.page(remark)}\n{game.page("why")}"
+}
+
+test "putting rope on Ines's coil gives her hope" {
+  page =
+    said_in(12, :ines, each("I'll add rope to your coil", "I'll wind more rope onto your coil"))
+  expect page.starts_with(`"Thicken my coil?" Ines swings her feet.`)
+  expect page.contains("- Image: your coil, made bigger.") and page.count("- Image:") == 1
+  expect page.ends_with("It did this: Offer to strengthen Ines's hope.")
+}
+
+test "honey fills a comb, and a loaf an oven" {
+  expect said_in(7, :wren, "I'll pour honey into your comb")
+    .ends_with("It did this: Offer to strengthen Wren's trust.")
+  expect said_in(7, :tobit, "I'll put a loaf in your oven").starts_with(`"Stoke my oven?"`)
+}
