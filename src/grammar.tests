@@ -1,3 +1,6 @@
+import ./phrasing { possessive }
+import ./trades { Thing, Trade }
+
 // Writes the images briefly, as in "not end yours knot, down".
 fn brief(line: Str) -> Text {
   find_images(line).map(image => brief_image(image)).join(", ")
@@ -148,4 +151,43 @@ test "words in any order can be read" (words: List<Word>) {
 test "any text can be read" (line: Text) {
   found = find_images(line)
   expect Set.of(found).size == found.size
+}
+
+table names_of_whole(trade: Trade) -> Str {
+  :rope       => "rope cord twine"
+  :plumbing   => "pipe plumbing water"
+  :baking     => "loaf loaves bread"
+  :lighting   => "lamp lamplight fire"
+  :gardening  => "garden water"
+  :beekeeping => "hive bees"
+}
+
+// Lists some ways to name a thing's own stuff.
+fn own_stuff(thing: Thing) -> List<Text> {
+  names = "{thing.name} {names_of_whole(thing.trade)} {if thing == :comb { "honey" } else { "" }}"
+  measures: List<Text> = ["", "some ", "the ", "more ", "a little ", "a bit of lovely fresh "]
+  names.words().list().flat_map(name => measures.map(measure => "{measure}{name}"))
+}
+
+// Expects the phrase to do just this to the thing that follows it, for any owner, and negated too.
+fn expect_effect(phrase: Str, thing: Thing, action: Action?) {
+  for owner in Owner.all {
+    for is_negated in [false, true] {
+      line =
+        "{if is_negated { "I won't" } else { "I'll" }} {phrase} {possessive(owner)} {thing.name}"
+      image = Image.figure(thing, Event { action, owner, is_negated })
+      expect (line, find_images(line)) == (line, [image])
+    }
+  }
+}
+
+test "whatever its own stuff is put into is what grows" {
+  thing = each(Thing.all)
+  for stuff in own_stuff(thing) {
+    for verb in "add put pour wind throw".words() {
+      for preposition in "to in into on onto".words() {
+        expect_effect("{verb} {stuff} {preposition}", thing, :grow)
+      }
+    }
+  }
 }
