@@ -3,8 +3,9 @@
 // A line is cut into clauses. Each pictures one thing, with what happens to it, and any number of
 // qualities. Other things in the clause are only mentioned.
 import ./images { Event, Image, Owner, Stance }
+import ./objects { settle_objects }
 import ./trades { Action }
-import ./vocabulary { Helper, Link, Noun, Word, read_words }
+import ./vocabulary { Contents, Helper, Link, Noun, Word, read_tokens }
 
 type Clause {
   link: Link = :pause,  // what joins it to the clause before
@@ -17,6 +18,7 @@ type Mention {
   owner: Owner,
   at: Size,
   is_aside: Bool = false,  // It follows a preposition, as in "with my coil".
+  contents: Contents? = none,
 }
 
 // What a clause may borrow from those before it.
@@ -31,7 +33,8 @@ type Context {
 // Returns each different image in the line, in order.
 pub fn find_images(line: Str) -> List<Image> {
   var found = Set<Image>(), context = Context {}
-  for clause in split_clauses(read_words(line)) { found.extend(read_clause(clause, edit context)) }
+  words = settle_objects(read_tokens(line))
+  for clause in split_clauses(words) { found.extend(read_clause(clause, edit context)) }
 
   found.keys()
 }
@@ -114,7 +117,8 @@ fn read_clause(clause: Clause, edit context: Context) -> List<Image> {
       }
     }
 
-    if is_linked and verb_at == 0 and context.dangling_verb is some(action) {
+    shares_object = is_linked and verb_at == 0 and main.contents is none
+    if shares_object and context.dangling_verb is some(action) {
       found.push(picture(main.noun, Event { ..event, action, is_negated: context.is_negated }))
     }
 
@@ -170,8 +174,10 @@ fn describes_speaker(words: [Word]) -> Bool {
 
 fn find_mentions(words: [Word]) -> List<Mention> {
   var mentions = List<Mention>(), owner = Owner.unstated, is_aside = false
+  var contents: Contents? = none
   for at, word in words {
     match word {
+      :holder(held) => contents = held
       :possessive(whose) => owner = whose
       :article => owner = :unstated
       :preposition | :source => is_aside = true
@@ -180,7 +186,7 @@ fn find_mentions(words: [Word]) -> List<Mention> {
         is_aside = false
       }
       :noun(noun) => {
-        mentions.push(Mention { noun, owner, at, is_aside })
+        mentions.push(Mention { noun, owner, at, is_aside, contents: contents.take() })
         owner = :unstated
         is_aside = false
       }

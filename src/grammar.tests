@@ -191,3 +191,23 @@ test "whatever its own stuff is put into is what grows" {
     }
   }
 }
+
+test "putting stuff in, in other words" {
+  expect brief("Let me gently pour cold water back into your poor broken cistern")
+    == "grow yours cistern, cold"
+  expect brief("I'll put a loaf of bread in your oven") == "grow yours oven"
+  expect brief("I'll put a little in your barrel") == "grow yours barrel"
+  expect brief("I'll add no more rope to your knot") == "not grow yours knot"
+  expect brief("Stop putting rope on your knot") == "not grow yours knot"
+  expect brief("I'll add rope to your coil and your spool") == "grow yours coil, grow yours spool"
+  expect brief("I'll cut your knot to add rope to your coil") == "end yours knot, grow yours coil"
+  expect brief("I'll cut and wind rope onto your coil") == "grow yours coil"
+}
+
+test "a part, or stuff that has an owner, is still what the verb acts on" {
+  expect brief("I'll add a knot to your rope") == "grow knot, yours rope"
+  expect brief("I'll add my rope to your coil") == "grow mine rope, yours coil"
+  expect brief("I'll pour honey into your hive") == "share yours comb"
+  expect brief("I'll throw a loaf in your cistern") == "end loaf, yours cistern"
+  expect brief("I'll throw out the bread in your oven") == "end loaf, yours oven"
+}

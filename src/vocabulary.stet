@@ -46,7 +46,23 @@ pub type Word =
   | source
   | why
   | link(Link)
+  | holder(Contents)  // It stands for "rope to" in "add rope to your coil". See objects.stet.
   | unknown
+
+// What a sentence puts in a thing.
+pub type Contents = own_stuff
+
+// What a word does in a phrase such as "pour water into", apart from anything that it does alone.
+pub type Cue =
+  | moving  // These verbs carry something in whichever direction the preposition says.
+  | into
+  | within
+  | out_of
+  | water
+  | amount
+  | filler  // These words change nothing, and are never an object.
+
+pub data Token { word: Word, cue: Cue? = none }
 
 // Lists the verbs that have an action, besides those that residents use of some thing.
 table other_verbs(action: Action) -> Str {
@@ -165,6 +181,22 @@ fn other_words() -> List<(Word, Str)> {
   ]
 }
 
+table cue_words(cue: Cue) -> Str {
+  :moving => "add put pour wind wound throw threw thrown toss dump spill spilt scatter pump"
+  :into   => "to into onto"
+  :within => "in on inside within upon over"
+  :out_of => "from off out away"
+  :water  => "water"
+  :amount => """
+    some any little bit few more lot plenty much half piece portion length inch foot feet yard slice
+    bite sip pinch drop handful spoonful cupful bucketful
+    """
+  :filler => """
+    all both just right back now soon again also too very really gently slowly quickly quietly
+    carefully gladly happily softly deeply neatly
+    """
+}
+
 // Lists every spelling with its meaning.
 fn entries() -> List<(Text, Word)> {
   var groups = List<(Word, Text)>()
@@ -189,26 +221,43 @@ fn entries() -> List<(Text, Word)> {
   all
 }
 
-const dictionary: Map<Text, Word> = Map.of_pairs(entries())
+fn build_dictionary() -> Map<Text, Token> {
+  var tokens = Map<Text, Token>()
+  for (spelling, word) in entries() { tokens[spelling] = Token { word } }
+  for cue in Cue.all {
+    for spelling in cue_words(cue).words() {
+      tokens.get_or_insert(spelling, Token { word: :unknown }).cue = cue
+    }
+  }
+
+  tokens
+}
+
+const dictionary: Map<Text, Token> = build_dictionary()
+
+pub fn read_words(line: Str) -> List<Word> { read_tokens(line).map(token => token.word) }
 
 // Returns the words of a line, without regard to case. Punctuation becomes links.
-pub fn read_words(line: Str) -> List<Word> {
-  var words = List<Word>(), spelling = ""
+pub fn read_tokens(line: Str) -> List<Token> {
+  var tokens = List<Token>(), spelling = ""
   for char in unicode.lower(line).chars {
     if char is '\'' | '’' {
       spelling.push('\'')
     } else if unicode.is_letter(char) {
       spelling.push_char(char)
     } else {
-      words.append(expand(spelling))
+      tokens.append(expand(spelling))
       spelling.clear()
-      if char == ',' { words.push(:link(:also)) }
-      if char is '.' | ';' | ':' | '!' | '?' | '—' { words.push(:link(:pause)) }
+      if char == ',' { tokens.push(Token { word: :link(:also) }) }
+      if char is '.' | ';' | ':' | '!' | '?' | '—' { tokens.push(Token { word: :link(:pause) }) }
     }
   }
 
-  words.append(expand(spelling))
-  List.filled_by(words.size, at => in_context(words.get(at - 1), words[at], words.get(at + 1)))
+  tokens.append(expand(spelling))
+  List.filled_by(tokens.size, at => {
+    word = in_context(tokens.get(at - 1)?.word, tokens[at].word, tokens.get(at + 1)?.word)
+    Token { ..tokens[at], word }
+  })
 }
 
 // Settles what a word does when that depends on its neighbors.
@@ -225,33 +274,35 @@ fn in_context(before: Word?, word: Word, after: Word?) -> Word {
 }
 
 // Returns the words in one spelling, which is two for a contraction.
-fn expand(quoted: Str) -> List<Word> {
+fn expand(quoted: Str) -> List<Token> {
   spelling = quoted.trim_chars("'")
   if spelling.is_empty() { return [] }
-  if spelling.ends_with("n't") { return [:negation] }
+  if spelling.ends_with("n't") { return [Token { word: :negation }] }
 
   (base, ending) = spelling.cut('\'')
-  word = look_up(base)
+  token = look_up(base)
   match ending else "" {
-    "ll" | "d" => [word, :intention]
-    "m" | "re" | "ve" => [word, :copula]
-    "s" if word is :pronoun | :article => [word, :copula]
-    else => [word]
+    "ll" | "d" => [token, Token { word: :intention }]
+    "m" | "re" | "ve" => [token, Token { word: :copula }]
+    "s" if token.word is :pronoun | :article => [token, Token { word: :copula }]
+    else => [token]
   }
 }
 
-fn look_up(spelling: Str) -> Word {
-  if dictionary.get(spelling) is some(word) { return word }
-  if Idea.from_name(spelling) is some(idea) { return :plain(idea) }
+fn look_up(spelling: Str) -> Token {
+  if dictionary.get(spelling) is some(token) { return token }
+  if Idea.from_name(spelling) is some(idea) { return Token { word: :plain(idea) } }
 
   for ending in Ending.all {
     stem = spelling.strip_suffix(ending.name) else continue
     for base in base_forms(stem) {
-      if dictionary.get(base) is some(word) and can_take(word, ending) { return word }
+      token = dictionary.get(base) else continue
+      if can_take(token.word, ending) { return token }
+      if cue_can_take(token.cue, ending) { return Token { ..token, word: :unknown } }
     }
   }
 
-  :unknown
+  Token { word: :unknown }
 }
 
 type Ending = s | es | ed | ing | er | est | ly
@@ -262,6 +313,12 @@ table can_take(word: Word, ending: Ending) -> Bool {
   :adjective(_) or :verb(_) | :er or :est => true
   :quality(_)               | _           => true
   _                         | _           => false
+}
+
+table cue_can_take(cue: Cue?, ending: Ending) -> Bool {
+  some(:moving) | :s or :es or :ed or :ing => true
+  some(:amount) | :s or :es                => true
+  _             | _                        => false
 }
 
 // Lists what a stem may have been before it took an ending, as in splic-ing, dri-ed or cutt-ing.

@@ -1,6 +1,11 @@
 test "no spelling has two meanings" {
-  clashes = entries().filter(((spelling, word)) => dictionary.get(spelling) != word)
+  clashes = entries().filter(((spelling, word)) => dictionary.get(spelling)?.word != word)
   expect clashes == []
+}
+
+test "no spelling has two cues" {
+  cue = each(Cue.all)
+  expect cue_words(cue).words().filter(spelling => look_up(spelling).cue != cue) == []
 }
 
 test "endings are taken off" {
