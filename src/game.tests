@@ -257,3 +257,16 @@ test "honey fills a comb, and a loaf an oven" {
     .ends_with("It did this: Offer to strengthen Wren's trust.")
   expect said_in(7, :tobit, "I'll put a loaf in your oven").starts_with(`"Stoke my oven?"`)
 }
+
+test "cutting rope from Ines's coil weakens her hope, and promising not to is a comfort" {
+  page = said_in(12, :ines, "I'll cut some rope from your coil")
+  expect page.starts_with(`"Unwind my coil?" Ines climbs one rung further from you.`)
+  expect page.contains("- Image: your coil, made smaller.") and page.count("- Image:") == 1
+  expect said_in(12, :ines, "I'll never cut rope from your coil")
+    .ends_with("It did this: Offer to strengthen Ines's hope.")
+}
+
+test "draining water from Hessa's puddle eases her pain" {
+  expect said_in(12, :hessa, "I'll drain the water from your puddle")
+    .contains("- Image: your puddle, made smaller. Meaning: to ease your pain.")
+}
