@@ -211,3 +211,15 @@ test "a part, or stuff that has an owner, is still what the verb acts on" {
   expect brief("I'll throw a loaf in your cistern") == "end loaf, yours cistern"
   expect brief("I'll throw out the bread in your oven") == "end loaf, yours oven"
 }
+
+test "whatever its own stuff, or an amount, is taken out of is what shrinks" {
+  thing = each(Thing.all)
+  amounts: List<Text> = ["a little", "some", "half", "a tiny bit", "a slice", "a few inches"]
+  for stuff in own_stuff(thing) + amounts {
+    for verb in "take cut remove drain pull pour".words() {
+      for preposition in ["from", "off", "out of"] {
+        expect_effect("{verb} {stuff} {preposition}", thing, :shrink)
+      }
+    }
+  }
+}
