@@ -15,7 +15,8 @@
 4. Whenever I'm misunderstood, I can find out afterward what image I used and what it means here.
 5. Down is always safe, and up is always dangerous.
 6. Nobody is won over by something that hurts them, and nothing that I say can make the game unwinnable.
-7. Whichever thing I put its own stuff into, that thing is what grows, in every town.
+7. Whichever thing I put its own stuff into or take it out of, that thing is what grows or shrinks, in
+   every town.
 
 ## Other rules
 - A town has three metaphors, out of six trades and six topics, and one pair of qualities for honest
@@ -26,7 +27,8 @@
 - Any known verb goes with any thing. A verb grows, shrinks, shares, keeps, mends or ends it.
 - A thing's own stuff is its trade's whole or the thing itself, under any name, or water for plumbing
   and the garden, with no "my", "your" or "our". Adding, putting, pouring, winding or throwing it, or
-  an amount such as "a little", to, in or on the thing makes the thing bigger. The stuff is no image.
+  an amount such as "a little", to, in or on the thing makes the thing bigger. Taking it from, off or
+  out of the thing makes the thing smaller, even if it's mine. The stuff is no image of its own.
 - Any other thing that's named as a verb's object is what the verb acts on: "add a knot to your rope".
 - Naming an idea outright, as in "I'll ease your grief", moves nobody.
 - A favor's needs can be met over several remarks, in any order.

@@ -223,3 +223,28 @@ test "whatever its own stuff, or an amount, is taken out of is what shrinks" {
     }
   }
 }
+
+test "taking stuff out, in other words" {
+  expect brief("I'll prise some wax out of your comb") == "end wax, yours comb"
+  expect brief("I'll prise some honey out of your comb") == "shrink yours comb"
+  expect brief("Slice a little off your loaf") == "shrink yours loaf"
+  expect brief("I'll draw water from your puddle") == "shrink yours puddle"
+  expect brief("I'll cut the rope away from your knot") == "shrink yours knot"
+  expect brief("I'll stop them taking rope from your coil") == "not shrink yours coil"
+}
+
+test "one act may have several places" {
+  expect brief("I'll pour water from my barrel into your cistern")
+    == "shrink mine barrel, grow yours cistern"
+  expect brief("I won't cut rope off your coil and off your spool")
+    == "not shrink yours coil, not shrink yours spool"
+  expect brief("I'll pour water into your barrel in my garden") == "grow yours barrel, mine garden"
+}
+
+test "stuff from a thing isn't always taken from it" {
+  expect brief("I love the bread from your oven") == "loaf, yours oven"
+  expect brief("I'll spin rope from your spool") == "grow rope, yours spool"
+  expect brief("Let me borrow a little from your coil") == "share yours coil"
+  expect brief("I'll cut your rope from your coil") == "end yours rope, yours coil"
+  expect brief("I'll get rid of the rope on your coil") == "end rope, yours coil"
+}

@@ -2,7 +2,7 @@
 //
 // Such a phrase is reworded to act on the thing that holds the object, as if it were "thicken your
 // coil". So the rest of the grammar treats it like any other.
-import ./trades { Thing }
+import ./trades { Action, Thing }
 import ./vocabulary { Cue, Token, Word }
 
 // "Onto your big coil", as positions in a list of tokens.
@@ -11,6 +11,7 @@ type Place {
   name_start: Size,  // The prepositions come before this, and the thing's name from here on.
   end: Size,
   direction: Cue?,
+  has_particle: Bool,  // It has "off", "out" or "away".
   thing: Thing,
 }
 
@@ -29,15 +30,22 @@ type Act {
 
 pub fn settle_objects(tokens: [Token]) -> List<Word> {
   var words = List<Word>(), done = 0
+  var act: Act? = none
   while find_place(tokens, done) is some(place) {
     lead = tokens[done..place.start]
-    if read_act(lead) is some(act) and act.fills(place) {
-      words.append(words_of(lead[..act.start]))
-      words.push(:verb(:grow))
-      words.append(words_of(tokens[done + act.start..place.name_start]).filter(outlives_object))
+    is_further_place = done > 0 and leads_on(lead, place)
+    if not is_further_place { act = read_act(lead) }
+
+    phrase = tokens[done..place.name_start]
+    if act is some(current) and current.change_to(place) is some(action) {
+      start = if is_further_place { 0 } else { current.start }
+      words.append(words_of(phrase[..start]))
+      if is_further_place { words.push(:link(:either)) }  // This link carries a negation on.
+      words.push(:verb(action))
+      words.append(words_of(phrase[start..]).filter(outlives_object))
       words.push(:holder(:own_stuff))
     } else {
-      words.append(words_of(tokens[done..place.name_start]))
+      words.append(words_of(phrase))
     }
 
     words.append(words_of(tokens[place.name_start..place.end]))
@@ -47,6 +55,13 @@ pub fn settle_objects(tokens: [Token]) -> List<Word> {
   words + words_of(tokens[done..])
 }
 
+// One act serves both places in "from my barrel into your pipe", or "off my coil and off my spool".
+fn leads_on(lead: [Token], place: Place) -> Bool {
+  if lead.is_empty() { return place.direction is some(:into | :out_of) }
+
+  lead.all(token => token.word is :link(:also | :either))
+}
+
 fn words_of(tokens: [Token]) -> List<Word> { tokens.map(token => token.word) }
 
 // "Pour cold water" still has its quality, and "add no rope" its negation.
@@ -54,11 +69,22 @@ fn outlives_object(word: Word) -> Bool {
   word is :quality(_) | :negation | :absence | :together | :speaker | :listener
 }
 
-fn Act.fills(self, place: Place) -> Bool {
-  @verb.cue == :moving
-    and not @is_away
-    and place.direction is some(:into | :within)
-    and @is_stuff_of(place.thing)
+// Returns what the act does to the thing, if it moves the thing's own stuff.
+fn Act.change_to(self, place: Place) -> Action? {
+  if not @is_stuff_of(place.thing) { return none }
+
+  match place.direction {
+    some(:into | :within) if @verb.cue == :moving and not @is_away => :grow
+    some(:out_of) if @takes_from(place) => :shrink
+    else => none
+  }
+}
+
+// "I love the bread from your oven" takes nothing, so an unknown verb needs a particle.
+fn Act.takes_from(self, place: Place) -> Bool {
+  @verb.word is :verb(:shrink | :end) | :grab
+    or @verb.cue is some(:moving | :taking | :amount)
+    or (not is_verb(@verb) and (place.has_particle or @is_away))
 }
 
 fn Act.is_stuff_of(self, holder: Thing) -> Bool {
@@ -79,8 +105,15 @@ fn find_place(tokens: [Token], from: Size) -> Place? {
     if not is_preposition(tokens[at]) {
       start = at + 1
     } else if find_thing(tokens[at + 1..]) is some((thing, size)) {
-      direction = direction_of(tokens[start..at + 1])
-      return Place { start, name_start: at + 1, end: at + 1 + size, direction, thing }
+      prepositions = tokens[start..at + 1]
+      return Place {
+        start,
+        name_start: at + 1,
+        end: at + 1 + size,
+        direction: direction_of(prepositions),
+        has_particle: prepositions.any(is_particle),
+        thing,
+      }
     }
   }
 
@@ -88,6 +121,8 @@ fn find_place(tokens: [Token], from: Size) -> Place? {
 }
 
 fn is_preposition(token: Token) -> Bool { token.cue is some(:into | :within | :out_of) }
+
+fn is_particle(token: Token) -> Bool { token.cue == :out_of and token.word != :source }
 
 // "Out onto" leads in, and "from inside" leads out.
 fn direction_of(prepositions: [Token]) -> Cue? {
@@ -128,7 +163,7 @@ fn read_act(lead: [Token]) -> Act? {
     head: try head_of(first_phrase(object)),
     things: Set.of(object.filter_map(token => thing_in(token))),
     is_owned: object.any(token => token.word is :possessive(_)),
-    is_away: object.any(token => token.cue == :out_of),
+    is_away: object.any(is_particle),
   }
 }
 
@@ -139,15 +174,18 @@ fn thing_in(token: Token) -> Thing? {
 // Returns the position of the verb that the last words belong to. What comes after one verb is its
 // object, even if it looks like another, as in "pour water".
 fn find_verb(lead: [Token]) -> Size? {
-  var found: Size? = none, is_in_noun_phrase = false
+  var found: Size? = none, has_noun = false, is_in_noun_phrase = false
   for at, token in lead {
-    if token.word is :link(_) {
+    is_known = found is some(earlier) and is_verb(lead[earlier])
+    if token.word is :link(_) or (token.word == :intention and (has_noun or not is_known)) {
       found = none
-    } else if is_verb(token) and not is_in_noun_phrase {
-      is_object = found is some(earlier) and is_object_of(lead[earlier], lead[at - 1], token)
-      if not is_object { found = at }
+      has_noun = false
+    } else if not is_in_noun_phrase and begins_act(lead, at, found) {
+      found = at
+      has_noun = false
     }
 
+    has_noun = has_noun or token.word is :noun(_)
     is_in_noun_phrase =
       token.word is :article | :possessive(_) | :of or (is_in_noun_phrase and can_describe(token))
   }
@@ -155,15 +193,22 @@ fn find_verb(lead: [Token]) -> Size? {
   found
 }
 
-fn is_verb(token: Token) -> Bool {
-  token.word is :verb(_) | :give | :grab | :helper(_) or token.cue == :moving
+fn begins_act(lead: [Token], at: Size, earlier: Size?) -> Bool {
+  token = lead[at]
+  verb_at = earlier
+    else return is_verb(token) or (token.word is :unknown | :quality(_) and token.cue is none)
+
+  if not is_verb(token) or token.cue is some(:water | :amount) { return false }
+
+  not is_verb(lead[verb_at])
+    or lead[verb_at].word is :helper(_)
+    or lead[at - 1].word is :intention | :speaker | :noun(_)
+    or lead.get(at + 1)?.word == :of  // "Get rid of", or "take care of".
 }
 
-// Says whether a word that could be a verb is part of an earlier verb's object.
-fn is_object_of(verb: Token, before: Token, token: Token) -> Bool {
-  if token.cue is some(:water | :amount) { return true }
-
-  verb.word is not :helper(_) and before.word is not (:intention | :speaker | :noun(_))
+// Says whether the game knows this as a verb.
+fn is_verb(token: Token) -> Bool {
+  token.word is :verb(_) | :give | :grab | :helper(_) or token.cue is some(:moving | :taking)
 }
 
 fn can_describe(token: Token) -> Bool {

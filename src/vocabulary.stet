@@ -49,12 +49,13 @@ pub type Word =
   | holder(Contents)  // It stands for "rope to" in "add rope to your coil". See objects.stet.
   | unknown
 
-// What a sentence puts in a thing.
+// What a sentence puts in a thing, or takes out of it.
 pub type Contents = own_stuff
 
 // What a word does in a phrase such as "pour water into", apart from anything that it does alone.
 pub type Cue =
   | moving  // These verbs carry something in whichever direction the preposition says.
+  | taking
   | into
   | within
   | out_of
@@ -182,7 +183,11 @@ fn other_words() -> List<(Word, Str)> {
 }
 
 table cue_words(cue: Cue) -> Str {
-  :moving => "add put pour wind wound throw threw thrown toss dump spill spilt scatter pump"
+  :moving => """
+    add put pour wind wound throw threw thrown toss dump spill spilt scatter pump get got scoop
+    shovel ladle spoon
+    """
+  :taking => "pull draw drew drawn dig dug gather harvest collect fetch extract subtract withdraw"
   :into   => "to into onto"
   :within => "in on inside within upon over"
   :out_of => "from off out away"
@@ -316,9 +321,9 @@ table can_take(word: Word, ending: Ending) -> Bool {
 }
 
 table cue_can_take(cue: Cue?, ending: Ending) -> Bool {
-  some(:moving) | :s or :es or :ed or :ing => true
-  some(:amount) | :s or :es                => true
-  _             | _                        => false
+  some(:moving) or some(:taking) | :s or :es or :ed or :ing => true
+  some(:amount)                  | :s or :es                => true
+  _                              | _                        => false
 }
 
 // Lists what a stem may have been before it took an ending, as in splic-ing, dri-ed or cutt-ing.
