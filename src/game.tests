@@ -270,3 +270,29 @@ test "draining water from Hessa's puddle eases her pain" {
   expect said_in(12, :hessa, "I'll drain the water from your puddle")
     .contains("- Image: your puddle, made smaller. Meaning: to ease your pain.")
 }
+
+test "ridding Hessa's cistern of a leak or mud restores her sleep" {
+  remark = each(
+    "I'll plug the leak in your cistern",
+    "I'll stop the leak in your cistern",
+    "I'll clear the mud from your cistern",
+  )
+  page = said_in(12, :hessa, remark)
+  expect page.starts_with(`"Patch my cistern?" Hessa very nearly smiles.`)
+  expect page.contains("- Image: your cistern, put right. Meaning: to restore your sleep.")
+  expect page.ends_with("It did this: Offer to prolong Hessa's sleep.")
+}
+
+test "the player is told if their verb's object wasn't known" {
+  page = said_in(12, :hessa, "I'll chase the gulls from your cistern")
+  expect page.starts_with(`"My cistern?" Hessa yawns, and waits for you to go on.`)
+  expect page.contains("Hessa can picture the thing, but not what happens to it.")
+  expect page.contains("- Image: your cistern. Meaning: your sleep.")
+  expect said_in(12, :ines, "I'll throw a log on your ember").contains("- Image: your ember. ")
+}
+
+test "a thing that's the verb's object is still what it acts on" {
+  expect said_in(12, :hessa, "I'll empty your cistern").starts_with(`"Burst my cistern?"`)
+  expect said_in(12, :ines, "I'll add a knot to your rope").starts_with(`"Double the knot?"`)
+  expect said_in(12, :ines, "I'll cut the knot from your rope").starts_with(`"Undo my knot?"`)
+}
