@@ -248,3 +248,72 @@ test "stuff from a thing isn't always taken from it" {
   expect brief("I'll cut your rope from your coil") == "end yours rope, yours coil"
   expect brief("I'll get rid of the rope on your coil") == "end rope, yours coil"
 }
+
+test "whatever a trouble is removed from is put right" {
+  thing = each(Thing.all)
+  for trouble in "leak leaks hole holes crack cracks mud dirt dust weeds".words() {
+    for verb in "stop plug lessen reduce remove clear fix".words() {
+      for preposition in "in on from".words() {
+        expect_effect("{verb} {trouble} {preposition}", thing, :mend)
+        expect_effect("{verb} the big {trouble} {preposition}", thing, :mend)
+      }
+    }
+  }
+}
+
+// Some of these have a word in them that means something alone.
+const unknown_objects: List<Text> = [
+  "gulls",
+  "a log",
+  "a little fly",
+  "some dead mice",
+  "the rot",
+  "the water rats",
+  "the mud crabs",
+  "the gulls that are nesting",
+  "the gulls I hate",
+  "your grief",
+  "them",
+]
+
+test "whatever the verb, a thing that holds an unknown object is only mentioned" {
+  thing = each(Thing.all)
+  verbs = Action.all.map(action => thing.verb(action)) + "throw put take stop keep".words().list()
+  for verb in verbs {
+    for object in unknown_objects + ["the {thing.name} mites"] {
+      for preposition in ["in", "on", "to", "from", "off", "out of", "away from", "around"] {
+        expect_effect("{verb} {object} {preposition}", thing, none)
+      }
+    }
+  }
+}
+
+test "what's done to an unknown object never harms the thing where it is" (
+  thing: Thing,
+  verb_source: Thing,
+  action: Action,
+) {
+  verb = verb_source.verb(action)
+  place = "your {thing.name}"
+  for object in ["the gulls", "a little log", "the dead mice", "the gulls and the rats"] {
+    lines: List<Text> = [
+      "I'll scare {object} off {place}",
+      "I'll scare {object} away from {place}",
+      "I'll {verb} {object} on {place} away",
+      "I'll {verb} and kill {object} in {place}",
+      "I'll {verb} {object} infesting {place}",
+      "I'll {verb} {object} from the side of {place}",
+      "I'll {verb} {object} from the seeds of {place}",
+      "I'll {verb} {object} off the wax and off {place}",
+      "I'll burn the hatchet and {verb} {object} from {place}",
+      "May {object} in {place} vanish",
+      "May {object} be chased from {place}",
+      "There's {object} on {place}. I'll {verb} it",
+    ]
+    for line in lines {
+      harms = find_images(line)
+        .filter(image => image is :figure(_, event) and event.action is some(:shrink | :end))
+      expect (line, harms) == (line, [])
+    }
+  }
+}
