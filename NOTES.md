@@ -7,6 +7,9 @@
 - The spec doesn't say how much English has to be understood. The game knows a fixed vocabulary,
   which combines freely, and passes over other words. It says so when that leaves it nothing to follow.
 - The spec gives no ending, and doesn't ask for saved games. A visit is one sitting, and can't be lost.
+- With an unknown object "the thing is only mentioned", says the ticket, but its examples are all of
+  harm. I apply it to every verb, so "plant beans in your garden" no longer makes the garden bigger,
+  and "take a walk in my garden" no longer shares it. Should a kind verb still count?
 
 ## Rules that must always hold
 1. An image means the same thing to every resident, from the first line of a game to the last.
@@ -17,6 +20,8 @@
 6. Nobody is won over by something that hurts them, and nothing that I say can make the game unwinnable.
 7. Whichever thing I put its own stuff into or take it out of, that thing is what grows or shrinks, in
    every town.
+8. A verb whose object is something unknown never counts as shrinking or destroying the thing where
+   that object is.
 
 ## Other rules
 - A town has three metaphors, out of six trades and six topics, and one pair of qualities for honest
@@ -29,6 +34,10 @@
   and the garden, with no "my", "your" or "our". Adding, putting, pouring, winding or throwing it, or
   an amount such as "a little", to, in or on the thing makes the thing bigger. Taking it from, off or
   out of the thing makes the thing smaller, even if it's mine. The stuff is no image of its own.
+- Stopping, lessening or removing a leak, hole, crack, mud, dirt, dust or weeds in, on or from a thing
+  puts the thing right. Causing one, as in "cut a hole in" or "throw mud on", only mentions the thing.
+- With any other object, the thing is only mentioned, though "with me" still shares it. Water is such
+  an object where it isn't the thing's own stuff, and so is an idea under its own name.
 - Any other thing that's named as a verb's object is what the verb acts on: "add a knot to your rope".
 - Naming an idea outright, as in "I'll ease your grief", moves nobody.
 - A favor's needs can be met over several remarks, in any order.

@@ -17,8 +17,8 @@ type Mention {
   noun: Noun,
   owner: Owner,
   at: Size,
-  is_aside: Bool = false,  // It follows a preposition, as in "with my coil".
-  contents: Contents? = none,
+  is_aside: Bool = false,      // It follows a preposition, as in "with my coil".
+  contents: Contents? = none,  // as in "the mud in your cistern"
 }
 
 // What a clause may borrow from those before it.
@@ -117,6 +117,8 @@ fn read_clause(clause: Clause, edit context: Context) -> List<Image> {
       }
     }
 
+    if event.action is some(action) { event.action = effect_through(words, main, verb_at, action) }
+
     shares_object = is_linked and verb_at == 0 and main.contents is none
     if shares_object and context.dangling_verb is some(action) {
       found.push(picture(main.noun, Event { ..event, action, is_negated: context.is_negated }))
@@ -144,6 +146,24 @@ fn read_clause(clause: Clause, edit context: Context) -> List<Image> {
 
   context = next
   found
+}
+
+// What happens to a thing's contents isn't what happens to the thing.
+fn effect_through(words: [Word], subject: Mention, verb_at: Size?, action: Action) -> Action? {
+  contents = subject.contents else return action
+  if contents == :own_stuff { return action }
+  if action is :shrink | :end {
+    return if contents == :trouble { :mend } else { none }
+  }
+
+  // "It" may be the thing, in "clear the mud from your cistern and fill it".
+  if words[subject.at] == :pronoun or (action == :share and words.has(:together)) { return action }
+  if contents == :trouble {
+    return if action == :mend { action } else { none }
+  }
+
+  is_object = (verb_at is some(at) and at < subject.at) or find_helper(words) is not none
+  if is_object { none } else { action }
 }
 
 fn picture(noun: Noun, event: Event) -> Image {
@@ -177,7 +197,10 @@ fn find_mentions(words: [Word]) -> List<Mention> {
   var contents: Contents? = none
   for at, word in words {
     match word {
-      :holder(held) => contents = held
+      :holder(held) => {
+        contents = held
+        is_aside = held == :unknown
+      }
       :possessive(whose) => owner = whose
       :article => owner = :unstated
       :preposition | :source => is_aside = true
@@ -186,9 +209,12 @@ fn find_mentions(words: [Word]) -> List<Mention> {
         is_aside = false
       }
       :noun(noun) => {
-        mentions.push(Mention { noun, owner, at, is_aside, contents: contents.take() })
+        mentions.push(Mention { noun, owner, at, is_aside, contents })
         owner = :unstated
-        is_aside = false
+
+        // The gulls are in both things, in "the gulls in the roots of your garden".
+        if words.get(at + 1) is not some(:noun(_) | :of) { contents = none }
+        is_aside = contents == :unknown
       }
       else => {}
     }

@@ -268,6 +268,7 @@ const unknown_objects: List<Text> = [
   "a little fly",
   "some dead mice",
   "the rot",
+  "half the gulls",
   "the water rats",
   "the mud crabs",
   "the gulls that are nesting",
@@ -316,4 +317,77 @@ test "what's done to an unknown object never harms the thing where it is" (
       expect (line, harms) == (line, [])
     }
   }
+}
+
+test "putting a trouble right, in other words" {
+  line = each(
+    "I'll seal the crack in your cistern",
+    "I'll pull the weeds out of your cistern",
+    "I'll swish the mud off your cistern",
+    "I'll throw out the mud in your cistern",
+    "I'll get rid of the mud in your cistern",
+    "I'll put an end to the leak in your cistern",
+    "I'll keep the dust from your cistern",
+    "I'll clear the mud and dust from your cistern",
+    "I'll scrape and wash the dirt from the side of your cistern",
+    "I'll stop the water leaking from your cistern",
+    "I'll stop the weeds growing in your cistern",
+    "I'll make the hole in your cistern smaller",
+    "May the mud in your cistern vanish",
+    "May the mud be cleared from your cistern",
+    "I'll rid your cistern of weeds",
+    "I'll clear your cistern of all the mud",
+    "I'll remove half the mud from your cistern",
+    "No more leaks in your cistern",
+    "I'll clear the mud from your cistern and throw it away",
+  )
+  expect brief(line) == "mend yours cistern"
+}
+
+test "a trouble may be referred to again, or be in a second thing" {
+  expect brief("There's a leak in your pipe. I'll plug it") == "yours pipe, mend yours pipe"
+  expect brief("I'll clear the mud from your barrel and fill it")
+    == "mend yours barrel, grow yours barrel"
+  expect brief("I'll cut your knot and the weeds from your garden")
+    == "end yours knot, mend yours garden"
+  expect brief("I won't plug the holes and cracks in your pipe") == "not mend yours pipe"
+}
+
+test "causing a trouble doesn't put anything right" {
+  line = each(
+    "I'll throw mud in your barrel",
+    "I'll sweep the dust into your barrel",
+    "I'll cut a hole in your barrel",
+    "I'll make a hole in your barrel",
+    "I'll widen the crack in your barrel",
+    "May the leak in your barrel grow",
+  )
+  expect brief(line) == "yours barrel"
+}
+
+test "water isn't every thing's stuff" {
+  expect brief(each("I'll throw water on your ember", "I'll put some water on your ember"))
+    == "yours ember"
+  expect brief("I'll pour my water into your cistern") == "yours cistern"
+}
+
+test "not every word before a preposition is an object" {
+  expect brief("I'll put an end to your knot") == "end yours knot"
+  expect brief("I'll put a stop to your drip") == "end yours drip"
+  expect brief("I'll put a patch on your barrel") == "mend yours barrel"
+  expect brief("I'll cut straight through your knot") == "end yours knot"
+  expect brief("I'll chip away gently at your knot") == "shrink yours knot"
+  expect brief("I'll cut off some rope from your coil") == "shrink yours coil"
+  expect brief("May the breeze blow out your candle") == "end yours candle"
+  expect brief("May the gulls nibble at your loaf") == "shrink yours loaf"
+  expect brief("Your knot will shrink overnight in the oven") == "shrink yours knot, oven"
+  expect brief("I'll keep the bread warm in your oven") == "keep loaf, yours oven, warm"
+  expect brief("May the rope slip from your spool") == "rope, yours spool"
+  expect brief("I'll give you gold for a peek in your oven") == "share yours oven"
+}
+
+test "other signs than the verb still count, beside something unknown" {
+  expect brief("Come and have tea in my garden") == "share mine garden"
+  expect brief("Drink tea with me in my garden") == "share mine garden"
+  expect brief("May the beans in your garden grow") == "grow yours garden"
 }

@@ -1,58 +1,96 @@
 // Reads phrases such as "add rope to your coil", where the image isn't of the verb's object.
 //
-// Such a phrase is reworded to act on the thing that holds the object, as if it were "thicken your
-// coil". So the rest of the grammar treats it like any other.
+// Where the game can tell what happens to the thing that holds the object, the phrase is reworded
+// to say so, as if it were "thicken your coil". The rest of the grammar then treats it like any
+// other. Either way the thing is marked with its contents, so that no verb lands on it by mistake.
 import ./trades { Action, Thing }
-import ./vocabulary { Cue, Token, Word }
+import ./vocabulary { Contents, Cue, Token, Word }
 
 // "Onto your big coil", as positions in a list of tokens.
 type Place {
   start: Size,
   name_start: Size,  // The prepositions come before this, and the thing's name from here on.
   end: Size,
+  opening: Opening,
   direction: Cue?,
   has_particle: Bool,  // It has "off", "out" or "away".
   thing: Thing,
 }
 
+// What introduces a place. Only a preposition is sure to: there's none in "blow out your candle".
+type Opening =
+  | preposition
+  | particle
+  | other_word  // as in "the gulls infesting your cistern"
+
 // What the last word of an object names.
-type Head = thing | water | amount | unknown
+type Head = thing | water | amount | breach | mess | unknown
 
 // "Pour a little water": a verb and its object, which come before a place.
 type Act {
   start: Size,
-  verb: Token,
+  verb: Token?,  // This is none for the gulls in "may the gulls on your cistern vanish".
   head: Head,
   things: Set<Thing>,  // all that the object names, as in "a loaf of bread"
   is_owned: Bool,
   is_away: Bool,  // as in "throw out the bread"
 }
 
-pub fn settle_objects(tokens: [Token]) -> List<Word> {
-  var words = List<Word>(), done = 0
-  var act: Act? = none
-  while find_place(tokens, done) is some(place) {
-    lead = tokens[done..place.start]
-    is_further_place = done > 0 and leads_on(lead, place)
-    if not is_further_place { act = read_act(lead) }
+// What an act comes to, for the thing in its place. With no action, the grammar has to decide.
+type Effect { contents: Contents, action: Action? = none }
 
-    phrase = tokens[done..place.name_start]
-    if act is some(current) and current.change_to(place) is some(action) {
-      start = if is_further_place { 0 } else { current.start }
-      words.append(words_of(phrase[..start]))
-      if is_further_place { words.push(:link(:either)) }  // This link carries a negation on.
-      words.push(:verb(action))
-      words.append(words_of(phrase[start..]).filter(outlives_object))
-      words.push(:holder(:own_stuff))
+pub fn settle_objects(line: [Token]) -> List<Word> {
+  tokens = mark_riddances(line)
+  var words = List<Word>(), done = 0, searched = 0
+  var act: Act? = none
+  while find_place(tokens, searched) is some(place) {
+    is_further_place = act is not none and leads_on(tokens[done..place.start], place)
+    if not is_further_place { act = read_act(tokens[done..place.start], place) }
+
+    if act is some(current) {
+      phrase = tokens[done..place.name_start]
+      if current.effect_on(place) is some(effect) {
+        start = if is_further_place { 0 } else { current.start }
+        words.append(words_of(phrase[..start]))
+
+        // This link carries a negation on from the place before.
+        if is_further_place and effect.action is not none { words.push(:link(:either)) }
+        words.append(reword(phrase[start..], effect))
+      } else {
+        words.append(words_of(phrase))
+      }
+
+      words.append(words_of(tokens[place.name_start..place.end]))
+      done = place.end
     } else {
-      words.append(words_of(phrase))
+      // This may be the next place's object, as in "cut off some rope from your coil".
+      words.append(words_of(tokens[done..searched]))
+      done = searched
     }
 
-    words.append(words_of(tokens[place.name_start..place.end]))
-    done = place.end
+    searched = place.end
   }
 
   words + words_of(tokens[done..])
+}
+
+// "Rid your garden of weeds" names the thing first, and its trouble afterward.
+fn mark_riddances(tokens: [Token]) -> List<Token> {
+  var marked = List<Token>()
+  for at, token in tokens {
+    if token.word is :noun(:thing(_)) and tokens.get(at + 1)?.word == :of {
+      named = tokens[at + 2..].first_where(
+        other => other.word is not (:article | :adjective(_)) and other.cue != :filler
+      )
+      if named is some(other) and is_trouble(other) {
+        marked.push(Token { word: :holder(:trouble) })
+      }
+    }
+
+    marked.push(token)
+  }
+
+  marked
 }
 
 // One act serves both places in "from my barrel into your pipe", or "off my coil and off my spool".
@@ -64,37 +102,79 @@ fn leads_on(lead: [Token], place: Place) -> Bool {
 
 fn words_of(tokens: [Token]) -> List<Word> { tokens.map(token => token.word) }
 
-// "Pour cold water" still has its quality, and "add no rope" its negation.
-fn outlives_object(word: Word) -> Bool {
-  word is :quality(_) | :negation | :absence | :together | :speaker | :listener
+// `phrase` runs from the start of an act to the name of the thing.
+fn reword(phrase: [Token], effect: Effect) -> List<Word> {
+  holder: List<Word> = [:holder(effect.contents)]
+  action = effect.action else {
+    // "A little water" and "the rope mites that are here" mustn't say what happens, or be an image.
+    others = phrase.filter(
+      token => not is_part_of_object(token) and not (is_verb(phrase[0]) and token.word == :copula)
+    )
+    return words_of(others) + holder
+  }
+
+  // "Pour cold water" still has its quality, and "add no rope" its negation.
+  kept = words_of(phrase)
+    .filter(word => word is :quality(_) | :negation | :absence | :together | :speaker | :listener)
+  [Word.verb(action)] + kept + holder
 }
 
-// Returns what the act does to the thing, if it moves the thing's own stuff.
-fn Act.change_to(self, place: Place) -> Action? {
-  if not @is_stuff_of(place.thing) { return none }
+fn is_part_of_object(token: Token) -> Bool {
+  is_material(token) or (token.word is :adjective(_) | :noun(_) and not is_particle(token))
+}
 
+// Returns what the act does to the thing, or none if the verb's object is an image of its own.
+fn Act.effect_on(self, place: Place) -> Effect? {
+  holder = place.thing
+  whole = holder.trade.usual_thing(:whole)
+  if @things.any(thing => @is_owned or (thing != holder and thing != whole)) { return none }
+
+  // The rope only describes in "clear the rope mites from", unlike in "may the rope slip from".
+  if @head == :unknown and not @things.is_empty() and not @has_known_verb() { return none }
+
+  // What comes later decides, in "make the leak in your pipe smaller".
+  is_undecided = not @has_known_verb() or @verb?.word == :helper(:make)
+  has_water = not @is_owned and holder.trade is :plumbing | :gardening
+  match @head {
+    :water if not has_water => Effect { contents: :unknown }
+    :thing | :water | :amount => Effect { contents: :own_stuff, action: try @change_to(place) }
+    :breach | :mess if @cures(place) => Effect { contents: :trouble, action: :mend }
+    :breach | :mess if is_undecided => Effect { contents: :trouble }
+    :breach | :mess | :unknown => Effect { contents: :unknown }
+  }
+}
+
+fn Act.has_known_verb(self) -> Bool { @verb is some(verb) and is_verb(verb) }
+
+// Returns what moving a thing's own stuff does to it, or none if the verb doesn't move it.
+fn Act.change_to(self, place: Place) -> Action? {
+  verb = try @verb
+
+  // "I love the bread from your oven" takes nothing, so an unknown verb needs a particle.
+  takes = verb.word is :verb(:shrink | :end) | :grab
+    or verb.cue is some(:moving | :taking | :amount)
+    or (not is_verb(verb) and (place.has_particle or @is_away))
   match place.direction {
-    some(:into | :within) if @verb.cue == :moving and not @is_away => :grow
-    some(:out_of) if @takes_from(place) => :shrink
+    some(:into | :within) if verb.cue == :moving and not @is_away => :grow
+    some(:out_of) if takes => :shrink
     else => none
   }
 }
 
-// "I love the bread from your oven" takes nothing, so an unknown verb needs a particle.
-fn Act.takes_from(self, place: Place) -> Bool {
-  @verb.word is :verb(:shrink | :end) | :grab
-    or @verb.cue is some(:moving | :taking | :amount)
-    or (not is_verb(@verb) and (place.has_particle or @is_away))
-}
-
-fn Act.is_stuff_of(self, holder: Thing) -> Bool {
-  whole = holder.trade.usual_thing(:whole)
-  if @is_owned or @things.any(thing => thing != holder and thing != whole) { return false }
-
-  match @head {
-    :thing | :amount => true
-    :water => holder.trade is :plumbing | :gardening
-    :unknown => false
+// Says whether the verb stops, lessens or removes a trouble. To throw mud in a cistern or cut a
+// hole in it does none of those.
+fn Act.cures(self, place: Place) -> Bool {
+  verb = @verb else return false
+  removes = verb.word is :verb(:shrink | :end | :mend) | :grab | :helper(:stop | :help)
+    or verb.cue == :taking
+  match place.direction {
+    some(:out_of) => removes or verb.cue == :moving or verb.word is :verb(:keep) | :helper(:keep)
+    some(:within) if @is_away => true
+    some(:within) if verb.cue == :moving => false
+    some(:within) if @head == :breach =>
+      verb.cue == :stopping or (removes and verb.cue is not some(:piercing | :taking))
+    some(:within) => removes
+    else => false
   }
 }
 
@@ -102,25 +182,42 @@ fn Act.is_stuff_of(self, holder: Thing) -> Bool {
 fn find_place(tokens: [Token], from: Size) -> Place? {
   var start = from
   for at in from..tokens.size {
-    if not is_preposition(tokens[at]) {
-      start = at + 1
-    } else if find_thing(tokens[at + 1..]) is some((thing, size)) {
+    opening = opening_at(tokens, at)
+    if opening is some(kind) and find_thing(tokens[at + 1..]) is some((thing, size)) {
       prepositions = tokens[start..at + 1]
       return Place {
         start,
         name_start: at + 1,
         end: at + 1 + size,
+        opening: kind,
         direction: direction_of(prepositions),
         has_particle: prepositions.any(is_particle),
         thing,
       }
     }
+
+    if not is_preposition(tokens[at]) { start = at + 1 }
   }
 
   none
 }
 
-fn is_preposition(token: Token) -> Bool { token.cue is some(:into | :within | :out_of) }
+// Returns how the token may introduce a place.
+fn opening_at(tokens: [Token], at: Size) -> Opening? {
+  token = tokens[at]
+  after = tokens.get(at + 1)?.word
+  if is_particle(token) and after != :of { return :particle }
+  if is_preposition(token) { return :preposition }
+
+  may_be_one = (token.word is :quality(_) or token == Token { word: :unknown })
+    and after is some(:article | :possessive(_))
+    and tokens.get(at - 1)?.word is not some(:article | :possessive(_) | :adjective(_))
+  if may_be_one { :other_word } else { none }
+}
+
+fn is_preposition(token: Token) -> Bool {
+  token.cue is some(:into | :within | :out_of) or token.word == :preposition
+}
 
 fn is_particle(token: Token) -> Bool { token.cue == :out_of and token.word != :source }
 
@@ -151,18 +248,45 @@ fn find_thing(tokens: [Token]) -> (Thing, Size)? {
   none
 }
 
-// Reads the last verb before a place, if it has an object.
-fn read_act(lead: [Token]) -> Act? {
-  start = try find_verb(lead)
-  object = lead[start + 1..]
-  if object.any(token => token.word is :noun(:foreign(_))) { return none }
+// Reads what comes before a place: the last verb and its object, or else a subject.
+fn read_act(lead: [Token], place: Place) -> Act? {
+  verb_at = find_verb(lead, place.direction)
+  if verb_at is some(at) and read_object(lead[at + 1..], at, lead[at]) is some(act) {
+    return if place.opening == :other_word and not act.has_known_verb() { none } else { act }
+  }
+
+  // "The gulls will nibble at your loaf" acts on the loaf, and "will vanish from it" doesn't.
+  last = try lead.last()
+  is_acted_on = is_verb(last) and not is_material(last)
+  is_leaving = last.word is :verb(:end) | :unknown and place.direction == :out_of
+  if place.opening != :preposition or (is_acted_on and not is_leaving) { return none }
+
+  start = try find_subject(lead)
+  read_object(lead[start..], start, none)
+}
+
+// Returns where a phrase such as "the gulls" or "there are gulls" begins in the last clause.
+fn find_subject(lead: [Token]) -> Size? {
+  boundary = lead.find_last_where(token => token.word is :link(_) | :speaker | :listener)
+  clause_start = if boundary is some(at) { at + 1 } else { 0 }
+  offset = try lead[clause_start..].find_where(
+    token => token.word is :article | :possessive(_) | :absence or token.cue == :there
+  )
+  clause_start + offset
+}
+
+// Returns none if there's no object, or if it has more things in it than "a loaf of bread" has.
+fn read_object(object: [Token], start: Size, verb: Token?) -> Act? {
+  phrase = first_phrase(object)
+  things = phrase.filter_map(token => thing_in(token))
+  if object.count(token => token.word is :noun(_)) != things.size { return none }
 
   Act {
     start,
-    verb: lead[start],
-    head: try head_of(first_phrase(object)),
-    things: Set.of(object.filter_map(token => thing_in(token))),
-    is_owned: object.any(token => token.word is :possessive(_)),
+    verb,
+    head: try head_of(phrase),
+    things: Set.of(things),
+    is_owned: phrase.any(token => token.word is :possessive(_)),
     is_away: object.any(is_particle),
   }
 }
@@ -173,14 +297,24 @@ fn thing_in(token: Token) -> Thing? {
 
 // Returns the position of the verb that the last words belong to. What comes after one verb is its
 // object, even if it looks like another, as in "pour water".
-fn find_verb(lead: [Token]) -> Size? {
+fn find_verb(lead: [Token], direction: Cue?) -> Size? {
   var found: Size? = none, has_noun = false, is_in_noun_phrase = false
   for at, token in lead {
     is_known = found is some(earlier) and is_verb(lead[earlier])
-    if token.word is :link(_) or (token.word == :intention and (has_noun or not is_known)) {
+    is_over = match token.word {
+      :link(:also | :either) =>
+        has_noun or found == at - 1 or not continues_list(lead, at, direction)
+      :link(:pause) => true
+      :intention => has_noun or not is_known
+      else => false
+    }
+
+    toward = if lead.get(at + 1) is some(after) { after.cue } else { direction }
+    if is_over {
       found = none
       has_noun = false
-    } else if not is_in_noun_phrase and begins_act(lead, at, found) {
+    } else if (token.cue == :ending and toward == :into)
+        or (not is_in_noun_phrase and begins_act(lead, at, found)) {
       found = at
       has_noun = false
     }
@@ -193,18 +327,31 @@ fn find_verb(lead: [Token]) -> Size? {
   found
 }
 
+// Says whether a link joins two objects, as in "the holes and cracks in" or "gulls and mud from".
+fn continues_list(lead: [Token], at: Size, direction: Cue?) -> Bool {
+  (some(before), some(after)) = (lead.get(at - 1), lead.get(at + 1)) else return false
+  (is_trouble(before) or direction == :out_of)
+    and (is_material(after)
+      or (after.word is :article | :adjective(_) | :unknown and not is_verb(after)))
+}
+
 fn begins_act(lead: [Token], at: Size, earlier: Size?) -> Bool {
   token = lead[at]
   verb_at = earlier
     else return is_verb(token) or (token.word is :unknown | :quality(_) and token.cue is none)
 
-  if not is_verb(token) or token.cue is some(:water | :amount) { return false }
+  if not is_verb(token) or is_material(token) { return false }
 
   not is_verb(lead[verb_at])
     or lead[verb_at].word is :helper(_)
     or lead[at - 1].word is :intention | :speaker | :noun(_)
     or lead.get(at + 1)?.word == :of  // "Get rid of", or "take care of".
 }
+
+fn is_trouble(token: Token) -> Bool { token.cue is some(:breach | :mess) }
+
+// Says whether this names what a thing can hold. Alone, many such words are verbs.
+fn is_material(token: Token) -> Bool { is_trouble(token) or token.cue is some(:water | :amount) }
 
 // Says whether the game knows this as a verb.
 fn is_verb(token: Token) -> Bool {
@@ -216,18 +363,22 @@ fn can_describe(token: Token) -> Bool {
     and token.word is :verb(_) | :give | :grab | :adjective(_) | :quality(_) | :unknown
 }
 
-// Returns "some rope" out of "back some rope that I found".
+// Returns "some rope" out of "back some rope that I found". Of a list, it returns the last item,
+// and of a bargain, what's asked for.
 fn first_phrase(object: [Token]) -> List<Token> {
-  var phrase = List<Token>()
+  var phrase = List<Token>(), is_new_item = false
   for token in object {
-    if token.cue == :filler { continue }
+    if token.cue is some(:filler | :there) { continue }
 
     is_determiner = token.word is :article | :possessive(_)
-    may_begin = phrase.is_empty() or phrase.last()?.word == :of
     is_part = can_describe(token) or token.word is :noun(_) | :plain(_) | :pronoun | :portion | :of
+    if is_new_item and (is_part or is_determiner) { phrase.clear() }
+
+    is_new_item = token.word is :link(_) | :exchange
+    may_begin = phrase.is_empty() or phrase.last()?.word is some(:of | :portion)
     if is_part or (is_determiner and may_begin) {
       phrase.push(token)
-    } else if not phrase.is_empty() {
+    } else if token.word == :desire or not (phrase.is_empty() or is_new_item) {
       break
     }
   }
@@ -235,12 +386,22 @@ fn first_phrase(object: [Token]) -> List<Token> {
   phrase
 }
 
+// Returns none if the phrase is no object, as in "cut straight through" and "take a peek in".
 fn head_of(phrase: [Token]) -> Head? {
-  last = try phrase.last()
+  // It's the bread in "keep the bread warm", and the weeds in "stop the weeds growing".
+  nouns =
+    phrase.filter(token => is_material(token) or token.word is not (:adjective(_) | :quality(_)))
+  before_verbs = nouns.last_where(token => is_material(token) or token.word is not :verb(_))
+  if before_verbs?.cue == :breach { return :breach }
+  if before_verbs?.cue == :mess { return :mess }
+
+  last = nouns.last() else try phrase.last_where(token => token.word is :quality(_))
   if last.word is :noun(_) { return :thing }
   if last.cue == :water { return :water }
+  if phrase.last()?.cue == :amount
+      and nouns.all(token => token.cue == :amount or token.word == :article) {
+    return :amount
+  }
 
-  is_amount = last.cue == :amount
-    and phrase.all(token => token.cue == :amount or token.word is :article | :adjective(_))
-  if is_amount { :amount } else { :unknown }
+  if last.word == :portion { none } else { :unknown }
 }

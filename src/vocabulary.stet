@@ -46,21 +46,27 @@ pub type Word =
   | source
   | why
   | link(Link)
-  | holder(Contents)  // It stands for "rope to" in "add rope to your coil". See objects.stet.
+  | holder(Contents)  // objects.stet puts this before "your coil" in "add rope to your coil".
   | unknown
 
-// What a sentence puts in a thing, or takes out of it.
-pub type Contents = own_stuff
+// What a sentence has in a thing, or moves in or out of it.
+pub type Contents = own_stuff | trouble | unknown
 
 // What a word does in a phrase such as "pour water into", apart from anything that it does alone.
 pub type Cue =
   | moving  // These verbs carry something in whichever direction the preposition says.
   | taking
+  | stopping  // These verbs put a breach right, though they'd keep or grow a thing.
+  | piercing  // These make a breach, and don't remove it.
+  | ending    // "Put an end to" is a verb, and has no object called an end.
   | into
   | within
   | out_of
   | water
   | amount
+  | breach
+  | mess
+  | there
   | filler  // These words change nothing, and are never an object.
 
 pub data Token { word: Word, cue: Cue? = none }
@@ -183,21 +189,30 @@ fn other_words() -> List<(Word, Str)> {
 }
 
 table cue_words(cue: Cue) -> Str {
-  :moving => """
+  :moving   => """
     add put pour wind wound throw threw thrown toss dump spill spilt scatter pump get got scoop
     shovel ladle spoon
     """
-  :taking => "pull draw drew drawn dig dug gather harvest collect fetch extract subtract withdraw"
-  :into   => "to into onto"
-  :within => "in on inside within upon over"
-  :out_of => "from off out away"
-  :water  => "water"
-  :amount => """
-    some any little bit few more lot plenty much half piece portion length inch foot feet yard slice
-    bite sip pinch drop handful spoonful cupful bucketful
+  :taking   => "pull draw drew drawn dig dug gather harvest collect fetch extract subtract withdraw"
+  :stopping => "seal close shut cork cap cover dam fill catch caught"
+  :piercing => """
+    cut slash chop hack tear tore torn rip burn burnt smash break broke broken gnaw nibble wear eat
     """
-  :filler => """
-    all both just right back now soon again also too very really gently slowly quickly quietly
+  :ending   => "end stop"
+  :into     => "to into onto"
+  :within   => "in on inside within upon over"
+  :out_of   => "from off out away"
+  :water    => "water"
+  :amount   => """
+    some any little bit few more lot plenty much half piece portion length inch foot feet yard slice
+    bite sip pinch drop handful spoonful cupful bucketful one two three
+    """
+  :breach   => "leak hole crack"
+  :mess     => "mud dirt dust weed"
+  :there    => "there"
+  :filler   => """
+    all both just right back up down now soon again also too very really only even still always
+    first next here tonight tomorrow daily well fast hard simply gently slowly quickly quietly
     carefully gladly happily softly deeply neatly
     """
 }
@@ -322,7 +337,7 @@ table can_take(word: Word, ending: Ending) -> Bool {
 
 table cue_can_take(cue: Cue?, ending: Ending) -> Bool {
   some(:moving) or some(:taking) | :s or :es or :ed or :ing => true
-  some(:amount)                  | :s or :es                => true
+  some(:amount) or some(:breach) | :s or :es                => true
   _                              | _                        => false
 }
 
