@@ -3,41 +3,9 @@
 // Where the game can tell what happens to the thing that holds the object, the phrase is reworded
 // to say so, as if it were "thicken your coil". The rest of the grammar then treats it like any
 // other. Either way the thing is marked with its contents, so that no verb lands on it by mistake.
-import ./trades { Action, Thing }
-import ./vocabulary { Contents, Cue, Token, Word }
-
-// "Onto your big coil", as positions in a list of tokens.
-type Place {
-  start: Size,
-  name_start: Size,  // The prepositions come before this, and the thing's name from here on.
-  end: Size,
-  opening: Opening,
-  direction: Cue?,
-  has_particle: Bool,  // It has "off", "out" or "away".
-  thing: Thing,
-}
-
-// What introduces a place. Only a preposition is sure to: there's none in "blow out your candle".
-type Opening =
-  | preposition
-  | particle
-  | other_word  // as in "the gulls infesting your cistern"
-
-// What the last word of an object names.
-type Head = thing | water | amount | breach | mess | unknown
-
-// "Pour a little water": a verb and its object, which come before a place.
-type Act {
-  start: Size,
-  verb: Token?,  // This is none for the gulls in "may the gulls on your cistern vanish".
-  head: Head,
-  things: Set<Thing>,  // all that the object names, as in "a loaf of bread"
-  is_owned: Bool,
-  is_away: Bool,  // as in "throw out the bread"
-}
-
-// What an act comes to, for the thing in its place. With no action, the grammar has to decide.
-type Effect { contents: Contents, action: Action? = none }
+import ./acts { Act, Effect, is_material, is_trouble, is_verb, read_act }
+import ./places { Place, find_place, is_particle }
+import ./vocabulary { Token, Word }
 
 pub fn settle_objects(line: [Token]) -> List<Word> {
   tokens = mark_riddances(line)
@@ -121,287 +89,4 @@ fn reword(phrase: [Token], effect: Effect) -> List<Word> {
 
 fn is_part_of_object(token: Token) -> Bool {
   is_material(token) or (token.word is :adjective(_) | :noun(_) and not is_particle(token))
-}
-
-// Returns what the act does to the thing, or none if the verb's object is an image of its own.
-fn Act.effect_on(self, place: Place) -> Effect? {
-  holder = place.thing
-  whole = holder.trade.usual_thing(:whole)
-  if @things.any(thing => @is_owned or (thing != holder and thing != whole)) { return none }
-
-  // The rope only describes in "clear the rope mites from", unlike in "may the rope slip from".
-  if @head == :unknown and not @things.is_empty() and not @has_known_verb() { return none }
-
-  // What comes later decides, in "make the leak in your pipe smaller".
-  is_undecided = not @has_known_verb() or @verb?.word == :helper(:make)
-  has_water = not @is_owned and holder.trade is :plumbing | :gardening
-  match @head {
-    :water if not has_water => Effect { contents: :unknown }
-    :thing | :water | :amount => Effect { contents: :own_stuff, action: try @change_to(place) }
-    :breach | :mess if @cures(place) => Effect { contents: :trouble, action: :mend }
-    :breach | :mess if is_undecided => Effect { contents: :trouble }
-    :breach | :mess | :unknown => Effect { contents: :unknown }
-  }
-}
-
-fn Act.has_known_verb(self) -> Bool { @verb is some(verb) and is_verb(verb) }
-
-// Returns what moving a thing's own stuff does to it, or none if the verb doesn't move it.
-fn Act.change_to(self, place: Place) -> Action? {
-  verb = try @verb
-
-  // "I love the bread from your oven" takes nothing, so an unknown verb needs a particle.
-  takes = verb.word is :verb(:shrink | :end) | :grab
-    or verb.cue is some(:moving | :taking | :amount)
-    or (not is_verb(verb) and (place.has_particle or @is_away))
-  match place.direction {
-    some(:into | :within) if verb.cue == :moving and not @is_away => :grow
-    some(:out_of) if takes => :shrink
-    else => none
-  }
-}
-
-// Says whether the verb stops, lessens or removes a trouble. To throw mud in a cistern or cut a
-// hole in it does none of those.
-fn Act.cures(self, place: Place) -> Bool {
-  verb = @verb else return false
-  removes = verb.word is :verb(:shrink | :end | :mend) | :grab | :helper(:stop | :help)
-    or verb.cue == :taking
-  match place.direction {
-    some(:out_of) => removes or verb.cue == :moving or verb.word is :verb(:keep) | :helper(:keep)
-    some(:within) if @is_away => true
-    some(:within) if verb.cue == :moving => false
-    some(:within) if @head == :breach =>
-      verb.cue == :stopping or (removes and verb.cue is not some(:piercing | :taking))
-    some(:within) => removes
-    else => false
-  }
-}
-
-// Returns the first place that begins at `from` or later.
-fn find_place(tokens: [Token], from: Size) -> Place? {
-  var start = from
-  for at in from..tokens.size {
-    opening = opening_at(tokens, at)
-    if opening is some(kind) and find_thing(tokens[at + 1..]) is some((thing, size)) {
-      prepositions = tokens[start..at + 1]
-      return Place {
-        start,
-        name_start: at + 1,
-        end: at + 1 + size,
-        opening: kind,
-        direction: direction_of(prepositions),
-        has_particle: prepositions.any(is_particle),
-        thing,
-      }
-    }
-
-    if not is_preposition(tokens[at]) { start = at + 1 }
-  }
-
-  none
-}
-
-// Returns how the token may introduce a place.
-fn opening_at(tokens: [Token], at: Size) -> Opening? {
-  token = tokens[at]
-  after = tokens.get(at + 1)?.word
-  if is_particle(token) and after != :of { return :particle }
-  if is_preposition(token) { return :preposition }
-
-  may_be_one = (token.word is :quality(_) or token == Token { word: :unknown })
-    and after is some(:article | :possessive(_))
-    and tokens.get(at - 1)?.word is not some(:article | :possessive(_) | :adjective(_))
-  if may_be_one { :other_word } else { none }
-}
-
-fn is_preposition(token: Token) -> Bool {
-  token.cue is some(:into | :within | :out_of) or token.word == :preposition
-}
-
-fn is_particle(token: Token) -> Bool { token.cue == :out_of and token.word != :source }
-
-// "Out onto" leads in, and "from inside" leads out.
-fn direction_of(prepositions: [Token]) -> Cue? {
-  order: List<Cue> = [:into, :out_of, :within]
-  order.first_where(cue => prepositions.any(token => token.cue == cue))
-}
-
-// If the tokens begin with a thing, as in "the top of your old coil", returns it and their count.
-fn find_thing(tokens: [Token]) -> (Thing, Size)? {
-  var has_begun = false, has_determiner = false
-  for at, token in tokens {
-    if is_preposition(token) { return none }
-    if token.cue == :filler { continue }
-
-    match token.word {
-      :noun(:thing(thing)) => return (thing, at + 1)
-      :article | :possessive(_) if not has_begun => has_determiner = true
-      :verb(_) if has_determiner => {}
-      :of | :adjective(_) | :quality(_) | :unknown => {}
-      else => return none
-    }
-
-    has_begun = token.word != :of
-  }
-
-  none
-}
-
-// Reads what comes before a place: the last verb and its object, or else a subject.
-fn read_act(lead: [Token], place: Place) -> Act? {
-  verb_at = find_verb(lead, place.direction)
-  if verb_at is some(at) and read_object(lead[at + 1..], at, lead[at]) is some(act) {
-    return if place.opening == :other_word and not act.has_known_verb() { none } else { act }
-  }
-
-  // "The gulls will nibble at your loaf" acts on the loaf, and "will vanish from it" doesn't.
-  last = try lead.last()
-  is_acted_on = is_verb(last) and not is_material(last)
-  is_leaving = last.word is :verb(:end) | :unknown and place.direction == :out_of
-  if place.opening != :preposition or (is_acted_on and not is_leaving) { return none }
-
-  start = try find_subject(lead)
-  read_object(lead[start..], start, none)
-}
-
-// Returns where a phrase such as "the gulls" or "there are gulls" begins in the last clause.
-fn find_subject(lead: [Token]) -> Size? {
-  boundary = lead.find_last_where(token => token.word is :link(_) | :speaker | :listener)
-  clause_start = if boundary is some(at) { at + 1 } else { 0 }
-  offset = try lead[clause_start..].find_where(
-    token => token.word is :article | :possessive(_) | :absence or token.cue == :there
-  )
-  clause_start + offset
-}
-
-// Returns none if there's no object, or if it has more things in it than "a loaf of bread" has.
-fn read_object(object: [Token], start: Size, verb: Token?) -> Act? {
-  phrase = first_phrase(object)
-  things = phrase.filter_map(token => thing_in(token))
-  if object.count(token => token.word is :noun(_)) != things.size { return none }
-
-  Act {
-    start,
-    verb,
-    head: try head_of(phrase),
-    things: Set.of(things),
-    is_owned: phrase.any(token => token.word is :possessive(_)),
-    is_away: object.any(is_particle),
-  }
-}
-
-fn thing_in(token: Token) -> Thing? {
-  if token.word is :noun(:thing(thing)) { thing } else { none }
-}
-
-// Returns the position of the verb that the last words belong to. What comes after one verb is its
-// object, even if it looks like another, as in "pour water".
-fn find_verb(lead: [Token], direction: Cue?) -> Size? {
-  var found: Size? = none, has_noun = false, is_in_noun_phrase = false
-  for at, token in lead {
-    is_known = found is some(earlier) and is_verb(lead[earlier])
-    is_over = match token.word {
-      :link(:also | :either) =>
-        has_noun or found == at - 1 or not continues_list(lead, at, direction)
-      :link(:pause) => true
-      :intention => has_noun or not is_known
-      else => false
-    }
-
-    toward = if lead.get(at + 1) is some(after) { after.cue } else { direction }
-    if is_over {
-      found = none
-      has_noun = false
-    } else if (token.cue == :ending and toward == :into)
-        or (not is_in_noun_phrase and begins_act(lead, at, found)) {
-      found = at
-      has_noun = false
-    }
-
-    has_noun = has_noun or token.word is :noun(_)
-    is_in_noun_phrase =
-      token.word is :article | :possessive(_) | :of or (is_in_noun_phrase and can_describe(token))
-  }
-
-  found
-}
-
-// Says whether a link joins two objects, as in "the holes and cracks in" or "gulls and mud from".
-fn continues_list(lead: [Token], at: Size, direction: Cue?) -> Bool {
-  (some(before), some(after)) = (lead.get(at - 1), lead.get(at + 1)) else return false
-  (is_trouble(before) or direction == :out_of)
-    and (is_material(after)
-      or (after.word is :article | :adjective(_) | :unknown and not is_verb(after)))
-}
-
-fn begins_act(lead: [Token], at: Size, earlier: Size?) -> Bool {
-  token = lead[at]
-  verb_at = earlier
-    else return is_verb(token) or (token.word is :unknown | :quality(_) and token.cue is none)
-
-  if not is_verb(token) or is_material(token) { return false }
-
-  not is_verb(lead[verb_at])
-    or lead[verb_at].word is :helper(_)
-    or lead[at - 1].word is :intention | :speaker | :noun(_)
-    or lead.get(at + 1)?.word == :of  // "Get rid of", or "take care of".
-}
-
-fn is_trouble(token: Token) -> Bool { token.cue is some(:breach | :mess) }
-
-// Says whether this names what a thing can hold. Alone, many such words are verbs.
-fn is_material(token: Token) -> Bool { is_trouble(token) or token.cue is some(:water | :amount) }
-
-// Says whether the game knows this as a verb.
-fn is_verb(token: Token) -> Bool {
-  token.word is :verb(_) | :give | :grab | :helper(_) or token.cue is some(:moving | :taking)
-}
-
-fn can_describe(token: Token) -> Bool {
-  not is_preposition(token)
-    and token.word is :verb(_) | :give | :grab | :adjective(_) | :quality(_) | :unknown
-}
-
-// Returns "some rope" out of "back some rope that I found". Of a list, it returns the last item,
-// and of a bargain, what's asked for.
-fn first_phrase(object: [Token]) -> List<Token> {
-  var phrase = List<Token>(), is_new_item = false
-  for token in object {
-    if token.cue is some(:filler | :there) { continue }
-
-    is_determiner = token.word is :article | :possessive(_)
-    is_part = can_describe(token) or token.word is :noun(_) | :plain(_) | :pronoun | :portion | :of
-    if is_new_item and (is_part or is_determiner) { phrase.clear() }
-
-    is_new_item = token.word is :link(_) | :exchange
-    may_begin = phrase.is_empty() or phrase.last()?.word is some(:of | :portion)
-    if is_part or (is_determiner and may_begin) {
-      phrase.push(token)
-    } else if token.word == :desire or not (phrase.is_empty() or is_new_item) {
-      break
-    }
-  }
-
-  phrase
-}
-
-// Returns none if the phrase is no object, as in "cut straight through" and "take a peek in".
-fn head_of(phrase: [Token]) -> Head? {
-  // It's the bread in "keep the bread warm", and the weeds in "stop the weeds growing".
-  nouns =
-    phrase.filter(token => is_material(token) or token.word is not (:adjective(_) | :quality(_)))
-  before_verbs = nouns.last_where(token => is_material(token) or token.word is not :verb(_))
-  if before_verbs?.cue == :breach { return :breach }
-  if before_verbs?.cue == :mess { return :mess }
-
-  last = nouns.last() else try phrase.last_where(token => token.word is :quality(_))
-  if last.word is :noun(_) { return :thing }
-  if last.cue == :water { return :water }
-  if phrase.last()?.cue == :amount
-      and nouns.all(token => token.cue == :amount or token.word == :article) {
-    return :amount
-  }
-
-  if last.word == :portion { none } else { :unknown }
 }

@@ -1,0 +1,90 @@
+// Finds the phrases that say where something is or goes, such as "onto your coil".
+import ./trades { Thing }
+import ./vocabulary { Cue, Token }
+
+// "Onto your big coil", as positions in a list of tokens.
+pub data Place {
+  start: Size,
+  name_start: Size,  // The prepositions come before this, and the thing's name from here on.
+  end: Size,
+  opening: Opening,
+  direction: Cue?,
+  has_particle: Bool,  // It has "off", "out" or "away".
+  thing: Thing,
+}
+
+// What introduces a place. Only a preposition is sure to: there's none in "blow out your candle".
+pub type Opening =
+  | preposition
+  | particle
+  | other_word  // as in "the gulls infesting your cistern"
+
+// Returns the first place that begins at `from` or later.
+pub fn find_place(tokens: [Token], from: Size) -> Place? {
+  var start = from
+  for at in from..tokens.size {
+    opening = opening_at(tokens, at)
+    if opening is some(kind) and find_thing(tokens[at + 1..]) is some((thing, size)) {
+      prepositions = tokens[start..at + 1]
+      return Place {
+        start,
+        name_start: at + 1,
+        end: at + 1 + size,
+        opening: kind,
+        direction: direction_of(prepositions),
+        has_particle: prepositions.any(is_particle),
+        thing,
+      }
+    }
+
+    if not is_preposition(tokens[at]) { start = at + 1 }
+  }
+
+  none
+}
+
+// Returns how the token may introduce a place.
+fn opening_at(tokens: [Token], at: Size) -> Opening? {
+  token = tokens[at]
+  after = tokens.get(at + 1)?.word
+  if is_particle(token) and after != :of { return :particle }
+  if is_preposition(token) { return :preposition }
+
+  may_be_one = (token.word is :quality(_) or token == Token { word: :unknown })
+    and after is some(:article | :possessive(_))
+    and tokens.get(at - 1)?.word is not some(:article | :possessive(_) | :adjective(_))
+  if may_be_one { :other_word } else { none }
+}
+
+pub fn is_preposition(token: Token) -> Bool {
+  token.cue is some(:into | :within | :out_of) or token.word == :preposition
+}
+
+pub fn is_particle(token: Token) -> Bool { token.cue == :out_of and token.word != :source }
+
+// "Out onto" leads in, and "from inside" leads out.
+fn direction_of(prepositions: [Token]) -> Cue? {
+  order: List<Cue> = [:into, :out_of, :within]
+  order.first_where(cue => prepositions.any(token => token.cue == cue))
+}
+
+// If the tokens begin with a thing, as in "the top of your old coil", returns it and their count.
+fn find_thing(tokens: [Token]) -> (Thing, Size)? {
+  var has_begun = false, has_determiner = false
+  for at, token in tokens {
+    if is_preposition(token) { return none }
+    if token.cue == :filler { continue }
+
+    match token.word {
+      :noun(:thing(thing)) => return (thing, at + 1)
+      :article | :possessive(_) if not has_begun => has_determiner = true
+      :verb(_) if has_determiner => {}
+      :of | :adjective(_) | :quality(_) | :unknown => {}
+      else => return none
+    }
+
+    has_begun = token.word != :of
+  }
+
+  none
+}
