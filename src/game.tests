@@ -296,3 +296,23 @@ test "a thing that's the verb's object is still what it acts on" {
   expect said_in(12, :ines, "I'll add a knot to your rope").starts_with(`"Double the knot?"`)
   expect said_in(12, :ines, "I'll cut the knot from your rope").starts_with(`"Undo my knot?"`)
 }
+
+test "calling Marl honest pleases, and isn't my oath" {
+  page = said_in(12, :marl, "You are rough")
+  expect page.starts_with(`"Rough?" Marl stands a little straighter. "I should hope so."`)
+  expect page.contains(
+    "- Image: you are rough. Meaning: you are honest. Here, rough is honest. That was good to hear."
+  )
+  expect page.ends_with("None of it was what Marl needed to hear.")
+
+  oath = said_in(12, :marl, "My offer is rough")
+  expect oath.contains("- Image: rough. Meaning: I am honest.")
+  expect oath.ends_with("It did this: Swear that your offer is honest.")
+}
+
+test "calling Marl deceitful upsets" {
+  page = said_in(12, :marl, "You are smooth")
+  expect page.starts_with(`"Smooth?" Marl stiffens. "Nobody has ever called me that."`)
+  expect page.contains("- Image: you are smooth. Meaning: you are deceitful.")
+  expect page.ends_with("Once Marl was upset, nothing else in it could help.")
+}
