@@ -1,5 +1,6 @@
-import ./fixtures { sample_town }
+import ./fixtures { sample_town, towns_with }
 import ./hearing { hear }
+import ./phrasing { describe_meaning }
 
 fn verdict(needs: [Need], remark: Str) -> Verdict { judge(needs, hear(sample_town(), remark)) }
 
@@ -87,4 +88,53 @@ test "a blessing has to be kind, new and for the listeners" {
   expect not need.is_tired_of(
     hear(sample_town(), each("Cut your rope", "Mend your rope"))[0].meaning
   )
+}
+
+// Each has a `_` for a quality, and a `~` where "not" may go.
+const remarks_about_listener: List<Text> = [
+  "You are ~_",
+  "You're ~so _",
+  "Your offer is ~_",
+  "Your rope is ~very _",
+  "Your prices are ~_, my friend",
+  "Your side of the deal is ~_",
+  "Your offer to me is ~_",
+  "Your offer, Marl, is ~_",
+  "Your price is steep, but it's ~_",
+  "I know that you are ~_",
+  "I am sure your word is ~_",
+  "My friend, you are ~a _ dealer",
+  "You are ~my _ friend",
+  "You are kind and ~_",
+  "You are kind. ~_, too.",
+  "You have ~been _",
+  "You will ~be _",
+  "You do ~sound _",
+  "You do ~drive a _ bargain",
+  "I find you ~_",
+  "What you say is ~_",
+  "The price you quoted me is ~_",
+  "That is ~_ of you",
+  "How ~_ you are",
+  "What a ~_ baker you are",
+  "Thank you for your ~_ offer",
+  "I'll agree, for you are ~_",
+]
+
+test "whatever I say of the listener's honesty is about them, and is never my oath" {
+  town = each(towns_with(:money).first_items(8))
+  for frame in remarks_about_listener {
+    for sense in [Sense.honest, Sense.deceitful] {
+      for negation in ["", "not "] {
+        remark = frame.replace("~", negation).replace("_", town.quality_for(sense).name)
+        readings = hear(town, remark)
+        senses = readings.map(reading => reading.meaning).filter(meaning => meaning is :sense(_, _))
+        expect (remark, senses.map(describe_meaning))
+          == (remark, ["you are {negation}{sense.name}"])
+
+        is_praise = (sense == :honest) == negation.is_empty()
+        expect judge([:sincerity], readings) == if is_praise { :heard([]) } else { Verdict.upset }
+      }
+    }
+  }
 }
