@@ -22,6 +22,7 @@
    every town.
 8. A verb whose object is something unknown never counts as shrinking or destroying the thing where
    that object is.
+9. Nothing that I say about the listener's honesty counts as swearing to my own.
 
 ## Other rules
 - A town has three metaphors, out of six trades and six topics, and one pair of qualities for honest
@@ -39,6 +40,9 @@
 - With any other object, the thing is only mentioned, though "with me" still shares it. Water is such
   an object where it isn't the thing's own stuff, and so is an idea under its own name.
 - Any other thing that's named as a verb's object is what the verb acts on: "add a knot to your rope".
+- A quality said by "you are", "you're" or "your … is" is about the listener. To be called honest
+  pleases, to be called deceitful upsets, and "not" turns each into the other. Looser wordings count
+  too, such as "you'll be rough" and "your rough offer". "You are down" promises safety, as "down" does.
 - Naming an idea outright, as in "I'll ease your grief", moves nobody.
 - A favor's needs can be met over several remarks, in any order.
 - One image beside the point is allowed. With two, the remark is followed but meets no need, so that

@@ -74,6 +74,11 @@ pub fn Favor.hear(edit self, readings: [Reading]) -> Verdict {
     if readings.size == 1 and need.is_met_by(readings[0].meaning) { @met.has(need) }
   }
 
+  // What I say about the listener's honesty is never my own oath.
+  claim if @met.has(:sincerity) and not (old @met).has(:sincerity) {
+    readings.any(reading => reading.meaning is :sense(_, stance) and stance.about != :listener)
+  }
+
   verdict = judge(@errand.needs, readings)
   if verdict is :heard(met) { @met.extend(met) }
   verdict

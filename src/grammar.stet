@@ -2,8 +2,9 @@
 //
 // A line is cut into clauses. Each pictures one thing, with what happens to it, and any number of
 // qualities. Other things in the clause are only mentioned.
-import ./images { Event, Image, Owner, Stance }
+import ./images { Event, Image, Owner, Person, Stance }
 import ./objects { settle_objects }
+import ./persons { attribute_qualities }
 import ./trades { Action }
 import ./vocabulary { Contents, Helper, Link, Noun, Word, read_tokens }
 
@@ -33,7 +34,7 @@ type Context {
 // Returns each different image in the line, in order.
 pub fn find_images(line: Str) -> List<Image> {
   var found = Set<Image>(), context = Context {}
-  words = settle_objects(read_tokens(line))
+  words = attribute_qualities(settle_objects(read_tokens(line)))
   for clause in split_clauses(words) { found.extend(read_clause(clause, edit context)) }
 
   found.keys()
@@ -79,7 +80,8 @@ fn is_verb(word: Word) -> Bool { word is :verb(_) | :give | :grab }
 fn continues_noun_phrase(word: Word, was_in_one: Bool) -> Bool {
   match word {
     :article | :possessive(_) => true
-    :verb(_) | :give | :grab | :adjective(_) | :quality(_) | :unknown => was_in_one
+    :verb(_) | :give | :grab | :adjective(_) | :unknown => was_in_one
+    :quality(_) | :listeners_quality(_) => was_in_one
     else => false
   }
 }
@@ -137,10 +139,13 @@ fn read_clause(clause: Clause, edit context: Context) -> List<Image> {
     next.dangling_verb = action
   }
 
-  is_about_speaker = subject is none and describes_speaker(words)
+  about: Person = if subject is none and describes_speaker(words) { :speaker } else { :unstated }
   for word in words {
-    if word is :quality(quality) {
-      found.push(:quality(quality, Stance { is_negated, is_about_speaker }))
+    match word {
+      :quality(quality) => found.push(:quality(quality, Stance { is_negated, about }))
+      :listeners_quality(quality) =>
+        found.push(:quality(quality, Stance { is_negated, about: :listener }))
+      else => {}
     }
   }
 
@@ -249,7 +254,10 @@ fn resolve_pronoun(words: [Word], verb_at: Size?, context: Context) -> Mention? 
   at = try words.find(:pronoun)
   earlier = try context.subject
   is_acted_on = if verb_at is some(verb) {
-    verb < at or not words[verb..].any(word => word is not (:verb(_) | :quality(_) | :adjective(_)))
+    verb < at
+      or not words[verb..].any(
+        word => word is not (:verb(_) | :quality(_) | :listeners_quality(_) | :adjective(_))
+      )
   } else {
     words.any(word => word is :adjective(_) | :helper(_) | :particle)
   }

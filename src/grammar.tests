@@ -17,7 +17,8 @@ fn brief_image(image: Image) -> Text {
       parts.push(thing.name)
     }
     :quality(quality, stance) => {
-      if stance.is_about_speaker { parts.push("self") }
+      if stance.about == :speaker { parts.push("self") }
+      if stance.about == :listener { parts.push("you") }
       if stance.is_negated { parts.push("not") }
       parts.push(quality.name)
     }
@@ -141,7 +142,7 @@ test "words in any order can be read" (words: List<Word>) {
 
     // No quality is ever dropped, since one may be an insult.
     for word in clause.words {
-      if word is :quality(quality) {
+      if word is :quality(quality) | :listeners_quality(quality) {
         expect found.any(image => image is :quality(seen, _) and seen == quality)
       }
     }
@@ -390,4 +391,13 @@ test "other signs than the verb still count, beside something unknown" {
   expect brief("Come and have tea in my garden") == "share mine garden"
   expect brief("Drink tea with me in my garden") == "share mine garden"
   expect brief("May the beans in your garden grow") == "grow yours garden"
+}
+
+test "a quality may be the listener's" {
+  expect brief(each("You aren't smooth", "Your offer isn't smooth")) == "you not smooth"
+  expect brief("Your rope is rough") == "sees yours rope, you rough"
+  expect brief("You are rough, and I am rough") == "you rough, self rough"
+  expect brief("You are smooth but my offer is rough") == "you smooth, rough"
+  expect brief("You are down") == "you down"
+  expect brief(each("You'll be down", "I'll keep you down", "You're tired. Come down")) == "down"
 }

@@ -53,5 +53,5 @@ table is_kind(action: Action, is_nuisance: Bool) -> Bool {
 
 fn feeling_about_sense(sense: Sense, stance: Stance) -> Feeling {
   if (sense is :safe | :honest) != stance.is_negated { return :pleased }
-  if stance.is_about_speaker and sense is :safe | :dangerous { :worried } else { :hurt }
+  if stance.about == :speaker and sense is :safe | :dangerous { :worried } else { :hurt }
 }

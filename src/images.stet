@@ -32,8 +32,11 @@ pub table opposite(quality: Quality) -> Quality {
 // What a quality may stand for.
 pub type Sense = safe | dangerous | honest | deceitful
 
+// Who a quality is said of. If that's unstated, honesty is the speaker's and safety the listener's.
+pub type Person = speaker | listener | unstated
+
 // How a quality is applied.
-pub data Stance { is_negated: Bool = false, is_about_speaker: Bool = false }
+pub data Stance { is_negated: Bool = false, about: Person = :unstated }
 
 // Things that are figurative where the visitor comes from, and never in Underside.
 pub type Foreign =

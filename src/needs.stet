@@ -81,9 +81,10 @@ fn is_wanted(need: Need, idea: Idea, event: Event) -> Bool {
 
 fn is_reassuring(need: Need, sense: Sense, stance: Stance) -> Bool {
   match need {
-    :safety => not stance.is_about_speaker
+    :safety => stance.about != :speaker
       and sense == if stance.is_negated { Sense.dangerous } else { Sense.safe }
-    :sincerity => sense == if stance.is_negated { Sense.deceitful } else { Sense.honest }
+    :sincerity => stance.about != :listener
+      and sense == if stance.is_negated { Sense.deceitful } else { Sense.honest }
     else => false
   }
 }

@@ -115,6 +115,8 @@ const remarks_about_listener: List<Text> = [
   "What you say is ~_",
   "The price you quoted me is ~_",
   "That is ~_ of you",
+  "It's clear you are ~_",
+  "Please be ~_ with me",
   "How ~_ you are",
   "What a ~_ baker you are",
   "Thank you for your ~_ offer",
@@ -138,3 +140,28 @@ test "whatever I say of the listener's honesty is about them, and is never my oa
     }
   }
 }
+
+test "an oath may still mention the listener" {
+  remark = each(
+    "I promise you a cold deal",
+    "I promise you cold dealings",
+    "I'll give you cold goods",
+    "I assure you it is cold",
+    "I am cold with you",
+    "My word to you is cold",
+    "My price for your dictionary is cold",
+    "Everything I tell you is cold",
+    "You know I am cold",
+    "You know the offer is cold",
+    "You have my cold word",
+    "You are kind, and that's a cold promise",
+    "My offer to stoke your oven is cold",
+    "To be cold, I like it",
+    "A cold offer you can believe",
+    "May your oven grow, cold as can be",
+    "Thank you. Cold as can be.",
+  )
+  expect meets(:sincerity, remark)
+}
+
+expect meets(:safety, each("You are down", "You're not up", "Your home is down"))

@@ -5,11 +5,11 @@
 // other. Either way the thing is marked with its contents, so that no verb lands on it by mistake.
 import ./acts { Act, Effect, is_material, is_trouble, is_verb, read_act }
 import ./places { Place, find_place, is_particle }
-import ./vocabulary { Token, Word }
+import ./vocabulary { Token }
 
-pub fn settle_objects(line: [Token]) -> List<Word> {
+pub fn settle_objects(line: [Token]) -> List<Token> {
   tokens = mark_riddances(line)
-  var words = List<Word>(), done = 0, searched = 0
+  var settled = List<Token>(), done = 0, searched = 0
   var act: Act? = none
   while find_place(tokens, searched) is some(place) {
     is_further_place = act is not none and leads_on(tokens[done..place.start], place)
@@ -19,27 +19,31 @@ pub fn settle_objects(line: [Token]) -> List<Word> {
       phrase = tokens[done..place.name_start]
       if current.effect_on(place) is some(effect) {
         start = if is_further_place { 0 } else { current.start }
-        words.append(words_of(phrase[..start]))
+        settled.extend(phrase[..start])
 
         // This link carries a negation on from the place before.
-        if is_further_place and effect.action is not none { words.push(:link(:either)) }
-        words.append(reword(phrase[start..], effect))
+        if is_further_place and effect.action is not none {
+          settled.push(Token { word: :link(:either) })
+        }
+
+        settled.append(reword(phrase[start..], effect))
       } else {
-        words.append(words_of(phrase))
+        settled.extend(phrase)
       }
 
-      words.append(words_of(tokens[place.name_start..place.end]))
+      settled.extend(tokens[place.name_start..place.end])
       done = place.end
     } else {
       // This may be the next place's object, as in "cut off some rope from your coil".
-      words.append(words_of(tokens[done..searched]))
+      settled.extend(tokens[done..searched])
       done = searched
     }
 
     searched = place.end
   }
 
-  words + words_of(tokens[done..])
+  settled.extend(tokens[done..])
+  settled
 }
 
 // "Rid your garden of weeds" names the thing first, and its trouble afterward.
@@ -68,23 +72,22 @@ fn leads_on(lead: [Token], place: Place) -> Bool {
   lead.all(token => token.word is :link(:also | :either))
 }
 
-fn words_of(tokens: [Token]) -> List<Word> { tokens.map(token => token.word) }
-
 // `phrase` runs from the start of an act to the name of the thing.
-fn reword(phrase: [Token], effect: Effect) -> List<Word> {
-  holder: List<Word> = [:holder(effect.contents)]
+fn reword(phrase: [Token], effect: Effect) -> List<Token> {
+  holder: List<Token> = [Token { word: :holder(effect.contents) }]
   action = effect.action else {
     // "A little water" and "the rope mites that are here" mustn't say what happens, or be an image.
     others = phrase.filter(
       token => not is_part_of_object(token) and not (is_verb(phrase[0]) and token.word == :copula)
     )
-    return words_of(others) + holder
+    return others + holder
   }
 
   // "Pour cold water" still has its quality, and "add no rope" its negation.
-  kept = words_of(phrase)
-    .filter(word => word is :quality(_) | :negation | :absence | :together | :speaker | :listener)
-  [Word.verb(action)] + kept + holder
+  kept = phrase.filter(
+    token => token.word is :quality(_) | :negation | :absence | :together | :speaker | :listener
+  )
+  [Token { word: :verb(action) }] + kept + holder
 }
 
 fn is_part_of_object(token: Token) -> Bool {

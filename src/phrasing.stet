@@ -40,7 +40,12 @@ pub fn describe_image(image: Image) -> Text {
       "{subject}, {negation(event.is_negated)}{literal_effect(action)}"
     }
     :quality(quality, stance) => {
-      subject = if stance.is_about_speaker { "I am " } else { "" }
+      subject = match stance.about {
+        :speaker => "I am "
+        :listener => "you are "
+        :unstated => ""
+      }
+
       "{subject}{negation(stance.is_negated)}{quality.name}"
     }
     :foreign(foreign) => "the {foreign.name}"
@@ -77,9 +82,10 @@ fn describe_idea(idea: Idea, event: Event) -> Text {
 fn describe_sense(sense: Sense, stance: Stance) -> Text {
   not_word = negation(stance.is_negated)
   match sense {
+    :honest | :deceitful if stance.about == :listener => "you are {not_word}{sense.name}"
     :honest | :deceitful => "I am {not_word}{sense.name}"
-    :safe if stance.is_about_speaker => "I am {not_word}safe"
-    :dangerous if stance.is_about_speaker => "I am {not_word}in danger"
+    :safe if stance.about == :speaker => "I am {not_word}safe"
+    :dangerous if stance.about == :speaker => "I am {not_word}in danger"
     :safe => "you are {not_word}safe"
     :dangerous => "you are {not_word}in danger"
   }

@@ -80,6 +80,12 @@ fn respond_to_idea(listener: Resident, idea: Idea, event: Event, feeling: Feelin
 
 fn respond_to_sense(listener: Resident, sense: Sense, stance: Stance, feeling: Feeling) -> Text {
   is_pleased = feeling == :pleased
+  if sense is :honest | :deceitful and stance.about == :listener {
+    if is_pleased { return "stands a little straighter. \"I should hope so.\"" }
+
+    return "stiffens. \"Nobody has ever called me that.\""
+  }
+
   if sense is :honest | :deceitful {
     if is_pleased {
       return "puts the coin scales away. \"Then I needn't count it twice.\""
@@ -88,7 +94,7 @@ fn respond_to_sense(listener: Resident, sense: Sense, stance: Stance, feeling: F
     return "starts counting the spoons. \"At least you admit it.\""
   }
 
-  match (stance.is_about_speaker, is_pleased) {
+  match (stance.about == :speaker, is_pleased) {
     (true, true) => "{manner(listener, true)}. \"I'm so glad. Visitors are usually terrified.\""
     (true, false) => "takes a firm hold of your belt. \"Don't move. I'll send for the net.\""
     (false, true) => "lets go of the handrail. \"Then I shan't need my helmet.\""

@@ -83,6 +83,9 @@ pub fn Town.follow(self, image: Image) -> Meaning {
   claim if image is :quality(:down, stance) { result == :sense(:safe, stance) }
   claim if image is :quality(:up, stance) { result == :sense(:dangerous, stance) }
 
+  // A quality that's said of somebody means something about that person.
+  claim if image is :quality(_, said) and result is :sense(_, meant) { meant == said }
+
   match image {
     :figure(thing, event) => if @idea_of(thing) is some(idea) {
       :idea(idea, event)

@@ -33,6 +33,7 @@ pub type Word =
   | alongside
   | of
   | quality(Quality)
+  | listeners_quality(Quality)  // persons.stet makes "rough" this in "you are rough".
   | possessive(Owner)
   | article
   | speaker
@@ -67,6 +68,9 @@ pub type Cue =
   | breach
   | mess
   | there
+  | bare_be
+  | singular_be
+  | plural_be
   | filler  // These words change nothing, and are never an object.
 
 pub data Token { word: Word, cue: Cue? = none }
@@ -189,29 +193,32 @@ fn other_words() -> List<(Word, Str)> {
 }
 
 table cue_words(cue: Cue) -> Str {
-  :moving   => """
+  :moving      => """
     add put pour wind wound throw threw thrown toss dump spill spilt scatter pump get got scoop
     shovel ladle spoon
     """
-  :taking   => "pull draw drew drawn dig dug gather harvest collect fetch extract subtract withdraw"
-  :stopping => "seal close shut cork cap cover dam fill catch caught"
-  :piercing => """
+  :taking      => "pull draw drew drawn dig dug gather harvest collect fetch extract subtract withdraw"
+  :stopping    => "seal close shut cork cap cover dam fill catch caught"
+  :piercing    => """
     cut slash chop hack tear tore torn rip burn burnt smash break broke broken gnaw nibble wear eat
     """
-  :ending   => "end stop"
-  :into     => "to into onto"
-  :within   => "in on inside within upon over"
-  :out_of   => "from off out away"
-  :water    => "water"
-  :amount   => """
+  :ending      => "end stop"
+  :into        => "to into onto"
+  :within      => "in on inside within upon over"
+  :out_of      => "from off out away"
+  :water       => "water"
+  :amount      => """
     some any little bit few more lot plenty much half piece portion length inch foot feet yard slice
     bite sip pinch drop handful spoonful cupful bucketful one two three
     """
-  :breach   => "leak hole crack"
-  :mess     => "mud dirt dust weed"
-  :there    => "there"
-  :filler   => """
-    all both just right back up down now soon again also too very really only even still always
+  :breach      => "leak hole crack"
+  :mess        => "mud dirt dust weed"
+  :there       => "there"
+  :bare_be     => "be"
+  :singular_be => "is was"
+  :plural_be   => "are were"
+  :filler      => """
+    so all both just right back up down now soon again also too very really only even still always
     first next here tonight tomorrow daily well fast hard simply gently slowly quickly quietly
     carefully gladly happily softly deeply neatly
     """
@@ -297,7 +304,9 @@ fn in_context(before: Word?, word: Word, after: Word?) -> Word {
 fn expand(quoted: Str) -> List<Token> {
   spelling = quoted.trim_chars("'")
   if spelling.is_empty() { return [] }
-  if spelling.ends_with("n't") { return [Token { word: :negation }] }
+  if spelling.strip_suffix("n't") is some(verb) {
+    return [Token { word: :negation, cue: look_up(verb).cue }]
+  }
 
   (base, ending) = spelling.cut('\'')
   token = look_up(base)

@@ -1,0 +1,143 @@
+// Finds the qualities that are said of the listener, as in "you are rough" or "your word is rough".
+import ./places { is_preposition }
+import ./vocabulary { Link, Token, Word }
+
+// Who or what a coming "is" would be about.
+type Subject = listener | listeners_thing | speaker | other
+
+// How far the words so far are about the listener.
+type Focus =
+  | elsewhere
+  | named      // "You will be", or "I find you". This is enough for any quality but down and up.
+  | described  // "You are", or "your offer is".
+
+type Thread {
+  subject: Subject = :other,
+  focus: Focus = :elsewhere,
+  has_thing: Bool = false,
+  is_in_their_phrase: Bool = false,  // as in "thank you for your rough offer"
+}
+
+pub fn attribute_qualities(tokens: [Token]) -> List<Word> {
+  var words = List<Word>(), thread = Thread {}
+  for at, token in tokens {
+    match token.word {
+      :quality(quality) => {
+        is_theirs = thread.focus == :described
+          or (quality is not (:down | :up)
+            and (thread.leans_to_listener() or is_fronted(tokens, at)))
+        words.push(if is_theirs { :listeners_quality(quality) } else { token.word })
+      }
+      // "You are not so rough" is one clause.
+      :link(_)
+        if token.cue == :filler
+          and thread.focus != :elsewhere
+          and is_quality(tokens.get(at + 1)) => {}
+      :link(link) => {
+        thread.cross(link, tokens.get(at + 1))
+        words.push(token.word)
+      }
+      else => {
+        thread.follow(tokens, at)
+        words.push(token.word)
+      }
+    }
+  }
+
+  words
+}
+
+fn is_quality(token: Token?) -> Bool { token?.word is some(:quality(_)) }
+
+fn is_copula(token: Token?) -> Bool {
+  token?.word == :copula or token?.cue is some(:singular_be | :plural_be)
+}
+
+fn Thread.leans_to_listener(self) -> Bool { @focus == :named or @is_in_their_phrase }
+
+// Says whether the listener follows the quality, as in "how rough you are" and "rough of you".
+fn is_fronted(tokens: [Token], at: Size) -> Bool {
+  has_noun = tokens.get(at - 1)?.word is some(:article | :negation)
+    and tokens.get(at + 1)?.word is some(:unknown | :verb(_) | :plain(_))
+  next = if has_noun { at + 2 } else { at + 1 }
+  match tokens.get(next)?.word {
+    some(:listener) => is_copula(tokens.get(next + 1))
+    some(:of) => tokens.get(next + 1)?.word is some(:listener | :possessive(:yours))
+    else => false
+  }
+}
+
+// The listener is still being described in "you are kind and rough", until a clause has a subject
+// or a verb of its own.
+fn Thread.cross(edit self, link: Link, next: Token?) {
+  if @focus == :described and next?.word is some(:link(_)) { return }  // The last of them decides.
+
+  continues = next?.word
+      is some(:quality(_) | :adjective(_) | :negation | :copula | :link(_) | :unknown)
+    or (next?.word == :pronoun and @subject == :listeners_thing)
+  is_held = @focus == :described or (@focus == :named and link != :pause and not @has_thing)
+  self = if continues and is_held { Thread { subject: @subject, focus: :named } } else { Thread {} }
+}
+
+fn Thread.follow(edit self, tokens: [Token], at: Size) {
+  token = tokens[at]
+  @has_thing = @has_thing or token.word is :noun(_)
+  @is_in_their_phrase = token.word == :possessive(:yours)
+    or (@is_in_their_phrase and token.word is :adjective(_) | :negation | :unknown)
+
+  if is_copula(token) {
+    if @subject is :listener | :listeners_thing {
+      @focus = :described
+    } else if @subject == :speaker or @focus == :named {
+      @focus = :elsewhere
+    }
+  } else if subject_at(tokens, at) is some(subject) {
+    @take_up(subject, token.word)
+  }
+}
+
+fn Thread.take_up(edit self, subject: Subject, word: Word) {
+  match subject {
+    :listener | :listeners_thing => if @focus == :elsewhere { @focus = :named }
+    // "You are my rough friend" is still about the listener.
+    :speaker => if @focus == :named or word == :speaker { @focus = :elsewhere }
+    // So is "your offer this morning is rough".
+    :other => if @subject == :listeners_thing { return }
+  }
+
+  @subject = subject
+}
+
+// Returns the subject that begins here. There's none in "to you", "give you" or "tell you is".
+fn subject_at(tokens: [Token], at: Size) -> Subject? {
+  before = tokens.get(at - 1)
+  after = tokens.get(at + 1)
+  starts_clause = tokens.get(at - 2)?.word is none | some(:link(_))
+  is_object = before is some(token)
+    and (is_preposition(token)
+      or token.word is :together | :give | :grab
+      // Not "it's clear you are".
+      or (token.word is :verb(_) and not is_copula(tokens.get(at - 2)))
+      or (token.word == :exchange and not starts_clause))
+  is_recipient = after?.cue == :singular_be
+    or after?.word is some(:article | :possessive(_) | :pronoun | :of)
+    or (before?.word == :intention and is_quality(after))
+
+  match tokens[at].word {
+    :listener if not is_object and not is_recipient => :listener
+    :speaker if after?.cue != :singular_be and (not is_object or is_copula(after)) => :speaker
+    :intention if is_imperative_be(tokens, at) => :listener
+    :possessive(:yours) if not is_object => :listeners_thing
+    :possessive(:mine | :ours) if not is_object => :speaker
+    :article | :pronoun if not is_object and before?.word != :of => :other
+    else => none
+  }
+}
+
+// "Be rough" and "don't be smooth" have the listener for their subject, and "to be rough" hasn't.
+fn is_imperative_be(tokens: [Token], at: Size) -> Bool {
+  before = tokens.get(at - 1)
+  has_opener = before?.word is some(:negation | :intention) and before?.cue != :into
+  tokens[at].cue == :bare_be
+    and tokens.get(if has_opener { at - 2 } else { at - 1 })?.word is none | some(:link(:pause))
+}
