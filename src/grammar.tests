@@ -401,3 +401,24 @@ test "a quality may be the listener's" {
   expect brief("You are down") == "you down"
   expect brief(each("You'll be down", "I'll keep you down", "You're tired. Come down")) == "down"
 }
+
+// One word of each sort that the reading of objects and persons turns on.
+const sample_words: List<Text> = [
+  "put", "pour", "cut", "take", "stop", "make", "end", "scare", "rope", "coil", "water", "little",
+  "drop", "leak", "mud", "gulls", "the", "your", "my", "you", "I'll", "are", "isn't", "so", "rough",
+  "down", "to", "in", "from", "off", "of", "with", "for", "and", "it", "there", ".",
+]
+
+test "no quality is lost as a line is reworded" (choices: List<u8>) {
+  line = choices.map(choice => sample_words[Int(choice) % sample_words.size]).join(" ")
+  for sentence in [line, "I'll throw {line} on your ember", "I'll add {line} rope to your coil"] {
+    found = find_images(sentence)
+    for token in read_tokens(sentence) {
+      if token.word is :quality(quality) {
+        expect found.any(image => image is :quality(seen, _) and seen == quality)
+      }
+    }
+  }
+}
+
+expect brief("I'll put a drop of oil on your ember") == "yours ember, down"

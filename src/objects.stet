@@ -91,5 +91,7 @@ fn reword(phrase: [Token], effect: Effect) -> List<Token> {
 }
 
 fn is_part_of_object(token: Token) -> Bool {
+  if token.word is :quality(_) { return false }  // "A drop" is an amount, but it's still down.
+
   is_material(token) or (token.word is :adjective(_) | :noun(_) and not is_particle(token))
 }

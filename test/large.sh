@@ -11,6 +11,17 @@ set -eu
 } | timeout 50 "$PROGRAM" --town 7 > out
 grep -qF 'Image: up.' out
 
+# An object of 200,000 words with 100,000 places, and then phrases that never come to a thing.
+{
+  printf "I'll chase "
+  yes 'the gulls and' | head -n 70000 | tr '\n' ' '
+  yes 'off your coil' | head -n 100000 | tr '\n' ' '
+  echo
+  yes 'cut off some rope of the big x in all down the y of' | head -n 100000 | tr '\n' ' '
+  printf '. You are so down\nwhy\n'
+} | timeout 50 "$PROGRAM" --town 7 > out
+grep -qF 'Image: you are down.' out
+
 {
   yes 'Cheer up' | head -n 50000
   echo 'why all'
