@@ -20,8 +20,7 @@ pub data Act {
 pub data Effect { contents: Contents, action: Action? = none }
 
 // Returns what the act does to the thing, or none if the verb's object is an image of its own.
-pub fn Act.effect_on(self, place: Place) -> Effect? {
-  holder = place.thing
+pub fn Act.effect_on(self, holder: Thing, place: Place) -> Effect? {
   whole = holder.trade.usual_thing(:whole)
   if @things.any(thing => @is_owned or (thing != holder and thing != whole)) { return none }
 
@@ -117,7 +116,7 @@ fn read_object(object: [Token], start: Size, verb: Token?) -> Act? {
   }
 }
 
-fn thing_in(token: Token) -> Thing? {
+pub fn thing_in(token: Token) -> Thing? {
   if token.word is :noun(:thing(thing)) { thing } else { none }
 }
 

@@ -162,7 +162,7 @@ fn effect_through(words: [Word], subject: Mention, verb_at: Size?, action: Actio
   }
 
   // "It" may be the thing, in "clear the mud from your cistern and fill it".
-  if words[subject.at] == :pronoun or (action == :share and words.has(:together)) { return action }
+  if find_contents(words) is none or (action == :share and words.has(:together)) { return action }
   if contents == :trouble {
     return if action == :mend { action } else { none }
   }
@@ -262,7 +262,12 @@ fn resolve_pronoun(words: [Word], verb_at: Size?, context: Context) -> Mention? 
     words.any(word => word is :adjective(_) | :helper(_) | :particle)
   }
 
-  if is_acted_on { Mention { ..earlier, at, is_aside: false } } else { none }
+  contents = find_contents(words) else earlier.contents
+  if is_acted_on { Mention { ..earlier, at, is_aside: false, contents } } else { none }
+}
+
+fn find_contents(words: [Word]) -> Contents? {
+  words.filter_map(word => if word is :holder(contents) { contents } else { none }).first()
 }
 
 fn read_event(words: [Word], subject: Mention, verb_at: Size?, is_negated: Bool) -> Event {

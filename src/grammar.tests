@@ -310,6 +310,7 @@ test "what's done to an unknown object never harms the thing where it is" (
       "I'll burn the hatchet and {verb} {object} from {place}",
       "May {object} in {place} vanish",
       "May {object} be chased from {place}",
+      "Look at {place}. I'll {verb} {object} off it",
       "There's {object} on {place}. I'll {verb} it",
     ]
     for line in lines {
@@ -352,6 +353,17 @@ test "a trouble may be referred to again, or be in a second thing" {
   expect brief("I'll cut your knot and the weeds from your garden")
     == "end yours knot, mend yours garden"
   expect brief("I won't plug the holes and cracks in your pipe") == "not mend yours pipe"
+}
+
+test "the place may be an earlier thing, called it" {
+  expect brief("Your coil! I'll add rope to it") == "yours coil, grow yours coil"
+  expect brief("Your knot! I'll cut a little out of it") == "yours knot, shrink yours knot"
+  expect brief("Your pipe! I'll clear the mud from it") == "yours pipe, mend yours pipe"
+  expect brief(each("Your ember! I'll throw a log on it", "Your ember! I'll pour water on it"))
+    == "yours ember"
+  expect brief("I'll plug the leak in your barrel and pour water into it")
+    == "mend yours barrel, grow yours barrel"
+  expect brief("Your knot! I'll put a stop to it") == "yours knot, end yours knot"
 }
 
 test "causing a trouble doesn't put anything right" {

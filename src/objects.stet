@@ -3,22 +3,24 @@
 // Where the game can tell what happens to the thing that holds the object, the phrase is reworded
 // to say so, as if it were "thicken your coil". The rest of the grammar then treats it like any
 // other. Either way the thing is marked with its contents, so that no verb lands on it by mistake.
-import ./acts { Act, Effect, is_material, is_trouble, is_verb, read_act }
+import ./acts { Act, Effect, is_material, is_trouble, is_verb, read_act, thing_in }
 import ./places { Place, find_place, is_particle }
+import ./trades { Thing }
 import ./vocabulary { Token }
 
 pub fn settle_objects(line: [Token]) -> List<Token> {
   tokens = mark_riddances(line)
   var settled = List<Token>(), done = 0, searched = 0
-  var act: Act? = none
+  var act: Act? = none, last_named: Thing? = none
   while find_place(tokens, searched) is some(place) {
     is_further_place = act is not none and leads_on(tokens[done..place.start], place)
     if not is_further_place { act = read_act(tokens[done..place.start], place) }
 
     if act is some(current) {
       phrase = tokens[done..place.name_start]
-      if current.effect_on(place) is some(effect) {
-        start = if is_further_place { 0 } else { current.start }
+      start = if is_further_place { 0 } else { current.start }
+      holder = place.thing else last_thing(phrase[..start]) else last_named
+      if holder is some(thing) and current.effect_on(thing, place) is some(effect) {
         settled.extend(phrase[..start])
 
         // This link carries a negation on from the place before.
@@ -39,12 +41,15 @@ pub fn settle_objects(line: [Token]) -> List<Token> {
       done = searched
     }
 
+    last_named = last_thing(tokens[searched..place.end]) else last_named
     searched = place.end
   }
 
   settled.extend(tokens[done..])
   settled
 }
+
+fn last_thing(tokens: [Token]) -> Thing? { tokens.filter_map(thing_in).last() }
 
 // "Rid your garden of weeds" names the thing first, and its trouble afterward.
 fn mark_riddances(tokens: [Token]) -> List<Token> {

@@ -10,7 +10,7 @@ pub data Place {
   opening: Opening,
   direction: Cue?,
   has_particle: Bool,  // It has "off", "out" or "away".
-  thing: Thing,
+  thing: Thing?,       // This is none for "it".
 }
 
 // What introduces a place. Only a preposition is sure to: there's none in "blow out your candle".
@@ -69,14 +69,15 @@ fn direction_of(prepositions: [Token]) -> Cue? {
 }
 
 // If the tokens begin with a thing, as in "the top of your old coil", returns it and their count.
-fn find_thing(tokens: [Token]) -> (Thing, Size)? {
+fn find_thing(tokens: [Token]) -> (Thing?, Size)? {
   var has_begun = false, has_determiner = false
   for at, token in tokens {
     if is_preposition(token) { return none }
     if token.cue == :filler { continue }
 
     match token.word {
-      :noun(:thing(thing)) => return (thing, at + 1)
+      :noun(:thing(thing)) => return (some(thing), at + 1)
+      :pronoun if not has_begun => return (none, at + 1)
       :article | :possessive(_) if not has_begun => has_determiner = true
       :verb(_) if has_determiner => {}
       :of | :adjective(_) | :quality(_) | :unknown => {}
