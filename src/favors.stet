@@ -2,7 +2,8 @@
 import random
 import ./coinage { Gist }
 import ./errands { Errand, Purpose, errand, thanks }
-import ./hearing { Reading, feeling_about }
+import ./harms { is_hurtful }
+import ./hearing { Reading }
 import ./needs { Need, Verdict, judge }
 import ./sayings { Saying }
 import ./town { Town }
@@ -59,9 +60,7 @@ pub fn Favor.hear(edit self, readings: [Reading]) -> Verdict {
     if (old @met).has(need) { @met.has(need) }
   }
 
-  claim if readings.any(reading => feeling_about(reading.meaning) == :hurt) {
-    identical(@met, old @met)
-  }
+  claim if readings.any(reading => is_hurtful(reading.meaning)) { identical(@met, old @met) }
 
   // A need is only met by a meaning that meets it, and an image with such a meaning is enough.
   claim every need: Need {

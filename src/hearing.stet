@@ -1,5 +1,6 @@
 // What a listener makes of a remark: each image, its local meaning, and how that feels.
 import ./grammar { find_images }
+import ./harms { is_affliction, is_hurtful }
 import ./images { Event, Image, Meaning, Sense, Stance }
 import ./topics { Idea }
 import ./town { Town }
@@ -25,6 +26,23 @@ pub type Feeling =
   | baffled    // It's only literal, and there's no such thing in sight.
 
 pub fn feeling_about(meaning: Meaning) -> Feeling {
+  // Every threat, refusal, insult and warning hurts, and nothing else does.
+  claim (result == :hurt) == is_hurtful(meaning)
+
+  // It always pleases to be promised less of an affliction, or more of anything else.
+  claim if meaning is :idea(idea, Event { action: some(action), is_negated: false, .. }) {
+    if action == (if is_affliction(idea) { Action.shrink } else { Action.grow }) {
+      result == :pleased
+    }
+  }
+
+  // To hear of safety or honesty pleases, and whatever has a local meaning is understood.
+  claim if meaning is :sense(:safe | :honest, stance) and not stance.is_negated {
+    result == :pleased
+  }
+
+  claim (result == :baffled) == (meaning == :only_literal)
+
   match meaning {
     :idea(idea, event) => feeling_about_idea(idea, event)
     :sense(sense, stance) => feeling_about_sense(sense, stance)

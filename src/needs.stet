@@ -1,6 +1,7 @@
 // What a resident needs to hear, and whether a remark says it. Needs are meanings and not phrases,
 // so there's no list of right answers.
 import ./coinage { Gist }
+import ./harms { is_hurtful }
 import ./hearing { Reading, feeling_about }
 import ./images { Event, Meaning, Sense, Stance }
 import ./topics { Idea, Topic }
@@ -39,7 +40,7 @@ pub fn Need.is_tired_of(self, meaning: Meaning) -> Bool {
 
 pub fn Need.is_met_by(self, meaning: Meaning) -> Bool {
   // Nothing that a resident needs to hear is hurtful.
-  claim if result { feeling_about(meaning) != :hurt }
+  claim if result { not is_hurtful(meaning) }
 
   match meaning {
     :idea(idea, event) => @is_about(idea) and is_wanted(self, idea, event)
@@ -99,7 +100,7 @@ const max_flourishes = 1
 
 pub fn judge(needs: [Need], readings: [Reading]) -> Verdict {
   // Nobody is won over by a remark that hurts them, whatever else is in it.
-  claim (result == :upset) == readings.any(reading => feeling_about(reading.meaning) == :hurt)
+  claim (result == :upset) == readings.any(reading => is_hurtful(reading.meaning))
 
   // Otherwise it meets just the needs that its meanings meet, however it was worded.
   claim if result is :heard(met) {
