@@ -4,7 +4,7 @@ import ./coinage { Gist }
 import ./errands { Errand, Purpose, errand, thanks }
 import ./harms { is_hurtful }
 import ./hearing { Reading }
-import ./needs { Need, Verdict, judge }
+import ./needs { Need, Verdict, is_my_oath, judge }
 import ./sayings { Saying }
 import ./town { Town }
 
@@ -73,9 +73,10 @@ pub fn Favor.hear(edit self, readings: [Reading]) -> Verdict {
     if readings.size == 1 and need.is_met_by(readings[0].meaning) { @met.has(need) }
   }
 
-  // What I say about the listener's honesty is never my own oath.
+  // My oath takes an image that means that I'm honest. Nothing about the listener will do, whatever
+  // else is said beside it.
   claim if @met.has(:sincerity) and not (old @met).has(:sincerity) {
-    readings.any(reading => reading.meaning is :sense(_, stance) and stance.about != :listener)
+    readings.any(reading => is_my_oath(reading.meaning))
   }
 
   verdict = judge(@errand.needs, readings)

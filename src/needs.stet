@@ -1,10 +1,11 @@
 // What a resident needs to hear, and whether a remark says it. Needs are meanings and not phrases,
 // so there's no list of right answers.
 import ./coinage { Gist }
-import ./harms { is_hurtful }
+import ./harms { is_affliction, is_hurtful }
 import ./hearing { Reading, feeling_about }
 import ./images { Event, Meaning, Sense, Stance }
 import ./topics { Idea, Topic }
+import ./trades { Action }
 
 pub type Need =
   | comfort(Idea)  // less of a nuisance, or more of anything else
@@ -38,9 +39,53 @@ pub fn Need.is_tired_of(self, meaning: Meaning) -> Bool {
     and not @is_met_by(meaning)
 }
 
+// "I am honest", or "it isn't deceitful", of anyone but the listener.
+pub spec fn is_my_oath(meaning: Meaning) -> Bool {
+  :sense(sense, stance) = meaning else return false
+  stance.about is :speaker | :unstated
+    and (sense, stance.is_negated) is (:honest, false) | (:deceitful, true)
+}
+
+// "You are safe", or "it isn't dangerous", of anyone but the speaker.
+spec fn promises_safety(meaning: Meaning) -> Bool {
+  :sense(sense, stance) = meaning else return false
+  stance.about is :listener | :unstated
+    and (sense, stance.is_negated) is (:safe, false) | (:dangerous, true)
+}
+
+// Says whether this is what `goal` asks for, word for word.
+spec fn is_as_listed(need: Need, idea: Idea, event: Event) -> Bool {
+  relief: Action = if is_affliction(idea) { :shrink } else { :grow }
+  (need == :comfort(idea) and event == Event { action: relief, owner: :yours })
+    or (need == :invitation(idea) and event == Event { action: :share, owner: :mine })
+    or (need == :request(idea) and event == Event { action: :share, owner: :yours })
+    or (need == :discount and idea == :prices and event == Event { action: :shrink })
+}
+
 pub fn Need.is_met_by(self, meaning: Meaning) -> Bool {
   // Nothing that a resident needs to hear is hurtful.
   claim if result { not is_hurtful(meaning) }
+
+  // An oath and a promise of safety are each met by just that, however it's put.
+  claim if self == :sincerity { result == is_my_oath(meaning) }
+  claim if self == :safety { result == promises_safety(meaning) }
+
+  // Any other need takes a verb, and the very idea that's needed, or for a toast, the topic.
+  claim if result and self is not (:sincerity | :safety) {
+    meaning is :idea(idea, event) and event.action is not none and match self {
+      :comfort(needed) | :invitation(needed) | :request(needed) => idea == needed
+      :blessing(topic, _) => idea.topic == topic
+      else => idea == :prices
+    }
+  }
+
+  // A toast is never one that's worn out.
+  claim if result and self is :blessing(_, worn_out) and meaning is :idea(idea, event) {
+    every gist in worn_out { gist.idea != idea or gist.action != event.action }
+  }
+
+  // To do as the checklist says is always enough.
+  claim if meaning is :idea(idea, event) and is_as_listed(self, idea, event) { result }
 
   match meaning {
     :idea(idea, event) => @is_about(idea) and is_wanted(self, idea, event)

@@ -141,6 +141,11 @@ test "whatever I say of the listener's honesty is about them, and is never my oa
   }
 }
 
+test "praise isn't my oath, even beside a quality that isn't the listener's" {
+  remark = each("Come down. You are cold", "You are cold, and I am down", "It's sweet. You're cold")
+  expect verdict([:sincerity], remark) == :heard([])
+}
+
 test "an oath may still mention the listener" {
   remark = each(
     "I promise you a cold deal",
