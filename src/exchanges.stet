@@ -14,6 +14,7 @@ pub data Exchange {
 // Returns a heading, and then an item for each image.
 pub fn Exchange.explain(self) -> List<Text> {
   claim result.size >= 1 + @readings.size
+  claim result[0] == "You said to {@listener.called}, \"{@remark}\":"
   claim every at, reading in @readings { result[1 + at] == explain_reading(reading) }
 
   heading = "You said to {@listener.called}, \"{@remark}\":"
@@ -37,6 +38,11 @@ fn explain_verdict(verdict: Verdict, name: Str) -> Text {
 }
 
 fn explain_reading(reading: Reading) -> Text {
+  // An entry leads with the literal image, and then its local meaning.
+  claim result.starts_with(
+    "- Image: {describe_image(reading.image)}. Meaning: {describe_meaning(reading.meaning)}. "
+  )
+
   "- Image: {describe_image(reading.image)}. Meaning: {describe_meaning(reading.meaning)}. "
     + "{describe_mapping(reading.image, reading.meaning)} {consequence(reading)}"
 }

@@ -78,6 +78,26 @@ pub fn Game.new(seed: Int) -> Game {
 pub fn Game.opening(self) -> List<Text> { [arrival, greeting] + help + @look() }
 
 pub fn Game.respond(edit self, line: Str) -> List<Text> {
+  // A remark is recorded as it was said, with who heard it. No other command adds a record.
+  claim if read_command(line) is :say(remark) {
+    @exchanges.size == (old @exchanges).size + 1
+      and @exchanges.last() is some(exchange)
+      and exchange.listener == old @listener
+      and exchange.remark == remark
+      and exchange.readings == hear(@town, remark)
+  } else {
+    @exchanges == old @exchanges
+  }
+
+  // `why` explains the last record, and `why all` each of them in order, with nothing else.
+  claim if read_command(line) == :why and @exchanges.last() is some(exchange) {
+    result == exchange.explain()
+  }
+
+  claim if read_command(line) == :why_all and not @exchanges.is_empty() {
+    result == @exchanges.flat_map(exchange => exchange.explain())
+  }
+
   match read_command(line) {
     :nothing => []
     :help => help
@@ -183,6 +203,8 @@ fn Game.say(edit self, remark: Str) -> List<Text> {
   // Every remark is recorded, with all of its images.
   claim @exchanges.size == (old @exchanges).size + 1
   claim @exchanges[@exchanges.size - 1].readings == hear(@town, remark)
+  claim @exchanges[@exchanges.size - 1].listener == old @listener
+  claim @exchanges[@exchanges.size - 1].remark == remark
 
   // The listener answers the very meanings that are recorded.
   claim every at, reading in @exchanges[@exchanges.size - 1].readings {

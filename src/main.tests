@@ -33,6 +33,25 @@ test "any bytes get whole lines in reply" (input: List<u8>) with scenarios {
   })
 }
 
+test "every word of every reply is printed, in order" with scenarios {
+  with_machine(() => {
+    lines: List<Text> = [
+      "Cheer up, I'll cut your coil",
+      "why",
+      "go marl",
+      "You are rough, and so is this long remark of mine, which has to be wrapped to fit the page",
+      "why all",
+      "leave",
+    ]
+    var game = Game.new(12), replies = game.opening()
+    for line in lines { replies.append(game.respond(line)) }
+
+    printed = run_command("--town 12", input: lines.join("\n")).stdout
+    expected = "FEELING DOWN IN UNDERSIDE (town 12) {replies.join(" ")}"
+    expect printed.words().list() == expected.words().list()
+  })
+}
+
 test "a bad option is refused" with scenarios {
   with_machine(() => {
     expect run_command("--town many").exit_code == 2

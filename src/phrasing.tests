@@ -1,5 +1,6 @@
 import ./fixtures { sample_town }
 import ./grammar { find_images }
+import ./images { Foreign, Person, Quality }
 
 test "every idiom that could be made is read back as the same image" {
   for thing in Thing.all {
@@ -13,6 +14,48 @@ test "every idiom that could be made is read back as the same image" {
       }
     }
   }
+}
+
+fn every_event() -> List<Event> {
+  var events = List<Event>()
+  for owner in Owner.all {
+    events.push(Event { owner })
+    for action in Action.all {
+      for is_negated in [false, true] { events.push(Event { action, owner, is_negated }) }
+    }
+  }
+
+  events
+}
+
+fn every_stance() -> List<Stance> {
+  Person.all.flat_map(about => [Stance { about }, Stance { about, is_negated: true }])
+}
+
+test "no two images are described alike" {
+  images = Thing.all.flat_map(thing => every_event().map(event => Image.figure(thing, event)))
+    + Quality.all.flat_map(quality => every_stance().map(stance => Image.quality(quality, stance)))
+    + Foreign.all.map(foreign => Image.foreign(foreign))
+  expect Set.of(images.map(describe_image)).size == images.size
+}
+
+test "no two things that can happen to an idea are described alike" {
+  observed = every_event()
+    .filter(event => event.action is not none)
+    .map(event => Event { ..event, is_observation: true })
+  events = every_event() + observed
+  meanings = Idea.all.flat_map(idea => events.map(event => Meaning.idea(idea, event)))
+  expect Set.of(meanings.map(describe_meaning)).size == meanings.size
+}
+
+test describe_sense {
+  :safe, Stance {}                                    => "you are safe"
+  :safe, Stance { about: :speaker, is_negated: true } => "I am not safe"
+  :dangerous, Stance { about: :listener }             => "you are in danger"
+  :dangerous, Stance { about: :speaker }              => "I am in danger"
+  :honest, Stance { is_negated: true }                => "I am not honest"
+  :deceitful, Stance { about: :speaker }              => "I am deceitful"
+  :deceitful, Stance { about: :listener }             => "you are deceitful"
 }
 
 fn explained(line: Str) -> Text {
