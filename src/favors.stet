@@ -17,6 +17,8 @@ pub type Favor {
 // Returns six favors: two for each purpose, and two for each of the town's topics. The first is a
 // consolation, which is the easiest, since its plea names the thing to ease.
 pub fn choose_favors(town: Town, edit rng: random.Rng) -> List<Favor> {
+  claim result.size == 6
+
   var favors = List<Favor>()
   for at, metaphor in town.metaphors {
     for purpose in [Purpose.all[at], Purpose.all[(at + 1) % 3]] {
@@ -53,8 +55,19 @@ pub fn Favor.unmet(self) -> List<Need> { @errand.needs.filter(need => not @met.h
 
 pub fn Favor.is_done(self) -> Bool { @unmet().is_empty() }
 
+// Says whether the favor has gained the needs that the remark is judged to meet, and no others.
+pub spec fn has_heard(before: Favor, after: Favor, readings: [Reading]) -> Bool {
+  every need: Need {
+    after.met.has(need)
+      == (before.met.has(need)
+        or (judge(before.errand.needs, readings) is :heard(met) and met.has(need)))
+  }
+}
+
 // The needs can be met over several remarks, in any order.
 pub fn Favor.hear(edit self, readings: [Reading]) -> Verdict {
+  claim has_heard(old self, self, readings)
+
   // No remark undoes progress, and a hurtful one makes none.
   claim every need: Need {
     if (old @met).has(need) { @met.has(need) }

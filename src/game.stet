@@ -4,7 +4,7 @@ import ./coinage { Phrasebook }
 import ./commands { read_command }
 import ./exchanges { Exchange }
 import ./farewell
-import ./favors { Favor, choose_favors, farewell_toast }
+import ./favors { Favor, choose_favors, farewell_toast, has_heard }
 import ./gossip { Scene, choose_scenes }
 import ./hearing { Reading, hear }
 import ./hints { hint }
@@ -54,6 +54,9 @@ pub type Game {
   // The metaphors never change during a game.
   claim every method { @town == old @town }
 
+  // Each of the six residents has a favor, and there's at most one toast.
+  claim @favors.size is 6 | 7
+
   // Whoever heard an image, and whenever, they took it to mean what the town's metaphors say.
   claim every exchange in @exchanges {
     every reading in exchange.readings { reading.meaning == @town.follow(reading.image) }
@@ -77,6 +80,24 @@ pub fn Game.new(seed: Int) -> Game {
 
 pub fn Game.opening(self) -> List<Text> { [arrival, greeting] + help + @look() }
 
+// Says whether one favor has gained just the needs that the remark is judged to meet, and the
+// others are as they were. That's the listener's favor, or at the feast, the toast.
+spec fn is_credited(
+  before: [Favor],
+  after: [Favor],
+  listener: Resident,
+  readings: [Reading],
+) -> Bool {
+  addressed = if before.size == 7 { 6 } else { Int(listener) }
+  after.size >= before.size and every at, favor in before {
+    if at == addressed {
+      after[at].errand == favor.errand and has_heard(favor, after[at], readings)
+    } else {
+      identical(after[at], favor)
+    }
+  }
+}
+
 pub fn Game.respond(edit self, line: Str) -> List<Text> {
   // A remark is recorded as it was said, with who heard it. No other command adds a record.
   claim if read_command(line) is :say(remark) {
@@ -97,6 +118,17 @@ pub fn Game.respond(edit self, line: Str) -> List<Text> {
   claim if read_command(line) == :why_all and not @exchanges.is_empty() {
     result == @exchanges.flat_map(exchange => exchange.explain())
   }
+
+  // A remark counts toward the favor of whoever hears it, and nothing else changes a favor.
+  claim if read_command(line) is :say(remark) {
+    is_credited(old @favors, @favors, old @listener, hear(@town, remark))
+  } else {
+    identical(@favors, old @favors)
+  }
+
+  // The listener is whoever was last visited.
+  claim @listener
+    == if read_command(line) is :visit(some(resident)) { resident } else { old @listener }
 
   match read_command(line) {
     :nothing => []
@@ -210,6 +242,8 @@ fn Game.say(edit self, remark: Str) -> List<Text> {
   claim every at, reading in @exchanges[@exchanges.size - 1].readings {
     result.get(at) == react(old @listener, reading)
   }
+
+  claim is_credited(old @favors, @favors, old @listener, hear(@town, remark))
 
   readings = hear(@town, remark)
   edit favor = @favors[@current()]
