@@ -20,6 +20,8 @@ pub type Phrasebook {
 }
 
 pub fn Phrasebook.new(stock: [Saying]) -> Phrasebook {
+  claim every gist in result.in_use { stock.any(saying => gist_of(saying.meaning()) == gist) }
+
   Phrasebook { in_use: Set.of(stock.filter_map(saying => gist_of(saying.meaning()))) }
 }
 

@@ -3,12 +3,16 @@
 import ./needs { Need }
 import ./sayings { Saying }
 import ./topics { Topic }
+import ./winning { makes_spare_wish, suits_errand }
 
 pub type Purpose = console | bargain | invite
 
 pub data Errand { story: Text, plea: Saying, needs: List<Need>, ending: Text }
 
 pub fn errand(topic: Topic, purpose: Purpose) -> Errand {
+  claim not result.needs.is_empty() and every need in result.needs { suits_errand(need, topic) }
+  claim not makes_spare_wish(result.plea.meaning())
+
   match purpose {
     :console => consolation(topic)
     :bargain => bargain(topic)

@@ -7,6 +7,10 @@ import ./hearing { Reading }
 import ./needs { Need, Verdict, is_my_oath, judge }
 import ./sayings { Saying }
 import ./town { Town }
+import ./winning {
+  errands_can_be_done, has_answer, is_spare, makes_spare_wish, refuses_spare_wishes,
+  toasts_can_be_made,
+}
 
 pub type Favor {
   pub readonly errand: Errand,
@@ -14,15 +18,38 @@ pub type Favor {
   pub readonly met: Set<Need> = Set(),
 }
 
+// Says whether the favor is still to do, can be done, and leaves the spare wishes for the toast.
+spec fn is_fair_start(town: Town, favor: Favor) -> Bool {
+  not favor.is_done()
+    and not makes_spare_wish(favor.errand.plea.meaning())
+    and not makes_spare_wish(favor.thanks.meaning())
+    and every need in favor.errand.needs { has_answer(town, need) and refuses_spare_wishes(need) }
+}
+
 // Returns six favors: two for each purpose, and two for each of the town's topics. The first is a
 // consolation, which is the easiest, since its plea names the thing to ease.
 pub fn choose_favors(town: Town, edit rng: random.Rng) -> List<Favor> {
   claim result.size == 6
+  claim every favor in result { is_fair_start(town, favor) }
 
   var favors = List<Favor>()
   for at, metaphor in town.metaphors {
+    invariant every favor in favors { is_fair_start(town, favor) }
+
     for purpose in [Purpose.all[at], Purpose.all[(at + 1) % 3]] {
-      favors.push(Favor { errand: errand(metaphor.topic, purpose), thanks: thanks(metaphor.topic) })
+      invariant every other in favors { is_fair_start(town, other) }
+
+      chosen = errand(metaphor.topic, purpose)
+      prove every need in chosen.needs {
+        has_answer(town, need) and refuses_spare_wishes(need)
+      } by {
+        errands_can_be_done(town, need, metaphor.topic)
+      }
+
+      favor = Favor { errand: chosen, thanks: thanks(metaphor.topic) }
+      prove not favor.is_done()
+      prove is_fair_start(town, favor)
+      favors.push(favor)
     }
   }
 
@@ -32,6 +59,17 @@ pub fn choose_favors(town: Town, edit rng: random.Rng) -> List<Favor> {
 
 // The last favor is a toast, with something new from each of the town's metaphors.
 pub fn farewell_toast(town: Town, worn_out: [Gist]) -> Favor {
+  claim not result.is_done()
+  claim if not worn_out.any(gist => is_spare(gist)) {
+    every need in result.errand.needs { has_answer(town, need) }
+  } by {
+    prove every metaphor in town.metaphors {
+      has_answer(town, :blessing(metaphor.topic, worn_out))
+    } by {
+      toasts_can_be_made(town, metaphor.topic, worn_out)
+    }
+  }
+
   toast = Errand {
     story: """
       Word has got round, and the whole town has hung a table from the very lowest deck in your
@@ -64,9 +102,18 @@ pub spec fn has_heard(before: Favor, after: Favor, readings: [Reading]) -> Bool 
   }
 }
 
+pub proof fn nothing_to_hear(favor: Favor, readings: [Reading]) {
+  claim if readings.is_empty() or favor.is_done() { has_heard(favor, favor, readings) }
+}
+
 // The needs can be met over several remarks, in any order.
 pub fn Favor.hear(edit self, readings: [Reading]) -> Verdict {
   claim has_heard(old self, self, readings)
+  claim if result is :heard(met) {
+    every need in met { @errand.needs.has(need) }
+  }
+
+  claim if result is :upset | :scattered | :heard([]) { @is_done() == (old self).is_done() }
 
   // No remark undoes progress, and a hurtful one makes none.
   claim every need: Need {

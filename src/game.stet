@@ -4,7 +4,7 @@ import ./coinage { Phrasebook }
 import ./commands { read_command }
 import ./exchanges { Exchange }
 import ./farewell
-import ./favors { Favor, choose_favors, farewell_toast, has_heard }
+import ./favors { Favor, choose_favors, farewell_toast, has_heard, nothing_to_hear }
 import ./gossip { Scene, choose_scenes }
 import ./hearing { Reading, hear }
 import ./hints { hint }
@@ -16,6 +16,7 @@ import ./reactions { react, react_to_no_image }
 import ./residents { Resident, scenery }
 import ./town { Town }
 import ./trades { Action, Thing }
+import ./winning { has_answer, is_spare, makes_spare_wish, refuses_spare_wishes }
 
 const arrival = """
   The basket stops, and you climb out into Underside, a town that hangs beneath an island. You have
@@ -57,6 +58,28 @@ pub type Game {
   // Each of the six residents has a favor, and there's at most one toast.
   claim @favors.size is 6 | 7
 
+  // Whatever has been said, every need has an image that meets it. That includes the toast's.
+  claim every favor in @favors {
+    every need in favor.errand.needs { has_answer(@town, need) }
+  }
+
+  // Until the feast, nothing wears out the wishes that are spare for the toast.
+  claim if @favors.size == 6 {
+    (every gist in @phrasebook.in_use { not is_spare(gist) }) and every favor in @favors {
+      every need in favor.errand.needs { refuses_spare_wishes(need) }
+    }
+  }
+
+  // The feast never takes the player away from a resident who still needs something.
+  claim if @favors.size == 7 {
+    every at in 0..6 { @favors[at].is_done() }
+  }
+
+  // The remark that wins over the last resident starts the feast.
+  claim every method {
+    if (old self).has_goal() { @has_goal() }
+  }
+
   // Whoever heard an image, and whenever, they took it to mean what the town's metaphors say.
   claim every exchange in @exchanges {
     every reading in exchange.readings { reading.meaning == @town.follow(reading.image) }
@@ -69,16 +92,24 @@ pub type Game {
   }
 
 pub fn Game.new(seed: Int) -> Game {
+  claim result.has_goal() and every favor in result.favors { not favor.is_done() }
+
   var rng = random.new(seed)
   town = Town.generate(edit rng)
   favors = choose_favors(town, edit rng)
   scenes = choose_scenes(town, edit rng)
   stock =
     scenes.map(scene => scene.saying) + favors.flat_map(favor => [favor.errand.plea, favor.thanks])
+  prove every saying in stock { not makes_spare_wish(saying.meaning()) }
   Game { town, listener: :hessa, favors, scenes, phrasebook: Phrasebook.new(stock) }
 }
 
 pub fn Game.opening(self) -> List<Text> { [arrival, greeting] + help + @look() }
+
+// Says whether there's a resident left to win over, or else a toast to give or already given.
+spec fn Game.has_goal(self) -> Bool {
+  @favors.size == 7 or @favors.any(favor => not favor.is_done())
+}
 
 // Says whether one favor has gained just the needs that the remark is judged to meet, and the
 // others are as they were. That's the listener's favor, or at the feast, the toast.
@@ -247,10 +278,19 @@ fn Game.say(edit self, remark: Str) -> List<Text> {
 
   readings = hear(@town, remark)
   edit favor = @favors[@current()]
+  proof nothing_to_hear(favor, readings)
   verdict: Verdict? = if readings.is_empty() or favor.is_done() {
     none
   } else {
     favor.hear(readings)
+  }
+
+  prove if (old self).has_goal() and verdict is none | some(:upset | :scattered | :heard([])) {
+    @has_goal()
+  } by {
+    prove if @favors.size == 6 and not (old @favors)[@current()].is_done() {
+      not @favors[@current()].is_done()
+    }
   }
 
   @exchanges.push(Exchange { listener: @listener, remark, readings, verdict })
@@ -258,6 +298,10 @@ fn Game.say(edit self, remark: Str) -> List<Text> {
 
   reactions = readings.map(reading => react(@listener, reading))
   if verdict is some(judged) {
+    prove if judged is :heard(met) {
+      every need in met { @favors[@current()].errand.needs.has(need) }
+    }
+
     reactions + @follow_verdict(remark, judged, readings)
   } else {
     reactions
@@ -270,6 +314,16 @@ fn Game.follow_verdict(
   verdict: Verdict,
   readings: [Reading],
 ) -> List<Text> {
+  proved require if verdict is :heard(met) and not @is_at_feast() {
+    every need in met { refuses_spare_wishes(need) }
+  }
+
+  claim if verdict is :heard(met) and not met.is_empty() {
+    @has_goal()
+  } else {
+    identical(@favors, old @favors)
+  }
+
   name = @listener.called
   is_worn_out = @is_worn_out(readings)
   match verdict {
@@ -300,6 +354,8 @@ fn Game.is_worn_out(self, readings: [Reading]) -> Bool {
 
 // Notes what the apt images mean, and has the town take up any that are new.
 fn Game.credit(edit self, remark: Str, apt: [Reading]) -> List<Text> {
+  proved require @is_at_feast() or every reading in apt { not makes_spare_wish(reading.meaning) }
+
   var is_new = false
   for reading in apt {
     @notebook.note_meaning(reading.image)
@@ -317,6 +373,8 @@ fn Game.credit(edit self, remark: Str, apt: [Reading]) -> List<Text> {
 }
 
 fn Game.move_on(edit self) -> List<Text> {
+  claim @has_goal()
+
   favor = @favors[@current()]
   if not favor.is_done() { return favor.checklist(@listener.called) }
 

@@ -4,6 +4,7 @@ import ./sayings { Point, Saying }
 import ./topics { Idea }
 import ./town { Town }
 import ./trades { Role }
+import ./winning { makes_spare_wish }
 
 pub data Scene { setting: Text, saying: Saying }
 
@@ -12,6 +13,9 @@ pub fn Scene.text(self, town: Town) -> Text { "{@setting} \"{@saying.spoken(town
 // Returns a town's scenes, shuffled. One part of each metaphor is left out, so that the player has
 // to work it out from the literal things.
 pub fn choose_scenes(town: Town, edit rng: random.Rng) -> List<Scene> {
+  claim every scene in result { not makes_spare_wish(scene.saying.meaning()) }
+
+  proof scenes_leave_spare_wishes()
   var unheard = List<Idea>()
   for metaphor in town.metaphors {
     unheard.push(metaphor.topic.idea(if rng.chance(0.5) { Role.origin } else { Role.store }))
@@ -22,8 +26,13 @@ pub fn choose_scenes(town: Town, edit rng: random.Rng) -> List<Scene> {
     :sense(_) => true
   })
 
+  prove every scene in chosen { not makes_spare_wish(scene.saying.meaning()) }
   rng.shuffle(edit chosen)
   chosen
+}
+
+proof fn scenes_leave_spare_wishes() {
+  claim every scene in scenes { not makes_spare_wish(scene.saying.meaning()) }
 }
 
 fn new_scene(setting: Str, frame: Str, point: Point) -> Scene {
