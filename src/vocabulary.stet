@@ -225,7 +225,7 @@ table cue_words(cue: Cue) -> Str {
 }
 
 // Lists every spelling with its meaning.
-fn entries() -> List<(Text, Word)> {
+pub fn entries() -> List<(Text, Word)> {
   var groups = List<(Word, Text)>()
   for thing in Thing.all {
     groups.push((:noun(:thing(thing)), "{thing.name} {other_names(thing)}"))

@@ -1,0 +1,158 @@
+// Builds sentences from the images that they mean, so that the reading of English is tried on the
+// whole vocabulary, and on combinations that nobody picked.
+import ./grammar { find_images }
+import ./images { Event, Image, Owner, Person, Quality, Stance }
+import ./phrasing { possessive }
+import ./trades { Action, Thing }
+import ./vocabulary { Word, entries }
+
+data Sentence { text: Text, images: List<Image> }
+
+fn expect_read(sentence: Sentence) {
+  expect (sentence.text, find_images(sentence.text)) == (sentence.text, sentence.images)
+}
+
+const all_spellings: List<(Text, Word)> = entries()
+
+fn spellings(word: Word) -> List<Text> {
+  all_spellings.filter(entry => entry.1 == word).map(entry => entry.0)
+}
+
+table Promise | frame: Str                          | is_negated: Bool {
+  bare        | "VERB THING"                        | false
+  future      | "I'll VERB THING"                   | false
+  offer       | "Let me VERB THING for you"         | false
+  hope        | "I hope to VERB THING soon"         | false
+  desire      | "I'd like to VERB THING"            | false
+  plan        | "I am going to VERB THING tomorrow" | false
+  question    | "Shall I VERB THING"                | false
+  suggestion  | "Why not VERB THING"                | false
+  plea        | "Won't you VERB THING"              | false
+  help        | "I'll help you VERB THING"          | false
+  wish        | "May THING VERB"                    | false
+  forecast    | "THING will VERB"                   | false
+  refusal     | "I won't VERB THING"                | true
+  vow         | "I promise never to VERB THING"     | true
+  ban         | "Please don't VERB THING"           | true
+  assurance   | "Nobody will ever VERB THING"       | true
+  charm       | "May THING never VERB"              | true
+  guard       | "I won't let anyone VERB THING"     | true
+}
+
+fn Promise.worded(
+  self,
+  verb: Str,
+  name: Str,
+  thing: Thing,
+  action: Action,
+  owner: Owner,
+) -> Sentence {
+  Sentence {
+    text: @frame.replace("VERB", verb).replace("THING", "{possessive(owner)} {name}"),
+    images: [:figure(thing, Event { action, owner, is_negated: @is_negated })],
+  }
+}
+
+table Remark | frame: Str                    | about: Person {
+  self_is    | "I am ~_"                     | :speaker
+  we_are     | "We are ~_"                   | :speaker
+  my_offer   | "My offer is ~_"              | :unstated
+  my_word    | "My word to you will ~be _"   | :unstated
+  that_is    | "That's ~_"                   | :unstated
+  promise    | "I promise you it will ~be _" | :unstated
+  you_are    | "You are ~_"                  | :listener
+  your_offer | "Your offer is ~_"            | :listener
+  you_seem   | "You do ~seem _"              | :listener
+}
+
+fn Remark.worded(self, spelling: Str, quality: Quality, is_negated: Bool) -> Sentence {
+  Sentence {
+    text: @frame.replace("~", if is_negated { "not " } else { "" }).replace("_", spelling),
+    images: [:quality(quality, Stance { is_negated, about: @about })],
+  }
+}
+
+test "every verb does its action, in every kind of promise" {
+  action = each(Action.all)
+  for at, verb in spellings(:verb(action)) {
+    thing = Thing.all[at % Thing.all.size]
+    for promise in Promise.all {
+      for owner in Owner.all {
+        expect_read(promise.worded(verb, thing.name, thing, action, owner))
+      }
+    }
+  }
+}
+
+test "every name of a thing is that thing, in every kind of promise" {
+  thing = each(Thing.all)
+  for name in spellings(:noun(:thing(thing))) {
+    for action in Action.all {
+      for promise in Promise.all {
+        for described in [name, "poor old {name}", "big broken {name}"] {
+          expect_read(promise.worded(thing.verb(action), described, thing, action, :yours))
+        }
+      }
+    }
+  }
+}
+
+test "every form of a quality is that quality, and is said of the right person" {
+  quality = each(Quality.all)
+  for spelling in spellings(:quality(quality)) {
+    for remark in Remark.all {
+      for is_negated in [false, true] { expect_read(remark.worded(spelling, quality, is_negated)) }
+    }
+  }
+}
+
+type Plan =
+  | promise(Promise, Thing, Action, Owner, verb: u8)
+  | remark(Remark, Quality, is_negated: Bool)
+  | put_in(Thing, Owner)
+  | take_out(Thing, Owner)
+  | repair(Thing, Owner)
+  | chase_gulls(Thing, Owner)
+  | small_talk
+
+fn Plan.worded(self) -> Sentence {
+  match self {
+    :promise(promise, thing, action, owner, verb) => {
+      verbs = spellings(:verb(action))
+      promise.worded(verbs[Int(verb) % verbs.size], thing.name, thing, action, owner)
+    }
+    :remark(remark, quality, is_negated) => remark.worded(quality.name, quality, is_negated)
+    :put_in(thing, owner) => at_place("add some {thing.name} to", thing, :grow, owner)
+    :take_out(thing, owner) => at_place("take a little out of", thing, :shrink, owner)
+    :repair(thing, owner) => at_place("plug the leak in", thing, :mend, owner)
+    :chase_gulls(thing, owner) => at_place("chase the gulls from", thing, none, owner)
+    :small_talk => Sentence { text: "Good morning to you", images: [] }
+  }
+}
+
+fn at_place(phrase: Str, thing: Thing, action: Action?, owner: Owner) -> Sentence {
+  Sentence {
+    text: "I'll {phrase} {possessive(owner)} {thing.name}",
+    images: [:figure(thing, Event { action, owner })],
+  }
+}
+
+table Joint | text: Str {
+  full_stop | ". "
+  semicolon | "; "
+  and_also  | ", and "
+  but       | " but "
+  because   | " because "
+}
+
+test "a line of several sentences has the images of each, in order" (plans: List<(Plan, Joint)>) {
+  var text = "", images = Set<Image>()
+  for (plan, joint) in plans {
+    sentence = plan.worded()
+    text.add("{sentence.text}{joint.text}")
+    images.extend(sentence.images)
+  }
+
+  expect_read(Sentence { text, images: images.keys() })
+  expect_read(Sentence { text: text.upper_ascii(), images: images.keys() })
+}
