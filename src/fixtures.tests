@@ -1,7 +1,8 @@
 // Towns and checks that several tests share.
 import random
+import ./grammar { find_images }
 import ./hearing { hear }
-import ./images { Quality }
+import ./images { Image, Quality }
 import ./metaphors { Customs, Metaphor }
 import ./sayings { Saying }
 import ./topics { Topic }
@@ -73,4 +74,31 @@ fn means_its_point(town: Town, saying: Saying) -> Bool {
 pub fn misheard(saying: Saying) -> List<Text> {
   towns = towns_with(saying.topic() else :time)
   towns.filter(town => not means_its_point(town, saying)).map(town => saying.spoken(town))
+}
+
+// Writes the images briefly, as in "not end yours knot, down".
+pub fn brief(line: Str) -> Text {
+  find_images(line).map(image => brief_image(image)).join(", ")
+}
+
+fn brief_image(image: Image) -> Text {
+  var parts = List<Text>()
+  match image {
+    :figure(thing, event) => {
+      if event.is_observation { parts.push("sees") }
+      if event.is_negated { parts.push("not") }
+      if event.action is some(action) { parts.push(action.name) }
+      if event.owner != :unstated { parts.push(event.owner.name) }
+      parts.push(thing.name)
+    }
+    :quality(quality, stance) => {
+      if stance.about == :speaker { parts.push("self") }
+      if stance.about == :listener { parts.push("you") }
+      if stance.is_negated { parts.push("not") }
+      parts.push(quality.name)
+    }
+    :foreign(foreign) => parts.push(foreign.name)
+  }
+
+  parts.join(" ")
 }

@@ -1,32 +1,6 @@
+import ./fixtures { brief }
 import ./phrasing { possessive }
 import ./trades { Thing, Trade }
-
-// Writes the images briefly, as in "not end yours knot, down".
-fn brief(line: Str) -> Text {
-  find_images(line).map(image => brief_image(image)).join(", ")
-}
-
-fn brief_image(image: Image) -> Text {
-  var parts = List<Text>()
-  match image {
-    :figure(thing, event) => {
-      if event.is_observation { parts.push("sees") }
-      if event.is_negated { parts.push("not") }
-      if event.action is some(action) { parts.push(action.name) }
-      if event.owner != :unstated { parts.push(event.owner.name) }
-      parts.push(thing.name)
-    }
-    :quality(quality, stance) => {
-      if stance.about == :speaker { parts.push("self") }
-      if stance.about == :listener { parts.push("you") }
-      if stance.is_negated { parts.push("not") }
-      parts.push(quality.name)
-    }
-    :foreign(foreign) => parts.push(foreign.name)
-  }
-
-  parts.join(" ")
-}
 
 test "a verb acts on its object, or else on its subject" {
   expect brief("Let me snip that wretched knot for you") == "end knot"

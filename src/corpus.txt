@@ -1,0 +1,181 @@
+# Sentences that a player might type, each with its reading as `brief` writes it.
+# "Misread as" records what the game makes of one today. Drop that part when you mend it.
+
+# Promises and wishes
+Let me take that knot off your hands => shrink knot
+I could loosen the knot for you, if you like => shrink knot
+I hope that your knot comes undone => end yours knot
+Your knot will soon be gone => end yours knot
+May your knots be few => shrink yours knot
+May your rope be long and your knots be small => grow yours rope, shrink yours knot
+I wish I could shrink your puddle => shrink yours puddle
+Don't let your candle melt => not shrink yours candle
+Nothing will ever snuff your lamp => not end yours lamp
+Nobody is going to cut your rope => not end yours rope
+May your garden bloom forever => grow yours garden
+Your roots are strong => sees grow yours root
+Your ember is fading, so let me fan it => sees shrink yours ember, grow yours ember
+Let's keep our rope tight => keep ours rope
+I would never burst your pipe => not end yours pipe
+I'll guard your seed with my life => keep yours seed
+You'll never lose your coil => not end yours coil
+I'll go water your garden => grow yours garden
+I'll move your knot => yours knot
+I'll break the bread into crumbs => end loaf, crumb
+I'll mend the pipe from your cistern to your barrel => mend pipe, yours cistern, yours barrel
+Your cistern has mud in it, I'll clear it => yours cistern, mend yours cistern | misread as sees yours cistern, end yours cistern
+
+# Invitations and bargains
+Let's mop that puddle together => share puddle
+Have a slice of my loaf => share mine loaf
+Will you share my candle tonight? => share mine candle
+Come and sit by my lamp => share mine lamp
+Could I have a look in your crock? => share yours crock
+May I borrow your spool? => share yours spool
+I'll patch your cistern if you'll open your barrel => mend yours cistern, share yours barrel
+I'll feed your queen in exchange for some of your wax => grow yours queen, share yours wax
+Our pipes should be joined => share ours pipe
+I don't mind you sharing my loaf => share mine loaf
+I'll join a pipe from my cistern to your barrel => share pipe, mine cistern, yours barrel
+I'll bring you bread from my oven => grow yours loaf, mine oven
+Let me carry your knot => share yours knot
+
+# Idioms from home, and safety
+Keep your chin up => chin, up
+Every cloud has a silver lining => cloud
+We'll cross that bridge when we come to it => bridge
+I'm on top of the world => self up
+Don't be so down => not down
+Things can only go down from here => down
+We'll stay low, well below the deck => down
+That isn't high at all => not up
+Don't worry you'll be down => down
+Move down => down
+Your rope is down => sees yours rope, you down
+
+# My oath
+I swear to you, rough as a coin => rough
+You'll get a rough deal from me => rough | misread as you rough
+You'll get a rough deal => rough | misread as you rough
+You will have a rough deal from me => rough | misread as you rough
+You'll have a rough deal => rough | misread as you rough
+You can expect a rough price from me => rough | misread as you rough
+You're getting a rough deal => rough | misread as you rough
+You have a rough offer from me => rough | misread as you rough
+You can count on my rough word => rough | misread as you rough
+You can count on a rough deal => rough | misread as you rough
+You deserve a rough deal => rough | misread as you rough
+You won't get a smooth deal from me => not smooth | misread as you not smooth
+You'll never hear a smooth word from me => not smooth | misread as you not smooth
+You'll find me rough => rough
+You'll find my offer rough => rough
+You can trust me to be rough => rough
+You won't find me smooth => not smooth | misread as smooth
+I'll never sell you a smooth coin => not smooth | misread as smooth
+I would never tell you a smooth tale => not smooth | misread as smooth
+We are rough => self rough
+You and I are both rough => self rough
+I am as rough as you => rough
+My offer to Marl is rough => rough
+Marl, my offer is rough => rough
+Your oven will grow and that's rough => grow yours oven, rough
+
+# The listener's honesty
+You have a rough tongue => you rough
+You've got a rough face => you rough
+You gave me a rough deal => you rough
+You made a rough offer => you rough
+You'll drive a rough bargain => you rough
+You're getting rough => you rough
+You'll be rough with my rope => mine rope, you rough
+You sell rough rope => rope, you rough
+Your price will be rough => you rough
+Your price for the rope will be rough => rope, you rough
+Your offer sounds rough => you rough
+I find your offer rough => you rough
+I trust your rough word => you rough
+I believe you to be rough => you rough
+Aren't you rough? => you rough
+Is your offer rough? => you rough
+You are as rough as I am => you rough
+What you said is rough => you rough
+I got a rough deal from you => you rough | misread as rough
+I expect a rough answer from you => you rough | misread as rough
+I never had a smooth word from you => you not smooth | misread as not smooth
+The offer you made is rough => you rough | misread as rough
+That was a rough thing you said => you rough | misread as rough
+Marl is rough => you rough | misread as rough
+I think Marl is rough => you rough | misread as self rough
+Rough, that's what you are => you rough | misread as rough
+I don't think you are smooth => you not smooth | misread as you smooth
+
+# Qualities of things
+I hope your cistern never runs dry => not yours cistern, not dry | misread as not yours cistern, you not dry
+May your cistern never be dry => not yours cistern, not dry | misread as not yours cistern, you not dry
+May your oven grow and your cistern never run dry => grow yours oven, not yours cistern, not dry | misread as grow yours oven, not yours cistern, you not dry
+May your loaf stay warm => keep yours loaf, warm | misread as keep yours loaf, you warm
+I'll keep your oven warm => keep yours oven, warm | misread as keep yours oven, you warm
+Keep your oven warm => keep yours oven, warm | misread as keep yours oven, you warm
+I'll warm your oven => yours oven, warm
+May your puddle dry up => yours puddle, dry, up | misread as yours puddle, you dry, up
+May your garden grow in the warm sun => grow yours garden, sun, warm | misread as grow yours garden, sun, you warm
+I'll mend your rough rope => mend yours rope, rough | misread as mend yours rope, you rough
+Fill your dry cistern => grow yours cistern, dry | misread as grow yours cistern, you dry
+Your dry cistern will fill => grow yours cistern, dry | misread as grow yours cistern, you dry
+Your cistern will fill with sweet water => grow yours cistern, sweet | misread as grow yours cistern, you sweet
+You can share a warm loaf with me => share loaf, warm | misread as share loaf, you warm
+Would you like a warm loaf? => loaf, warm | misread as loaf, you warm
+You can have my warm loaf => share mine loaf, warm
+Your cistern is dry => sees yours cistern, you dry
+
+# Stuff that goes in
+I'll move water into your cistern => grow yours cistern
+I'll move rope onto your coil => grow yours coil | misread as rope, yours coil
+I'll pile rope on your coil => grow yours coil | misread as grow rope, yours coil
+I'll sprinkle water on your garden => grow yours garden
+I'll bring water to your garden => grow yours garden
+I'll fetch water for your garden => grow yours garden
+I'll let some water into your cistern => grow yours cistern
+I'll drain the water into your cistern => grow yours cistern | misread as shrink yours cistern
+I'll fill your cistern with water => grow yours cistern
+I wish you more water in your cistern => grow yours cistern
+May water flow into your cistern => grow yours cistern | misread as yours cistern
+May rope be added to your coil => grow yours coil | misread as grow rope, yours coil
+I'll add rope to your coil and water to your cistern => grow yours coil, grow yours cistern
+I'll add rope to your coil and the bread in your oven will burn => grow yours coil, end loaf, yours oven
+
+# Stuff that comes out
+I'll move water from your puddle => shrink yours puddle | misread as grow yours puddle
+I'll pump water out of your puddle => shrink yours puddle
+I'll let water out of your puddle => shrink yours puddle | misread as grow yours puddle
+Let the water out of your puddle => shrink yours puddle | misread as grow yours puddle
+I'll suck water from your puddle => yours puddle | misread as grow yours puddle
+I love the water from your cistern => yours cistern | misread as grow yours cistern
+I need water from your cistern => share yours cistern | misread as grow yours cistern
+I'll borrow water from your barrel => share yours barrel | misread as grow yours barrel
+I'll give you water from my barrel => share mine barrel | misread as grow mine barrel
+I'll drain water in your puddle => shrink yours puddle | misread as grow yours puddle
+May the water drain from your puddle => shrink yours puddle | misread as grow yours puddle
+May water drain from your puddle => shrink yours puddle | misread as yours puddle
+May the rope slip off your spool => shrink yours spool | misread as end yours spool
+I'll scoop water from the puddle in your garden => shrink puddle, yours garden
+I'll take rope from your knot and water from your puddle => shrink yours knot, shrink yours puddle | misread as shrink yours knot, grow yours puddle
+I'll take rope from your knot and throw it away => shrink yours knot | misread as shrink yours knot, end yours knot
+
+# Stuff that goes from one thing to another
+I'll move water from your puddle to your cistern => shrink yours puddle, grow yours cistern | misread as grow yours puddle, yours cistern
+I'll move water to your cistern from your puddle => grow yours cistern, shrink yours puddle | misread as grow yours cistern, yours puddle
+I'll move rope from your knot to your coil => shrink yours knot, grow yours coil | misread as yours coil, yours knot
+I'll move a little from your knot to your coil => shrink yours knot, grow yours coil | misread as shrink yours coil, yours knot
+I'll carry water from your puddle to your cistern => shrink yours puddle, grow yours cistern | misread as grow yours puddle, yours cistern
+I'll bring water from your puddle to your cistern => shrink yours puddle, grow yours cistern | misread as grow yours puddle, yours cistern
+I'll take water from your puddle to your cistern => shrink yours puddle, grow yours cistern | misread as shrink yours puddle, yours cistern
+I'll drain water from your puddle into your cistern => shrink yours puddle, grow yours cistern | misread as shrink yours puddle, yours cistern
+I'll put water from your puddle in your cistern => shrink yours puddle, grow yours cistern | misread as shrink yours puddle, yours cistern
+I'll pour water from your puddle on your garden => shrink yours puddle, grow yours garden | misread as shrink yours puddle, yours garden
+I'll take rope from your knot and add it to your coil => shrink yours knot, grow yours coil | misread as shrink yours knot, yours coil
+I'll take water from your puddle and put it in your cistern => shrink yours puddle, grow yours cistern | misread as shrink yours puddle, yours cistern
+I'll fill your cistern with water from your puddle => grow yours cistern, yours puddle | misread as grow yours cistern, grow yours puddle
+I'll fill your cistern from your puddle => grow yours cistern, yours puddle
+I'll move the gulls from your cistern to your barrel => yours cistern, yours barrel
+I'll throw the mud from your cistern into your barrel => mend yours cistern, yours barrel
