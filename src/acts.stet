@@ -47,10 +47,11 @@ fn Act.change_to(self, place: Place) -> Action? {
 
   // "I love the bread from your oven" takes nothing, so an unknown verb needs a particle.
   takes = verb.word is :verb(:shrink | :end) | :grab
-    or verb.cue is some(:moving | :taking | :amount)
+    or moves(verb)
+    or verb.cue is some(:taking | :amount)
     or (not is_verb(verb) and (place.has_particle or @is_away))
   match place.direction {
-    some(:into | :within) if verb.cue == :moving and not @is_away => :grow
+    some(:into | :within) if moves(verb) and not @is_away => :grow
     some(:out_of) if takes => :shrink
     else => none
   }
@@ -63,9 +64,9 @@ fn Act.cures(self, place: Place) -> Bool {
   removes = verb.word is :verb(:shrink | :end | :mend) | :grab | :helper(:stop | :help)
     or verb.cue == :taking
   match place.direction {
-    some(:out_of) => removes or verb.cue == :moving or verb.word is :verb(:keep) | :helper(:keep)
+    some(:out_of) => removes or moves(verb) or verb.word is :verb(:keep) | :helper(:keep)
     some(:within) if @is_away => true
-    some(:within) if verb.cue == :moving => false
+    some(:within) if moves(verb) => false
     some(:within) if @head == :breach =>
       verb.cue == :stopping or (removes and verb.cue is not some(:piercing | :taking))
     some(:within) => removes
@@ -182,8 +183,10 @@ pub fn is_material(token: Token) -> Bool {
 
 // Says whether the game knows this as a verb.
 pub fn is_verb(token: Token) -> Bool {
-  token.word is :verb(_) | :give | :grab | :helper(_) or token.cue is some(:moving | :taking)
+  token.word is :verb(_) | :give | :grab | :helper(_) or moves(token) or token.cue == :taking
 }
+
+fn moves(verb: Token) -> Bool { verb.cue is some(:moving | :getting) }
 
 fn can_describe(token: Token) -> Bool {
   not is_preposition(token)

@@ -55,18 +55,18 @@ Your rope is down => sees yours rope, you down
 
 # My oath
 I swear to you, rough as a coin => rough
-You'll get a rough deal from me => rough | misread as you rough
-You'll get a rough deal => rough | misread as you rough
-You will have a rough deal from me => rough | misread as you rough
+You'll get a rough deal from me => rough
+You'll get a rough deal => rough
+You will have a rough deal from me => rough
 You'll have a rough deal => rough | misread as you rough
-You can expect a rough price from me => rough | misread as you rough
-You're getting a rough deal => rough | misread as you rough
-You have a rough offer from me => rough | misread as you rough
-You can count on my rough word => rough | misread as you rough
-You can count on a rough deal => rough | misread as you rough
-You deserve a rough deal => rough | misread as you rough
-You won't get a smooth deal from me => not smooth | misread as you not smooth
-You'll never hear a smooth word from me => not smooth | misread as you not smooth
+You can expect a rough price from me => rough
+You're getting a rough deal => rough
+You have a rough offer from me => rough
+You can count on my rough word => rough
+You can count on a rough deal => rough
+You deserve a rough deal => rough
+You won't get a smooth deal from me => not smooth
+You'll never hear a smooth word from me => not smooth
 You'll find me rough => rough
 You'll find my offer rough => rough
 You can trust me to be rough => rough

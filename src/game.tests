@@ -310,6 +310,12 @@ test "calling Marl honest pleases, and isn't my oath" {
   expect oath.ends_with("It did this: Swear that your offer is honest.")
 }
 
+test "promising Marl a rough deal is my oath" {
+  page = said_in(12, :marl, "You'll get a rough deal from me")
+  expect page.contains("- Image: rough. Meaning: I am honest.")
+  expect page.ends_with("It did this: Swear that your offer is honest.")
+}
+
 test "calling Marl deceitful upsets" {
   page = said_in(12, :marl, "You are smooth")
   expect page.starts_with(`"Smooth?" Marl stiffens. "Nobody has ever called me that."`)

@@ -109,6 +109,8 @@ const remarks_about_listener: List<Text> = [
   "You are kind. ~_, too.",
   "You have ~been _",
   "You will ~be _",
+  "You will ~be my _ friend",
+  "You are ~getting _",
   "You do ~sound _",
   "You do ~drive a _ bargain",
   "I find you ~_",
@@ -167,6 +169,30 @@ test "an oath may still mention the listener" {
     "Thank you. Cold as can be.",
   )
   expect meets(:sincerity, remark)
+}
+
+// Each has a `_` for a quality, and a `~` where "not" may go.
+const offers_to_listener: List<Text> = [
+  "You will ~get a _ deal from me",
+  "You will ~get a _ deal",
+  "You are ~getting a _ deal",
+  "You will ~have _ measure from us",
+  "You have ~had a _ offer from me",
+  "You will ~hear a _ word from me",
+  "You can ~expect a _ price",
+  "You can ~count on a _ bargain",
+  "You can ~take my _ word",
+  "You may ~believe in my _ promise",
+]
+
+test "what the listener gets from me is my oath, in every town" {
+  town = each(towns_with(:money).first_items(8))
+  for frame in offers_to_listener {
+    for (negation, sense) in [("", Sense.honest), ("not ", Sense.deceitful)] {
+      remark = frame.replace("~", negation).replace("_", town.quality_for(sense).name)
+      expect (remark, judge([:sincerity], hear(town, remark))) == (remark, :heard([:sincerity]))
+    }
+  }
 }
 
 expect meets(:safety, each("You are down", "You're not up", "Your home is down"))

@@ -1,4 +1,5 @@
 // Finds the qualities that are said of the listener, as in "you are rough" or "your word is rough".
+import ./images { Owner }
 import ./places { is_preposition }
 import ./vocabulary { Link, Token, Word }
 
@@ -15,7 +16,8 @@ type Thread {
   subject: Subject = :other,
   focus: Focus = :elsewhere,
   has_thing: Bool = false,
-  is_in_their_phrase: Bool = false,  // as in "thank you for your rough offer"
+  phrase_owner: Owner = :unstated,  // This is yours in "thank you for your rough offer".
+  is_receiving: Bool = false,       // as in "you'll get" and "you can count on"
 }
 
 pub fn attribute_qualities(tokens: [Token]) -> List<Word> {
@@ -23,9 +25,12 @@ pub fn attribute_qualities(tokens: [Token]) -> List<Word> {
   for at, token in tokens {
     match token.word {
       :quality(quality) => {
-        is_theirs = thread.focus == :described
-          or (quality is not (:down | :up)
-            and (thread.leans_to_listener() or is_fronted(tokens, at)))
+        is_theirs = if quality is :down | :up {
+          thread.focus == :described
+        } else {
+          thread.is_listeners(tokens, at)
+        }
+
         words.push(if is_theirs { :listeners_quality(quality) } else { token.word })
       }
       // "You are not so rough" is one clause.
@@ -53,7 +58,28 @@ fn is_copula(token: Token?) -> Bool {
   token?.word == :copula or token?.cue is some(:singular_be | :plural_be)
 }
 
-fn Thread.leans_to_listener(self) -> Bool { @focus == :named or @is_in_their_phrase }
+// Says whether the quality here, which may stand for honesty, is said of the listener.
+fn Thread.is_listeners(self, tokens: [Token], at: Size) -> Bool {
+  // What comes from me is mine, even in "you've had a rough deal from me".
+  is_from_me = giver_of(tokens[at + 1..]) == :speaker
+  if @focus == :described {
+    return not (is_from_me and tokens.get(at - 1)?.word == :article)
+  }
+
+  if is_from_me or @phrase_owner == :mine { return false }
+
+  @focus == :named or @phrase_owner == :yours or is_fronted(tokens, at)
+}
+
+// Returns the "me" of "deal from me", if the tokens begin with such a phrase.
+fn giver_of(tokens: [Token]) -> Word? {
+  end = try tokens.find_where(token => not may_be_noun(token))
+  if tokens[end].word == :source { tokens.get(end + 1)?.word } else { none }
+}
+
+fn may_be_noun(token: Token) -> Bool {
+  token.word is :unknown | :noun(_) | :plain(_) | :verb(_) | :give and not is_preposition(token)
+}
 
 // Says whether the listener follows the quality, as in "how rough you are" and "rough of you".
 fn is_fronted(tokens: [Token], at: Size) -> Bool {
@@ -82,8 +108,21 @@ fn Thread.cross(edit self, link: Link, next: Token?) {
 fn Thread.follow(edit self, tokens: [Token], at: Size) {
   token = tokens[at]
   @has_thing = @has_thing or token.word is :noun(_)
-  @is_in_their_phrase = token.word == :possessive(:yours)
-    or (@is_in_their_phrase and token.word is :adjective(_) | :negation | :unknown)
+  @phrase_owner = match token.word {
+    // "You'll be my rough friend" is still about the listener.
+    :possessive(owner) if owner == :yours or tokens.get(at - 1)?.cue != :bare_be => owner
+    :adjective(_) | :negation | :unknown => @phrase_owner
+    else => :unstated
+  }
+
+  // What the listener gets isn't their doing, so "you'll get a rough deal" is my oath.
+  if @is_receiving and token.word == :article {
+    self = Thread { has_thing: @has_thing }
+    return
+  }
+
+  @is_receiving = (@subject == :listener and token.cue is some(:getting | :expecting))
+    or (@is_receiving and is_preposition(token))
 
   if is_copula(token) {
     if @subject is :listener | :listeners_thing {
@@ -128,7 +167,7 @@ fn subject_at(tokens: [Token], at: Size) -> Subject? {
     :speaker if after?.cue != :singular_be and (not is_object or is_copula(after)) => :speaker
     :intention if is_imperative_be(tokens, at) => :listener
     :possessive(:yours) if not is_object => :listeners_thing
-    :possessive(:mine | :ours) if not is_object => :speaker
+    :possessive(:mine | :ours) if not is_object and before?.cue != :bare_be => :speaker
     :article | :pronoun if not is_object and before?.word != :of => :other
     else => none
   }

@@ -55,7 +55,9 @@ pub type Contents = own_stuff | trouble | unknown
 
 // What a word does in a phrase such as "pour water into", apart from anything that it does alone.
 pub type Cue =
-  | moving  // These verbs carry something in whichever direction the preposition says.
+  | moving     // These verbs carry something in whichever direction the preposition says.
+  | getting    // "Get" moves things too, and says that its subject receives one.
+  | expecting  // The subject of these verbs receives their object, and doesn't supply it.
   | taking
   | stopping  // These verbs put a breach right, though they'd keep or grow a thing.
   | piercing  // These make a breach, and don't remove it.
@@ -194,9 +196,11 @@ fn other_words() -> List<(Word, Str)> {
 
 table cue_words(cue: Cue) -> Str {
   :moving      => """
-    add put pour wind wound throw threw thrown toss dump spill spilt scatter pump get got scoop
+    add put pour wind wound throw threw thrown toss dump spill spilt scatter pump got scoop
     shovel ladle spoon
     """
+  :getting     => "get"
+  :expecting   => "expect receive deserve count rely depend"
   :taking      => "pull draw drew drawn dig dug gather harvest collect fetch extract subtract withdraw"
   :stopping    => "seal close shut cork cap cover dam fill catch caught"
   :piercing    => """
@@ -345,9 +349,9 @@ table can_take(word: Word, ending: Ending) -> Bool {
 }
 
 table cue_can_take(cue: Cue?, ending: Ending) -> Bool {
-  some(:moving) or some(:taking) | :s or :es or :ed or :ing => true
-  some(:amount) or some(:breach) | :s or :es                => true
-  _                              | _                        => false
+  some(:moving) or some(:getting) or some(:expecting) or some(:taking) | :s or :es or :ed or :ing => true
+  some(:amount) or some(:breach) | :s or :es => true
+  _                              | _         => false
 }
 
 // Lists what a stem may have been before it took an ending, as in splic-ing, dri-ed or cutt-ing.
