@@ -34,6 +34,7 @@ test "capitals, punctuation and small talk change no reading" {
       sentence.replace("'", "’").replace(" ", "  "),
       "\"{sentence}!\"",
       "Good morning. {sentence}",
+      "Well, {sentence}",
       "{sentence}. Thank you.",
       "{sentence}, my friend",
     ]

@@ -99,13 +99,13 @@ Aren't you rough? => you rough
 Is your offer rough? => you rough
 You are as rough as I am => you rough
 What you said is rough => you rough
-I got a rough deal from you => you rough | misread as rough
-I expect a rough answer from you => you rough | misread as rough
-I never had a smooth word from you => you not smooth | misread as not smooth
-The offer you made is rough => you rough | misread as rough
-That was a rough thing you said => you rough | misread as rough
-Marl is rough => you rough | misread as rough
-I think Marl is rough => you rough | misread as self rough
+I got a rough deal from you => you rough
+I expect a rough answer from you => you rough
+I never had a smooth word from you => you not smooth
+The offer you made is rough => you rough
+That was a rough thing you said => you rough
+Marl is rough => you rough
+I think Marl is rough => you rough
 Rough, that's what you are => you rough | misread as rough
 I don't think you are smooth => you not smooth | misread as you smooth
 

@@ -1,6 +1,7 @@
 import ./fixtures { sample_town, towns_with }
 import ./hearing { hear }
 import ./phrasing { describe_meaning }
+import ./residents { Resident }
 
 fn verdict(needs: [Need], remark: Str) -> Verdict { judge(needs, hear(sample_town(), remark)) }
 
@@ -123,6 +124,13 @@ const remarks_about_listener: List<Text> = [
   "What a ~_ baker you are",
   "Thank you for your ~_ offer",
   "I'll agree, for you are ~_",
+  "I have ~had a _ deal from you",
+  "I do ~expect _ answers from you",
+  "The offer you made is ~_",
+  "That was ~a _ thing you said",
+  "My friend, be ~_",
+  "Marl is ~_",
+  "I think that Odo is ~_",
 ]
 
 test "whatever I say of the listener's honesty is about them, and is never my oath" {
@@ -141,6 +149,10 @@ test "whatever I say of the listener's honesty is about them, and is never my oa
       }
     }
   }
+}
+
+test "a resident who's called honest by name is the listener" {
+  expect verdict([:sincerity], "{each(Resident.all).called} is cold") == :heard([])
 }
 
 test "praise isn't my oath, even beside a quality that isn't the listener's" {

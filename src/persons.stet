@@ -54,6 +54,8 @@ pub fn attribute_qualities(tokens: [Token]) -> List<Word> {
 
 fn is_quality(token: Token?) -> Bool { token?.word is some(:quality(_)) }
 
+fn receives(token: Token) -> Bool { token.cue is some(:getting | :expecting) }
+
 fn is_copula(token: Token?) -> Bool {
   token?.word == :copula or token?.cue is some(:singular_be | :plural_be)
 }
@@ -61,14 +63,15 @@ fn is_copula(token: Token?) -> Bool {
 // Says whether the quality here, which may stand for honesty, is said of the listener.
 fn Thread.is_listeners(self, tokens: [Token], at: Size) -> Bool {
   // What comes from me is mine, even in "you've had a rough deal from me".
-  is_from_me = giver_of(tokens[at + 1..]) == :speaker
+  giver = giver_of(tokens[at + 1..])
+  is_from_me = giver == :speaker
   if @focus == :described {
     return not (is_from_me and tokens.get(at - 1)?.word == :article)
   }
 
   if is_from_me or @phrase_owner == :mine { return false }
 
-  @focus == :named or @phrase_owner == :yours or is_fronted(tokens, at)
+  giver == :listener or @focus == :named or @phrase_owner == :yours or is_fronted(tokens, at)
 }
 
 // Returns the "me" of "deal from me", if the tokens begin with such a phrase.
@@ -81,13 +84,15 @@ fn may_be_noun(token: Token) -> Bool {
   token.word is :unknown | :noun(_) | :plain(_) | :verb(_) | :give and not is_preposition(token)
 }
 
-// Says whether the listener follows the quality, as in "how rough you are" and "rough of you".
+// Says whether the listener follows the quality, as in "how rough you are", "rough of you" and
+// "a rough thing you said".
 fn is_fronted(tokens: [Token], at: Size) -> Bool {
   has_noun = tokens.get(at - 1)?.word is some(:article | :negation)
     and tokens.get(at + 1)?.word is some(:unknown | :verb(_) | :plain(_))
   next = if has_noun { at + 2 } else { at + 1 }
   match tokens.get(next)?.word {
-    some(:listener) => is_copula(tokens.get(next + 1))
+    some(:listener) if tokens.get(next + 1) is some(verb) => is_copula(verb)
+      or (has_noun and verb.word is :unknown | :give | :helper(_) and not receives(verb))
     some(:of) => tokens.get(next + 1)?.word is some(:listener | :possessive(:yours))
     else => false
   }
@@ -121,8 +126,8 @@ fn Thread.follow(edit self, tokens: [Token], at: Size) {
     return
   }
 
-  @is_receiving = (@subject == :listener and token.cue is some(:getting | :expecting))
-    or (@is_receiving and is_preposition(token))
+  @is_receiving =
+    (@subject == :listener and receives(token)) or (@is_receiving and is_preposition(token))
 
   if is_copula(token) {
     if @subject is :listener | :listeners_thing {
@@ -153,6 +158,8 @@ fn subject_at(tokens: [Token], at: Size) -> Subject? {
   after = tokens.get(at + 1)
   starts_clause = tokens.get(at - 2)?.word is none | some(:link(_))
   is_object = before is some(token)
+    // Not "the offer you made".
+    and not (token.word is :give | :verb(_) and tokens.get(at - 2)?.word == :article)
     and (is_preposition(token)
       or token.word is :together | :give | :grab
       // Not "it's clear you are".
@@ -165,6 +172,7 @@ fn subject_at(tokens: [Token], at: Size) -> Subject? {
   match tokens[at].word {
     :listener if not is_object and not is_recipient => :listener
     :speaker if after?.cue != :singular_be and (not is_object or is_copula(after)) => :speaker
+    :unknown if tokens[at].cue == :resident and not is_object and is_copula(after) => :listener
     :intention if is_imperative_be(tokens, at) => :listener
     :possessive(:yours) if not is_object => :listeners_thing
     :possessive(:mine | :ours) if not is_object and before?.cue != :bare_be => :speaker
@@ -177,6 +185,7 @@ fn subject_at(tokens: [Token], at: Size) -> Subject? {
 fn is_imperative_be(tokens: [Token], at: Size) -> Bool {
   before = tokens.get(at - 1)
   has_opener = before?.word is some(:negation | :intention) and before?.cue != :into
+  opening = tokens.get(if has_opener { at - 2 } else { at - 1 })
   tokens[at].cue == :bare_be
-    and tokens.get(if has_opener { at - 2 } else { at - 1 })?.word is none | some(:link(:pause))
+    and (opening?.word is none | some(:link(:pause)) or opening?.cue == :comma)
 }

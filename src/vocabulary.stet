@@ -69,6 +69,8 @@ pub type Cue =
   | amount
   | breach
   | mess
+  | resident  // A resident's name is taken to be the listener's.
+  | comma
   | there
   | bare_be
   | singular_be
@@ -217,6 +219,8 @@ table cue_words(cue: Cue) -> Str {
     """
   :breach      => "leak hole crack"
   :mess        => "mud dirt dust weed"
+  :resident    => "hessa odo marl ines tobit wren"
+  :comma       => ""
   :there       => "there"
   :bare_be     => "be"
   :singular_be => "is was"
@@ -279,7 +283,7 @@ pub fn read_tokens(line: Str) -> List<Token> {
     } else {
       tokens.append(expand(spelling))
       spelling.clear()
-      if char == ',' { tokens.push(Token { word: :link(:also) }) }
+      if char == ',' { tokens.push(Token { word: :link(:also), cue: :comma }) }
       if char is '.' | ';' | ':' | '!' | '?' | '—' { tokens.push(Token { word: :link(:pause) }) }
     }
   }
