@@ -110,21 +110,21 @@ Rough, that's what you are => you rough | misread as rough
 I don't think you are smooth => you not smooth | misread as you smooth
 
 # Qualities of things
-I hope your cistern never runs dry => not yours cistern, not dry | misread as not yours cistern, you not dry
-May your cistern never be dry => not yours cistern, not dry | misread as not yours cistern, you not dry
-May your oven grow and your cistern never run dry => grow yours oven, not yours cistern, not dry | misread as grow yours oven, not yours cistern, you not dry
-May your loaf stay warm => keep yours loaf, warm | misread as keep yours loaf, you warm
-I'll keep your oven warm => keep yours oven, warm | misread as keep yours oven, you warm
-Keep your oven warm => keep yours oven, warm | misread as keep yours oven, you warm
+I hope your cistern never runs dry => not yours cistern, not dry
+May your cistern never be dry => not yours cistern, not dry
+May your oven grow and your cistern never run dry => grow yours oven, not yours cistern, not dry
+May your loaf stay warm => keep yours loaf, warm
+I'll keep your oven warm => keep yours oven, warm
+Keep your oven warm => keep yours oven, warm
 I'll warm your oven => yours oven, warm
-May your puddle dry up => yours puddle, dry, up | misread as yours puddle, you dry, up
-May your garden grow in the warm sun => grow yours garden, sun, warm | misread as grow yours garden, sun, you warm
-I'll mend your rough rope => mend yours rope, rough | misread as mend yours rope, you rough
-Fill your dry cistern => grow yours cistern, dry | misread as grow yours cistern, you dry
-Your dry cistern will fill => grow yours cistern, dry | misread as grow yours cistern, you dry
-Your cistern will fill with sweet water => grow yours cistern, sweet | misread as grow yours cistern, you sweet
-You can share a warm loaf with me => share loaf, warm | misread as share loaf, you warm
-Would you like a warm loaf? => loaf, warm | misread as loaf, you warm
+May your puddle dry up => yours puddle, dry, up
+May your garden grow in the warm sun => grow yours garden, sun, warm
+I'll mend your rough rope => mend yours rope, rough
+Fill your dry cistern => grow yours cistern, dry
+Your dry cistern will fill => grow yours cistern, dry
+Your cistern will fill with sweet water => grow yours cistern, sweet
+You can share a warm loaf with me => share loaf, warm
+Would you like a warm loaf? => loaf, warm
 You can have my warm loaf => share mine loaf, warm
 Your cistern is dry => sees yours cistern, you dry
 

@@ -316,6 +316,11 @@ test "promising Marl a rough deal is my oath" {
   expect page.ends_with("It did this: Swear that your offer is honest.")
 }
 
+test "a wish for Hessa's cistern says nothing of Hessa" {
+  expect said_in(12, :hessa, "I hope your cistern never runs dry")
+    .contains("- Image: not dry. Meaning: nothing but itself.")
+}
+
 test "calling Marl deceitful upsets" {
   page = said_in(12, :marl, "You are smooth")
   expect page.starts_with(`"Smooth?" Marl stiffens. "Nobody has ever called me that."`)

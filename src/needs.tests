@@ -97,6 +97,11 @@ const remarks_about_listener: List<Text> = [
   "You're ~so _",
   "Your offer is ~_",
   "Your rope is ~very _",
+  "Your rope does ~sound _",
+  "You do ~sell _ rope",
+  "You will ~be _ with my rope",
+  "Your price for the rope will ~be _",
+  "I hope your rope shows you to be ~_",
   "Your prices are ~_, my friend",
   "Your side of the deal is ~_",
   "Your offer to me is ~_",

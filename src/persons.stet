@@ -1,4 +1,5 @@
 // Finds the qualities that are said of the listener, as in "you are rough" or "your word is rough".
+import ./acts { is_verb }
 import ./images { Owner }
 import ./places { is_preposition }
 import ./vocabulary { Link, Token, Word }
@@ -17,7 +18,9 @@ type Thread {
   focus: Focus = :elsewhere,
   has_thing: Bool = false,
   phrase_owner: Owner = :unstated,  // This is yours in "thank you for your rough offer".
-  is_receiving: Bool = false,       // as in "you'll get" and "you can count on"
+  is_receiving: Bool = false,  // as in "you'll get" and "you can count on"
+  is_literal: Bool = false,  // The subject is one of the town's things, such as "your cistern".
+  is_plan: Bool = false,  // The clause wishes, promises or asks for something.
 }
 
 pub fn attribute_qualities(tokens: [Token]) -> List<Word> {
@@ -69,9 +72,18 @@ fn Thread.is_listeners(self, tokens: [Token], at: Size) -> Bool {
     return not (is_from_me and tokens.get(at - 1)?.word == :article)
   }
 
-  if is_from_me or @phrase_owner == :mine { return false }
+  if is_from_me or @phrase_owner == :mine or @is_wished_on_thing(tokens, at) { return false }
 
   giver == :listener or @focus == :named or @phrase_owner == :yours or is_fronted(tokens, at)
+}
+
+// "May your cistern never run dry" and "I'll fill your dry cistern" say nothing of its owner.
+fn Thread.is_wished_on_thing(self, tokens: [Token], at: Size) -> Bool {
+  if tokens.get(at + 1) is some(next) and (next.word is :noun(_) or next.cue == :water) {
+    return @is_plan or tokens.get(at + 2)?.word == :intention
+  }
+
+  @is_plan and @is_literal
 }
 
 // Returns the "me" of "deal from me", if the tokens begin with such a phrase.
@@ -107,12 +119,19 @@ fn Thread.cross(edit self, link: Link, next: Token?) {
       is some(:quality(_) | :adjective(_) | :negation | :copula | :link(_) | :unknown)
     or (next?.word == :pronoun and @subject == :listeners_thing)
   is_held = @focus == :described or (@focus == :named and link != :pause and not @has_thing)
-  self = if continues and is_held { Thread { subject: @subject, focus: :named } } else { Thread {} }
+  self = if continues and is_held {
+    Thread { subject: @subject, focus: :named }
+  } else {
+    Thread { is_plan: @is_plan and link != :pause }
+  }
 }
 
 fn Thread.follow(edit self, tokens: [Token], at: Size) {
   token = tokens[at]
   @has_thing = @has_thing or token.word is :noun(_)
+  @is_literal = (@is_literal and token.word != :listener)
+    or (@phrase_owner == :yours and token.word is :noun(_))
+  @is_plan = @is_plan or token.word == :intention or (@focus == :elsewhere and is_verb(token))
   @phrase_owner = match token.word {
     // "You'll be my rough friend" is still about the listener.
     :possessive(owner) if owner == :yours or tokens.get(at - 1)?.cue != :bare_be => owner
@@ -150,6 +169,7 @@ fn Thread.take_up(edit self, subject: Subject, word: Word) {
   }
 
   @subject = subject
+  @is_literal = false
 }
 
 // Returns the subject that begins here. There's none in "to you", "give you" or "tell you is".

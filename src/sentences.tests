@@ -106,6 +106,32 @@ test "every form of a quality is that quality, and is said of the right person" 
   }
 }
 
+const wishes_on_things: List<Text> = [
+  "I hope your THING ~runs _",
+  "May your THING ~be _",
+  "Your THING will ~stay _",
+  "Your THING will ~fill with _ water",
+  "I will ~keep your THING _",
+  "Do ~make your THING _",
+  "I will ~mend your _ THING",
+  "Your _ THING will ~grow",
+  "You can ~share a _ THING with me",
+]
+
+test "a quality that's wished on a thing isn't said of its owner" {
+  thing = each(Thing.all)
+  for frame in wishes_on_things {
+    for quality in Quality.all {
+      for negation in ["", "never "] {
+        line = frame.replace("THING", thing.name).replace("~", negation).replace("_", quality.name)
+        qualities = find_images(line).filter(image => image is :quality(_, _))
+        expected = Image.quality(quality, Stance { is_negated: not negation.is_empty() })
+        expect (line, qualities) == (line, [expected])
+      }
+    }
+  }
+}
+
 type Plan =
   | promise(Promise, Thing, Action, Owner, verb: u8)
   | remark(Remark, Quality, is_negated: Bool)
