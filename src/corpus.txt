@@ -70,9 +70,9 @@ You'll never hear a smooth word from me => not smooth
 You'll find me rough => rough
 You'll find my offer rough => rough
 You can trust me to be rough => rough
-You won't find me smooth => not smooth | misread as smooth
-I'll never sell you a smooth coin => not smooth | misread as smooth
-I would never tell you a smooth tale => not smooth | misread as smooth
+You won't find me smooth => not smooth
+I'll never sell you a smooth coin => not smooth
+I would never tell you a smooth tale => not smooth
 We are rough => self rough
 You and I are both rough => self rough
 I am as rough as you => rough

@@ -180,14 +180,25 @@ fn picture(noun: Noun, event: Event) -> Image {
 
 // "Why not share it?" and "Won't you share it?" ask for it to happen, so they aren't negated.
 fn has_negation(words: [Word]) -> Bool {
-  known = words.filter(word => word is not (:unknown | :plain(_)))
+  known = List.filled_by(words.size, at => at).filter(at => words[at] is not (:unknown | :plain(_)))
   var is_negated = false
-  for at, word in known {
-    is_request = known.get(at - 1) is some(:why) or known.get(at + 1) is some(:speaker | :listener)
-    if word is :negation | :absence and not is_request { is_negated = not is_negated }
+  for order, at in known {
+    if words[at] is not (:negation | :absence) { continue }
+
+    is_request = (known.get(order - 1) is some(before) and words[before] == :why)
+      or (known.get(order + 1) is some(next) and is_subject(words[next..], next == at + 1))
+    if not is_request { is_negated = not is_negated }
   }
 
   is_negated
+}
+
+// Says whether the words begin with a person who's a subject, as in "won't you" and "don't worry
+// I'll". After an unknown verb it may be an object, as in "won't find me smooth".
+fn is_subject(words: [Word], follows_negation: Bool) -> Bool {
+  words[0] is :speaker | :listener
+    and (follows_negation
+      or words.get(1) is not some(:quality(_) | :listeners_quality(_) | :article))
 }
 
 fn describes_speaker(words: [Word]) -> Bool {

@@ -36,10 +36,11 @@ pub fn attribute_qualities(tokens: [Token]) -> List<Word> {
 
         words.push(if is_theirs { :listeners_quality(quality) } else { token.word })
       }
-      // "You are not so rough" is one clause.
+      // "You sound so rough" and "I'm not so smooth" are each one clause.
       :link(_)
         if token.cue == :filler
-          and thread.focus != :elsewhere
+          and (thread.focus != :elsewhere
+            or tokens.get(at - 1)?.word is some(:negation | :copula | :intention))
           and is_quality(tokens.get(at + 1)) => {}
       :link(link) => {
         thread.cross(link, tokens.get(at + 1))

@@ -60,6 +60,9 @@ table Remark | frame: Str                    | about: Person {
   my_word    | "My word to you will ~be _"   | :unstated
   that_is    | "That's ~_"                   | :unstated
   promise    | "I promise you it will ~be _" | :unstated
+  find_me    | "You will ~find me _"         | :unstated
+  sell_you   | "I will ~sell you a _ coin"   | :unstated
+  so         | "I am ~so _"                  | :speaker
   you_are    | "You are ~_"                  | :listener
   your_offer | "Your offer is ~_"            | :listener
   you_seem   | "You do ~seem _"              | :listener
