@@ -32,6 +32,7 @@ pub fn Act.effect_on(self, holder: Thing, place: Place) -> Effect? {
   has_water = not @is_owned and holder.trade is :plumbing | :gardening
   match @head {
     :water if not has_water => Effect { contents: :unknown }
+    :water if @opposes_flow(place) => Effect { contents: :unknown }
     :thing | :water | :amount => Effect { contents: :own_stuff, action: try @change_to(place) }
     :breach | :mess if @cures(place) => Effect { contents: :trouble, action: :mend }
     :breach | :mess if is_undecided => Effect { contents: :trouble }
@@ -41,9 +42,23 @@ pub fn Act.effect_on(self, holder: Thing, place: Place) -> Effect? {
 
 fn Act.has_known_verb(self) -> Bool { @verb is some(verb) and is_verb(verb) }
 
+// Says whether the verb works against the way that water goes, so that it mustn't land on the
+// thing: "cut the water to your cistern", or "make water from your puddle".
+fn Act.opposes_flow(self, place: Place) -> Bool {
+  verb = @verb else return false
+  if moves(verb) or verb.cue == :taking { return false }
+
+  match place.direction {
+    some(:into) => verb.word is :verb(:end | :keep) | :helper(:stop | :keep)
+    some(:out_of) => verb.word is :verb(:grow) | :helper(:make)
+    else => false
+  }
+}
+
 // Returns what moving a thing's own stuff does to it, or none if the verb doesn't move it.
 fn Act.change_to(self, place: Place) -> Action? {
-  verb = try @verb
+  // "Let the water out" has no verb of its own.
+  verb = @verb else Token { word: :unknown }
 
   // "I love the bread from your oven" takes nothing, so an unknown verb needs a particle.
   takes = verb.word is :verb(:shrink | :end) | :grab
@@ -52,6 +67,7 @@ fn Act.change_to(self, place: Place) -> Action? {
     or (not is_verb(verb) and (place.has_particle or @is_away))
   match place.direction {
     some(:into | :within) if moves(verb) and not @is_away => :grow
+    some(:into) if @head == :water => :grow
     some(:out_of) if takes => :shrink
     else => none
   }
@@ -76,6 +92,8 @@ fn Act.cures(self, place: Place) -> Bool {
 
 // Reads what comes before a place: the last verb and its object, or else a subject.
 pub fn read_act(lead: [Token], place: Place) -> Act? {
+  if read_stuff_first(lead, place) is some(act) { return act }
+
   verb_at = find_verb(lead, place.direction)
   if verb_at is some(at) and read_object(lead[at + 1..], at, lead[at]) is some(act) {
     return if place.opening == :other_word and not act.has_known_verb() { none } else { act }
@@ -91,12 +109,34 @@ pub fn read_act(lead: [Token], place: Place) -> Act? {
   read_object(lead[start..], start, none)
 }
 
+// Reads "may the water drain" and "may rope be added", where what's moved comes before the verb.
+fn read_stuff_first(lead: [Token], place: Place) -> Act? {
+  verb = try lead.last()
+  end = lead.size - if lead.get(lead.size - 2)?.cue == :bare_be { 2 } else { 1 }
+  stuff = try lead.get(end - 1)
+  start = if lead.get(end - 2)?.word == :article { end - 2 } else { end - 1 }
+  if lead.get(start - 1)?.word != :intention or (thing_in(stuff) is none and stuff.cue != :water) {
+    return none
+  }
+
+  if is_material(verb) or verb.word is not (:verb(_) | :grab | :unknown) { return none }
+
+  // It's the verb in "I'll water beans".
+  if lead[start].cue == :water and lead.get(start - 2)?.word is not (none | some(:link(_))) {
+    return none
+  }
+
+  act = try read_object(lead[start..end], start, verb)
+  if act.change_to(place) is none { none } else { act }
+}
+
 // Returns where a phrase such as "the gulls" or "there are gulls" begins in the last clause.
 fn find_subject(lead: [Token]) -> Size? {
   boundary = lead.find_last_where(token => token.word is :link(_) | :speaker | :listener)
   clause_start = if boundary is some(at) { at + 1 } else { 0 }
   offset = try lead[clause_start..].find_where(
-    token => token.word is :article | :possessive(_) | :absence or token.cue == :there
+    token => token.word is :article | :possessive(_) | :absence
+      or token.cue is some(:there | :water)
   )
   clause_start + offset
 }

@@ -136,46 +136,46 @@ I'll sprinkle water on your garden => grow yours garden
 I'll bring water to your garden => grow yours garden
 I'll fetch water for your garden => grow yours garden
 I'll let some water into your cistern => grow yours cistern
-I'll drain the water into your cistern => grow yours cistern | misread as shrink yours cistern
+I'll drain the water into your cistern => grow yours cistern
 I'll fill your cistern with water => grow yours cistern
 I wish you more water in your cistern => grow yours cistern
-May water flow into your cistern => grow yours cistern | misread as yours cistern
-May rope be added to your coil => grow yours coil | misread as grow rope, yours coil
+May water flow into your cistern => grow yours cistern
+May rope be added to your coil => grow yours coil
 I'll add rope to your coil and water to your cistern => grow yours coil, grow yours cistern
 I'll add rope to your coil and the bread in your oven will burn => grow yours coil, end loaf, yours oven
 
 # Stuff that comes out
-I'll move water from your puddle => shrink yours puddle | misread as grow yours puddle
+I'll move water from your puddle => shrink yours puddle | misread as yours puddle
 I'll pump water out of your puddle => shrink yours puddle
-I'll let water out of your puddle => shrink yours puddle | misread as grow yours puddle
-Let the water out of your puddle => shrink yours puddle | misread as grow yours puddle
-I'll suck water from your puddle => yours puddle | misread as grow yours puddle
-I love the water from your cistern => yours cistern | misread as grow yours cistern
-I need water from your cistern => share yours cistern | misread as grow yours cistern
-I'll borrow water from your barrel => share yours barrel | misread as grow yours barrel
-I'll give you water from my barrel => share mine barrel | misread as grow mine barrel
-I'll drain water in your puddle => shrink yours puddle | misread as grow yours puddle
-May the water drain from your puddle => shrink yours puddle | misread as grow yours puddle
-May water drain from your puddle => shrink yours puddle | misread as yours puddle
-May the rope slip off your spool => shrink yours spool | misread as end yours spool
+I'll let water out of your puddle => shrink yours puddle
+Let the water out of your puddle => shrink yours puddle
+I'll suck water from your puddle => yours puddle
+I love the water from your cistern => yours cistern
+I need water from your cistern => share yours cistern
+I'll borrow water from your barrel => share yours barrel
+I'll give you water from my barrel => share mine barrel
+I'll drain water in your puddle => shrink yours puddle
+May the water drain from your puddle => shrink yours puddle
+May water drain from your puddle => shrink yours puddle
+May the rope slip off your spool => shrink yours spool
 I'll scoop water from the puddle in your garden => shrink puddle, yours garden
-I'll take rope from your knot and water from your puddle => shrink yours knot, shrink yours puddle | misread as shrink yours knot, grow yours puddle
+I'll take rope from your knot and water from your puddle => shrink yours knot, shrink yours puddle | misread as shrink yours knot, yours puddle
 I'll take rope from your knot and throw it away => shrink yours knot | misread as shrink yours knot, end yours knot
 
 # Stuff that goes from one thing to another
-I'll move water from your puddle to your cistern => shrink yours puddle, grow yours cistern | misread as grow yours puddle, yours cistern
+I'll move water from your puddle to your cistern => shrink yours puddle, grow yours cistern | misread as yours puddle, grow yours cistern
 I'll move water to your cistern from your puddle => grow yours cistern, shrink yours puddle | misread as grow yours cistern, yours puddle
 I'll move rope from your knot to your coil => shrink yours knot, grow yours coil | misread as yours coil, yours knot
 I'll move a little from your knot to your coil => shrink yours knot, grow yours coil | misread as shrink yours coil, yours knot
-I'll carry water from your puddle to your cistern => shrink yours puddle, grow yours cistern | misread as grow yours puddle, yours cistern
-I'll bring water from your puddle to your cistern => shrink yours puddle, grow yours cistern | misread as grow yours puddle, yours cistern
-I'll take water from your puddle to your cistern => shrink yours puddle, grow yours cistern | misread as shrink yours puddle, yours cistern
-I'll drain water from your puddle into your cistern => shrink yours puddle, grow yours cistern | misread as shrink yours puddle, yours cistern
+I'll carry water from your puddle to your cistern => shrink yours puddle, grow yours cistern | misread as share yours puddle, grow yours cistern
+I'll bring water from your puddle to your cistern => shrink yours puddle, grow yours cistern | misread as share yours puddle, grow yours cistern
+I'll take water from your puddle to your cistern => shrink yours puddle, grow yours cistern
+I'll drain water from your puddle into your cistern => shrink yours puddle, grow yours cistern
 I'll put water from your puddle in your cistern => shrink yours puddle, grow yours cistern | misread as shrink yours puddle, yours cistern
 I'll pour water from your puddle on your garden => shrink yours puddle, grow yours garden | misread as shrink yours puddle, yours garden
 I'll take rope from your knot and add it to your coil => shrink yours knot, grow yours coil | misread as shrink yours knot, yours coil
 I'll take water from your puddle and put it in your cistern => shrink yours puddle, grow yours cistern | misread as shrink yours puddle, yours cistern
-I'll fill your cistern with water from your puddle => grow yours cistern, yours puddle | misread as grow yours cistern, grow yours puddle
+I'll fill your cistern with water from your puddle => grow yours cistern, yours puddle
 I'll fill your cistern from your puddle => grow yours cistern, yours puddle
 I'll move the gulls from your cistern to your barrel => yours cistern, yours barrel
 I'll throw the mud from your cistern into your barrel => mend yours cistern, yours barrel

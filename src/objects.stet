@@ -9,7 +9,7 @@ import ./trades { Thing }
 import ./vocabulary { Token }
 
 pub fn settle_objects(line: [Token]) -> List<Token> {
-  tokens = mark_riddances(line)
+  tokens = mark_riddances(mark_water(line))
   var settled = List<Token>(), done = 0, searched = 0
   var act: Act? = none, last_named: Thing? = none
   while find_place(tokens, searched) is some(place) {
@@ -50,6 +50,17 @@ pub fn settle_objects(line: [Token]) -> List<Token> {
 }
 
 fn last_thing(tokens: [Token]) -> Thing? { tokens.filter_map(thing_in).last() }
+
+// "Water" is a verb that makes a thing bigger, but not in "water from your puddle" or "drain
+// water".
+fn mark_water(tokens: [Token]) -> List<Token> {
+  List.filled_by(tokens.size, at => {
+    is_noun = tokens[at].cue == :water
+      and (tokens.get(at - 1)?.word is some(:verb(:shrink | :end) | :grab)
+        or tokens[at + 1..].first_where(next => next.cue != :filler)?.cue == :out_of)
+    if is_noun { Token { ..tokens[at], word: :unknown } } else { tokens[at] }
+  })
+}
 
 // "Rid your garden of weeds" names the thing first, and its trouble afterward.
 fn mark_riddances(tokens: [Token]) -> List<Token> {

@@ -185,3 +185,48 @@ test "a line of several sentences has the images of each, in order" (plans: List
   expect_read(Sentence { text, images: images.keys() })
   expect_read(Sentence { text: text.upper_ascii(), images: images.keys() })
 }
+
+// Every verb that the game knows, apart from "water" itself, and some that it doesn't.
+fn every_verb() -> List<Text> {
+  known = all_spellings.filter(entry => entry.1 is :verb(_) | :give | :grab | :helper(_) | :desire)
+  others: List<Text> = ["put", "get", "pull", "move", "let", "slosh", "love"]
+  known.map(entry => entry.0).filter(verb => verb != "water") + others
+}
+
+// Returns what the line does to your thing.
+fn actions_on(thing: Thing, line: Str) -> List<Action> {
+  find_images(line).filter_map(image => match image {
+    :figure(seen, event) if seen == thing and event.owner == :yours => event.action
+    else => none
+  })
+}
+
+test "water that leaves a thing never makes it bigger" {
+  thing = each(Thing.puddle, Thing.cistern, Thing.garden)
+  var misread = List<Text>()
+  for verb in every_verb() {
+    for water in ["water", "the water", "some cold water", "water gently"] {
+      for preposition in ["from", "off", "out of", "away from"] {
+        line = "I'll {verb} {water} {preposition} your {thing.name}"
+        if actions_on(thing, line).has(:grow) { misread.push(line) }
+      }
+    }
+  }
+
+  expect misread == []
+}
+
+test "water that goes into a thing never harms it" {
+  thing = each(Thing.puddle, Thing.cistern, Thing.garden)
+  var misread = List<Text>()
+  for verb in every_verb() {
+    for water in ["water", "the water", "some cold water", "a little water"] {
+      for preposition in ["to", "into", "onto"] {
+        line = "I'll {verb} {water} {preposition} your {thing.name}"
+        if actions_on(thing, line).any(action => action is :shrink | :end) { misread.push(line) }
+      }
+    }
+  }
+
+  expect misread == []
+}
