@@ -13,7 +13,8 @@ pub data Act {
   head: Head,
   things: Set<Thing>,  // all that the object names, as in "a loaf of bread"
   is_owned: Bool,
-  is_away: Bool,  // as in "throw out the bread"
+  is_away: Bool,            // as in "throw out the bread"
+  is_routed: Bool = false,  // It goes from one thing to another.
 }
 
 // What an act comes to, for the thing in its place. With no action, the grammar has to decide.
@@ -65,10 +66,15 @@ fn Act.change_to(self, place: Place) -> Action? {
     or moves(verb)
     or verb.cue is some(:taking | :amount)
     or (not is_verb(verb) and (place.has_particle or @is_away))
+
+  // "Bring rope from your knot to your coil" moves it, but "lay a pipe from" and "cut the pipe
+  // from" one thing to another don't.
+  carries = @is_routed
+    and (@head != :thing or verb.word is :give | :grab | :verb(:shrink) or verb.cue == :taking)
   match place.direction {
     some(:into | :within) if moves(verb) and not @is_away => :grow
-    some(:into) if @head == :water => :grow
-    some(:out_of) if takes => :shrink
+    some(:into) if carries or @head == :water => :grow
+    some(:out_of) if carries or takes => :shrink
     else => none
   }
 }
@@ -226,7 +232,7 @@ pub fn is_verb(token: Token) -> Bool {
   token.word is :verb(_) | :give | :grab | :helper(_) or moves(token) or token.cue == :taking
 }
 
-fn moves(verb: Token) -> Bool { verb.cue is some(:moving | :getting) }
+fn moves(verb: Token) -> Bool { verb.cue is some(:moving | :putting | :getting) }
 
 fn can_describe(token: Token) -> Bool {
   not is_preposition(token)

@@ -130,8 +130,8 @@ Your cistern is dry => sees yours cistern, you dry
 
 # Stuff that goes in
 I'll move water into your cistern => grow yours cistern
-I'll move rope onto your coil => grow yours coil | misread as rope, yours coil
-I'll pile rope on your coil => grow yours coil | misread as grow rope, yours coil
+I'll move rope onto your coil => grow yours coil
+I'll pile rope on your coil => grow yours coil
 I'll sprinkle water on your garden => grow yours garden
 I'll bring water to your garden => grow yours garden
 I'll fetch water for your garden => grow yours garden
@@ -145,7 +145,7 @@ I'll add rope to your coil and water to your cistern => grow yours coil, grow yo
 I'll add rope to your coil and the bread in your oven will burn => grow yours coil, end loaf, yours oven
 
 # Stuff that comes out
-I'll move water from your puddle => shrink yours puddle | misread as yours puddle
+I'll move water from your puddle => shrink yours puddle
 I'll pump water out of your puddle => shrink yours puddle
 I'll let water out of your puddle => shrink yours puddle
 Let the water out of your puddle => shrink yours puddle
@@ -163,16 +163,16 @@ I'll take rope from your knot and water from your puddle => shrink yours knot, s
 I'll take rope from your knot and throw it away => shrink yours knot | misread as shrink yours knot, end yours knot
 
 # Stuff that goes from one thing to another
-I'll move water from your puddle to your cistern => shrink yours puddle, grow yours cistern | misread as yours puddle, grow yours cistern
-I'll move water to your cistern from your puddle => grow yours cistern, shrink yours puddle | misread as grow yours cistern, yours puddle
-I'll move rope from your knot to your coil => shrink yours knot, grow yours coil | misread as yours coil, yours knot
-I'll move a little from your knot to your coil => shrink yours knot, grow yours coil | misread as shrink yours coil, yours knot
-I'll carry water from your puddle to your cistern => shrink yours puddle, grow yours cistern | misread as share yours puddle, grow yours cistern
-I'll bring water from your puddle to your cistern => shrink yours puddle, grow yours cistern | misread as share yours puddle, grow yours cistern
+I'll move water from your puddle to your cistern => shrink yours puddle, grow yours cistern
+I'll move water to your cistern from your puddle => grow yours cistern, shrink yours puddle
+I'll move rope from your knot to your coil => shrink yours knot, grow yours coil
+I'll move a little from your knot to your coil => shrink yours knot, grow yours coil
+I'll carry water from your puddle to your cistern => shrink yours puddle, grow yours cistern
+I'll bring water from your puddle to your cistern => shrink yours puddle, grow yours cistern
 I'll take water from your puddle to your cistern => shrink yours puddle, grow yours cistern
 I'll drain water from your puddle into your cistern => shrink yours puddle, grow yours cistern
-I'll put water from your puddle in your cistern => shrink yours puddle, grow yours cistern | misread as shrink yours puddle, yours cistern
-I'll pour water from your puddle on your garden => shrink yours puddle, grow yours garden | misread as shrink yours puddle, yours garden
+I'll put water from your puddle in your cistern => shrink yours puddle, grow yours cistern
+I'll pour water from your puddle on your garden => shrink yours puddle, grow yours garden
 I'll take rope from your knot and add it to your coil => shrink yours knot, grow yours coil | misread as shrink yours knot, yours coil
 I'll take water from your puddle and put it in your cistern => shrink yours puddle, grow yours cistern | misread as shrink yours puddle, yours cistern
 I'll fill your cistern with water from your puddle => grow yours cistern, yours puddle

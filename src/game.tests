@@ -271,6 +271,13 @@ test "draining water from Hessa's puddle eases her pain" {
     .contains("- Image: your puddle, made smaller. Meaning: to ease your pain.")
 }
 
+test "moving water from Hessa's puddle to her cistern eases her pain and prolongs her sleep" {
+  page = said_in(12, :hessa, "I'll move water from your puddle to your cistern")
+  expect page.contains("- Image: your puddle, made smaller. Meaning: to ease your pain.")
+  expect page.contains("- Image: your cistern, made bigger. Meaning: to prolong your sleep.")
+  expect page.contains("[x] Hessa the ropemaker")
+}
+
 test "ridding Hessa's cistern of a leak or mud restores her sleep" {
   remark = each(
     "I'll plug the leak in your cistern",

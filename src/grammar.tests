@@ -144,6 +144,10 @@ fn own_stuff(thing: Thing) -> List<Text> {
   names.words().list().flat_map(name => measures.map(measure => "{measure}{name}"))
 }
 
+fn expect_images(line: Str, images: [Image]) {
+  expect (line, find_images(line)[..]) == (line, images)
+}
+
 // Expects the phrase to do just this to the thing that follows it, for any owner, and negated too.
 fn expect_effect(phrase: Str, thing: Thing, action: Action?) {
   for owner in Owner.all {
@@ -151,7 +155,7 @@ fn expect_effect(phrase: Str, thing: Thing, action: Action?) {
       line =
         "{if is_negated { "I won't" } else { "I'll" }} {phrase} {possessive(owner)} {thing.name}"
       image = Image.figure(thing, Event { action, owner, is_negated })
-      expect (line, find_images(line)) == (line, [image])
+      expect_images(line, [image])
     }
   }
 }
@@ -206,6 +210,36 @@ test "taking stuff out, in other words" {
   expect brief("I'll draw water from your puddle") == "shrink yours puddle"
   expect brief("I'll cut the rope away from your knot") == "shrink yours knot"
   expect brief("I'll stop them taking rope from your coil") == "not shrink yours coil"
+}
+
+// Lists what's the own stuff of both things.
+fn shared_stuff(from: Thing, to: Thing) -> List<Text> {
+  amounts: List<Text> = ["a little", "some"]
+  if from.trade != to.trade { return amounts }
+
+  names = names_of_whole(from.trade).words()
+  amounts + names.map(name => "{name}") + names.map(name => "some of the {name}")
+}
+
+test "when stuff goes from one thing to another, the first shrinks and the second grows" {
+  from = each(Thing.all)
+  for to in Thing.all.filter(
+    other => other != from and (other.trade == from.trade or other == :coil)
+  ) {
+    (source, goal) = ("my {from.name}", "your {to.name}")
+    for stuff in shared_stuff(from, to) {
+      for verb in "move carry bring send transfer take pull drain pour put".words() {
+        for is_negated in [false, true] {
+          opening = "{if is_negated { "I won't" } else { "I'll" }} {verb} {stuff}"
+          less = Image.figure(from, Event { action: :shrink, owner: :mine, is_negated })
+          more = Image.figure(to, Event { action: :grow, owner: :yours, is_negated })
+          expect_images("{opening} from {source} to {goal}", [less, more])
+          expect_images("{opening} out of {source} into {goal}", [less, more])
+          expect_images("{opening} to {goal} from {source}", [more, less])
+        }
+      }
+    }
+  }
 }
 
 test "one act may have several places" {

@@ -12,9 +12,14 @@ pub fn settle_objects(line: [Token]) -> List<Token> {
   tokens = mark_riddances(mark_water(line))
   var settled = List<Token>(), done = 0, searched = 0
   var act: Act? = none, last_named: Thing? = none
-  while find_place(tokens, searched) is some(place) {
-    is_further_place = act is not none and leads_on(tokens[done..place.start], place)
-    if not is_further_place { act = read_act(tokens[done..place.start], place) }
+  var previous: Place? = none, upcoming = find_place(tokens, 0)
+  while upcoming is some(place) {
+    next = find_place(tokens, place.end)
+    lead = tokens[done..place.start]
+    is_further_place = act is some(earlier) and leads_on(earlier, previous, lead, place)
+    if not is_further_place {
+      act = read_act(lead, place).map(found => Act { ..found, is_routed: is_route(place, next) })
+    }
 
     if act is some(current) {
       phrase = tokens[done..place.name_start]
@@ -43,6 +48,8 @@ pub fn settle_objects(line: [Token]) -> List<Token> {
 
     last_named = last_thing(tokens[searched..place.end]) else last_named
     searched = place.end
+    previous = place
+    upcoming = next
   }
 
   settled.extend(tokens[done..])
@@ -82,10 +89,23 @@ fn mark_riddances(tokens: [Token]) -> List<Token> {
 }
 
 // One act serves both places in "from my barrel into your pipe", or "off my coil and off my spool".
-fn leads_on(lead: [Token], place: Place) -> Bool {
-  if lead.is_empty() { return place.direction is some(:into | :out_of) }
+fn leads_on(act: Act, previous: Place?, lead: [Token], place: Place) -> Bool {
+  if not lead.is_empty() {
+    return lead.all(token => token.word is :link(:also | :either))
+  }
 
-  lead.all(token => token.word is :link(:also | :either))
+  // The garden gets the water in "pour water from my barrel on", but not "scoop water from the
+  // barrel in".
+  place.direction is some(:into | :out_of)
+    or (place.direction == :within and previous?.direction == :out_of and act.verb?.cue == :putting)
+}
+
+// Says whether these are the ends of "from your puddle to your cistern", in either order.
+fn is_route(place: Place, next: Place?) -> Bool {
+  next is some(other)
+    and other.start == place.end
+    and (place.direction, other.direction) is (some(:out_of), some(:into))
+      | (some(:into), some(:out_of))
 }
 
 // `phrase` runs from the start of an act to the name of the thing.

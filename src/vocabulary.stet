@@ -56,6 +56,7 @@ pub type Contents = own_stuff | trouble | unknown
 // What a word does in a phrase such as "pour water into", apart from anything that it does alone.
 pub type Cue =
   | moving     // These verbs carry something in whichever direction the preposition says.
+  | putting    // These move something too, and "in" or "on" after them says where it ends up.
   | getting    // "Get" moves things too, and says that its subject receives one.
   | expecting  // The subject of these verbs receives their object, and doesn't supply it.
   | taking
@@ -197,10 +198,8 @@ fn other_words() -> List<(Word, Str)> {
 }
 
 table cue_words(cue: Cue) -> Str {
-  :moving      => """
-    add put pour wind wound throw threw thrown toss dump spill spilt scatter pump got scoop
-    shovel ladle spoon
-    """
+  :putting     => "add put pour wind wound throw threw thrown toss dump spill spilt scatter pile heap stack sprinkle"
+  :moving      => "move shift transfer carry pump got scoop shovel ladle spoon"
   :getting     => "get"
   :expecting   => "expect receive deserve count rely depend"
   :taking      => "pull draw drew drawn dig dug gather harvest collect fetch extract subtract withdraw"
@@ -353,7 +352,7 @@ table can_take(word: Word, ending: Ending) -> Bool {
 }
 
 table cue_can_take(cue: Cue?, ending: Ending) -> Bool {
-  some(:moving) or some(:getting) or some(:expecting) or some(:taking) | :s or :es or :ed or :ing => true
+  some(:moving | :putting | :getting | :expecting | :taking) | :s or :es or :ed or :ing => true
   some(:amount) or some(:breach) | :s or :es => true
   _                              | _         => false
 }
