@@ -115,6 +115,39 @@ pub fn read_act(lead: [Token], place: Place) -> Act? {
   read_object(lead[start..], start, none)
 }
 
+// Says whether the object is one that may be a thing's own stuff.
+pub fn Act.is_of_stuff(self) -> Bool { @head is :thing | :water | :amount }
+
+// Reads what follows an earlier place, if it leaves that act's verb understood, as "and water" does
+// in "take rope from your knot and water from your puddle".
+pub fn Act.with_next_object(self, lead: [Token]) -> Act? {
+  if lead.first()?.word is not some(:link(:also | :either)) { return none }
+
+  object = lead[1..]
+  if not object.all(
+    token => is_material(token) or token.word is :noun(_) | :article | :adjective(_)
+  ) {
+    return none
+  }
+
+  act = try read_object(object, 0, @verb)
+  if act.is_of_stuff() { act } else { none }
+}
+
+// "It" is the rope in "take rope from your knot and add it to your coil".
+pub fn Act.with_next_verb(self, next: Act, lead: [Token]) -> Act {
+  // Any other word might name something that "it" or "them" stands for.
+  others = lead.filter(
+    token => token.cue != :filler
+      and token.word is not (:link(_) | :speaker | :intention | :negation)
+  )
+  if @is_of_stuff() and others is [verb, object] and verb == next.verb and object.word == :pronoun {
+    Act { ..next, head: @head, things: copy @things, is_owned: @is_owned }
+  } else {
+    next
+  }
+}
+
 // Reads "may the water drain" and "may rope be added", where what's moved comes before the verb.
 fn read_stuff_first(lead: [Token], place: Place) -> Act? {
   verb = try lead.last()

@@ -159,7 +159,7 @@ May the water drain from your puddle => shrink yours puddle
 May water drain from your puddle => shrink yours puddle
 May the rope slip off your spool => shrink yours spool
 I'll scoop water from the puddle in your garden => shrink puddle, yours garden
-I'll take rope from your knot and water from your puddle => shrink yours knot, shrink yours puddle | misread as shrink yours knot, yours puddle
+I'll take rope from your knot and water from your puddle => shrink yours knot, shrink yours puddle
 I'll take rope from your knot and throw it away => shrink yours knot | misread as shrink yours knot, end yours knot
 
 # Stuff that goes from one thing to another
@@ -173,8 +173,8 @@ I'll take water from your puddle to your cistern => shrink yours puddle, grow yo
 I'll drain water from your puddle into your cistern => shrink yours puddle, grow yours cistern
 I'll put water from your puddle in your cistern => shrink yours puddle, grow yours cistern
 I'll pour water from your puddle on your garden => shrink yours puddle, grow yours garden
-I'll take rope from your knot and add it to your coil => shrink yours knot, grow yours coil | misread as shrink yours knot, yours coil
-I'll take water from your puddle and put it in your cistern => shrink yours puddle, grow yours cistern | misread as shrink yours puddle, yours cistern
+I'll take rope from your knot and add it to your coil => shrink yours knot, grow yours coil
+I'll take water from your puddle and put it in your cistern => shrink yours puddle, grow yours cistern
 I'll fill your cistern with water from your puddle => grow yours cistern, yours puddle
 I'll fill your cistern from your puddle => grow yours cistern, yours puddle
 I'll move the gulls from your cistern to your barrel => yours cistern, yours barrel

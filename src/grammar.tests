@@ -242,6 +242,22 @@ test "when stuff goes from one thing to another, the first shrinks and the secon
   }
 }
 
+test "the stuff or the verb may be understood from the place before" {
+  thing = each(Thing.all.filter(other => other != :barrel))
+  whole = thing.trade.usual_thing(:whole).name
+  (place, name) = ("your {thing.name}", "yours {thing.name}")
+  expect brief("I'll take a little from my barrel and add it to {place}")
+    == "shrink mine barrel, grow {name}"
+  expect brief("I'll take {whole} from {place} and put it back in {place}")
+    == "shrink {name}, grow {name}"
+  expect brief("I'll take {whole} from {place} and water from my barrel")
+    == "shrink {name}, shrink mine barrel"
+  expect brief("I won't pour water into my barrel or more {whole} onto {place}")
+    == "not grow mine barrel, not grow {name}"
+  expect brief("I'll take water from my barrel, catch a gull and throw it on {place}")
+    .ends_with(", {name}")
+}
+
 test "one act may have several places" {
   expect brief("I'll pour water from my barrel into your cistern")
     == "shrink mine barrel, grow yours cistern"
@@ -318,6 +334,7 @@ test "what's done to an unknown object never harms the thing where it is" (
       "I'll burn the hatchet and {verb} {object} from {place}",
       "May {object} in {place} vanish",
       "May {object} be chased from {place}",
+      "I'll put a little in my barrel. Gulls! I'll {verb} them from {place}",
       "Look at {place}. I'll {verb} {object} off it",
       "There's {object} on {place}. I'll {verb} it",
     ]

@@ -16,10 +16,14 @@ pub fn settle_objects(line: [Token]) -> List<Token> {
   while upcoming is some(place) {
     next = find_place(tokens, place.end)
     lead = tokens[done..place.start]
-    is_further_place = act is some(earlier) and leads_on(earlier, previous, lead, place)
-    if not is_further_place {
-      act = read_act(lead, place).map(found => Act { ..found, is_routed: is_route(place, next) })
+    continued = if act is some(earlier) {
+      carry_on(earlier, previous, lead, place, tokens.get(place.end))
+    } else {
+      none
     }
+
+    is_further_place = continued is not none
+    act = continued else begin_act(act, lead, place, next)
 
     if act is some(current) {
       phrase = tokens[done..place.name_start]
@@ -86,6 +90,23 @@ fn mark_riddances(tokens: [Token]) -> List<Token> {
   }
 
   marked
+}
+
+// Returns the earlier act, if its verb serves this place too. `after` follows the place.
+fn carry_on(earlier: Act, previous: Place?, lead: [Token], place: Place, after: Token?) -> Act? {
+  if leads_on(earlier, previous, lead, place) { return earlier }
+
+  // The bread has a verb of its own in "put rope on your coil and the bread in your oven will
+  // burn".
+  is_parallel = (place.direction == :out_of) == (previous?.direction == :out_of)
+    and place.direction is not none
+    and after?.word is none | some(:link(_))
+  if is_parallel and earlier.is_of_stuff() { earlier.with_next_object(lead) } else { none }
+}
+
+fn begin_act(earlier: Act?, lead: [Token], place: Place, next: Place?) -> Act? {
+  act = Act { ..try read_act(lead, place), is_routed: is_route(place, next) }
+  if earlier is some(last) { last.with_next_verb(act, lead) } else { act }
 }
 
 // One act serves both places in "from my barrel into your pipe", or "off my coil and off my spool".
