@@ -51,7 +51,7 @@ fn Act.opposes_flow(self, place: Place) -> Bool {
 
   match place.direction {
     some(:into) => verb.word is :verb(:end | :keep) | :helper(:stop | :keep)
-    some(:out_of) => verb.word is :verb(:grow) | :helper(:make)
+    some(:out_of) => verb.word is :verb(:grow) | :helper(:make | :stop)
     else => false
   }
 }
@@ -75,6 +75,7 @@ fn Act.change_to(self, place: Place) -> Action? {
     some(:into | :within) if moves(verb) and not @is_away => :grow
     some(:into) if carries or @head == :water => :grow
     some(:out_of) if carries or takes => :shrink
+    some(:out_of) if @head == :water and verb.word == :give => :share
     else => none
   }
 }
@@ -109,9 +110,15 @@ pub fn read_act(lead: [Token], place: Place) -> Act? {
   last = try lead.last()
   is_acted_on = is_verb(last) and not is_material(last)
   is_leaving = last.word is :verb(:end) | :unknown and place.direction == :out_of
-  if place.opening != :preposition or (is_acted_on and not is_leaving) { return none }
+  if place.opening == :other_word or (is_acted_on and not is_leaving) { return none }
 
+  // A particle belongs to the verb in "may the breeze blow out", but not in "let the gulls off".
   start = try find_subject(lead)
+  size = lead[start..].count(
+    token => token.word is not (:article | :possessive(_) | :adjective(_) | :quality(_))
+  )
+  if place.opening == :particle and size > 1 { return none }
+
   read_object(lead[start..], start, none)
 }
 
@@ -173,9 +180,12 @@ fn read_stuff_first(lead: [Token], place: Place) -> Act? {
 fn find_subject(lead: [Token]) -> Size? {
   boundary = lead.find_last_where(token => token.word is :link(_) | :speaker | :listener)
   clause_start = if boundary is some(at) { at + 1 } else { 0 }
+  if lead[clause_start..].find_where(token => token.cue == :letting) is some(at) {
+    return clause_start + at + 1
+  }
+
   offset = try lead[clause_start..].find_where(
-    token => token.word is :article | :possessive(_) | :absence
-      or token.cue is some(:there | :water)
+    token => token.word is :article | :possessive(_) | :absence or token.cue == :there
   )
   clause_start + offset
 }
@@ -243,7 +253,8 @@ fn continues_list(lead: [Token], at: Size, direction: Cue?) -> Bool {
 fn begins_act(lead: [Token], at: Size, earlier: Size?) -> Bool {
   token = lead[at]
   verb_at = earlier
-    else return is_verb(token) or (token.word is :unknown | :quality(_) and token.cue is none)
+    else return is_verb(token)
+      or (token.word is :unknown | :quality(_) and token.cue is none | some(:expecting))
 
   if not is_verb(token) or is_material(token) { return false }
 

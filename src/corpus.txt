@@ -19,6 +19,10 @@ Let's keep our rope tight => keep ours rope
 I would never burst your pipe => not end yours pipe
 I'll guard your seed with my life => keep yours seed
 You'll never lose your coil => not end yours coil
+May you never run out of rope => not end rope
+Let's blow out your candle => end yours candle
+Let the breeze blow out your candle => end yours candle
+Let your knot shrink in the oven => shrink yours knot, oven
 I'll go water your garden => grow yours garden
 I'll move your knot => yours knot
 I'll break the bread into crumbs => end loaf, crumb
@@ -135,6 +139,8 @@ I'll pile rope on your coil => grow yours coil
 I'll sprinkle water on your garden => grow yours garden
 I'll bring water to your garden => grow yours garden
 I'll fetch water for your garden => grow yours garden
+I'll take water for your garden => grow yours garden
+I'll throw water at your garden => grow yours garden
 I'll let some water into your cistern => grow yours cistern
 I'll drain the water into your cistern => grow yours cistern
 I'll fill your cistern with water => grow yours cistern
@@ -154,6 +160,8 @@ I love the water from your cistern => yours cistern
 I need water from your cistern => share yours cistern
 I'll borrow water from your barrel => share yours barrel
 I'll give you water from my barrel => share mine barrel
+I'll bring you water from the cistern => share cistern
+I'll stop the water from your cistern => yours cistern
 I'll drain water in your puddle => shrink yours puddle
 May the water drain from your puddle => shrink yours puddle
 May water drain from your puddle => shrink yours puddle

@@ -62,14 +62,15 @@ pub fn settle_objects(line: [Token]) -> List<Token> {
 
 fn last_thing(tokens: [Token]) -> Thing? { tokens.filter_map(thing_in).last() }
 
-// "Water" is a verb that makes a thing bigger, but not in "water from your puddle" or "drain
-// water".
+// "Water" is a verb that makes a thing bigger, but not in "water from" or "drain water in".
 fn mark_water(tokens: [Token]) -> List<Token> {
   List.filled_by(tokens.size, at => {
-    is_noun = tokens[at].cue == :water
-      and (tokens.get(at - 1)?.word is some(:verb(:shrink | :end) | :grab)
-        or tokens[at + 1..].first_where(next => next.cue != :filler)?.cue == :out_of)
-    if is_noun { Token { ..tokens[at], word: :unknown } } else { tokens[at] }
+    token = tokens[at]
+    if token.cue != :water { return token }
+
+    direction = tokens[at + 1..].first_where(next => next.cue != :filler)?.cue
+    is_drained = direction == :within and tokens.get(at - 1)?.word is some(:verb(:shrink | :end))
+    if direction == :out_of or is_drained { Token { ..token, word: :unknown } } else { token }
   })
 }
 

@@ -50,7 +50,8 @@ fn opening_at(tokens: [Token], at: Size) -> Opening? {
   if is_particle(token) and after != :of { return :particle }
   if is_preposition(token) { return :preposition }
 
-  may_be_one = (token.word is :quality(_) or token == Token { word: :unknown })
+  may_be_one = (token.word is :quality(_)
+      or (token.word == :unknown and token.cue is none | some(:expecting)))
     and after is some(:article | :possessive(_))
     and tokens.get(at - 1)?.word is not some(:article | :possessive(_) | :adjective(_))
   if may_be_one { :other_word } else { none }

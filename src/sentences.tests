@@ -189,14 +189,14 @@ test "a line of several sentences has the images of each, in order" (plans: List
 // Every verb that the game knows, apart from "water" itself, and some that it doesn't.
 fn every_verb() -> List<Text> {
   known = all_spellings.filter(entry => entry.1 is :verb(_) | :give | :grab | :helper(_) | :desire)
-  others: List<Text> = ["put", "get", "pull", "move", "let", "slosh", "love"]
+  others: List<Text> = ["put", "get", "pull", "move", "count", "expect", "let", "slosh", "love"]
   known.map(entry => entry.0).filter(verb => verb != "water") + others
 }
 
-// Returns what the line does to your thing.
+// Returns what the line does to the thing.
 fn actions_on(thing: Thing, line: Str) -> List<Action> {
   find_images(line).filter_map(image => match image {
-    :figure(seen, event) if seen == thing and event.owner == :yours => event.action
+    :figure(seen, event) if seen == thing => event.action
     else => none
   })
 }
@@ -207,8 +207,10 @@ test "water that leaves a thing never makes it bigger" {
   for verb in every_verb() {
     for water in ["water", "the water", "some cold water", "water gently"] {
       for preposition in ["from", "off", "out of", "away from"] {
-        line = "I'll {verb} {water} {preposition} your {thing.name}"
-        if actions_on(thing, line).has(:grow) { misread.push(line) }
+        for owner in ["your", "the"] {
+          line = "I'll {verb} {water} {preposition} {owner} {thing.name}"
+          if actions_on(thing, line).has(:grow) { misread.push(line) }
+        }
       }
     }
   }
@@ -225,6 +227,19 @@ test "water that goes into a thing never harms it" {
         line = "I'll {verb} {water} {preposition} your {thing.name}"
         if actions_on(thing, line).any(action => action is :shrink | :end) { misread.push(line) }
       }
+    }
+  }
+
+  expect misread == []
+}
+
+test "no verb with an unknown object harms the thing where that is" {
+  object = each("gulls", "the gulls", "a little log", "it")
+  var misread = List<Text>()
+  for verb in every_verb() {
+    for preposition in ["in", "on", "to", "from", "off", "out of", "away from"] {
+      line = "I'll {verb} {object} {preposition} your cistern"
+      if actions_on(:cistern, line).any(action => action is :shrink | :end) { misread.push(line) }
     }
   }
 

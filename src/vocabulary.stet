@@ -72,6 +72,7 @@ pub type Cue =
   | mess
   | resident  // A resident's name is taken to be the listener's.
   | comma
+  | letting
   | there
   | bare_be
   | singular_be
@@ -220,6 +221,7 @@ table cue_words(cue: Cue) -> Str {
   :mess        => "mud dirt dust weed"
   :resident    => "hessa odo marl ines tobit wren"
   :comma       => ""
+  :letting     => "let"
   :there       => "there"
   :bare_be     => "be"
   :singular_be => "is was"
@@ -320,6 +322,7 @@ fn expand(quoted: Str) -> List<Token> {
   match ending else "" {
     "ll" | "d" => [token, Token { word: :intention }]
     "m" | "re" | "ve" => [token, Token { word: :copula }]
+    "s" if token.cue == :letting => [Token { word: token.word }]  // "Let's" has its object in it.
     "s" if token.word is :pronoun | :article => [token, Token { word: :copula }]
     else => [token]
   }
