@@ -22,6 +22,16 @@ grep -qF 'Image: up.' out
 } | timeout 50 "$PROGRAM" --town 7 > out
 grep -qF 'Image: you are down.' out
 
+# Phrases that look ahead or back: to a giver, past fillers, and to another place.
+{
+  yes "you'll get a rough deal x y z" | head -n 100000 | tr '\n' ' '
+  yes 'water just just' | head -n 100000 | tr '\n' ' '
+  printf ". I'll move water from your puddle to your cistern "
+  yes 'and water to your barrel' | head -n 100000 | tr '\n' ' '
+  printf '\nwhy\n'
+} | timeout 50 "$PROGRAM" --town 7 > out
+grep -qF 'Image: your barrel, made bigger.' out
+
 {
   yes 'Cheer up' | head -n 50000
   echo 'why all'
