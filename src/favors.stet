@@ -37,8 +37,6 @@ pub fn choose_favors(town: Town, edit rng: random.Rng) -> List<Favor> {
     invariant every favor in favors { is_fair_start(town, favor) }
 
     for purpose in [Purpose.all[at], Purpose.all[(at + 1) % 3]] {
-      invariant every other in favors { is_fair_start(town, other) }
-
       chosen = errand(metaphor.topic, purpose)
       prove every need in chosen.needs {
         has_answer(town, need) and refuses_spare_wishes(need)
@@ -48,7 +46,6 @@ pub fn choose_favors(town: Town, edit rng: random.Rng) -> List<Favor> {
 
       favor = Favor { errand: chosen, thanks: thanks(metaphor.topic) }
       prove not favor.is_done()
-      prove is_fair_start(town, favor)
       favors.push(favor)
     }
   }

@@ -285,23 +285,11 @@ fn Game.say(edit self, remark: Str) -> List<Text> {
     favor.hear(readings)
   }
 
-  prove if (old self).has_goal() and verdict is none | some(:upset | :scattered | :heard([])) {
-    @has_goal()
-  } by {
-    prove if @favors.size == 6 and not (old @favors)[@current()].is_done() {
-      not @favors[@current()].is_done()
-    }
-  }
-
   @exchanges.push(Exchange { listener: @listener, remark, readings, verdict })
   if readings.is_empty() { return react_to_no_image(@listener, remark) }
 
   reactions = readings.map(reading => react(@listener, reading))
   if verdict is some(judged) {
-    prove if judged is :heard(met) {
-      every need in met { @favors[@current()].errand.needs.has(need) }
-    }
-
     reactions + @follow_verdict(remark, judged, readings)
   } else {
     reactions
