@@ -10,6 +10,10 @@
 - With an unknown object "the thing is only mentioned", says the ticket, but its examples are all of
   harm. I apply it to every verb, so "plant beans in your garden" no longer makes the garden bigger,
   and "take a walk in my garden" no longer shares it. Should a kind verb still count?
+- A quality that's wished on a thing, as in "I hope your cistern never runs dry", is said of nobody. So
+  where dry is deceitful it counts as my oath, as a bare "not dry" does. Should it count for nothing?
+- Where English leaves it unclear whose honesty is meant, rule 9 wins over rule 2. So "you'll have a
+  rough deal" is about the listener, like "you have a rough tongue", until I add "from me".
 
 ## Rules that must always hold
 1. An image means the same thing to every resident, from the first line of a game to the last.
@@ -35,6 +39,9 @@
   and the garden, with no "my", "your" or "our". Adding, putting, pouring, winding or throwing it, or
   an amount such as "a little", to, in or on the thing makes the thing bigger. Taking it from, off or
   out of the thing makes the thing smaller, even if it's mine. The stuff is no image of its own.
+- Moving, carrying, bringing, taking or draining that stuff from one thing to another makes the first
+  smaller and the second bigger. Water that goes into a thing makes it bigger with any verb, unless the
+  verb stops it. To give or borrow water from a thing shares the thing.
 - Stopping, lessening or removing a leak, hole, crack, mud, dirt, dust or weeds in, on or from a thing
   puts the thing right. Causing one, as in "cut a hole in" or "throw mud on", only mentions the thing.
 - With any other object, the thing is only mentioned, though "with me" still shares it. Water is such
@@ -43,6 +50,10 @@
 - A quality said by "you are", "you're" or "your … is" is about the listener. To be called honest
   pleases, to be called deceitful upsets, and "not" turns each into the other. Looser wordings count
   too, such as "you'll be rough" and "your rough offer". "You are down" promises safety, as "down" does.
+- What comes from me, or what the listener gets or can expect, is my oath: "you'll get a rough deal".
+  What comes from them is about them. So is "Marl is rough", with any resident's name.
+- A quality of the listener's rope or cistern is about them if it's stated, as in "your cistern runs
+  dry", and not if it's wished or promised, as in "I'll keep your oven warm", unless that's by "is".
 - Naming an idea outright, as in "I'll ease your grief", moves nobody.
 - A favor's needs can be met over several remarks, in any order.
 - One image beside the point is allowed. With two, the remark is followed but meets no need, so that
