@@ -1,3 +1,6 @@
+import ./images { Quality }
+import ./trades { Thing }
+
 test "a remark that ends with the listener's name is speech" {
   line = each("See your puddle shrink, Hessa", "Visit my garden, Tobit")
   expect read_command(line) == :say(line)
@@ -6,4 +9,30 @@ test "a remark that ends with the listener's name is speech" {
 test "a tab may follow say or ask" {
   expect read_command("say\tNever cut your coil") == :say("Never cut your coil")
   expect read_command("ask\tknot") == :ask("knot")
+}
+
+test "a line that pictures something is speech, whoever it's addressed to" {
+  resident = each(Resident.all)
+  pictures =
+    Thing.all.map(thing => "my {thing.name}") + Quality.all.map(quality => "it's {quality.name}")
+  for verb in "Go Visit See Talk".words() {
+    for picture in pictures {
+      line = "{verb} {picture}, {resident.called}!"
+      expect read_command(line) == :say(line)
+    }
+  }
+}
+
+test "a line that only says where to go is a visit" {
+  resident = each(Resident.all)
+  for way in "go,go to,go down to,go back up to,go and see,talk to,visit".split(',') {
+    expect read_command("{way} {resident.called}") == :visit(resident)
+    expect read_command("{way} {resident.called} the {resident.job}") == :visit(resident)
+  }
+}
+
+test "all that follows say or ask is passed on" (rest: Text) {
+  gap = each(" ", "\t", " \t ", ", ")
+  expect read_command("say{gap}a {rest} z") == :say("a {rest} z")
+  expect read_command("ask{gap}a {rest} z") == :ask("a {rest} z")
 }
