@@ -1,6 +1,7 @@
 // Tells the player's commands from what they say aloud.
 import unicode
 import ./residents { Resident, find_resident }
+import ./vocabulary { read_words }
 
 const punctuation = ascii_set(".,!?")
 
@@ -25,8 +26,7 @@ pub fn read_command(line: Str) -> Command {
   text = unicode.trim(line)
   lowered = text.lower_ascii()
   words = lowered.words().map(word => word.trim_chars(punctuation))
-  (_, rest) = text.cut(' ')
-  argument = (rest else "").trim()
+  argument = text[(text.words().first() else "").size..].trim()
 
   match words {
     [] => :nothing
@@ -42,12 +42,24 @@ pub fn read_command(line: Str) -> Command {
     ["leave"] | ["quit"] | ["exit"] => :leave
     ["say", ..] => :say(argument)
     ["ask", ..] | ["what", "is" | "are", ..] | ["what's", ..] => :ask(argument)
-    ["go" | "visit" | "see" | "talk", .., last] if find_resident(last) is some(resident) =>
-      :visit(resident)
+    ["go" | "visit" | "see" | "talk", .., last]
+      if find_resident(last) is some(resident) and not pictures_something(argument) =>
+        :visit(resident)
     ["go" | "visit", _] | ["go", "to", _] => :visit(none)
     [name] if find_resident(name) is some(resident) => :visit(resident)
     else => :say(text)
   }
+}
+
+// "Visit my garden, Tobit" is an invitation, and "go down to Tobit" only says which way to go.
+fn pictures_something(destination: Str) -> Bool {
+  words = read_words(destination)
+  is_statement = words.has(:copula)
+  words.any(word => match word {
+    :quality(:down | :up) => is_statement
+    :quality(_) | :noun(_) => true
+    else => false
+  })
 }
 
 expect read_command("  ") == :nothing
