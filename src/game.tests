@@ -334,3 +334,8 @@ test "calling Marl deceitful upsets" {
   expect page.contains("- Image: you are smooth. Meaning: you are deceitful.")
   expect page.ends_with("Once Marl was upset, nothing else in it could help.")
 }
+
+test "swearing to Odo that it's down promises safety" {
+  expect said_in(12, :odo, "I swear it's down")
+    .ends_with("It did this: Promise that it will be safe.")
+}
