@@ -109,6 +109,25 @@ test "every form of a quality is that quality, and is said of the right person" 
   }
 }
 
+test "to vouch for a remark doesn't change who it's about" {
+  opening = each("I swear", "I think", "I'm sure", "I really do know that")
+  frames: List<(Text, Person)> = [
+    ("I am _", :speaker),
+    ("I really am _", :speaker),
+    ("it's _", :unstated),
+    ("the deck is _", :unstated),
+    ("my offer is _", :unstated),
+    ("everything is _", :unstated),
+    ("you are _", :listener),
+  ]
+  for (frame, about) in frames {
+    for quality in Quality.all {
+      text = "{opening} {frame.replace("_", quality.name)}"
+      expect_read(Sentence { text, images: [:quality(quality, Stance { about })] })
+    }
+  }
+}
+
 const wishes_on_things: List<Text> = [
   "I hope your THING ~runs _",
   "May your THING ~be _",
