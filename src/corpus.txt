@@ -55,6 +55,9 @@ We'll stay low, well below the deck => down
 That isn't high at all => not up
 Don't worry you'll be down => down
 Move down => down
+I swear it's down => down
+I'm sure the deck is down => down
+I really am down => self down
 Your rope is down => sees yours rope, you down
 
 # My oath

@@ -201,11 +201,16 @@ fn is_subject(words: [Word], follows_negation: Bool) -> Bool {
       or words.get(1) is not some(:quality(_) | :listeners_quality(_) | :article))
 }
 
+// The speaker has to be the last one who "is" something, unlike in "I swear the deck is down".
 fn describes_speaker(words: [Word]) -> Bool {
-  words.has(:speaker)
-    and words.has(:copula)
-    and not words.has(:listener)
-    and not words.has(:intention)
+  speaker_at = words.find_last_where(word => word == :speaker) else return false
+  copula_at = words.find_last_where(word => word == :copula) else return false
+  between = words[min(speaker_at, copula_at)..copula_at]
+
+  // One unknown word is likely to be an adverb, as in "I really am", and two a verb and a subject.
+  has_other_subject = between.any(word => word is :pronoun | :article | :possessive(_))
+    or between.count(word => word is :unknown | :plain(_)) > 1
+  not has_other_subject and not words.has(:listener) and not words.has(:intention)
 }
 
 fn find_mentions(words: [Word]) -> List<Mention> {
