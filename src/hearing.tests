@@ -28,3 +28,10 @@ test "idioms from home go astray" {
   expect feelings("Warm wishes") == [:hurt]
   expect feelings("Let's bury the hatchet") == [:baffled]
 }
+
+test "a contraction feels the same as the words that it stands for" {
+  expect feelings("Your coil isn't long") == [:attentive]
+  expect feelings("Your knot's big") == [:attentive]
+  expect feelings("Your coil won't grow") == [:hurt]
+  expect feelings("I wouldnt cut your coil") == [:pleased]
+}
