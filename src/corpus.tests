@@ -1,5 +1,6 @@
 // Reads the sentences in corpus.txt, as they are and reworded in ways that change no image.
 import ./fixtures { brief }
+import ./trades { Thing }
 import ./vocabulary { Word, entries }
 
 const corpus: [u8] = embed "corpus.txt"
@@ -54,4 +55,47 @@ test "another name for a thing or a quality changes no reading" {
       }
     }
   }
+}
+
+const contractions: List<(Text, Text)> = [
+  ("won't", "will not"),
+  ("can't", "can not"),
+  ("cannot", "can not"),
+  ("shan't", "shall not"),
+  ("wouldn't", "would not"),
+  ("couldn't", "could not"),
+  ("shouldn't", "should not"),
+  ("mustn't", "must not"),
+  ("don't", "do not"),
+  ("doesn't", "does not"),
+  ("didn't", "did not"),
+  ("isn't", "is not"),
+  ("aren't", "are not"),
+  ("wasn't", "was not"),
+  ("hasn't", "has not"),
+  ("i'm", "i am"),
+  ("you're", "you are"),
+  ("you'll", "you will"),
+  ("that's", "that is"),
+  ("let's", "let us"),
+]
+
+test "a contraction is read as its long form, with or without its apostrophe" {
+  (short, long) = each(contractions)
+  frames = "_ cut your coil,I _ cut your coil,your coil _ grow,your coil _ long,_ rough,_ be down"
+  lines = frames.split(',').map(frame => frame.replace("_", short))
+    + cases().map(((sentence, _)) => sentence.lower_ascii()).filter(line => line.words().has(short))
+  for line in lines {
+    expect_alike(line, line.replace(short, long))
+    expect_alike(line.replace(short, short.replace("'", "")), line)
+  }
+}
+
+test "a thing's 's is \"is\", unless something of the thing's follows" {
+  name = each(Thing.all).name
+  for rest in "big,too small,not long,gone,growing,been cut,rough,down".split(',') {
+    expect_alike("Your {name}'s {rest}", "Your {name} is {rest}")
+  }
+
+  expect_alike("May your {name}'s big knot shrink", "May your {name} big knot shrink")
 }
