@@ -13,6 +13,9 @@ Don't let your candle melt => not shrink yours candle
 Nothing will ever snuff your lamp => not end yours lamp
 Nobody is going to cut your rope => not end yours rope
 May your garden bloom forever => grow yours garden
+Your garden can't grow, so let me water it => sees not grow yours garden, grow yours garden
+Your knot's big, but I'll cut it => sees grow yours knot, end yours knot
+I wouldnt cut your coil => not end yours coil
 Your roots are strong => sees grow yours root
 Your ember is fading, so let me fan it => sees shrink yours ember, grow yours ember
 Let's keep our rope tight => keep ours rope

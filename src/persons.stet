@@ -206,7 +206,15 @@ fn subject_at(tokens: [Token], at: Size) -> Subject? {
 fn is_imperative_be(tokens: [Token], at: Size) -> Bool {
   before = tokens.get(at - 1)
   has_opener = before?.word is some(:negation | :intention) and before?.cue != :into
-  opening = tokens.get(if has_opener { at - 2 } else { at - 1 })
+  start = if not has_opener {
+    at
+  } else if tokens.get(at - 2)?.cue == :bare_do {
+    at - 2
+  } else {
+    at - 1
+  }
+
+  opening = tokens.get(start - 1)
   tokens[at].cue == :bare_be
     and (opening?.word is none | some(:link(:pause)) or opening?.cue == :comma)
 }

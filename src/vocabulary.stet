@@ -1,6 +1,6 @@
 // The English that residents know, and what each word literally does. It's the same in every town.
-import unicode
 import ./images { Foreign, Owner, Quality }
+import ./spelling { spell_out }
 import ./topics { Idea }
 import ./trades { Action, Thing }
 
@@ -72,6 +72,8 @@ pub type Cue =
   | mess
   | resident  // A resident's name is taken to be the listener's.
   | comma
+  | apostrophe_s
+  | bare_do
   | letting
   | there
   | bare_be
@@ -182,7 +184,7 @@ fn other_words() -> List<(Word, Str)> {
     (:speaker, "i me we us myself"),
     (:listener, "you yourself"),
     (:pronoun, "it them"),
-    (:negation, "not never cannot dont wont cant nobody nothing neither"),
+    (:negation, "not never nobody nothing neither"),
     (:absence, "no without"),
     (:copula, "am is are was were been being has had seem look feel felt"),
     (
@@ -192,41 +194,46 @@ fn other_words() -> List<(Word, Str)> {
     (:preposition, "in into on onto by at through near inside"),
     (:source, "from"),
     (:why, "why"),
-    (:link(:pause), "but if then so because while when until unless though although provided"),
-    (:link(:also), "and"),
+    (
+      :link(:pause),
+      "but if then so because while when until unless though although provided . ; : ! ? —",
+    ),
+    (:link(:also), "and ,"),
     (:link(:either), "or nor"),
   ]
 }
 
 table cue_words(cue: Cue) -> Str {
-  :putting     => "add put pour wind wound throw threw thrown toss dump spill spilt scatter pile heap stack sprinkle"
-  :moving      => "move shift transfer carry pump got scoop shovel ladle spoon"
-  :getting     => "get"
-  :expecting   => "expect receive deserve count rely depend"
-  :taking      => "pull draw drew drawn dig dug gather harvest collect fetch extract subtract withdraw"
-  :stopping    => "seal close shut cork cap cover dam fill catch caught"
-  :piercing    => """
+  :putting      => "add put pour wind wound throw threw thrown toss dump spill spilt scatter pile heap stack sprinkle"
+  :moving       => "move shift transfer carry pump got scoop shovel ladle spoon"
+  :getting      => "get"
+  :expecting    => "expect receive deserve count rely depend"
+  :taking       => "pull draw drew drawn dig dug gather harvest collect fetch extract subtract withdraw"
+  :stopping     => "seal close shut cork cap cover dam fill catch caught"
+  :piercing     => """
     cut slash chop hack tear tore torn rip burn burnt smash break broke broken gnaw nibble wear eat
     """
-  :ending      => "end stop"
-  :into        => "to into onto"
-  :within      => "in on inside within upon over"
-  :out_of      => "from off out away"
-  :water       => "water"
-  :amount      => """
+  :ending       => "end stop"
+  :into         => "to into onto"
+  :within       => "in on inside within upon over"
+  :out_of       => "from off out away"
+  :water        => "water"
+  :amount       => """
     some any little bit few more lot plenty much half piece portion length inch foot feet yard slice
     bite sip pinch drop handful spoonful cupful bucketful one two three
     """
-  :breach      => "leak hole crack"
-  :mess        => "mud dirt dust weed"
-  :resident    => "hessa odo marl ines tobit wren"
-  :comma       => ""
-  :letting     => "let"
-  :there       => "there"
-  :bare_be     => "be"
-  :singular_be => "is was"
-  :plural_be   => "are were"
-  :filler      => """
+  :breach       => "leak hole crack"
+  :mess         => "mud dirt dust weed"
+  :resident     => "hessa odo marl ines tobit wren"
+  :comma        => ","
+  :apostrophe_s => "'s"
+  :bare_do      => "do"
+  :letting      => "let"
+  :there        => "there"
+  :bare_be      => "be"
+  :singular_be  => "is was"
+  :plural_be    => "are were"
+  :filler       => """
     so all both just right back up down now soon again also too very really only even still always
     first next here tonight tomorrow daily well fast hard simply gently slowly quickly quietly
     carefully gladly happily softly deeply neatly
@@ -275,21 +282,7 @@ pub fn read_words(line: Str) -> List<Word> { read_tokens(line).map(token => toke
 
 // Returns the words of a line, without regard to case. Punctuation becomes links.
 pub fn read_tokens(line: Str) -> List<Token> {
-  var tokens = List<Token>(), spelling = ""
-  for char in unicode.lower(line).chars {
-    if char is '\'' | '’' {
-      spelling.push('\'')
-    } else if unicode.is_letter(char) {
-      spelling.push_char(char)
-    } else {
-      tokens.append(expand(spelling))
-      spelling.clear()
-      if char == ',' { tokens.push(Token { word: :link(:also), cue: :comma }) }
-      if char is '.' | ';' | ':' | '!' | '?' | '—' { tokens.push(Token { word: :link(:pause) }) }
-    }
-  }
-
-  tokens.append(expand(spelling))
+  tokens = settle_apostrophes(spell_out(line).map(spelling => look_up(spelling)))
   List.filled_by(tokens.size, at => {
     word = in_context(tokens.get(at - 1)?.word, tokens[at].word, tokens.get(at + 1)?.word)
     Token { ..tokens[at], word }
@@ -309,23 +302,33 @@ fn in_context(before: Word?, word: Word, after: Word?) -> Word {
   }
 }
 
-// Returns the words in one spelling, which is two for a contraction.
-fn expand(quoted: Str) -> List<Token> {
-  spelling = quoted.trim_chars("'")
-  if spelling.is_empty() { return [] }
-  if spelling.strip_suffix("n't") is some(verb) {
-    return [Token { word: :negation, cue: look_up(verb).cue }]
+// Makes 's "is" in "your knot's big", and drops it from "your rope's big knot".
+fn settle_apostrophes(tokens: [Token]) -> List<Token> {
+  var settled = List<Token>()
+  for at, token in tokens {
+    if token.cue != :apostrophe_s {
+      settled.push(token)
+    } else if tokens.get(at - 1)?.word is some(:noun(_)) and is_predicate(tokens[at + 1..]) {
+      settled.push(look_up("is"))
+    }
   }
 
-  (base, ending) = spelling.cut('\'')
-  token = look_up(base)
-  match ending else "" {
-    "ll" | "d" => [token, Token { word: :intention }]
-    "m" | "re" | "ve" => [token, Token { word: :copula }]
-    "s" if token.cue == :letting => [Token { word: token.word }]  // "Let's" has its object in it.
-    "s" if token.word is :pronoun | :article => [token, Token { word: :copula }]
-    else => [token]
+  settled
+}
+
+// Says whether the words describe something without going on to name a thing.
+fn is_predicate(tokens: [Token]) -> Bool {
+  var describes = false
+  for token in tokens {
+    match token.word {
+      :noun(_) => return false
+      :adjective(_) | :verb(_) | :quality(_) => describes = true
+      :negation | :copula | :article => return true
+      else => if token.cue != :filler { break }
+    }
   }
+
+  describes
 }
 
 fn look_up(spelling: Str) -> Token {

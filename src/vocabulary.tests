@@ -30,6 +30,7 @@ test "contractions, capitals and punctuation" {
     :verb(:end),
     :pronoun,
     :link(:also),
+    :intention,
     :negation,
     :speaker,
     :link(:pause),

@@ -1,0 +1,98 @@
+// Cuts a line into lower-case words and punctuation marks. It spells out contractions, and rewords
+// set phrases that would mislead if they were read a word at a time.
+import unicode
+
+const marks = ".,;:!?—"
+
+// Contractions that are often typed with no apostrophe, and aren't then some other word.
+const contractions = """
+  ain't aren't can't couldn't didn't doesn't don't hadn't hasn't haven't isn't mustn't needn't
+  shan't shouldn't wasn't weren't won't wouldn't i'm i've let's that's you'd you'll you're you've
+  """
+
+const apostrophes: Map<Text, Text> =
+  Map.of(contractions.words().list(), word => (word.replace("'", ""), "{word}"))
+
+// Each has what's read in its place. The first one that fits is used.
+const set_phrases: List<(Text, Text)> = [
+  // What can't happen is observed, and not wished.
+  ("can not", "does not"),
+  ("could not", "did not"),
+]
+
+data Rewording { from: List<Text>, to: List<Text> }
+
+const rewordings: List<Rewording> =
+  set_phrases.map(((from, to)) => Rewording { from: split_words(from), to: split_words(to) })
+
+pub fn spell_out(line: Str) -> List<Text> {
+  words = split_words(line)
+  var spellings = List<Text>(), at = 0
+  while at < words.size {
+    if rewordings.first_where(phrase => words[at..].starts_with(phrase.from)) is some(phrase) {
+      spellings.extend(phrase.to)
+      at += phrase.from.size
+    } else {
+      spellings.push(words[at])
+      at += 1
+    }
+  }
+
+  spellings
+}
+
+fn split_words(line: Str) -> List<Text> {
+  var spellings = List<Text>(), word = ""
+  for char in unicode.lower(line).chars {
+    if char is '\'' | '’' {
+      word.push('\'')
+    } else if unicode.is_letter(char) {
+      word.push_char(char)
+    } else {
+      spellings.append(expand(word))
+      word.clear()
+      if marks.chars.has(char) { spellings.push("{char}") }
+    }
+  }
+
+  spellings.append(expand(word))
+  spellings
+}
+
+// Returns the words in one spelling, which is two for a contraction.
+fn expand(quoted: Str) -> List<Text> {
+  typed = quoted.trim_chars("'")
+  spelling = if apostrophes.get(typed) is some(full) { full[..] } else { typed }
+  if spelling.is_empty() { return [] }
+  if spelling == "cannot" { return ["can", "not"] }
+  if spelling.strip_suffix("n't") is some(stem) { return [auxiliary(stem), "not"] }
+
+  (base, some(ending)) = spelling.cut('\'') else return [spelling]
+  match (base, ending) {
+    (_, "ll") => [base, "will"]
+    (_, "d") => [base, "would"]
+    (_, "m") => [base, "am"]
+    (_, "re") => [base, "are"]
+    (_, "ve") => [base, auxiliary("have")]
+    ("let", "s") => ["let", "us"]
+    ("it" | "that" | "this", "s") => [base, "is"]
+    (_, "s") => [base, "'s"]  // What this is depends on the words that follow.
+    else => [base]
+  }
+}
+
+fn auxiliary(stem: Str) -> Str {
+  match stem {
+    "wo" => "will"
+    "ca" => "can"
+    "sha" => "shall"
+    "ai" => "is"
+    "have" => "has"  // The vocabulary's "have" asks for something, as in "let me have".
+    else => stem
+  }
+}
+
+expect spell_out("I’ll CUT 'it', wont I?")
+  == ["i", "will", "cut", "it", ",", "will", "not", "i", "?"]
+
+expect spell_out(" 12 '' ") == []
