@@ -339,3 +339,18 @@ test "swearing to Odo that it's down promises safety" {
   expect said_in(12, :odo, "I swear it's down")
     .ends_with("It did this: Promise that it will be safe.")
 }
+
+test "a promise isn't a refusal because of a no that belongs to something else" {
+  remark = each(
+    "I'll fill your cistern without delay",
+    "I'll fill your cistern in no time",
+    "I can't wait to fill your cistern",
+    "Don't worry - your cistern will fill",
+  )
+  expect said_in(12, :hessa, remark).ends_with("It did this: Offer to prolong Hessa's sleep.")
+}
+
+test "rough, not smooth, is my oath" {
+  expect said_in(12, :marl, "My offer is rough not smooth")
+    .ends_with("It did this: Swear that your offer is honest.")
+}
