@@ -18,25 +18,31 @@ fn spellings(word: Word) -> List<Text> {
   all_spellings.filter(entry => entry.1 == word).map(entry => entry.0)
 }
 
-table Promise | frame: Str                          | is_negated: Bool {
-  bare        | "VERB THING"                        | false
-  future      | "I'll VERB THING"                   | false
-  offer       | "Let me VERB THING for you"         | false
-  hope        | "I hope to VERB THING soon"         | false
-  desire      | "I'd like to VERB THING"            | false
-  plan        | "I am going to VERB THING tomorrow" | false
-  question    | "Shall I VERB THING"                | false
-  suggestion  | "Why not VERB THING"                | false
-  plea        | "Won't you VERB THING"              | false
-  help        | "I'll help you VERB THING"          | false
-  wish        | "May THING VERB"                    | false
-  forecast    | "THING will VERB"                   | false
-  refusal     | "I won't VERB THING"                | true
-  vow         | "I promise never to VERB THING"     | true
-  ban         | "Please don't VERB THING"           | true
-  assurance   | "Nobody will ever VERB THING"       | true
-  charm       | "May THING never VERB"              | true
-  guard       | "I won't let anyone VERB THING"     | true
+table Promise | frame: Str                                 | is_negated: Bool {
+  bare        | "VERB THING"                               | false
+  future      | "I'll VERB THING"                          | false
+  offer       | "Let me VERB THING for you"                | false
+  hope        | "I hope to VERB THING soon"                | false
+  desire      | "I'd like to VERB THING"                   | false
+  plan        | "I am going to VERB THING tomorrow"        | false
+  question    | "Shall I VERB THING"                       | false
+  suggestion  | "Why not VERB THING"                       | false
+  plea        | "Won't you VERB THING"                     | false
+  help        | "I'll help you VERB THING"                 | false
+  eagerness   | "I can't wait to VERB THING"               | false
+  longing     | "I'd like nothing more than to VERB THING" | false
+  extra       | "I will not only VERB THING"               | false
+  musing      | "Wouldn't it be nice to VERB THING"        | false
+  wish        | "May THING VERB"                           | false
+  forecast    | "THING will VERB"                          | false
+  refusal     | "I won't VERB THING"                       | true
+  vow         | "I promise never to VERB THING"            | true
+  ban         | "Please don't VERB THING"                  | true
+  assurance   | "Nobody will ever VERB THING"              | true
+  charm       | "May THING never VERB"                     | true
+  farewell    | "I will VERB THING no more"                | true
+  oath        | "I will VERB THING on no account"          | true
+  guard       | "I won't let anyone VERB THING"            | true
 }
 
 fn Promise.worded(
@@ -97,6 +103,35 @@ test "every name of a thing is that thing, in every kind of promise" {
         }
       }
     }
+  }
+}
+
+const reassurances: List<Text> = [
+  "_ without delay",
+  "_ in no time",
+  "_ at no cost",
+  "_ with no tricks",
+  "_ no matter what",
+  "_ like never before",
+  "_ - don't worry",
+  "Don't worry - _",
+  "No tricks -- _",
+  "Never fear… _",
+]
+
+test "a no that belongs to other words changes no promise and no remark" {
+  reassurance = each(reassurances)
+  promises = Promise.all.flat_map(
+    promise => Action.all.map(
+      action => promise.worded(Thing.coil.verb(action), "coil", :coil, action, :yours)
+    )
+  )
+  remarks = Remark.all.flat_map(remark => [
+    remark.worded("rough", :rough, false),
+    remark.worded("up", :up, true),
+  ])
+  for sentence in promises + remarks {
+    expect_read(Sentence { ..sentence, text: reassurance.replace("_", sentence.text) })
   }
 }
 
@@ -162,6 +197,7 @@ type Plan =
   | repair(Thing, Owner)
   | chase_gulls(Thing, Owner)
   | small_talk
+  | reassurance
 
 fn Plan.worded(self) -> Sentence {
   match self {
@@ -175,6 +211,7 @@ fn Plan.worded(self) -> Sentence {
     :repair(thing, owner) => at_place("plug the leak in", thing, :mend, owner)
     :chase_gulls(thing, owner) => at_place("chase the gulls from", thing, none, owner)
     :small_talk => Sentence { text: "Good morning to you", images: [] }
+    :reassurance => Sentence { text: "No tricks", images: [] }
   }
 }
 
@@ -188,6 +225,10 @@ fn at_place(phrase: Str, thing: Thing, action: Action?, owner: Owner) -> Sentenc
 table Joint | text: Str {
   full_stop | ". "
   semicolon | "; "
+  hyphen    | " - "
+  hyphens   | "--"
+  en_dash   | " – "
+  ellipsis  | "… "
   and_also  | ", and "
   but       | " but "
   because   | " because "
