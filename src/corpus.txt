@@ -32,6 +32,18 @@ I'll break the bread into crumbs => end loaf, crumb
 I'll mend the pipe from your cistern to your barrel => mend pipe, yours cistern, yours barrel
 Your cistern has mud in it, I'll clear it => yours cistern, mend yours cistern | misread as sees yours cistern, end yours cistern
 
+# What a no belongs to
+I'll fill your cistern without cutting your rope => grow yours cistern, not end yours rope
+I'll keep your coil without fail => keep yours coil
+May your coil grow without end => grow yours coil
+May your never-ending coil grow => grow yours coil
+I'll share my slack with nobody but you => share mine slack
+You'll be down in no time => down
+I'll give you a rough deal with no tricks => rough
+It's a rough deal not a smooth one => rough, not smooth
+A smooth word never passes my lips => not smooth
+Isn't it down? => down
+
 # Invitations and bargains
 Let's mop that puddle together => share puddle
 Have a slice of my loaf => share mine loaf

@@ -40,31 +40,69 @@ pub fn find_images(line: Str) -> List<Image> {
   found.keys()
 }
 
+// What a clause has had so far.
+type Progress {
+  has_verb: Bool = false,
+  has_noun: Bool = false,
+  has_image: Bool = false,      // A noun has followed a verb.
+  has_predicate: Bool = false,  // as in "make your knot small" or "it's rough"
+  has_helper: Bool = false,
+  has_quality: Bool = false,
+  has_auxiliary: Bool = false,  // such as "is" or "will"
+}
+
+fn Progress.add(edit self, word: Word, is_in_noun_phrase: Bool) {
+  match word {
+    :verb(_) | :give | :grab if not is_in_noun_phrase => @has_verb = true
+    :noun(_) => {
+      @has_noun = true
+      @has_image = @has_image or @has_verb
+    }
+    :adjective(_) if @has_noun => @has_predicate = true
+    :quality(_) | :listeners_quality(_) => {
+      @has_quality = true
+      @has_predicate = @has_predicate or (@has_auxiliary and not is_in_noun_phrase)
+    }
+    :helper(_) => @has_helper = true
+    :copula | :intention => @has_auxiliary = true
+    else => {}
+  }
+}
+
+// Says whether the word here negates what follows it, and not the clause so far, as in "cut it
+// without delay" and "it's rough not smooth". Nothing follows in "cut it no more".
+fn Progress.is_before_afterthought(self, words: [Word], at: Size) -> Bool {
+  is_whole = (@has_verb and @has_noun) or @has_predicate
+  may_be_one = match words[at] {
+    :negation => is_whole or (@has_quality and words.get(at + 1) == :article)
+    :absence => is_whole or @has_quality or (@has_helper and @has_noun)
+    else => false
+  }
+
+  may_be_one
+    and words.get(at - 1) is not some(:copula | :intention)
+    and words.get(at + 1) is not (none | some(:link(_) | :adjective(_) | :preposition | :absence))
+}
+
 // Cuts at links, and where a new verb follows a finished image: "cut your knot to fill your spool".
 fn split_clauses(words: [Word]) -> List<Clause> {
-  var clauses = List<Clause>(), clause = Clause {}
-  var has_verb = false, has_noun = false, has_image = false, is_in_noun_phrase = false
-  for word in words {
+  var clauses = List<Clause>(), clause = Clause {}, so_far = Progress {}, is_in_noun_phrase = false
+  for at, word in words {
     is_main_verb = is_verb(word) and not is_in_noun_phrase
-    starts_anew = (has_image and (is_main_verb or word is :exchange))
-      or (has_verb and has_noun and word is :intention)
+    starts_anew = (so_far.has_image and (is_main_verb or word is :exchange))
+      or (so_far.has_verb and so_far.has_noun and word is :intention)
+      or so_far.is_before_afterthought(words, at)
     if word is :link(link) {
       clauses.push(replace(edit clause, Clause { link }))
-      has_verb = false
-      has_noun = false
-      has_image = false
+      so_far = Progress {}
     } else if starts_anew {
       // In a bargain, what follows "for" is what the speaker wants.
       first = if word is :exchange { Word.desire } else { word }
       clauses.push(replace(edit clause, Clause { words: [first] }))
-      has_verb = is_main_verb
-      has_noun = false
-      has_image = false
+      so_far = Progress { has_verb: is_main_verb }
     } else {
       clause.words.push(word)
-      has_verb = has_verb or is_main_verb
-      has_noun = has_noun or word is :noun(_)
-      has_image = has_image or (has_verb and word is :noun(_))
+      so_far.add(word, is_in_noun_phrase)
     }
 
     is_in_noun_phrase = continues_noun_phrase(word, is_in_noun_phrase)
@@ -178,14 +216,18 @@ fn picture(noun: Noun, event: Event) -> Image {
   }
 }
 
-// "Why not share it?" and "Won't you share it?" ask for it to happen, so they aren't negated.
+// "Why not share it?", "Won't you share it?" and "Isn't it down?" expect a yes, so they aren't
+// negated.
 fn has_negation(words: [Word]) -> Bool {
   known = List.filled_by(words.size, at => at).filter(at => words[at] is not (:unknown | :plain(_)))
   var is_negated = false
   for order, at in known {
     if words[at] is not (:negation | :absence) { continue }
 
-    is_request = (known.get(order - 1) is some(before) and words[before] == :why)
+    is_question =
+      at == 1 and words[0] == :copula and words.get(2) is some(:pronoun | :article | :possessive(_))
+    is_request = is_question
+      or (known.get(order - 1) is some(before) and words[before] == :why)
       or (known.get(order + 1) is some(next) and is_subject(words[next..], next == at + 1))
     if not is_request { is_negated = not is_negated }
   }

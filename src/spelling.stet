@@ -2,7 +2,7 @@
 // set phrases that would mislead if they were read a word at a time.
 import unicode
 
-const marks = ".,;:!?—"
+const marks = ".,;:!?—–…"
 
 // Contractions that are often typed with no apostrophe, and aren't then some other word.
 const contractions = """
@@ -15,6 +15,31 @@ const apostrophes: Map<Text, Text> =
 
 // Each has what's read in its place. The first one that fits is used.
 const set_phrases: List<(Text, Text)> = [
+  // These negate nothing.
+  ("can not wait", "want"),
+  ("would not it", "would it"),
+  ("am i not", "am i"),
+  ("not only", ""),
+  ("not just", ""),
+  ("nothing but", ""),
+  ("nobody but", ""),
+  ("nothing if not", ""),
+  ("nothing more than", ""),
+  ("nothing better than", ""),
+  ("like never before", ""),
+  ("as never before", ""),
+  ("never ending", "endless"),
+
+  // These negate what came before them, unlike "at no cost".
+  ("no further", "no more"),
+  ("no longer", "no more"),
+  ("no one", "nobody"),
+  ("never again", "never"),
+  ("never ever", "never"),
+  ("at no time", "never"),
+  ("on no account", "never"),
+  ("under no circumstances", "never"),
+
   // What can't happen is observed, and not wished.
   ("can not", "does not"),
   ("could not", "did not"),
@@ -43,7 +68,7 @@ pub fn spell_out(line: Str) -> List<Text> {
 
 fn split_words(line: Str) -> List<Text> {
   var spellings = List<Text>(), word = ""
-  for char in unicode.lower(line).chars {
+  for char in unicode.lower(line).replace("--", "—").replace("- ", "—").chars {
     if char is '\'' | '’' {
       word.push('\'')
     } else if unicode.is_letter(char) {

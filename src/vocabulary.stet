@@ -196,7 +196,7 @@ fn other_words() -> List<(Word, Str)> {
     (:why, "why"),
     (
       :link(:pause),
-      "but if then so because while when until unless though although provided . ; : ! ? —",
+      "but if then so because while when until unless though although provided . ; : ! ? — – …",
     ),
     (:link(:also), "and ,"),
     (:link(:either), "or nor"),

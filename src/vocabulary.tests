@@ -38,4 +38,5 @@ test "contractions, capitals and punctuation" {
 }
 
 expect read_words("grief") == [:plain(:grief)]
-expect read_words(" 12 -- ") == []
+expect read_words(" 12 ** ") == []
+expect read_words(" 12 -- ") == [:link(:pause)]
