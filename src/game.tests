@@ -354,3 +354,15 @@ test "rough, not smooth, is my oath" {
   expect said_in(12, :marl, "My offer is rough not smooth")
     .ends_with("It did this: Swear that your offer is honest.")
 }
+
+test "a denial isn't heard as the thing that it denies" {
+  expect said_in(12, :marl, "I don't think you are smooth")
+    .contains("Meaning: you are not deceitful.")
+  expect said_in(12, :marl, "I never said I was rough").contains("Meaning: I am not honest.")
+  remark = each(
+    "Nothing I do will drain your cistern",
+    "I refuse to drain your cistern",
+    "I'll fill your cistern instead of draining it",
+  )
+  expect said_in(12, :hessa, remark).ends_with("It did this: Offer to prolong Hessa's sleep.")
+}
