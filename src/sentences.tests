@@ -42,6 +42,10 @@ table Promise | frame: Str                                 | is_negated: Bool {
   charm       | "May THING never VERB"                     | true
   farewell    | "I will VERB THING no more"                | true
   oath        | "I will VERB THING on no account"          | true
+  defiance    | "I refuse to VERB THING"                   | true
+  horror      | "I would hate to VERB THING"               | true
+  conduct     | "Nothing I do will VERB THING"             | true
+  company     | "Nobody you know would VERB THING"         | true
   guard       | "I won't let anyone VERB THING"            | true
 }
 
@@ -103,6 +107,44 @@ test "every name of a thing is that thing, in every kind of promise" {
         }
       }
     }
+  }
+}
+
+test "to deny a promise or a remark negates it" {
+  denial = each(
+    "I don't think",
+    "I never said",
+    "I can't say",
+    "I don't believe",
+    "I doubt",
+    "Don't suppose",
+  )
+  for action in Action.all {
+    for promise in [Promise.future, :forecast, :plan] {
+      said = promise.worded(Thing.coil.verb(action), "coil", :coil, action, :yours)
+      denied = Image.figure(:coil, Event { action, owner: :yours, is_negated: true })
+      expect_read(Sentence { text: "{denial} {said.text}", images: [denied] })
+    }
+  }
+
+  for quality in Quality.all {
+    for remark in [Remark.self_is, :my_offer, :that_is, :you_are, :your_offer] {
+      text = "{denial} {remark.worded(quality.name, quality, false).text}"
+      expect_read(Sentence { ..remark.worded(quality.name, quality, true), text })
+    }
+  }
+}
+
+test "what's done instead of something denies it" {
+  link = each("instead of", "rather than", "without")
+  for action in Action.all {
+    expect_read(Sentence {
+      text: "I'll fill your barrel {link} {Thing.coil.verb(action)} your coil",
+      images: [
+        :figure(:barrel, Event { action: :grow, owner: :yours }),
+        :figure(:coil, Event { action, owner: :yours, is_negated: true }),
+      ],
+    })
   }
 }
 
