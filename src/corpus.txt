@@ -43,6 +43,9 @@ I'll give you a rough deal with no tricks => rough
 It's a rough deal not a smooth one => rough, not smooth
 A smooth word never passes my lips => not smooth
 Isn't it down? => down
+I don't deny that I am rough => self rough
+There's nothing I want more than to fill your cistern => grow yours cistern
+I'll fill your cistern instead of your barrel => grow yours cistern, not yours barrel
 
 # Invitations and bargains
 Let's mop that puddle together => share puddle
@@ -129,7 +132,7 @@ That was a rough thing you said => you rough
 Marl is rough => you rough
 I think Marl is rough => you rough
 Rough, that's what you are => you rough | misread as rough
-I don't think you are smooth => you not smooth | misread as you smooth
+I don't think you are smooth => you not smooth
 
 # Qualities of things
 I hope your cistern never runs dry => not yours cistern, not dry

@@ -222,6 +222,7 @@ fn has_negation(words: [Word]) -> Bool {
   known = List.filled_by(words.size, at => at).filter(at => words[at] is not (:unknown | :plain(_)))
   var is_negated = false
   for order, at in known {
+    if words[at] == :denial { is_negated = not is_negated }
     if words[at] is not (:negation | :absence) { continue }
 
     is_question =

@@ -28,6 +28,8 @@ const set_phrases: List<(Text, Text)> = [
   ("nothing better than", ""),
   ("like never before", ""),
   ("as never before", ""),
+  ("there is nothing i", "i"),
+  ("there's nothing i", "i"),
   ("never ending", "endless"),
 
   // These negate what came before them, unlike "at no cost".
@@ -39,6 +41,23 @@ const set_phrases: List<(Text, Text)> = [
   ("at no time", "never"),
   ("on no account", "never"),
   ("under no circumstances", "never"),
+
+  // These negate what follows them, unlike "don't worry I'll" and "no doubt I'll".
+  ("not think", "deny"),
+  ("not believe", "deny"),
+  ("not suppose", "deny"),
+  ("not say", "deny"),
+  ("can not say", "deny"),
+  ("never said", "deny"),
+  ("i doubt", "i deny"),
+  ("nothing i", "deny i"),
+  ("nothing you", "deny you"),
+  ("nobody i", "deny i"),
+  ("nobody you", "deny you"),
+  ("refuse to", "will not"),
+  ("would hate to", "would not"),
+  ("instead of", ", not"),
+  ("rather than", ", not"),
 
   // What can't happen is observed, and not wished.
   ("can not", "does not"),

@@ -40,6 +40,7 @@ pub type Word =
   | listener
   | pronoun
   | negation
+  | denial  // This negates a whole statement, as in "I deny I'll cut it".
   | absence
   | copula
   | intention
@@ -185,6 +186,7 @@ fn other_words() -> List<(Word, Str)> {
     (:listener, "you yourself"),
     (:pronoun, "it them"),
     (:negation, "not never nobody nothing neither"),
+    (:denial, "deny"),
     (:absence, "no without"),
     (:copula, "am is are was were been being has had seem look feel felt"),
     (
