@@ -366,3 +366,9 @@ test "a denial isn't heard as the thing that it denies" {
   )
   expect said_in(12, :hessa, remark).ends_with("It did this: Offer to prolong Hessa's sleep.")
 }
+
+test "an aside doesn't break up the sentence that it's in" {
+  expect said_in(12, :marl, "Your word, I know, is rough").contains("Meaning: you are honest.")
+  remark = each("I won't, I promise, drain your cistern", "Your cistern, my friend, will fill")
+  expect said_in(12, :hessa, remark).ends_with("It did this: Offer to prolong Hessa's sleep.")
+}
