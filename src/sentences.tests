@@ -148,6 +148,28 @@ test "what's done instead of something denies it" {
   }
 }
 
+test "an aside in the middle of a sentence changes none of its images" {
+  aside = each("I promise", "I know", "my friend", "you see", "Marl", "of course", "never fear")
+  frames: List<Text> = [
+    "I won't~ cut your coil",
+    "I will~ cut your coil",
+    "Your coil~ will never shrink",
+    "Your coil will not~ shrink",
+    "Your knot~ is big",
+    "You~ are rough",
+    "You are~ rough",
+    "Your word~ is not smooth",
+    "My word~ is rough",
+    "I am not~ smooth",
+  ]
+  for frame in frames {
+    for marks in [", _,", " - _ -"] {
+      text = frame.replace("~", marks.replace("_", aside))
+      expect_read(Sentence { text, images: find_images(frame.replace("~", "")) })
+    }
+  }
+}
+
 const reassurances: List<Text> = [
   "_ without delay",
   "_ in no time",
