@@ -129,6 +129,8 @@ I expect a rough answer from you => you rough
 I never had a smooth word from you => you not smooth
 The offer you made is rough => you rough
 That was a rough thing you said => you rough
+You, Marl, have a rough tongue => you rough
+My friend, Marl, be rough => you rough
 Marl is rough => you rough
 I think Marl is rough => you rough
 Rough, that's what you are => you rough | misread as rough

@@ -2,6 +2,7 @@
 //
 // A line is cut into clauses. Each pictures one thing, with what happens to it, and any number of
 // qualities. Other things in the clause are only mentioned.
+import ./asides { drop_asides }
 import ./images { Event, Image, Owner, Person, Stance }
 import ./objects { settle_objects }
 import ./persons { attribute_qualities }
@@ -34,7 +35,7 @@ type Context {
 // Returns each different image in the line, in order.
 pub fn find_images(line: Str) -> List<Image> {
   var found = Set<Image>(), context = Context {}
-  words = attribute_qualities(settle_objects(read_tokens(line)))
+  words = attribute_qualities(settle_objects(drop_asides(read_tokens(line))))
   for clause in split_clauses(words) { found.extend(read_clause(clause, edit context)) }
 
   found.keys()

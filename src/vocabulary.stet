@@ -73,6 +73,7 @@ pub type Cue =
   | mess
   | resident  // A resident's name is taken to be the listener's.
   | comma
+  | dash
   | apostrophe_s
   | bare_do
   | letting
@@ -228,6 +229,7 @@ table cue_words(cue: Cue) -> Str {
   :mess         => "mud dirt dust weed"
   :resident     => "hessa odo marl ines tobit wren"
   :comma        => ","
+  :dash         => "— –"
   :apostrophe_s => "'s"
   :bare_do      => "do"
   :letting      => "let"
