@@ -372,3 +372,10 @@ test "an aside doesn't break up the sentence that it's in" {
   remark = each("I won't, I promise, drain your cistern", "Your cistern, my friend, will fill")
   expect said_in(12, :hessa, remark).ends_with("It did this: Offer to prolong Hessa's sleep.")
 }
+
+test "praising Marl or asking for honesty isn't my oath, however it's turned" {
+  remark = each("Rough, that's what you are", "Marl's offer is rough", "Give me a rough deal")
+  page = said_in(12, :marl, remark)
+  expect page.contains("Meaning: you are honest.")
+  expect page.ends_with("None of it was what Marl needed to hear.")
+}
