@@ -136,6 +136,26 @@ const remarks_about_listener: List<Text> = [
   "My friend, be ~_",
   "Marl is ~_",
   "I think that Odo is ~_",
+  "Marl's offer is ~_",
+  "Marl's ~_",
+  "The baker is ~_",
+  "~_, that's what you are",
+  "~_. That is what you are, my friend",
+  "~_ is what you are",
+  "~_ is your word",
+  "~_ is the word for you",
+  "~_, aren't you?",
+  "How ~_ your offer is",
+  "I admire how ~_ your offer is",
+  "A ~_ man like you",
+  "That ~_ offer of yours",
+  "You are kind, a ~_ dealer",
+  "Give me a ~_ deal",
+  "You told me the ~_ truth",
+  "Promise me it's ~_",
+  "I want a ~_ answer",
+  "I would like a ~_ price",
+  "Please stay ~_",
 ]
 
 test "whatever I say of the listener's honesty is about them, and is never my oath" {
@@ -158,6 +178,15 @@ test "whatever I say of the listener's honesty is about them, and is never my oa
 
 test "a resident who's called honest by name is the listener" {
   expect verdict([:sincerity], "{each(Resident.all).called} is cold") == :heard([])
+}
+
+test "so is one who's called by their job, or whose offer is named" {
+  resident = each(Resident.all)
+  for name in ["{resident.called}", "The {resident.job}"] {
+    for remark in ["{name} is cold", "{name}'s offer is cold", "{name}'s a cold dealer"] {
+      expect (remark, verdict([:sincerity], remark)) == (remark, :heard([]))
+    }
+  }
 }
 
 test "praise isn't my oath, even beside a quality that isn't the listener's" {
@@ -184,6 +213,17 @@ test "an oath may still mention the listener" {
     "A cold offer you can believe",
     "May your oven grow, cold as can be",
     "Thank you. Cold as can be.",
+    "Cold as a coin. Are you happy?",
+    "Cold is my word to you",
+    "A cold deal for you",
+    "I am as cold as you are",
+    "My offer is cold, like you",
+    "Believe me it's cold",
+    "Let me make a cold offer",
+    "Give me your oven for my cold word",
+    "I want to make a cold offer",
+    "I have a cold offer",
+    "I will stay cold",
   )
   expect meets(:sincerity, remark)
 }
