@@ -133,7 +133,8 @@ You, Marl, have a rough tongue => you rough
 My friend, Marl, be rough => you rough
 Marl is rough => you rough
 I think Marl is rough => you rough
-Rough, that's what you are => you rough | misread as rough
+Rough, that's what you are => you rough
+You are a baker. A rough one => you rough | misread as rough
 I don't think you are smooth => you not smooth
 
 # Qualities of things

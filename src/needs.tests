@@ -224,6 +224,13 @@ test "an oath may still mention the listener" {
     "I want to make a cold offer",
     "I have a cold offer",
     "I will stay cold",
+    "Cold as a coin. How are you?",
+    "Cold as a coin. There you are",
+    "Cold as a coin, and isn't that kind of you",
+    "It's cold, and this is a gift for you",
+    "My cold word is yours",
+    "My word will be like a cold coin",
+    "Give me a chance to be cold",
   )
   expect meets(:sincerity, remark)
 }

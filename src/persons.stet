@@ -17,21 +17,38 @@ type Thread {
   subject: Subject = :other,
   focus: Focus = :elsewhere,
   has_thing: Bool = false,
+  is_speaker_described: Bool = false,  // "I am", or "my offer is".
   phrase_owner: Owner = :unstated,  // This is yours in "thank you for your rough offer".
   is_receiving: Bool = false,  // as in "you'll get" and "you can count on"
+  is_asked_for: Bool = false,  // as in "give me" and "I want a"
   is_literal: Bool = false,  // The subject is one of the town's things, such as "your cistern".
   is_plan: Bool = false,  // The clause wishes, promises or asks for something.
 }
 
 pub fn attribute_qualities(tokens: [Token]) -> List<Word> {
   var words = List<Word>(), thread = Thread {}
+  var unclaimed = List<Size>()  // where the qualities are whose person may be still to come
   for at, token in tokens {
+    if token.word is :noun(_) or is_person(token) {
+      if claims_earlier_quality(tokens, at) {
+        for earlier in unclaimed {
+          if words[earlier] is :quality(quality) { words[earlier] = :listeners_quality(quality) }
+        }
+      }
+
+      unclaimed.clear()
+    }
+
     match token.word {
       :quality(quality) => {
         is_theirs = if quality is :down | :up {
           thread.focus == :described
         } else {
           thread.is_listeners(tokens, at)
+        }
+
+        if quality is not (:down | :up) and not thread.is_speaker_described {
+          unclaimed.push(words.size)
         }
 
         words.push(if is_theirs { :listeners_quality(quality) } else { token.word })
@@ -43,7 +60,7 @@ pub fn attribute_qualities(tokens: [Token]) -> List<Word> {
             or tokens.get(at - 1)?.word is some(:negation | :copula | :intention))
           and is_quality(tokens.get(at + 1)) => {}
       :link(link) => {
-        thread.cross(link, tokens.get(at + 1))
+        thread.cross(link, tokens.get(at + 1), tokens.get(at + 2))
         words.push(token.word)
       }
       else => {
@@ -57,6 +74,34 @@ pub fn attribute_qualities(tokens: [Token]) -> List<Word> {
 }
 
 fn is_quality(token: Token?) -> Bool { token?.word is some(:quality(_)) }
+
+fn is_person(token: Token) -> Bool { token.word is :speaker | :listener | :possessive(_) }
+
+// Says whether the person here is the listener, and is who an earlier quality was said of.
+fn claims_earlier_quality(tokens: [Token], at: Size) -> Bool {
+  if tokens[at].word is not (:listener | :possessive(:yours)) { return false }
+
+  is_thing = tokens[at].word != :listener and tokens.get(at + 1) is some(name) and may_be_noun(name)
+  next = at + if is_thing { 2 } else { 1 }
+  before = tokens.get(at - 1)
+
+  // It's "what you are" or "how rough your offer is", but not "you are in luck" or "there you are".
+  if is_copula(tokens.get(next)) {
+    return ends_clause(tokens, next + 1) and before?.cue is not some(:there | :filler)
+  }
+
+  ends_clause(tokens, next) and match before?.word {
+    some(:copula) => is_thing                         // "rough is your word"
+    some(:of) => tokens[at].word != :listener         // "that rough offer of yours"
+    some(:negation) => is_copula(tokens.get(at - 2))  // "rough, aren't you"
+    some(:desire) => before?.cue == :wanting          // "a rough man like you"
+    // "Rough is the word for you".
+    some(:exchange) => is_copula(tokens.get(at - 4)) and is_quality(tokens.get(at - 5))
+    else => false
+  }
+}
+
+fn ends_clause(tokens: [Token], at: Size) -> Bool { tokens.get(at)?.word is none | some(:link(_)) }
 
 fn receives(token: Token) -> Bool { token.cue is some(:getting | :expecting) }
 
@@ -75,7 +120,11 @@ fn Thread.is_listeners(self, tokens: [Token], at: Size) -> Bool {
 
   if is_from_me or @phrase_owner == :mine or @is_wished_on_thing(tokens, at) { return false }
 
-  giver == :listener or @focus == :named or @phrase_owner == :yours or is_fronted(tokens, at)
+  giver == :listener
+    or @is_asked_for
+    or @focus == :named
+    or @phrase_owner == :yours
+    or is_fronted(tokens, at)
 }
 
 // "May your cistern never run dry" and "I'll fill your dry cistern" say nothing of its owner.
@@ -113,11 +162,14 @@ fn is_fronted(tokens: [Token], at: Size) -> Bool {
 
 // The listener is still being described in "you are kind and rough", until a clause has a subject
 // or a verb of its own.
-fn Thread.cross(edit self, link: Link, next: Token?) {
+fn Thread.cross(edit self, link: Link, next: Token?, after_next: Token?) {
   if @focus == :described and next?.word is some(:link(_)) { return }  // The last of them decides.
 
   continues = next?.word
       is some(:quality(_) | :adjective(_) | :negation | :copula | :link(_) | :unknown)
+    or (next?.word == :article
+      and link != :pause
+      and after_next?.word is some(:quality(_) | :negation))
     or (next?.word == :pronoun and @subject == :listeners_thing)
   is_held = @focus == :described or (@focus == :named and link != :pause and not @has_thing)
   self = if continues and is_held {
@@ -140,6 +192,9 @@ fn Thread.follow(edit self, tokens: [Token], at: Size) {
     else => :unstated
   }
 
+  @is_asked_for =
+    asks_listener(tokens, at) or (@is_asked_for and not is_person(token) and token.cue != :into)
+
   // What the listener gets isn't their doing, so "you'll get a rough deal" is my oath.
   if @is_receiving and token.word == :article {
     self = Thread { has_thing: @has_thing }
@@ -155,8 +210,23 @@ fn Thread.follow(edit self, tokens: [Token], at: Size) {
     } else if @subject == :speaker or @focus == :named {
       @focus = :elsewhere
     }
+
+    @is_speaker_described = @subject == :speaker
   } else if subject_at(tokens, at) is some(subject) {
     @take_up(subject, token.word)
+  }
+}
+
+// Says whether this is the last word of "give me", "I want a" or "I'd like a".
+fn asks_listener(tokens: [Token], at: Size) -> Bool {
+  before = tokens.get(at - 1)?.cue
+  match tokens[at].word {
+    :speaker => before == :supplying and tokens[at].cue == :object_form
+    :article => before == :wanting
+      and (tokens.get(at - 2)?.word == :speaker
+        or (tokens.get(at - 3)?.word, tokens.get(at - 2)?.word)
+          is (some(:speaker), some(:intention)))
+    else => false
   }
 }
 
@@ -194,7 +264,7 @@ fn subject_at(tokens: [Token], at: Size) -> Subject? {
     :listener if not is_object and not is_recipient => :listener
     :speaker if after?.cue != :singular_be and (not is_object or is_copula(after)) => :speaker
     :unknown if tokens[at].cue == :resident and not is_object and is_copula(after) => :listener
-    :intention if is_imperative_be(tokens, at) => :listener
+    :intention | :verb(_) if is_imperative_be(tokens, at) => :listener
     :possessive(:yours) if not is_object => :listeners_thing
     :possessive(:mine | :ours) if not is_object and before?.cue != :bare_be => :speaker
     :article | :pronoun if not is_object and before?.word != :of => :other
@@ -215,6 +285,6 @@ fn is_imperative_be(tokens: [Token], at: Size) -> Bool {
   }
 
   opening = tokens.get(start - 1)
-  tokens[at].cue == :bare_be
+  tokens[at].cue is some(:bare_be | :staying)
     and (opening?.word is none | some(:link(:pause)) or opening?.cue == :comma)
 }

@@ -71,7 +71,11 @@ pub type Cue =
   | amount
   | breach
   | mess
-  | resident  // A resident's name is taken to be the listener's.
+  | wanting
+  | supplying  // What follows "give me" or "promise me" is up to the listener.
+  | staying
+  | object_form
+  | resident  // A resident's name or job is taken to be the listener's.
   | comma
   | dash
   | apostrophe_s
@@ -227,7 +231,13 @@ table cue_words(cue: Cue) -> Str {
     """
   :breach       => "leak hole crack"
   :mess         => "mud dirt dust weed"
-  :resident     => "hessa odo marl ines tobit wren"
+  :resident     => """
+    hessa odo marl ines tobit wren ropemaker plumber baker lamplighter gardener beekeeper
+    """
+  :wanting      => "want need like demand"
+  :supplying    => "give gave offer sell sold tell told promise swear assure show make made quote"
+  :object_form  => "me us"
+  :staying      => "stay remain"
   :comma        => ","
   :dash         => "— –"
   :apostrophe_s => "'s"
@@ -306,12 +316,15 @@ fn in_context(before: Word?, word: Word, after: Word?) -> Word {
   }
 }
 
-// Makes 's "is" in "your knot's big", and drops it from "your rope's big knot".
+// Makes 's "your" in "Marl's offer" and "is" in "your knot's big", and drops it from "your rope's
+// big knot".
 fn settle_apostrophes(tokens: [Token]) -> List<Token> {
   var settled = List<Token>()
   for at, token in tokens {
     if token.cue != :apostrophe_s {
       settled.push(token)
+    } else if tokens.get(at - 1)?.cue == :resident {
+      settled.push(look_up("your"))
     } else if tokens.get(at - 1)?.word is some(:noun(_)) and is_predicate(tokens[at + 1..]) {
       settled.push(look_up("is"))
     }
