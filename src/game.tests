@@ -379,3 +379,14 @@ test "praising Marl or asking for honesty isn't my oath, however it's turned" {
   expect page.contains("Meaning: you are honest.")
   expect page.ends_with("None of it was what Marl needed to hear.")
 }
+
+test "what's wrong in Hessa's cistern isn't mistaken for the cistern" {
+  expect said_in(12, :hessa, "Your cistern has mud in it, I'll clear it")
+    .ends_with("It did this: Offer to prolong Hessa's sleep.")
+  remark = each(
+    "Your cistern has a big hole",
+    "Your cistern has gulls on it, I'll chase them",
+    "No water from your cistern",
+  )
+  expect said_in(12, :hessa, remark).ends_with("None of it was what Hessa needed to hear.")
+}
