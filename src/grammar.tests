@@ -346,6 +346,56 @@ test "what's done to an unknown object never harms the thing where it is" (
   }
 }
 
+// Returns all that the line says happens to any thing.
+fn actions_in(line: Str) -> (Text, List<Action>) {
+  (
+    line,
+    find_images(line)
+      .filter_map(image => if image is :figure(_, event) { event.action } else { none }),
+  )
+}
+
+test "what a thing has in it is what's described, and what it or them stands for" {
+  thing = each(Thing.all)
+  for has in ["has", "has got", "is full of"] {
+    for (object, pronoun, action) in [
+      ("gulls", "them", none),
+      ("a big gull", "it", none),
+      ("a dead mouse in it", "it", none),
+      ("mud in it", "it", some(Action.mend)),
+      ("a little leak", "it", some(Action.mend)),
+      ("weeds", "them", some(Action.mend)),
+    ] {
+      sight = "Your {thing.name} {has} {object}"
+      expect actions_in(sight) == (sight, [])
+      for verb in ["clear", "stop", "reduce", thing.verb(:end)] {
+        line = "{sight}, I'll {verb} {pronoun}"
+        expect actions_in(line) == (line, if action is some(cure) { [cure] } else { [] })
+      }
+    }
+  }
+}
+
+test "them is never one thing, if something else could be meant" {
+  thing = each(Thing.all)
+  for action in [Action.shrink, :end] {
+    line = "I love your {thing.name}. If gulls come I'll {thing.verb(action)} them"
+    expect actions_in(line) == (line, [])
+  }
+}
+
+test "what's done to stuff, or to a lack of it, never does away with the thing" {
+  thing = each(Thing.all)
+  lines: List<Text> = [
+    "I'll take a little from your {thing.name} and throw it away",
+    "I'll take a little from your {thing.name}. I'll {thing.verb(:end)} it",
+    "No water from your {thing.name}",
+    "No more water from your {thing.name}",
+    "May your {thing.name} have no gulls",
+  ]
+  expect lines.filter(line => actions_in(line).1.has(:end)) == []
+}
+
 test "putting a trouble right, in other words" {
   line = each(
     "I'll seal the crack in your cistern",
