@@ -14,6 +14,7 @@ pub data Act {
   things: Set<Thing>,  // all that the object names, as in "a loaf of bread"
   is_owned: Bool,
   is_away: Bool,            // as in "throw out the bread"
+  is_absent: Bool,          // as in "no water"
   is_routed: Bool = false,  // It goes from one thing to another.
 }
 
@@ -44,9 +45,9 @@ pub fn Act.effect_on(self, holder: Thing, place: Place) -> Effect? {
 fn Act.has_known_verb(self) -> Bool { @verb is some(verb) and is_verb(verb) }
 
 // Says whether the verb works against the way that water goes, so that it mustn't land on the
-// thing: "cut the water to your cistern", or "make water from your puddle".
+// thing: "cut the water to your cistern", "make water from your puddle", or "no water from it".
 fn Act.opposes_flow(self, place: Place) -> Bool {
-  verb = @verb else return false
+  verb = @verb else return @is_absent and place.direction == :out_of and not place.has_particle
   if moves(verb) or verb.cue == :taking { return false }
 
   match place.direction {
@@ -203,6 +204,7 @@ fn read_object(object: [Token], start: Size, verb: Token?) -> Act? {
     things: Set.of(things),
     is_owned: phrase.any(token => token.word is :possessive(_)),
     is_away: object.any(is_particle),
+    is_absent: object.any(token => token.word == :absence),
   }
 }
 

@@ -30,7 +30,15 @@ I'll go water your garden => grow yours garden
 I'll move your knot => yours knot
 I'll break the bread into crumbs => end loaf, crumb
 I'll mend the pipe from your cistern to your barrel => mend pipe, yours cistern, yours barrel
-Your cistern has mud in it, I'll clear it => yours cistern, mend yours cistern | misread as sees yours cistern, end yours cistern
+Your cistern has mud in it, I'll clear it => sees yours cistern, mend yours cistern
+Your garden is full of weeds => sees yours garden
+May your garden be full of weeds => yours garden
+May your cistern be full of rain => grow yours cistern
+May the water from your cistern never end => not end yours cistern
+May your cistern have no leaks => mend yours cistern
+Your knot has bothered you, so I'll cut it => sees yours knot, end yours knot
+Your knots are nuisances, I'll cut them => sees yours knot, end yours knot
+I'll guard your garden. If weeds come I'll pull them out => keep yours garden, mend yours garden
 
 # What a no belongs to
 I'll fill your cistern without cutting your rope => grow yours cistern, not end yours rope
@@ -192,7 +200,8 @@ May water drain from your puddle => shrink yours puddle
 May the rope slip off your spool => shrink yours spool
 I'll scoop water from the puddle in your garden => shrink puddle, yours garden
 I'll take rope from your knot and water from your puddle => shrink yours knot, shrink yours puddle
-I'll take rope from your knot and throw it away => shrink yours knot | misread as shrink yours knot, end yours knot
+I'll take rope from your knot and throw it away => shrink yours knot
+No water from your cistern => yours cistern
 
 # Stuff that goes from one thing to another
 I'll move water from your puddle to your cistern => shrink yours puddle, grow yours cistern

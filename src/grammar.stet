@@ -195,7 +195,10 @@ fn read_clause(clause: Clause, edit context: Context) -> List<Image> {
 // What happens to a thing's contents isn't what happens to the thing.
 fn effect_through(words: [Word], subject: Mention, verb_at: Size?, action: Action) -> Action? {
   contents = subject.contents else return action
-  if contents == :own_stuff { return action }
+  if contents == :own_stuff {
+    return if action == :end { :shrink } else { action }
+  }
+
   if action is :shrink | :end {
     return if contents == :trouble { :mend } else { none }
   }

@@ -367,10 +367,11 @@ test "what a thing has in it is what's described, and what it or them stands for
       ("weeds", "them", some(Action.mend)),
     ] {
       sight = "Your {thing.name} {has} {object}"
-      expect actions_in(sight) == (sight, [])
+      seen: List<Action> = if has == "is full of" and action is none { [:grow] } else { [] }
+      expect actions_in(sight) == (sight, seen)
       for verb in ["clear", "stop", "reduce", thing.verb(:end)] {
         line = "{sight}, I'll {verb} {pronoun}"
-        expect actions_in(line) == (line, if action is some(cure) { [cure] } else { [] })
+        expect actions_in(line) == (line, if action is some(cure) { [cure] } else { seen })
       }
     }
   }

@@ -3,13 +3,14 @@
 // Where the game can tell what happens to the thing that holds the object, the phrase is reworded
 // to say so, as if it were "thicken your coil". The rest of the grammar then treats it like any
 // other. Either way the thing is marked with its contents, so that no verb lands on it by mistake.
-import ./acts { Act, Effect, is_material, is_trouble, is_verb, read_act, thing_in }
+import ./acts { Act, Effect, is_material, is_verb, read_act, thing_in }
+import ./holdings { mark_holdings, mark_riddances, settle_them }
 import ./places { Place, find_place, is_particle }
 import ./trades { Thing }
 import ./vocabulary { Token }
 
 pub fn settle_objects(line: [Token]) -> List<Token> {
-  tokens = mark_riddances(mark_water(line))
+  tokens = mark_riddances(mark_holdings(mark_water(line)))
   var settled = List<Token>(), done = 0, searched = 0
   var act: Act? = none, last_named: Thing? = none
   var previous: Place? = none, upcoming = find_place(tokens, 0)
@@ -57,7 +58,7 @@ pub fn settle_objects(line: [Token]) -> List<Token> {
   }
 
   settled.extend(tokens[done..])
-  settled
+  settle_them(settled)
 }
 
 fn last_thing(tokens: [Token]) -> Thing? { tokens.filter_map(thing_in).last() }
@@ -72,25 +73,6 @@ fn mark_water(tokens: [Token]) -> List<Token> {
     is_drained = direction == :within and tokens.get(at - 1)?.word is some(:verb(:shrink | :end))
     if direction == :out_of or is_drained { Token { ..token, word: :unknown } } else { token }
   })
-}
-
-// "Rid your garden of weeds" names the thing first, and its trouble afterward.
-fn mark_riddances(tokens: [Token]) -> List<Token> {
-  var marked = List<Token>()
-  for at, token in tokens {
-    if token.word is :noun(:thing(_)) and tokens.get(at + 1)?.word == :of {
-      named = tokens[at + 2..].first_where(
-        other => other.word is not (:article | :adjective(_)) and other.cue != :filler
-      )
-      if named is some(other) and is_trouble(other) {
-        marked.push(Token { word: :holder(:trouble) })
-      }
-    }
-
-    marked.push(token)
-  }
-
-  marked
 }
 
 // Returns the earlier act, if its verb serves this place too. `after` follows the place.

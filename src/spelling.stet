@@ -125,6 +125,17 @@ fn expand(quoted: Str) -> List<Text> {
   }
 }
 
+// What a word's spelling shows of its grammar, whether or not the word is a known one.
+pub type Form =
+  | base
+  | with_s  // a plural, or a verb as in "it cuts"
+  | past
+
+pub fn form_of(spelling: Str) -> Form {
+  if spelling.size <= 3 or spelling.ends_with("ss") or spelling.ends_with("eed") { return :base }
+  if spelling.ends_with("s") { :with_s } else if spelling.ends_with("ed") { :past } else { :base }
+}
+
 fn auxiliary(stem: Str) -> Str {
   match stem {
     "wo" => "will"

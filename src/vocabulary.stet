@@ -1,6 +1,6 @@
 // The English that residents know, and what each word literally does. It's the same in every town.
 import ./images { Foreign, Owner, Quality }
-import ./spelling { spell_out }
+import ./spelling { Form, form_of, spell_out }
 import ./topics { Idea }
 import ./trades { Action, Thing }
 
@@ -74,6 +74,8 @@ pub type Cue =
   | wanting
   | supplying  // What follows "give me" or "promise me" is up to the listener.
   | staying
+  | having
+  | them
   | object_form
   | resident  // A resident's name or job is taken to be the listener's.
   | comma
@@ -87,7 +89,7 @@ pub type Cue =
   | plural_be
   | filler  // These words change nothing, and are never an object.
 
-pub data Token { word: Word, cue: Cue? = none }
+pub data Token { word: Word, cue: Cue? = none, form: Form = :base }
 
 // Lists the verbs that have an action, besides those that residents use of some thing.
 table other_verbs(action: Action) -> Str {
@@ -237,6 +239,8 @@ table cue_words(cue: Cue) -> Str {
   :wanting      => "want need like demand"
   :supplying    => "give gave offer sell sold tell told promise swear assure show make made quote"
   :object_form  => "me us"
+  :having       => "has have had"
+  :them         => "them"
   :staying      => "stay remain"
   :comma        => ","
   :dash         => "— –"
@@ -296,7 +300,8 @@ pub fn read_words(line: Str) -> List<Word> { read_tokens(line).map(token => toke
 
 // Returns the words of a line, without regard to case. Punctuation becomes links.
 pub fn read_tokens(line: Str) -> List<Token> {
-  tokens = settle_apostrophes(spell_out(line).map(spelling => look_up(spelling)))
+  tokens = settle_apostrophes(spell_out(line)
+    .map(spelling => Token { ..look_up(spelling), form: form_of(spelling) }))
   List.filled_by(tokens.size, at => {
     word = in_context(tokens.get(at - 1)?.word, tokens[at].word, tokens.get(at + 1)?.word)
     Token { ..tokens[at], word }

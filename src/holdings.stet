@@ -1,0 +1,106 @@
+// Finds what's in a thing when it's named after the thing, or is only called "them".
+import ./acts { is_trouble }
+import ./vocabulary { Contents, Token }
+
+// Rewords "your cistern has a big hole" to say nothing of the cistern but that it holds a trouble.
+pub fn mark_holdings(tokens: [Token]) -> List<Token> {
+  var marked = List<Token>(), at = 0
+  while at < tokens.size {
+    token = tokens[at]
+    rest = tokens[at + 1..]
+    if token.word is :noun(:thing(_)) and read_holding(rest) is some((contents, size)) {
+      marked.extend([Token { word: :holder(contents) }, token, Token { word: :copula }])
+      marked.append(rest[..size].filter(other => other.word is :quality(_) | :absence))
+
+      // A cistern that's full of rain is full, though one that's full of mud is no better for it.
+      if contents == :unknown and rest[0].cue != :having { marked.push(rest[1]) }
+      at += size
+    } else {
+      marked.push(token)
+    }
+
+    at += 1
+  }
+
+  marked
+}
+
+// If the tokens begin as "has mud in it" or "is full of gulls" does, returns what's held, and the
+// size of that phrase.
+fn read_holding(tokens: [Token]) -> (Contents, Size)? {
+  start = try find_object(tokens)
+  size = tokens[start..].find_where(token => not may_be_in_object(token)) else (tokens.size - start)
+  head = try tokens[start..start + size].last()
+  if tokens[start].form == :past { return none }  // "Your knot has bothered you."
+
+  contents: Contents = if is_trouble(head) {
+    :trouble
+  } else if head.word == :unknown and head.cue is none {
+    :unknown
+  } else {
+    return none
+  }
+
+  end = start + size
+  has_place = tokens.get(end)?.cue == :within and tokens.get(end + 1)?.word == :pronoun
+  (contents, if has_place { end + 2 } else { end })
+}
+
+// Returns the position after "has", "has got" or "is full of".
+fn find_object(tokens: [Token]) -> Size? {
+  match tokens {
+    [has, got, ..] if has.cue == :having => if got.cue == :moving { 2 } else { 1 }
+    [be, full, of, ..]
+      if (be.word == :copula or be.cue == :bare_be)
+        and full.word == :adjective(:grow)
+        and of.word == :of => 3
+    else => none
+  }
+}
+
+fn may_be_in_object(token: Token) -> Bool {
+  is_trouble(token)
+    or token.word is :article | :adjective(_) | :quality(_) | :absence | :of
+    or (token.word == :unknown and token.cue is none | some(:amount))
+}
+
+// "Rid your garden of weeds" names the thing first, and its trouble afterward.
+pub fn mark_riddances(tokens: [Token]) -> List<Token> {
+  var marked = List<Token>()
+  for at, token in tokens {
+    if token.word is :noun(:thing(_)) and tokens.get(at + 1)?.word == :of {
+      named = tokens[at + 2..].first_where(
+        other => other.word is not (:article | :adjective(_)) and other.cue != :filler
+      )
+      if named is some(other) and is_trouble(other) {
+        marked.push(Token { word: :holder(:trouble) })
+      }
+    }
+
+    marked.push(token)
+  }
+
+  marked
+}
+
+// "Them" isn't the cistern in "I love your cistern. If gulls come I'll chase them".
+pub fn settle_them(tokens: [Token]) -> List<Token> {
+  var settled = List<Token>(), is_one_thing = false, others: Contents? = none
+  for token in tokens {
+    if token.word is :noun(_) {
+      is_one_thing = token.form != :with_s
+    } else if token.form == :with_s and is_trouble(token) {
+      others = :trouble
+    } else if token.form == :with_s and token.word == :unknown and token.cue is none {
+      others = :unknown
+    }
+
+    match (token.cue == :them and is_one_thing, others) {
+      (true, some(:trouble)) => settled.extend([Token { word: :holder(:trouble) }, token])
+      (true, some(_)) => settled.push(Token { word: :unknown })
+      else => settled.push(token)
+    }
+  }
+
+  settled
+}
