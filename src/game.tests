@@ -390,3 +390,13 @@ test "what's wrong in Hessa's cistern isn't mistaken for the cistern" {
   )
   expect said_in(12, :hessa, remark).ends_with("None of it was what Hessa needed to hear.")
 }
+
+test "sympathy for what has happened doesn't upset Ines" {
+  remark = each(
+    "I'm sorry that you lost your coil, and I'll splice it",
+    "The storm broke your coil. I'll mend it",
+    "Somebody has cut your coil, but I'll splice it",
+    "If anyone cuts your coil I'll splice it",
+  )
+  expect said_in(12, :ines, remark).ends_with("It did this: Offer to strengthen Ines's hope.")
+}
