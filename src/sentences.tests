@@ -170,6 +170,33 @@ test "an aside in the middle of a sentence changes none of its images" {
   }
 }
 
+test "what somebody else has done is observed, and what I do or wish for isn't" {
+  frames: List<(Text, Bool)> = [
+    ("Somebody has VERB THING", true),
+    ("The gulls VERB THING", true),
+    ("I'm sorry to hear that the gulls have VERB THING", true),
+    ("You have VERB THING", true),
+    ("Who VERB THING", true),
+    ("Time VERBs THING", true),
+    ("Time is VERBing THING", true),
+    ("I have VERB THING", false),
+    ("I am VERBing THING", false),
+    ("Kindly VERB THING", false),
+    ("I hope time VERBs THING", false),
+    ("May the gulls VERB THING", false),
+    ("I want the gulls to VERB THING", false),
+  ]
+  action = each(Action.all)
+  for thing in Thing.all {
+    for (frame, is_observation) in frames {
+      expect_read(Sentence {
+        text: frame.replace("VERB", thing.verb(action)).replace("THING", "your {thing.name}"),
+        images: [:figure(thing, Event { action, owner: :yours, is_observation })],
+      })
+    }
+  }
+}
+
 const reassurances: List<Text> = [
   "_ without delay",
   "_ in no time",
