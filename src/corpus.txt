@@ -40,6 +40,14 @@ Your knot has bothered you, so I'll cut it => sees yours knot, end yours knot
 Your knots are nuisances, I'll cut them => sees yours knot, end yours knot
 I'll guard your garden. If weeds come I'll pull them out => keep yours garden, mend yours garden
 
+# What has happened
+I'm sorry that you lost your coil => sees end yours coil
+Gulls ate your loaf, so I'll bake you a loaf => sees shrink yours loaf, grow loaf
+The gulls drank water from your cistern => sees shrink yours cistern
+I broke your pipe => end yours pipe
+Why don't you cut your coil => end yours coil
+I'm sorry to see your cistern drained => sees shrink yours cistern | misread as shrink yours cistern
+
 # What a no belongs to
 I'll fill your cistern without cutting your rope => grow yours cistern, not end yours rope
 I'll keep your coil without fail => keep yours coil

@@ -6,6 +6,7 @@ import ./asides { drop_asides }
 import ./images { Event, Image, Owner, Person, Stance }
 import ./objects { settle_objects }
 import ./persons { attribute_qualities }
+import ./reports { mark_reports }
 import ./trades { Action }
 import ./vocabulary { Contents, Helper, Link, Noun, Word, read_tokens }
 
@@ -35,7 +36,7 @@ type Context {
 // Returns each different image in the line, in order.
 pub fn find_images(line: Str) -> List<Image> {
   var found = Set<Image>(), context = Context {}
-  words = attribute_qualities(settle_objects(drop_asides(read_tokens(line))))
+  words = mark_reports(attribute_qualities(settle_objects(drop_asides(read_tokens(line)))))
   for clause in split_clauses(words) { found.extend(read_clause(clause, edit context)) }
 
   found.keys()
@@ -149,7 +150,7 @@ fn read_clause(clause: Clause, edit context: Context) -> List<Image> {
   var next = Context { subject: subject else context.subject, is_negated, is_wish }
   if subject is some(main) {
     var event = read_event(words, main, verb_at, is_negated)
-    if is_wish { event.is_observation = false }
+    event.is_observation = words.has(:report) or (event.is_observation and not is_wish)
     is_bare = event.action is none and not event.is_observation and not main.is_aside
     if is_linked and is_bare and not has_negation(words) and context.event is some(earlier) {
       event = Event {

@@ -127,7 +127,7 @@ fn reword(phrase: [Token], effect: Effect) -> List<Token> {
   kept = phrase.filter(
     token => token.word is :quality(_) | :negation | :absence | :together | :speaker | :listener
   )
-  [Token { word: :verb(action) }] + kept + holder
+  [Token { word: :verb(action), form: phrase[0].form }] + kept + holder
 }
 
 fn is_part_of_object(token: Token) -> Bool {

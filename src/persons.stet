@@ -25,14 +25,16 @@ type Thread {
   is_plan: Bool = false,  // The clause wishes, promises or asks for something.
 }
 
-pub fn attribute_qualities(tokens: [Token]) -> List<Word> {
-  var words = List<Word>(), thread = Thread {}
+pub fn attribute_qualities(tokens: [Token]) -> List<Token> {
+  var marked = List<Token>(), thread = Thread {}
   var unclaimed = List<Size>()  // where the qualities are whose person may be still to come
   for at, token in tokens {
     if token.word is :noun(_) or is_person(token) {
       if claims_earlier_quality(tokens, at) {
         for earlier in unclaimed {
-          if words[earlier] is :quality(quality) { words[earlier] = :listeners_quality(quality) }
+          if marked[earlier].word is :quality(quality) {
+            marked[earlier].word = :listeners_quality(quality)
+          }
         }
       }
 
@@ -48,10 +50,10 @@ pub fn attribute_qualities(tokens: [Token]) -> List<Word> {
         }
 
         if quality is not (:down | :up) and not thread.is_speaker_described {
-          unclaimed.push(words.size)
+          unclaimed.push(marked.size)
         }
 
-        words.push(if is_theirs { :listeners_quality(quality) } else { token.word })
+        marked.push(if is_theirs { Token { word: :listeners_quality(quality) } } else { token })
       }
       // "You sound so rough" and "I'm not so smooth" are each one clause.
       :link(_)
@@ -61,16 +63,16 @@ pub fn attribute_qualities(tokens: [Token]) -> List<Word> {
           and is_quality(tokens.get(at + 1)) => {}
       :link(link) => {
         thread.cross(link, tokens.get(at + 1), tokens.get(at + 2))
-        words.push(token.word)
+        marked.push(token)
       }
       else => {
         thread.follow(tokens, at)
-        words.push(token.word)
+        marked.push(token)
       }
     }
   }
 
-  words
+  marked
 }
 
 fn is_quality(token: Token?) -> Bool { token?.word is some(:quality(_)) }

@@ -181,6 +181,8 @@ test "what somebody else has done is observed, and what I do or wish for isn't" 
     ("Time is VERBing THING", true),
     ("I have VERB THING", false),
     ("I am VERBing THING", false),
+    ("My knife VERBs THING", false),
+    ("With a knife VERB THING", false),
     ("Kindly VERB THING", false),
     ("I hope time VERBs THING", false),
     ("May the gulls VERB THING", false),
@@ -189,8 +191,9 @@ test "what somebody else has done is observed, and what I do or wish for isn't" 
   action = each(Action.all)
   for thing in Thing.all {
     for (frame, is_observation) in frames {
+      text = frame.replace("VERB", thing.verb(action)).replace("passs", "passes")
       expect_read(Sentence {
-        text: frame.replace("VERB", thing.verb(action)).replace("THING", "your {thing.name}"),
+        text: text.replace("THING", "your {thing.name}"),
         images: [:figure(thing, Event { action, owner: :yours, is_observation })],
       })
     }

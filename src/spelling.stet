@@ -131,7 +131,15 @@ pub type Form =
   | with_s  // a plural, or a verb as in "it cuts"
   | past
 
+const irregular_pasts: Set<Text> = Set.of(
+  """
+    ate broke burnt drank gave grew hid lost shrank spent spilt stole swept threw took tore undid wore
+    """.words()
+    .map(word => "{word}")
+)
+
 pub fn form_of(spelling: Str) -> Form {
+  if irregular_pasts.has(spelling) { return :past }
   if spelling.size <= 3 or spelling.ends_with("ss") or spelling.ends_with("eed") { return :base }
   if spelling.ends_with("s") { :with_s } else if spelling.ends_with("ed") { :past } else { :base }
 }

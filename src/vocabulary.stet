@@ -49,6 +49,7 @@ pub type Word =
   | why
   | link(Link)
   | holder(Contents)  // objects.stet puts this before "your coil" in "add rope to your coil".
+  | report            // reports.stet puts this after "broke" in "the storm broke your pipe".
   | unknown
 
 // What a sentence has in a thing, or moves in or out of it.
@@ -74,6 +75,7 @@ pub type Cue =
   | wanting
   | supplying  // What follows "give me" or "promise me" is up to the listener.
   | staying
+  | somebody
   | having
   | them
   | object_form
@@ -241,6 +243,7 @@ table cue_words(cue: Cue) -> Str {
   :object_form  => "me us"
   :having       => "has have had"
   :them         => "them"
+  :somebody     => "somebody someone something anybody anyone who he she they"
   :staying      => "stay remain"
   :comma        => ","
   :dash         => "— –"

@@ -1,0 +1,43 @@
+// Finds the verbs that report what somebody else does, as in "the storm broke your pipe".
+import ./vocabulary { Token, Word }
+
+// Returns the words, with :report after each such verb.
+pub fn mark_reports(tokens: [Token]) -> List<Word> {
+  var words = List<Word>(), is_wish = false
+  for at, token in tokens {
+    words.push(token.word)
+    if token.word == :link(:pause) or token.cue == :comma {
+      is_wish = false
+    } else if token.word is :why | :intention and token.cue != :into {
+      is_wish = true  // "To" wishes nothing in "I'm sorry to hear".
+    } else if token.word is :verb(_) | :give | :grab and not is_wish and is_reported(tokens, at) {
+      words.push(:report)
+    }
+  }
+
+  words
+}
+
+fn is_reported(tokens: [Token], at: Size) -> Bool {
+  if tokens.get(at + 1)?.word is none | some(:link(_)) { return false }
+
+  subject_at = tokens[..at].find_last_where(token => not may_precede_verb(token)) else return false
+  subject = tokens[subject_at]
+  if subject.word is not (:unknown | :plain(_) | :noun(_) | :pronoun | :listener) { return false }
+
+  // These are my doing: "I once broke it", and "my knife cuts it".
+  before = tokens.get(subject_at - 1)?.word
+  if before is some(:speaker | :possessive(:mine | :ours)) { return false }
+
+  // "Kindly cut it" has no subject, so an unknown word needs some sign that it's one.
+  tokens[at].form != :base
+    or tokens[subject_at..at].any(token => token.word == :copula or token.cue == :having)
+    or subject.cue == :somebody
+    or (before == :article and tokens.get(subject_at - 2)?.word != :preposition)
+}
+
+fn may_precede_verb(token: Token) -> Bool {
+  token.word is :copula | :negation
+    or token.cue == :having
+    or (token.cue == :filler and token.word is not :link(_))
+}
