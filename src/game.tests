@@ -400,3 +400,13 @@ test "sympathy for what has happened doesn't upset Ines" {
   )
   expect said_in(12, :ines, remark).ends_with("It did this: Offer to strengthen Ines's hope.")
 }
+
+test "a puddle that grows smaller eases Hessa's pain" {
+  remark = each(
+    "May your puddle grow smaller",
+    "May your puddle stay away",
+    "Let me make your puddle lighter",
+    "At last your puddle will shrink",
+  )
+  expect said_in(12, :hessa, remark).ends_with("It did this: Offer to ease Hessa's pain.")
+}
