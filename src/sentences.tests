@@ -42,6 +42,7 @@ table Promise | frame: Str                                 | is_negated: Bool {
   charm       | "May THING never VERB"                     | true
   farewell    | "I will VERB THING no more"                | true
   oath        | "I will VERB THING on no account"          | true
+  relief      | "At last THING will VERB"                  | false
   defiance    | "I refuse to VERB THING"                   | true
   horror      | "I would hate to VERB THING"               | true
   conduct     | "Nothing I do will VERB THING"             | true
@@ -196,6 +197,26 @@ test "what somebody else has done is observed, and what I do or wish for isn't" 
         text: text.replace("THING", "your {thing.name}"),
         images: [:figure(thing, Event { action, owner: :yours, is_observation })],
       })
+    }
+  }
+}
+
+test "to grow or stay small or gone is to be so" {
+  thing = each(Thing.all)
+  lessenings = spellings(:adjective(:shrink)) + ["smaller", "lighter", "thinner"]
+  for (action, adjectives) in [
+    (Action.shrink, lessenings),
+    (Action.end, spellings(:adjective(:end))),
+  ] {
+    for adjective in adjectives {
+      for verb in ["be", "grow", "grow ever", "grow much", "stay", "remain"] {
+        for negation in ["", "never "] {
+          expect_read(Sentence {
+            text: "May your {thing.name} {negation}{verb} {adjective}",
+            images: [:figure(thing, Event { action, owner: :yours, is_negated: negation != "" })],
+          })
+        }
+      }
     }
   }
 }
