@@ -16,6 +16,11 @@ May your garden bloom forever => grow yours garden
 Your garden can't grow, so let me water it => sees not grow yours garden, grow yours garden
 Your knot's big, but I'll cut it => sees grow yours knot, end yours knot
 I wouldnt cut your coil => not end yours coil
+May your coil grow no smaller => not shrink yours coil
+May your vine grow and your coil grow smaller => grow yours vine, shrink yours coil
+May your coil grow little by little => grow yours coil
+Your knot grows smaller => sees shrink yours knot
+Your seed will grow little roots => grow root, yours seed
 Your roots are strong => sees grow yours root
 Your ember is fading, so let me fan it => sees shrink yours ember, grow yours ember
 Let's keep our rope tight => keep ours rope

@@ -59,6 +59,11 @@ const set_phrases: List<(Text, Text)> = [
   ("instead of", ", not"),
   ("rather than", ", not"),
 
+  // These don't say what happens to a thing.
+  ("little by little", ""),
+  ("at last", ""),
+  ("at long last", ""),
+
   // What can't happen is observed, and not wished.
   ("can not", "does not"),
   ("could not", "did not"),

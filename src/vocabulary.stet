@@ -75,6 +75,7 @@ pub type Cue =
   | wanting
   | supplying  // What follows "give me" or "promise me" is up to the listener.
   | staying
+  | growing
   | somebody
   | having
   | them
@@ -176,7 +177,7 @@ fn other_words() -> List<(Word, Str)> {
       :adjective(:grow),
       "big large long wide thick full bright strong deep fat tall huge more plenty endless",
     ),
-    (:adjective(:shrink), "small short little less few weak faint loose tiny"),
+    (:adjective(:shrink), "small short little less few weak faint loose tiny lighter"),
     (:adjective(:keep), "tight firm steady forever"),
     (:adjective(:mend), "whole fresh new straight better"),
     (:adjective(:end), "gone away dead"),
@@ -244,6 +245,7 @@ table cue_words(cue: Cue) -> Str {
   :having       => "has have had"
   :them         => "them"
   :somebody     => "somebody someone something anybody anyone who he she they"
+  :growing      => "grow grew grown"
   :staying      => "stay remain"
   :comma        => ","
   :dash         => "— –"
@@ -307,8 +309,22 @@ pub fn read_tokens(line: Str) -> List<Token> {
     .map(spelling => Token { ..look_up(spelling), form: form_of(spelling) }))
   List.filled_by(tokens.size, at => {
     word = in_context(tokens.get(at - 1)?.word, tokens[at].word, tokens.get(at + 1)?.word)
-    Token { ..tokens[at], word }
+    Token { ..tokens[at], word: linking_verb(tokens, at) else word }
   })
+}
+
+// If the word here is "grow" or "stay" before a word such as "smaller" or "away", returns the verb
+// that they come to.
+fn linking_verb(tokens: [Token], at: Size) -> Word? {
+  if tokens[at].cue is not some(:growing | :staying) { return none }
+
+  subject = try tokens[..at].last_where(token => token.word is not (:intention | :negation))
+  state_at = at + if tokens.get(at + 1)?.word is some(:unknown | :absence) { 2 } else { 1 }
+  some(:adjective(action)) = tokens.get(state_at)?.word else return none
+  is_linking = subject.word is :noun(_) | :pronoun
+    and action is :shrink | :end
+    and tokens.get(state_at + 1)?.word is not some(:noun(_))
+  if is_linking { :verb(action) } else { none }
 }
 
 // Settles what a word does when that depends on its neighbors.
