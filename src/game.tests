@@ -410,3 +410,9 @@ test "a puddle that grows smaller eases Hessa's pain" {
   )
   expect said_in(12, :hessa, remark).ends_with("It did this: Offer to ease Hessa's pain.")
 }
+
+test "a wish for two things is a wish for both" {
+  expect said_in(12, :hessa, "May your cistern and barrel fill")
+    .ends_with("It did this: Offer to prolong Hessa's sleep.")
+  expect said_in(12, :hessa, "May your puddle and your cistern fill").contains("That went badly.")
+}
