@@ -221,6 +221,24 @@ test "to grow or stay small or gone is to be so" {
   }
 }
 
+test "what's said of a list of things is said of each" (
+  first: Thing,
+  second: Thing,
+  action: Action,
+) {
+  things = Set.of([first, second, Thing.coil]).keys()
+  for promise in [Promise.wish, :forecast, :charm] {
+    for joint in [" and your ", " and ", ", your ", " and your poor old "] {
+      names = things.map(thing => thing.name).join(joint)
+      event = Event { action, owner: :yours, is_negated: promise.is_negated }
+      expect_read(Sentence {
+        text: promise.worded(first.verb(action), names, first, action, :yours).text,
+        images: things.map(thing => Image.figure(thing, event)),
+      })
+    }
+  }
+}
+
 const reassurances: List<Text> = [
   "_ without delay",
   "_ in no time",
