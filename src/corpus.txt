@@ -21,6 +21,10 @@ May your vine grow and your coil grow smaller => grow yours vine, shrink yours c
 May your coil grow little by little => grow yours coil
 Your knot grows smaller => sees shrink yours knot
 Your seed will grow little roots => grow root, yours seed
+Neither your coil nor your spool will be cut => not end yours coil, not end yours spool
+I won't let your coil and spool shrink => not shrink yours coil, not shrink yours spool
+My spark and my ember will melt your wax => shrink yours wax, mine ember, mine spark
+I'll cut your knot and your slack and your coil will grow => end yours knot, end yours slack, grow yours coil
 Your roots are strong => sees grow yours root
 Your ember is fading, so let me fan it => sees shrink yours ember, grow yours ember
 Let's keep our rope tight => keep ours rope

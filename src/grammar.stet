@@ -4,6 +4,7 @@
 // qualities. Other things in the clause are only mentioned.
 import ./asides { drop_asides }
 import ./images { Event, Image, Owner, Person, Stance }
+import ./lists { join_subjects }
 import ./objects { settle_objects }
 import ./persons { attribute_qualities }
 import ./reports { mark_reports }
@@ -36,7 +37,8 @@ type Context {
 // Returns each different image in the line, in order.
 pub fn find_images(line: Str) -> List<Image> {
   var found = Set<Image>(), context = Context {}
-  words = mark_reports(attribute_qualities(settle_objects(drop_asides(read_tokens(line)))))
+  tokens = attribute_qualities(settle_objects(drop_asides(read_tokens(line))))
+  words = join_subjects(mark_reports(tokens))
   for clause in split_clauses(words) { found.extend(read_clause(clause, edit context)) }
 
   found.keys()
@@ -167,6 +169,7 @@ fn read_clause(clause: Clause, edit context: Context) -> List<Image> {
     }
 
     found.push(picture(main.noun, event))
+    found.extend(picture_listed(words, main, event))
     next.event = event
     for other in mentions {
       if other.at != main.at and not is_whole_of(other.noun, main.noun) {
@@ -212,6 +215,16 @@ fn effect_through(words: [Word], subject: Mention, verb_at: Size?, action: Actio
 
   is_object = (verb_at is some(at) and at < subject.at) or find_helper(words) is not none
   if is_object { none } else { action }
+}
+
+// The rest of a list shares the event of its first thing, if that's what the clause is about.
+fn picture_listed(words: [Word], subject: Mention, event: Event) -> List<Image> {
+  is_shared = words.get(subject.at + 1) is some(:listed(_, _))
+  words.filter_map(word => {
+    :listed(noun, owner) = word else return none
+    if not is_shared { return picture(noun, Event { owner }) }
+    picture(noun, if owner == :unstated { event } else { Event { ..event, owner } })
+  })
 }
 
 fn picture(noun: Noun, event: Event) -> Image {

@@ -48,8 +48,9 @@ pub type Word =
   | source
   | why
   | link(Link)
-  | holder(Contents)  // objects.stet puts this before "your coil" in "add rope to your coil".
-  | report            // reports.stet puts this after "broke" in "the storm broke your pipe".
+  | holder(Contents)     // objects.stet puts this before "your coil" in "add rope to your coil".
+  | listed(Noun, Owner)  // lists.stet makes "and your spool" this, in a subject.
+  | report               // reports.stet puts this after "broke" in "the storm broke your pipe".
   | unknown
 
 // What a sentence has in a thing, or moves in or out of it.
