@@ -416,3 +416,14 @@ test "a wish for two things is a wish for both" {
     .ends_with("It did this: Offer to prolong Hessa's sleep.")
   expect said_in(12, :hessa, "May your puddle and your cistern fill").contains("That went badly.")
 }
+
+test "a puddle of mine isn't Hessa's pain" {
+  page = said_in(12, :hessa, "I'll mop this puddle of mine")
+  expect page.contains("- Image: my puddle, made smaller.")
+  expect page.ends_with("None of it was what Hessa needed to hear.")
+}
+
+test "asking to take a share of Wren's meals asks for a share" {
+  expect said_in(12, :wren, "May I take a share of your drip?")
+    .ends_with("It did this: Ask for a share of Wren's meals.")
+}
