@@ -239,6 +239,30 @@ test "what's said of a list of things is said of each" (
   }
 }
 
+test "a thing's owner may come after it" {
+  thing = each(Thing.all)
+  for owner in [Owner.mine, :yours, :ours] {
+    for action in Action.all {
+      expect_read(Sentence {
+        text: "I'll {thing.verb(action)} that {thing.name} of {owner.name}",
+        images: [:figure(thing, Event { action, owner })],
+      })
+    }
+  }
+}
+
+test "to take a share of a thing shares it, whoever's it is" {
+  thing = each(Thing.all)
+  for portion in ["a share", "a small share", "a taste", "a sample", "a slice"] {
+    for owner in Owner.all {
+      expect_read(Sentence {
+        text: "May I take {portion} of {possessive(owner)} {thing.name}?",
+        images: [:figure(thing, Event { action: :share, owner })],
+      })
+    }
+  }
+}
+
 const reassurances: List<Text> = [
   "_ without delay",
   "_ in no time",
