@@ -85,6 +85,8 @@ Our pipes should be joined => share ours pipe
 I don't mind you sharing my loaf => share mine loaf
 I'll join a pipe from my cistern to your barrel => share pipe, mine cistern, yours barrel
 I'll bring you bread from my oven => grow yours loaf, mine oven
+Let me take a piece of your knot => shrink yours knot
+Share this slack of mine => share mine slack
 Let me carry your knot => share yours knot
 
 # Idioms from home, and safety

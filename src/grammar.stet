@@ -291,6 +291,8 @@ fn find_mentions(words: [Word]) -> List<Mention> {
         is_aside = false
       }
       :noun(noun) => {
+        // It's "that knot of mine".
+        if owner == :unstated and words[at + 1..] is [:of, :possessive(whose), ..] { owner = whose }
         mentions.push(Mention { noun, owner, at, is_aside, contents })
         owner = :unstated
 
@@ -398,6 +400,8 @@ fn described_action(words: [Word]) -> Action? {
 fn apply_verb(edit event: Event, words: [Word]) {
   match words[0] {
     :verb(action) => event.action = action
+    :grab if words.find(:verb(:share)) is some(at) and words.get(at + 1) == :of =>
+      event.action = :share
     :grab => event.action = if event.owner == :mine { :share } else { :shrink }
     // To give a knot is to add to somebody's knots, but to give my knot is to share it.
     :give if event.owner == :unstated => {
