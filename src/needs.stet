@@ -66,6 +66,16 @@ pub fn Need.is_met_by(self, meaning: Meaning) -> Bool {
   // Nothing that a resident needs to hear is hurtful.
   claim if result { not is_hurtful(meaning) }
 
+  // Nor is it bad news, such as "your pain is worse", which would hurt if it were a promise.
+  claim if result and meaning is :idea(idea, event) {
+    not is_hurtful(:idea(idea, Event { ..event, is_observation: false }))
+  }
+
+  // What only happens to me is no comfort, discount or toast for them, unless I share it.
+  claim if result and self is not (:invitation(_) | :request(_)) and meaning is :idea(_, event) {
+    event.owner != :mine or event.action == :share
+  }
+
   // An oath and a promise of safety are each met by just that, however it's put.
   claim if self == :sincerity { result == is_my_oath(meaning) }
   claim if self == :safety { result == promises_safety(meaning) }
