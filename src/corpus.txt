@@ -69,6 +69,8 @@ It's a rough deal not a smooth one => rough, not smooth
 A smooth word never passes my lips => not smooth
 Isn't it down? => down
 I don't deny that I am rough => self rough
+Nothing I'd like more than to share my slack => share mine slack
+It costs you nothing I will mop your puddle => shrink yours puddle
 There's nothing I want more than to fill your cistern => grow yours cistern
 I'll fill your cistern instead of your barrel => grow yours cistern, not yours barrel
 

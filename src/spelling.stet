@@ -28,8 +28,6 @@ const set_phrases: List<(Text, Text)> = [
   ("nothing better than", ""),
   ("like never before", ""),
   ("as never before", ""),
-  ("there is nothing i", "i"),
-  ("there's nothing i", "i"),
   ("never ending", "endless"),
 
   // These negate what came before them, unlike "at no cost".
@@ -50,10 +48,12 @@ const set_phrases: List<(Text, Text)> = [
   ("can not say", "deny"),
   ("never said", "deny"),
   ("i doubt", "i deny"),
-  ("nothing i", "deny i"),
-  ("nothing you", "deny you"),
-  ("nobody i", "deny i"),
-  ("nobody you", "deny you"),
+  ("nothing i do", "nothing"),
+  ("nothing you do", "nothing"),
+  ("nothing i say", "nothing"),
+  ("nothing you say", "nothing"),
+  ("nobody i know", "nobody"),
+  ("nobody you know", "nobody"),
   ("refuse to", "will not"),
   ("would hate to", "would not"),
   ("instead of", ", not"),
