@@ -46,6 +46,9 @@ May your cistern be full of rain => grow yours cistern
 May the water from your cistern never end => not end yours cistern
 May your cistern have no leaks => mend yours cistern
 Your knot has bothered you, so I'll cut it => sees yours knot, end yours knot
+Your vine has thorns, I'll prune it => sees yours vine, shrink yours vine
+Your knot has no place here. I'll cut it => sees yours knot, end yours knot
+The swarm bothers us. I'll scatter them => swarm, end swarm
 Your knots are nuisances, I'll cut them => sees yours knot, end yours knot
 I'll guard your garden. If weeds come I'll pull them out => keep yours garden, mend yours garden
 

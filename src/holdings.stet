@@ -2,19 +2,18 @@
 import ./acts { is_trouble }
 import ./vocabulary { Contents, Token }
 
+// "Has mud in it" or "is full of gulls", after a thing.
+data Holding { contents: Contents, head: Token, size: Size }
+
 // Rewords "your cistern has a big hole" to say nothing of the cistern but that it holds a trouble.
 pub fn mark_holdings(tokens: [Token]) -> List<Token> {
   var marked = List<Token>(), at = 0
   while at < tokens.size {
     token = tokens[at]
     rest = tokens[at + 1..]
-    if token.word is :noun(:thing(_)) and read_holding(rest) is some((contents, size)) {
-      marked.extend([Token { word: :holder(contents) }, token, Token { word: :copula }])
-      marked.append(rest[..size].filter(other => other.word is :quality(_) | :absence))
-
-      // A cistern that's full of rain is full, though one that's full of mud is no better for it.
-      if contents == :unknown and rest[0].cue != :having { marked.push(rest[1]) }
-      at += size
+    if token.word is :noun(:thing(_)) and read_holding(rest) is some(holding) {
+      marked.append(holding.reworded(token, rest[..holding.size]))
+      at += holding.size
     } else {
       marked.push(token)
     }
@@ -25,9 +24,21 @@ pub fn mark_holdings(tokens: [Token]) -> List<Token> {
   marked
 }
 
-// If the tokens begin as "has mud in it" or "is full of gulls" does, returns what's held, and the
-// size of that phrase.
-fn read_holding(tokens: [Token]) -> (Contents, Size)? {
+fn Holding.reworded(self, thing: Token, phrase: [Token]) -> List<Token> {
+  statement = [thing, Token { word: :copula }] + phrase.filter(token => token.word is :quality(_))
+  absence = phrase.filter(token => token.word == :absence)
+  holder: List<Token> = [Token { word: :holder(@contents) }]
+  if @contents == :trouble { return holder + statement + absence }
+
+  // A cistern that's full of rain is full, though one that's full of mud is no better for it.
+  fullness: List<Token> = if phrase[0].cue == :having { [] } else { [phrase[1]] }
+
+  // A later "it" can only be the thing, after "has thorns" or "has no future".
+  may_be_it = @head.form != :with_s and absence.is_empty()
+  if may_be_it { holder + statement + fullness } else { statement + fullness + [@head] }
+}
+
+fn read_holding(tokens: [Token]) -> Holding? {
   start = try find_object(tokens)
   size = tokens[start..].find_where(token => not may_be_in_object(token)) else (tokens.size - start)
   head = try tokens[start..start + size].last()
@@ -43,7 +54,7 @@ fn read_holding(tokens: [Token]) -> (Contents, Size)? {
 
   end = start + size
   has_place = tokens.get(end)?.cue == :within and tokens.get(end + 1)?.word == :pronoun
-  (contents, if has_place { end + 2 } else { end })
+  Holding { contents, head, size: if has_place { end + 2 } else { end } }
 }
 
 // Returns the position after "has", "has got" or "is full of".
@@ -86,12 +97,14 @@ pub fn mark_riddances(tokens: [Token]) -> List<Token> {
 // "Them" isn't the cistern in "I love your cistern. If gulls come I'll chase them".
 pub fn settle_them(tokens: [Token]) -> List<Token> {
   var settled = List<Token>(), is_one_thing = false, others: Contents? = none
-  for token in tokens {
+  for at, token in tokens {
+    // It's a verb in "the swarm bothers us".
+    is_plural = token.form == :with_s and tokens.get(at - 1)?.word is not some(:noun(_))
     if token.word is :noun(_) {
       is_one_thing = token.form != :with_s
-    } else if token.form == :with_s and is_trouble(token) {
+    } else if is_plural and is_trouble(token) {
       others = :trouble
-    } else if token.form == :with_s and token.word == :unknown and token.cue is none {
+    } else if is_plural and token.word == :unknown and token.cue is none {
       others = :unknown
     }
 
