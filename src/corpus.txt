@@ -49,6 +49,7 @@ Your knot has bothered you, so I'll cut it => sees yours knot, end yours knot
 Your vine has thorns, I'll prune it => sees yours vine, shrink yours vine
 Your knot has no place here. I'll cut it => sees yours knot, end yours knot
 The swarm bothers us. I'll scatter them => swarm, end swarm
+Your cistern is leaking, I'll stop it => sees shrink yours cistern, mend yours cistern | misread as sees shrink yours cistern, end yours cistern
 Your knots are nuisances, I'll cut them => sees yours knot, end yours knot
 I'll guard your garden. If weeds come I'll pull them out => keep yours garden, mend yours garden
 
@@ -71,6 +72,9 @@ I'll give you a rough deal with no tricks => rough
 It's a rough deal not a smooth one => rough, not smooth
 A smooth word never passes my lips => not smooth
 Isn't it down? => down
+Don't you dare cut your coil => not end yours coil | misread as end yours coil
+I'd rather fill your cistern than drain it => grow yours cistern, not shrink yours cistern | misread as grow yours cistern, shrink yours cistern
+I won't tell you my offer is rough => not rough | misread as rough
 I don't deny that I am rough => self rough
 Nothing I'd like more than to share my slack => share mine slack
 It costs you nothing I will mop your puddle => shrink yours puddle
@@ -92,6 +96,7 @@ I'll join a pipe from my cistern to your barrel => share pipe, mine cistern, you
 I'll bring you bread from my oven => grow yours loaf, mine oven
 Let me take a piece of your knot => shrink yours knot
 Share this slack of mine => share mine slack
+I'll cut you a slice of my loaf => share mine loaf | misread as end mine loaf
 Let me carry your knot => share yours knot
 
 # Idioms from home, and safety

@@ -32,6 +32,16 @@ grep -qF 'Image: you are down.' out
 } | timeout 50 "$PROGRAM" --town 7 > out
 grep -qF 'Image: your barrel, made bigger.' out
 
+# A subject of 100,000 things, and as many asides, things' contents and qualities with no owner.
+{
+  printf 'May your coil '
+  yes 'and your spool' | head -n 100000 | tr '\n' ' '
+  printf 'grow. '
+  yes "I won't, I promise, cut it. Your pipe has gulls, it's cold," | head -n 100000 | tr '\n' ' '
+  printf '\nwhy\n'
+} | timeout 50 "$PROGRAM" --town 7 > out
+grep -qF 'Image: your spool, made bigger.' out
+
 {
   yes 'Cheer up' | head -n 50000
   echo 'why all'
