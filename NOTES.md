@@ -11,9 +11,17 @@
   harm. I apply it to every verb, so "plant beans in your garden" no longer makes the garden bigger,
   and "take a walk in my garden" no longer shares it. Should a kind verb still count?
 - A quality that's wished on a thing, as in "I hope your cistern never runs dry", is said of nobody. So
-  where dry is deceitful it counts as my oath, as a bare "not dry" does. Should it count for nothing?
+  where dry is deceitful it counts as my oath, as a bare "not dry" does, and where warm is deceitful,
+  "I'll warm your oven" upsets. Should it count for nothing?
 - Where English leaves it unclear whose honesty is meant, rule 9 wins over rule 2. So "you'll have a
   rough deal" is about the listener, like "you have a rough tongue", until I add "from me".
+- "Up" is dangerous even as part of a verb, so "I'll fill up your cistern" and "mop up your puddle"
+  upset, as "cheer up" does. That may be the joke, or a trap. Should it be passed over beside a thing?
+- The opposite of a stock saying isn't new. Once the town says "you'll prune your garden", the toast
+  "may your garden never wither" has been heard before. Should a "never" make it new?
+- Good news counts as an offer, so "your puddle is small" eases a pain, and "your cistern is full of
+  gulls" is still a full cistern. An invitation to share my thing is also met by sharing theirs. Should
+  these have to be as the checklist words them?
 
 ## Rules that must always hold
 1. An image means the same thing to every resident, from the first line of a game to the last.
@@ -46,19 +54,31 @@
   puts the thing right. Causing one, as in "cut a hole in" or "throw mud on", only mentions the thing.
 - With any other object, the thing is only mentioned, though "with me" still shares it. Water is such
   an object where it isn't the thing's own stuff, and so is an idea under its own name.
+- What a thing "has" or "is full of" is such an object too. A later "it" is that object, unless it's
+  unknown and plural or absent, as in "has thorns". "Them" isn't one thing if some plural came before.
+  To throw away a thing's stuff only makes the thing smaller.
 - Any other thing that's named as a verb's object is what the verb acts on: "add a knot to your rope".
 - A quality said by "you are", "you're" or "your … is" is about the listener. To be called honest
   pleases, to be called deceitful upsets, and "not" turns each into the other. Looser wordings count
   too, such as "you'll be rough" and "your rough offer". "You are down" promises safety, as "down" does.
 - What comes from me, or what the listener gets or can expect, is my oath: "you'll get a rough deal".
-  What comes from them is about them. So is "Marl is rough", with any resident's name.
+  What comes from them or is asked of them is about them: "give me a rough deal". So is "rough, that's
+  what you are". Any resident's name or job is the listener's, as in "Marl is" and "Marl's cistern".
 - A quality of the listener's rope or cistern is about them if it's stated, as in "your cistern runs
   dry", and not if it's wished or promised, as in "I'll keep your oven warm", unless that's by "is".
 - Naming an idea outright, as in "I'll ease your grief", moves nobody.
 - A favor's needs can be met over several remarks, in any order.
 - One image beside the point is allowed. With two, the remark is followed but meets no need, so that
   listing every thing doesn't work.
-- Observing that something is bad ("your knot is big") doesn't hurt. Promising or wishing it does.
+- Observing that something is bad ("your knot is big") doesn't hurt. Nor does saying what somebody else
+  has done ("the storm broke your pipe") or what can't happen. Promising, wishing or forecasting it does.
+- A "no" after a whole statement only negates what follows it, as in "without delay", unless it's "no
+  more" or the like. "I don't think", "I never said", "I refuse to" and "instead of" negate.
+- A dash ends a clause, as a full stop does. An aside between commas or dashes is passed over.
+- One verb serves every thing in "may your coil and spool grow".
+- To "grow smaller" or be "lighter" is to shrink, even for a lamp. To "take a share of" is to share.
+- A line that begins with "ask", "what is" or "what's" is a question. One that begins with "go", "see",
+  "visit" or "talk" and ends with a name is a visit, unless it has an image other than a direction.
 - An expression is new if neither the town's stock sayings nor an earlier success of yours does the
   same to the same thing. A synonym isn't new. Only the toast has to be new.
 - The end of the input ends the visit, as `leave` does.
