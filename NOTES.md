@@ -1,27 +1,11 @@
 # Notes
 
 ## Open questions about the spec
-- "Listeners follow each image through their own system", yet a metaphor is the same for every
-  resident. I read "their own" as the town's, as against the visitor's. Residents differ in voice and
-  in what they need, and never in what an image means.
-- The spec doesn't say how much English has to be understood. The game knows a fixed vocabulary,
-  which combines freely, and passes over other words. It says so when that leaves it nothing to follow.
-- The spec gives no ending, and doesn't ask for saved games. A visit is one sitting, and can't be lost.
-- With an unknown object "the thing is only mentioned", says the ticket, but its examples are all of
-  harm. I apply it to every verb, so "plant beans in your garden" no longer makes the garden bigger,
-  and "take a walk in my garden" no longer shares it. Should a kind verb still count?
-- A quality that's wished on a thing, as in "I hope your cistern never runs dry", is said of nobody. So
-  where dry is deceitful it counts as my oath, as a bare "not dry" does, and where warm is deceitful,
-  "I'll warm your oven" upsets. Should it count for nothing?
-- Where English leaves it unclear whose honesty is meant, rule 9 wins over rule 2. So "you'll have a
-  rough deal" is about the listener, like "you have a rough tongue", until I add "from me".
-- "Up" is dangerous even as part of a verb, so "I'll fill up your cistern" and "mop up your puddle"
-  upset, as "cheer up" does. That may be the joke, or a trap. Should it be passed over beside a thing?
-- The opposite of a stock saying isn't new. Once the town says "you'll prune your garden", the toast
-  "may your garden never wither" has been heard before. Should a "never" make it new?
-- Good news counts as an offer, so "your puddle is small" eases a pain, and "your cistern is full of
-  gulls" is still a full cistern. An invitation to share my thing is also met by sharing theirs. Should
-  these have to be as the checklist words them?
+- "Adding" an unknown object grows a thing, and "other verbs are unchanged". I count add, wind, pile,
+  heap and stack as adding, so "put a loop on your coil" and "plant beans in your garden" still only
+  mention the thing. So does "add water to your ember". Should any of those grow it?
+- Taking "an amount" can share a thing. I read that as a bare amount, so "take a little rope from my
+  slack" still shrinks it, by rule 7. Should an amount of the thing's own stuff share it too?
 
 ## Rules that must always hold
 1. An image means the same thing to every resident, from the first line of a game to the last.
@@ -31,12 +15,19 @@
 5. Down is always safe, and up is always dangerous.
 6. Nobody is won over by something that hurts them, and nothing that I say can make the game unwinnable.
 7. Whichever thing I put its own stuff into or take it out of, that thing is what grows or shrinks, in
-   every town.
+   every town. The one exception is an amount that I invite the listener to take, or ask to take.
 8. A verb whose object is something unknown never counts as shrinking or destroying the thing where
    that object is.
-9. Nothing that I say about the listener's honesty counts as swearing to my own.
+9. Nothing that I say about the listener's honesty, or wish on a thing, counts as swearing to my own.
+10. A remark only ticks off a need if it means what's needed.
+11. What has already won somebody over is never a new toast.
 
 ## Other rules
+- The town has one mapping. Residents differ in voice and in what they need, and never in what an
+  image means.
+- The vocabulary is fixed, and combines freely. Other words are passed over, and the game says so when
+  that leaves it nothing to follow.
+- A visit is one sitting. It isn't saved, and can't be lost.
 - A town has three metaphors, out of six trades and six topics, and one pair of qualities for honest
   and deceitful. Any other thing or quality is taken literally, which puzzles but doesn't offend.
 - A metaphor matches five parts by role: the whole, the everyday part, the nuisance, where more comes
@@ -47,14 +38,20 @@
   and the garden, with no "my", "your" or "our". Adding, putting, pouring, winding or throwing it, or
   an amount such as "a little", to, in or on the thing makes the thing bigger. Taking it from, off or
   out of the thing makes the thing smaller, even if it's mine. The stuff is no image of its own.
+- Inviting the listener to take an amount from my thing, or asking to take one from theirs, shares it:
+  "take a little from my slack", "may I take some from your drip?". It still shrinks if I say that I
+  will, if it's refused, taken "off" or "out of", or if the amount goes on to another thing.
 - Moving, carrying, bringing, taking or draining that stuff from one thing to another makes the first
   smaller and the second bigger. Water that goes into a thing makes it bigger with any verb, unless the
   verb stops it. To give or borrow water from a thing shares the thing.
 - Stopping, lessening or removing a leak, hole, crack, mud, dirt, dust or weeds in, on or from a thing
   puts the thing right. Causing one, as in "cut a hole in" or "throw mud on", only mentions the thing.
-- With any other object, the thing is only mentioned, though "with me" still shares it. Water is such
-  an object where it isn't the thing's own stuff, and so is an idea under its own name.
-- What a thing "has" or "is full of" is such an object too. A later "it" is that object, unless it's
+- Adding, mending or sharing an unknown object to, on or in a thing grows, mends or shares the thing:
+  "add a loop to your coil". Any verb that mends or shares will do, except to pour or to carry.
+- With any other verb and an unknown object, the thing is only mentioned, though "with me" still shares
+  it. It's also only mentioned if what's added is a trouble, an idea under its own name, "it", or water
+  that isn't the thing's own stuff.
+- What a thing "has" or "is full of" is an object too. A later "it" is that object, unless it's
   unknown and plural or absent, as in "has thorns". "Them" isn't one thing if some plural came before.
   To throw away a thing's stuff only makes the thing smaller.
 - Any other thing that's named as a verb's object is what the verb acts on: "add a knot to your rope".
@@ -64,10 +61,15 @@
 - What comes from me, or what the listener gets or can expect, is my oath: "you'll get a rough deal".
   What comes from them or is asked of them is about them: "give me a rough deal". So is "rough, that's
   what you are". Any resident's name or job is the listener's, as in "Marl is" and "Marl's cistern".
-- A quality of the listener's rope or cistern is about them if it's stated, as in "your cistern runs
-  dry", and not if it's wished or promised, as in "I'll keep your oven warm", unless that's by "is".
+- Where it's unclear whose honesty is meant, rule 9 wins over rule 2. So "you'll have a rough deal" is
+  about the listener, like "you have a rough tongue", until I add "from me".
+- A quality of a rope or a cistern is about its owner if it's stated, as in "your cistern runs dry". If
+  it's wished or promised, as in "I'll keep your oven warm", it's no image, unless it's up or down.
+- "Up" is dangerous even as part of a verb, so "mop up your puddle" upsets. That's the joke.
 - Naming an idea outright, as in "I'll ease your grief", moves nobody.
 - A favor's needs can be met over several remarks, in any order.
+- Good news counts as an offer, so "your puddle is small" eases a pain. An invitation to share my thing
+  is also met by sharing theirs.
 - One image beside the point is allowed. With two, the remark is followed but meets no need, so that
   listing every thing doesn't work.
 - Observing that something is bad ("your knot is big") doesn't hurt. Nor does saying what somebody else
@@ -80,5 +82,5 @@
 - A line that begins with "ask", "what is" or "what's" is a question. One that begins with "go", "see",
   "visit" or "talk" and ends with a name is a visit, unless it has an image other than a direction.
 - An expression is new if neither the town's stock sayings nor an earlier success of yours does the
-  same to the same thing. A synonym isn't new. Only the toast has to be new.
+  same to the same thing. Neither a synonym nor a "never" makes it new. Only the toast has to be new.
 - The end of the input ends the visit, as `leave` does.
