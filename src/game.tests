@@ -427,3 +427,11 @@ test "asking to take a share of Wren's meals asks for a share" {
   expect said_in(12, :wren, "May I take a share of your drip?")
     .ends_with("It did this: Ask for a share of Wren's meals.")
 }
+
+test "a phrase that goes on describing Marl isn't my oath" {
+  page = said_in(12, :marl, "You are a baker. A rough one")
+  expect page.contains("- Image: you are rough. Meaning: you are honest.")
+  expect page.ends_with("None of it was what Marl needed to hear.")
+  expect said_in(12, :marl, "I am a visitor. A rough one")
+    .ends_with("It did this: Swear that your offer is honest.")
+}
