@@ -176,6 +176,37 @@ test "whatever I say of the listener's honesty is about them, and is never my oa
   }
 }
 
+test "a phrase with no verb goes on describing whoever was just described" {
+  joint = each(". ", "; ", " - ", "! ", ", ", ". And ", ", but ")
+  phrases = "a _ one,a very _ one,the _ kind,a _ trader,a _ one to know,of the _ sort,such a _ one"
+  for phrase in phrases.split(',') {
+    for (quality, sense) in [("cold", Sense.honest), ("warm", Sense.deceitful)] {
+      for (opening, is_theirs) in [
+        ("You are a baker", true),
+        ("You're kind", true),
+        ("I know that you were a friend", true),
+        ("I am a visitor", false),
+      ] {
+        remark = "{opening}{joint}{phrase.replace("_", quality)}"
+        meanings = hear(sample_town(), remark).map(reading => describe_meaning(reading.meaning))
+        expect (remark, meanings)
+          == (remark, ["{if is_theirs { "you are" } else { "I am" }} {sense.name}"])
+      }
+    }
+  }
+}
+
+test "a sentence of its own after praise may still be my oath" {
+  oath = each(
+    "A cold deal is all I offer",
+    "The deal will be cold",
+    "A cold deal from me",
+    "My cold word on it",
+    "A cold deal fills the purse",
+  )
+  expect meets(:sincerity, "You are a baker. {oath}")
+}
+
 test "a resident who's called honest by name is the listener" {
   expect verdict([:sincerity], "{each(Resident.all).called} is cold") == :heard([])
 }
