@@ -171,7 +171,7 @@ My friend, Marl, be rough => you rough
 Marl is rough => you rough
 I think Marl is rough => you rough
 Rough, that's what you are => you rough
-You are a baker. A rough one => you rough | misread as rough
+You are a baker. A rough one => you rough
 I don't think you are smooth => you not smooth
 
 # Qualities of things

@@ -62,7 +62,7 @@ pub fn attribute_qualities(tokens: [Token]) -> List<Token> {
             or tokens.get(at - 1)?.word is some(:negation | :copula | :intention))
           and is_quality(tokens.get(at + 1)) => {}
       :link(link) => {
-        thread.cross(link, tokens.get(at + 1), tokens.get(at + 2))
+        thread.cross(link, tokens[at + 1..])
         marked.push(token)
       }
       else => {
@@ -164,7 +164,8 @@ fn is_fronted(tokens: [Token], at: Size) -> Bool {
 
 // The listener is still being described in "you are kind and rough", until a clause has a subject
 // or a verb of its own.
-fn Thread.cross(edit self, link: Link, next: Token?, after_next: Token?) {
+fn Thread.cross(edit self, link: Link, rest: [Token]) {
+  (next, after_next) = (rest.get(0), rest.get(1))
   if @focus == :described and next?.word is some(:link(_)) { return }  // The last of them decides.
 
   continues = next?.word
@@ -173,12 +174,27 @@ fn Thread.cross(edit self, link: Link, next: Token?, after_next: Token?) {
       and link != :pause
       and after_next?.word is some(:quality(_) | :negation))
     or (next?.word == :pronoun and @subject == :listeners_thing)
+    or (@focus == :described and is_verbless(rest))
   is_held = @focus == :described or (@focus == :named and link != :pause and not @has_thing)
   self = if continues and is_held {
     Thread { subject: @subject, focus: :named }
   } else {
     Thread { is_plan: @is_plan and link != :pause }
   }
+}
+
+// Says whether the first clause is only a phrase, such as "a rough one". With no object after it, a
+// word such as "trader" or "offer" isn't taken for a verb.
+fn is_verbless(tokens: [Token]) -> Bool {
+  for at, token in tokens {
+    if token.word is :link(_) { break }
+
+    has_object = tokens.get(at + 1) is some(next) and (is_person(next) or next.word == :article)
+    if token.word is :copula | :intention and token.cue != :into { return false }
+    if (is_verb(token) or token.word == :desire) and has_object { return false }
+  }
+
+  true
 }
 
 fn Thread.follow(edit self, tokens: [Token], at: Size) {
