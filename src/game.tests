@@ -435,3 +435,9 @@ test "a phrase that goes on describing Marl isn't my oath" {
   expect said_in(12, :marl, "I am a visitor. A rough one")
     .ends_with("It did this: Swear that your offer is honest.")
 }
+
+test "what I won't tell Marl isn't my oath" {
+  page = said_in(12, :marl, "I won't tell you my offer is rough")
+  expect page.contains("- Image: not rough. Meaning: I am not honest.")
+  expect page.ends_with("Once Marl was upset, nothing else in it could help.")
+}
