@@ -116,6 +116,8 @@ test "to deny a promise or a remark negates it" {
     "I don't think",
     "I never said",
     "I can't say",
+    "I won't say",
+    "I won't tell you",
     "I don't believe",
     "I doubt",
     "Don't suppose",
@@ -132,6 +134,35 @@ test "to deny a promise or a remark negates it" {
     for remark in [Remark.self_is, :my_offer, :that_is, :you_are, :your_offer] {
       text = "{denial} {remark.worded(quality.name, quality, false).text}"
       expect_read(Sentence { ..remark.worded(quality.name, quality, true), text })
+    }
+  }
+}
+
+test "what I won't tell you is negated, like what I won't say" {
+  refusal = each(
+    "I won't tell you",
+    "I can't tell you",
+    "I will never tell you",
+    "I won't ever tell you",
+    "I never told you",
+    "I refuse to tell you",
+    "I won't assure you",
+  )
+  statements = "my offer is _,your offer is _,I am _,you are _,it's _,that it's _,the deal is _"
+  for quality in Quality.all {
+    for statement in statements.split(',') {
+      text = "{refusal} {statement.replace("_", quality.name)}"
+      negations = find_images(text)
+        .map(image => image is :quality(seen, stance) and seen == quality and stance.is_negated)
+      expect (text, negations) == (text, [true])
+    }
+  }
+
+  for action in Action.all {
+    for promise in [Promise.future, :forecast, :plan] {
+      said = promise.worded(Thing.coil.verb(action), "coil", :coil, action, :yours)
+      denied = Image.figure(:coil, Event { action, owner: :yours, is_negated: true })
+      expect_read(Sentence { text: "{refusal} {said.text}", images: [denied] })
     }
   }
 }
