@@ -76,7 +76,8 @@
 - Observing that something is bad ("your knot is big") doesn't hurt. Nor does saying what somebody else
   has done ("the storm broke your pipe") or what can't happen. Promising, wishing or forecasting it does.
 - A "no" after a whole statement only negates what follows it, as in "without delay", unless it's "no
-  more" or the like. "I don't think", "I never said", "I refuse to" and "instead of" negate.
+  more" or the like. "I don't think", "I never said", "I won't tell you", "I refuse to" and "instead
+  of" negate.
 - A dash ends a clause, as a full stop does. An aside between commas or dashes is passed over.
 - One verb serves every thing in "may your coil and spool grow".
 - To "grow smaller" or be "lighter" is to shrink, even for a lamp. To "take a share of" is to share.

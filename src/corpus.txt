@@ -74,7 +74,9 @@ A smooth word never passes my lips => not smooth
 Isn't it down? => down
 Don't you dare cut your coil => not end yours coil | misread as end yours coil
 I'd rather fill your cistern than drain it => grow yours cistern, not shrink yours cistern | misread as grow yours cistern, shrink yours cistern
-I won't tell you my offer is rough => not rough | misread as rough
+I won't tell you my offer is rough => not rough
+I won't tell you everything is rough => not rough
+I can't tell you how gladly I'll fill your cistern => grow yours cistern
 I don't deny that I am rough => self rough
 Nothing I'd like more than to share my slack => share mine slack
 It costs you nothing I will mop your puddle => shrink yours puddle

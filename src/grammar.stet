@@ -255,11 +255,16 @@ fn has_negation(words: [Word]) -> Bool {
 }
 
 // Says whether the words begin with a person who's a subject, as in "won't you" and "don't worry
-// I'll". After an unknown verb it may be an object, as in "won't find me smooth".
+// I'll". After an unknown verb it may be an object, as in "won't find me smooth" and "never told
+// you it's rough".
 fn is_subject(words: [Word], follows_negation: Bool) -> Bool {
-  words[0] is :speaker | :listener
-    and (follows_negation
-      or words.get(1) is not some(:quality(_) | :listeners_quality(_) | :article))
+  is_object = match words.get(1) {
+    some(:quality(_) | :listeners_quality(_) | :article) => true
+    some(:possessive(_) | :pronoun | :speaker | :listener | :noun(_)) => words[0] == :listener
+    else => false
+  }
+
+  words[0] is :speaker | :listener and (follows_negation or not is_object)
 }
 
 // The speaker has to be the last one who "is" something, unlike in "I swear the deck is down".

@@ -116,8 +116,6 @@ test "to deny a promise or a remark negates it" {
     "I don't think",
     "I never said",
     "I can't say",
-    "I won't say",
-    "I won't tell you",
     "I don't believe",
     "I doubt",
     "Don't suppose",
@@ -164,6 +162,17 @@ test "what I won't tell you is negated, like what I won't say" {
       denied = Image.figure(:coil, Event { action, owner: :yours, is_negated: true })
       expect_read(Sentence { text: "{refusal} {said.text}", images: [denied] })
     }
+  }
+}
+
+test "not to tell you is read just as not to say" {
+  is_negated = each(false, true)
+  for remark in Remark.all {
+    text = remark.worded("rough", :rough, is_negated).text
+    expect_read(Sentence {
+      text: "I won't tell you {text}",
+      images: find_images("I won't say {text}"),
+    })
   }
 }
 

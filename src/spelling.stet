@@ -47,6 +47,7 @@ const set_phrases: List<(Text, Text)> = [
   ("not say", "deny"),
   ("can not say", "deny"),
   ("never said", "deny"),
+  ("not tell you", "deny"),
   ("i doubt", "i deny"),
   ("nothing i do", "nothing"),
   ("nothing you do", "nothing"),
