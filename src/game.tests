@@ -441,3 +441,10 @@ test "what I won't tell Marl isn't my oath" {
   expect page.contains("- Image: not rough. Meaning: I am not honest.")
   expect page.ends_with("Once Marl was upset, nothing else in it could help.")
 }
+
+test "stopping Hessa's cistern when it's leaking restores her sleep" {
+  page = said_in(12, :hessa, "Your cistern is leaking, I'll stop it")
+  expect page.contains("Meaning: something has happened to disturb your sleep.")
+  expect page.contains("- Image: your cistern, put right.") and page.count("- Image:") == 2
+  expect page.ends_with("It did this: Offer to prolong Hessa's sleep.")
+}
