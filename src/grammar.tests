@@ -377,6 +377,32 @@ test "what a thing has in it is what's described, and what it or them stands for
   }
 }
 
+test "to stop or plug a thing that's leaking puts it right, and other verbs act on the thing" {
+  thing = each(Thing.all)
+  sights = "_ is leaking,_ leaks,_ has been leaking badly,_ is leaking on my boat,_ is cracked"
+  others = Action.all.map(action => ("{thing.verb(action)} it", action))
+  cures = ["stop it", "plug it", "put a stop to it"].map(cure => ("{cure}", Action.mend))
+  for sight in sights.split(',') {
+    for (deed, action) in cures[..] + others {
+      for (joint, is_negated) in [(", I'll", false), (". Let me", false), (" but I won't", true)] {
+        line = "{sight.replace("_", "Your {thing.name}")}{joint} {deed}"
+        expected = Image.figure(thing, Event { action, owner: :yours, is_negated })
+        expect (line, find_images(line).last()) == (line, expected)
+      }
+    }
+  }
+}
+
+test "it's only the leak that's stopped while the leaking thing is meant" {
+  expect brief("Your pipe is leaking and your drip is big. I'll stop it")
+    .ends_with("end yours drip")
+  expect brief("Your pipe isn't leaking, so I'll plug it").ends_with("end yours pipe")
+  expect brief("Your pipe leaks. I'll stop it {each("leaking", "from leaking")}")
+    .ends_with("not shrink yours pipe")
+  expect brief("Your pipe leaks. I'll plug it and smash it")
+    .ends_with("mend yours pipe, end yours pipe")
+}
+
 test "them is never one thing, if something else could be meant" {
   thing = each(Thing.all)
   for action in [Action.shrink, :end] {
