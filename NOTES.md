@@ -46,6 +46,7 @@
   verb stops it. To give or borrow water from a thing shares the thing.
 - Stopping, lessening or removing a leak, hole, crack, mud, dirt, dust or weeds in, on or from a thing
   puts the thing right. Causing one, as in "cut a hole in" or "throw mud on", only mentions the thing.
+- To stop or plug "it", once a thing is said to leak or be cracked, puts the thing right.
 - Adding, mending or sharing an unknown object to, on or in a thing grows, mends or shares the thing:
   "add a loop to your coil". Any verb that mends or shares will do, except to pour or to carry.
 - With any other verb and an unknown object, the thing is only mentioned, though "with me" still shares

@@ -49,7 +49,7 @@ Your knot has bothered you, so I'll cut it => sees yours knot, end yours knot
 Your vine has thorns, I'll prune it => sees yours vine, shrink yours vine
 Your knot has no place here. I'll cut it => sees yours knot, end yours knot
 The swarm bothers us. I'll scatter them => swarm, end swarm
-Your cistern is leaking, I'll stop it => sees shrink yours cistern, mend yours cistern | misread as sees shrink yours cistern, end yours cistern
+Your cistern is leaking, I'll stop it => sees shrink yours cistern, mend yours cistern
 Your knots are nuisances, I'll cut them => sees yours knot, end yours knot
 I'll guard your garden. If weeds come I'll pull them out => keep yours garden, mend yours garden
 

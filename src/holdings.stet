@@ -1,4 +1,4 @@
-// Finds what's in a thing when it's named after the thing, or is only called "them".
+// Finds what's in a thing when it's named after the thing, or is only called "it" or "them".
 import ./acts { is_trouble }
 import ./vocabulary { Contents, Token }
 
@@ -116,4 +116,39 @@ pub fn settle_them(tokens: [Token]) -> List<Token> {
   }
 
   settled
+}
+
+// Makes "stop it" and "plug it" mend the thing, after "your cistern is leaking".
+pub fn settle_leaks(tokens: [Token]) -> List<Token> {
+  var settled = List<Token>(), is_leaking = false, is_leak_in_clause = false
+  for at, token in tokens {
+    if token.cue == :breach and tokens.get(at - 1)?.word is not some(:negation | :absence) {
+      is_leaking = true
+      is_leak_in_clause = true
+    } else if token.word is :noun(_) {
+      is_leaking = is_leak_in_clause
+    } else if token.word is :link(_) {
+      is_leak_in_clause = false
+    }
+
+    if is_leaking and stops_it(tokens[at..]) {
+      // After the article of "a stop", a verb would only describe.
+      if settled.last()?.word == :article { _ = settled.pop() }
+      settled.push(Token { ..token, word: :verb(:mend) })
+    } else {
+      settled.push(token)
+    }
+  }
+
+  settled
+}
+
+// Says whether the tokens begin with "plug it" or "stop to it", and not with "stop it growing".
+fn stops_it(tokens: [Token]) -> Bool {
+  verb = tokens[0]
+  it_at = if tokens.get(1)?.cue == :into { 2 } else { 1 }
+  next_at = it_at + if tokens.get(it_at + 1)?.word == :source { 2 } else { 1 }
+  (verb.word == :helper(:stop) or (verb.word == :verb(:end) and verb.cue == :stopping))
+    and tokens.get(it_at)?.word == :pronoun
+    and tokens.get(next_at)?.word is not some(:verb(_))
 }

@@ -4,7 +4,7 @@
 // to say so, as if it were "thicken your coil". The rest of the grammar then treats it like any
 // other. Either way the thing is marked with its contents, so that no verb lands on it by mistake.
 import ./acts { Act, Effect, is_material, is_verb, read_act, thing_in }
-import ./holdings { mark_holdings, mark_riddances, settle_them }
+import ./holdings { mark_holdings, mark_riddances, settle_leaks, settle_them }
 import ./places { Place, find_place, is_particle }
 import ./trades { Thing }
 import ./vocabulary { Token }
@@ -58,7 +58,7 @@ pub fn settle_objects(line: [Token]) -> List<Token> {
   }
 
   settled.extend(tokens[done..])
-  settle_them(settled)
+  settle_leaks(settle_them(settled))
 }
 
 fn last_thing(tokens: [Token]) -> Thing? { tokens.filter_map(thing_in).last() }

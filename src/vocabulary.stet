@@ -63,7 +63,7 @@ pub type Cue =
   | getting    // "Get" moves things too, and says that its subject receives one.
   | expecting  // The subject of these verbs receives their object, and doesn't supply it.
   | taking
-  | stopping  // These verbs put a breach right, though they'd keep or grow a thing.
+  | stopping  // These verbs put a breach right, though they'd keep, grow or end a thing.
   | piercing  // These make a breach, and don't remove it.
   | ending    // "Put an end to" is a verb, and has no object called an end.
   | into
@@ -222,7 +222,7 @@ table cue_words(cue: Cue) -> Str {
   :getting      => "get"
   :expecting    => "expect receive deserve count rely depend"
   :taking       => "pull draw drew drawn dig dug gather harvest collect fetch extract subtract withdraw"
-  :stopping     => "seal close shut cork cap cover dam fill catch caught"
+  :stopping     => "seal close shut cork cap cover dam fill catch caught plug"
   :piercing     => """
     cut slash chop hack tear tore torn rip burn burnt smash break broke broken gnaw nibble wear eat
     """
