@@ -448,3 +448,9 @@ test "stopping Hessa's cistern when it's leaking restores her sleep" {
   expect page.contains("- Image: your cistern, put right.") and page.count("- Image:") == 2
   expect page.ends_with("It did this: Offer to prolong Hessa's sleep.")
 }
+
+test "being sorry to see Hessa's cistern drained only observes" {
+  page = said_in(12, :hessa, "I'm sorry to see your cistern drained")
+  expect page.contains("Meaning: something has happened to disturb your sleep.")
+  expect page.ends_with("None of it was what Hessa needed to hear.")
+}
