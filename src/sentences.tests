@@ -241,6 +241,41 @@ test "what somebody else has done is observed, and what I do or wish for isn't" 
   }
 }
 
+test "what I'm sorry to see is observed, and what I'd like to see or am sorry to do isn't" {
+  openings: List<(Text, Bool)> = [
+    ("I'm sorry to see", true),
+    ("I am so sorry to hear", true),
+    ("Sorry to find", true),
+    ("It's sad to see", true),
+    ("I was sad to learn", true),
+    ("I'd like to see", false),
+    ("I hope to find", false),
+    ("I'm going to see", false),
+  ]
+  states: List<(Text, Action)> = [
+    ("THING drained", :shrink),
+    ("THING is draining", :shrink),
+    ("that THING has been cut", :end),
+    ("THING gone", :end),
+    ("THING grow", :grow),
+    ("THING is big", :grow),
+  ]
+  thing = each(Thing.all)
+  for (opening, is_observation) in openings {
+    for (state, action) in states {
+      expect_read(Sentence {
+        text: "{opening} {state.replace("THING", "your {thing.name}")}",
+        images: [:figure(thing, Event { action, owner: :yours, is_observation })],
+      })
+    }
+  }
+
+  expect_read(Sentence {
+    text: "I'm sorry to cut your {thing.name}",
+    images: [:figure(thing, Event { action: :end, owner: :yours })],
+  })
+}
+
 test "to grow or stay small or gone is to be so" {
   thing = each(Thing.all)
   lessenings = spellings(:adjective(:shrink)) + ["smaller", "lighter", "thinner"]
