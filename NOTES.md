@@ -75,7 +75,8 @@
 - One image beside the point is allowed. With two, the remark is followed but meets no need, so that
   listing every thing doesn't work.
 - Observing that something is bad ("your knot is big") doesn't hurt. Nor does saying what somebody else
-  has done ("the storm broke your pipe") or what can't happen. Promising, wishing or forecasting it does.
+  has done ("the storm broke your pipe"), what can't happen, or what I'm "sorry to see". Promising,
+  wishing or forecasting it does.
 - A "no" after a whole statement only negates what follows it, as in "without delay", unless it's "no
   more" or the like. "I don't think", "I never said", "I won't tell you", "I refuse to" and "instead
   of" negate.

@@ -59,7 +59,11 @@ Gulls ate your loaf, so I'll bake you a loaf => sees shrink yours loaf, grow loa
 The gulls drank water from your cistern => sees shrink yours cistern
 I broke your pipe => end yours pipe
 Why don't you cut your coil => end yours coil
-I'm sorry to see your cistern drained => sees shrink yours cistern | misread as shrink yours cistern
+I'm sorry to see your cistern drained => sees shrink yours cistern
+I'm sorry to see your cistern drained, I'll fill it => sees shrink yours cistern, grow yours cistern
+I'm sorry to see the gulls on your cistern => sees yours cistern
+I'm sorry to hear you lost your coil => sees end yours coil
+I'm sorry to hear you are smooth => you smooth
 
 # What a no belongs to
 I'll fill your cistern without cutting your rope => grow yours cistern, not end yours rope

@@ -68,6 +68,16 @@ const set_phrases: List<(Text, Text)> = [
   // What can't happen is observed, and not wished.
   ("can not", "does not"),
   ("could not", "did not"),
+
+  // So is what I'm sorry to see.
+  ("sorry to see", "sorry. there is"),
+  ("sorry to hear", "sorry. there is"),
+  ("sorry to find", "sorry. there is"),
+  ("sorry to learn", "sorry. there is"),
+  ("sad to see", "sad. there is"),
+  ("sad to hear", "sad. there is"),
+  ("sad to find", "sad. there is"),
+  ("sad to learn", "sad. there is"),
 ]
 
 data Rewording { from: List<Text>, to: List<Text> }
