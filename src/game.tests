@@ -454,3 +454,14 @@ test "being sorry to see Hessa's cistern drained only observes" {
   expect page.contains("Meaning: something has happened to disturb your sleep.")
   expect page.ends_with("None of it was what Hessa needed to hear.")
 }
+
+test "forbidding a harm, or choosing a kindness over it, doesn't upset" {
+  ban = said_in(12, :ines, "Don't you dare cut your coil")
+  expect ban.contains("- Image: your coil, not done away with.")
+  expect ban.ends_with("It did this: Offer to strengthen Ines's hope.")
+
+  choice = said_in(12, :hessa, "I'd rather fill your cistern than drain it")
+  expect choice.contains("- Image: your cistern, made bigger.")
+  expect choice.contains("- Image: your cistern, not made smaller.")
+  expect choice.ends_with("It did this: Offer to prolong Hessa's sleep.")
+}
