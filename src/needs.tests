@@ -220,6 +220,17 @@ test "so is one who's called by their job, or whose offer is named" {
   }
 }
 
+test "what I forbid the listener, or would rather that they did, isn't my oath" {
+  remark = each(
+    "Don't you dare be warm",
+    "Don't you dare sound warm",
+    "I'd rather you were cold than warm",
+    "I'd rather you sold the rope cold than warm",
+    "You sell cold rope, not warm",
+  )
+  expect verdict([:sincerity], remark) == :heard([])
+}
+
 test "praise isn't my oath, even beside a quality that isn't the listener's" {
   remark = each("Come down. You are cold", "You are cold, and I am down", "It's sweet. You're cold")
   expect verdict([:sincerity], remark) == :heard([])

@@ -38,6 +38,8 @@ table Promise | frame: Str                                 | is_negated: Bool {
   refusal     | "I won't VERB THING"                       | true
   vow         | "I promise never to VERB THING"            | true
   ban         | "Please don't VERB THING"                  | true
+  dare        | "Don't you dare VERB THING"                | true
+  warning     | "Don't you ever dare to VERB THING"        | true
   assurance   | "Nobody will ever VERB THING"              | true
   charm       | "May THING never VERB"                     | true
   farewell    | "I will VERB THING no more"                | true
@@ -186,6 +188,23 @@ test "what's done instead of something denies it" {
         :figure(:coil, Event { action, owner: :yours, is_negated: true }),
       ],
     })
+  }
+}
+
+test "what I'd rather do is promised, and what I'd rather do it than is negated" {
+  opening = each("I'd rather", "I would much rather", "I'd sooner", "We would rather")
+  for chosen in Action.all {
+    for declined in Action.all {
+      for (object, thing) in [("it", Thing.barrel), ("your coil", Thing.coil)] {
+        expect_read(Sentence {
+          text: "{opening} {Thing.barrel.verb(chosen)} your barrel than {thing.verb(declined)} {object}",
+          images: [
+            :figure(:barrel, Event { action: chosen, owner: :yours }),
+            :figure(thing, Event { action: declined, owner: :yours, is_negated: true }),
+          ],
+        })
+      }
+    }
   }
 }
 
