@@ -78,8 +78,8 @@
   has done ("the storm broke your pipe"), what can't happen, or what I'm "sorry to see". Promising,
   wishing or forecasting it does.
 - A "no" after a whole statement only negates what follows it, as in "without delay", unless it's "no
-  more" or the like. "I don't think", "I never said", "I won't tell you", "I refuse to" and "instead
-  of" negate.
+  more" or the like. "I don't think", "I never said", "I won't tell you", "I refuse to", "don't you
+  dare", "instead of" and the "than" of "I'd rather" negate.
 - A dash ends a clause, as a full stop does. An aside between commas or dashes is passed over.
 - One verb serves every thing in "may your coil and spool grow".
 - To "grow smaller" or be "lighter" is to shrink, even for a lamp. To "take a share of" is to share.

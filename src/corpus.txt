@@ -76,8 +76,11 @@ I'll give you a rough deal with no tricks => rough
 It's a rough deal not a smooth one => rough, not smooth
 A smooth word never passes my lips => not smooth
 Isn't it down? => down
-Don't you dare cut your coil => not end yours coil | misread as end yours coil
-I'd rather fill your cistern than drain it => grow yours cistern, not shrink yours cistern | misread as grow yours cistern, shrink yours cistern
+Don't you dare cut your coil => not end yours coil
+I'd rather fill your cistern than drain it => grow yours cistern, not shrink yours cistern
+I'd rather die than cut your coil => not end yours coil
+I'd rather be rough than smooth => rough, not smooth
+I'd rather fill your cistern. Your coil is longer than my coil => grow yours cistern, sees grow yours coil, mine coil
 I won't tell you my offer is rough => not rough
 I won't tell you everything is rough => not rough
 I can't tell you how gladly I'll fill your cistern => grow yours cistern

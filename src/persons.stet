@@ -175,7 +175,10 @@ fn Thread.cross(edit self, link: Link, rest: [Token]) {
       and after_next?.word is some(:quality(_) | :negation))
     or (next?.word == :pronoun and @subject == :listeners_thing)
     or (@focus == :described and is_verbless(rest))
-  is_held = @focus == :described or (@focus == :named and link != :pause and not @has_thing)
+
+  // A thing lets go of the listener, except before the "not" of "you sell rough rope, not smooth".
+  is_let_go = @has_thing and next?.word != :negation
+  is_held = @focus == :described or (@focus == :named and link != :pause and not is_let_go)
   self = if continues and is_held {
     Thread { subject: @subject, focus: :named }
   } else {

@@ -57,6 +57,8 @@ const set_phrases: List<(Text, Text)> = [
   ("nobody you know", "nobody"),
   ("refuse to", "will not"),
   ("would hate to", "would not"),
+  ("do not you dare", "you must not"),
+  ("do not you ever dare", "you must not"),
   ("instead of", ", not"),
   ("rather than", ", not"),
 
@@ -95,6 +97,30 @@ pub fn spell_out(line: Str) -> List<Text> {
     } else {
       spellings.push(words[at])
       at += 1
+    }
+  }
+
+  negate_alternatives(spellings)
+}
+
+// Makes "than" negate what follows it, in "I would rather fill it than drain it".
+fn negate_alternatives(words: [Text]) -> List<Text> {
+  var spellings = List<Text>(), has_would = false, is_choosing = false
+  for word in words {
+    if is_choosing and word == "than" {
+      spellings.extend([",", "not"])
+    } else {
+      spellings.push(word)
+    }
+
+    match word {
+      "would" => has_would = true
+      "rather" | "sooner" => is_choosing = has_would
+      "than" | "." | ";" | "!" | "?" => {
+        has_would = false
+        is_choosing = false
+      }
+      else => {}
     }
   }
 
