@@ -465,3 +465,9 @@ test "forbidding a harm, or choosing a kindness over it, doesn't upset" {
   expect choice.contains("- Image: your cistern, not made smaller.")
   expect choice.ends_with("It did this: Offer to prolong Hessa's sleep.")
 }
+
+test "cutting Odo a slice of my slack is an invitation" {
+  page = said_in(12, :odo, "I'll cut you a slice of my slack")
+  expect page.contains("- Image: my slack, shared.") and page.count("- Image:") == 1
+  expect page.ends_with("It did this: Invite Odo to share your laughter.")
+}
