@@ -357,6 +357,20 @@ test "to take a share of a thing shares it, whoever's it is" {
   }
 }
 
+test "to cut somebody an amount of a thing shares it, whatever the verb for cutting" {
+  amount = each("a slice", "a big piece", "a bit", "a length", "some", "half", "off a little")
+  verbs = spellings(:verb(:end)) + spellings(:verb(:shrink))
+  for at, verb in verbs {
+    thing = Thing.all[at % Thing.all.size]
+    for (person, owner) in [("you", Owner.mine), ("me", Owner.yours)] {
+      for promise in [Promise.bare, :future, :plea, :refusal] {
+        serving = "{verb} {person} {amount} of"
+        expect_read(promise.worded(serving, thing.name, thing, :share, owner))
+      }
+    }
+  }
+}
+
 const reassurances: List<Text> = [
   "_ without delay",
   "_ in no time",
