@@ -105,7 +105,9 @@ I'll join a pipe from my cistern to your barrel => share pipe, mine cistern, you
 I'll bring you bread from my oven => grow yours loaf, mine oven
 Let me take a piece of your knot => shrink yours knot
 Share this slack of mine => share mine slack
-I'll cut you a slice of my loaf => share mine loaf | misread as end mine loaf
+I'll cut you a slice of my loaf => share mine loaf
+I'll cut a slice of my loaf for you => share mine loaf | misread as end mine loaf
+I'll rid you of your knot => end yours knot
 Let me carry your knot => share yours knot
 
 # Idioms from home, and safety

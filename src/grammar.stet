@@ -8,6 +8,7 @@ import ./lists { join_subjects }
 import ./objects { settle_objects }
 import ./persons { attribute_qualities }
 import ./reports { mark_reports }
+import ./shares { mark_shares }
 import ./trades { Action }
 import ./vocabulary { Contents, Helper, Link, Noun, Word, read_tokens }
 
@@ -37,7 +38,7 @@ type Context {
 // Returns each different image in the line, in order.
 pub fn find_images(line: Str) -> List<Image> {
   var found = Set<Image>(), context = Context {}
-  tokens = attribute_qualities(settle_objects(drop_asides(read_tokens(line))))
+  tokens = attribute_qualities(settle_objects(mark_shares(drop_asides(read_tokens(line)))))
   words = join_subjects(mark_reports(tokens))
   for clause in split_clauses(words) { found.extend(read_clause(clause, edit context)) }
 
