@@ -471,3 +471,9 @@ test "cutting Odo a slice of my slack is an invitation" {
   expect page.contains("- Image: my slack, shared.") and page.count("- Image:") == 1
   expect page.ends_with("It did this: Invite Odo to share your laughter.")
 }
+
+test "liking Wren's drip doesn't ask for a share" {
+  page = said_in(12, :wren, "I like your drip")
+  expect page.contains("- Image: your drip. Meaning: your meals.")
+  expect page.ends_with("None of it was what Wren needed to hear.")
+}
