@@ -371,6 +371,36 @@ test "to cut somebody an amount of a thing shares it, whatever the verb for cutt
   }
 }
 
+test "to like a thing only mentions it, and to say that one would like it shares it" {
+  frames: List<(Text, Action?)> = [
+    ("I like", none),
+    ("I really do like", none),
+    ("We don't like", none),
+    ("Do you like", none),
+    ("I hope you like", none),
+    ("I would say that I like", none),
+    ("It looks like", none),
+    ("I'd like", some(:share)),
+    ("I would very much like", some(:share)),
+    ("I should like", some(:share)),
+    ("Would you like", some(:share)),
+    ("Wouldn't you like", some(:share)),
+  ]
+  thing = each(Thing.all)
+  for (frame, action) in frames {
+    for owner in ["my", "your", "our"] {
+      line = "{frame} {owner} {thing.name}"
+      actions = find_images(line).filter_map(image => if image is :figure(seen, event) {
+        (seen, event.action)
+      } else {
+        none
+      })
+
+      expect (line, actions) == (line, [(thing, action)])
+    }
+  }
+}
+
 const reassurances: List<Text> = [
   "_ without delay",
   "_ in no time",
