@@ -83,7 +83,7 @@
 - A dash ends a clause, as a full stop does. An aside between commas or dashes is passed over.
 - One verb serves every thing in "may your coil and spool grow".
 - To "grow smaller" or be "lighter" is to shrink, even for a lamp. To "take a share of" or
-  "cut you a slice of" is to share.
+  "cut you a slice of" is to share. "I'd like your drip" asks for a share, and "I like it" doesn't.
 - A line that begins with "ask", "what is" or "what's" is a question. One that begins with "go", "see",
   "visit" or "talk" and ends with a name is a visit, unless it has an image other than a direction.
 - An expression is new if neither the town's stock sayings nor an earlier success of yours does the

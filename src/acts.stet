@@ -300,7 +300,7 @@ fn first_phrase(object: [Token]) -> List<Token> {
     may_begin = phrase.is_empty() or phrase.last()?.word is some(:of | :portion)
     if is_part or (is_determiner and may_begin) {
       phrase.push(token)
-    } else if token.word == :desire or not (phrase.is_empty() or is_new_item) {
+    } else if token.word is :desire | :liking or not (phrase.is_empty() or is_new_item) {
       break
     }
   }

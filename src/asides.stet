@@ -25,7 +25,7 @@ fn aside_size(before: [Token], rest: [Token]) -> Size? {
 
   next = try rest.get(last + 1)
   is_interrupted = match next.word {
-    :copula | :desire | :intention if next.cue != :bare_be => ends_with_subject(before)
+    :copula | :desire | :liking | :intention if next.cue != :bare_be => ends_with_subject(before)
     :verb(_) | :give | :grab | :helper(_) | :adjective(_) | :quality(_) =>
       ends_with_auxiliary(before)
     else => false

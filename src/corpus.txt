@@ -108,6 +108,8 @@ Share this slack of mine => share mine slack
 I'll cut you a slice of my loaf => share mine loaf
 I'll cut a slice of my loaf for you => share mine loaf | misread as end mine loaf
 I'll rid you of your knot => end yours knot
+I like your big knot => sees grow yours knot
+I'll mend your pipe and I like your drip => mend yours pipe, sees yours drip
 Let me carry your knot => share yours knot
 
 # Idioms from home, and safety

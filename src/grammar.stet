@@ -144,8 +144,9 @@ fn read_clause(clause: Clause, edit context: Context) -> List<Image> {
   words = clause.words
   is_linked = clause.link != :pause
   is_negated = has_negation(words) or (clause.link == :either and context.is_negated)
-  is_wish = words.has(:intention) or (is_linked and context.is_wish and not words.has(:copula))
   verb_at = find_main_verb(words)
+  is_statement = words.has(:copula) or (words.has(:liking) and verb_at is none)
+  is_wish = words.has(:intention) or (is_linked and context.is_wish and not is_statement)
   mentions = find_mentions(words)
   subject = choose_subject(mentions, verb_at) else resolve_pronoun(words, verb_at, context)
 
@@ -373,7 +374,7 @@ fn read_event(words: [Word], subject: Mention, verb_at: Size?, is_negated: Bool)
 
   is_acted_on =
     helper is not none or (verb_at is some(at) and at < subject.at) or event.action == :share
-  is_stated = words.has(:copula) or words.has(:desire) or verb_at is not none
+  is_stated = words.any(word => word is :copula | :desire | :liking) or verb_at is not none
   event.is_observation = is_stated and not is_acted_on
   event
 }

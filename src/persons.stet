@@ -93,10 +93,10 @@ fn claims_earlier_quality(tokens: [Token], at: Size) -> Bool {
   }
 
   ends_clause(tokens, next) and match before?.word {
-    some(:copula) => is_thing                         // "rough is your word"
-    some(:of) => tokens[at].word != :listener         // "that rough offer of yours"
-    some(:negation) => is_copula(tokens.get(at - 2))  // "rough, aren't you"
-    some(:desire) => before?.cue == :wanting          // "a rough man like you"
+    some(:copula) => is_thing                           // "rough is your word"
+    some(:of) => tokens[at].word != :listener           // "that rough offer of yours"
+    some(:negation) => is_copula(tokens.get(at - 2))    // "rough, aren't you"
+    some(:desire | :liking) => before?.cue == :wanting  // "a rough man like you"
     // "Rough is the word for you".
     some(:exchange) => is_copula(tokens.get(at - 4)) and is_quality(tokens.get(at - 5))
     else => false

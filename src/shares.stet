@@ -5,8 +5,22 @@ import ./vocabulary { Token }
 pub fn mark_shares(tokens: [Token]) -> List<Token> {
   List.filled_by(tokens.size, at => {
     token = tokens[at]
-    if is_serving(tokens[at..]) { Token { word: :verb(:share), form: token.form } } else { token }
+    if is_serving(tokens[at..]) { return Token { word: :verb(:share), form: token.form } }
+    if token.word == :liking and ends_with_would(tokens[..at]) {
+      return Token { ..token, word: :desire }
+    }
+
+    token
   })
+}
+
+// Says whether the tokens end as "I would very much" or "would you" does.
+fn ends_with_would(tokens: [Token]) -> Bool {
+  last = tokens.last_where(
+    token => token.word is not (:speaker | :listener | :negation | :unknown)
+      and token.cue != :filler
+  )
+  last?.cue == :would
 }
 
 // Says whether the tokens begin as "cut you a slice of" does.

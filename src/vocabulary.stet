@@ -29,6 +29,7 @@ pub type Word =
   | together
   | portion  // "Half of my loaf" and "come into my garden" share a thing without a verb for it.
   | desire
+  | liking  // shares.stet makes this a desire in "I would like".
   | exchange
   | alongside
   | of
@@ -87,6 +88,7 @@ pub type Cue =
   | apostrophe_s
   | bare_do
   | letting
+  | would
   | there
   | bare_be
   | singular_be
@@ -185,7 +187,8 @@ fn other_words() -> List<(Word, Str)> {
     (:particle, "off out"),
     (:together, "together between"),
     (:portion, "half piece portion peek glimpse come enter step sit invite"),
-    (:desire, "want need have like beg buy"),
+    (:desire, "want need have beg buy"),
+    (:liking, "like"),
     (:exchange, "for"),
     (:alongside, "with"),
     (:of, "of"),
@@ -253,6 +256,7 @@ table cue_words(cue: Cue) -> Str {
   :apostrophe_s => "'s"
   :bare_do      => "do"
   :letting      => "let"
+  :would        => "would should"
   :there        => "there"
   :bare_be      => "be"
   :singular_be  => "is was"
