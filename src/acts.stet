@@ -15,6 +15,7 @@ pub data Act {
   is_owned: Bool,
   is_away: Bool,            // as in "throw out the bread"
   is_absent: Bool,          // as in "no water"
+  may_be_part: Bool,        // It's not a trouble or an idea, nor an "it" that could be one.
   is_routed: Bool = false,  // It goes from one thing to another.
 }
 
@@ -38,7 +39,21 @@ pub fn Act.effect_on(self, holder: Thing, place: Place) -> Effect? {
     :thing | :water | :amount => Effect { contents: :own_stuff, action: try @change_to(place) }
     :breach | :mess if @cures(place) => Effect { contents: :trouble, action: :mend }
     :breach | :mess if is_undecided => Effect { contents: :trouble }
+    :unknown if @kindness_to(place) is some(action) => Effect { contents: :part, action }
     :breach | :mess | :unknown => Effect { contents: :unknown }
+  }
+}
+
+// Returns what the verb does, if it adds, mends or shares an unknown object to, on or in the thing.
+fn Act.kindness_to(self, place: Place) -> Action? {
+  verb = try @verb
+  if not @may_be_part or @is_away or place.direction is not some(:into | :within) { return none }
+
+  match verb.word {
+    :verb(:grow) if verb.cue == :putting => :grow
+    :verb(:mend) => :mend
+    :verb(:share) if not moves(verb) => :share  // To pour oil on an ember shares nothing.
+    else => none
   }
 }
 
@@ -205,6 +220,7 @@ fn read_object(object: [Token], start: Size, verb: Token?) -> Act? {
     is_owned: phrase.any(token => token.word is :possessive(_)),
     is_away: object.any(is_particle),
     is_absent: object.any(token => token.word == :absence),
+    may_be_part: not object.any(token => is_trouble(token) or token.word is :plain(_) | :pronoun),
   }
 }
 

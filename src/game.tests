@@ -477,3 +477,14 @@ test "liking Wren's drip doesn't ask for a share" {
   expect page.contains("- Image: your drip. Meaning: your meals.")
   expect page.ends_with("None of it was what Wren needed to hear.")
 }
+
+test "adding, mending or sharing something unknown counts for the thing, unless it's a trouble" {
+  expect said_in(12, :hessa, "I'll fix the lid on your cistern")
+    .ends_with("It did this: Offer to prolong Hessa's sleep.")
+  expect said_in(12, :ines, "I'll add a loop to your coil")
+    .ends_with("It did this: Offer to strengthen Ines's hope.")
+  expect said_in(12, :odo, "Share a moment in my slack")
+    .ends_with("It did this: Invite Odo to share your laughter.")
+  expect said_in(12, :hessa, "I'll add mud to your cistern")
+    .contains("- Image: your cistern. Meaning: your sleep.")
+}

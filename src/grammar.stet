@@ -209,6 +209,8 @@ fn effect_through(words: [Word], subject: Mention, verb_at: Size?, action: Actio
     return if contents == :trouble { :mend } else { none }
   }
 
+  if contents == :part { return action }
+
   // "It" may be the thing, in "clear the mud from your cistern and fill it".
   if find_contents(words) is none or (action == :share and words.has(:together)) { return action }
   if contents == :trouble {

@@ -1,5 +1,6 @@
 import ./fixtures { brief }
 import ./phrasing { possessive }
+import ./topics { Idea }
 import ./trades { Thing, Trade }
 
 test "a verb acts on its object, or else on its subject" {
@@ -302,16 +303,51 @@ const unknown_objects: List<Text> = [
   "them",
 ]
 
-test "whatever the verb, a thing that holds an unknown object is only mentioned" {
+// These are a trouble or an idea, or may be.
+const never_parts: List<Text> = ["the mud crabs", "your grief", "them"]
+
+test "a thing that holds an unknown object is only mentioned, unless that's added, mended or shared" {
   thing = each(Thing.all)
-  verbs = Action.all.map(action => thing.verb(action)) + "throw put take stop keep".words().list()
-  for verb in verbs {
+  kindnesses: List<(Text, Action?)> = [
+    ("add", some(:grow)),
+    (thing.verb(:mend), some(:mend)),
+    (thing.verb(:share), some(:share)),
+  ]
+  others = [Action.grow, :shrink, :keep, :end].map(action => thing.verb(action))
+    + "throw put take stop keep pour carry plant".words().list()
+  for (verb, action) in kindnesses + others.map(verb => ("{verb}", none)) {
     for object in unknown_objects + ["the {thing.name} mites"] {
       for preposition in ["in", "on", "to", "from", "off", "out of", "away from", "around"] {
-        expect_effect("{verb} {object} {preposition}", thing, none)
+        counts = preposition is "in" | "on" | "to" and not never_parts.has(object)
+        expect_effect("{verb} {object} {preposition}", thing, if counts { action } else { none })
       }
     }
   }
+}
+
+test "to add a trouble or an idea by name only mentions the thing" {
+  thing = each(Thing.coil, Thing.cistern)
+  for trouble in "mud,a leak,some weeds,a bucket of dirt,dust and stones,stones and mud".split(
+    ','
+  ) {
+    expect brief("I'll add {trouble} to your {thing.name}") == "yours {thing.name}"
+  }
+
+  for idea in Idea.all {
+    for measure in ["", "some ", "more ", "your ", "a bit of "] {
+      expect_effect("add {measure}{idea.name} to", thing, none)
+      expect_effect("share {measure}{idea.name} in", thing, none)
+    }
+  }
+}
+
+test "what's added to a thing is no image, and may be a later it" {
+  expect brief("Your coil! I'll add a loop to it") == "yours coil, grow yours coil"
+  expect brief("I'll add a loop to your coil and spool") == "grow yours coil, grow yours spool"
+  expect brief("I'll add a loop to your coil and then cut it") == "grow yours coil, yours coil"
+  expect brief("I'll take mud from my barrel and add it to your cistern")
+    == "mend mine barrel, yours cistern"
+  expect brief("I'll add water to your ember") == "yours ember"
 }
 
 test "what's done to an unknown object never harms the thing where it is" (

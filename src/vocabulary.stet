@@ -55,7 +55,11 @@ pub type Word =
   | unknown
 
 // What a sentence has in a thing, or moves in or out of it.
-pub type Contents = own_stuff | trouble | unknown
+pub type Contents =
+  | own_stuff
+  | trouble
+  | unknown
+  | part  // It's unknown too, but to add, mend or share it does the same to the thing.
 
 // What a word does in a phrase such as "pour water into", apart from anything that it does alone.
 pub type Cue =
@@ -89,6 +93,7 @@ pub type Cue =
   | bare_do
   | letting
   | would
+  | hoping
   | there
   | bare_be
   | singular_be
@@ -257,6 +262,7 @@ table cue_words(cue: Cue) -> Str {
   :bare_do      => "do"
   :letting      => "let"
   :would        => "would should"
+  :hoping       => "hope"
   :there        => "there"
   :bare_be      => "be"
   :singular_be  => "is was"
@@ -314,8 +320,17 @@ pub fn read_tokens(line: Str) -> List<Token> {
     .map(spelling => Token { ..look_up(spelling), form: form_of(spelling) }))
   List.filled_by(tokens.size, at => {
     word = in_context(tokens.get(at - 1)?.word, tokens[at].word, tokens.get(at + 1)?.word)
+    if names_hope(tokens, at) { return Token { word: :plain(:hope) } }
     Token { ..tokens[at], word: linking_verb(tokens, at) else word }
   })
+}
+
+// "Hope" wishes nothing in "add some hope to".
+fn names_hope(tokens: [Token], at: Size) -> Bool {
+  tokens[at].cue == :hoping
+    and tokens.get(at - 1)?.word is some(:verb(_) | :article | :possessive(_) | :adjective(_) | :of)
+    and tokens.get(at + 1)?.cue is some(:into | :within)
+    and tokens.get(at + 2)?.word is some(:article | :possessive(_) | :pronoun | :noun(_))
 }
 
 // If the word here is "grow" or "stay" before a word such as "smaller" or "away", returns the verb
