@@ -1,4 +1,5 @@
 // Reads the verb and object that come before a place, and says what they do to the thing there.
+import ./images { Owner }
 import ./places { Place, is_particle, is_preposition }
 import ./trades { Action, Thing }
 import ./vocabulary { Contents, Cue, Token }
@@ -13,10 +14,11 @@ pub data Act {
   head: Head,
   things: Set<Thing>,  // all that the object names, as in "a loaf of bread"
   is_owned: Bool,
-  is_away: Bool,            // as in "throw out the bread"
-  is_absent: Bool,          // as in "no water"
-  may_be_part: Bool,        // It's not a trouble or an idea, nor an "it" that could be one.
-  is_routed: Bool = false,  // It goes from one thing to another.
+  is_away: Bool,               // as in "throw out the bread"
+  is_absent: Bool,             // as in "no water"
+  may_be_part: Bool,           // It's not a trouble or an idea, nor an "it" that could be one.
+  is_passed_on: Bool = false,  // as in "and add it to"
+  is_routed: Bool = false,     // It goes from one thing to another.
 }
 
 // What an act comes to, for the thing in its place. With no action, the grammar has to decide.
@@ -36,12 +38,19 @@ pub fn Act.effect_on(self, holder: Thing, place: Place) -> Effect? {
   match @head {
     :water if not has_water => Effect { contents: :unknown }
     :water if @opposes_flow(place) => Effect { contents: :unknown }
+    :amount if @host_at(place) is some(host) => Effect { contents: :helping(host), action: :shrink }
     :thing | :water | :amount => Effect { contents: :own_stuff, action: try @change_to(place) }
     :breach | :mess if @cures(place) => Effect { contents: :trouble, action: :mend }
     :breach | :mess if is_undecided => Effect { contents: :trouble }
     :unknown if @kindness_to(place) is some(action) => Effect { contents: :part, action }
     :breach | :mess | :unknown => Effect { contents: :unknown }
   }
+}
+
+// Returns whose thing would be shared, if the act invites or asks somebody to take from it.
+fn Act.host_at(self, place: Place) -> Owner? {
+  is_from = place.direction == :out_of and not place.has_particle and not @is_away
+  if is_from and not (@is_absent or @is_routed or @is_passed_on) { (try @verb).host } else { none }
 }
 
 // Returns what the verb does, if it adds, mends or shares an unknown object to, on or in the thing.

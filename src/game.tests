@@ -488,3 +488,12 @@ test "adding, mending or sharing something unknown counts for the thing, unless 
   expect said_in(12, :hessa, "I'll add mud to your cistern")
     .contains("- Image: your cistern. Meaning: your sleep.")
 }
+
+test "inviting Odo to take a little, or asking Wren for a little, shares it" {
+  expect said_in(12, :odo, "Take a little from my slack")
+    .ends_with("It did this: Invite Odo to share your laughter.")
+  expect said_in(12, :wren, "May I take a little from your drip?")
+    .ends_with("It did this: Ask for a share of Wren's meals.")
+  expect said_in(12, :wren, "I'll take a little from your drip")
+    .ends_with("Once Wren was upset, nothing else in it could help.")
+}

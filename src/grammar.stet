@@ -201,7 +201,8 @@ fn read_clause(clause: Clause, edit context: Context) -> List<Image> {
 // What happens to a thing's contents isn't what happens to the thing.
 fn effect_through(words: [Word], subject: Mention, verb_at: Size?, action: Action) -> Action? {
   contents = subject.contents else return action
-  if contents == :own_stuff {
+  if contents == :helping(subject.owner) and words.has(:holder(contents)) { return :share }
+  if contents is :own_stuff | :helping(_) {
     return if action == :end { :shrink } else { action }
   }
 

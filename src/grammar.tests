@@ -204,6 +204,79 @@ test "whatever its own stuff, or an amount, is taken out of is what shrinks" {
   }
 }
 
+// Each has whose thing it shares, if it comes before "take a little from".
+const ways_to_take: List<(Text, Owner?)> = [
+  ("", some(:mine)),
+  ("Please", some(:mine)),
+  ("Do", some(:mine)),
+  ("Come and", some(:mine)),
+  ("Sit with me and", some(:mine)),
+  ("Odo, just", some(:mine)),
+  ("You can", some(:mine)),
+  ("Won't you", some(:mine)),
+  ("Why not", some(:mine)),
+  ("Why don't you", some(:mine)),
+  ("Would you like to", some(:mine)),
+  ("I invite you to", some(:mine)),
+  ("I'll let you", some(:mine)),
+  ("May I", some(:yours)),
+  ("Could I please", some(:yours)),
+  ("Can't we", some(:yours)),
+  ("May I come in and", some(:yours)),
+  ("Will you let me", some(:yours)),
+  ("I'd like to", some(:yours)),
+  ("I want to", some(:yours)),
+  ("I'll", none),
+  ("I", none),
+  ("I promise I will", none),
+  ("I'll come and", none),
+  ("I'll sit down, and", none),
+  ("You always", none),
+  ("The gulls will", none),
+  ("The gulls come and", none),
+  ("Don't", none),
+  ("You must not", none),
+  ("I won't let you", none),
+  ("I don't want to", none),
+]
+
+test "an amount is shared if I invite you to take it from mine, or ask to take it from yours" {
+  (opening, host) = each(ways_to_take)
+  for thing in Thing.all {
+    for amount in ["a little", "some", "half", "a tiny bit", "a slice"] {
+      for owner in Owner.all {
+        for preposition in ["from", "off", "out of", "away from"] {
+          line = "{opening} take {amount} {preposition} {possessive(owner)} {thing.name}"
+          action: Action = if owner == host and preposition == "from" { :share } else { :shrink }
+          expect actions_in(line) == (line, [action])
+        }
+      }
+    }
+  }
+}
+
+test "what's taken by invitation still shrinks the thing if it's moved, or isn't a bare amount" {
+  expect brief(
+    each(
+      "Take a little from my slack to your coil",
+      "Take a little from my slack and add it to your coil",
+      "Take some from my slack. Put it on your coil",
+    )
+  ) == "shrink mine slack, grow yours coil"
+  expect brief("May I take some from your drip into my barrel?")
+    == "shrink yours drip, grow mine barrel"
+  expect brief(each("Take some rope from my slack", "Cut a little from my slack"))
+    == "shrink mine slack"
+  expect brief("Take no more from my slack") == "not shrink mine slack"
+}
+
+test "an invitation to take a little, in other words" {
+  expect brief("I love your drip. May I take a little from it?") == "yours drip, share yours drip"
+  expect brief("Take a little from this slack of mine") == "share mine slack"
+  expect brief("Take some from my slack and from my coil") == "share mine slack, share mine coil"
+  expect brief("Take a little from my slack and burn it") == "share mine slack, shrink mine slack"
+}
+
 test "taking stuff out, in other words" {
   expect brief("I'll prise some wax out of your comb") == "end wax, yours comb"
   expect brief("I'll prise some honey out of your comb") == "shrink yours comb"

@@ -24,7 +24,7 @@ pub fn settle_objects(line: [Token]) -> List<Token> {
     }
 
     is_further_place = continued is not none
-    act = continued else begin_act(act, lead, place, next)
+    act = continued else begin_act(act, lead, place, next, tokens)
 
     if act is some(current) {
       phrase = tokens[done..place.name_start]
@@ -87,8 +87,15 @@ fn carry_on(earlier: Act, previous: Place?, lead: [Token], place: Place, after: 
   if is_parallel and earlier.is_of_stuff() { earlier.with_next_object(lead) } else { none }
 }
 
-fn begin_act(earlier: Act?, lead: [Token], place: Place, next: Place?) -> Act? {
-  act = Act { ..try read_act(lead, place), is_routed: is_route(place, next) }
+fn begin_act(earlier: Act?, lead: [Token], place: Place, next: Place?, tokens: [Token]) -> Act? {
+  act = Act {
+    ..try read_act(lead, place),
+    is_routed: is_route(place, next),
+    is_passed_on: next is some(other)
+      and other.direction is some(:into | :within)
+      and tokens[other.start - 1].word == :pronoun,
+  }
+
   if earlier is some(last) { last.with_next_verb(act, lead) } else { act }
 }
 

@@ -1,17 +1,68 @@
 // Tells the wordings that offer or ask for a share of a thing from those that only look like them.
+import ./images { Owner }
 import ./places { is_particle }
 import ./vocabulary { Token }
 
+// The words before a clause's verb that say who acts, and in what mood, such as "won't you please".
+type Opening { tokens: List<Token> = [], is_over: Bool = false }
+
 pub fn mark_shares(tokens: [Token]) -> List<Token> {
-  List.filled_by(tokens.size, at => {
-    token = tokens[at]
-    if is_serving(tokens[at..]) { return Token { word: :verb(:share), form: token.form } }
-    if token.word == :liking and ends_with_would(tokens[..at]) {
-      return Token { ..token, word: :desire }
+  var marked = List<Token>(), opening = Opening {}
+  for at, token in tokens {
+    if is_serving(tokens[at..]) {
+      marked.push(Token { word: :verb(:share), form: token.form })
+    } else if token.word == :liking and ends_with_would(tokens[..at]) {
+      marked.push(Token { ..token, word: :desire })
+    } else if token.word == :grab and token.form == :base and not opening.is_over {
+      marked.push(Token { ..token, host: opening.host() })
+    } else {
+      marked.push(token)
     }
 
-    token
-  })
+    opening.follow(token, tokens.get(at + 1))
+  }
+
+  marked
+}
+
+fn Opening.follow(edit self, token: Token, next: Token?) {
+  if token.cue == :filler { return }
+
+  if token.word is :link(link) {
+    // An opening serves the next verb too, in "may I come in and take".
+    is_kept = if token.cue == :comma { next?.word is some(:link(_)) } else { next?.word == :grab }
+    if link == :pause or not is_kept { @tokens.clear() }
+    @is_over = false
+  } else if not @is_over {
+    is_auxiliary = token.cue == :bare_do or (token.word == :unknown and next?.word == :negation)
+    is_part = token.word is :speaker | :listener | :intention | :negation | :why | :portion
+      or token.cue == :wanting
+    if is_part or token.word is :article | :possessive(_) { @tokens.push(token) }
+    @is_over = not (is_part or is_auxiliary)
+  }
+}
+
+// Returns whose thing may be taken from, if the opening invites the listener or asks leave of them.
+fn Opening.host(self) -> Owner? {
+  words = @tokens.map(token => token.word)
+  if words.any(word => word is :article | :possessive(_)) { return none }  // "The gulls"
+
+  // "Won't you" and "why not" refuse nothing.
+  if words.find_last_where(word => word == :negation) is some(at)
+      and words.get(at + 1) is not some(:speaker | :listener)
+      and words.get(at - 1) != :why {
+    return none
+  }
+
+  taker_at = words.find_last_where(word => word is :speaker | :listener) else return Owner.mine
+  if words[taker_at] == :listener {
+    return if words.size > 1 { :mine } else { none }
+  }
+
+  // It's "may I" or "I want to", but not "I will" or "I hope I".
+  is_question =
+    words.get(taker_at - 1) is some(:intention | :negation) and not words[..taker_at].has(:speaker)
+  if is_question or @tokens[taker_at..].any(token => token.cue == :wanting) { :yours } else { none }
 }
 
 // Says whether the tokens end as "I would very much" or "would you" does.

@@ -57,6 +57,7 @@ pub type Word =
 // What a sentence has in a thing, or moves in or out of it.
 pub type Contents =
   | own_stuff
+  | helping(Owner)  // an amount of its own stuff, which is shared if the thing has this owner
   | trouble
   | unknown
   | part  // It's unknown too, but to add, mend or share it does the same to the thing.
@@ -100,7 +101,13 @@ pub type Cue =
   | plural_be
   | filler  // These words change nothing, and are never an object.
 
-pub data Token { word: Word, cue: Cue? = none, form: Form = :base }
+pub data Token {
+  word: Word,
+  cue: Cue? = none,
+  form: Form = :base,
+  // shares.stet makes this mine for "please take", and yours for "may I take".
+  host: Owner? = none,
+}
 
 // Lists the verbs that have an action, besides those that residents use of some thing.
 table other_verbs(action: Action) -> Str {
