@@ -212,6 +212,7 @@ const ways_to_take: List<(Text, Owner?)> = [
   ("Come and", some(:mine)),
   ("Sit with me and", some(:mine)),
   ("Odo, just", some(:mine)),
+  ("I'm here so", some(:mine)),
   ("You can", some(:mine)),
   ("Won't you", some(:mine)),
   ("Why not", some(:mine)),
@@ -231,6 +232,7 @@ const ways_to_take: List<(Text, Owner?)> = [
   ("I promise I will", none),
   ("I'll come and", none),
   ("I'll sit down, and", none),
+  ("I'll rest and come and just", none),
   ("You always", none),
   ("The gulls will", none),
   ("The gulls come and", none),

@@ -4,48 +4,61 @@ import ./places { is_particle }
 import ./vocabulary { Token }
 
 // The words before a clause's verb that say who acts, and in what mood, such as "won't you please".
-type Opening { tokens: List<Token> = [], is_over: Bool = false }
+type Opening {
+  tokens: List<Token> = [],
+  is_over: Bool = false,
+  host: Owner? = :mine,  // With no such words, it's a command, and so an invitation.
+}
 
 pub fn mark_shares(tokens: [Token]) -> List<Token> {
   var marked = List<Token>(), opening = Opening {}
   for at, token in tokens {
+    was_open = not opening.is_over
+    opening.follow(token, tokens.get(at + 1))
     if is_serving(tokens[at..]) {
       marked.push(Token { word: :verb(:share), form: token.form })
     } else if token.word == :liking and ends_with_would(tokens[..at]) {
       marked.push(Token { ..token, word: :desire })
-    } else if token.word == :grab and token.form == :base and not opening.is_over {
-      marked.push(Token { ..token, host: opening.host() })
+    } else if token.word == :grab and token.form == :base and was_open {
+      marked.push(Token { ..token, host: opening.host })
     } else {
       marked.push(token)
     }
-
-    opening.follow(token, tokens.get(at + 1))
   }
 
   marked
 }
 
 fn Opening.follow(edit self, token: Token, next: Token?) {
-  if token.cue == :filler { return }
-
   if token.word is :link(link) {
+    @end()
+
     // An opening serves the next verb too, in "may I come in and take".
-    is_kept = if token.cue == :comma { next?.word is some(:link(_)) } else { next?.word == :grab }
-    if link == :pause or not is_kept { @tokens.clear() }
-    @is_over = false
-  } else if not @is_over {
-    is_auxiliary = token.cue == :bare_do or (token.word == :unknown and next?.word == :negation)
-    is_part = token.word is :speaker | :listener | :intention | :negation | :why | :portion
-      or token.cue == :wanting
-    if is_part or token.word is :article | :possessive(_) { @tokens.push(token) }
-    @is_over = not (is_part or is_auxiliary)
+    is_joined = link != :pause and (token.cue != :comma or next?.word is some(:link(_)))
+    self = if is_joined { Opening { host: @host } } else { Opening {} }
+    return
+  }
+
+  is_auxiliary = token.cue == :bare_do or (token.word == :unknown and next?.word == :negation)
+  if @is_over or is_auxiliary or token.cue == :filler { return }
+
+  if token.word is :speaker | :listener | :intention | :negation | :why | :portion
+      or token.cue == :wanting {
+    @tokens.push(token)
+  } else {
+    @end()
+    if token.word is :article | :possessive(_) { @host = none }  // "The gulls come and take".
   }
 }
 
+fn Opening.end(edit self) {
+  if not @is_over and @tokens.any(token => token.word != :portion) { @host = host_of(@tokens) }
+  @is_over = true
+}
+
 // Returns whose thing may be taken from, if the opening invites the listener or asks leave of them.
-fn Opening.host(self) -> Owner? {
-  words = @tokens.map(token => token.word)
-  if words.any(word => word is :article | :possessive(_)) { return none }  // "The gulls"
+fn host_of(opening: [Token]) -> Owner? {
+  words = opening.map(token => token.word)
 
   // "Won't you" and "why not" refuse nothing.
   if words.find_last_where(word => word == :negation) is some(at)
@@ -62,7 +75,7 @@ fn Opening.host(self) -> Owner? {
   // It's "may I" or "I want to", but not "I will" or "I hope I".
   is_question =
     words.get(taker_at - 1) is some(:intention | :negation) and not words[..taker_at].has(:speaker)
-  if is_question or @tokens[taker_at..].any(token => token.cue == :wanting) { :yours } else { none }
+  if is_question or opening[taker_at..].any(token => token.cue == :wanting) { :yours } else { none }
 }
 
 // Says whether the tokens end as "I would very much" or "would you" does.
