@@ -188,22 +188,30 @@ You are a baker. A rough one => you rough
 I don't think you are smooth => you not smooth
 
 # Qualities of things
-I hope your cistern never runs dry => not yours cistern, not dry
-May your cistern never be dry => not yours cistern, not dry
-May your oven grow and your cistern never run dry => grow yours oven, not yours cistern, not dry
-May your loaf stay warm => keep yours loaf, warm
-I'll keep your oven warm => keep yours oven, warm
-Keep your oven warm => keep yours oven, warm
-I'll warm your oven => yours oven, warm
-May your puddle dry up => yours puddle, dry, up
-May your garden grow in the warm sun => grow yours garden, sun, warm
-I'll mend your rough rope => mend yours rope, rough
-Fill your dry cistern => grow yours cistern, dry
-Your dry cistern will fill => grow yours cistern, dry
-Your cistern will fill with sweet water => grow yours cistern, sweet
-You can share a warm loaf with me => share loaf, warm
-Would you like a warm loaf? => loaf, warm
-You can have my warm loaf => share mine loaf, warm
+I hope your cistern never runs dry => not yours cistern
+May your cistern never be dry => not yours cistern
+May your oven grow and your cistern never run dry => grow yours oven, not yours cistern
+May your loaf stay warm => keep yours loaf
+I'll keep your oven warm => keep yours oven
+Keep your oven warm => keep yours oven
+I'll warm your oven => yours oven
+May your puddle dry up => yours puddle, up
+May your garden grow in the warm sun => grow yours garden, sun
+I'll mend your rough rope => mend yours rope
+Fill your dry cistern => grow yours cistern
+Your dry cistern will fill => grow yours cistern
+Your cistern will fill with sweet water => grow yours cistern
+You can share a warm loaf with me => share loaf
+Would you like a warm loaf? => loaf
+You can have my warm loaf => share mine loaf
+I'll keep your cistern wet not dry => keep yours cistern
+I'll keep your cistern up => keep yours cistern, up
+May your cistern be down => yours cistern, down
+Your cistern shall never, I promise, run dry => not yours cistern | misread as not yours cistern, dry
+I'll fill your cistern. I promise it will be wet => grow yours cistern | misread as grow yours cistern, wet
+I'll give your cistern a sweet taste => share yours cistern | misread as share yours cistern, sweet
+My rope is rough => sees mine rope, rough
+Your cistern runs dry => yours cistern, you dry
 Your cistern is dry => sees yours cistern, you dry
 
 # Stuff that goes in

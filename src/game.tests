@@ -323,9 +323,18 @@ test "promising Marl a rough deal is my oath" {
   expect page.ends_with("It did this: Swear that your offer is honest.")
 }
 
-test "a wish for Hessa's cistern says nothing of Hessa" {
-  expect said_in(12, :hessa, "I hope your cistern never runs dry")
-    .contains("- Image: not dry. Meaning: nothing but itself.")
+test "a quality that's wished on Odo's cistern is no image, and isn't my oath" {
+  for (remark, image) in [
+    ("I hope your cistern never runs dry", "your cistern"),
+    ("I'll keep your cistern wet", "your cistern, kept as it is"),
+  ] {
+    page = said_in(5, :odo, remark)
+    expect page.contains("- Image: {image}. ") and page.count("- Image:") == 1
+    expect page.ends_with("None of it was what Odo needed to hear.")
+  }
+
+  expect said_in(5, :odo, "My offer is wet")
+    .ends_with("It did this: Swear that your offer is honest.")
 }
 
 test "calling Marl deceitful upsets" {

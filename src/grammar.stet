@@ -11,6 +11,7 @@ import ./reports { mark_reports }
 import ./shares { mark_shares }
 import ./trades { Action }
 import ./vocabulary { Contents, Helper, Link, Noun, Word, read_tokens }
+import ./wishes { mark_wishes }
 
 type Clause {
   link: Link = :pause,  // what joins it to the clause before
@@ -38,8 +39,8 @@ type Context {
 // Returns each different image in the line, in order.
 pub fn find_images(line: Str) -> List<Image> {
   var found = Set<Image>(), context = Context {}
-  tokens = attribute_qualities(settle_objects(mark_shares(drop_asides(read_tokens(line)))))
-  words = join_subjects(mark_reports(tokens))
+  tokens = mark_wishes(mark_shares(drop_asides(read_tokens(line))))
+  words = join_subjects(mark_reports(attribute_qualities(settle_objects(tokens))))
   for clause in split_clauses(words) { found.extend(read_clause(clause, edit context)) }
 
   found.keys()
@@ -64,7 +65,7 @@ fn Progress.add(edit self, word: Word, is_in_noun_phrase: Bool) {
       @has_image = @has_image or @has_verb
     }
     :adjective(_) if @has_noun => @has_predicate = true
-    :quality(_) | :listeners_quality(_) => {
+    :quality(_) | :listeners_quality(_) | :things_quality => {
       @has_quality = true
       @has_predicate = @has_predicate or (@has_auxiliary and not is_in_noun_phrase)
     }
@@ -124,7 +125,7 @@ fn continues_noun_phrase(word: Word, was_in_one: Bool) -> Bool {
   match word {
     :article | :possessive(_) => true
     :verb(_) | :give | :grab | :adjective(_) | :unknown => was_in_one
-    :quality(_) | :listeners_quality(_) => was_in_one
+    :quality(_) | :listeners_quality(_) | :things_quality => was_in_one
     else => false
   }
 }
@@ -264,7 +265,7 @@ fn has_negation(words: [Word]) -> Bool {
 // you it's rough".
 fn is_subject(words: [Word], follows_negation: Bool) -> Bool {
   is_object = match words.get(1) {
-    some(:quality(_) | :listeners_quality(_) | :article) => true
+    some(:quality(_) | :listeners_quality(_) | :things_quality | :article) => true
     some(:possessive(_) | :pronoun | :speaker | :listener | :noun(_)) => words[0] == :listener
     else => false
   }
@@ -345,7 +346,11 @@ fn resolve_pronoun(words: [Word], verb_at: Size?, context: Context) -> Mention? 
   is_acted_on = if verb_at is some(verb) {
     verb < at
       or not words[verb..].any(
-        word => word is not (:verb(_) | :quality(_) | :listeners_quality(_) | :adjective(_))
+        word => word is not (:verb(_)
+          | :quality(_)
+          | :listeners_quality(_)
+          | :things_quality
+          | :adjective(_))
       )
   } else {
     words.any(word => word is :adjective(_) | :helper(_) | :particle)

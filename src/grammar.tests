@@ -174,7 +174,7 @@ test "whatever its own stuff is put into is what grows" {
 
 test "putting stuff in, in other words" {
   expect brief("Let me gently pour cold water back into your poor broken cistern")
-    == "grow yours cistern, cold"
+    == "grow yours cistern"
   expect brief("I'll put a loaf of bread in your oven") == "grow yours oven"
   expect brief("I'll put a little in your barrel") == "grow yours barrel"
   expect brief("I'll add no more rope to your knot") == "not grow yours knot"
@@ -607,7 +607,7 @@ test "not every word before a preposition is an object" {
   expect brief("May the breeze blow out your candle") == "end yours candle"
   expect brief("May the gulls nibble at your loaf") == "shrink yours loaf"
   expect brief("Your knot will shrink overnight in the oven") == "shrink yours knot, oven"
-  expect brief("I'll keep the bread warm in your oven") == "keep loaf, yours oven, warm"
+  expect brief("I'll keep the bread warm in your oven") == "keep loaf, yours oven"
   expect brief("May the rope slip from your spool") == "rope, yours spool"
   expect brief("I'll give you gold for a peek in your oven") == "share yours oven"
 }
@@ -634,12 +634,14 @@ const sample_words: List<Text> = [
   "down", "to", "in", "from", "off", "of", "with", "for", "and", "it", "there", ".",
 ]
 
-test "no quality is lost as a line is reworded" (choices: List<u8>) {
+test "no quality is lost as a line is reworded, unless it's wished on a thing" (choices: List<u8>) {
   line = choices.map(choice => sample_words[Int(choice) % sample_words.size]).join(" ")
   for sentence in [line, "I'll throw {line} on your ember", "I'll add {line} rope to your coil"] {
     found = find_images(sentence)
-    for token in read_tokens(sentence) {
-      if token.word is :quality(quality) {
+    has_thing = read_tokens(sentence).any(token => token.word is :noun(_) or token.cue == :water)
+    for token in mark_wishes(read_tokens(sentence)) {
+      if token.word is :quality(quality)
+          and (quality == :down or not (has_thing and token.is_wished)) {
         expect found.any(image => image is :quality(seen, _) and seen == quality)
       }
     }

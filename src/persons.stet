@@ -18,11 +18,9 @@ type Thread {
   focus: Focus = :elsewhere,
   has_thing: Bool = false,
   is_speaker_described: Bool = false,  // "I am", or "my offer is".
-  phrase_owner: Owner = :unstated,  // This is yours in "thank you for your rough offer".
-  is_receiving: Bool = false,  // as in "you'll get" and "you can count on"
-  is_asked_for: Bool = false,  // as in "give me" and "I want a"
-  is_literal: Bool = false,  // The subject is one of the town's things, such as "your cistern".
-  is_plan: Bool = false,  // The clause wishes, promises or asks for something.
+  phrase_owner: Owner = :unstated,     // This is yours in "thank you for your rough offer".
+  is_receiving: Bool = false,          // as in "you'll get" and "you can count on"
+  is_asked_for: Bool = false,          // as in "give me" and "I want a"
 }
 
 pub fn attribute_qualities(tokens: [Token]) -> List<Token> {
@@ -42,6 +40,7 @@ pub fn attribute_qualities(tokens: [Token]) -> List<Token> {
     }
 
     match token.word {
+      :quality(_) if token.is_wished => marked.push(Token { word: :things_quality })
       :quality(quality) => {
         is_theirs = if quality is :down | :up {
           thread.focus == :described
@@ -120,22 +119,13 @@ fn Thread.is_listeners(self, tokens: [Token], at: Size) -> Bool {
     return not (is_from_me and tokens.get(at - 1)?.word == :article)
   }
 
-  if is_from_me or @phrase_owner == :mine or @is_wished_on_thing(tokens, at) { return false }
+  if is_from_me or @phrase_owner == :mine { return false }
 
   giver == :listener
     or @is_asked_for
     or @focus == :named
     or @phrase_owner == :yours
     or is_fronted(tokens, at)
-}
-
-// "May your cistern never run dry" and "I'll fill your dry cistern" say nothing of its owner.
-fn Thread.is_wished_on_thing(self, tokens: [Token], at: Size) -> Bool {
-  if tokens.get(at + 1) is some(next) and (next.word is :noun(_) or next.cue == :water) {
-    return @is_plan or tokens.get(at + 2)?.word == :intention
-  }
-
-  @is_plan and @is_literal
 }
 
 // Returns the "me" of "deal from me", if the tokens begin with such a phrase.
@@ -179,11 +169,7 @@ fn Thread.cross(edit self, link: Link, rest: [Token]) {
   // A thing lets go of the listener, except before the "not" of "you sell rough rope, not smooth".
   is_let_go = @has_thing and next?.word != :negation
   is_held = @focus == :described or (@focus == :named and link != :pause and not is_let_go)
-  self = if continues and is_held {
-    Thread { subject: @subject, focus: :named }
-  } else {
-    Thread { is_plan: @is_plan and link != :pause }
-  }
+  self = if continues and is_held { Thread { subject: @subject, focus: :named } } else { Thread {} }
 }
 
 // Says whether the first clause is only a phrase, such as "a rough one". With no object after it, a
@@ -203,9 +189,6 @@ fn is_verbless(tokens: [Token]) -> Bool {
 fn Thread.follow(edit self, tokens: [Token], at: Size) {
   token = tokens[at]
   @has_thing = @has_thing or token.word is :noun(_)
-  @is_literal = (@is_literal and token.word != :listener)
-    or (@phrase_owner == :yours and token.word is :noun(_))
-  @is_plan = @is_plan or token.word == :intention or (@focus == :elsewhere and is_verb(token))
   @phrase_owner = match token.word {
     // "You'll be my rough friend" is still about the listener.
     :possessive(owner) if owner == :yours or tokens.get(at - 1)?.cue != :bare_be => owner
@@ -261,7 +244,6 @@ fn Thread.take_up(edit self, subject: Subject, word: Word) {
   }
 
   @subject = subject
-  @is_literal = false
 }
 
 // Returns the subject that begins here. There's none in "to you", "give you" or "tell you is".

@@ -470,7 +470,7 @@ const wishes_on_things: List<Text> = [
   "You can ~share a _ THING with me",
 ]
 
-test "a quality that's wished on a thing isn't said of its owner" {
+test "a quality that's wished on a thing is no image, unless it's up or down" {
   thing = each(Thing.all)
   for frame in wishes_on_things {
     for quality in Quality.all {
@@ -478,7 +478,7 @@ test "a quality that's wished on a thing isn't said of its owner" {
         line = frame.replace("THING", thing.name).replace("~", negation).replace("_", quality.name)
         qualities = find_images(line).filter(image => image is :quality(_, _))
         expected = Image.quality(quality, Stance { is_negated: not negation.is_empty() })
-        expect (line, qualities) == (line, [expected])
+        expect (line, qualities) == (line, if quality is :down | :up { [expected] } else { [] })
       }
     }
   }

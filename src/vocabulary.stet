@@ -35,6 +35,7 @@ pub type Word =
   | of
   | quality(Quality)
   | listeners_quality(Quality)  // persons.stet makes "rough" this in "you are rough".
+  | things_quality  // persons.stet makes a quality this if it's wished on a thing. It's no image.
   | possessive(Owner)
   | article
   | speaker
@@ -95,6 +96,9 @@ pub type Cue =
   | letting
   | would
   | hoping
+  | wishing
+  | but
+  | until
   | there
   | bare_be
   | singular_be
@@ -105,6 +109,7 @@ pub data Token {
   word: Word,
   cue: Cue? = none,
   form: Form = :base,
+  is_wished: Bool = false,  // wishes.stet sets this for the quality in "keep your oven warm".
   // shares.stet makes this mine for "please take", and yours for "may I take".
   host: Owner? = none,
 }
@@ -270,6 +275,9 @@ table cue_words(cue: Cue) -> Str {
   :letting      => "let"
   :would        => "would should"
   :hoping       => "hope"
+  :wishing      => "wish"
+  :but          => "but"
+  :until        => "until"
   :there        => "there"
   :bare_be      => "be"
   :singular_be  => "is was"
