@@ -506,3 +506,10 @@ test "inviting Odo to take a little, or asking Wren for a little, shares it" {
   expect said_in(12, :wren, "I'll take a little from your drip")
     .ends_with("Once Wren was upset, nothing else in it could help.")
 }
+
+test "raising Marl's prices is no discount, and ending my laughter doesn't invite Odo" {
+  expect said_in(12, :marl, "Thicken your wax")
+    .ends_with("None of it was what Marl needed to hear.")
+  expect said_in(12, :odo, "I'll destroy my slack")
+    .ends_with("None of it was what Odo needed to hear.")
+}

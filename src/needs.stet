@@ -1,5 +1,6 @@
 // What a resident needs to hear, and whether a remark says it. Needs are meanings and not phrases,
 // so there's no list of right answers.
+import ./answers { is_comfort, is_haggling, is_invitation, is_kind_wish, is_request }
 import ./coinage { Gist }
 import ./harms { is_affliction, is_hurtful }
 import ./hearing { Reading, feeling_about }
@@ -87,6 +88,27 @@ pub fn Need.is_met_by(self, meaning: Meaning) -> Bool {
       :blessing(topic, _) => idea.topic == topic
       else => idea == :prices
     }
+  }
+
+  // With that idea, it's met by just the verbs and owners that say what the checklist asks for.
+  claim if meaning is :idea(idea, event) {
+    result == match self {
+      :comfort(needed) => idea == needed and is_comfort(idea, event)
+      :invitation(needed) => idea == needed and is_invitation(idea, event)
+      :request(needed) => idea == needed and is_request(idea, event)
+      :discount => is_haggling(idea, event)
+      :blessing(topic, worn_out) => idea.topic == topic
+        and is_kind_wish(idea, event)
+        and not worn_out.any(gist => gist.idea == idea and gist.action == event.action)
+      :safety | :sincerity => false
+    }
+  }
+
+  // Nobody is invited, asked or haggled with by doing away with anything.
+  claim if result
+      and self is :invitation(_) | :request(_) | :discount
+      and meaning is :idea(_, event) {
+    event.action != :end
   }
 
   // A toast is never one that's worn out.
