@@ -513,3 +513,8 @@ test "raising Marl's prices is no discount, and ending my laughter doesn't invit
   expect said_in(12, :odo, "I'll destroy my slack")
     .ends_with("None of it was what Odo needed to hear.")
 }
+
+test "things that are only mentioned aren't beside the point" {
+  expect said_in(12, :hessa, "I love your pipe and your barrel. I'll mop your puddle")
+    .ends_with("It did this: Offer to ease Hessa's pain.")
+}

@@ -172,6 +172,19 @@ pub type Verdict =
   | scattered  // It wandered over too many subjects, as it would if the player listed every thing.
   | heard(List<Need>)  // These are the needs that it meets, which may be none.
 
+// Says whether something happens to an idea that none of the needs is about.
+spec fn strays_from(needs: [Need], meaning: Meaning) -> Bool {
+  :idea(idea, Event { action: some(_), .. }) = meaning else return false
+  every need in needs {
+    match need {
+      :comfort(needed) | :invitation(needed) | :request(needed) => idea != needed
+      :discount => idea != :prices
+      :blessing(topic, _) => idea.topic != topic
+      :safety | :sincerity => true
+    }
+  }
+}
+
 // One image beside the point is a flourish. More than one buries it.
 const max_flourishes = 1
 
@@ -187,6 +200,10 @@ pub fn judge(needs: [Need], readings: [Reading]) -> Verdict {
     }
   }
 
+  // It's lost on the listener just if two of its images stray. To mention a thing isn't to stray.
+  claim (result == :scattered)
+    == (result != :upset and readings.count(reading => strays_from(needs, reading.meaning)) >= 2)
+
   // A remark is never refused if each of its images says something that's needed.
   claim if readings.all(reading => needs.any(need => need.is_met_by(reading.meaning))) {
     result is :heard(_)
@@ -201,6 +218,8 @@ pub fn judge(needs: [Need], readings: [Reading]) -> Verdict {
 }
 
 fn is_beside_the_point(needs: [Need], meaning: Meaning) -> Bool {
+  claim result == strays_from(needs, meaning)
+
   :idea(idea, event) = meaning else return false
   event.action is not none and not needs.any(need => need.is_about(idea))
 }
