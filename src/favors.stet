@@ -57,6 +57,7 @@ pub fn choose_favors(town: Town, edit rng: random.Rng) -> List<Favor> {
 // The last favor is a toast, with something new from each of the town's metaphors.
 pub fn farewell_toast(town: Town, worn_out: [Gist]) -> Favor {
   claim not result.is_done()
+  claim every need in result.errand.needs { need is :blessing(_, stale) and stale == worn_out }
   claim if not worn_out.any(gist => is_spare(gist)) {
     every need in result.errand.needs { has_answer(town, need) }
   } by {
@@ -105,6 +106,7 @@ pub proof fn nothing_to_hear(favor: Favor, readings: [Reading]) {
 
 // The needs can be met over several remarks, in any order.
 pub fn Favor.hear(edit self, readings: [Reading]) -> Verdict {
+  claim result == judge(old @errand.needs, readings)
   claim has_heard(old self, self, readings)
   claim if result is :heard(met) {
     every need in met { @errand.needs.has(need) }

@@ -1,6 +1,6 @@
 // One visit to Underside. It takes the player's lines and returns paragraphs, and uses no ports.
 import random
-import ./coinage { Phrasebook }
+import ./coinage { Gist, Phrasebook, gist_of }
 import ./commands { read_command }
 import ./exchanges { Exchange }
 import ./farewell
@@ -8,7 +8,7 @@ import ./favors { Favor, choose_favors, farewell_toast, has_heard, nothing_to_he
 import ./gossip { Scene, choose_scenes }
 import ./hearing { Reading, hear }
 import ./hints { hint }
-import ./needs { Need, Verdict }
+import ./needs { Need, Verdict, judge }
 import ./notebook { Notebook }
 import ./phrasing { literal_effect }
 import ./questions
@@ -85,11 +85,42 @@ pub type Game {
     every reading in exchange.readings { reading.meaning == @town.follow(reading.image) }
   }
 
+  // The town takes up every expression that has met a resident's need.
+  claim every exchange in @exchanges {
+    every gist: Gist {
+      if has_won(exchange, gist) { @phrasebook.in_use.has(gist) }
+    }
+  }
+
+  // No such expression is ever a new toast.
+  claim if @favors.size == 7 {
+    every need in @favors[6].errand.needs {
+      need is :blessing(_, worn_out) and every exchange in @exchanges {
+        every gist: Gist {
+          if has_won(exchange, gist) { worn_out.has(gist) }
+        }
+      }
+    }
+  }
+
   // Nothing that was said is forgotten or rewritten, so it can always be explained.
   claim every method {
     @exchanges.size >= (old @exchanges).size
       and @exchanges[..(old @exchanges).size] == old @exchanges
   }
+
+// Says whether one of the remark's images met a resident's need, and came to this.
+spec fn has_won(exchange: Exchange, gist: Gist) -> Bool {
+  exchange.verdict is some(:heard(met))
+    and met.any(need => need is not :blessing(_, _))
+    and is_apt(met, exchange.readings, gist)
+}
+
+spec fn is_apt(met: [Need], readings: [Reading], gist: Gist) -> Bool {
+  any reading in readings {
+    gist_of(reading.meaning) == gist and met.any(need => need.is_met_by(reading.meaning))
+  }
+}
 
 pub fn Game.new(seed: Int) -> Game {
   claim result.has_goal() and every favor in result.favors { not favor.is_done() }
@@ -109,6 +140,13 @@ pub fn Game.opening(self) -> List<Text> { [arrival, greeting] + help + @look() }
 // Says whether there's a resident left to win over, or else a toast to give or already given.
 spec fn Game.has_goal(self) -> Bool {
   @favors.size == 7 or @favors.any(favor => not favor.is_done())
+}
+
+// Says whether the feast has begun, and no part of the toast can be made this way.
+spec fn Game.has_worn_out(self, gist: Gist) -> Bool {
+  @favors.size == 7 and every need in @favors[6].errand.needs {
+    need is :blessing(_, worn_out) and worn_out.has(gist)
+  }
 }
 
 // Says whether one favor has gained just the needs that the remark is judged to meet, and the
@@ -276,6 +314,12 @@ fn Game.say(edit self, remark: Str) -> List<Text> {
 
   claim is_credited(old @favors, @favors, old @listener, hear(@town, remark))
 
+  // The record has the verdict that counted toward the favor.
+  spec addressed = (old @favors)[(old self).current()]
+  claim if not addressed.is_done() and not hear(@town, remark).is_empty() {
+    @exchanges[@exchanges.size - 1].verdict == judge(addressed.errand.needs, hear(@town, remark))
+  }
+
   readings = hear(@town, remark)
   edit favor = @favors[@current()]
   proof nothing_to_hear(favor, readings)
@@ -285,15 +329,17 @@ fn Game.say(edit self, remark: Str) -> List<Text> {
     favor.hear(readings)
   }
 
+  // The town takes up what's new before the remark is recorded as a success.
+  outcome: List<Text> = if verdict is some(judged) {
+    @follow_verdict(remark, judged, readings)
+  } else {
+    []
+  }
+
   @exchanges.push(Exchange { listener: @listener, remark, readings, verdict })
   if readings.is_empty() { return react_to_no_image(@listener, remark) }
 
-  reactions = readings.map(reading => react(@listener, reading))
-  if verdict is some(judged) {
-    reactions + @follow_verdict(remark, judged, readings)
-  } else {
-    reactions
-  }
+  readings.map(reading => react(@listener, reading)) + outcome
 }
 
 fn Game.follow_verdict(
@@ -310,6 +356,15 @@ fn Game.follow_verdict(
     @has_goal()
   } else {
     identical(@favors, old @favors)
+  }
+
+  // Every image that met a need is taken up, and is worn out by the time of any feast that follows.
+  claim if verdict is :heard(met) {
+    every gist: Gist {
+      if is_apt(met, readings, gist) {
+        @phrasebook.in_use.has(gist) and (@favors.size == (old @favors).size or @has_worn_out(gist))
+      }
+    }
   }
 
   name = @listener.called
@@ -344,6 +399,10 @@ fn Game.is_worn_out(self, readings: [Reading]) -> Bool {
 fn Game.credit(edit self, remark: Str, apt: [Reading]) -> List<Text> {
   proved require @is_at_feast() or every reading in apt { not makes_spare_wish(reading.meaning) }
 
+  claim every reading in apt {
+    if gist_of(reading.meaning) is some(gist) { @phrasebook.in_use.has(gist) }
+  }
+
   var is_new = false
   for reading in apt {
     @notebook.note_meaning(reading.image)
@@ -362,6 +421,9 @@ fn Game.credit(edit self, remark: Str, apt: [Reading]) -> List<Text> {
 
 fn Game.move_on(edit self) -> List<Text> {
   claim @has_goal()
+  claim if @favors.size > (old @favors).size {
+    every gist in @phrasebook.in_use { @has_worn_out(gist) }
+  }
 
   favor = @favors[@current()]
   if not favor.is_done() { return favor.checklist(@listener.called) }

@@ -518,3 +518,24 @@ test "things that are only mentioned aren't beside the point" {
   expect said_in(12, :hessa, "I love your pipe and your barrel. I'll mop your puddle")
     .ends_with("It did this: Offer to ease Hessa's pain.")
 }
+
+test "an image that won Hessa over is no new toast, even if it wasn't the first in its remark" {
+  var game = Game.new(12)
+  lines: List<Text> = [
+    "I'll mend your puddle and guard your cistern",
+    "go odo",
+    "Share my slack. It's down",
+    "go marl",
+    "I'll feed your queen if you melt your wax. My offer is rough",
+    "go ines",
+    "I'll cut your knot and stretch your coil",
+    "go tobit",
+    "Share my queen. It's down",
+    "go wren",
+    "I'll fill your barrel if you share your drip. My offer is rough",
+  ]
+  for line in lines { _ = game.page(line) }
+  expect game.is_at_feast()
+  expect game.page("I'll guard your cistern").contains("everybody has heard that one")
+  expect game.favors[game.current()].met.is_empty()
+}
