@@ -184,6 +184,7 @@ test "a phrase with no verb goes on describing whoever was just described" {
       for (opening, is_theirs) in [
         ("You are a baker", true),
         ("You're kind", true),
+        ("You are a baker. A good one", true),
         ("I know that you were a friend", true),
         ("I am a visitor", false),
       ] {

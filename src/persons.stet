@@ -20,6 +20,7 @@ type Thread {
   is_speaker_described: Bool = false,  // "I am", or "my offer is".
   phrase_owner: Owner = :unstated,     // This is yours in "thank you for your rough offer".
   is_receiving: Bool = false,          // as in "you'll get" and "you can count on"
+  is_added_phrase: Bool = false,       // It's "a good one", after "you are a baker".
   is_asked_for: Bool = false,          // as in "give me" and "I want a"
 }
 
@@ -156,20 +157,30 @@ fn is_fronted(tokens: [Token], at: Size) -> Bool {
 // or a verb of its own.
 fn Thread.cross(edit self, link: Link, rest: [Token]) {
   (next, after_next) = (rest.get(0), rest.get(1))
-  if @focus == :described and next?.word is some(:link(_)) { return }  // The last of them decides.
+  is_described = @focus == :described or (@focus == :named and @is_added_phrase)
+  if is_described and next?.word is some(:link(_)) { return }  // The last of them decides.
 
+  adds_phrase = is_described and is_verbless(rest)
   continues = next?.word
       is some(:quality(_) | :adjective(_) | :negation | :copula | :link(_) | :unknown)
     or (next?.word == :article
       and link != :pause
       and after_next?.word is some(:quality(_) | :negation))
     or (next?.word == :pronoun and @subject == :listeners_thing)
-    or (@focus == :described and is_verbless(rest))
+    or adds_phrase
 
   // A thing lets go of the listener, except before the "not" of "you sell rough rope, not smooth".
   is_let_go = @has_thing and next?.word != :negation
-  is_held = @focus == :described or (@focus == :named and link != :pause and not is_let_go)
-  self = if continues and is_held { Thread { subject: @subject, focus: :named } } else { Thread {} }
+  is_held = is_described or (@focus == :named and link != :pause and not is_let_go)
+  self = if continues and is_held {
+    Thread {
+      subject: @subject,
+      focus: :named,
+      is_added_phrase: adds_phrase and next?.word == :article,
+    }
+  } else {
+    Thread {}
+  }
 }
 
 // Says whether the first clause is only a phrase, such as "a rough one". With no object after it, a
