@@ -214,6 +214,8 @@ const ways_to_take: List<(Text, Owner?)> = [
   ("Odo, just", some(:mine)),
   ("I'm here so", some(:mine)),
   ("You can", some(:mine)),
+  ("Feel free to", some(:mine)),
+  ("You're welcome to", some(:mine)),
   ("Won't you", some(:mine)),
   ("Why not", some(:mine)),
   ("Why don't you", some(:mine)),
@@ -227,7 +229,9 @@ const ways_to_take: List<(Text, Owner?)> = [
   ("Will you let me", some(:yours)),
   ("I'd like to", some(:yours)),
   ("I want to", some(:yours)),
+  ("It's a deal if I may", some(:yours)),
   ("I'll", none),
+  ("I can", none),
   ("I", none),
   ("I promise I will", none),
   ("I'll come and", none),

@@ -7,6 +7,7 @@ import ./vocabulary { Token }
 type Opening {
   tokens: List<Token> = [],
   is_over: Bool = false,
+  is_condition: Bool = false,
   host: Owner? = :mine,  // With no such words, it's a command, and so an invitation.
 }
 
@@ -36,6 +37,7 @@ fn Opening.follow(edit self, token: Token, next: Token?) {
     // An opening serves the next verb too, in "may I come in and take".
     is_joined = link != :pause and (token.cue != :comma or next?.word is some(:link(_)))
     self = if is_joined { Opening { host: @host } } else { Opening {} }
+    @is_condition = token.cue == :condition
     return
   }
 
@@ -52,13 +54,13 @@ fn Opening.follow(edit self, token: Token, next: Token?) {
 }
 
 fn Opening.end(edit self) {
-  if not @is_over and @tokens.any(token => token.word != :portion) { @host = host_of(@tokens) }
+  if not @is_over and @tokens.any(token => token.word != :portion) { @host = @find_host() }
   @is_over = true
 }
 
 // Returns whose thing may be taken from, if the opening invites the listener or asks leave of them.
-fn host_of(opening: [Token]) -> Owner? {
-  words = opening.map(token => token.word)
+fn Opening.find_host(self) -> Owner? {
+  words = @tokens.map(token => token.word)
 
   // "Won't you" and "why not" refuse nothing.
   if words.find_last_where(word => word == :negation) is some(at)
@@ -72,10 +74,12 @@ fn host_of(opening: [Token]) -> Owner? {
     return if words.size > 1 { :mine } else { none }
   }
 
-  // It's "may I" or "I want to", but not "I will" or "I hope I".
+  // It's "may I", "I want to" or "if I can", but not "I will" or "I hope I".
   is_question =
     words.get(taker_at - 1) is some(:intention | :negation) and not words[..taker_at].has(:speaker)
-  if is_question or opening[taker_at..].any(token => token.cue == :wanting) { :yours } else { none }
+  is_plea = @tokens[taker_at..].any(token => token.cue == :wanting)
+    or (@is_condition and words.get(taker_at + 1) == :intention)
+  if is_question or is_plea { :yours } else { none }
 }
 
 // Says whether the tokens end as "I would very much" or "would you" does.

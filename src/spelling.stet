@@ -67,6 +67,10 @@ const set_phrases: List<(Text, Text)> = [
   ("at last", ""),
   ("at long last", ""),
 
+  // These invite.
+  ("feel free to take", "please take"),
+  ("are welcome to take", "may take"),
+
   // What can't happen is observed, and not wished.
   ("can not", "does not"),
   ("could not", "did not"),

@@ -99,6 +99,7 @@ pub type Cue =
   | wishing
   | but
   | until
+  | condition
   | there
   | bare_be
   | singular_be
@@ -278,6 +279,7 @@ table cue_words(cue: Cue) -> Str {
   :wishing      => "wish"
   :but          => "but"
   :until        => "until"
+  :condition    => "if"
   :there        => "there"
   :bare_be      => "be"
   :singular_be  => "is was"
