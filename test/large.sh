@@ -42,6 +42,19 @@ grep -qF 'Image: your barrel, made bigger.' out
 } | timeout 50 "$PROGRAM" --town 7 > out
 grep -qF 'Image: your spool, made bigger.' out
 
+# One opening for 100,000 verbs, and as many qualities that wait for a thing, servings and likings.
+{
+  yes 'please' | head -n 100000 | tr '\n' ' '
+  printf 'may I '
+  yes 'take a little from your drip and' | head -n 100000 | tr '\n' ' '
+  printf ". I'll add "
+  yes 'warm x' | head -n 100000 | tr '\n' ' '
+  printf 'to your coil. '
+  yes "cut you some x like x like. Your pipe leaks, I'd rather stop it than" | head -n 100000 | tr '\n' ' '
+  printf '\nwhy\n'
+} | timeout 50 "$PROGRAM" --town 7 > out
+grep -qF 'Image: your drip, shared.' out
+
 {
   yes 'Cheer up' | head -n 50000
   echo 'why all'
