@@ -88,14 +88,17 @@ const set_phrases: List<(Text, Text)> = [
 
 data Rewording { from: List<Text>, to: List<Text> }
 
-const rewordings: List<Rewording> =
-  set_phrases.map(((from, to)) => Rewording { from: split_words(from), to: split_words(to) })
+// These are listed by their first word.
+const rewordings: Map<Text, List<Rewording>> = set_phrases
+  .map(((from, to)) => Rewording { from: split_words(from), to: split_words(to) })
+  .group_by(phrase => phrase.from[0])
 
 pub fn spell_out(line: Str) -> List<Text> {
   words = split_words(line)
   var spellings = List<Text>(), at = 0
   while at < words.size {
-    if rewordings.first_where(phrase => words[at..].starts_with(phrase.from)) is some(phrase) {
+    if rewordings.get(words[at]) is some(phrases)
+        and phrases.first_where(phrase => words[at..].starts_with(phrase.from)) is some(phrase) {
       spellings.extend(phrase.to)
       at += phrase.from.size
     } else {
