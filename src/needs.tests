@@ -201,6 +201,7 @@ test "a sentence of its own after praise may still be my oath" {
   oath = each(
     "A cold deal is all I offer",
     "The deal will be cold",
+    "The deal stays cold",
     "A cold deal from me",
     "My cold word on it",
     "A cold deal fills the purse",

@@ -192,6 +192,11 @@ fn is_verbless(tokens: [Token]) -> Bool {
     has_object = tokens.get(at + 1) is some(next) and (is_person(next) or next.word == :article)
     if token.word is :copula | :intention and token.cue != :into { return false }
     if (is_verb(token) or token.word == :desire) and has_object { return false }
+
+    // "The deal sounds rough".
+    if token.form == :with_s and token.cue != :filler and is_quality(tokens.get(at + 1)) {
+      return false
+    }
   }
 
   true
