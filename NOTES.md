@@ -6,6 +6,8 @@
   mention the thing. So does "add water to your ember". Should any of those grow it?
 - Taking "an amount" can share a thing. I read that as a bare amount, so "take a little rope from my
   slack" still shrinks it, by rule 7. Should an amount of the thing's own stuff share it too?
+- "Let me take a little from your wax" and "shall I take" may ask or offer. I count them as asking, so
+  they share the thing, and no longer get a discount. Should they shrink it, as "I'll take" does?
 
 ## Rules that must always hold
 1. An image means the same thing to every resident, from the first line of a game to the last.
