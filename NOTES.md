@@ -1,13 +1,10 @@
 # Notes
 
 ## Open questions about the spec
-- "Adding" an unknown object grows a thing, and "other verbs are unchanged". I count add, wind, pile,
-  heap and stack as adding, so "put a loop on your coil" and "plant beans in your garden" still only
-  mention the thing. So does "add water to your ember". Should any of those grow it?
-- Taking "an amount" can share a thing. I read that as a bare amount, so "take a little rope from my
-  slack" still shrinks it, by rule 7. Should an amount of the thing's own stuff share it too?
-- "Let me take a little from your wax" and "shall I take" may ask or offer. I count them as asking, so
-  they share the thing, and no longer get a discount. Should they shrink it, as "I'll take" does?
+- A WORD is refused if the game "already uses it for anything". I count the words of commands and of
+  set phrases, so "leave", "map" and "free" (in "feel free to take") can't be taught. Should they be?
+- The ticket lists -s, -es, -ed and -ing. The town's own verbs also take -er and -est, as in "thinner",
+  but I left those out for a taught word. Should "slimmer" count after `teach slim as thin`?
 
 ## Rules that must always hold
 1. An image means the same thing to every resident, from the first line of a game to the last.
@@ -23,12 +20,15 @@
 9. Nothing that I say about the listener's honesty, or wish on a thing, counts as swearing to my own.
 10. A remark only ticks off a need if it means what's needed.
 11. What has already won somebody over is never a new toast.
+12. A word that I've taught is heard just as its verb would be, by every resident.
+13. No lesson changes what a known word means, or how an earlier remark is explained.
+14. Nothing that I teach can make the game unwinnable.
 
 ## Other rules
 - The town has one mapping. Residents differ in voice and in what they need, and never in what an
   image means.
-- The vocabulary is fixed, and combines freely. Other words are passed over, and the game says so when
-  that leaves it nothing to follow.
+- The vocabulary is fixed, except for the verbs that I teach, and combines freely. Other words are
+  passed over, and the game says so when that leaves it nothing to follow.
 - A visit is one sitting. It isn't saved, and can't be lost.
 - A town has three metaphors, out of six trades and six topics, and one pair of qualities for honest
   and deceitful. Any other thing or quality is taken literally, which puzzles but doesn't offend.
@@ -43,6 +43,8 @@
 - Inviting the listener to take an amount from my thing, or asking to take one from theirs, shares it:
   "take a little from my slack", "may I take some from your drip?". It still shrinks if I say that I
   will, if it's refused, taken "off" or "out of", or if the amount goes on to another thing.
+- Only a bare amount shares, so "take a little rope from my slack" shrinks it. "Let me take" and
+  "shall I take" ask.
 - Moving, carrying, bringing, taking or draining that stuff from one thing to another makes the first
   smaller and the second bigger. Water that goes into a thing makes it bigger with any verb, unless the
   verb stops it. To give or borrow water from a thing shares the thing.
@@ -51,6 +53,7 @@
 - To stop or plug "it", once a thing is said to leak or be cracked, puts the thing right.
 - Adding, mending or sharing an unknown object to, on or in a thing grows, mends or shares the thing:
   "add a loop to your coil". Any verb that mends or shares will do, except to pour or to carry.
+- To add, wind, pile, heap or stack is adding. "Put a loop on" and "plant beans in" only mention the thing.
 - With any other verb and an unknown object, the thing is only mentioned, though "with me" still shares
   it. It's also only mentioned if what's added is a trouble, an idea under its own name, "it", or water
   that isn't the thing's own stuff.
@@ -91,3 +94,22 @@
 - An expression is new if neither the town's stock sayings nor an earlier success of yours does the
   same to the same thing. Neither a synonym nor a "never" makes it new. Only the toast has to be new.
 - The end of the input ends the visit, as `leave` does.
+
+### Lessons
+- `teach WORD as VERB` teaches the whole town a verb for the rest of the visit, and is no remark. WORD
+  has 2 to 30 letters, a to z. VERB is "keep", or one word that `ask` mimes in any form, such as "mop"
+  or "broke", but not a taught one. Capitals and closing punctuation are ignored.
+- A refusal teaches nothing, and is the first of these that fits: `teach` has at most one more word or
+  a malformed WORD, the game already uses WORD, or VERB is no such verb. Any other line that begins
+  with "teach" is speech. No lesson changes which lines are commands.
+- The game uses a spelling if it reads anything from it: in its vocabulary with any ending that it
+  knows, as an idea or a name, or in a contraction, a set phrase or a command.
+- Remarks and `ask` take WORD and its -s, -es, -ed and -ing forms as the same forms of VERB. Those are
+  always verbs, though "baking" and "plumbing" are things. The -ed form of "keep" is "kept".
+- A taught word never makes a saying new. Residents keep their own verbs, and quote me as I typed it.
+- Teaching a word again replaces its lesson, which is then the latest. A spelling that the game uses
+  is never a lesson's. Otherwise it's the lesson's for that exact word, or else the latest that fits.
+- `why` lists each lesson whose word was in the remark, even one with no image: once each, in order of
+  first use, and as it stood then. `notes` and the farewell list today's lessons alphabetically.
+- `again`, alone on its line, says my last remark to whoever I'm now with, with today's lessons. After
+  `say look`, it says "look".
