@@ -16,6 +16,7 @@ pub type Command =
   | words
   | why
   | why_all
+  | again
   | leave
   | visit(Resident?)  // This is none if nobody has that name.
   | ask(Text)
@@ -39,6 +40,7 @@ pub fn read_command(line: Str) -> Command {
     ["words"] => :words
     ["why"] | ["explain"] => :why
     ["why" | "explain", "all"] => :why_all
+    ["again"] => :again
     ["leave"] | ["quit"] | ["exit"] => :leave
     ["say", ..] => :say(argument)
     ["ask", ..] | ["what", "is" | "are", ..] | ["what's", ..] => :ask(argument)
@@ -71,5 +73,7 @@ expect read_command("ask about knots") == :ask("about knots")
 expect read_command("What is a coil?") == :ask("is a coil?")
 expect read_command("say Look") == :say("Look")
 expect read_command("Help me fill your barrel") == :say("Help me fill your barrel")
+expect read_command("Again!") == :again
+expect read_command("Again, my friend") == :say("Again, my friend")
 expect read_command("Why?") == :why
 expect read_command("Why not share my loaf?") == :say("Why not share my loaf?")

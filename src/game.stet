@@ -37,9 +37,12 @@ const help: List<Text> = [
   "- why, why all: find out what your last remark meant here, or all of them",
   "- notes: read what you've found out",
   "- words, hint: see how to build a figure of speech, or get a nudge",
+  "- again: repeat your last remark",
   "- look, town: see where you are, or who else there is",
   "- leave: take the basket home",
 ]
+
+const nothing_said = "You haven't said anything yet."
 
 pub type Game {
   pub readonly town: Town,
@@ -167,9 +170,18 @@ spec fn is_credited(
   }
 }
 
+// Returns what the line says aloud, if it's a remark or repeats one.
+spec fn Game.remark_in(self, line: Str) -> Text? {
+  match read_command(line) {
+    :say(remark) => remark
+    :again => @exchanges.last().map(exchange => exchange.remark)
+    else => none
+  }
+}
+
 pub fn Game.respond(edit self, line: Str) -> List<Text> {
   // A remark is recorded as it was said, with who heard it. No other command adds a record.
-  claim if read_command(line) is :say(remark) {
+  claim if (old self).remark_in(line) is some(remark) {
     @exchanges.size == (old @exchanges).size + 1
       and @exchanges.last() is some(exchange)
       and exchange.listener == old @listener
@@ -189,7 +201,7 @@ pub fn Game.respond(edit self, line: Str) -> List<Text> {
   }
 
   // A remark counts toward the favor of whoever hears it, and nothing else changes a favor.
-  claim if read_command(line) is :say(remark) {
+  claim if (old self).remark_in(line) is some(remark) {
     is_credited(old @favors, @favors, old @listener, hear(@town, remark))
   } else {
     identical(@favors, old @favors)
@@ -210,6 +222,7 @@ pub fn Game.respond(edit self, line: Str) -> List<Text> {
     :words => phrase_guide()
     :why => @explain_last(1)
     :why_all => @explain_last(@exchanges.size)
+    :again => if @exchanges.last() is some(last) { @say(last.remark) } else { [nothing_said] }
     :leave => @leave()
     :visit(none) => ["Nobody here has that name."] + @directory()
     :visit(some(resident)) => {
@@ -443,7 +456,7 @@ fn Game.move_on(edit self) -> List<Text> {
 
 fn Game.explain_last(edit self, count: Size) -> List<Text> {
   exchanges = @exchanges.last_items(count)
-  if exchanges.is_empty() { return ["You haven't said anything yet."] }
+  if exchanges.is_empty() { return [nothing_said] }
 
   for exchange in exchanges {
     for reading in exchange.readings { @notebook.note_meaning(reading.image) }

@@ -539,3 +539,37 @@ test "an image that won Hessa over is no new toast, even if it wasn't the first 
   expect game.page("I'll guard your cistern").contains("everybody has heard that one")
   expect game.favors[game.current()].met.is_empty()
 }
+
+test "again has nothing to repeat until there's been a remark" {
+  var game = Game.new(7)
+  _ = game.page("ask knot")
+  expect game.page("again") == "You haven't said anything yet."
+  expect game.exchanges.is_empty()
+}
+
+test "again is the same as retyping the last remark, whoever hears it" (
+  seed: Int,
+  moves: List<Move>,
+  listener: Resident,
+) {
+  var game = Game.new(seed), last = "Cheer up"
+  _ = game.page(last)
+  for move in moves {
+    line = line_for(move)
+    _ = game.page(line)
+    if read_command(line) is :say(_) { last = line }
+  }
+
+  _ = game.page("go {listener.name}")
+  var retyped = copy game
+  expect game.page("again") == retyped.page(last)
+  for line in "why all,notes,town,leave".split(',') { expect game.page(line) == retyped.page(line) }
+}
+
+test "again repeats a remark that looks like a command as a remark" {
+  var game = Game.new(7)
+  remark = each("leave", "again", "go odo")
+  reply = game.page("say {remark}")
+  expect game.page("again") == reply
+  expect game.exchanges.map(exchange => exchange.remark) == [remark, remark]
+}
