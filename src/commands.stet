@@ -4,6 +4,18 @@ import ./residents { Resident, find_resident }
 import ./vocabulary { read_words }
 
 const punctuation = ascii_set(".,!?")
+const closing = ascii_set(".,;:!? \t")
+
+// These are all the words that `read_command` looks for, so none of them can be taught.
+const command_words: Set<Text> = Set.of(
+  """
+    again all are around as ask exit explain go help hint is l leave listen look map notebook notes
+    people quit say see talk teach to town visit what why words
+    """.words()
+    .map(word => "{word}")
+)
+
+pub fn is_command_word(word: Str) -> Bool { command_words.has(word) }
 
 pub type Command =
   | nothing
@@ -20,6 +32,8 @@ pub type Command =
   | leave
   | visit(Resident?)  // This is none if nobody has that name.
   | ask(Text)
+  | teach(word: Text, verb: Text)
+  | teach_usage
   | say(Text)
 
 // A command of one word has to be alone on its line, so "help me fill your barrel" is speech.
@@ -42,6 +56,7 @@ pub fn read_command(line: Str) -> Command {
     ["why" | "explain", "all"] => :why_all
     ["again"] => :again
     ["leave"] | ["quit"] | ["exit"] => :leave
+    ["teach", ..] => read_lesson(lowered) else :say(text)
     ["say", ..] => :say(argument)
     ["ask", ..] | ["what", "is" | "are", ..] | ["what's", ..] => :ask(argument)
     ["go" | "visit" | "see" | "talk", .., last]
@@ -51,6 +66,20 @@ pub fn read_command(line: Str) -> Command {
     [name] if find_resident(name) is some(resident) => :visit(resident)
     else => :say(text)
   }
+}
+
+// Reads a line that begins with "teach", or returns none if it's speech.
+fn read_lesson(line: Str) -> Command? {
+  unpunctuated = line.replace("…", ".").trim_end_chars(closing)
+  match unpunctuated.words().map(word => word.trim_end_chars(punctuation)) {
+    [_, word, "as", verb] if is_well_formed(word) => :teach(word, verb)
+    [_] | [_, _] | [_, _, "as", _] => :teach_usage
+    else => none
+  }
+}
+
+fn is_well_formed(word: Str) -> Bool {
+  2 <= word.size <= 30 and word.bytes.all(letter => letter is 'a'..='z')
 }
 
 // "Visit my garden, Tobit" is an invitation, and "go down to Tobit" only says which way to go.

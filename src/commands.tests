@@ -36,3 +36,36 @@ test "all that follows say or ask is passed on" (rest: Text) {
   expect read_command("say{gap}a {rest} z") == :say("a {rest} z")
   expect read_command("ask{gap}a {rest} z") == :ask("a {rest} z")
 }
+
+test "a lesson ignores capitals and closing punctuation" {
+  line = " Teach SWAB\tAs Mop{each("", ".", "?!", " !", ";", "…")}"
+  expect read_command(line) == :teach("swab", "mop")
+}
+
+test "a taught word has 2 to 30 letters, a to z" {
+  for word in ["ox", "z".repeat(30)] {
+    expect read_command("teach {word} as mop") == :teach(word, "mop")
+  }
+
+  for word in ["x", "z".repeat(31), "sw4b", "café", "swab's", "mop-up", ".swab", "?"] {
+    expect read_command("teach {word} as mop") == :teach_usage
+  }
+}
+
+test "teach needs more than one more word" {
+  expect read_command(each("teach", "Teach!", "teach swab", "Teach me .")) == :teach_usage
+}
+
+test "any other line that begins with teach is speech" {
+  line = each(
+    "Teach me to fill your cistern",
+    "teach swab mop",
+    "teach swab as",
+    "teach swab as .",
+    "teach swab like mop",
+    "teach swab as mop up",
+    "teach me swab as mop",
+    "teacher",
+  )
+  expect read_command(line) == :say(line)
+}

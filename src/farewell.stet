@@ -1,18 +1,21 @@
-// The account of a visit: what the player coined, what went astray, and the key to the town.
+// The account of a visit: what the player coined, what went astray, what they taught, and the key
+// to the town.
 import ./exchanges { Exchange }
 import ./hearing { Reading, feeling_about }
 import ./images { opposite }
 import ./layout { section }
+import ./lessons { Lessons }
 import ./phrasing { describe_image, describe_meaning }
 import ./town { Town }
 import ./trades { Role }
 
-pub fn account(town: Town, coined: [Text], exchanges: [Exchange]) -> List<Text> {
+pub fn account(town: Town, coined: [Text], exchanges: [Exchange], lessons: Lessons) -> List<Text> {
   section("They're still saying these, which you made up:", coined.map(remark => "- \"{remark}\""))
     + section(
       "And they still tell how you said these:",
       mishaps(exchanges).map(mishap => describe(mishap)),
     )
+    + lessons.glossary()
     + section("On the way home, you write out the key:", key(town))
 }
 

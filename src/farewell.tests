@@ -6,7 +6,7 @@ test "the account has the coinages, each mishap once, and the key" {
   remarks: List<Text> = ["Chin up", "Cheer up", "I'll mend your coil", "I'll cut your coil"]
   exchanges =
     remarks.map(remark => Exchange { listener: :odo, remark, readings: hear(town, remark) })
-  expect account(town, [remarks[2]], exchanges) == [
+  expect account(town, [remarks[2]], exchanges, Lessons.new()) == [
     "They're still saying these, which you made up:",
     `- "I'll mend your coil"`,
     "And they still tell how you said these:",
@@ -21,4 +21,6 @@ test "the account has the coinages, each mishap once, and the key" {
   ]
 }
 
-test "a silent visit only gets the key" { expect account(sample_town(), [], []).size == 5 }
+test "a silent visit only gets the key" {
+  expect account(sample_town(), [], [], Lessons.new()).size == 5
+}

@@ -8,6 +8,7 @@ import ./favors { Favor, choose_favors, farewell_toast, has_heard, nothing_to_he
 import ./gossip { Scene, choose_scenes }
 import ./hearing { Reading, hear }
 import ./hints { hint }
+import ./lessons { Lesson, Lessons }
 import ./needs { Need, Verdict, judge }
 import ./notebook { Notebook }
 import ./phrasing { literal_effect }
@@ -37,6 +38,7 @@ const help: List<Text> = [
   "- why, why all: find out what your last remark meant here, or all of them",
   "- notes: read what you've found out",
   "- words, hint: see how to build a figure of speech, or get a nudge",
+  "- teach WORD as VERB: teach the town a verb, as in `teach swab as mop`",
   "- again: repeat your last remark",
   "- look, town: see where you are, or who else there is",
   "- leave: take the basket home",
@@ -52,6 +54,7 @@ pub type Game {
   scenes: List<Scene>,  // The one that has gone unheard the longest is first.
   phrasebook: Phrasebook,
   notebook: Notebook = Notebook.new(),
+  lessons: Lessons = Lessons.new(),
   exchanges: List<Exchange> = [],
   pub readonly is_over: Bool = false,
 }
@@ -217,7 +220,7 @@ pub fn Game.respond(edit self, line: Str) -> List<Text> {
     :look => @look()
     :town => @directory()
     :listen => @overhear()
-    :notes => @notebook.pages(@town)
+    :notes => @notebook.pages(@town, @lessons)
     :hint => @nudge()
     :words => phrase_guide()
     :why => @explain_last(1)
@@ -230,6 +233,8 @@ pub fn Game.respond(edit self, line: Str) -> List<Text> {
       @look()
     }
     :ask(question) => @ask(question)
+    :teach(word, verb) => [@teach(Lesson { word, verb })]
+    :teach_usage => ["Type `teach WORD as VERB`, as in `teach swab as mop`."]
     :say(remark) => @say(remark)
   }
 }
@@ -241,7 +246,7 @@ pub fn Game.leave(edit self) -> List<Text> {
   departure = "\"Stay down,\" says the woman at the winch, and the basket takes you away. "
     + "You won over {helped} of the {Resident.all.size} residents{toast}."
 
-  [departure] + farewell.account(@town, @phrasebook.coined.keys(), @exchanges)
+  [departure] + farewell.account(@town, @phrasebook.coined.keys(), @exchanges, @lessons)
 }
 
 fn Game.is_at_feast(self) -> Bool { @favors.size > Resident.all.size }
@@ -311,6 +316,17 @@ fn Game.ask(edit self, question: Str) -> List<Text> {
   }
 
   subjects.flat_map(subject => questions.answer(@town, @listener, subject))
+}
+
+fn Game.teach(edit self, lesson: Lesson) -> Text {
+  name = @listener.called
+  match @lessons.teach(lesson) {
+    :taught(action) => "You mime it, and {name} passes it on: "
+      + "\"{lesson.word}\" is \"{lesson.verb}\" ({literal_effect(action)})."
+    :word_in_use => "{name} already has a use for \"{lesson.word}\"."
+    :unknown_verb =>
+      "{name} doesn't know \"{lesson.verb}\" as a verb. (Type `words` for some verbs.)"
+  }
 }
 
 fn Game.say(edit self, remark: Str) -> List<Text> {

@@ -573,3 +573,43 @@ test "again repeats a remark that looks like a command as a remark" {
   expect game.page("again") == reply
   expect game.exchanges.map(exchange => exchange.remark) == [remark, remark]
 }
+
+test "a lesson names the listener and the effect, and is no remark" {
+  var game = Game.new(12)
+  expect game.page("Teach GOUGE as Smash.")
+    == `You mime it, and Hessa passes it on: "gouge" is "smash" (done away with).`
+  _ = game.page("go wren")
+  expect game.page("teach tar as keep")
+    == `You mime it, and Wren passes it on: "tar" is "keep" (kept as it is).`
+  expect game.page(each("why", "again")) == "You haven't said anything yet."
+}
+
+test "a refusal is the first that fits, and teaches nothing" {
+  var game = Game.new(12)
+  for line in "teach,teach swab,teach sw4b as mop,teach a as rope".split(',') {
+    expect game.page(line) == "Type `teach WORD as VERB`, as in `teach swab as mop`."
+  }
+
+  for word in "rough puddles not down".words() {
+    expect game.page("teach {word} as {each("mop", "rope")}")
+      == "Hessa already has a use for \"{word}\"."
+  }
+
+  expect game.page("teach swab as rope")
+    == "Hessa doesn't know \"rope\" as a verb. (Type `words` for some verbs.)"
+  expect game.page("notes").starts_with("Your notebook is empty.")
+  _ = game.page("teach swab as mop")
+  expect game.page("teach blot as swab").starts_with(`Hessa doesn't know "swab" as a verb.`)
+  expect game.page("notes") == "Words you've taught:\n- swab = mop"
+}
+
+test "my lessons end the notes, and come just before the key" {
+  var game = Game.new(12)
+  for line in "teach slosh as pour,teach blot as mop,Cheer up,why".split(',') {
+    _ = game.page(line)
+  }
+
+  glossary = "Words you've taught:\n- blot = mop\n- slosh = pour"
+  expect game.page("notes").ends_with("- up = dangerous\n{glossary}")
+  expect game.page("leave").contains("in danger\n{glossary}\nOn the way home")
+}

@@ -2,6 +2,7 @@
 import ./gossip { Scene }
 import ./images { Image, Quality }
 import ./layout { section }
+import ./lessons { Lessons }
 import ./phrasing { describe_role }
 import ./town { Town }
 import ./trades { Thing }
@@ -30,7 +31,7 @@ pub fn Notebook.note_meaning(edit self, image: Image) {
   }
 }
 
-pub fn Notebook.pages(self, town: Town) -> List<Text> {
+pub fn Notebook.pages(self, town: Town, lessons: Lessons) -> List<Text> {
   overheard = @overheard.map(scene => "- {scene.text(town)}")
   literal = Thing.all
     .filter(thing => @asked_about.has(thing))
@@ -49,6 +50,7 @@ pub fn Notebook.pages(self, town: Town) -> List<Text> {
   all = section("Overheard:", overheard)
     + section("Literal things:", literal)
     + section("Meanings you're sure of:", things + qualities)
+    + lessons.glossary()
   if all.is_empty() {
     ["Your notebook is empty. Try `listen`, or `ask` about something."]
   } else {

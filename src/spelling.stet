@@ -93,6 +93,14 @@ const rewordings: Map<Text, List<Rewording>> = set_phrases
   .map(((from, to)) => Rewording { from: split_words(from), to: split_words(to) })
   .group_by(phrase => phrase.from[0])
 
+// Says whether the word is a contraction, or is part of a wording that `spell_out` reads or writes.
+pub fn is_in_set_phrase(word: Str) -> Bool {
+  phrase_words.has(word) or word is "rather" | "sooner" | "than" or expand(word) != [word]
+}
+
+const phrase_words: Set<Text> =
+  Set.of(set_phrases.flat_map(((from, to)) => split_words("{from} {to}")))
+
 pub fn spell_out(line: Str) -> List<Text> {
   words = split_words(line)
   var spellings = List<Text>(), at = 0

@@ -1,6 +1,6 @@
 // The English that residents know, and what each word literally does. It's the same in every town.
 import ./images { Foreign, Owner, Quality }
-import ./spelling { Form, form_of, spell_out }
+import ./spelling { Form, form_of, is_in_set_phrase, spell_out }
 import ./topics { Idea }
 import ./trades { Action, Thing }
 
@@ -328,6 +328,17 @@ fn build_dictionary() -> Map<Text, Token> {
 }
 
 const dictionary: Map<Text, Token> = build_dictionary()
+
+// Says whether anything is ever read from this spelling, which is one word in lower case.
+pub fn is_in_vocabulary(spelling: Str) -> Bool {
+  look_up(spelling) != Token { word: :unknown } or is_in_set_phrase(spelling)
+}
+
+// Returns what the verb does, if it's "keep" or does the same in every sentence, unlike "give".
+pub fn effect_of(verb: Str) -> Action? {
+  if verb == "keep" { return :keep }
+  if look_up(verb).word is :verb(action) { action } else { none }
+}
 
 pub fn read_words(line: Str) -> List<Word> { read_tokens(line).map(token => token.word) }
 
