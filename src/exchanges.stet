@@ -1,5 +1,6 @@
 // A record of something that the player said, from which it can be explained afterward.
 import ./hearing { Feeling, Reading, feeling_about }
+import ./lessons { Lesson }
 import ./needs { Verdict }
 import ./phrasing { describe_image, describe_mapping, describe_meaning }
 import ./residents { Resident }
@@ -8,24 +9,30 @@ pub data Exchange {
   listener: Resident,
   remark: Text,
   readings: List<Reading>,
-  verdict: Verdict? = none,  // This is none if nothing was at stake.
+  lessons: List<Lesson> = [],  // those that it used, as they stood then
+  verdict: Verdict? = none,    // This is none if nothing was at stake.
 }
 
-// Returns a heading, and then an item for each image.
+// Returns a heading, and then an item for each image and each lesson.
 pub fn Exchange.explain(self) -> List<Text> {
   claim result.size >= 1 + @readings.size
   claim result[0] == "You said to {@listener.called}, \"{@remark}\":"
   claim every at, reading in @readings { result[1 + at] == explain_reading(reading) }
 
   heading = "You said to {@listener.called}, \"{@remark}\":"
-  if @readings.is_empty() {
-    return [heading, "- There was no image in it, so nothing to follow."]
-  }
-
   var lines: List<Text> = [heading]
   lines.append(@readings.map(reading => explain_reading(reading)))
+  if @readings.is_empty() {
+    lines.push("- There was no image in it, so nothing to follow.")
+  }
+
+  lines.append(@lessons.map(lesson => explain_lesson(lesson)))
   if @verdict is some(verdict) { lines.push(explain_verdict(verdict, @listener.called)) }
   lines
+}
+
+fn explain_lesson(lesson: Lesson) -> Text {
+  "- You had taught \"{lesson.word}\" as \"{lesson.verb}\"."
 }
 
 fn explain_verdict(verdict: Verdict, name: Str) -> Text {

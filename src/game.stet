@@ -189,7 +189,7 @@ pub fn Game.respond(edit self, line: Str) -> List<Text> {
       and @exchanges.last() is some(exchange)
       and exchange.listener == old @listener
       and exchange.remark == remark
-      and exchange.readings == hear(@town, remark)
+      and exchange.readings == hear(@town, @lessons.translate(remark).text)
   } else {
     @exchanges == old @exchanges
   }
@@ -205,7 +205,7 @@ pub fn Game.respond(edit self, line: Str) -> List<Text> {
 
   // A remark counts toward the favor of whoever hears it, and nothing else changes a favor.
   claim if (old self).remark_in(line) is some(remark) {
-    is_credited(old @favors, @favors, old @listener, hear(@town, remark))
+    is_credited(old @favors, @favors, old @listener, hear(@town, @lessons.translate(remark).text))
   } else {
     identical(@favors, old @favors)
   }
@@ -308,7 +308,7 @@ fn is_relevant(scene: Scene, need: Need) -> Bool {
 }
 
 fn Game.ask(edit self, question: Str) -> List<Text> {
-  subjects = questions.find_subjects(question)
+  subjects = questions.find_subjects(@lessons.translate(question).text)
   if subjects.is_empty() { return questions.answer(@town, @listener, none) }
 
   for subject in subjects {
@@ -330,9 +330,11 @@ fn Game.teach(edit self, lesson: Lesson) -> Text {
 }
 
 fn Game.say(edit self, remark: Str) -> List<Text> {
+  spec heard = hear(old @town, (old @lessons).translate(remark).text)
+
   // Every remark is recorded, with all of its images.
   claim @exchanges.size == (old @exchanges).size + 1
-  claim @exchanges[@exchanges.size - 1].readings == hear(@town, remark)
+  claim @exchanges[@exchanges.size - 1].readings == heard
   claim @exchanges[@exchanges.size - 1].listener == old @listener
   claim @exchanges[@exchanges.size - 1].remark == remark
 
@@ -341,15 +343,16 @@ fn Game.say(edit self, remark: Str) -> List<Text> {
     result.get(at) == react(old @listener, reading)
   }
 
-  claim is_credited(old @favors, @favors, old @listener, hear(@town, remark))
+  claim is_credited(old @favors, @favors, old @listener, heard)
 
   // The record has the verdict that counted toward the favor.
   spec addressed = (old @favors)[(old self).current()]
-  claim if not addressed.is_done() and not hear(@town, remark).is_empty() {
-    @exchanges[@exchanges.size - 1].verdict == judge(addressed.errand.needs, hear(@town, remark))
+  claim if not addressed.is_done() and not heard.is_empty() {
+    @exchanges[@exchanges.size - 1].verdict == judge(addressed.errand.needs, heard)
   }
 
-  readings = hear(@town, remark)
+  translation = @lessons.translate(remark)
+  readings = hear(@town, translation.text)
   edit favor = @favors[@current()]
   proof nothing_to_hear(favor, readings)
   verdict: Verdict? = if readings.is_empty() or favor.is_done() {
@@ -365,8 +368,15 @@ fn Game.say(edit self, remark: Str) -> List<Text> {
     []
   }
 
-  @exchanges.push(Exchange { listener: @listener, remark, readings, verdict })
-  if readings.is_empty() { return react_to_no_image(@listener, remark) }
+  @exchanges.push(Exchange {
+    listener: @listener,
+    remark,
+    readings,
+    lessons: translation.lessons,
+    verdict,
+  })
+
+  if readings.is_empty() { return react_to_no_image(@listener, translation.text) }
 
   readings.map(reading => react(@listener, reading)) + outcome
 }
@@ -403,7 +413,7 @@ fn Game.follow_verdict(
     :scattered => ["{name} followed all of that, but has lost track of what you're getting at."]
     :heard([]) if is_worn_out => ["It's kindly meant, but everybody has heard that one."]
     :heard([]) if readings.any(reading => reading.lacks_action()) => [
-      "{name} can picture the thing, but not what happens to it. (Type `words` for some verbs.)",
+      "{name} can picture the thing, but not what happens to it. (Type `words` for some verbs, or `teach` one of your own.)",
     ]
     :heard([]) => ["That isn't what {name} needs to hear. (Type `why` to see what it meant here.)"]
     :heard(met) => {

@@ -613,3 +613,86 @@ test "my lessons end the notes, and come just before the key" {
   expect game.page("notes").ends_with("- up = dangerous\n{glossary}")
   expect game.page("leave").contains("in danger\n{glossary}\nOn the way home")
 }
+
+fn played(town: Int, lines: Str) -> Game {
+  var game = Game.new(town)
+  for line in lines.split('|') { _ = game.page(line) }
+  game
+}
+
+test "I can teach a verb that failed, and try again" {
+  var game = Game.new(12)
+  expect game.page("I'll swab your puddle")
+    .ends_with("happens to it. (Type `words` for some verbs, or `teach` one of your own.)")
+  failure = game.page("why")
+  _ = game.page("teach swab as mop")
+  expect game.page("again").starts_with(`"Mop my puddle?" Hessa very nearly smiles.`)
+  success = game.page("why")
+  expect success.starts_with(`You said to Hessa, "I'll swab your puddle":`)
+  expect success.ends_with(
+    "hear.\n- You had taught \"swab\" as \"mop\".\nIt did this: Offer to ease Hessa's pain."
+  )
+  expect game.page("why all") == "{failure}\n{success}"
+  expect game.page("leave").contains("you made up:\n- \"I'll swab your puddle\"")
+}
+
+test "why gives a lesson as it stood then" {
+  var game = played(12, "teach swab as fill|I'll swab your puddle")
+  first = game.page("why")
+  expect first.contains("your puddle, made bigger.") and first.contains(`"swab" as "fill".`)
+  _ = game.page("teach swab as mop")
+  expect game.page("why") == first
+  _ = game.page("again")
+  second = game.page("why")
+  expect second.contains("your puddle, made smaller.") and second.contains(`"swab" as "mop".`)
+  expect game.page("why all") == "{first}\n{second}"
+}
+
+test "why gives each lesson once, in order of first use, even with no image" {
+  var game =
+    played(12, "teach blot as mop|teach tar as keep|teach slosh as pour|Slosh, blot, slosh")
+  expect game.respond("why")[1..] == [
+    "- There was no image in it, so nothing to follow.",
+    `- You had taught "slosh" as "pour".`,
+    `- You had taught "blot" as "mop".`,
+  ]
+}
+
+test "the whole town learns a lesson" {
+  var game = played(7, "teach droop as wither|go odo")
+  expect game.page("May your vine droop").starts_with(`"Prune my vine?" Odo`)
+  _ = game.page("go hessa")
+  expect game.page("again").contains("[x] Offer to ease Hessa's pain")
+}
+
+test "ask takes a taught word as its verb" {
+  var game = played(12, "teach gouge as smash|teach tar as keep")
+  expect game.page("ask gouge") == "Hessa mimes it for you. The thing is done away with."
+  expect game.page("ask tar") == game.page("ask keep")
+}
+
+test "a word that's taught as visit isn't a command" {
+  var game = played(12, "teach stroll as visit|stroll odo")
+  expect game.listener == :hessa and game.exchanges.size == 1
+}
+
+test "a taught synonym is no new toast" {
+  var game = played(12, "I'll mend your puddle and guard your cistern|teach insulate as guard")
+  game.help_everyone()
+  expect game.page("I'll insulate your cistern").contains("everybody has heard that one")
+  expect game.page("I'll insulate your barrel").contains("[x] Make a kind wish about health")
+}
+
+test "a taught word takes endings, negation and objects" {
+  var game = played(12, "teach gouge as smash|teach slosh as pour|teach tar as keep")
+  expect game.page("ask gouging") == "Hessa mimes it for you. The thing is done away with."
+  for (remark, image) in [
+    ("The storm gouged your pipe", "Meaning: something has happened to put an end to your health."),
+    ("I'll never gouge your barrel", "Image: your barrel, not done away with."),
+    ("I'll slosh water into your cistern", "Image: your cistern, made bigger."),
+    ("I am tarring your coil, and I'll tar your spool", "Image: your coil, kept as it is."),
+  ] {
+    _ = game.page(remark)
+    expect game.page("why").contains(image) and game.page("why").count("You had taught") == 1
+  }
+}

@@ -1,15 +1,28 @@
 // The verbs that the player has taught the town.
+//
+// Before a line is read, each taught word in it is respelled as its verb. So the rest of the game
+// knows nothing of lessons, and can't treat the two differently.
 import ./commands { is_command_word }
 import ./layout { section }
+import ./spelling { first_word, split_pieces }
 import ./trades { Action }
-import ./vocabulary { effect_of, is_in_vocabulary }
+import ./vocabulary { Ending, effect_of, inflect, is_in_vocabulary }
 
 // `word` is the player's, and `verb` is one that the game knows.
 pub data Lesson { word: Text, verb: Text }
 
 pub type Outcome = taught(Action) | word_in_use | unknown_verb
 
-pub type Lessons { verbs: Map<Text, Text> = Map() }
+// A line in the town's own words, with each lesson that it took, in order of first use.
+pub data Translation { text: Text, lessons: List<Lesson> = [] }
+
+// What one spelling is heard as, and why.
+data Respelling { verb_form: Text, lesson: Lesson }
+
+pub type Lessons {
+  verbs: Map<Text, Text> = Map(),
+  forms: Map<Text, Respelling> = Map(),  // each from the latest lesson that has such a form
+}
 
 pub fn Lessons.new() -> Lessons { Lessons {} }
 
@@ -21,7 +34,51 @@ pub fn Lessons.teach(edit self, lesson: Lesson) -> Outcome {
 
   action = effect_of(lesson.verb) else return :unknown_verb
   @verbs[lesson.word] = lesson.verb
+  for (spelling, ending) in forms_of(lesson.word) {
+    if not is_known(spelling) {
+      @forms[spelling] = Respelling { verb_form: inflect(lesson.verb, ending), lesson }
+    }
+  }
+
   :taught(action)
+}
+
+// Lists the ways that a word may be spelled with an ending, as in swabb-ed, goug-ing or tidi-es.
+fn forms_of(word: Str) -> List<(Text, Ending)> {
+  var stems: List<Text> = [word, word + word.last_bytes(1)]
+  for (last, changed) in [("e", ""), ("y", "i"), ("ie", "y"), ("c", "ck")] {
+    if word.strip_suffix(last) is some(start) { stems.push(start + changed) }
+  }
+
+  var forms: List<(Text, Ending)> = [("{word}s", :s)]
+  for stem in stems {
+    for ending in [Ending.es, :ed, :ing] { forms.push((stem + ending.name, ending)) }
+  }
+
+  forms
+}
+
+// A word that was taught wins over a form of another.
+fn Lessons.respell(self, word: Str) -> Respelling? {
+  verb = @verbs.get(word) else return @forms.get(word)
+  Respelling { verb_form: verb, lesson: Lesson { word, verb } }
+}
+
+pub fn Lessons.translate(self, line: Str) -> Translation {
+  if @verbs.is_empty() { return Translation { text: line } }
+
+  var text = "", used = Set<Lesson>()
+  for piece in split_pieces(line) {
+    word = first_word(piece)
+    if @respell(word) is some(respelling) {
+      text.add(piece.replace_first(word, respelling.verb_form))
+      _ = used.add(respelling.lesson)
+    } else {
+      text.add(piece)
+    }
+  }
+
+  Translation { text: if used.is_empty() { line } else { text }, lessons: used.keys() }
 }
 
 // Lists the lessons alphabetically under a heading, or returns nothing if there are none.

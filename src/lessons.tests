@@ -1,4 +1,6 @@
+import ./fixtures { brief }
 import ./questions { find_subjects }
+import ./spelling { spell_out }
 import ./topics { Idea }
 import ./vocabulary { entries }
 
@@ -48,4 +50,127 @@ test "the glossary is alphabetical, and has each word's last lesson" {
   }
 
   expect lessons.glossary() == ["Words you've taught:", "- blot = mop", "- swab = mop"]
+}
+
+// Teaches lessons that are written as in "swab mop,tar keep".
+fn taught(pairs: Str) -> Lessons {
+  var lessons = Lessons.new()
+  for pair in pairs.split(',') {
+    (word, some(verb)) = pair.cut(' ') else panic("a lesson has no verb")
+    expect lessons.teach(Lesson { word, verb }) is :taught(_)
+  }
+
+  lessons
+}
+
+fn Lessons.heard(self, line: Str) -> Text { brief(@translate(line).text) }
+
+const frames = """
+  I'll _ your puddle|I won't _ it or _ your coil|The storm has _ your pipe|Gulls _ your pipe|
+  I'll _ water into your cistern|_ a hole in your pipe|Your pipe leaks, I'll _ it|
+  I'll _ you a slice of my loaf|May your coil _ smaller|At _ your knot is small|Give me a rough _|
+  Clear the _ from your garden|I'll '_' your rope--no, _- your knot|Your _’s rough|_ your rope dry
+  """
+
+test "a taught word is heard as its verb, whatever the verb and the frame" {
+  for (verb, _) in entries().filter(entry => effect_of(entry.0) is not none) {
+    // Its own spelling would make "embed" a past, and "focus" a plural.
+    lessons = taught("embed {verb},focus {verb}")
+    for frame in frames.split('|') {
+      expected = (frame, verb, brief(frame.replace("_", verb)))
+      for word in "embed FOCUS".words() {
+        expect (frame, verb, lessons.heard(frame.replace("_", word))) == expected
+      }
+    }
+  }
+}
+
+test "a lesson is only for a whole word" {
+  lessons = taught("don wrap,haven shelter,ll cut,re cut,swab mop")
+  line = each("Don't cut it", "I haven’t, you're sure, I'll go", "swabé unswab o'swab")
+  expect lessons.translate(line) == Translation { text: line }
+}
+
+test "the rest of a line is read as it was, beside a taught word" (before: Text, after: Text) {
+  line = "{before} qzqz {after}"
+  lessons = taught("qzqz mop")
+  expect spell_out(lessons.translate(line).text)
+    == spell_out(line).map(word => lessons.respell(word)?.verb_form else word)
+}
+
+test "each form of a taught word is heard as that form of its verb" {
+  words = each(
+    "swab swabs swabbed swabbing",
+    "gouge gouges gouged gouging",
+    "slosh sloshes sloshed sloshing",
+    "bully bullies bullied bullying",
+    "hogtie hogties hogtied hogtying",
+    "mimic mimics mimicked mimicking",
+    "puree purees pureed pureeing",
+    "embed embeds embedded embedding",
+    "ax axes axed axing",
+  )
+    .words()
+    .list()
+  for forms in [
+    "mop mops mopped mopping",
+    "pour pours poured pouring",
+    "plug plugs plugged plugging",
+    "leak leaks leaked leaking",
+    "tie ties tied tieing",
+    "pass passes passed passing",
+    "break breaks broke breaking",
+    "end ends ended ending",
+    "keep keeps kept keeping",
+  ] {
+    verbs = forms.words().list()
+    lessons = taught("{words[0]} {verbs[0]}")
+    for frame in "{frames}|Your coil is _|May your never _ coil grow".split('|') {
+      for at, word in words {
+        expect (frame, word, lessons.heard(frame.replace("_", word)))
+          == (frame, word, brief(frame.replace("_", verbs[at])))
+      }
+    }
+  }
+}
+
+test "a word that's taught as a form of a verb has its own forms" {
+  lessons = taught("bust smashed")
+  expect lessons.heard("Gulls bust your pipe") == "sees end yours pipe"
+  expect lessons.heard("I'm busting your pipe") == "end yours pipe"
+}
+
+expect taught("roast bake").heard("I'm roasting your loaf") == "grow yours loaf"
+
+fn lesson_for(word: Str, pairs: Str) -> Text {
+  taught(pairs).translate(word).lessons.map(lesson => "{lesson.word} {lesson.verb}").join(",")
+}
+
+test "the exact lesson wins, or else the later" {
+  expect lesson_for("taped", each("taped cut,tape mend", "tape mend,taped cut")) == "taped cut"
+  expect lesson_for("taped", "tap drain,tape mend") == "tape mend"
+  expect lesson_for("taped", "tape mend,tap drain") == "tap drain"
+  expect lesson_for("taped", "tap drain,tape mend,tap fill") == "tap fill"
+  expect lesson_for("taps tapped tap", "tap drain,tape mend") == "tap drain"
+}
+
+test "a spelling that the game knows wins over a lesson" {
+  pairs = "scrap cut,se cut,hop cut,price cut,doe cut,note cut,circumstance cut"
+  expect lesson_for("scraped scraping seed hoping prices does notes circumstances", pairs) == ""
+  expect lesson_for("scrapped", pairs) == "scrap cut"
+}
+
+test "no lesson changes a known word, even if all that it begins with is taught" {
+  var lessons = Lessons.new()
+  known = entries().map(entry => entry.0) + Idea.all.map(idea => "{idea.name}")
+  for word in known {
+    for size in 2..word.size {
+      for last in ",e,y".split(',') {
+        _ = lessons.teach(Lesson { word: word.first_bytes(size) + last, verb: "smash" })
+      }
+    }
+  }
+
+  line = known.join(" ")
+  expect lessons.verbs.size > 1000 and lessons.translate(line) == Translation { text: line }
 }

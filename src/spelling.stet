@@ -145,10 +145,8 @@ fn negate_alternatives(words: [Text]) -> List<Text> {
 fn split_words(line: Str) -> List<Text> {
   var spellings = List<Text>(), word = ""
   for char in unicode.lower(line).replace("--", "—").replace("- ", "—").chars {
-    if char is '\'' | '’' {
-      word.push('\'')
-    } else if unicode.is_letter(char) {
-      word.push_char(char)
+    if is_in_word(char) {
+      word.push_char(straightened(char))
     } else {
       spellings.append(expand(word))
       word.clear()
@@ -159,6 +157,31 @@ fn split_words(line: Str) -> List<Text> {
   spellings.append(expand(word))
   spellings
 }
+
+fn is_in_word(char: Char) -> Bool { char is '\'' | '’' or unicode.is_letter(char) }
+
+fn straightened(char: Char) -> Char {
+  if char == '’' { '\'' } else { char }
+}
+
+// Cuts a line into its words and what's between them, in lower case, and drops nothing.
+pub fn split_pieces(line: Str) -> List<Text> {
+  var pieces = List<Text>(), piece = "", is_word = false
+  for char in unicode.lower(line).chars {
+    if is_in_word(char) != is_word {
+      pieces.push(replace(edit piece, ""))
+      is_word = not is_word
+    }
+
+    piece.push_char(straightened(char))
+  }
+
+  pieces.push(piece)
+  pieces
+}
+
+// Returns the word that a piece begins with, which is "swab" for "swab's" and "do" for "don't".
+pub fn first_word(piece: Str) -> Text { expand(piece).first() else "" }
 
 // Returns the words in one spelling, which is two for a contraction.
 fn expand(quoted: Str) -> List<Text> {

@@ -436,7 +436,7 @@ fn look_up(spelling: Str) -> Token {
   Token { word: :unknown }
 }
 
-type Ending = s | es | ed | ing | er | est | ly
+pub type Ending = s | es | ed | ing | er | est | ly
 
 table can_take(word: Word, ending: Ending) -> Bool {
   :noun(_)                  | :s or :es   => true
@@ -450,6 +450,29 @@ table cue_can_take(cue: Cue?, ending: Ending) -> Bool {
   some(:moving | :putting | :getting | :expecting | :taking) | :s or :es or :ed or :ing => true
   some(:amount) or some(:breach) | :s or :es => true
   _                              | _         => false
+}
+
+// Returns a spelling of the verb, which may be in any form, that's read as having this ending. It's
+// never shown, so it needn't be good English.
+pub fn inflect(verb: Str, ending: Ending) -> Text {
+  root = root_of(verb)
+  if root == "keep" and ending == :ed { return "kept" }
+
+  // Every root takes "es". "Baking" is a thing, so a doubled letter keeps it a verb.
+  suffix = if ending == :s { "es" } else { ending.name }
+  usual = "{root.trim_suffix("e")}{suffix}"
+  if look_up(usual) == look_up(root) { usual } else { "{root}{root.last_bytes(1)}{suffix}" }
+}
+
+// Returns "mop" for "mopping", and for "mop".
+fn root_of(verb: Str) -> Text {
+  if dictionary.has(verb) { return verb }
+
+  Ending.all
+      .filter_map(ending => verb.strip_suffix(ending.name))
+      .flat_map(stem => base_forms(stem))
+      .first_where(base => dictionary.get(base) == look_up(verb))
+    else panic("a known verb is in the dictionary, or is a form of one that is")
 }
 
 // Lists what a stem may have been before it took an ending, as in splic-ing, dri-ed or cutt-ing.

@@ -40,3 +40,22 @@ test "contractions, capitals and punctuation" {
 expect read_words("grief") == [:plain(:grief)]
 expect read_words(" 12 ** ") == []
 expect read_words(" 12 -- ") == [:link(:pause)]
+
+test "every form of every verb can be given each ending" {
+  (ending, form) = each((Ending.s, Form.with_s), (:es, :with_s), (:ed, :past), (:ing, :base))
+  for (root, _) in entries() {
+    stems: List<Text> = [
+      root,
+      root.trim_suffix("e"),
+      root + root.last_bytes(1),
+      root.trim_suffix("y") + "i",
+    ]
+    verbs = [root] + stems.flat_map(stem => Ending.all.map(other => stem + other.name))
+    for verb in verbs.filter(verb => look_up(verb).word is :verb(_)) {
+      expect (verb, read_tokens(inflect(verb, ending))) == (verb, [Token { ..look_up(verb), form }])
+    }
+  }
+}
+
+expect inflect("keep", :ed) == "kept"
+expect read_words("{inflect("keep", :s)} {inflect("keep", :ing)}") == read_words("keeps keeping")
