@@ -19,6 +19,11 @@ pub fn Exchange.explain(self) -> List<Text> {
   claim result[0] == "You said to {@listener.called}, \"{@remark}\":"
   claim every at, reading in @readings { result[1 + at] == explain_reading(reading) }
 
+  // The lessons follow the images, or the item which says that there were none.
+  claim every at, lesson in @lessons {
+    result.get(1 + max(@readings.size, 1) + at) == explain_lesson(lesson)
+  }
+
   heading = "You said to {@listener.called}, \"{@remark}\":"
   var lines: List<Text> = [heading]
   lines.append(@readings.map(reading => explain_reading(reading)))

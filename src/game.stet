@@ -189,6 +189,7 @@ pub fn Game.respond(edit self, line: Str) -> List<Text> {
       and @exchanges.last() is some(exchange)
       and exchange.listener == old @listener
       and exchange.remark == remark
+      and exchange.lessons == @lessons.translate(remark).lessons
       and exchange.readings == hear(@town, @lessons.translate(remark).text)
   } else {
     @exchanges == old @exchanges
@@ -208,6 +209,13 @@ pub fn Game.respond(edit self, line: Str) -> List<Text> {
     is_credited(old @favors, @favors, old @listener, hear(@town, @lessons.translate(remark).text))
   } else {
     identical(@favors, old @favors)
+  }
+
+  // Only `teach` changes the lessons, and it changes nothing else.
+  claim if read_command(line) is :teach(_, _) {
+    identical(self, Game { ..old self, lessons: @lessons })
+  } else {
+    identical(@lessons, old @lessons)
   }
 
   // The listener is whoever was last visited.
@@ -337,6 +345,7 @@ fn Game.say(edit self, remark: Str) -> List<Text> {
   claim @exchanges[@exchanges.size - 1].readings == heard
   claim @exchanges[@exchanges.size - 1].listener == old @listener
   claim @exchanges[@exchanges.size - 1].remark == remark
+  claim @exchanges[@exchanges.size - 1].lessons == @lessons.translate(remark).lessons
 
   // The listener answers the very meanings that are recorded.
   claim every at, reading in @exchanges[@exchanges.size - 1].readings {

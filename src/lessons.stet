@@ -23,6 +23,10 @@ pub type Lessons {
   verbs: Map<Text, Text> = Map(),
   forms: Map<Text, Respelling> = Map(),  // each from the latest lesson that has such a form
 }
+  // No lesson is for a spelling that the game knows.
+  claim every word: Text {
+    if @verbs.has(word) or @forms.has(word) { not is_known(word) }
+  }
 
 pub fn Lessons.new() -> Lessons { Lessons {} }
 
@@ -30,6 +34,22 @@ pub fn Lessons.new() -> Lessons { Lessons {} }
 fn is_known(spelling: Str) -> Bool { is_in_vocabulary(spelling) or is_command_word(spelling) }
 
 pub fn Lessons.teach(edit self, lesson: Lesson) -> Outcome {
+  // A lesson is refused just if the word is in use, or else the verb isn't one.
+  claim (result == :word_in_use) == is_known(lesson.word)
+  claim (result is :taught(_)) == (not is_known(lesson.word) and effect_of(lesson.verb) is not none)
+
+  // A refusal teaches nothing. Otherwise the word now stands for the verb, whatever it did before.
+  claim if result is :taught(_) {
+    @respell(lesson.word) == Respelling { verb_form: lesson.verb, lesson }
+  } else {
+    identical(self, old self)
+  }
+
+  // Every other word that was taught keeps its lesson.
+  claim every word: Text {
+    if word != lesson.word and (old @verbs).has(word) { @respell(word) == (old self).respell(word) }
+  }
+
   if is_known(lesson.word) { return :word_in_use }
 
   action = effect_of(lesson.verb) else return :unknown_verb
@@ -60,11 +80,18 @@ fn forms_of(word: Str) -> List<(Text, Ending)> {
 
 // A word that was taught wins over a form of another.
 fn Lessons.respell(self, word: Str) -> Respelling? {
+  claim if is_known(word) { result is none }
+
   verb = @verbs.get(word) else return @forms.get(word)
   Respelling { verb_form: verb, lesson: Lesson { word, verb } }
 }
 
 pub fn Lessons.translate(self, line: Str) -> Translation {
+  // A line with no taught word is left as it is. No known word is ever one.
+  claim if split_pieces(line).all(piece => @respell(first_word(piece)) is none) {
+    result == Translation { text: line }
+  }
+
   if @verbs.is_empty() { return Translation { text: line } }
 
   var text = "", used = Set<Lesson>()
