@@ -1,7 +1,8 @@
 import ./needs { Need }
 import ./topics { Idea }
 import ./grammar { find_images }
-import ./phrasing { describe_image, describe_meaning, idiom }
+import ./phrasing { describe_image, describe_meaning, idiom, possessive }
+import ./spelling { spell_out }
 import ./images { Owner, Quality }
 
 fn Game.page(edit self, line: Str) -> Text { @respond(line).join("\n") }
@@ -695,4 +696,52 @@ test "a taught word takes endings, negation and objects" {
     _ = game.page(remark)
     expect game.page("why").contains(image) and game.page("why").count("You had taught") == 1
   }
+}
+
+type NewWord = swab | blot | slosh
+
+type Step =
+  | teach(NewWord, Thing, Action)
+  | use(NewWord, Thing, Owner, is_negated: Bool)
+  | go(Resident)
+
+test "a game with taught words goes as one with their verbs does, and can still be won" (
+  seed: Int,
+  steps: List<Step>,
+) {
+  var game = Game.new(seed), untaught = Game.new(seed), verbs = Map<NewWord, Text>()
+  for step in steps {
+    match step {
+      :teach(word, thing, action) => {
+        explanations = game.page("why all")
+        expect game.page("teach {word} as {thing.verb(action)}")
+          .ends_with("({literal_effect(action)}).")
+        expect game.page("why all") == explanations
+        verbs[word] = thing.verb(action)
+      }
+      :use(word, thing, owner, is_negated) => {
+        frame = "I'll {if is_negated { "never " } else { "" }}_ {possessive(owner)} {thing.name}"
+        expect game.page(frame.replace("_", word.name))
+          == untaught.page(frame.replace("_", verbs.get(word) else word.name))
+      }
+      :go(resident) => expect game.page(resident.name) == untaught.page(resident.name)
+    }
+  }
+
+  game.help_everyone()
+  game.give_toast()
+  expect game.is_at_feast() and game.favors.all(favor => favor.is_done())
+}
+
+test "the game is won after trying to teach every word of its solutions as a harm" {
+  var game = Game.new(each(0..10))
+  needs = game.favors.flat_map(favor => favor.errand.needs)
+  lines = needs.map(need => solution(game.town, need)) + promises(game.town)
+  for word in Set.of(lines.flat_map(line => spell_out(line))) {
+    _ = game.page("teach {word} as smash")
+  }
+
+  game.help_everyone()
+  game.give_toast()
+  expect game.is_at_feast() and game.favors.all(favor => favor.is_done())
 }

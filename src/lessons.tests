@@ -174,3 +174,7 @@ test "no lesson changes a known word, even if all that it begins with is taught"
   line = known.join(" ")
   expect lessons.verbs.size > 1000 and lessons.translate(line) == Translation { text: line }
 }
+
+test "teaching a word again replaces the lesson for all of its forms" {
+  expect lesson_for("swab swabs swabbed swabbing", "swab fill,swab mop") == "swab mop"
+}

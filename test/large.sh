@@ -60,3 +60,17 @@ grep -qF 'Image: your drip, shared.' out
   echo 'why all'
 } | timeout 50 "$PROGRAM" --town 7 > out
 test "$(grep -cF 'Image: up.' out)" = 50000
+
+# 50,000 lessons, a line that uses them all, and one of 200,000 clauses that's said twice.
+seq 50000 | tr '0-9' 'a-j' | sed 's/.*/zq&x/' > words
+{
+  sed 's/.*/teach & as mop/' words
+  echo 'teach swab as mop'
+  sed 's/.*/&ing your puddle,/' words | tr '\n' ' '
+  echo
+  yes "I'll swab your vine and" | head -n 200000 | tr '\n' ' '
+  printf '\nagain\nwhy all\n'
+} | timeout 50 "$PROGRAM" --town 7 > out
+test "$(grep -cF 'You had taught' out)" = 50002
+test "$(grep -cF 'Image: your vine, made smaller.' out)" = 2
+test "$(grep -cF ' = mop' out)" = 50001
