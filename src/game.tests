@@ -41,13 +41,15 @@ test "whatever was said can be explained at the end, as it was at the time" (
   seed: Int,
   moves: List<Move>,
 ) {
-  var game = Game.new(seed), explanations = List<Text>()
+  var game = Game.new(seed), explanations = List<Text>(), last_remark: Text? = none
   for move in moves {
     line = line_for(move)
     _ = game.page(line)
-    if read_command(line) is :say(remark) {
+    command = read_command(line)
+    if command is :say(remark) { last_remark = remark }
+    if command is :say(_) | :again and last_remark is some(remark) {
       explanation = game.page("why")
-      for image in find_images(remark) {
+      for image in find_images(game.lessons.translate(remark).text) {
         meaning = Game.new(seed).town.follow(image)
         expect explanation.contains(
           "Image: {describe_image(image)}. Meaning: {describe_meaning(meaning)}."
@@ -565,6 +567,11 @@ test "again is the same as retyping the last remark, whoever hears it" (
   var retyped = copy game
   expect game.page("again") == retyped.page(last)
   for line in "why all,notes,town,leave".split(',') { expect game.page(line) == retyped.page(line) }
+}
+
+test "a remark that's repeated is explained twice" {
+  var game = played(0, "I'll lengthen my rope|again")
+  expect game.respond("why all") == game.respond("why") + game.respond("why")
 }
 
 test "again repeats a remark that looks like a command as a remark" {
