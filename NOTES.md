@@ -1,10 +1,11 @@
 # Notes
 
 ## Open questions about the spec
-- A WORD is refused if the game "already uses it for anything". I count the words of commands and of
-  set phrases, so "leave", "map" and "free" (in "feel free to take") can't be taught. Should they be?
-- The ticket lists -s, -es, -ed and -ing. The town's own verbs also take -er and -est, as in "thinner",
-  but I left those out for a taught word. Should "slimmer" count after `teach slim as thin`?
+- Should "dry" be teachable in a town where dry stands for honest or deceitful? The ticket makes no
+  exception, but "my offer is dry" would then stop being understood, though residents and hints still
+  use it. That breaks rules 2 and 3, and hearing "dry" both ways would break rule 12. So such a town
+  refuses the lesson, and any for another word for either quality, such as "cool" for cold. Each of the
+  ten words is refused in about one town in four.
 
 ## Rules that must always hold
 1. An image means the same thing to every resident, from the first line of a game to the last.
@@ -21,8 +22,11 @@
 10. A remark only ticks off a need if it means what's needed.
 11. What has already won somebody over is never a new toast.
 12. A word that I've taught is heard just as its verb would be, by every resident.
-13. No lesson changes what a known word means, or how an earlier remark is explained.
+13. No lesson changes how an earlier remark is explained, or what a known word means. The only exceptions
+    are chill, cool, dry, freeze, heat, smooth, sour, sweeten, warm and wet, each by its own lesson.
+    Until I teach one of those, it's read as its quality.
 14. Nothing that I teach can make the game unwinnable.
+15. A refused lesson changes nothing.
 
 ## Other rules
 - The town has one mapping. Residents differ in voice and in what they need, and never in what an
@@ -103,12 +107,18 @@
   a malformed WORD, the game already uses WORD, or VERB is no such verb. Any other line that begins
   with "teach" is speech. No lesson changes which lines are commands.
 - The game uses a spelling if it reads anything from it: in its vocabulary with any ending that it
-  knows, as an idea or a name, or in a contraction, a set phrase or a command.
+  knows, as an idea or a name, or in a contraction, a set phrase or a command. So "leave", "map" and
+  "free" (in "feel free to take") can't be taught.
+- The ten words of rule 13 can be WORD all the same, unless their quality stands for honest or deceitful
+  in this town. Only those spellings can, so not "dries", "frozen" or "cold". None can be VERB.
 - Remarks and `ask` take WORD and its -s, -es, -ed and -ing forms as the same forms of VERB. Those are
   always verbs, though "baking" and "plumbing" are things. The -ed form of "keep" is "kept".
+- A taught word takes no -er or -est, so "slimmer" is unknown after `teach slim as thin`.
 - A taught word never makes a saying new. Residents keep their own verbs, and quote me as I typed it.
-- Teaching a word again replaces its lesson, which is then the latest. A spelling that the game uses
-  is never a lesson's. Otherwise it's the lesson's for that exact word, or else the latest that fits.
+- Teaching a word again replaces its lesson, which is then the latest. A spelling is the lesson's for
+  that exact word, or else the latest that fits.
+- A spelling that the game uses is never a lesson's, except that each of the ten takes over its own
+  forms. After `teach dry as mop`, "dries" and "drying" are the verb, and "drier" and "parched" aren't.
 - `why` lists each lesson whose word was in the remark, even one with no image: once each, in order of
   first use, and as it stood then. `notes` and the farewell list today's lessons alphabetically.
 - `again`, alone on its line, says my last remark to whoever I'm now with, with today's lessons. After
