@@ -328,7 +328,7 @@ fn Game.ask(edit self, question: Str) -> List<Text> {
 
 fn Game.teach(edit self, lesson: Lesson) -> Text {
   name = @listener.called
-  match @lessons.teach(lesson) {
+  match @lessons.teach(lesson, @town) {
     :taught(action) => "You mime it, and {name} passes it on: "
       + "\"{lesson.word}\" is \"{lesson.verb}\" ({literal_effect(action)})."
     :word_in_use => "{name} already has a use for \"{lesson.word}\"."

@@ -5,8 +5,9 @@
 import ./commands { is_command_word }
 import ./layout { section }
 import ./spelling { first_word, split_pieces }
+import ./town { Town }
 import ./trades { Action }
-import ./vocabulary { Ending, effect_of, inflect, is_in_vocabulary }
+import ./vocabulary { Ending, effect_of, inflect, is_in_vocabulary, quality_of }
 
 // `word` is the player's, and `verb` is one that the game knows.
 pub data Lesson { word: Text, verb: Text }
@@ -23,20 +24,49 @@ pub type Lessons {
   verbs: Map<Text, Text> = Map(),
   forms: Map<Text, Respelling> = Map(),  // each from the latest lesson that has such a form
 }
-  // No lesson is for a spelling that the game knows.
+  // A spelling that the game knows only has a lesson if it's a quality verb, or a form of one that
+  // has been taught.
   claim every word: Text {
-    if @verbs.has(word) or @forms.has(word) { not is_known(word) }
+    if @verbs.has(word) and is_known(word) { is_quality_verb(word) }
   }
+
+  claim every spelling: Text {
+    if @forms.get(spelling) is some(form) and is_known(spelling) {
+      @takes_over(form.lesson.word, spelling)
+    }
+  }
+
+// Says whether the word is a quality verb that has been taught, and the spelling is its own.
+spec fn Lessons.takes_over(self, word: Str, spelling: Str) -> Bool {
+  is_quality_verb(word)
+    and @verbs.has(word)
+    and (spelling == word or forms_of(word).any(form => form.0 == spelling))
+}
 
 pub fn Lessons.new() -> Lessons { Lessons {} }
 
 // Says whether the game itself has a use for the spelling, whatever has been taught.
 fn is_known(spelling: Str) -> Bool { is_in_vocabulary(spelling) or is_command_word(spelling) }
 
-pub fn Lessons.teach(edit self, lesson: Lesson) -> Outcome {
+// These name qualities, but are verbs in English too. No other known word can be taught.
+fn is_quality_verb(word: Str) -> Bool {
+  word is "chill" | "cool" | "dry" | "freeze" | "heat" | "smooth" | "sour" | "sweeten" | "warm"
+    | "wet"
+}
+
+// A town can't spare a word for a quality that it speaks in, or "my offer is dry" would follow its
+// mapping and not be understood.
+fn is_in_use(word: Str, town: Town) -> Bool {
+  if not is_quality_verb(word) { return is_known(word) }
+
+  quality_of(word) is some(quality) and town.sense_of(quality) is not none
+}
+
+pub fn Lessons.teach(edit self, lesson: Lesson, town: Town) -> Outcome {
   // A lesson is refused just if the word is in use, or else the verb isn't one.
-  claim (result == :word_in_use) == is_known(lesson.word)
-  claim (result is :taught(_)) == (not is_known(lesson.word) and effect_of(lesson.verb) is not none)
+  claim (result == :word_in_use) == is_in_use(lesson.word, town)
+  claim (result is :taught(_))
+    == (not is_in_use(lesson.word, town) and effect_of(lesson.verb) is not none)
 
   // A refusal teaches nothing. Otherwise the word now stands for the verb, whatever it did before.
   claim if result is :taught(_) {
@@ -50,12 +80,12 @@ pub fn Lessons.teach(edit self, lesson: Lesson) -> Outcome {
     if word != lesson.word and (old @verbs).has(word) { @respell(word) == (old self).respell(word) }
   }
 
-  if is_known(lesson.word) { return :word_in_use }
+  if is_in_use(lesson.word, town) { return :word_in_use }
 
   action = effect_of(lesson.verb) else return :unknown_verb
   @verbs[lesson.word] = lesson.verb
   for (spelling, ending) in forms_of(lesson.word) {
-    if not is_known(spelling) {
+    if is_quality_verb(lesson.word) or not is_known(spelling) {
       @forms[spelling] = Respelling { verb_form: inflect(lesson.verb, ending), lesson }
     }
   }
@@ -80,14 +110,17 @@ fn forms_of(word: Str) -> List<(Text, Ending)> {
 
 // A word that was taught wins over a form of another.
 fn Lessons.respell(self, word: Str) -> Respelling? {
-  claim if is_known(word) { result is none }
+  // A known word is read as it always was, until its own lesson takes it over.
+  claim if is_known(word) and result is some(respelling) {
+    @takes_over(respelling.lesson.word, word)
+  }
 
   verb = @verbs.get(word) else return @forms.get(word)
   Respelling { verb_form: verb, lesson: Lesson { word, verb } }
 }
 
 pub fn Lessons.translate(self, line: Str) -> Translation {
-  // A line with no taught word is left as it is. No known word is ever one.
+  // A line with no taught word is left as it is.
   claim if split_pieces(line).all(piece => @respell(first_word(piece)) is none) {
     result == Translation { text: line }
   }

@@ -1,26 +1,51 @@
-import ./fixtures { brief }
+import ./fixtures { brief, sample_town }
+import ./images { Quality, opposite }
 import ./questions { find_subjects }
 import ./spelling { spell_out }
 import ./topics { Idea }
 import ./vocabulary { entries }
 
-fn outcome(word: Str, verb: Str) -> Outcome {
+const quality_verbs = "chill cool dry freeze heat smooth sour sweeten warm wet"
+
+fn town_where(honest_quality: Quality) -> Town { Town { ..sample_town(), honest_quality } }
+
+// Unless a test says otherwise, rough is honest and smooth is deceitful.
+fn outcome(word: Str, verb: Str, honest: Quality = :rough) -> Outcome {
   var lessons = Lessons.new()
-  result = lessons.teach(Lesson { word, verb })
+  result = lessons.teach(Lesson { word, verb }, town_where(honest))
   expect lessons.glossary().is_empty() == (result is not :taught(_))
   result
 }
 
+// Returns the words that some town would learn.
 fn accepted(words: Str) -> List<Str> {
-  words.words().filter(word => outcome(word, "mop") != :word_in_use)
+  words.words().filter(
+    word => [Quality.rough, :warm].any(honest => outcome(word, "mop", honest) != :word_in_use)
+  )
 }
 
-test "no word that the game uses for anything can be taught" {
-  expect accepted(entries().map(entry => entry.0).join(" ")) == []
+test "no word that the game uses for anything can be taught, except the ten" {
+  expect accepted(entries().map(entry => entry.0).join(" ")).sorted().join(" ") == quality_verbs
+  expect accepted("dries dried drying drier frozen cold chilly heats sweet warmth wetting") == []
   expect accepted(Idea.all.map(idea => idea.name).join(" ")) == []
   expect accepted("puddles mopping roughly bigger shovels holes hessa baker gently mud do") == []
   expect accepted("wont im cannot free think sorry dare instead sooner than does did") == []
   expect accepted("teach as again leave go ask say notes map listen what around explain") == []
+}
+
+test "a town refuses just those of the ten that it uses for honest or deceitful" {
+  (quality, expected) = each(
+    (Quality.warm, "chill cool freeze heat warm"),
+    (:wet, "dry wet"),
+    (:smooth, "smooth"),
+    (:sweet, "sour sweeten"),
+  )
+  honest = each(quality, opposite(quality))
+  for word in quality_verbs.words() {
+    is_refused = expected.words().has(word)
+    expect outcome(word, "mop", honest) == if is_refused { :word_in_use } else { :taught(:shrink) }
+    expect outcome(word, "rope", honest) == if is_refused { :word_in_use } else { :unknown_verb }
+  }
 }
 
 test "a word that only looks like a known one can be taught" {
@@ -46,18 +71,18 @@ test "the verb is keep, or any that ask mimes" {
 test "the glossary is alphabetical, and has each word's last lesson" {
   var lessons = Lessons.new()
   for (word, verb) in [("swab", "fill"), ("blot", "mop"), ("swab", "mop"), ("swab", "rope")] {
-    _ = lessons.teach(Lesson { word, verb })
+    _ = lessons.teach(Lesson { word, verb }, sample_town())
   }
 
   expect lessons.glossary() == ["Words you've taught:", "- blot = mop", "- swab = mop"]
 }
 
 // Teaches lessons that are written as in "swab mop,tar keep".
-fn taught(pairs: Str) -> Lessons {
+fn taught(pairs: Str, honest: Quality = :rough) -> Lessons {
   var lessons = Lessons.new()
   for pair in pairs.split(',') {
     (word, some(verb)) = pair.cut(' ') else panic("a lesson has no verb")
-    expect lessons.teach(Lesson { word, verb }) is :taught(_)
+    expect lessons.teach(Lesson { word, verb }, town_where(honest)) is :taught(_)
   }
 
   lessons
@@ -109,6 +134,16 @@ test "each form of a taught word is heard as that form of its verb" {
     "puree purees pureed pureeing",
     "embed embeds embedded embedding",
     "ax axes axed axing",
+    "chill chills chilled chilling",
+    "cool cools cooled cooling",
+    "dry dries dried drying",
+    "freeze freezes freezed freezing",
+    "heat heats heated heating",
+    "smooth smoothes smoothed smoothing",
+    "sour sours soured souring",
+    "sweeten sweetens sweetened sweetening",
+    "warm warms warmed warming",
+    "wet wets wetted wetting",
   )
     .words()
     .list()
@@ -124,7 +159,7 @@ test "each form of a taught word is heard as that form of its verb" {
     "keep keeps kept keeping",
   ] {
     verbs = forms.words().list()
-    lessons = taught("{words[0]} {verbs[0]}")
+    lessons = taught("{words[0]} {verbs[0]}", if words[0] == "smooth" { :warm } else { :rough })
     for frame in "{frames}|Your coil is _|May your never _ coil grow".split('|') {
       for at, word in words {
         expect (frame, word, lessons.heard(frame.replace("_", word)))
@@ -160,13 +195,16 @@ test "a spelling that the game knows wins over a lesson" {
   expect lesson_for("scrapped", pairs) == "scrap cut"
 }
 
-test "no lesson changes a known word, even if all that it begins with is taught" {
+test "no lesson but the ten changes a known word, even if all that it begins with is taught" {
   var lessons = Lessons.new()
   known = entries().map(entry => entry.0) + Idea.all.map(idea => "{idea.name}")
   for word in known {
     for size in 2..word.size {
       for last in ",e,y".split(',') {
-        _ = lessons.teach(Lesson { word: word.first_bytes(size) + last, verb: "smash" })
+        start = word.first_bytes(size) + last
+        if not quality_verbs.words().has(start) {
+          _ = lessons.teach(Lesson { word: start, verb: "smash" }, sample_town())
+        }
       }
     }
   }
@@ -175,6 +213,40 @@ test "no lesson changes a known word, even if all that it begins with is taught"
   expect lessons.verbs.size > 1000 and lessons.translate(line) == Translation { text: line }
 }
 
+test "only its own lesson takes over a known word's spellings" {
+  others = "dri cut,drie cut,chil cut,freez cut,wett cut,swee cut"
+  expect lesson_for("dry dries dried drying chilled freezing wetted", others) == ""
+  expect lesson_for("dries dried drying", each("dry mop,{others}", "{others},dry mop")) == "dry mop"
+  expect lesson_for("chill chilled freeze freezing cold", "cool shrink") == ""
+}
+
+test "one of the ten leaves its other forms, and every other known word, as they were" {
+  word = each(quality_verbs.words().list())
+  lessons = taught("{word} mop", if word == "smooth" { :warm } else { :rough })
+  others = entries().map(entry => entry.0).filter(spelling => spelling != word).join(" ")
+  line = "{others} {word}er {word}est {word}ly drier driest wetter freezer chillier"
+  expect lessons.translate(line) == Translation { text: line }
+}
+
+// So a town that can spare the word can spare its forms, and no other lesson can have one.
+test "every form of one of the ten is known, as the same quality" {
+  word = each(quality_verbs.words().list())
+  expect quality_of(word) is not none
+  expect forms_of(word).filter(form => quality_of(form.0) != quality_of(word)) == []
+}
+
+test "none of the ten is a verb to teach with, whether or not it has been taught" {
+  var lessons = taught("dry mop,chill shrink")
+  for verb in "{quality_verbs} dries chilled".words() {
+    for word in "swab dry wet".words() {
+      expect lessons.teach(Lesson { word, verb }, town_where(:rough)) == :unknown_verb
+    }
+  }
+
+  expect lessons == taught("dry mop,chill shrink")
+}
+
 test "teaching a word again replaces the lesson for all of its forms" {
   expect lesson_for("swab swabs swabbed swabbing", "swab fill,swab mop") == "swab mop"
+  expect lesson_for("dry dries dried drying", "dry fill,dry mop") == "dry mop"
 }

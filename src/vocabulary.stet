@@ -340,6 +340,10 @@ pub fn effect_of(verb: Str) -> Action? {
   if look_up(verb).word is :verb(action) { action } else { none }
 }
 
+pub fn quality_of(spelling: Str) -> Quality? {
+  if look_up(spelling).word is :quality(quality) { quality } else { none }
+}
+
 pub fn read_words(line: Str) -> List<Word> { read_tokens(line).map(token => token.word) }
 
 // Returns the words of a line, without regard to case. Punctuation becomes links.
