@@ -752,3 +752,108 @@ test "the game is won after trying to teach every word of its solutions as a har
   game.give_toast()
   expect game.is_at_feast() and game.favors.all(favor => favor.is_done())
 }
+
+test "I can teach dry when the game asks for a verb, and try again" {
+  var game = Game.new(12)
+  expect game.page("Let me dry your puddle").ends_with("or `teach` one of your own.)")
+  failure = game.page("why")
+  expect game.page("teach dry as mop")
+    == `You mime it, and Hessa passes it on: "dry" is "mop" (made smaller).`
+  expect game.page("again").contains("[x] Offer to ease Hessa's pain")
+  success = game.page("why")
+  expect success.contains(`- You had taught "dry" as "mop".`)
+  expect game.page("why all") == "{failure}\n{success}"
+  for line in ["notes", "leave"] {
+    expect game.page(line).contains("Words you've taught:\n- dry = mop")
+  }
+}
+
+test "freeze is cold until I teach it, and then follows its latest lesson" {
+  var game = Game.new(12)
+  expect game.page("ask freeze").starts_with(`"Cold?" says Hessa.`)
+  _ = game.page("Teach FREEZE as shrink.")
+  expect game.page("ask freezing") == "Hessa mimes it for you. The thing is made smaller."
+  expect game.page("May your puddle freeze").starts_with(`"Mop my puddle?"`)
+  _ = game.page("teach freeze as keep")
+  expect game.page("I'll freeze your cistern").starts_with(`"Seal my cistern?"`)
+  expect game.favors[Int(Resident.hessa)].is_done()
+  expect game.respond("why all").filter(line => line.starts_with("- You had"))
+    == [`- You had taught "freeze" as "shrink".`, `- You had taught "freeze" as "keep".`]
+}
+
+test "a quality that's been taught takes endings and negation, but its other names stay" {
+  var game = played(12, "teach dry as drain|teach wet as fill")
+  expect game.page("ask parched").starts_with(`"Dry?" says Hessa.`)
+  expect game.page("ask damp").starts_with(`"Wet?" says Hessa.`)
+  for (remark, image, lesson_count) in [
+    ("The storm dried your cistern", "something has happened to disturb your sleep.", 1),
+    ("I am drying your cistern", "Meaning: to disturb your sleep.", 1),
+    ("I'll never dry your cistern", "Image: your cistern, not made smaller.", 1),
+    ("It dries your puddle", "something has happened to ease your pain.", 1),
+    ("I am wetting your cistern", "Image: your cistern, made bigger.", 1),
+    ("It is drier", "Image: dry. Meaning: nothing but itself.", 0),
+  ] {
+    _ = game.page(remark)
+    expect game.page("why").contains(image)
+    expect game.page("why").count("You had taught") == lesson_count
+  }
+}
+
+test "only the ten spellings are new as words, and none is a verb to teach with" {
+  var game = Game.new(12)
+  expect game.page("teach dry as rope").starts_with(`Hessa doesn't know "rope" as a verb.`)
+  for word in "cold dries frozen free leave map".words() {
+    expect game.page("teach {word} as mop") == "Hessa already has a use for \"{word}\"."
+  }
+
+  expect game.page("teach swab as dry").starts_with(`Hessa doesn't know "dry" as a verb.`)
+  expect game.page("ask dry").starts_with(`"Dry?" says Hessa.`)
+  _ = game.page("teach chill as shrink")
+  expect game.page("teach swab as chill").starts_with(`Hessa doesn't know "chill" as a verb.`)
+  expect game.page("notes") == "Words you've taught:\n- chill = shrink"
+}
+
+test "smooth, warm, cool and heat are verbs in town 7, and sweeten and sour in town 12" {
+  var game = played(7, "teach smooth as mend|teach warm as fill|teach cool as shrink")
+  _ = game.page("teach heat as enlarge")
+  _ = game.page("I'll cool your vine and warm your root")
+  expect game.favors[Int(Resident.hessa)].is_done()
+  _ = game.page("go odo")
+  replies = game.respond("Let me smooth your hive and heat your comb")
+  expect replies[0].starts_with(`"Mend my hive?"`) and replies[1].starts_with(`"Fill my comb?"`)
+
+  game = played(12, "teach sweeten as enlarge|teach sour as destroy|go ines")
+  expect game.page("I'll sour your coil").starts_with(`"Cut my coil?"`)
+  expect game.page("I'll sweeten your coil").contains("[x] Offer to strengthen Ines's hope")
+}
+
+test "a town where sour is honest keeps the word" {
+  var game = Game.new(7)
+  expect game.page("teach sour as destroy") == `Hessa already has a use for "sour".`
+  expect game.page("ask sour").contains("Real medicine is sour.")
+  _ = game.page("go marl")
+  expect game.page("My offer is sour").contains("[x] Swear that your offer is honest")
+}
+
+fn figurative(readings: [Reading]) -> List<Reading> {
+  readings.filter(reading => reading.meaning != :only_literal)
+}
+
+test "after trying to teach all ten, every oath and idiom is heard as before, and I can win" {
+  // Between them, these have all eight honest qualities.
+  var game = Game.new(each(0, 2, 4, 5, 6, 7, 8, 15))
+  words = "chill cool dry freeze heat smooth sour sweeten warm wet".words().list()
+  for word in words { _ = game.page("teach {word} as smash") }
+
+  oaths = words.flat_map(word => ["My offer is {word}", "My offer is not {word}ing"])
+  idioms = game.scenes.map(scene => scene.saying.spoken(game.town))
+  for line in oaths + idioms {
+    _ = game.page(line)
+    heard = game.exchanges[game.exchanges.size - 1].readings
+    expect (line, figurative(heard)) == (line, figurative(hear(game.town, line)))
+  }
+
+  game.help_everyone()
+  game.give_toast()
+  expect game.is_at_feast() and game.favors.all(favor => favor.is_done())
+}

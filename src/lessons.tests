@@ -110,6 +110,10 @@ test "a taught word is heard as its verb, whatever the verb and the frame" {
   }
 }
 
+test "a taught word takes no -er or -est" {
+  expect lesson_for("slimmer slimmest", "slim thin") == ""
+}
+
 test "a lesson is only for a whole word" {
   lessons = taught("don wrap,haven shelter,ll cut,re cut,swab mop")
   line = each("Don't cut it", "I haven’t, you're sure, I'll go", "swabé unswab o'swab")
