@@ -61,6 +61,9 @@ pub type Game {
   // The metaphors never change during a game.
   claim every method { @town == old @town }
 
+  // No word that I could swear to my honesty with is ever taught as a verb.
+  claim @lessons.spares_honesty(@town)
+
   // Each of the six residents has a favor, and there's at most one toast.
   claim @favors.size is 6 | 7
 

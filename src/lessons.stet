@@ -3,6 +3,7 @@
 // Before a line is read, each taught word in it is respelled as its verb. So the rest of the game
 // knows nothing of lessons, and can't treat the two differently.
 import ./commands { is_command_word }
+import ./images { opposite }
 import ./layout { section }
 import ./spelling { first_word, split_pieces }
 import ./town { Town }
@@ -43,7 +44,20 @@ spec fn Lessons.takes_over(self, word: Str, spelling: Str) -> Bool {
     and (spelling == word or forms_of(word).any(form => form.0 == spelling))
 }
 
-pub fn Lessons.new() -> Lessons { Lessons {} }
+// Says whether every word for honest or deceitful in this town is without a lesson of its own.
+pub spec fn Lessons.spares_honesty(self, town: Town) -> Bool {
+  every word: Text {
+    if @verbs.has(word) and quality_of(word) is some(quality) {
+      quality != town.honest_quality and quality != opposite(town.honest_quality)
+    }
+  }
+}
+
+pub fn Lessons.new() -> Lessons {
+  claim every town: Town { result.spares_honesty(town) }
+
+  Lessons {}
+}
 
 // Says whether the game itself has a use for the spelling, whatever has been taught.
 fn is_known(spelling: Str) -> Bool { is_in_vocabulary(spelling) or is_command_word(spelling) }
@@ -73,6 +87,14 @@ pub fn Lessons.teach(edit self, lesson: Lesson, town: Town) -> Outcome {
     @respell(lesson.word) == Respelling { verb_form: lesson.verb, lesson }
   } else {
     identical(self, old self)
+  }
+
+  // No lesson takes away a word that the town uses for honest or deceitful.
+  claim if (old self).spares_honesty(town) { @spares_honesty(town) }
+
+  // No word is taught along with another.
+  claim every word: Text {
+    if word != lesson.word { @verbs.has(word) == (old @verbs).has(word) }
   }
 
   // Every other word that was taught keeps its lesson.
