@@ -74,3 +74,12 @@ seq 50000 | tr '0-9' 'a-j' | sed 's/.*/zq&x/' > words
 test "$(grep -cF 'You had taught' out)" = 50002
 test "$(grep -cF 'Image: your vine, made smaller.' out)" = 2
 test "$(grep -cF ' = mop' out)" = 50001
+
+# A line of 200,000 clauses whose verbs are qualities that have been taught.
+{
+  printf 'teach dry as mop\nteach freeze as keep\n'
+  yes "I'll dry your vine and I'm freezing your root," | head -n 100000 | tr '\n' ' '
+  printf '\nwhy\n'
+} | timeout 50 "$PROGRAM" --town 7 > out
+test "$(grep -cF 'You had taught' out)" = 2
+grep -qF 'Image: your root, kept as it is.' out
