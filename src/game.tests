@@ -857,3 +857,13 @@ test "after trying to teach all ten, every oath and idiom is heard as before, an
   game.give_toast()
   expect game.is_at_feast() and game.favors.all(favor => favor.is_done())
 }
+
+test "asking about the puddle describes the part that the notes give it" {
+  (town, clue, part) = each(
+    (12, "You slip in a puddle, and then it rots the floor.", "the part that's a nuisance"),
+    (4, "Every doorstep has its puddle. We wash in it", "the part that's used every day"),
+  )
+  var game = Game.new(town)
+  expect game.page("ask puddle").contains(clue)
+  expect game.page("notes") == "Literal things:\n- puddle: {part}"
+}
