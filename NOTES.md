@@ -27,6 +27,7 @@
     Until I teach one of those, it's read as its quality.
 14. Nothing that I teach can make the game unwinnable.
 15. A refused lesson changes nothing.
+16. What I'm told about a thing describes the part that it plays in this town.
 
 ## Other rules
 - The town has one mapping. Residents differ in voice and in what they need, and never in what an

@@ -21,8 +21,8 @@ table custom(thing: Thing, is_usual: Bool) -> Str {
   :pipe    | _     => "The pipe is the whole system: cistern, barrel, drip and puddle."
   :drip    | true  => "Every kitchen has its drip. We hold a cup under it at breakfast and again at supper."
   :drip    | false => "A drip keeps you awake, and then it rots the floor. In this town we need our floors."
-  :puddle  | true  => "Every doorstep has its puddle. We wash in it each morning, and think nothing of it."
-  :puddle  | false => "You slip in a puddle, and then it rots the floor. In this town we need our floors."
+  :puddle  | true  => "You slip in a puddle, and then it rots the floor. In this town we need our floors."
+  :puddle  | false => "Every doorstep has its puddle. We wash in it each morning, and think nothing of it."
   :cistern | true  => "New water arrives in the cistern, straight out of the rock. It all starts there."
   :cistern | false => "What we didn't use goes in the cistern, a cupful at a time. It takes years to fill."
   :barrel  | true  => "What we didn't use goes in the barrel, a cupful at a time. It takes years to fill."
