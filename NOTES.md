@@ -1,12 +1,5 @@
 # Notes
 
-## Open questions about the spec
-- Should "dry" be teachable in a town where dry stands for honest or deceitful? The ticket makes no
-  exception, but "my offer is dry" would then stop being understood, though residents and hints still
-  use it. That breaks rules 2 and 3, and hearing "dry" both ways would break rule 12. So such a town
-  refuses the lesson, and any for another word for either quality, such as "cool" for cold. Each of the
-  ten words is refused in about one town in four.
-
 ## Rules that must always hold
 1. An image means the same thing to every resident, from the first line of a game to the last.
 2. If I follow the mapping, I'm understood, even if nobody has ever put it that way.
@@ -110,8 +103,10 @@
 - The game uses a spelling if it reads anything from it: in its vocabulary with any ending that it
   knows, as an idea or a name, or in a contraction, a set phrase or a command. So "leave", "map" and
   "free" (in "feel free to take") can't be taught.
-- The ten words of rule 13 can be WORD all the same, unless their quality stands for honest or deceitful
-  in this town. Only those spellings can, so not "dries", "frozen" or "cold". None can be VERB.
+- The ten words of rule 13 can be WORD all the same. Only those spellings can, so not "dries", "frozen"
+  or "cold". None can be VERB.
+- A town refuses a lesson for its own honest or deceitful quality, under any name. So where warm or cold
+  is honest, it refuses "cool" too.
 - Remarks and `ask` take WORD and its -s, -es, -ed and -ing forms as the same forms of VERB. Those are
   always verbs, though "baking" and "plumbing" are things. The -ed form of "keep" is "kept".
 - A taught word takes no -er or -est, so "slimmer" is unknown after `teach slim as thin`.
