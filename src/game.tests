@@ -867,3 +867,15 @@ test "asking about the puddle describes the part that the notes give it" {
   expect game.page("ask puddle").contains(clue)
   expect game.page("notes") == "Literal things:\n- puddle: {part}"
 }
+
+test "asking what a word means is answered as ask is, and does no favor" {
+  (name, question, subject) = each(
+    ("marl", "What does sour mean?", "sour"),
+    ("marl", "What’s sour?", "sour"),
+    ("marl", "What do roots mean?", "roots"),
+    ("odo", "What does down mean?", "down"),
+  )
+  var game = played(7, "go {name}"), asker = played(7, "go {name}")
+  expect game.page(question) == asker.page("ask {subject}")
+  expect game.page("why") == "You haven't said anything yet."
+}
