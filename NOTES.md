@@ -21,6 +21,7 @@
 14. Nothing that I teach can make the game unwinnable.
 15. A refused lesson changes nothing.
 16. What I'm told about a thing describes the part that it plays in this town.
+17. A question that's answered as `ask` changes no favor.
 
 ## Other rules
 - The town has one mapping. Residents differ in voice and in what they need, and never in what an
@@ -87,8 +88,10 @@
 - One verb serves every thing in "may your coil and spool grow".
 - To "grow smaller" or be "lighter" is to shrink, even for a lamp. To "take a share of" or
   "cut you a slice of" is to share. "I'd like your drip" asks for a share, and "I like it" doesn't.
-- A line that begins with "ask", "what is" or "what's" is a question. One that begins with "go", "see",
-  "visit" or "talk" and ends with a name is a visit, unless it has an image other than a direction.
+- A line that begins with "ask", "what is" or "what's", with either apostrophe, is a question. So is one
+  that begins with "what does" or "what do" and ends with "mean", which asks about the words between.
+- A line that begins with "go", "see", "visit" or "talk" and ends with a name is a visit, unless it has
+  an image other than a direction.
 - An expression is new if neither the town's stock sayings nor an earlier success of yours does the
   same to the same thing. Neither a synonym nor a "never" makes it new. Only the toast has to be new.
 - The end of the input ends the visit, as `leave` does.

@@ -9,8 +9,8 @@ const closing = ascii_set(".,;:!? \t")
 // These are all the words that `read_command` looks for, so none of them can be taught.
 const command_words: Set<Text> = Set.of(
   """
-    again all are around as ask exit explain go help hint is l leave listen look map notebook notes
-    people quit say see talk teach to town visit what why words
+    again all are around as ask do does exit explain go help hint is l leave listen look map mean
+    notebook notes people quit say see talk teach to town visit what why words
     """.words()
     .map(word => "{word}")
 )
@@ -58,7 +58,8 @@ pub fn read_command(line: Str) -> Command {
     ["leave"] | ["quit"] | ["exit"] => :leave
     ["teach", ..] => read_lesson(lowered) else :say(text)
     ["say", ..] => :say(argument)
-    ["ask", ..] | ["what", "is" | "are", ..] | ["what's", ..] => :ask(argument)
+    ["ask", ..] | ["what", "is" | "are", ..] | ["what's" | "what’s", ..] => :ask(argument)
+    ["what", "does" | "do", ..] => read_query(lowered) else :say(text)
     ["go" | "visit" | "see" | "talk", .., last]
       if find_resident(last) is some(resident) and not pictures_something(argument) =>
         :visit(resident)
@@ -70,13 +71,20 @@ pub fn read_command(line: Str) -> Command {
 
 // Reads a line that begins with "teach", or returns none if it's speech.
 fn read_lesson(line: Str) -> Command? {
-  unpunctuated = line.replace("…", ".").trim_end_chars(closing)
-  match unpunctuated.words().map(word => word.trim_end_chars(punctuation)) {
+  match unpunctuated(line).words().map(word => word.trim_end_chars(punctuation)) {
     [_, word, "as", verb] if is_well_formed(word) => :teach(word, verb)
     [_] | [_, _] | [_, _, "as", _] => :teach_usage
     else => none
   }
 }
+
+// Reads a line that begins with "what does" or "what do", or returns none if it's speech.
+fn read_query(line: Str) -> Command? {
+  words = unpunctuated(line).words().map(word => "{word}")
+  if words is [_, _, .., "mean"] { :ask(words[2..words.size - 1].join(" ")) } else { none }
+}
+
+fn unpunctuated(line: Str) -> Text { line.replace("…", ".").trim_end_chars(closing) }
 
 fn is_well_formed(word: Str) -> Bool {
   2 <= word.size <= 30 and word.bytes.all(letter => letter is 'a'..='z')

@@ -69,3 +69,10 @@ test "any other line that begins with teach is speech" {
   )
   expect read_command(line) == :say(line)
 }
+
+test "what does is only a question if it ends with mean" {
+  expect read_command("What does a big knot mean?") == :ask("a big knot")
+  expect read_command("What does mean?") == read_command("ask")
+  line = each("What do you say to a sour deal?", "What does it mean to be down?", "What do")
+  expect read_command(line) == :say(line)
+}

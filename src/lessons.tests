@@ -30,7 +30,7 @@ test "no word that the game uses for anything can be taught, except the ten" {
   expect accepted(Idea.all.map(idea => idea.name).join(" ")) == []
   expect accepted("puddles mopping roughly bigger shovels holes hessa baker gently mud do") == []
   expect accepted("wont im cannot free think sorry dare instead sooner than does did") == []
-  expect accepted("teach as again leave go ask say notes map listen what around explain") == []
+  expect accepted("teach as again leave go ask say notes map listen what around explain mean") == []
 }
 
 test "a town refuses just those of the ten that it uses for honest or deceitful" {
