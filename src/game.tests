@@ -905,3 +905,22 @@ test "however a question is put, it's answered as ask is, and changes only what 
     }
   }
 }
+
+test "Hessa's root is only mentioned if I don't say in a known word what happens to it" {
+  remark = each(
+    "I'll make your root shrivel",
+    "I'll water your seed and poison your root",
+    "I'll prune your vine and leave your root alone",
+  )
+  page = said_in(7, :hessa, remark)
+  expect page.contains("- Image: your root. Meaning: your sleep.")
+  expect page.contains("- [x] Offer to ease Hessa's pain") == remark.contains("vine")
+  expect not page.contains("[x] Offer to prolong Hessa's sleep")
+}
+
+test "a known verb still serves a second thing, and a taught one says what I make a thing do" {
+  expect said_in(7, :hessa, "I'll water your seed and also your root")
+    .ends_with("It did this: Offer to prolong Hessa's sleep.")
+  var game = played(7, "teach shrivel as wither")
+  expect game.page("I'll make your vine shrivel").contains("[x] Offer to ease Hessa's pain")
+}
