@@ -59,6 +59,9 @@
 - What a thing "has" or "is full of" is an object too. A later "it" is that object, unless it's
   unknown and plural or absent, as in "has thorns". "Them" isn't one thing if some plural came before.
   To throw away a thing's stuff only makes the thing smaller.
+- An unknown word that stands where a verb would leaves its thing only mentioned. The thing doesn't
+  borrow the verb of the clause before, and "make", "help", "watch" and "stop" do nothing to it.
+  "Keep your root safe" still keeps it.
 - Any other thing that's named as a verb's object is what the verb acts on: "add a knot to your rope".
 - A quality said by "you are", "you're" or "your … is" is about the listener. To be called honest
   pleases, to be called deceitful upsets, and "not" turns each into the other. Looser wordings count

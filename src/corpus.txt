@@ -270,3 +270,15 @@ I'll fill your cistern with water from your puddle => grow yours cistern, yours 
 I'll fill your cistern from your puddle => grow yours cistern, yours puddle
 I'll move the gulls from your cistern to your barrel => yours cistern, yours barrel
 I'll throw the mud from your cistern into your barrel => mend yours cistern, yours barrel
+
+# Unknown verbs
+I'll make your root shrivel => yours root
+I'll water your seed and poison your root => grow yours seed, yours root
+I'll prune your vine and leave your root alone => shrink yours vine, yours root
+I'll prune your vine and let your root be => shrink yours vine, yours root
+I'll water your seed and also your root => grow yours seed, grow yours root
+I'll make your root and your seed shrivel => yours root, yours seed
+I'll make a loaf to cheer you => grow loaf
+I'll get you a bigger root => grow root
+I'll keep your root from dying => keep yours root
+Your cistern leaks, I'll stop it happening => sees shrink yours cistern, mend yours cistern

@@ -10,6 +10,7 @@ import ./persons { attribute_qualities }
 import ./reports { mark_reports }
 import ./shares { mark_shares }
 import ./trades { Action }
+import ./verbs { mark_unknown_verbs, settle_helpers }
 import ./vocabulary { Contents, Helper, Link, Noun, Word, read_tokens }
 import ./wishes { mark_wishes }
 
@@ -40,7 +41,8 @@ type Context {
 pub fn find_images(line: Str) -> List<Image> {
   var found = Set<Image>(), context = Context {}
   tokens = mark_wishes(mark_shares(drop_asides(read_tokens(line))))
-  words = join_subjects(mark_reports(attribute_qualities(settle_objects(tokens))))
+  settled = mark_reports(attribute_qualities(settle_helpers(settle_objects(tokens))))
+  words = join_subjects(mark_unknown_verbs(settled))
   for clause in split_clauses(words) { found.extend(read_clause(clause, edit context)) }
 
   found.keys()
@@ -156,7 +158,8 @@ fn read_clause(clause: Clause, edit context: Context) -> List<Image> {
   if subject is some(main) {
     var event = read_event(words, main, verb_at, is_negated)
     event.is_observation = words.has(:report) or (event.is_observation and not is_wish)
-    is_bare = event.action is none and not event.is_observation and not main.is_aside
+    is_bare = event.action is none
+      and not (event.is_observation or main.is_aside or words.has(:unknown_verb))
     if is_linked and is_bare and not has_negation(words) and context.event is some(earlier) {
       event = Event {
         ..earlier,
@@ -243,7 +246,9 @@ fn picture(noun: Noun, event: Event) -> Image {
 // "Why not share it?", "Won't you share it?" and "Isn't it down?" expect a yes, so they aren't
 // negated.
 fn has_negation(words: [Word]) -> Bool {
-  known = List.filled_by(words.size, at => at).filter(at => words[at] is not (:unknown | :plain(_)))
+  known = List
+    .filled_by(words.size, at => at)
+    .filter(at => words[at] is not (:unknown | :unknown_verb | :plain(_)))
   var is_negated = false
   for order, at in known {
     if words[at] == :denial { is_negated = not is_negated }
@@ -400,7 +405,11 @@ fn implied_action(words: [Word], subject: Mention) -> Action? {
   if after.has(:particle) { return :end }
   if find_helper(words) is some(helper) { return helper.action }
   if before.has(:portion) or (before.has(:desire) and subject.owner != :unstated) { return :share }
-  if described_action(before) is some(action) { return action }
+
+  // "Big" only says which root, in "poison your big root".
+  owner_at = before.find_last_where(word => word is :possessive(_))
+  lead = if words.has(:unknown_verb) and owner_at is some(at) { before[..at] } else { before }
+  if described_action(lead) is some(action) { return action }
   if before.has(:particle) { :end } else { none }
 }
 

@@ -7,6 +7,7 @@ import ./acts { Act, Effect, is_material, is_verb, read_act, thing_in }
 import ./holdings { mark_holdings, mark_riddances, settle_leaks, settle_them }
 import ./places { Place, find_place, is_particle }
 import ./trades { Thing }
+import ./verbs { is_determiner, may_be_verb }
 import ./vocabulary { Token }
 
 pub fn settle_objects(line: [Token]) -> List<Token> {
@@ -63,7 +64,8 @@ pub fn settle_objects(line: [Token]) -> List<Token> {
 
 fn last_thing(tokens: [Token]) -> Thing? { tokens.filter_map(thing_in).last() }
 
-// "Water" is a verb that makes a thing bigger, but not in "water from" or "drain water in".
+// "Water" is a verb that makes a thing bigger, but not in "water from", "drain water in" or "water
+// escaping your".
 fn mark_water(tokens: [Token]) -> List<Token> {
   List.filled_by(tokens.size, at => {
     token = tokens[at]
@@ -71,7 +73,15 @@ fn mark_water(tokens: [Token]) -> List<Token> {
 
     direction = tokens[at + 1..].first_where(next => next.cue != :filler)?.cue
     is_drained = direction == :within and tokens.get(at - 1)?.word is some(:verb(:shrink | :end))
-    if direction == :out_of or is_drained { Token { ..token, word: :unknown } } else { token }
+    has_verb = tokens.get(at + 1) is some(verb)
+      and (verb.word == :unknown or verb.form == :with_ing)
+      and may_be_verb(verb)
+      and is_determiner(tokens.get(at + 2))
+    if direction == :out_of or is_drained or has_verb {
+      Token { ..token, word: :unknown }
+    } else {
+      token
+    }
   })
 }
 

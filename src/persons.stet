@@ -41,7 +41,7 @@ pub fn attribute_qualities(tokens: [Token]) -> List<Token> {
     }
 
     match token.word {
-      :quality(_) if token.is_wished => marked.push(Token { word: :things_quality })
+      :quality(_) if token.is_wished => marked.push(Token { ..token, word: :things_quality })
       :quality(quality) => {
         is_theirs = if quality is :down | :up {
           thread.focus == :described
@@ -53,7 +53,9 @@ pub fn attribute_qualities(tokens: [Token]) -> List<Token> {
           unclaimed.push(marked.size)
         }
 
-        marked.push(if is_theirs { Token { word: :listeners_quality(quality) } } else { token })
+        marked.push(
+          if is_theirs { Token { ..token, word: :listeners_quality(quality) } } else { token }
+        )
       }
       // "You sound so rough" and "I'm not so smooth" are each one clause.
       :link(_)

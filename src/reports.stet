@@ -1,21 +1,21 @@
 // Finds the verbs that report what somebody else does, as in "the storm broke your pipe".
-import ./vocabulary { Token, Word }
+import ./vocabulary { Token }
 
-// Returns the words, with :report after each such verb.
-pub fn mark_reports(tokens: [Token]) -> List<Word> {
-  var words = List<Word>(), is_wish = false
+// Returns the tokens, with :report after each such verb.
+pub fn mark_reports(tokens: [Token]) -> List<Token> {
+  var marked = List<Token>(), is_wish = false
   for at, token in tokens {
-    words.push(token.word)
+    marked.push(token)
     if token.word == :link(:pause) or token.cue == :comma {
       is_wish = false
     } else if token.word is :why | :intention and token.cue != :into {
       is_wish = true  // "To" wishes nothing in "I'm sorry to hear".
     } else if token.word is :verb(_) | :give | :grab and not is_wish and is_reported(tokens, at) {
-      words.push(:report)
+      marked.push(Token { word: :report })
     }
   }
 
-  words
+  marked
 }
 
 fn is_reported(tokens: [Token], at: Size) -> Bool {
@@ -30,7 +30,7 @@ fn is_reported(tokens: [Token], at: Size) -> Bool {
   if before is some(:speaker | :possessive(:mine | :ours)) { return false }
 
   // "Kindly cut it" has no subject, so an unknown word needs some sign that it's one.
-  tokens[at].form != :base
+  tokens[at].form is :with_s | :past
     or tokens[subject_at..at].any(token => token.word == :copula or token.cue == :having)
     or subject.cue == :somebody
     or (before == :article and tokens.get(subject_at - 2)?.word != :preposition)

@@ -20,7 +20,7 @@ pub fn mark_shares(tokens: [Token]) -> List<Token> {
       marked.push(Token { word: :verb(:share), form: token.form })
     } else if token.word == :liking and ends_with_would(tokens[..at]) {
       marked.push(Token { ..token, word: :desire })
-    } else if token.word == :grab and token.form == :base and was_open {
+    } else if token.word == :grab and token.form is :base | :with_ing and was_open {
       marked.push(Token { ..token, host: opening.host })
     } else {
       marked.push(token)

@@ -7,6 +7,8 @@ const unknown_verbs = "poison shrivel ignore sully fry pull get freeze sour"
 // Each is a place for a verb that says what happens to the thing.
 const verb_frames: List<Text> = [
   "I'll VERB THING",
+  "I'll VERB your big NAME",
+  "May your small NAME VERB",
   "I'll make THING VERB",
   "Make THING slowly VERB",
   "I won't make THING VERB",
@@ -43,7 +45,8 @@ fn worded(frame: Str, action: Action, thing: Thing) -> Text {
   frame
     .replace("DEED", "ACT my barrel")
     .replace("ACT", Thing.barrel.verb(action))
-    .replace("THING", "your {thing.name}")
+    .replace("THING", "your NAME")
+    .replace("NAME", thing.name)
 }
 
 // Lists all that the line says happens to the listener's things.
@@ -95,3 +98,5 @@ test "a helping verb acts by itself, beside words that can't be verbs" {
   expect brief("I'll keep your seed safe and your root healthy")
     == "keep yours seed, keep yours root"
 }
+
+expect brief("I'll make your root {each("sickly", "ill", "cold")}") == "yours root"

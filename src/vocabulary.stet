@@ -1,6 +1,6 @@
 // The English that residents know, and what each word literally does. It's the same in every town.
 import ./images { Foreign, Owner, Quality }
-import ./spelling { Form, form_of, is_in_set_phrase, spell_out }
+import ./spelling { Form, form_of, is_in_set_phrase, is_non_verb, spell_out }
 import ./topics { Idea }
 import ./trades { Action, Thing }
 
@@ -53,6 +53,7 @@ pub type Word =
   | holder(Contents)     // objects.stet puts this before "your coil" in "add rope to your coil".
   | listed(Noun, Owner)  // lists.stet makes "and your spool" this, in a subject.
   | report               // reports.stet puts this after "broke" in "the storm broke your pipe".
+  | unknown_verb         // verbs.stet puts this after "poison" in "and poison your root".
   | unknown
 
 // What a sentence has in a thing, or moves in or out of it.
@@ -84,6 +85,7 @@ pub type Cue =
   | supplying  // What follows "give me" or "promise me" is up to the listener.
   | staying
   | growing
+  | watching
   | somebody
   | having
   | them
@@ -268,6 +270,7 @@ table cue_words(cue: Cue) -> Str {
   :them         => "them"
   :somebody     => "somebody someone something anybody anyone who he she they"
   :growing      => "grow grew grown"
+  :watching     => "watch"
   :staying      => "stay remain"
   :comma        => ","
   :dash         => "— –"
@@ -331,7 +334,9 @@ const dictionary: Map<Text, Token> = build_dictionary()
 
 // Says whether anything is ever read from this spelling, which is one word in lower case.
 pub fn is_in_vocabulary(spelling: Str) -> Bool {
-  look_up(spelling) != Token { word: :unknown } or is_in_set_phrase(spelling)
+  look_up(spelling) != Token { word: :unknown }
+    or is_in_set_phrase(spelling)
+    or is_non_verb(spelling)
 }
 
 // Returns what the verb does, if it's "keep" or does the same in every sentence, unlike "give".

@@ -42,7 +42,7 @@ expect read_words(" 12 ** ") == []
 expect read_words(" 12 -- ") == [:link(:pause)]
 
 test "every form of every verb can be given each ending" {
-  (ending, form) = each((Ending.s, Form.with_s), (:es, :with_s), (:ed, :past), (:ing, :base))
+  (ending, form) = each((Ending.s, Form.with_s), (:es, :with_s), (:ed, :past), (:ing, :with_ing))
   for (root, _) in entries() {
     stems: List<Text> = [
       root,

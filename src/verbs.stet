@@ -1,0 +1,144 @@
+// Finds the unknown words that stand where a verb would, so that no other verb speaks for them.
+import ./acts { is_verb }
+import ./vocabulary { Token, Word }
+
+// Says whether a word that the game doesn't know as a verb may be one.
+pub fn may_be_verb(token: Token) -> Bool {
+  if is_quality(token) { return token.cue != :filler and token.form != :with_ly }
+
+  token.word is :unknown | :plain(_)
+    and token.word is not :plain(:today | :time)
+    and token.form is not (:with_ly | :adverb | :preposition)
+    and token.cue is none
+      | some(:moving | :putting | :getting | :expecting | :taking | :supplying | :wanting)
+}
+
+fn is_quality(token: Token) -> Bool {
+  token.word is :quality(_) | :listeners_quality(_) | :things_quality
+}
+
+// "So" is a filler too, but may begin a clause.
+pub fn is_adverb(token: Token) -> Bool {
+  (token.cue == :filler or token.form is :with_ly | :adverb)
+    and (token.word == :unknown or is_quality(token))
+}
+
+pub fn is_determiner(token: Token?) -> Bool { token?.word is some(:article | :possessive(_)) }
+
+// If the tokens begin with things, as in "all your roots and that seed of yours", returns their
+// size.
+pub fn things_size(tokens: [Token]) -> Size? {
+  var size: Size? = none, has_determiner = false
+  for at, token in tokens {
+    is_first = size is none and (token.word == :pronoun or token.cue == :water)
+    is_owner = token.word is :possessive(_) and size == at - 1 and tokens[at - 1].word == :of
+    if token.word is :noun(_) or is_first or is_owner {
+      size = at + 1
+      has_determiner = token.word is :possessive(_)
+    } else if size == at and not has_determiner {
+      if token.word is not (:link(:also | :either) | :of) and token.cue != :within { break }
+    } else if is_determiner(token) and not has_determiner {
+      has_determiner = true
+    } else if not may_describe(token, has_determiner) {
+      break
+    }
+  }
+
+  size
+}
+
+fn may_describe(token: Token, has_determiner: Bool) -> Bool {
+  token.word is :adjective(_)
+    or is_adverb(token)
+    or (has_determiner and (may_be_verb(token) or (token.word is :verb(_) and token.form != :base)))
+}
+
+// A helping verb has no action of its own if another verb says what happens. So "make your root
+// shrivel" and "help poison your root" are read as if they had "let".
+pub fn settle_helpers(tokens: [Token]) -> List<Token> {
+  List.filled_by(tokens.size, at => {
+    token = tokens[at]
+    may_defer = token.word is :helper(_) or token.cue == :watching
+    if may_defer and defers(token, tokens[at + 1..]) { Token { word: :intention } } else { token }
+  })
+}
+
+fn defers(helper: Token, rest: [Token]) -> Bool {
+  things = things_size(rest)
+
+  // What's made "sickly" isn't made bigger.
+  if helper.word == :helper(:make) and things is some(size) and rest.get(size) is some(state) {
+    if state.form == :with_ly and state.cue is none { return true }
+  }
+
+  start = things else if rest.first()?.word is some(:listener | :speaker) { 1 } else { 0 }
+  at = start
+    + (rest[start..].find_where(token => not leads_to_verb(helper, token)) else return false)
+  verb = rest[at]
+  is_in_form = verb.form == :with_ing or helper.word is not :helper(:keep | :stop)
+  if not may_be_verb(verb) or not is_in_form { return false }
+
+  // "Keep your root going" still keeps it.
+  if things is not none {
+    return helper.word != :helper(:keep) and verb.form != :with_s
+  }
+
+  object = rest[at + 1..]
+  is_determiner(object.first()) and things_size(object) is not none
+}
+
+fn leads_to_verb(helper: Token, token: Token) -> Bool {
+  match helper.word {
+    :helper(:stop) if token.word == :source => true
+    :helper(:help) if token.word == :intention and token.cue == :into => true
+    else => is_adverb(token) or token.cue == :bare_be
+  }
+}
+
+// Where a word stands in its clause.
+type Position = opening | in_phrase | after_thing | beyond
+
+// Returns the words, with :unknown_verb after each that may be the verb of its clause's thing.
+pub fn mark_unknown_verbs(tokens: [Token]) -> List<Word> {
+  var words = List<Word>(), position = Position.opening
+
+  // An object has no verb after it, so there's none in "keep your seed safe and your root healthy".
+  var is_object = false
+  for at, token in tokens {
+    words.push(token.word)
+    is_in_place = match position {
+      :opening => true
+      :in_phrase => is_determiner(tokens.get(at + 1))
+      :after_thing => not is_object or token.form is :with_s | :past
+      :beyond => false
+    }
+
+    // "Be" is a verb of its own in "let your root be".
+    is_bare_be = token.cue == :bare_be and tokens.get(at + 1)?.word is none | some(:link(_))
+    if is_in_place and (may_be_verb(token) or is_bare_be) { words.push(:unknown_verb) }
+
+    if token.word is :link(:pause) | :helper(:make)
+        or (token.word == :intention and token.cue != :into) {
+      is_object = false
+    } else if is_verb(token) and position != :in_phrase {
+      is_object = position == :opening
+    }
+
+    position = next_position(position, token)
+  }
+
+  words
+}
+
+fn next_position(position: Position, token: Token) -> Position {
+  match (position, token.word) {
+    (_, :link(_)) => :opening
+    (:opening | :in_phrase | :after_thing, :noun(_) | :pronoun) => :after_thing
+    (:after_thing, :intention | :negation) => :after_thing
+    (:after_thing, _) if is_adverb(token) => :after_thing
+    (:after_thing | :beyond, _) => :beyond
+    (_, :article | :possessive(_) | :adjective(_)) => :in_phrase
+    (_, :speaker | :listener | :intention) => :opening
+    else => position
+  }
+}
