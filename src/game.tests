@@ -924,3 +924,17 @@ test "a known verb still serves a second thing, and a taught one says what I mak
   var game = played(7, "teach shrivel as wither")
   expect game.page("I'll make your vine shrivel").contains("[x] Offer to ease Hessa's pain")
 }
+
+test "a curse in known words upsets Hessa, and the matching blessing meets both needs" {
+  curse = each(
+    "I'll watch your root die",
+    "May your root die as your vine grows",
+    "May your root grow and then wither and die",
+  )
+  page = said_in(7, :hessa, curse)
+  expect page.contains("- Image: your root, done away with. Meaning: to put an end to your sleep.")
+  expect page.ends_with("Once Hessa was upset, nothing else in it could help.")
+  expect said_in(7, :hessa, "May your root grow as your vine withers")
+    .ends_with("It did this: Offer to ease Hessa's pain. Offer to prolong Hessa's sleep.")
+  expect said_in(7, :hessa, "I'll watch your root").contains("- Image: your root, kept as it is.")
+}
