@@ -1,0 +1,70 @@
+import ./fixtures { brief }
+import ./trades { Action, Thing }
+import ./vocabulary { entries }
+
+fn verbs_for(action: Action) -> List<Text> {
+  entries().filter(entry => entry.1 == :verb(action)).map(entry => entry.0)
+}
+
+fn expect_brief(line: Str, images: Str) { expect "{line} => {brief(line)}" == "{line} => {images}" }
+
+test "what I'll watch or make things do is what happens to them, whatever the verb" {
+  action = each(Action.all)
+  for at, verb in verbs_for(action) {
+    name = Thing.all[at % Thing.all.size].name
+    expect_brief("I'll watch your {name} {verb}", "{action} yours {name}")
+    expect_brief("Watch your poor {name} slowly {verb}", "{action} yours {name}")
+    expect_brief("I won't watch your {name} be {verb}", "not {action} yours {name}")
+    expect_brief("I watched your {name} {verb}", "sees {action} yours {name}")
+    for helper in ["watch", "make", "help"] {
+      expect_brief(
+        "I'll {helper} your root and your coil {verb}",
+        "{action} yours root, {action} yours coil",
+      )
+    }
+  }
+}
+
+test "each thing keeps its own verb when as joins them, just as with while" (
+  first: Thing,
+  second: Thing,
+  wished: Action,
+  seen: Action,
+) {
+  (verb, other) = (first.verb(wished), second.verb(seen))
+  openings: List<Text> = [
+    "May your {first.name} {verb}",
+    "Your {first.name} will never {verb}",
+    "I'll {verb} your {first.name}",
+    "May your {first.name} shrivel",
+    "I'll watch",
+  ]
+  endings: List<Text> = [
+    "your {second.name} {other}s",
+    "my old {second.name} shrivels",
+    "your {second.name} is big",
+    "I {other} your {second.name}",
+    "the gulls {other} your {second.name}",
+  ]
+  for opening in openings {
+    for ending in endings.first_items(if opening == "I'll watch" { 3 } else { 5 }) {
+      for link in ["as", "whilst", "before", "after"] {
+        expect_brief("{opening} {link} {ending}", brief("{opening} while {ending}"))
+      }
+    }
+  }
+}
+
+test "every verb that's wished on a thing is heard, however many follow" {
+  (first, second) = (each(Action.all), each(Action.grow, :shrink, :mend, :end))
+  for at, verb in verbs_for(second) {
+    thing = Thing.all[at % Thing.all.size]
+    images = Set.of([first, second, Action.end]).keys().map(action => "{action} yours {thing.name}")
+    for opening in ["May your _", "Your _ will", "I'll watch your _", "I want your _ to"] {
+      for joint in [" and", " and then", ",", ", then", " or", " but", " and will soon"] {
+        start = opening.replace("_", thing.name)
+        expect_brief("{start} {thing.verb(first)}{joint} {verb} and die", images.join(", "))
+      }
+    }
+  }
+}
