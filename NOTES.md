@@ -88,6 +88,11 @@
   more" or the like. "I don't think", "I never said", "I won't tell you", "I refuse to", "don't you
   dare", "instead of" and the "than" of "I'd rather" negate.
 - A dash ends a clause, as a full stop does. An aside between commas or dashes is passed over.
+- In "watch your root die", the second verb says what happens, as it does after "make" and "help".
+- "As" means "while" between a verb and another thing, and "before" and "after" end a clause there too.
+- A wish or a forecast goes on through each verb that has no subject or object, as in "grow and then
+  wither and die", unless the verb keeps or shares. A "never" goes on over "or", and over "and" if both
+  verbs lessen or neither does.
 - One verb serves every thing in "may your coil and spool grow".
 - To "grow smaller" or be "lighter" is to shrink, even for a lamp. To "take a share of" or
   "cut you a slice of" is to share. "I'd like your drip" asks for a share, and "I like it" doesn't.

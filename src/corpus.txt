@@ -282,3 +282,35 @@ I'll make a loaf to cheer you => grow loaf
 I'll get you a bigger root => grow root
 I'll keep your root from dying => keep yours root
 Your cistern leaks, I'll stop it happening => sees shrink yours cistern, mend yours cistern
+
+# Which thing a verb is said of
+I'll watch your root die => end yours root
+I'll watch your root => keep yours root
+I'll watch your root and your vine will die => keep yours root, end yours vine
+I'll watch your broken root never grow => not grow yours root
+I'll watch the gulls eat your root => shrink yours root
+May your root grow and die today => grow yours root, end yours root
+I'm watching your root being cut => sees end yours root
+May your root die as your vine grows => end yours root, sees grow yours vine
+May your root grow as your vine withers => grow yours root, sees shrink yours vine
+May your root grow as big as your vine => grow yours root, yours vine
+May your root as well as your seed grow => grow yours root, yours seed
+I'll bring my loaf as payment for your crock => share mine loaf, share yours crock
+I'll mend as much of your rope as I can => mend yours rope
+I'll water your root before it dies => grow yours root
+May your root grow and then wither and die => grow yours root, shrink yours root, end yours root
+May your vine shrivel and die => yours vine, end yours vine
+May your root and seed grow big and strong and then die off => grow yours root, grow yours seed, end yours root, end yours seed
+May your vine wither and grow smaller => shrink yours vine
+May your root never wither and die => not shrink yours root, not end yours root
+May your root never wither and always grow => not shrink yours root, grow yours root
+May your root never grow or die => not grow yours root, not end yours root
+May your root never shrivel and die => not yours root
+May your vine not shrink but vanish => not shrink yours vine, end yours vine
+May your root grow and chase away your grief => grow yours root
+May your root grow and the gulls scream and die => grow yours root
+May your root grow. Cut! => grow yours root
+Your vine will wither, stay strong => shrink yours vine
+I'll water your root and then eat => grow yours root
+I'll leave your vine alone and finish => yours vine
+Your vine is big and biting => sees grow yours vine

@@ -9,6 +9,7 @@ import ./objects { settle_objects }
 import ./persons { attribute_qualities }
 import ./reports { mark_reports }
 import ./shares { mark_shares }
+import ./subjects { mark_sequels, mark_whiles }
 import ./trades { Action }
 import ./verbs { mark_unknown_verbs, settle_helpers }
 import ./vocabulary { Contents, Helper, Link, Noun, Word, read_tokens }
@@ -35,14 +36,16 @@ type Context {
   dangling_verb: Action? = none,  // the first verb of "cut and splice your rope"
   is_negated: Bool = false,       // for the second verb of "I won't cut or shorten it"
   is_wish: Bool = false,          // for the root, in "may your vine grow and your root wither"
+  doings: List<Image> = [],       // for the second verb of "may your root grow and die"
+  are_doings_wished: Bool = false,
 }
 
 // Returns each different image in the line, in order.
 pub fn find_images(line: Str) -> List<Image> {
   var found = Set<Image>(), context = Context {}
-  tokens = mark_wishes(mark_shares(drop_asides(read_tokens(line))))
+  tokens = mark_wishes(mark_shares(mark_whiles(drop_asides(read_tokens(line)))))
   settled = mark_reports(attribute_qualities(settle_helpers(settle_objects(tokens))))
-  words = join_subjects(mark_unknown_verbs(settled))
+  words = join_subjects(mark_unknown_verbs(mark_sequels(settled)))
   for clause in split_clauses(words) { found.extend(read_clause(clause, edit context)) }
 
   found.keys()
@@ -155,6 +158,11 @@ fn read_clause(clause: Clause, edit context: Context) -> List<Image> {
 
   var found = List<Image>()
   var next = Context { subject: subject else context.subject, is_negated, is_wish }
+  if subject is none {
+    next.doings = copy context.doings
+    next.are_doings_wished = context.are_doings_wished
+  }
+
   if subject is some(main) {
     var event = read_event(words, main, verb_at, is_negated)
     event.is_observation = words.has(:report) or (event.is_observation and not is_wish)
@@ -174,14 +182,26 @@ fn read_clause(clause: Clause, edit context: Context) -> List<Image> {
       found.push(picture(main.noun, Event { ..event, action, is_negated: context.is_negated }))
     }
 
-    found.push(picture(main.noun, event))
-    found.extend(picture_listed(words, main, event))
+    doings = [picture(main.noun, event)] + picture_listed(words, main, event)
+    found.extend(doings)
+    if is_doer(words, main, verb_at) {
+      next.doings = Set.of(doings).keys()
+      next.are_doings_wished = is_wish
+    }
+
     next.event = event
     for other in mentions {
       if other.at != main.at and not is_whole_of(other.noun, main.noun) {
         found.push(picture(other.noun, Event { owner: other.owner }))
       }
     }
+  } else if words.has(:sequel)
+      and not context.doings.is_empty()
+      and (context.are_doings_wished or is_wish)
+      and verb_at is some(at) {
+    found = context.doings.filter_map(earlier => picture_sequel(clause, at, earlier))
+    next.doings = copy found
+    next.are_doings_wished = true
   } else if words.last() is some(:verb(action))
       and verb_at == words.size - 1
       and not words.has(:preposition) {
@@ -200,6 +220,33 @@ fn read_clause(clause: Clause, edit context: Context) -> List<Image> {
 
   context = next
   found
+}
+
+// Says whether the thing comes before its verb, as in "may your root grow" or "may it shrivel".
+fn is_doer(words: [Word], subject: Mention, verb_at: Size?) -> Bool {
+  if subject.is_aside or subject.contents is not none { return false }
+  if verb_at is some(at) { return subject.at < at }
+
+  after = words[subject.at..]
+  after.any(word => word is :intention | :copula)
+    or (after.has(:unknown_verb) and not words[..subject.at].has(:unknown_verb))
+}
+
+// Returns what a lone verb does to the thing of an earlier image.
+fn picture_sequel(clause: Clause, verb_at: Size, earlier: Image) -> Image? {
+  (:figure(thing, before), :verb(verb)) = (earlier, clause.words[verb_at]) else return none
+  described = described_action(clause.words[verb_at + 1..])
+  action = if verb == :grow and described is some(:shrink | :end) { try described } else { verb }
+
+  // One "never" serves "wither and die", but not "wither and always grow".
+  may_carry = before.is_negated and not has_negation(clause.words) and clause.link != :pause
+  is_negated = if may_carry and clause.link == :also {
+    ((try before.action) is :shrink | :end) == (action is :shrink | :end)
+  } else {
+    may_carry or has_negation(clause.words)
+  }
+
+  :figure(thing, Event { action, owner: before.owner, is_negated })
 }
 
 // What happens to a thing's contents isn't what happens to the thing.

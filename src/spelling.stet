@@ -219,7 +219,7 @@ pub type Form =
 const non_verbs: Map<Text, Form> = Map.of_pairs(
   words_in(:adverb, """
     almost anyway course day ever evening likewise maybe morning night often overnight perhaps
-    truly week year
+    time today truly week year
     """)
     + words_in(:preposition, """
       about after against along among around as before behind beside besides during except once plus

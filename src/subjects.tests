@@ -10,12 +10,13 @@ fn expect_brief(line: Str, images: Str) { expect "{line} => {brief(line)}" == "{
 
 test "what I'll watch or make things do is what happens to them, whatever the verb" {
   action = each(Action.all)
+  seen = if action == :share { "" } else { "sees " }  // To share is never only observed.
   for at, verb in verbs_for(action) {
     name = Thing.all[at % Thing.all.size].name
     expect_brief("I'll watch your {name} {verb}", "{action} yours {name}")
     expect_brief("Watch your poor {name} slowly {verb}", "{action} yours {name}")
     expect_brief("I won't watch your {name} be {verb}", "not {action} yours {name}")
-    expect_brief("I watched your {name} {verb}", "sees {action} yours {name}")
+    expect_brief("I watched your {name} {verb}", "{seen}{action} yours {name}")
     for helper in ["watch", "make", "help"] {
       expect_brief(
         "I'll {helper} your root and your coil {verb}",

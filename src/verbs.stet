@@ -7,7 +7,6 @@ pub fn may_be_verb(token: Token) -> Bool {
   if is_quality(token) { return token.cue != :filler and token.form != :with_ly }
 
   token.word is :unknown | :plain(_)
-    and token.word is not :plain(:today | :time)
     and token.form is not (:with_ly | :adverb | :preposition)
     and token.cue is none
       | some(:moving | :putting | :getting | :expecting | :taking | :supplying | :wanting)
@@ -20,14 +19,18 @@ fn is_quality(token: Token) -> Bool {
 // "So" is a filler too, but may begin a clause.
 pub fn is_adverb(token: Token) -> Bool {
   (token.cue == :filler or token.form is :with_ly | :adverb)
-    and (token.word == :unknown or is_quality(token))
+    and (token.word is :unknown | :plain(_) or is_quality(token))
 }
 
 pub fn is_determiner(token: Token?) -> Bool { token?.word is some(:article | :possessive(_)) }
 
+pub fn begins_with_thing(tokens: [Token]) -> Bool {
+  is_determiner(tokens.first()) and things_size(tokens) is not none
+}
+
 // If the tokens begin with things, as in "all your roots and that seed of yours", returns their
 // size.
-pub fn things_size(tokens: [Token]) -> Size? {
+fn things_size(tokens: [Token]) -> Size? {
   var size: Size? = none, has_determiner = false
   for at, token in tokens {
     is_first = size is none and (token.word == :pronoun or token.cue == :water)
@@ -48,51 +51,66 @@ pub fn things_size(tokens: [Token]) -> Size? {
 }
 
 fn may_describe(token: Token, has_determiner: Bool) -> Bool {
+  is_participle = token.word is :verb(_) and token.cue != :watching
   token.word is :adjective(_)
     or is_adverb(token)
-    or (has_determiner and (may_be_verb(token) or (token.word is :verb(_) and token.form != :base)))
+    or (has_determiner and (may_be_verb(token) or is_participle))
 }
 
 // A helping verb has no action of its own if another verb says what happens. So "make your root
-// shrivel" and "help poison your root" are read as if they had "let".
+// shrivel", "watch your root die" and "help poison your root" are read as if they had "let".
 pub fn settle_helpers(tokens: [Token]) -> List<Token> {
   List.filled_by(tokens.size, at => {
     token = tokens[at]
     may_defer = token.word is :helper(_) or token.cue == :watching
-    if may_defer and defers(token, tokens[at + 1..]) { Token { word: :intention } } else { token }
+    if not (may_defer and defers(token, tokens[at + 1..])) { return token }
+
+    // "I watch" and "I watched" only observe.
+    is_seen =
+      token.cue == :watching and (token.form != :base or tokens.get(at - 1)?.word == :speaker)
+    Token { word: if is_seen { :unknown } else { :intention } }
   })
 }
 
 fn defers(helper: Token, rest: [Token]) -> Bool {
-  things = things_size(rest)
+  if things_size(rest) is some(size) { return gives_way(helper, rest[size..]) }
 
-  // What's made "sickly" isn't made bigger.
-  if helper.word == :helper(:make) and things is some(size) and rest.get(size) is some(state) {
-    if state.form == :with_ly and state.cue is none { return true }
+  // The verb is a known one in "watch the gulls eat your root".
+  if is_determiner(rest.first()) and helper.word is not :helper(:keep | :stop) {
+    end = 1 + (rest[1..].find_where(token => not may_describe(token, true)) else return false)
+    return end > 2 and rest[end - 1].word is :verb(_) and begins_with_thing(rest[end..])
   }
 
-  start = things else if rest.first()?.word is some(:listener | :speaker) { 1 } else { 0 }
-  at = start
-    + (rest[start..].find_where(token => not leads_to_verb(helper, token)) else return false)
-  verb = rest[at]
-  is_in_form = verb.form == :with_ing or helper.word is not :helper(:keep | :stop)
-  if not may_be_verb(verb) or not is_in_form { return false }
-
-  // "Keep your root going" still keeps it.
-  if things is not none {
-    return helper.word != :helper(:keep) and verb.form != :with_s
-  }
-
-  object = rest[at + 1..]
-  is_determiner(object.first()) and things_size(object) is not none
+  start = if rest.first()?.word is some(:listener | :speaker) { 1 } else { 0 }
+  at = start + (find_next_verb(helper, rest[start..]) else return false)
+  may_follow(helper, rest[at]) and begins_with_thing(rest[at + 1..])
 }
 
-fn leads_to_verb(helper: Token, token: Token) -> Bool {
+// Says whether what follows the helper's things is what happens to them.
+fn gives_way(helper: Token, rest: [Token]) -> Bool {
+  verb = rest[(find_next_verb(helper, rest) else 0)..].first() else return false
   match helper.word {
-    :helper(:stop) if token.word == :source => true
-    :helper(:help) if token.word == :intention and token.cue == :into => true
-    else => is_adverb(token) or token.cue == :bare_be
+    :helper(:keep) => false                     // "Keep your root going" still keeps it.
+    :helper(:stop) => may_follow(helper, verb)  // It negates a known verb.
+    // What's made "sickly" isn't made bigger.
+    :helper(:make) if rest[0].form == :with_ly and rest[0].cue is none => true
+    else => verb.form != :with_s and (verb.word is :verb(_) or may_be_verb(verb))
   }
+}
+
+// Says whether this may be an unknown verb, in the form that the helper takes.
+fn may_follow(helper: Token, verb: Token) -> Bool {
+  may_be_verb(verb) and (verb.form == :with_ing or helper.word is not :helper(:keep | :stop))
+}
+
+fn find_next_verb(helper: Token, tokens: [Token]) -> Size? {
+  tokens.find_where(token => match token.word {
+    :source => helper.word != :helper(:stop)
+    :intention if token.cue == :into => helper.word != :helper(:help)
+    :negation => false
+    :copula => token.form != :with_ing
+    else => not is_adverb(token) and token.cue != :bare_be
+  })
 }
 
 // Where a word stands in its clause.

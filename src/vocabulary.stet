@@ -53,6 +53,7 @@ pub type Word =
   | holder(Contents)     // objects.stet puts this before "your coil" in "add rope to your coil".
   | listed(Noun, Owner)  // lists.stet makes "and your spool" this, in a subject.
   | report               // reports.stet puts this after "broke" in "the storm broke your pipe".
+  | sequel               // subjects.stet puts this before "die" in "may it grow and die".
   | unknown_verb         // verbs.stet puts this after "poison" in "and poison your root".
   | unknown
 
@@ -100,6 +101,9 @@ pub type Cue =
   | hoping
   | wishing
   | but
+  | then
+  | meanwhile
+  | sequence
   | until
   | condition
   | there
@@ -281,6 +285,9 @@ table cue_words(cue: Cue) -> Str {
   :hoping       => "hope"
   :wishing      => "wish"
   :but          => "but"
+  :then         => "then"
+  :meanwhile    => "as whilst"
+  :sequence     => "before after"
   :until        => "until"
   :condition    => "if"
   :there        => "there"
