@@ -938,3 +938,17 @@ test "a curse in known words upsets Hessa, and the matching blessing meets both 
     .ends_with("It did this: Offer to ease Hessa's pain. Offer to prolong Hessa's sleep.")
   expect said_in(7, :hessa, "I'll watch your root").contains("- Image: your root, kept as it is.")
 }
+
+test "a no that denies nothing doesn't reverse me" {
+  (remark, image, verdict) = each(
+    ("No doubt your root will die", "root, done away with", "Once Hessa was upset"),
+    ("I won't hesitate to cut your root", "root, done away with", "Once Hessa was upset"),
+    ("No wonder your vine is big", "vine, made bigger", "None of it was"),
+    ("I doubt your root will grow", "root, not made bigger", "Once Hessa was upset"),
+    ("I have no doubt that your root will grow", "root, made bigger", "It did this"),
+    ("I won't forget to water your root", "root, made bigger", "It did this"),
+    ("Don't worry your root will grow", "root, made bigger", "It did this"),
+  )
+  page = said_in(7, :hessa, remark)
+  expect page.contains("- Image: your {image}. ") and page.contains("\n{verdict}")
+}
