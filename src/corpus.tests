@@ -43,6 +43,47 @@ test "capitals, punctuation and small talk change no reading" {
   }
 }
 
+test "an opening whose no denies nothing changes no reading" {
+  opening = each(
+    "No doubt",
+    "I have no doubt",
+    "I've no doubt",
+    "We have no doubt",
+    "There's no doubt",
+    "Without a doubt",
+    "I don't doubt",
+    "No wonder",
+    "It's no wonder",
+    "Don't worry",
+    "Do not worry",
+  )
+  for (sentence, _) in cases() { expect_alike("{opening} {sentence}", sentence) }
+}
+
+test "not to hesitate or forget to do something is to do it" {
+  (denial, plain) = each(
+    ("I won't", "I will"),
+    ("I'll never", "I will"),
+    ("I will not ever", "I will"),
+    ("I wouldn't even", "I would"),
+    ("I can't", "I"),
+    ("I promise not to", "I promise"),
+    ("Nobody will", ""),
+    ("Don't", ""),
+    ("Don't you", ""),
+    ("Never", ""),
+    ("Please don't", "Please"),
+  )
+  deeds = cases()
+      .filter_map(((sentence, _)) => sentence.strip_prefix("I'll ").map(deed => "{deed}"))
+    + ["be rough", "take a little from my slack"]
+  for deed in deeds {
+    for verb in ["hesitate", "forget"] {
+      expect_alike("{denial} {verb} to {deed}", "{plain} {deed}")
+    }
+  }
+}
+
 test "another name for a thing or a quality changes no reading" {
   names = entries().filter(entry => entry.1 is :noun(:thing(_)) | :quality(:rough | :smooth | :dry))
   for (sentence, _) in cases() {
