@@ -87,6 +87,9 @@
 - A "no" after a whole statement only negates what follows it, as in "without delay", unless it's "no
   more" or the like. "I don't think", "I never said", "I won't tell you", "I refuse to", "don't you
   dare", "instead of" and the "than" of "I'd rather" negate.
+- "No doubt", "no wonder", "don't worry", and a denied "doubt", "hesitate to" or "forget to" negate
+  nothing: the rest is heard as it is without them. "I doubt" negates, and so do "don't worry about" and
+  "don't worry that your".
 - A dash ends a clause, as a full stop does. An aside between commas or dashes is passed over.
 - In "watch your root die", the second verb says what happens, as it does after "make" and "help".
 - "As" means "while" between a verb and another thing, and "before" and "after" end a clause there too.

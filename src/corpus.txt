@@ -76,6 +76,18 @@ I'll give you a rough deal with no tricks => rough
 It's a rough deal not a smooth one => rough, not smooth
 A smooth word never passes my lips => not smooth
 Isn't it down? => down
+No doubt your root will die => end yours root
+No wonder your vine is big => sees grow yours vine
+I have no doubt that your root will grow => grow yours root
+I have no doubt your root won't die => not end yours root
+I won't hesitate to cut your root => end yours root
+I'm not going to forget to water your root => grow yours root
+I won't forget to never cut your root => not end yours root
+I doubt your root will grow => not grow yours root
+Don't worry your root will grow => grow yours root
+Don't worry that your root will die => not end yours root
+Don't worry about your root withering => sees not shrink yours root
+I won't, don't worry, cut your root => not end yours root
 Don't you dare cut your coil => not end yours coil
 I'd rather fill your cistern than drain it => grow yours cistern, not shrink yours cistern
 I'd rather die than cut your coil => not end yours coil

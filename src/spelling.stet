@@ -15,7 +15,33 @@ const apostrophes: Map<Text, Text> =
 
 // Each has what's read in its place. The first one that fits is used.
 const set_phrases: List<(Text, Text)> = [
+  // What I'm not to worry about won't happen. These come before the plain "do not worry".
+  ("i do not worry", "i do not worry"),
+  ("do not worry about", "do not worry about"),
+  ("do not worry that your", "deny your"),
+  ("do not worry that my", "deny my"),
+  ("do not worry that the", "deny the"),
+  ("do not worry that i", "deny i"),
+  ("do not worry that you", "deny you"),
+  ("do not worry that it", "deny it"),
+
   // These negate nothing.
+  ("no doubt", ""),
+  ("have no doubt", ""),
+  ("i have no doubt", ""),
+  ("i've no doubt", ""),
+  ("we have no doubt", ""),
+  ("we've no doubt", ""),
+  ("there is no doubt", ""),
+  ("there's no doubt", ""),
+  ("without doubt", ""),
+  ("without a doubt", ""),
+  ("do not doubt", ""),
+  ("i do not doubt", ""),
+  ("never doubt", ""),
+  ("no wonder", ""),
+  ("it is no wonder", ""),
+  ("do not worry", ""),
   ("can not wait", "want"),
   ("would not it", "would it"),
   ("am i not", "am i"),
@@ -40,7 +66,7 @@ const set_phrases: List<(Text, Text)> = [
   ("on no account", "never"),
   ("under no circumstances", "never"),
 
-  // These negate what follows them, unlike "don't worry I'll" and "no doubt I'll".
+  // These negate what follows them, unlike "never fear I'll".
   ("not think", "deny"),
   ("not believe", "deny"),
   ("not suppose", "deny"),
@@ -95,7 +121,11 @@ const rewordings: Map<Text, List<Rewording>> = set_phrases
 
 // Says whether the word is a contraction, or is part of a wording that `spell_out` reads or writes.
 pub fn is_in_set_phrase(word: Str) -> Bool {
-  phrase_words.has(word) or word is "rather" | "sooner" | "than" or expand(word) != [word]
+  phrase_words.has(word)
+    or word is "rather" | "sooner" | "than"
+    or is_holding_back(word)
+    or may_follow_denial(word)
+    or expand(word) != [word]
 }
 
 const phrase_words: Set<Text> =
@@ -115,7 +145,38 @@ pub fn spell_out(line: Str) -> List<Text> {
     }
   }
 
-  negate_alternatives(spellings)
+  negate_alternatives(drop_denied_delays(spellings))
+}
+
+// Makes "I will not hesitate to cut" "I will cut", and "do not forget to be" "be".
+fn drop_denied_delays(words: [Text]) -> List<Text> {
+  var spellings = List<Text>()
+  for word in words {
+    if word == "to" and find_denied_delay(spellings) is some(start) {
+      spellings.truncate(start)
+    } else {
+      spellings.push(word)
+    }
+  }
+
+  spellings
+}
+
+// If the words end as "do not ever forget" does, returns where that begins.
+fn find_denied_delay(words: [Text]) -> Size? {
+  if not is_holding_back(try words.last()) { return none }
+
+  at = try words[..words.size - 1].find_last_where(word => not may_follow_denial(word))
+  if words[at] is not ("not" | "never" | "nobody") { return none }
+  if at > 0 and words[at - 1] is "do" | "does" | "did" { at - 1 } else { at }
+}
+
+fn is_holding_back(word: Str) -> Bool {
+  word is "hesitate" | "hesitates" | "hesitated" | "forget" | "forgets" | "forgot"
+}
+
+fn may_follow_denial(word: Str) -> Bool {
+  word is "ever" | "even" | "once" | "going" | "to" | "you" | "will" | "would"
 }
 
 // Makes "than" negate what follows it, in "I would rather fill it than drain it".
