@@ -952,3 +952,9 @@ test "a no that denies nothing doesn't reverse me" {
   page = said_in(7, :hessa, remark)
   expect page.contains("- Image: your {image}. ") and page.contains("\n{verdict}")
 }
+
+test "asking Marl for a kind and rough deal isn't my oath" {
+  page = said_in(12, :marl, "Give me a kind and rough deal")
+  expect page.contains("- Image: you are rough. Meaning: you are honest.")
+  expect page.ends_with("None of it was what Marl needed to hear.")
+}
