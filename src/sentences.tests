@@ -600,3 +600,24 @@ test "no verb with an unknown object harms the thing where that is" {
 
   expect misread == []
 }
+
+test "more words that describe a deal don't change whose honesty it is" {
+  frame = each(
+    "Give me a _ deal",
+    "I want a _ deal",
+    "I'd like a _ answer",
+    "Promise me a _ price",
+    "Give me your _ word",
+    "You made a _ offer",
+    "You'll get a _ deal",
+    "I'll give you a _ deal",
+    "You have my _ word",
+  )
+  lists = "kind and _|kind, _|kind but _|big and _|kind, fair, and very _|_ and kind"
+  for quality in Quality.all.filter(quality => quality is not (:down | :up)) {
+    for list in lists.split('|') {
+      text = frame.replace("_", list).replace("_", quality.name)
+      expect_read(Sentence { text, images: find_images(frame.replace("_", quality.name)) })
+    }
+  }
+}
