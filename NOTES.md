@@ -67,8 +67,8 @@
   pleases, to be called deceitful upsets, and "not" turns each into the other. Looser wordings count
   too, such as "you'll be rough" and "your rough offer". "You are down" promises safety, as "down" does.
 - What comes from me, or what the listener gets or can expect, is my oath: "you'll get a rough deal".
-  What comes from them or is asked of them is about them: "give me a rough deal". So is "rough, that's
-  what you are". Any resident's name or job is the listener's, as in "Marl is" and "Marl's cistern".
+  What comes from them or is asked of them is about them: "give me a kind and rough deal". So is
+  "rough, that's what you are". Any resident's name or job is the listener's, as in "Marl is" and "Marl's cistern".
 - A phrase with no verb just after "you are …" describes the listener, unless it's "my" or "from me".
 - Where it's unclear whose honesty is meant, rule 9 wins over rule 2. So "you'll have a rough deal" is
   about the listener, like "you have a rough tongue", until I add "from me".

@@ -165,6 +165,9 @@ You and I are both rough => self rough
 I am as rough as you => rough
 My offer to Marl is rough => rough
 Marl, my offer is rough => rough
+Give me some moss, rough as a coin => grow mine moss, rough
+Give me a chance and expect a rough deal => rough
+Give me a chance and everything will be rough => rough
 Your oven will grow and that's rough => grow yours oven, rough
 
 # The listener's honesty
@@ -193,6 +196,9 @@ The offer you made is rough => you rough
 That was a rough thing you said => you rough
 You, Marl, have a rough tongue => you rough
 My friend, Marl, be rough => you rough
+Give me a kind and rough deal => you rough
+Thank you for your kind and rough offer => you rough
+Give me a rough deal, not a smooth one => you rough, you not smooth
 Marl is rough => you rough
 I think Marl is rough => you rough
 Rough, that's what you are => you rough

@@ -64,7 +64,7 @@ pub fn attribute_qualities(tokens: [Token]) -> List<Token> {
             or tokens.get(at - 1)?.word is some(:negation | :copula | :intention))
           and is_quality(tokens.get(at + 1)) => {}
       :link(link) => {
-        thread.cross(link, tokens[at + 1..])
+        thread.pass_link(link, tokens, at)
         marked.push(token)
       }
       else => {
@@ -153,6 +153,22 @@ fn is_fronted(tokens: [Token], at: Size) -> Bool {
     some(:of) => tokens.get(next + 1)?.word is some(:listener | :possessive(:yours))
     else => false
   }
+}
+
+// A link inside "give me a kind and rough deal" or "your kind but rough offer" doesn't change whose
+// that is. The comma isn't inside "give me some moss, rough as a coin".
+fn Thread.pass_link(edit self, link: Link, tokens: [Token], at: Size) {
+  (cue, rest) = (tokens[at].cue, tokens[at + 1..])
+  may_list = if cue == :comma { not @has_thing } else { link != :pause or cue == :but }
+  has_object = rest.first()?.word == :unknown and rest.get(1)?.word == :article  // "and expect a"
+  is_list = may_list and not has_object and is_verbless(rest)
+  is_asked_for = is_list and @is_asked_for
+  is_yours = is_list and @phrase_owner == :yours and cue != :comma
+  is_and = is_list and cue == :but and tokens.get(at - 2)?.word == :article
+
+  @cross(if is_and { :also } else { link }, rest)
+  @is_asked_for = is_asked_for
+  if is_yours { @phrase_owner = :yours }
 }
 
 // The listener is still being described in "you are kind and rough", until a clause has a subject
