@@ -958,3 +958,9 @@ test "asking Marl for a kind and rough deal isn't my oath" {
   expect page.contains("- Image: you are rough. Meaning: you are honest.")
   expect page.ends_with("None of it was what Marl needed to hear.")
 }
+
+test "cutting Marl's wax in half asks for lower prices" {
+  page = said_in(12, :marl, "Cut your wax {each("in", "by")} half")
+  expect page.contains("- Image: your wax, made smaller. Meaning: to reduce your prices.")
+  expect page.ends_with("It did this: Ask Marl to reduce the prices.")
+}
