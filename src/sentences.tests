@@ -621,3 +621,19 @@ test "more words that describe a deal don't change whose honesty it is" {
     }
   }
 }
+
+test "to do away with a thing by half is to halve it, in every kind of promise" {
+  measure = each("in half", "by half", "right in half")
+  for at, verb in spellings(:verb(:end)) {
+    thing = Thing.all[at % Thing.all.size]
+    for promise in Promise.all {
+      expect_read(
+        if promise.frame.contains("VERB THING") {
+          promise.worded(verb, "{thing.name} {measure}", thing, :shrink, :yours)
+        } else {
+          promise.worded("be {verb} {measure}", thing.name, thing, :shrink, :yours)
+        }
+      )
+    }
+  }
+}
