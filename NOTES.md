@@ -97,6 +97,7 @@
   wither and die", unless the verb keeps or shares. A "never" goes on over "or", and over "and" if both
   verbs lessen or neither does.
 - One verb serves every thing in "may your coil and spool grow".
+- A verb that would do away with a thing only shrinks it "in half" or "by half".
 - To "grow smaller" or be "lighter" is to shrink, even for a lamp. To "take a share of" or
   "cut you a slice of" is to share. "I'd like your drip" asks for a share, and "I like it" doesn't.
 - A line that begins with "ask", "what is" or "what's", with either apostrophe, is a question. So is one

@@ -123,6 +123,14 @@ I'll rid you of your knot => end yours knot
 I like your big knot => sees grow yours knot
 I'll mend your pipe and I like your drip => mend yours pipe, sees yours drip
 Let me carry your knot => share yours knot
+Cut your wax in half => shrink yours wax
+Could you cut your wax by half this week? => shrink yours wax
+Cut your wax and your comb in half => shrink yours wax, shrink yours comb
+Your wax is dear. Cut it in half => sees yours wax, shrink yours wax
+I'll cut your vine and fold your root in half => end yours vine, yours root
+I'll cut your vine in half an hour => end yours vine
+I'll cut your vine by half past two => end yours vine
+I'll slice my loaf in half => share mine loaf
 
 # Idioms from home, and safety
 Keep your chin up => chin, up

@@ -3,6 +3,7 @@
 // A line is cut into clauses. Each pictures one thing, with what happens to it, and any number of
 // qualities. Other things in the clause are only mentioned.
 import ./asides { drop_asides }
+import ./halves { mark_halves }
 import ./images { Event, Image, Owner, Person, Stance }
 import ./lists { join_subjects }
 import ./objects { settle_objects }
@@ -43,7 +44,8 @@ type Context {
 // Returns each different image in the line, in order.
 pub fn find_images(line: Str) -> List<Image> {
   var found = Set<Image>(), context = Context {}
-  tokens = mark_wishes(mark_shares(mark_whiles(drop_asides(read_tokens(line)))))
+  parted = mark_whiles(drop_asides(read_tokens(line)))
+  tokens = mark_wishes(mark_shares(mark_halves(parted)))
   settled = mark_reports(attribute_qualities(settle_helpers(settle_objects(tokens))))
   words = join_subjects(mark_unknown_verbs(mark_sequels(settled)))
   for clause in split_clauses(words) { found.extend(read_clause(clause, edit context)) }

@@ -92,6 +92,9 @@ const set_phrases: List<(Text, Text)> = [
   ("little by little", ""),
   ("at last", ""),
   ("at long last", ""),
+  ("in half a", "in a"),
+  ("in half an", "in an"),
+  ("in half the", "in the"),
 
   // These invite.
   ("feel free to take", "please take"),
