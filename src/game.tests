@@ -964,3 +964,7 @@ test "cutting Marl's wax in half asks for lower prices" {
   expect page.contains("- Image: your wax, made smaller. Meaning: to reduce your prices.")
   expect page.ends_with("It did this: Ask Marl to reduce the prices.")
 }
+
+test "telling Odo that we are down promises safety" {
+  expect said_in(12, :odo, "We are down").ends_with("It did this: Promise that it will be safe.")
+}
