@@ -82,9 +82,11 @@ table Remark | frame: Str                    | about: Person {
 }
 
 fn Remark.worded(self, spelling: Str, quality: Quality, is_negated: Bool) -> Sentence {
+  // Our safety is the listener's too.
+  about: Person = if self == :we_are and quality is :down | :up { :unstated } else { @about }
   Sentence {
     text: @frame.replace("~", if is_negated { "not " } else { "" }).replace("_", spelling),
-    images: [:quality(quality, Stance { is_negated, about: @about })],
+    images: [:quality(quality, Stance { is_negated, about })],
   }
 }
 
@@ -634,6 +636,29 @@ test "to do away with a thing by half is to halve it, in every kind of promise" 
           promise.worded("be {verb} {measure}", thing.name, thing, :shrink, :yours)
         }
       )
+    }
+  }
+}
+
+test "how high we are is heard as how high we will be, and how high I am isn't" {
+  frames: List<(Text, Person)> = [
+    ("We are ~_", :unstated),
+    ("We're ~_", :unstated),
+    ("We have ~been _", :unstated),
+    ("I think we really are ~_", :unstated),
+    ("You and I are ~both _", :unstated),
+    ("Both of us are ~_", :unstated),
+    ("We will ~be _", :unstated),
+    ("I am ~_", :speaker),
+    ("We know I am ~_", :speaker),
+  ]
+  (quality, is_negated) = (each(Quality.down, :up), each(false, true))
+  for spelling in spellings(:quality(quality)) {
+    for (frame, about) in frames {
+      expect_read(Sentence {
+        text: frame.replace("~", if is_negated { "not " } else { "" }).replace("_", spelling),
+        images: [:quality(quality, Stance { is_negated, about })],
+      })
     }
   }
 }
