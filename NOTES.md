@@ -66,6 +66,7 @@
 - A quality said by "you are", "you're" or "your … is" is about the listener. To be called honest
   pleases, to be called deceitful upsets, and "not" turns each into the other. Looser wordings count
   too, such as "you'll be rough" and "your rough offer". "You are down" promises safety, as "down" does.
+- "We are down" promises safety too, and "we are up" is a warning. "We are rough" is my oath.
 - What comes from me, or what the listener gets or can expect, is my oath: "you'll get a rough deal".
   What comes from them or is asked of them is about them: "give me a kind and rough deal". So is
   "rough, that's what you are". Any resident's name or job is the listener's, as in "Marl is" and "Marl's cistern".

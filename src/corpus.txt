@@ -146,6 +146,7 @@ Move down => down
 I swear it's down => down
 I'm sure the deck is down => down
 I really am down => self down
+We are down => down
 Your rope is down => sees yours rope, you down
 
 # My oath

@@ -336,7 +336,7 @@ fn describes_speaker(words: [Word]) -> Bool {
   // One unknown word is likely to be an adverb, as in "I really am", and two a verb and a subject.
   has_other_subject = between.any(word => word is :pronoun | :article | :possessive(_))
     or between.count(word => word is :unknown | :plain(_)) > 1
-  not has_other_subject and not words.has(:listener) and not words.has(:intention)
+  not has_other_subject and not words.any(word => word is :listener | :for_both | :intention)
 }
 
 fn find_mentions(words: [Word]) -> List<Mention> {

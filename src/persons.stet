@@ -18,10 +18,11 @@ type Thread {
   focus: Focus = :elsewhere,
   has_thing: Bool = false,
   is_speaker_described: Bool = false,  // "I am", or "my offer is".
-  phrase_owner: Owner = :unstated,     // This is yours in "thank you for your rough offer".
-  is_receiving: Bool = false,          // as in "you'll get" and "you can count on"
-  is_added_phrase: Bool = false,       // It's "a good one", after "you are a baker".
-  is_asked_for: Bool = false,          // as in "give me" and "I want a"
+  is_speaker_we: Bool = false,
+  phrase_owner: Owner = :unstated,  // This is yours in "thank you for your rough offer".
+  is_receiving: Bool = false,       // as in "you'll get" and "you can count on"
+  is_added_phrase: Bool = false,    // It's "a good one", after "you are a baker".
+  is_asked_for: Bool = false,       // as in "give me" and "I want a"
 }
 
 pub fn attribute_qualities(tokens: [Token]) -> List<Token> {
@@ -56,6 +57,9 @@ pub fn attribute_qualities(tokens: [Token]) -> List<Token> {
         marked.push(
           if is_theirs { Token { ..token, word: :listeners_quality(quality) } } else { token }
         )
+        if quality is :down | :up and thread.is_speaker_we {
+          marked.push(Token { word: :for_both })
+        }
       }
       // "You sound so rough" and "I'm not so smooth" are each one clause.
       :link(_)
@@ -223,6 +227,7 @@ fn is_verbless(tokens: [Token]) -> Bool {
 fn Thread.follow(edit self, tokens: [Token], at: Size) {
   token = tokens[at]
   @has_thing = @has_thing or token.word is :noun(_)
+  if token.word == :speaker { @is_speaker_we = token.cue == :we }
   @phrase_owner = match token.word {
     // "You'll be my rough friend" is still about the listener.
     :possessive(owner) if owner == :yours or tokens.get(at - 1)?.cue != :bare_be => owner

@@ -96,6 +96,11 @@ const set_phrases: List<(Text, Text)> = [
   ("in half an", "in an"),
   ("in half the", "in the"),
 
+  // These include the listener.
+  ("you and i are", "we are"),
+  ("both of us are", "we are"),
+  ("all of us are", "we are"),
+
   // These invite.
   ("feel free to take", "please take"),
   ("are welcome to take", "may take"),

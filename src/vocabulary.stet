@@ -53,6 +53,7 @@ pub type Word =
   | holder(Contents)     // objects.stet puts this before "your coil" in "add rope to your coil".
   | listed(Noun, Owner)  // lists.stet makes "and your spool" this, in a subject.
   | report               // reports.stet puts this after "broke" in "the storm broke your pipe".
+  | for_both             // persons.stet puts this after "down" in "we are down".
   | sequel               // subjects.stet puts this before "die" in "may it grow and die".
   | unknown_verb         // verbs.stet puts this after "poison" in "and poison your root".
   | unknown
@@ -91,6 +92,7 @@ pub type Cue =
   | having
   | them
   | object_form
+  | we
   | resident  // A resident's name or job is taken to be the listener's.
   | comma
   | dash
@@ -270,6 +272,7 @@ table cue_words(cue: Cue) -> Str {
   :wanting      => "want need like demand"
   :supplying    => "give gave offer sell sold tell told promise swear assure show make made quote"
   :object_form  => "me us"
+  :we           => "we"
   :having       => "has have had"
   :them         => "them"
   :somebody     => "somebody someone something anybody anyone who he she they"
