@@ -968,3 +968,9 @@ test "cutting Marl's wax in half asks for lower prices" {
 test "telling Odo that we are down promises safety" {
   expect said_in(12, :odo, "We are down").ends_with("It did this: Promise that it will be safe.")
 }
+
+test "stopping water leaving Hessa's cistern keeps her sleep" {
+  page = said_in(12, :hessa, "I'll stop water leaving your cistern")
+  expect page.contains("- Image: your cistern, not made smaller.") and page.count("- Image:") == 1
+  expect page.ends_with("It did this: Offer to prolong Hessa's sleep.")
+}
