@@ -204,6 +204,26 @@ test "whatever its own stuff, or an amount, is taken out of is what shrinks" {
   }
 }
 
+test "whatever its own stuff leaves is what shrinks" {
+  thing = each(Thing.all)
+  frames: List<(Text, Text)> = [
+    ("I'll stop STUFF leaving", "not "),
+    ("I'll stop STUFF from leaving", "not "),
+    ("I'll keep STUFF from ever leaving", "not "),
+    ("I won't let STUFF leave", "not "),
+    ("May STUFF never leave", "not "),
+    ("I'll make STUFF leave", ""),
+    ("STUFF will leave from", ""),
+    ("STUFF is leaving", "sees "),
+  ]
+  for stuff in own_stuff(thing) {
+    for (frame, mood) in frames {
+      line = "{frame.replace("STUFF", stuff)} your {thing.name}"
+      expect (line, brief(line)) == (line, "{mood}shrink yours {thing.name}")
+    }
+  }
+}
+
 // Each has whose thing it shares, if it comes before "take a little from".
 const ways_to_take: List<(Text, Owner?)> = [
   ("", some(:mine)),
