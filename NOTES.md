@@ -39,6 +39,7 @@
   and the garden, with no "my", "your" or "our". Adding, putting, pouring, winding or throwing it, or
   an amount such as "a little", to, in or on the thing makes the thing bigger. Taking it from, off or
   out of the thing makes the thing smaller, even if it's mine. The stuff is no image of its own.
+- A thing shrinks when its own stuff leaves it, so to "stop water leaving" it is not to make it smaller.
 - Inviting the listener to take an amount from my thing, or asking to take one from theirs, shares it:
   "take a little from my slack", "may I take some from your drip?". It still shrinks if I say that I
   will, if it's refused, taken "off" or "out of", or if the amount goes on to another thing.

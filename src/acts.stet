@@ -34,7 +34,7 @@ pub fn Act.effect_on(self, holder: Thing, place: Place) -> Effect? {
 
   // What comes later decides, in "make the leak in your pipe smaller".
   is_undecided = not @has_known_verb() or @verb?.word == :helper(:make)
-  has_water = not @is_owned and holder.trade is :plumbing | :gardening
+  has_water = not @is_owned and holds_water(holder)
   match @head {
     :water if not has_water => Effect { contents: :unknown }
     :water if @opposes_flow(place) => Effect { contents: :unknown }
@@ -46,6 +46,8 @@ pub fn Act.effect_on(self, holder: Thing, place: Place) -> Effect? {
     :breach | :mess | :unknown => Effect { contents: :unknown }
   }
 }
+
+pub fn holds_water(thing: Thing) -> Bool { thing.trade is :plumbing | :gardening }
 
 // Returns whose thing would be shared, if the act invites or asks somebody to take from it.
 fn Act.host_at(self, place: Place) -> Owner? {

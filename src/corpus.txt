@@ -279,6 +279,14 @@ I'll scoop water from the puddle in your garden => shrink puddle, yours garden
 I'll take rope from your knot and water from your puddle => shrink yours knot, shrink yours puddle
 I'll take rope from your knot and throw it away => shrink yours knot
 No water from your cistern => yours cistern
+I'll stop water leaving your cistern => not shrink yours cistern
+I'll stop water leaving your cistern and your barrel => not shrink yours cistern, not shrink yours barrel
+Your cistern! I'll stop water leaving it => yours cistern, not shrink yours cistern
+No water will leave your cistern => not shrink yours cistern
+I'll stop gulls leaving your cistern => yours cistern
+I'll stop water leaving your ember => yours ember
+I'll stop my water leaving your cistern => yours cistern
+I'll water the garden leaving your root alone => grow garden, yours root | misread as grow yours root
 
 # Stuff that goes from one thing to another
 I'll move water from your puddle to your cistern => shrink yours puddle, grow yours cistern

@@ -5,13 +5,14 @@
 // other. Either way the thing is marked with its contents, so that no verb lands on it by mistake.
 import ./acts { Act, Effect, is_material, is_verb, read_act, thing_in }
 import ./holdings { mark_holdings, mark_riddances, settle_leaks, settle_them }
+import ./leavings { settle_leavings }
 import ./places { Place, find_place, is_particle }
 import ./trades { Thing }
 import ./verbs { is_determiner, may_be_verb }
 import ./vocabulary { Token }
 
 pub fn settle_objects(line: [Token]) -> List<Token> {
-  tokens = mark_riddances(mark_holdings(mark_water(line)))
+  tokens = mark_riddances(mark_holdings(mark_water(settle_leavings(line))))
   var settled = List<Token>(), done = 0, searched = 0
   var act: Act? = none, last_named: Thing? = none
   var previous: Place? = none, upcoming = find_place(tokens, 0)

@@ -70,7 +70,7 @@ fn direction_of(prepositions: [Token]) -> Cue? {
 }
 
 // If the tokens begin with a thing, as in "the top of your old coil", returns it and their count.
-fn find_thing(tokens: [Token]) -> (Thing?, Size)? {
+pub fn find_thing(tokens: [Token]) -> (Thing?, Size)? {
   var has_begun = false, has_determiner = false
   for at, token in tokens {
     if is_preposition(token) { return none }

@@ -88,6 +88,7 @@ pub type Cue =
   | staying
   | growing
   | watching
+  | leaving
   | somebody
   | having
   | them
@@ -278,6 +279,7 @@ table cue_words(cue: Cue) -> Str {
   :somebody     => "somebody someone something anybody anyone who he she they"
   :growing      => "grow grew grown"
   :watching     => "watch"
+  :leaving      => "leave leaving"
   :staying      => "stay remain"
   :comma        => ","
   :dash         => "— –"
