@@ -55,6 +55,24 @@ grep -qF 'Image: your spool, made bigger.' out
 } | timeout 50 "$PROGRAM" --town 7 > out
 grep -qF 'Image: your drip, shared.' out
 
+# Lists and runs of words that a verb or a conjunction looks past, and one question about them all.
+{
+  printf "I'll watch your root "
+  yes 'and your seed' | head -n 100000 | tr '\n' ' '
+  printf 'grow '
+  yes 'and then wither' | head -n 100000 | tr '\n' ' '
+  for phrase in 'the x watched root and' 'as' 'make the x' 'watch slowly' 'cut' 'in half' \
+    'water leaving' 'to' 'not forget to' 'give me a kind and' 'the little leave' 'root as big'
+  do
+    yes "$phrase" | head -n 50000 | tr '\n' ' '
+  done
+  printf '\nwhy\nWhat does '
+  yes 'your sour root' | head -n 200000 | tr '\n' ' '
+  printf 'mean?\n'
+} | timeout 50 "$PROGRAM" --town 7 > out
+grep -qF 'Image: your seed, made smaller.' out
+grep -qF '"Sour?" says Hessa.' out
+
 {
   yes 'Cheer up' | head -n 50000
   echo 'why all'
