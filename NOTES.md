@@ -70,7 +70,8 @@
 - "We are down" promises safety too, and "we are up" is a warning. "We are rough" is my oath.
 - What comes from me, or what the listener gets or can expect, is my oath: "you'll get a rough deal".
   What comes from them or is asked of them is about them: "give me a kind and rough deal". So is
-  "rough, that's what you are". Any resident's name or job is the listener's, as in "Marl is" and "Marl's cistern".
+  "rough, that's what you are". Any resident's name or job is the listener's, as in "Marl is" and
+  "Marl's cistern".
 - A phrase with no verb just after "you are …" describes the listener, unless it's "my" or "from me".
 - Where it's unclear whose honesty is meant, rule 9 wins over rule 2. So "you'll have a rough deal" is
   about the listener, like "you have a rough tongue", until I add "from me".
@@ -119,7 +120,8 @@
   with "teach" is speech. No lesson changes which lines are commands.
 - The game uses a spelling if it reads anything from it: in its vocabulary with any ending that it
   knows, as an idea or a name, or in a contraction, a set phrase or a command. So "leave", "map" and
-  "free" (in "feel free to take") can't be taught.
+  "free" (in "feel free to take") can't be taught. Nor can the adverbs and prepositions that it knows
+  aren't verbs, such as "overnight" and "during".
 - The ten words of rule 13 can be WORD all the same. Only those spellings can, so not "dries", "frozen"
   or "cold". None can be VERB.
 - A town refuses a lesson for its own honest or deceitful quality, under any name. So where warm or cold
