@@ -974,3 +974,28 @@ test "stopping water leaving Hessa's cistern keeps her sleep" {
   expect page.contains("- Image: your cistern, not made smaller.") and page.count("- Image:") == 1
   expect page.ends_with("It did this: Offer to prolong Hessa's sleep.")
 }
+
+test "saying how much doesn't reverse me" {
+  (town, resident, remark, image, verdict) = each(
+    (7, Resident.hessa, "I'll make your root a little longer", "your root, made bigger", "It did"),
+    (7, :hessa, "I'll make your root a bit longer", "your root, made bigger", "It did"),
+    (7, :hessa, "I'll make your root a bit shorter", "your root, made smaller", "Once Hessa"),
+    (7, :hessa, "May your vine grow a little smaller", "your vine, made smaller", "It did"),
+    (7, :hessa, "I'll make your vine a little bigger", "your vine, made bigger", "Once Hessa"),
+    (12, :hessa, "I'll make your puddle a whole lot bigger", "your puddle, made bigger", "Once"),
+    (12, :marl, "Make your wax a little bigger", "your wax, made bigger", "None of it"),
+    (12, :marl, "Make your wax a little smaller", "your wax, made smaller", "It did"),
+    (12, :ines, "I wish you a little more coil", "the coil, made bigger", "It did"),
+  )
+  page = said_in(town, resident, remark)
+  expect page.contains("- Image: {image}. ") and page.contains("\n{verdict}")
+}
+
+test "a little is still an amount to share, and little is still small" {
+  expect said_in(12, :odo, "Take a little from my slack")
+    .ends_with("It did this: Invite Odo to share your laughter.")
+  expect said_in(12, :wren, "Let me have a little of your drip")
+    .ends_with("It did this: Ask for a share of Wren's meals.")
+  expect said_in(12, :hessa, "I'll make your puddle little")
+    .ends_with("It did this: Offer to ease Hessa's pain.")
+}
