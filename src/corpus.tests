@@ -140,3 +140,19 @@ test "a thing's 's is \"is\", unless something of the thing's follows" {
 
   expect_alike("May your {name}'s big knot shrink", "May your {name} big knot shrink")
 }
+
+test "saying how much before a comparison changes no reading, wherever that stands" {
+  degree = each("a little", "a bit", "a little bit", "a tiny bit", "a whole lot")
+  comparisons = "more less longer smaller better worse fewer lighter thinner lower rougher healthier later".words()
+    .list()
+  var count = degree.size
+  for (sentence, _) in cases() {
+    words = sentence.words().map(word => "{word}")
+    for at in 0..=words.size {
+      count += 1
+      line =
+        "{words[..at].join(" ")} _{comparisons[count % comparisons.size]} {words[at..].join(" ")}"
+      expect_alike(line.replace("_", "{degree} "), line.replace("_", ""))
+    }
+  }
+}

@@ -662,3 +662,29 @@ test "how high we are is heard as how high we will be, and how high I am isn't" 
     }
   }
 }
+
+test "a comparison says what happens to a thing, however much of it I say there is" {
+  degree = each("a little", "a bit", "a little bit", "a tiny bit", "a whole lot")
+  (action, comparisons) = each(
+    (Action.grow, "bigger larger longer wider thicker fuller brighter stronger deeper taller"),
+    (:shrink, "smaller shorter weaker fainter looser tinier lighter less thinner narrower"),
+    (:keep, "tighter firmer steadier"),
+    (:mend, "better fresher straighter cleaner"),
+  )
+  frames: List<(Text, Bool, Bool)> = [
+    ("I'll make THING _", false, false),
+    ("I won't make THING _", true, false),
+    ("May THING be _", false, false),
+    ("THING is _", false, true),
+  ]
+  for thing in Thing.all {
+    for comparison in comparisons.words() {
+      for (frame, is_negated, is_observation) in frames {
+        expect_read(Sentence {
+          text: frame.replace("THING", "your {thing.name}").replace("_", "{degree} {comparison}"),
+          images: [:figure(thing, Event { action, owner: :yours, is_negated, is_observation })],
+        })
+      }
+    }
+  }
+}
