@@ -22,6 +22,7 @@
 15. A refused lesson changes nothing.
 16. What I'm told about a thing describes the part that it plays in this town.
 17. A question that's answered as `ask` changes no favor.
+18. Saying "a little" or "a bit" before a comparison never changes what happens to the thing.
 
 ## Other rules
 - The town has one mapping. Residents differ in voice and in what they need, and never in what an
@@ -69,9 +70,9 @@
   too, such as "you'll be rough" and "your rough offer". "You are down" promises safety, as "down" does.
 - "We are down" promises safety too, and "we are up" is a warning. "We are rough" is my oath.
 - What comes from me, or what the listener gets or can expect, is my oath: "you'll get a rough deal".
-  What comes from them or is asked of them is about them: "give me a kind and rough deal". So is
-  "rough, that's what you are". Any resident's name or job is the listener's, as in "Marl is" and
-  "Marl's cistern".
+  What comes from them or is asked of them is about them: "give me a kind and rough deal", "I want
+  rougher terms". So is "rough, that's what you are". Any resident's name or job is the listener's, as
+  in "Marl is" and "Marl's cistern".
 - A phrase with no verb just after "you are …" describes the listener, unless it's "my" or "from me".
 - Where it's unclear whose honesty is meant, rule 9 wins over rule 2. So "you'll have a rough deal" is
   about the listener, like "you have a rough tongue", until I add "from me".
@@ -101,6 +102,8 @@
   verbs lessen or neither does.
 - One verb serves every thing in "may your coil and spool grow".
 - A verb that would do away with a thing only shrinks it "in half" or "by half".
+- "A little", "a bit", "a little bit", "a tiny bit" and "a whole lot" are passed over just before a
+  comparison. That's "more", "less", "worse", or a word in -er that isn't known as something else.
 - To "grow smaller" or be "lighter" is to shrink, even for a lamp. To "take a share of" or
   "cut you a slice of" is to share. "I'd like your drip" asks for a share, and "I like it" doesn't.
 - A line that begins with "ask", "what is" or "what's", with either apostrophe, is a question. So is one

@@ -53,6 +53,26 @@ Your cistern is leaking, I'll stop it => sees shrink yours cistern, mend yours c
 Your knots are nuisances, I'll cut them => sees yours knot, end yours knot
 I'll guard your garden. If weeds come I'll pull them out => keep yours garden, mend yours garden
 
+# How much
+I'll make your root a little longer => grow yours root
+I'll make your root a little bit longer => grow yours root
+I'll make your root a tiny bit better => mend yours root
+I won't make your root a bit shorter => not shrink yours root
+May your vine grow a little smaller => shrink yours vine
+Your vine's a whole lot bigger => sees grow yours vine
+I'll make your root a little healthier => yours root
+Your vine is a bit worse => sees yours vine
+I wish you a little more coil => grow coil
+I wish you a little less vine => shrink vine
+Take a little more from my slack => share mine slack
+Cut your wax in half a bit more => shrink yours wax
+I'll make your puddle little => shrink yours puddle
+I wish you a little ember => shrink ember
+May a little spider on your root die => yours root | misread as end yours root
+I'll make your root a few inches longer => grow yours root | misread as shrink yours root
+I'll make your root less weak => grow yours root | misread as shrink yours root
+I'll make your root nice and long => grow yours root | misread as yours root
+
 # What has happened
 I'm sorry that you lost your coil => sees end yours coil
 Gulls ate your loaf, so I'll bake you a loaf => sees shrink yours loaf, grow loaf

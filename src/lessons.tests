@@ -30,7 +30,7 @@ test "no word that the game uses for anything can be taught, except the ten" {
   expect accepted(Idea.all.map(idea => idea.name).join(" ")) == []
   expect accepted("puddles mopping roughly bigger shovels holes hessa baker gently mud do") == []
   expect accepted("wont im cannot free think sorry dare instead sooner than does did") == []
-  expect accepted("doubt wonder worry hesitate forget forgot during overnight whilst") == []
+  expect accepted("doubt wonder worry hesitate forget forgot during overnight whilst worse") == []
   expect accepted("teach as again leave go ask say notes map listen what around explain mean") == []
 }
 

@@ -260,17 +260,25 @@ fn Thread.follow(edit self, tokens: [Token], at: Size) {
   }
 }
 
-// Says whether this is the last word of "give me", "I want a" or "I'd like a".
+// Says whether this is the last word of "give me", "I want a" or "I'd like a", or the "want" of "I
+// want rougher terms".
 fn asks_listener(tokens: [Token], at: Size) -> Bool {
-  before = tokens.get(at - 1)?.cue
   match tokens[at].word {
-    :speaker => before == :supplying and tokens[at].cue == :object_form
-    :article => before == :wanting
-      and (tokens.get(at - 2)?.word == :speaker
-        or (tokens.get(at - 3)?.word, tokens.get(at - 2)?.word)
-          is (some(:speaker), some(:intention)))
-    else => false
+    :speaker => tokens.get(at - 1)?.cue == :supplying and tokens[at].cue == :object_form
+    :article => is_my_want(tokens, at - 1)
+    else => is_my_want(tokens, at)
+      and is_quality(
+        tokens[at + 1..].first_where(
+          token => token.word is not (:adjective(_) | :unknown | :link(:also))
+        )
+      )
   }
+}
+
+fn is_my_want(tokens: [Token], at: Int) -> Bool {
+  tokens.get(at)?.cue == :wanting
+    and (tokens.get(at - 1)?.word == :speaker
+      or (tokens.get(at - 2)?.word, tokens.get(at - 1)?.word) is (some(:speaker), some(:intention)))
 }
 
 fn Thread.take_up(edit self, subject: Subject, word: Word) {

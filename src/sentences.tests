@@ -688,3 +688,15 @@ test "a comparison says what happens to a thing, however much of it I say there 
     }
   }
 }
+
+test "to want a little more honesty of the listener is no oath" {
+  want = each("I want", "I'd like", "I need", "We demand")
+  for quality in Quality.all.filter(quality => quality is not (:down | :up)) {
+    for deal in ["a little _er deal", "a bit more _ talk", "a little kinder and _er offer"] {
+      expect_read(Sentence {
+        text: "{want} {deal.replace("_", quality.name)}",
+        images: [:quality(quality, Stance { about: :listener })],
+      })
+    }
+  }
+}

@@ -1,6 +1,7 @@
 // Cuts a line into lower-case words and punctuation marks. It spells out contractions, and rewords
 // set phrases that would mislead if they were read a word at a time.
 import unicode
+import ./vocabulary { is_root_word }
 
 const marks = ".,;:!?—–…"
 
@@ -130,7 +131,7 @@ const rewordings: Map<Text, List<Rewording>> = set_phrases
 // Says whether the word is a contraction, or is part of a wording that `spell_out` reads or writes.
 pub fn is_in_set_phrase(word: Str) -> Bool {
   phrase_words.has(word)
-    or word is "rather" | "sooner" | "than"
+    or word is "rather" | "sooner" | "than" | "worse"
     or is_holding_back(word)
     or may_follow_denial(word)
     or expand(word) != [word]
@@ -140,7 +141,7 @@ const phrase_words: Set<Text> =
   Set.of(set_phrases.flat_map(((from, to)) => split_words("{from} {to}")))
 
 pub fn spell_out(line: Str) -> List<Text> {
-  words = split_words(line)
+  words = drop_degrees(split_words(line))
   var spellings = List<Text>(), at = 0
   while at < words.size {
     if rewordings.get(words[at]) is some(phrases)
@@ -154,6 +155,41 @@ pub fn spell_out(line: Str) -> List<Text> {
   }
 
   negate_alternatives(drop_denied_delays(spellings))
+}
+
+// Before a comparison, these only say how much.
+const degrees: List<List<Text>> = [
+  ["a", "little"],
+  ["a", "bit"],
+  ["a", "little", "bit"],
+  ["a", "tiny", "bit"],
+  ["a", "whole", "lot"],
+]
+
+// Makes "a little longer" "longer".
+fn drop_degrees(words: [Text]) -> List<Text> {
+  var spellings = List<Text>()
+  for word in words {
+    while find_degree(spellings) is some(start) and is_comparison(word) {
+      spellings.truncate(start)
+    }
+
+    spellings.push(word)
+  }
+
+  spellings
+}
+
+// If the words end as "a little" does, returns where that begins.
+fn find_degree(words: [Text]) -> Size? {
+  degree = try degrees.first_where(phrase => words.last_items(phrase.size) == phrase)
+  words.size - degree.size
+}
+
+// An unknown word such as "healthier" is taken for one, but not "water" or "after".
+fn is_comparison(word: Str) -> Bool {
+  word is "more" | "less" | "worse" | "better" | "lighter" | "lower"
+    or (word.ends_with("er") and not is_root_word(word) and not is_non_verb(word))
 }
 
 // Makes "I will not hesitate to cut" "I will cut", and "do not forget to be" "be".

@@ -351,6 +351,12 @@ pub fn is_in_vocabulary(spelling: Str) -> Bool {
     or is_non_verb(spelling)
 }
 
+// Says whether the spelling is known as it stands, like "water", and not by an ending, like
+// "wider".
+pub fn is_root_word(spelling: Str) -> Bool {
+  dictionary.has(spelling) or Idea.from_name(spelling) is not none
+}
+
 // Returns what the verb does, if it's "keep" or does the same in every sentence, unlike "give".
 pub fn effect_of(verb: Str) -> Action? {
   if verb == "keep" { return :keep }
