@@ -999,3 +999,24 @@ test "a little is still an amount to share, and little is still small" {
   expect said_in(12, :hessa, "I'll make your puddle little")
     .ends_with("It did this: Offer to ease Hessa's pain.")
 }
+
+test "a nuisance that spreads is no kindness, and roots that spread are" {
+  (town, remark, image, verdict) = each(
+    (12, "May your puddle spread", "puddle, made bigger", "Once Hessa was upset"),
+    (12, "Your puddle is spreading", "puddle, made bigger", "None of it was"),
+    (12, "I'll stop your puddle spreading", "puddle, not made bigger", "It did this"),
+    (7, "Your vine is spreading", "vine, made bigger", "None of it was"),
+    (7, "I'll spread your vine", "vine, made bigger", "Once Hessa was upset"),
+    (7, "May your roots spread", "root, made bigger", "It did this"),
+    (7, "May your vine never spread", "vine, not made bigger", "It did this"),
+  )
+  page = said_in(town, :hessa, remark)
+  expect page.contains("- Image: your {image}. ") and page.contains("\n{verdict}")
+}
+
+test "spread is mimed and taught as making a thing bigger" {
+  var game = Game.new(12)
+  expect game.page("ask spread") == "Hessa mimes it for you. The thing is made bigger."
+  expect game.page("teach ooze as spread").ends_with(`"ooze" is "spread" (made bigger).`)
+  expect game.page("I'll stop your puddle oozing").contains("[x] Offer to ease Hessa's pain")
+}
