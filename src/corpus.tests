@@ -1,7 +1,7 @@
 // Reads the sentences in corpus.txt, as they are and reworded in ways that change no image.
 import ./fixtures { brief }
 import ./trades { Thing }
-import ./vocabulary { Word, entries }
+import ./vocabulary { Word, effect_of, entries }
 
 const corpus: [u8] = embed "corpus.txt"
 
@@ -153,6 +153,20 @@ test "saying how much before a comparison changes no reading, wherever that stan
       line =
         "{words[..at].join(" ")} _{comparisons[count % comparisons.size]} {words[at..].join(" ")}"
       expect_alike(line.replace("_", "{degree} "), line.replace("_", ""))
+    }
+  }
+}
+
+test "to spread is heard as to enlarge is, in place of any verb and in any form" {
+  (spread, enlarge) =
+    each(("spread", "enlarge"), ("spreads", "enlarges"), ("spreading", "enlarging"))
+  for (sentence, _) in cases() {
+    words = sentence.words().map(word => "{word}")
+    for at, word in words {
+      if effect_of(word) is none { continue }
+
+      line = "{words[..at].join(" ")} _ {words[at + 1..].join(" ")}"
+      expect_alike(line.replace("_", spread), line.replace("_", enlarge))
     }
   }
 }
