@@ -104,6 +104,7 @@
 - A verb that would do away with a thing only shrinks it "in half" or "by half".
 - "A little", "a bit", "a little bit", "a tiny bit" and "a whole lot" are passed over just before a
   comparison. That's "more", "less", "worse", or a word in -er that isn't known as something else.
+- To spread a thing, or for it to spread, makes it bigger, and never shares it.
 - To "grow smaller" or be "lighter" is to shrink, even for a lamp. To "take a share of" or
   "cut you a slice of" is to share. "I'd like your drip" asks for a share, and "I like it" doesn't.
 - A line that begins with "ask", "what is" or "what's", with either apostrophe, is a question. So is one

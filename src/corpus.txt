@@ -25,6 +25,11 @@ Neither your coil nor your spool will be cut => not end yours coil, not end your
 I won't let your coil and spool shrink => not shrink yours coil, not shrink yours spool
 My spark and my ember will melt your wax => shrink yours wax, mine ember, mine spark
 I'll cut your knot and your slack and your coil will grow => end yours knot, end yours slack, grow yours coil
+May your roots spread => grow yours root
+Your vine is spreading => sees grow yours vine
+I'll stop your puddle spreading => not grow yours puddle
+Let's spread my loaf together => grow mine loaf
+I'll spread jam on your crust => yours crust
 Your roots are strong => sees grow yours root
 Your ember is fading, so let me fan it => sees shrink yours ember, grow yours ember
 Let's keep our rope tight => keep ours rope

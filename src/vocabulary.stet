@@ -131,7 +131,7 @@ table other_verbs(action: Action) -> Str {
     build built rebuild create bake knead spin spun weave wove woven braid twist plait wind wound
     refill replenish flood overflow pump prime heap pile stack stock plant sow sown bloom blossom
     flower flourish thrive ripen nourish fed breed bred light lit kindle rekindle relight ignite
-    fuel blaze glow shine shone flare swollen prolong triple gather enrich tighten gush
+    fuel blaze glow shine shone flare swollen prolong triple gather enrich tighten gush spread
     """
   :shrink => """
     shrink shrank shrunk lessen reduce decrease diminish dwindle ease lighten soften weaken halve
@@ -140,8 +140,8 @@ table other_verbs(action: Action) -> Str {
     dampen darken flicker mow rake unravel spend spent squander steal stole stolen dissolve
     """
   :share  => """
-    share split swap exchange trade borrow pour serve spread connect link show carry bear taste
-    sample enjoy visit
+    share split swap exchange trade borrow pour serve connect link show carry bear taste sample
+    enjoy visit
     """
   :keep   => """
     held kept protect preserve defend secure fasten bind bound anchor clutch grip cling hug cradle
