@@ -1020,3 +1020,18 @@ test "spread is mimed and taught as making a thing bigger" {
   expect game.page("teach ooze as spread").ends_with(`"ooze" is "spread" (made bigger).`)
   expect game.page("I'll stop your puddle oozing").contains("[x] Offer to ease Hessa's pain")
 }
+
+test "what I'd prevent isn't my threat" {
+  page = said_in(7, :hessa, "I'll prune your vine before it kills your root")
+  expect page.contains("- Image: your root, done away with. Meaning: something has happened")
+  expect page.ends_with("It did this: Offer to ease Hessa's pain.")
+  expect page.replace("before", "because")
+    == said_in(7, :hessa, "I'll prune your vine because it kills your root")
+}
+
+test "to tend a root before it dies only grows it" {
+  remark = each("I'll water your root", "I'll make your root longer", "May your root grow")
+  page = said_in(7, :hessa, "{remark} before it dies")
+  expect page.contains("- Image: your root, made bigger.") and page.count("- Image:") == 1
+  expect page.ends_with("It did this: Offer to prolong Hessa's sleep.")
+}
