@@ -1,6 +1,6 @@
 import ./fixtures { brief }
 import ./trades { Action, Thing }
-import ./vocabulary { entries }
+import ./vocabulary { entries, inflect }
 
 fn verbs_for(action: Action) -> List<Text> {
   entries().filter(entry => entry.1 == :verb(action)).map(entry => entry.0)
@@ -67,5 +67,55 @@ test "every verb that's wished on a thing is heard, however many follow" {
         expect_brief("{start} {thing.verb(first)}{joint} {verb} and die", images.join(", "))
       }
     }
+  }
+}
+
+const plans: List<(Text, Text)> = [
+  ("I'll prune your vine", "shrink yours vine"),
+  ("I won't water your vine", "not grow yours vine"),
+  ("I'll make your vine smaller", "shrink yours vine"),
+  ("May your vine wither", "shrink yours vine"),
+  ("I'll keep your vine", "keep yours vine"),
+  ("I'll poison your vine", "yours vine"),
+]
+
+test "what it does to another thing is only observed, after before or after" {
+  ((plan, images), action) = (each(plans), each(Action.all))
+  for at, verb in verbs_for(action) {
+    name = Thing.all.filter(thing => thing != :vine)[at % (Thing.all.size - 1)].name
+    link = if at % 2 == 0 { "before" } else { "after" }
+    for deed in ["{inflect(verb, :s)} your _", "can {verb} your _", "makes your _ {verb}"] {
+      expect_brief(
+        "{plan} {link} it {deed.replace("_", name)}",
+        "{images}, sees {action} yours {name}",
+      )
+    }
+  }
+}
+
+test "what's done to it is only observed after before, unless I do it" {
+  action = each(Action.all)
+  for verb in verbs_for(action) {
+    plan = "I'll poison your vine before"
+    expect_brief("{plan} the frost {inflect(verb, :s)} it", "yours vine, sees {action} yours vine")
+    expect_brief("{plan} I {verb} it", "{action} yours vine")
+  }
+}
+
+test "before it does something to no other thing, nothing more is said to happen" {
+  ((plan, images), action) = (each(plans), each(Action.all))
+  for verb in verbs_for(action) {
+    for deed in [inflect(verb, :s), "can {verb}", "is {inflect(verb, :ed)}", "gets any bigger"] {
+      expect_brief("{plan} before it {deed}", images)
+    }
+
+    expect_brief(
+      "{plan} before it {inflect(verb, :s)} and I'll feed your seed",
+      "{images}, grow yours seed",
+    )
+    expect_brief(
+      "I'll prune your vine before it {inflect(verb, :s)} and feed your seed",
+      "shrink yours vine, grow yours seed",
+    )
   }
 }
