@@ -97,6 +97,8 @@
 - A dash ends a clause, as a full stop does. An aside between commas or dashes is passed over.
 - In "watch your root die", the second verb says what happens, as it does after "make" and "help".
 - "As" means "while" between a verb and another thing, and "before" and "after" end a clause there too.
+- After "before it" or "after it", what happens to another thing is only observed. With no other thing,
+  nothing more happens, so "before it dies" ends nothing. It's still what "stop your root" prevents.
 - A wish or a forecast goes on through each verb that has no subject or object, as in "grow and then
   wither and die", unless the verb keeps or shares. A "never" goes on over "or", and over "and" if both
   verbs lessen or neither does.

@@ -358,6 +358,19 @@ May your root as well as your seed grow => grow yours root, yours seed
 I'll bring my loaf as payment for your crock => share mine loaf, share yours crock
 I'll mend as much of your rope as I can => mend yours rope
 I'll water your root before it dies => grow yours root
+May your root grow before it withers and dies => grow yours root
+I'll make your puddle smaller before it spreads => shrink yours puddle
+I'll stop your puddle before it spreads => not grow yours puddle
+Come and sit by my lamp before it goes out => share mine lamp
+I'll water your root before somebody cuts it => grow yours root, sees end yours root
+I'll water your root before I cut it => grow yours root, end yours root
+I'll prune your vine before it kills your root => shrink yours vine, sees end yours root
+I'll prune your vine before it can kill your root => shrink yours vine, sees end yours root
+I'll prune your vine before it eats into your root => shrink yours vine, sees shrink yours root
+I'll prune your vine before it spreads to your root => shrink yours vine, sees yours root
+I'll prune your vine before it grows and kills your root => shrink yours vine, sees grow yours vine, sees end yours root
+I'll prune your vine before it kills your root and I'll cut your seed => shrink yours vine, sees end yours root, end yours seed
+I'll mop your puddle before it wets your coil => shrink yours puddle, sees yours coil
 May your root grow and then wither and die => grow yours root, shrink yours root, end yours root
 May your vine shrivel and die => yours vine, end yours vine
 May your root and seed grow big and strong and then die off => grow yours root, grow yours seed, end yours root, end yours seed

@@ -1025,7 +1025,7 @@ test "what I'd prevent isn't my threat" {
   page = said_in(7, :hessa, "I'll prune your vine before it kills your root")
   expect page.contains("- Image: your root, done away with. Meaning: something has happened")
   expect page.ends_with("It did this: Offer to ease Hessa's pain.")
-  expect page.replace("before", "because")
+  expect page.replace("before it", "because it")
     == said_in(7, :hessa, "I'll prune your vine because it kills your root")
 }
 

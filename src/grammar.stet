@@ -8,6 +8,7 @@ import ./images { Event, Image, Owner, Person, Stance }
 import ./lists { join_subjects }
 import ./objects { settle_objects }
 import ./persons { attribute_qualities }
+import ./prospects { mark_prospects }
 import ./reports { mark_reports }
 import ./shares { mark_shares }
 import ./subjects { mark_sequels, mark_whiles }
@@ -44,7 +45,7 @@ type Context {
 // Returns each different image in the line, in order.
 pub fn find_images(line: Str) -> List<Image> {
   var found = Set<Image>(), context = Context {}
-  parted = mark_whiles(drop_asides(read_tokens(line)))
+  parted = mark_whiles(mark_prospects(drop_asides(read_tokens(line))))
   tokens = mark_wishes(mark_shares(mark_halves(parted)))
   settled = mark_reports(attribute_qualities(settle_helpers(settle_objects(tokens))))
   words = join_subjects(mark_unknown_verbs(mark_sequels(settled)))

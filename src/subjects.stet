@@ -35,9 +35,9 @@ pub fn mark_whiles(tokens: [Token]) -> List<Token> {
   marked
 }
 
-fn is_conjunction(token: Token) -> Bool { token.cue is some(:meanwhile | :sequence) }
+pub fn is_conjunction(token: Token) -> Bool { token.cue is some(:meanwhile | :sequence) }
 
-fn is_thing(token: Token) -> Bool { token.word is :noun(_) | :pronoun }
+pub fn is_thing(token: Token) -> Bool { token.word is :noun(_) | :pronoun }
 
 // Says whether a thing follows that no preposition holds, unlike in "as a gift for your garden".
 fn names_thing(conjunction: Token, rest: [Token]) -> Bool {

@@ -97,7 +97,8 @@ test "what's done to it is only observed after before, unless I do it" {
   action = each(Action.all)
   for verb in verbs_for(action) {
     plan = "I'll poison your vine before"
-    expect_brief("{plan} the frost {inflect(verb, :s)} it", "yours vine, sees {action} yours vine")
+    expect_brief("{plan} frost {inflect(verb, :s)} it", "yours vine, sees {action} yours vine")
+    expect_brief("{plan} the frost {inflect(verb, :s)} it", "yours vine")
     expect_brief("{plan} I {verb} it", "{action} yours vine")
   }
 }

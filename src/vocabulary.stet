@@ -52,7 +52,7 @@ pub type Word =
   | link(Link)
   | holder(Contents)     // objects.stet puts this before "your coil" in "add rope to your coil".
   | listed(Noun, Owner)  // lists.stet makes "and your spool" this, in a subject.
-  | report               // reports.stet puts this after "broke" in "the storm broke your pipe".
+  | report               // This marks "the storm broke your pipe" and "before it kills your root".
   | for_both             // persons.stet puts this after "down" in "we are down".
   | sequel               // subjects.stet puts this before "die" in "may it grow and die".
   | unknown_verb         // verbs.stet puts this after "poison" in "and poison your root".

@@ -73,6 +73,22 @@ grep -qF 'Image: your drip, shared.' out
 grep -qF 'Image: your seed, made smaller.' out
 grep -qF '"Sour?" says Hessa.' out
 
+# Runs of the words for how much, and of what may follow "before it".
+{
+  printf "I'll make your root "
+  yes 'a little a tiny bit' | head -n 100000 | tr '\n' ' '
+  printf "longer. I'll prune your vine before it "
+  yes 'spreads and' | head -n 100000 | tr '\n' ' '
+  printf 'kills your seed. I want '
+  for phrase in 'a bit more x and' 'I want more' 'before it' 'before x' 'after it eats your moss'
+  do
+    yes "$phrase" | head -n 50000 | tr '\n' ' '
+  done
+  printf '\nwhy\n'
+} | timeout 50 "$PROGRAM" --town 7 > out
+grep -qF 'Image: your root, made bigger.' out
+grep -qF 'Image: your seed, done away with. Meaning: something has happened' out
+
 {
   yes 'Cheer up' | head -n 50000
   echo 'why all'
