@@ -1,7 +1,7 @@
 // These tests run the real main on a simulated machine.
 import server/scenarios { becomes_true, run_command, start_command }
 
-fn with_machine(scene: fn()) { scenarios.run(main, autostart: false, scene) }
+pub fn with_machine(scene: fn()) { scenarios.run(main, autostart: false, scene) }
 
 test "each line is answered before the next is typed" with scenarios {
   with_machine(() => {
@@ -54,7 +54,8 @@ test "every word of every reply is printed, in order" with scenarios {
 
 test "a bad option is refused" with scenarios {
   with_machine(() => {
-    expect run_command("--town many").exit_code == 2
+    refusal = run_command("--town {each("many", "x")}")
+    expect refusal.exit_code == 2 and refusal.stdout == "" and refusal.stderr.contains("integer")
     expect run_command("--help").stdout.contains("--town N")
   })
 }
