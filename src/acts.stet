@@ -1,6 +1,10 @@
 // Reads the verb and object that come before a place, and says what they do to the thing there.
 import ./images { Owner }
-import ./places { Place, is_particle, is_preposition }
+import ./places { Place }
+import ./tokens {
+  is_clause_edge, is_determiner, is_known_verb, is_material, is_particle, is_trouble,
+  may_continue_object, moves, thing_in,
+}
 import ./trades { Action, Thing }
 import ./vocabulary { Contents, Cue, Token }
 
@@ -68,7 +72,7 @@ fn Act.kindness_to(self, place: Place) -> Action? {
   }
 }
 
-fn Act.has_known_verb(self) -> Bool { @verb is some(verb) and is_verb(verb) }
+fn Act.has_known_verb(self) -> Bool { @verb is some(verb) and is_known_verb(verb) }
 
 // Says whether the verb works against the way that water goes, so that it mustn't land on the
 // thing: "cut the water to your cistern", "make water from your puddle", or "no water from it".
@@ -92,7 +96,7 @@ fn Act.change_to(self, place: Place) -> Action? {
   takes = verb.word is :verb(:shrink | :end) | :grab
     or moves(verb)
     or verb.cue is some(:taking | :amount)
-    or (not is_verb(verb) and (place.has_particle or @is_away))
+    or (not is_known_verb(verb) and (place.has_particle or @is_away))
 
   // "Bring rope from your knot to your coil" moves it, but "lay a pipe from" and "cut the pipe
   // from" one thing to another don't.
@@ -130,21 +134,21 @@ pub fn read_act(lead: [Token], place: Place) -> Act? {
 
   verb_at = find_verb(lead, place.direction)
   if verb_at is some(at) and read_object(lead[at + 1..], at, lead[at]) is some(act) {
-    return if place.opening == :other_word and not act.has_known_verb() { none } else { act }
+    return if place.introducer == :other_word and not act.has_known_verb() { none } else { act }
   }
 
   // "The gulls will nibble at your loaf" acts on the loaf, and "will vanish from it" doesn't.
   last = try lead.last()
-  is_acted_on = is_verb(last) and not is_material(last)
+  is_acted_on = is_known_verb(last) and not is_material(last)
   is_leaving = last.word is :verb(:end) | :unknown and place.direction == :out_of
-  if place.opening == :other_word or (is_acted_on and not is_leaving) { return none }
+  if place.introducer == :other_word or (is_acted_on and not is_leaving) { return none }
 
   // A particle belongs to the verb in "may the breeze blow out", but not in "let the gulls off".
   start = try find_subject(lead)
   size = lead[start..].count(
     token => token.word is not (:article | :possessive(_) | :adjective(_) | :quality(_))
   )
-  if place.opening == :particle and size > 1 { return none }
+  if place.introducer == :particle and size > 1 { return none }
 
   read_object(lead[start..], start, none)
 }
@@ -195,9 +199,7 @@ fn read_stuff_first(lead: [Token], place: Place) -> Act? {
   if is_material(verb) or verb.word is not (:verb(_) | :grab | :unknown) { return none }
 
   // It's the verb in "I'll water beans".
-  if lead[start].cue == :water and lead.get(start - 2)?.word is not (none | some(:link(_))) {
-    return none
-  }
+  if lead[start].cue == :water and not is_clause_edge(lead.get(start - 2)) { return none }
 
   act = try read_object(lead[start..end], start, verb)
   if act.change_to(place) is none { none } else { act }
@@ -235,16 +237,12 @@ fn read_object(object: [Token], start: Size, verb: Token?) -> Act? {
   }
 }
 
-pub fn thing_in(token: Token) -> Thing? {
-  if token.word is :noun(:thing(thing)) { thing } else { none }
-}
-
 // Returns the position of the verb that the last words belong to. What comes after one verb is its
 // object, even if it looks like another, as in "pour water".
 fn find_verb(lead: [Token], direction: Cue?) -> Size? {
   var found: Size? = none, has_noun = false, is_in_noun_phrase = false
   for at, token in lead {
-    is_known = found is some(earlier) and is_verb(lead[earlier])
+    is_known = found is some(earlier) and is_known_verb(lead[earlier])
     is_over = match token.word {
       :link(:also | :either) =>
         has_noun or found == at - 1 or not continues_list(lead, at, direction)
@@ -264,8 +262,9 @@ fn find_verb(lead: [Token], direction: Cue?) -> Size? {
     }
 
     has_noun = has_noun or token.word is :noun(_)
-    is_in_noun_phrase =
-      token.word is :article | :possessive(_) | :of or (is_in_noun_phrase and can_describe(token))
+    is_in_noun_phrase = is_determiner(token)
+      or token.word == :of
+      or (is_in_noun_phrase and may_continue_object(token))
   }
 
   found
@@ -276,40 +275,21 @@ fn continues_list(lead: [Token], at: Size, direction: Cue?) -> Bool {
   (some(before), some(after)) = (lead.get(at - 1), lead.get(at + 1)) else return false
   (is_trouble(before) or direction == :out_of)
     and (is_material(after)
-      or (after.word is :article | :adjective(_) | :unknown and not is_verb(after)))
+      or (after.word is :article | :adjective(_) | :unknown and not is_known_verb(after)))
 }
 
 fn begins_act(lead: [Token], at: Size, earlier: Size?) -> Bool {
   token = lead[at]
   verb_at = earlier
-    else return is_verb(token)
+    else return is_known_verb(token)
       or (token.word is :unknown | :quality(_) and token.cue is none | some(:expecting))
 
-  if not is_verb(token) or is_material(token) { return false }
+  if not is_known_verb(token) or is_material(token) { return false }
 
-  not is_verb(lead[verb_at])
+  not is_known_verb(lead[verb_at])
     or lead[verb_at].word is :helper(_)
     or lead[at - 1].word is :intention | :speaker | :noun(_)
     or lead.get(at + 1)?.word == :of  // "Get rid of", or "take care of".
-}
-
-pub fn is_trouble(token: Token) -> Bool { token.cue is some(:breach | :mess) }
-
-// Says whether this names what a thing can hold. Alone, many such words are verbs.
-pub fn is_material(token: Token) -> Bool {
-  is_trouble(token) or token.cue is some(:water | :amount)
-}
-
-// Says whether the game knows this as a verb.
-pub fn is_verb(token: Token) -> Bool {
-  token.word is :verb(_) | :give | :grab | :helper(_) or moves(token) or token.cue == :taking
-}
-
-fn moves(verb: Token) -> Bool { verb.cue is some(:moving | :putting | :getting) }
-
-fn can_describe(token: Token) -> Bool {
-  not is_preposition(token)
-    and token.word is :verb(_) | :give | :grab | :adjective(_) | :quality(_) | :unknown
 }
 
 // Returns "some rope" out of "back some rope that I found". Of a list, it returns the last item,
@@ -319,13 +299,13 @@ fn first_phrase(object: [Token]) -> List<Token> {
   for token in object {
     if token.cue is some(:filler | :there) { continue }
 
-    is_determiner = token.word is :article | :possessive(_)
-    is_part = can_describe(token) or token.word is :noun(_) | :plain(_) | :pronoun | :portion | :of
-    if is_new_item and (is_part or is_determiner) { phrase.clear() }
+    is_part =
+      may_continue_object(token) or token.word is :noun(_) | :plain(_) | :pronoun | :portion | :of
+    if is_new_item and (is_part or is_determiner(token)) { phrase.clear() }
 
     is_new_item = token.word is :link(_) | :exchange
     may_begin = phrase.is_empty() or phrase.last()?.word is some(:of | :portion)
-    if is_part or (is_determiner and may_begin) {
+    if is_part or (is_determiner(token) and may_begin) {
       phrase.push(token)
     } else if token.word is :desire | :liking or not (phrase.is_empty() or is_new_item) {
       break

@@ -1,4 +1,5 @@
 // Takes out what interrupts a sentence, as in "I won't, I promise, cut your coil".
+import ./tokens { is_clause_edge }
 import ./vocabulary { Token }
 
 pub fn drop_asides(tokens: [Token]) -> List<Token> {
@@ -42,12 +43,11 @@ fn ends_with_subject(tokens: [Token]) -> Bool {
     token => token.word is not (:noun(_) | :adjective(_) | :quality(_) | :unknown)
   ) else return false
   tokens[head_at].word is :speaker | :listener | :article | :possessive(_)
-    and tokens.get(head_at - 1)?.word is none | some(:link(_))
+    and is_clause_edge(tokens.get(head_at - 1))
 }
 
 // "I will" and "I am not" are unfinished, unlike "please" and "fear not".
 fn ends_with_auxiliary(tokens: [Token]) -> Bool {
   at = tokens.size - if tokens.last()?.word == :negation { 2 } else { 1 }
-  tokens.get(at)?.word is some(:copula | :intention)
-    and tokens.get(at - 1)?.word is not (none | some(:link(_)))
+  tokens.get(at)?.word is some(:copula | :intention) and not is_clause_edge(tokens.get(at - 1))
 }

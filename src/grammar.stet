@@ -12,6 +12,7 @@ import ./prospects { mark_prospects }
 import ./reports { mark_reports }
 import ./shares { mark_shares }
 import ./subjects { mark_sequels, mark_whiles }
+import ./tokens { is_action_verb }
 import ./trades { Action }
 import ./verbs { mark_unknown_verbs, settle_helpers }
 import ./vocabulary { Contents, Helper, Link, Noun, Word, read_tokens }
@@ -102,7 +103,7 @@ fn Progress.is_before_afterthought(self, words: [Word], at: Size) -> Bool {
 fn split_clauses(words: [Word]) -> List<Clause> {
   var clauses = List<Clause>(), clause = Clause {}, so_far = Progress {}, is_in_noun_phrase = false
   for at, word in words {
-    is_main_verb = is_verb(word) and not is_in_noun_phrase
+    is_main_verb = is_action_verb(word) and not is_in_noun_phrase
     starts_anew = (so_far.has_image and (is_main_verb or word is :exchange))
       or (so_far.has_verb and so_far.has_noun and word is :intention)
       or so_far.is_before_afterthought(words, at)
@@ -126,8 +127,6 @@ fn split_clauses(words: [Word]) -> List<Clause> {
   clauses.filter(each_clause => not each_clause.words.is_empty())
 }
 
-fn is_verb(word: Word) -> Bool { word is :verb(_) | :give | :grab }
-
 // A verb in a noun phrase, as in "your broken rope" or "the water", only describes.
 fn continues_noun_phrase(word: Word, was_in_one: Bool) -> Bool {
   match word {
@@ -142,7 +141,7 @@ fn continues_noun_phrase(word: Word, was_in_one: Bool) -> Bool {
 fn find_main_verb(words: [Word]) -> Size? {
   var found: Size? = none, is_in_noun_phrase = false
   for at, word in words {
-    if is_verb(word) and not is_in_noun_phrase { found = at }
+    if is_action_verb(word) and not is_in_noun_phrase { found = at }
     is_in_noun_phrase = continues_noun_phrase(word, is_in_noun_phrase)
   }
 

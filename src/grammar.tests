@@ -1,5 +1,6 @@
 import ./fixtures { brief }
 import ./phrasing { possessive }
+import ./tokens { is_noun_or_water }
 import ./topics { Idea }
 import ./trades { Thing, Trade }
 
@@ -662,7 +663,7 @@ test "no quality is lost as a line is reworded, unless it's wished on a thing" (
   line = choices.map(choice => sample_words[Int(choice) % sample_words.size]).join(" ")
   for sentence in [line, "I'll throw {line} on your ember", "I'll add {line} rope to your coil"] {
     found = find_images(sentence)
-    has_thing = read_tokens(sentence).any(token => token.word is :noun(_) or token.cue == :water)
+    has_thing = read_tokens(sentence).any(is_noun_or_water)
     for token in mark_wishes(read_tokens(sentence)) {
       if token.word is :quality(quality)
           and (quality == :down or not (has_thing and token.is_wished)) {

@@ -1,5 +1,5 @@
 // Finds the verbs that only halve a thing, as "cut" does in "cut your wax in half".
-import ./verbs { is_determiner, may_be_verb }
+import ./tokens { is_determiner, may_be_unknown_verb }
 import ./vocabulary { Token }
 
 pub fn mark_halves(tokens: [Token]) -> List<Token> {
@@ -29,7 +29,7 @@ pub fn mark_halves(tokens: [Token]) -> List<Token> {
 fn is_by_half(tokens: [Token]) -> Bool {
   [preposition, half, ..] = tokens else return false
   is_of_something = tokens.get(2) is some(next)
-    and (next.word is :of | :possessive(_) | :noun(_) or may_be_verb(next))
+    and (next.word is :of | :possessive(_) | :noun(_) or may_be_unknown_verb(next))
   preposition.word == :preposition
     and half.word == :portion
     and half.cue == :amount

@@ -1,5 +1,5 @@
 // Finds what's in a thing when it's named after the thing, or is only called "it" or "them".
-import ./acts { is_trouble }
+import ./tokens { is_trouble }
 import ./vocabulary { Contents, Token }
 
 // "Has mud in it" or "is full of gulls", after a thing.
@@ -40,7 +40,8 @@ fn Holding.reworded(self, thing: Token, phrase: [Token]) -> List<Token> {
 
 fn read_holding(tokens: [Token]) -> Holding? {
   start = try find_object(tokens)
-  size = tokens[start..].find_where(token => not may_be_in_object(token)) else (tokens.size - start)
+  size =
+    tokens[start..].find_where(token => not may_be_in_holding(token)) else (tokens.size - start)
   head = try tokens[start..start + size].last()
   if tokens[start].form == :past { return none }  // "Your knot has bothered you."
 
@@ -69,7 +70,7 @@ fn find_object(tokens: [Token]) -> Size? {
   }
 }
 
-fn may_be_in_object(token: Token) -> Bool {
+fn may_be_in_holding(token: Token) -> Bool {
   is_trouble(token)
     or token.word is :article | :adjective(_) | :quality(_) | :absence | :of
     or (token.word == :unknown and token.cue is none | some(:amount))

@@ -1,8 +1,8 @@
 // Rewords "water leaving your cistern" as "your cistern shrinking".
-import ./acts { holds_water, thing_in }
+import ./acts { holds_water }
 import ./places { find_thing }
+import ./tokens { is_adverb, thing_in }
 import ./trades { Thing }
-import ./verbs { is_adverb }
 import ./vocabulary { Token }
 
 pub fn settle_leavings(tokens: [Token]) -> List<Token> {

@@ -3,12 +3,15 @@
 // Where the game can tell what happens to the thing that holds the object, the phrase is reworded
 // to say so, as if it were "thicken your coil". The rest of the grammar then treats it like any
 // other. Either way the thing is marked with its contents, so that no verb lands on it by mistake.
-import ./acts { Act, Effect, is_material, is_verb, read_act, thing_in }
+import ./acts { Act, Effect, read_act }
 import ./holdings { mark_holdings, mark_riddances, settle_leaks, settle_them }
 import ./leavings { settle_leavings }
-import ./places { Place, find_place, is_particle }
+import ./places { Place, find_place }
+import ./tokens {
+  is_clause_edge, is_determiner, is_known_verb, is_material, is_particle, may_be_unknown_verb,
+  thing_in,
+}
 import ./trades { Thing }
-import ./verbs { is_determiner, may_be_verb }
 import ./vocabulary { Token }
 
 pub fn settle_objects(line: [Token]) -> List<Token> {
@@ -76,7 +79,7 @@ fn mark_water(tokens: [Token]) -> List<Token> {
     is_drained = direction == :within and tokens.get(at - 1)?.word is some(:verb(:shrink | :end))
     has_verb = tokens.get(at + 1) is some(verb)
       and (verb.word == :unknown or verb.form == :with_ing)
-      and may_be_verb(verb)
+      and may_be_unknown_verb(verb)
       and is_determiner(tokens.get(at + 2))
     if direction == :out_of or is_drained or has_verb {
       Token { ..token, word: :unknown }
@@ -94,7 +97,7 @@ fn carry_on(earlier: Act, previous: Place?, lead: [Token], place: Place, after: 
   // burn".
   is_parallel = (place.direction == :out_of) == (previous?.direction == :out_of)
     and place.direction is not none
-    and after?.word is none | some(:link(_))
+    and is_clause_edge(after)
   if is_parallel and earlier.is_of_stuff() { earlier.with_next_object(lead) } else { none }
 }
 
@@ -136,7 +139,8 @@ fn reword(phrase: [Token], effect: Effect) -> List<Token> {
   action = effect.action else {
     // "A little water" and "the rope mites that are here" mustn't say what happens, or be an image.
     others = phrase.filter(
-      token => not is_part_of_object(token) and not (is_verb(phrase[0]) and token.word == :copula)
+      token => not is_part_of_object(token)
+        and not (is_known_verb(phrase[0]) and token.word == :copula)
     )
     return others + holder
   }

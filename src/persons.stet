@@ -1,7 +1,8 @@
 // Finds the qualities that are said of the listener, as in "you are rough" or "your word is rough".
-import ./acts { is_verb }
 import ./images { Owner }
-import ./places { is_preposition }
+import ./tokens {
+  is_clause_edge, is_known_verb, is_person_or_possessive, is_preposition, is_quality, may_be_noun,
+}
 import ./vocabulary { Link, Token, Word }
 
 // Who or what a coming "is" would be about.
@@ -29,7 +30,7 @@ pub fn attribute_qualities(tokens: [Token]) -> List<Token> {
   var marked = List<Token>(), thread = Thread {}
   var unclaimed = List<Size>()  // where the qualities are whose person may be still to come
   for at, token in tokens {
-    if token.word is :noun(_) or is_person(token) {
+    if token.word is :noun(_) or is_person_or_possessive(token) {
       if claims_earlier_quality(tokens, at) {
         for earlier in unclaimed {
           if marked[earlier].word is :quality(quality) {
@@ -81,25 +82,22 @@ pub fn attribute_qualities(tokens: [Token]) -> List<Token> {
   marked
 }
 
-fn is_quality(token: Token?) -> Bool { token?.word is some(:quality(_)) }
-
-fn is_person(token: Token) -> Bool { token.word is :speaker | :listener | :possessive(_) }
-
 // Says whether the person here is the listener, and is who an earlier quality was said of.
 fn claims_earlier_quality(tokens: [Token], at: Size) -> Bool {
   if tokens[at].word is not (:listener | :possessive(:yours)) { return false }
 
-  is_thing = tokens[at].word != :listener and tokens.get(at + 1) is some(name) and may_be_noun(name)
-  next = at + if is_thing { 2 } else { 1 }
+  names_their_thing =
+    tokens[at].word != :listener and tokens.get(at + 1) is some(name) and may_be_noun(name)
+  next = at + if names_their_thing { 2 } else { 1 }
   before = tokens.get(at - 1)
 
   // It's "what you are" or "how rough your offer is", but not "you are in luck" or "there you are".
   if is_copula(tokens.get(next)) {
-    return ends_clause(tokens, next + 1) and before?.cue is not some(:there | :filler)
+    return is_clause_edge(tokens.get(next + 1)) and before?.cue is not some(:there | :filler)
   }
 
-  ends_clause(tokens, next) and match before?.word {
-    some(:copula) => is_thing                           // "rough is your word"
+  is_clause_edge(tokens.get(next)) and match before?.word {
+    some(:copula) => names_their_thing                  // "rough is your word"
     some(:of) => tokens[at].word != :listener           // "that rough offer of yours"
     some(:negation) => is_copula(tokens.get(at - 2))    // "rough, aren't you"
     some(:desire | :liking) => before?.cue == :wanting  // "a rough man like you"
@@ -109,13 +107,9 @@ fn claims_earlier_quality(tokens: [Token], at: Size) -> Bool {
   }
 }
 
-fn ends_clause(tokens: [Token], at: Size) -> Bool { tokens.get(at)?.word is none | some(:link(_)) }
-
 fn receives(token: Token) -> Bool { token.cue is some(:getting | :expecting) }
 
-fn is_copula(token: Token?) -> Bool {
-  token?.word == :copula or token?.cue is some(:singular_be | :plural_be)
-}
+fn is_copula(token: Token?) -> Bool { token?.word == :copula }
 
 // Says whether the quality here, which may stand for honesty, is said of the listener.
 fn Thread.is_listeners(self, tokens: [Token], at: Size) -> Bool {
@@ -139,10 +133,6 @@ fn Thread.is_listeners(self, tokens: [Token], at: Size) -> Bool {
 fn giver_of(tokens: [Token]) -> Word? {
   end = try tokens.find_where(token => not may_be_noun(token))
   if tokens[end].word == :source { tokens.get(end + 1)?.word } else { none }
-}
-
-fn may_be_noun(token: Token) -> Bool {
-  token.word is :unknown | :noun(_) | :plain(_) | :verb(_) | :give and not is_preposition(token)
 }
 
 // Says whether the listener follows the quality, as in "how rough you are", "rough of you" and
@@ -211,9 +201,10 @@ fn is_verbless(tokens: [Token]) -> Bool {
   for at, token in tokens {
     if token.word is :link(_) { break }
 
-    has_object = tokens.get(at + 1) is some(next) and (is_person(next) or next.word == :article)
+    has_object =
+      tokens.get(at + 1) is some(next) and (is_person_or_possessive(next) or next.word == :article)
     if token.word is :copula | :intention and token.cue != :into { return false }
-    if (is_verb(token) or token.word == :desire) and has_object { return false }
+    if (is_known_verb(token) or token.word == :desire) and has_object { return false }
 
     // "The deal sounds rough".
     if token.form == :with_s and token.cue != :filler and is_quality(tokens.get(at + 1)) {
@@ -235,8 +226,8 @@ fn Thread.follow(edit self, tokens: [Token], at: Size) {
     else => :unstated
   }
 
-  @is_asked_for =
-    asks_listener(tokens, at) or (@is_asked_for and not is_person(token) and token.cue != :into)
+  @is_asked_for = asks_listener(tokens, at)
+    or (@is_asked_for and not is_person_or_possessive(token) and token.cue != :into)
 
   // What the listener gets isn't their doing, so "you'll get a rough deal" is my oath.
   if @is_receiving and token.word == :article {
@@ -297,7 +288,7 @@ fn Thread.take_up(edit self, subject: Subject, word: Word) {
 fn subject_at(tokens: [Token], at: Size) -> Subject? {
   before = tokens.get(at - 1)
   after = tokens.get(at + 1)
-  starts_clause = tokens.get(at - 2)?.word is none | some(:link(_))
+  starts_clause = is_clause_edge(tokens.get(at - 2))
   is_object = before is some(token)
     // Not "the offer you made".
     and not (token.word is :give | :verb(_) and tokens.get(at - 2)?.word == :article)

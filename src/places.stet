@@ -1,4 +1,5 @@
 // Finds the phrases that say where something is or goes, such as "onto your coil".
+import ./tokens { is_determiner, is_particle, is_preposition }
 import ./trades { Thing }
 import ./vocabulary { Cue, Token }
 
@@ -7,14 +8,14 @@ pub data Place {
   start: Size,
   name_start: Size,  // The prepositions come before this, and the thing's name from here on.
   end: Size,
-  opening: Opening,
+  introducer: Introducer,
   direction: Cue?,
   has_particle: Bool,  // It has "off", "out" or "away".
   thing: Thing?,       // This is none for "it".
 }
 
 // What introduces a place. Only a preposition is sure to: there's none in "blow out your candle".
-pub type Opening =
+pub type Introducer =
   | preposition
   | particle
   | other_word  // as in "the gulls infesting your cistern"
@@ -23,14 +24,14 @@ pub type Opening =
 pub fn find_place(tokens: [Token], from: Size) -> Place? {
   var start = from
   for at in from..tokens.size {
-    opening = opening_at(tokens, at)
-    if opening is some(kind) and find_thing(tokens[at + 1..]) is some((thing, size)) {
+    if introducer_at(tokens, at) is some(introducer)
+        and find_thing(tokens[at + 1..]) is some((thing, size)) {
       prepositions = tokens[start..at + 1]
       return Place {
         start,
         name_start: at + 1,
         end: at + 1 + size,
-        opening: kind,
+        introducer,
         direction: direction_of(prepositions),
         has_particle: prepositions.any(is_particle),
         thing,
@@ -44,24 +45,18 @@ pub fn find_place(tokens: [Token], from: Size) -> Place? {
 }
 
 // Returns how the token may introduce a place.
-fn opening_at(tokens: [Token], at: Size) -> Opening? {
+fn introducer_at(tokens: [Token], at: Size) -> Introducer? {
   token = tokens[at]
-  after = tokens.get(at + 1)?.word
-  if is_particle(token) and after != :of { return :particle }
+  after = tokens.get(at + 1)
+  if is_particle(token) and after?.word != :of { return :particle }
   if is_preposition(token) { return :preposition }
 
   may_be_one = (token.word is :quality(_)
       or (token.word == :unknown and token.cue is none | some(:expecting)))
-    and after is some(:article | :possessive(_))
+    and is_determiner(after)
     and tokens.get(at - 1)?.word is not some(:article | :possessive(_) | :adjective(_))
   if may_be_one { :other_word } else { none }
 }
-
-pub fn is_preposition(token: Token) -> Bool {
-  token.cue is some(:into | :within | :out_of) or token.word == :preposition
-}
-
-pub fn is_particle(token: Token) -> Bool { token.cue == :out_of and token.word != :source }
 
 // "Out onto" leads in, and "from inside" leads out.
 fn direction_of(prepositions: [Token]) -> Cue? {

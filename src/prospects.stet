@@ -1,8 +1,7 @@
 // Keeps what may happen to "it", or what "it" may do, out of a promise such as "I'll prune your
 // vine before it kills your root". subjects.stet deals with a "before" that leads to a named thing.
-import ./acts { is_verb }
-import ./places { is_preposition }
-import ./subjects { is_conjunction, is_thing }
+import ./subjects { is_conjunction }
+import ./tokens { is_known_verb, is_noun_or_pronoun, is_preposition }
 import ./vocabulary { Token }
 
 // It ends a clause as "until" does, so that "before it dries your root" is still no oath.
@@ -27,8 +26,9 @@ pub fn mark_prospects(tokens: [Token]) -> List<Token> {
       has_begun = false
       is_stopping = false
     } else {
-      has_begun = has_begun or is_thing(token) or is_verb(token) or token.word == :speaker
-      if is_verb(token) { is_stopping = token.word == :helper(:stop) }
+      has_begun =
+        has_begun or is_noun_or_pronoun(token) or is_known_verb(token) or token.word == :speaker
+      if is_known_verb(token) { is_stopping = token.word == :helper(:stop) }
     }
   }
 
@@ -51,19 +51,19 @@ fn prospect_size(tokens: [Token]) -> Size {
 
 // Returns what's read in place of the conjunction and the prospect, if that's about "it".
 fn reword(conjunction: Token, prospect: [Token], is_stopping: Bool) -> List<Token>? {
-  it_at = try prospect.find_where(is_thing)
+  it_at = try prospect.find_where(is_noun_or_pronoun)
   if prospect[it_at].word != :pronoun { return none }
 
   // "Before gulls eat it".
   if it_at > 0 {
-    return if is_verb(prospect[it_at - 1]) { [boundary] + prospect } else { none }
+    return if is_known_verb(prospect[it_at - 1]) { [boundary] + prospect } else { none }
   }
 
   // "It" is no subject in "look after it by".
   rest = prospect[1..]
   if is_preposition(try rest.first()) { return none }
 
-  if rest.find_where(is_thing) is some(other_at) {
+  if rest.find_where(is_noun_or_pronoun) is some(other_at) {
     // The root doesn't grow in "before it spreads to your root".
     is_place = rest[..other_at].any(is_preposition)
     var reworded = List<Token>()
@@ -85,7 +85,7 @@ fn reword(conjunction: Token, prospect: [Token], is_stopping: Bool) -> List<Toke
 }
 
 fn says_what_happens(token: Token) -> Bool {
-  is_verb(token) or token.word is :adjective(_) | :particle
+  is_known_verb(token) or token.word is :adjective(_) | :particle
 }
 
 fn passed_over(token: Token) -> Token { Token { word: :unknown, form: token.form } }

@@ -1,4 +1,5 @@
 // Finds the verbs that report what somebody else does, as in "the storm broke your pipe".
+import ./tokens { is_action_verb, is_clause_edge }
 import ./vocabulary { Token }
 
 // Returns the tokens, with :report after each such verb.
@@ -10,7 +11,7 @@ pub fn mark_reports(tokens: [Token]) -> List<Token> {
       is_wish = false
     } else if token.word is :why | :intention and token.cue != :into {
       is_wish = true  // "To" wishes nothing in "I'm sorry to hear".
-    } else if token.word is :verb(_) | :give | :grab and not is_wish and is_reported(tokens, at) {
+    } else if is_action_verb(token.word) and not is_wish and is_reported(tokens, at) {
       marked.push(Token { word: :report })
     }
   }
@@ -19,9 +20,10 @@ pub fn mark_reports(tokens: [Token]) -> List<Token> {
 }
 
 fn is_reported(tokens: [Token], at: Size) -> Bool {
-  if tokens.get(at + 1)?.word is none | some(:link(_)) { return false }
+  if is_clause_edge(tokens.get(at + 1)) { return false }
 
-  subject_at = tokens[..at].find_last_where(token => not may_precede_verb(token)) else return false
+  subject_at =
+    tokens[..at].find_last_where(token => not may_precede_reported_verb(token)) else return false
   subject = tokens[subject_at]
   if subject.word is not (:unknown | :plain(_) | :noun(_) | :pronoun | :listener) { return false }
 
@@ -36,7 +38,7 @@ fn is_reported(tokens: [Token], at: Size) -> Bool {
     or (before == :article and tokens.get(subject_at - 2)?.word != :preposition)
 }
 
-fn may_precede_verb(token: Token) -> Bool {
+fn may_precede_reported_verb(token: Token) -> Bool {
   token.word is :copula | :negation
     or token.cue == :having
     or (token.cue == :filler and token.word is not :link(_))

@@ -1,6 +1,6 @@
 // Tells the wordings that offer or ask for a share of a thing from those that only look like them.
 import ./images { Owner }
-import ./places { is_particle }
+import ./tokens { is_determiner, is_particle }
 import ./vocabulary { Token }
 
 // The words before a clause's verb that say who acts, and in what mood, such as "won't you please".
@@ -49,7 +49,7 @@ fn Opening.follow(edit self, token: Token, next: Token?) {
     @tokens.push(token)
   } else {
     @end()
-    if token.word is :article | :possessive(_) { @host = none }  // "The gulls come and take".
+    if is_determiner(token) { @host = none }  // "The gulls come and take".
   }
 }
 

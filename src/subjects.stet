@@ -1,8 +1,9 @@
 // Keeps each verb with the thing that it's said of, where "as" parts two of them or "and" joins
 // them.
-import ./acts { is_verb }
-import ./places { is_particle, is_preposition }
-import ./verbs { begins_with_thing, is_adverb, may_be_verb }
+import ./tokens {
+  is_adverb, is_known_verb, is_noun_or_pronoun, is_particle, is_preposition, may_be_unknown_verb,
+}
+import ./verbs { begins_with_thing }
 import ./vocabulary { Token }
 
 // Makes "as" end a clause, as "while" does, in "may your root grow as your vine withers".
@@ -24,11 +25,11 @@ pub fn mark_whiles(tokens: [Token]) -> List<Token> {
       has_verb = false
     } else {
       has_verb = has_verb
-        or is_verb(token)
+        or is_known_verb(token)
         or token.word == :copula
         or token.cue == :bare_be
-        or (has_thing and may_be_verb(token))
-      has_thing = has_thing or is_thing(token)
+        or (has_thing and may_be_unknown_verb(token))
+      has_thing = has_thing or is_noun_or_pronoun(token)
     }
   }
 
@@ -37,12 +38,10 @@ pub fn mark_whiles(tokens: [Token]) -> List<Token> {
 
 pub fn is_conjunction(token: Token) -> Bool { token.cue is some(:meanwhile | :sequence) }
 
-pub fn is_thing(token: Token) -> Bool { token.word is :noun(_) | :pronoun }
-
 // Says whether a thing follows that no preposition holds, unlike in "as a gift for your garden".
 fn names_thing(conjunction: Token, rest: [Token]) -> Bool {
   first = rest.first_where(
-    token => is_thing(token)
+    token => is_noun_or_pronoun(token)
       or is_conjunction(token)
       or is_preposition(token)
       or token.word is :link(_) | :exchange
@@ -58,8 +57,8 @@ pub fn mark_sequels(tokens: [Token]) -> List<Token> {
   var marked = List<Token>(), is_open = false, has_thing = false, word_count = 0
   for at, token in tokens {
     :link(link) = token.word else {
-      has_thing = has_thing or is_thing(token)
-      if not may_precede_verb(token) { word_count += 1 }
+      has_thing = has_thing or is_noun_or_pronoun(token)
+      if not may_precede_sequel(token) { word_count += 1 }
       marked.push(token)
       continue
     }
@@ -83,14 +82,14 @@ pub fn mark_sequels(tokens: [Token]) -> List<Token> {
   marked
 }
 
-fn may_precede_verb(token: Token) -> Bool {
+fn may_precede_sequel(token: Token) -> Bool {
   is_adverb(token) or token.word == :negation or (token.word == :intention and token.cue != :into)
 }
 
 // Says whether the tokens begin with a verb that has no subject or object. One that keeps or shares
 // is likelier to be meant for the listener, as in "stay strong" and "enjoy".
 fn is_lone_verb(tokens: [Token]) -> Bool {
-  at = tokens.find_where(token => not may_precede_verb(token)) else return false
+  at = tokens.find_where(token => not may_precede_sequel(token)) else return false
   if tokens[at].word is not :verb(:grow | :shrink | :mend | :end) { return false }
 
   next = tokens[at + 1..].first_where(

@@ -1,28 +1,8 @@
 // Finds the unknown words that stand where a verb would, so that no other verb speaks for them.
-import ./acts { is_verb }
+import ./tokens {
+  is_adverb, is_clause_edge, is_determiner, is_known_verb, may_be_unknown_verb, may_precede_noun,
+}
 import ./vocabulary { Token, Word }
-
-// Says whether a word that the game doesn't know as a verb may be one.
-pub fn may_be_verb(token: Token) -> Bool {
-  if is_quality(token) { return token.cue != :filler and token.form != :with_ly }
-
-  token.word is :unknown | :plain(_)
-    and token.form is not (:with_ly | :adverb | :preposition)
-    and token.cue is none
-      | some(:moving | :putting | :getting | :expecting | :taking | :supplying | :wanting)
-}
-
-fn is_quality(token: Token) -> Bool {
-  token.word is :quality(_) | :listeners_quality(_) | :things_quality
-}
-
-// "So" is a filler too, but may begin a clause.
-pub fn is_adverb(token: Token) -> Bool {
-  (token.cue == :filler or token.form is :with_ly | :adverb)
-    and (token.word is :unknown | :plain(_) or is_quality(token))
-}
-
-pub fn is_determiner(token: Token?) -> Bool { token?.word is some(:article | :possessive(_)) }
 
 pub fn begins_with_thing(tokens: [Token]) -> Bool {
   is_determiner(tokens.first()) and things_size(tokens) is not none
@@ -42,19 +22,12 @@ fn things_size(tokens: [Token]) -> Size? {
       if token.word is not (:link(:also | :either) | :of) and token.cue != :within { break }
     } else if is_determiner(token) and not has_determiner {
       has_determiner = true
-    } else if not may_describe(token, has_determiner) {
+    } else if not may_precede_noun(token, has_determiner) {
       break
     }
   }
 
   size
-}
-
-fn may_describe(token: Token, has_determiner: Bool) -> Bool {
-  is_participle = token.word is :verb(_) and token.cue != :watching
-  token.word is :adjective(_)
-    or is_adverb(token)
-    or (has_determiner and (may_be_verb(token) or is_participle))
 }
 
 // A helping verb has no action of its own if another verb says what happens. So "make your root
@@ -77,7 +50,7 @@ fn defers(helper: Token, rest: [Token]) -> Bool {
 
   // The verb is a known one in "watch the gulls eat your root".
   if is_determiner(rest.first()) and helper.word is not :helper(:keep | :stop) {
-    end = 1 + (rest[1..].find_where(token => not may_describe(token, true)) else return false)
+    end = 1 + (rest[1..].find_where(token => not may_precede_noun(token, true)) else return false)
     return end > 2 and rest[end - 1].word is :verb(_) and begins_with_thing(rest[end..])
   }
 
@@ -94,13 +67,14 @@ fn gives_way(helper: Token, rest: [Token]) -> Bool {
     :helper(:stop) => may_follow(helper, verb)  // It negates a known verb.
     // What's made "sickly" isn't made bigger.
     :helper(:make) if rest[0].form == :with_ly and rest[0].cue is none => true
-    else => verb.form != :with_s and (verb.word is :verb(_) or may_be_verb(verb))
+    else => verb.form != :with_s and (verb.word is :verb(_) or may_be_unknown_verb(verb))
   }
 }
 
 // Says whether this may be an unknown verb, in the form that the helper takes.
 fn may_follow(helper: Token, verb: Token) -> Bool {
-  may_be_verb(verb) and (verb.form == :with_ing or helper.word is not :helper(:keep | :stop))
+  may_be_unknown_verb(verb)
+    and (verb.form == :with_ing or helper.word is not :helper(:keep | :stop))
 }
 
 fn find_next_verb(helper: Token, tokens: [Token]) -> Size? {
@@ -132,13 +106,13 @@ pub fn mark_unknown_verbs(tokens: [Token]) -> List<Word> {
     }
 
     // "Be" is a verb of its own in "let your root be".
-    is_bare_be = token.cue == :bare_be and tokens.get(at + 1)?.word is none | some(:link(_))
-    if is_in_place and (may_be_verb(token) or is_bare_be) { words.push(:unknown_verb) }
+    is_bare_be = token.cue == :bare_be and is_clause_edge(tokens.get(at + 1))
+    if is_in_place and (may_be_unknown_verb(token) or is_bare_be) { words.push(:unknown_verb) }
 
     if token.word is :link(:pause) | :helper(:make)
         or (token.word == :intention and token.cue != :into) {
       is_object = false
-    } else if is_verb(token) and position != :in_phrase {
+    } else if is_known_verb(token) and position != :in_phrase {
       is_object = position == :opening
     }
 

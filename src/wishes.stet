@@ -1,7 +1,9 @@
 // Finds the qualities that are wished on a thing or promised for it, as in "may your cistern never
 // run dry" and "I'll warm your oven". They say nothing of anybody's honesty.
-import ./acts { is_verb }
-import ./places { is_particle, is_preposition }
+import ./tokens {
+  is_clause_edge, is_determiner, is_known_verb, is_noun_or_water, is_particle, is_preposition,
+  is_speaker_or_listener, may_be_unknown_noun,
+}
 import ./vocabulary { Link, Token }
 
 // Whether a clause states something. After "I hope" or "until", not even "is" does.
@@ -30,7 +32,7 @@ pub fn mark_wishes(tokens: [Token]) -> List<Token> {
   for at, token in tokens {
     if token.word is :link(link) {
       scope.cross(link, tokens, at)
-    } else if is_thing(token) or (has_named_thing and refers_back(tokens, at)) {
+    } else if is_noun_or_water(token) or (has_named_thing and refers_back(tokens, at)) {
       has_named_thing = true
 
       // The plan comes later in "your dry cistern will fill".
@@ -40,7 +42,7 @@ pub fn mark_wishes(tokens: [Token]) -> List<Token> {
 
       scope.take_up_thing(tokens, at)
     } else if token.word is :quality(quality) and quality is not (:down | :up) {
-      is_command = starts_clause(tokens, at)
+      is_command = is_clause_edge(tokens.get(at - 1))
         and tokens.get(at + 1)?.word is some(:article | :possessive(_) | :pronoun)
       if is_command { scope.plan() }
 
@@ -57,26 +59,12 @@ pub fn mark_wishes(tokens: [Token]) -> List<Token> {
   marked
 }
 
-fn is_thing(token: Token) -> Bool { token.word is :noun(_) or token.cue == :water }
-
-fn is_person(token: Token?) -> Bool { token?.word is some(:speaker | :listener) }
-
-fn is_determiner(token: Token?) -> Bool { token?.word is some(:article | :possessive(_)) }
-
 fn is_description(token: Token?) -> Bool { token?.word is some(:quality(_) | :adjective(_)) }
-
-fn may_be_name(token: Token) -> Bool {
-  token.word is :unknown | :plain(_) | :verb(_) | :give and not is_preposition(token)
-}
-
-fn starts_clause(tokens: [Token], at: Size) -> Bool {
-  tokens.get(at - 1)?.word is none | some(:link(_))
-}
 
 // "It" is a thing that was named, but not in an oath such as "I promise you it will be".
 fn refers_back(tokens: [Token], at: Size) -> Bool {
   is_vouched_for = tokens.get(at - 1) is some(before)
-    and (is_person(before) or (before.cue == :supplying and not is_verb(before)))
+    and (is_speaker_or_listener(before) or (before.cue == :supplying and not is_known_verb(before)))
   tokens[at].word == :pronoun and not is_vouched_for
 }
 
@@ -84,7 +72,7 @@ fn Scope.only_describes(self, token: Token) -> Bool {
   is_description(token)
     or token.word == :negation
     or token.cue == :filler
-    or (@phrase_start is not none and may_be_name(token))
+    or (@phrase_start is not none and may_be_unknown_noun(token))
 }
 
 fn Scope.plan(edit self) {
@@ -93,14 +81,17 @@ fn Scope.plan(edit self) {
 
 fn Scope.take_up_thing(edit self, tokens: [Token], at: Size) {
   has_verb = tokens.get(at + 1) is some(next)
-    and (may_be_name(next) or next.word is :intention | :negation | :copula)
+    and (may_be_unknown_noun(next) or next.word is :intention | :negation | :copula)
   if has_verb {
     @bearer = if tokens[at].word == :pronoun { :pronoun } else { :subject }
   } else if @bearer != :subject {
     @bearer = :object
   }
 
-  if @phrase_start is some(start) and starts_clause(tokens, start) { @has_other_subject = false }
+  if @phrase_start is some(start) and is_clause_edge(tokens.get(start - 1)) {
+    @has_other_subject = false
+  }
+
   @has_subject = true
   @phrase_start = none
   @waiting.clear()
@@ -112,7 +103,7 @@ fn Scope.bears_quality(self, tokens: [Token], at: Size) -> Bool {
   bearer = @bearer else return false
   start = @phrase_start else return true
   has_own_noun = tokens.get(at + 1) is some(next)
-    and (may_be_name(next) or next.cue == :supplying)
+    and (may_be_unknown_noun(next) or next.cue == :supplying)
     and next.cue is not some(:amount | :filler)
   not has_own_noun or (bearer == :subject and tokens[start].word is not :possessive(_))
 }
@@ -125,9 +116,9 @@ fn Scope.follow_mood(edit self, tokens: [Token], at: Size) {
     if @mood == :plan { @mood = :statement }
   } else if token.word == :intention
       or (token.word == :desire and token.cue == :wanting)
-      or (is_verb(token) and not @has_subject) {
+      or (is_known_verb(token) and not @has_subject) {
     @plan()
-  } else if is_person(token) and starts_clause(tokens, at) {
+  } else if is_speaker_or_listener(token) and is_clause_edge(tokens.get(at - 1)) {
     @mood = :statement
   }
 
@@ -136,13 +127,13 @@ fn Scope.follow_mood(edit self, tokens: [Token], at: Size) {
 
 fn Scope.follow_bearer(edit self, tokens: [Token], at: Size) {
   token = tokens[at]
-  if is_determiner(token) and starts_clause(tokens, at) {
+  if is_determiner(token) and is_clause_edge(tokens.get(at - 1)) {
     @bearer = none
     @has_other_subject = token.word != :article
   } else if @has_other_subject and token.word is :copula | :intention and token.cue != :into {
     @bearer = none
     @has_other_subject = false
-  } else if is_person(token) or @bearer == :trailing {
+  } else if is_speaker_or_listener(token) or @bearer == :trailing {
     @bearer = none
   }
 }
@@ -152,14 +143,15 @@ fn Scope.follow_waiting(edit self, token: Token, before: Token?) {
   leads_to_object = (is_determiner(token) or is_particle(token))
     and before is some(verb)
     and (verb.word is :quality(_) or is_particle(verb))
-  turns_away =
-    is_person(token) or token.word == :exchange or (is_verb(token) and before?.cue == :into)
+  turns_away = is_speaker_or_listener(token)
+    or token.word == :exchange
+    or (is_known_verb(token) and before?.cue == :into)
   if not (leads_to_object or (@is_far_reaching and not turns_away)) { @waiting.clear() }
   if not @waiting.is_empty() { return }
 
   // What follows "be", "you", "give" or a verb such as "strike" may be somebody's dealings.
   if token.word is :article | :speaker | :exchange or is_preposition(token) { return }
-  @is_far_reaching = (token.word == :intention or is_verb(token))
+  @is_far_reaching = (token.word == :intention or is_known_verb(token))
     and token.cue is not some(:bare_be | :staying | :supplying | :getting)
 }
 
@@ -178,7 +170,7 @@ fn Scope.cross(edit self, link: Link, tokens: [Token], at: Size) {
   // One noun serves "a warm, sweet loaf", and one object "warm and fill your oven".
   if before?.word is some(:quality(_))
       and next is some(word)
-      and (is_description(word) or may_be_name(word)) {
+      and (is_description(word) or may_be_unknown_noun(word)) {
     if @bearer == :object and @phrase_start is none { @bearer = :trailing }
     return
   }
