@@ -4,17 +4,19 @@
 // qualities. Other things in the clause are only mentioned.
 import ./asides { drop_asides }
 import ./halves { mark_halves }
+import ./helping_verbs { settle_helpers }
 import ./images { Event, Image, Owner, Person, Stance }
 import ./lists { join_subjects }
 import ./objects { settle_objects }
 import ./persons { attribute_qualities }
 import ./prospects { mark_prospects }
 import ./reports { mark_reports }
+import ./sequels { mark_sequels }
 import ./shares { mark_shares }
-import ./subjects { mark_sequels, mark_whiles }
+import ./subjects { mark_whiles }
 import ./tokens { is_action_verb }
 import ./trades { Action }
-import ./verbs { mark_unknown_verbs, settle_helpers }
+import ./unknown_verbs { mark_unknown_verbs }
 import ./vocabulary { Contents, Helper, Link, Noun, Word, read_tokens }
 import ./wishes { mark_wishes }
 

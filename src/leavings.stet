@@ -1,6 +1,6 @@
 // Rewords "water leaving your cistern" as "your cistern shrinking".
 import ./acts { holds_water }
-import ./places { find_thing }
+import ./noun_phrases { find_thing }
 import ./tokens { is_adverb, thing_in }
 import ./trades { Thing }
 import ./vocabulary { Token }

@@ -1,4 +1,5 @@
 // Finds the phrases that say where something is or goes, such as "onto your coil".
+import ./noun_phrases { find_thing }
 import ./tokens { is_determiner, is_particle, is_preposition }
 import ./trades { Thing }
 import ./vocabulary { Cue, Token }
@@ -62,26 +63,4 @@ fn introducer_at(tokens: [Token], at: Size) -> Introducer? {
 fn direction_of(prepositions: [Token]) -> Cue? {
   order: List<Cue> = [:into, :out_of, :within]
   order.first_where(cue => prepositions.any(token => token.cue == cue))
-}
-
-// If the tokens begin with a thing, as in "the top of your old coil", returns it and their count.
-pub fn find_thing(tokens: [Token]) -> (Thing?, Size)? {
-  var has_begun = false, has_determiner = false
-  for at, token in tokens {
-    if is_preposition(token) { return none }
-    if token.cue == :filler { continue }
-
-    match token.word {
-      :noun(:thing(thing)) => return (some(thing), at + 1)
-      :pronoun if not has_begun => return (none, at + 1)
-      :article | :possessive(_) if not has_begun => has_determiner = true
-      :verb(_) if has_determiner => {}
-      :of | :adjective(_) | :quality(_) | :unknown => {}
-      else => return none
-    }
-
-    has_begun = token.word != :of
-  }
-
-  none
 }

@@ -54,8 +54,8 @@ pub type Word =
   | listed(Noun, Owner)  // lists.stet makes "and your spool" this, in a subject.
   | report               // This marks "the storm broke your pipe" and "before it kills your root".
   | for_both             // persons.stet puts this after "down" in "we are down".
-  | sequel               // subjects.stet puts this before "die" in "may it grow and die".
-  | unknown_verb         // verbs.stet puts this after "poison" in "and poison your root".
+  | sequel               // sequels.stet puts this before "die" in "may it grow and die".
+  | unknown_verb         // unknown_verbs.stet puts this after "poison" in "and poison your root".
   | unknown
 
 // What a sentence has in a thing, or moves in or out of it.
