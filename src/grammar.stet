@@ -3,17 +3,16 @@
 // A line is cut into clauses. Each pictures one thing, with what happens to it, and any number of
 // qualities. Other things in the clause are only mentioned.
 import ./asides { drop_asides }
+import ./conjunctions { settle_conjunctions }
 import ./halves { mark_halves }
 import ./helping_verbs { settle_helpers }
 import ./images { Event, Image, Owner, Person, Stance }
 import ./lists { join_subjects }
 import ./objects { settle_objects }
 import ./persons { attribute_qualities }
-import ./prospects { mark_prospects }
 import ./reports { mark_reports }
 import ./sequels { mark_sequels }
 import ./shares { mark_shares }
-import ./subjects { mark_whiles }
 import ./tokens { is_action_verb }
 import ./trades { Action }
 import ./unknown_verbs { mark_unknown_verbs }
@@ -48,7 +47,7 @@ type Context {
 // Returns each different image in the line, in order.
 pub fn find_images(line: Str) -> List<Image> {
   var found = Set<Image>(), context = Context {}
-  parted = mark_whiles(mark_prospects(drop_asides(read_tokens(line))))
+  parted = settle_conjunctions(drop_asides(read_tokens(line)))
   tokens = mark_wishes(mark_shares(mark_halves(parted)))
   settled = mark_reports(attribute_qualities(settle_helpers(settle_objects(tokens))))
   words = join_subjects(mark_unknown_verbs(mark_sequels(settled)))
