@@ -1,6 +1,6 @@
 // Towns and checks that several tests share.
 import random
-import ./grammar { find_images }
+import ./reader { find_images }
 import ./hearing { hear }
 import ./images { Image, Quality }
 import ./metaphors { Customs, Metaphor }

@@ -1,6 +1,6 @@
 import ./needs { Need }
 import ./topics { Idea }
-import ./grammar { find_images }
+import ./reader { find_images }
 import ./phrasing { describe_image, describe_meaning, idiom, possessive }
 import ./spelling { spell_out }
 import ./images { Owner, Quality }

@@ -1,8 +1,12 @@
+import ./clauses { split_clauses }
 import ./fixtures { brief }
 import ./phrasing { possessive }
+import ./reader { find_images }
 import ./tokens { is_noun_or_water }
 import ./topics { Idea }
 import ./trades { Thing, Trade }
+import ./vocabulary { read_tokens }
+import ./wishes { mark_wishes }
 
 test "a verb acts on its object, or else on its subject" {
   expect brief("Let me snip that wretched knot for you") == "end knot"

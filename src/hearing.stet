@@ -1,7 +1,7 @@
 // What a listener makes of a remark: each image, its local meaning, and how that feels.
-import ./grammar { find_images }
 import ./harms { is_affliction, is_hurtful }
 import ./images { Event, Image, Meaning, Sense, Stance }
+import ./reader { find_images }
 import ./topics { Idea }
 import ./town { Town }
 import ./trades { Action }

@@ -15,7 +15,22 @@ import ./trades { Thing }
 import ./vocabulary { Token }
 
 pub fn settle_objects(line: [Token]) -> List<Token> {
-  tokens = mark_riddances(mark_holdings(mark_water(settle_leavings(line))))
+  // These come first, since they use up words that would pass for an act or a place, such as the
+  // "leaving" of "water leaving your cistern" and the "in it" of "has mud in it".
+  var tokens = settle_leavings(line)
+  tokens = mark_water(tokens)
+  tokens = mark_holdings(tokens)
+  tokens = mark_riddances(tokens)
+
+  tokens = settle_places(tokens)
+
+  // These only concern an "it" or a "them" that no act has used up.
+  tokens = settle_them(tokens)
+  settle_leaks(tokens)
+}
+
+// Rewords each act that comes before a place, to say what it does to the thing there.
+fn settle_places(tokens: [Token]) -> List<Token> {
   var settled = List<Token>(), done = 0, searched = 0
   var act: Act? = none, last_named: Thing? = none
   var previous: Place? = none, upcoming = find_place(tokens, 0)
@@ -63,7 +78,7 @@ pub fn settle_objects(line: [Token]) -> List<Token> {
   }
 
   settled.extend(tokens[done..])
-  settle_leaks(settle_them(settled))
+  settled
 }
 
 fn last_thing(tokens: [Token]) -> Thing? { tokens.filter_map(thing_in).last() }

@@ -1,5 +1,5 @@
 import ./fixtures { sample_town }
-import ./grammar { find_images }
+import ./reader { find_images }
 import ./images { Foreign, Person, Quality }
 
 test "every idiom that could be made is read back as the same image" {

@@ -1,5 +1,5 @@
 import ./fixtures { sample_town }
-import ./grammar { find_images }
+import ./reader { find_images }
 import ./hearing { hear }
 
 fn answer(listener: Resident, remark: Str) -> Text {

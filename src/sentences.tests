@@ -1,6 +1,6 @@
 // Builds sentences from the images that they mean, so that the reading of English is tried on the
 // whole vocabulary, and on combinations that nobody picked.
-import ./grammar { find_images }
+import ./reader { find_images }
 import ./images { Event, Image, Owner, Person, Quality, Stance }
 import ./phrasing { possessive }
 import ./trades { Action, Thing }

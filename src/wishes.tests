@@ -1,4 +1,4 @@
-import ./grammar { find_images }
+import ./reader { find_images }
 import ./images { Image, Quality, Stance }
 import ./trades { Thing }
 
