@@ -14,6 +14,15 @@ type Mention {
   contents: Contents? = none,  // as in "the mud in your cistern"
 }
 
+// What holds for a whole clause, whatever it's about.
+type Outline {
+  words: [Word],
+  verb_at: Size?,
+  is_linked: Bool,  // It follows "and", "or" or a comma.
+  is_negated: Bool,
+  is_wish: Bool,
+}
+
 // What a clause may borrow from those before it.
 type Context {
   subject: Mention? = none,       // what "it" refers to
@@ -34,79 +43,129 @@ pub fn read_clauses(clauses: [Clause]) -> List<Image> {
 }
 
 fn read_clause(clause: Clause, edit context: Context) -> List<Image> {
-  words = clause.words
-  is_linked = clause.link != :pause
-  is_negated = has_negation(words) or (clause.link == :either and context.is_negated)
-  verb_at = find_main_verb(words)
-  is_statement = words.has(:copula) or (words.has(:liking) and verb_at is none)
-  is_wish = words.has(:intention) or (is_linked and context.is_wish and not is_statement)
-  mentions = find_mentions(words)
-  subject = choose_subject(mentions, verb_at) else resolve_pronoun(words, verb_at, context)
+  outline = Outline.new(clause, context)
+  mentions = find_mentions(clause.words)
+  subject = choose_subject(mentions, outline.verb_at)
+    else resolve_pronoun(clause.words, outline.verb_at, context)
 
   var found = List<Image>()
-  var next = Context { subject: subject else context.subject, is_negated, is_wish }
-  if subject is none {
-    next.doings = copy context.doings
-    next.are_doings_wished = context.are_doings_wished
-  }
-
   if subject is some(main) {
-    var event = read_event(words, main, verb_at, is_negated)
-    event.is_observation = words.has(:report) or (event.is_observation and not is_wish)
-    is_bare = event.action is none
-      and not (event.is_observation or main.is_aside or words.has(:unknown_verb))
-    if is_linked and is_bare and not has_negation(words) and context.event is some(earlier) {
-      event = Event {
-        ..earlier,
-        owner: if main.owner == :unstated { earlier.owner } else { main.owner },
-      }
-    }
-
-    if event.action is some(action) { event.action = effect_through(words, main, verb_at, action) }
-
-    shares_object = is_linked and verb_at == 0 and main.contents is none
-    if shares_object and context.dangling_verb is some(action) {
-      found.push(picture(main.noun, Event { ..event, action, is_negated: context.is_negated }))
-    }
-
-    doings = [picture(main.noun, event)] + picture_listed(words, main, event)
-    found.extend(doings)
-    if is_doer(words, main, verb_at) {
-      next.doings = Set.of(doings).keys()
-      next.are_doings_wished = is_wish
-    }
-
-    next.event = event
-    for other in mentions {
-      if other.at != main.at and not is_whole_of(other.noun, main.noun) {
-        found.push(picture(other.noun, Event { owner: other.owner }))
-      }
-    }
-  } else if words.has(:sequel)
-      and not context.doings.is_empty()
-      and (context.are_doings_wished or is_wish)
-      and verb_at is some(at) {
-    found = context.doings.filter_map(earlier => picture_sequel(clause, at, earlier))
-    next.doings = copy found
-    next.are_doings_wished = true
-  } else if words.last() is some(:verb(action))
-      and verb_at == words.size - 1
-      and not words.has(:preposition) {
-    next.dangling_verb = action
+    found = context.read_subject(outline, main)
+    found.append(picture_others(mentions, main))
+  } else if context.find_sequel(outline) is some(verb_at) {
+    found = context.read_sequel(clause, verb_at)
+  } else {
+    context.event = none
+    context.dangling_verb = find_dangling_verb(outline)
   }
 
-  about: Person = if subject is none and describes_speaker(words) { :speaker } else { :unstated }
-  for word in words {
-    match word {
-      :quality(quality) => found.push(:quality(quality, Stance { is_negated, about }))
-      :listeners_quality(quality) =>
-        found.push(:quality(quality, Stance { is_negated, about: :listener }))
-      else => {}
-    }
-  }
-
-  context = next
+  context.is_negated = outline.is_negated
+  context.is_wish = outline.is_wish
+  found.append(picture_qualities(outline, subject is not none))
   found
+}
+
+fn Outline.new(clause: Clause, context: Context) -> Outline {
+  from clause
+
+  words = clause.words[..]
+  verb_at = find_main_verb(words)
+  is_linked = clause.link != :pause
+  is_statement = words.has(:copula) or (words.has(:liking) and verb_at is none)
+  Outline {
+    words,
+    verb_at,
+    is_linked,
+    is_negated: has_negation(words) or (clause.link == :either and context.is_negated),
+    is_wish: words.has(:intention) or (is_linked and context.is_wish and not is_statement),
+  }
+}
+
+// Returns what happens to the subject and to any things listed with it, and keeps that for the next
+// clause.
+fn Context.read_subject(edit self, outline: Outline, subject: Mention) -> List<Image> {
+  event = @event_for(outline, subject)
+  doings = [picture(subject.noun, event)] + picture_listed(outline.words, subject, event)
+
+  var found = List<Image>()
+  shares_object = outline.is_linked and outline.verb_at == 0 and subject.contents is none
+  if shares_object and @dangling_verb is some(action) {
+    found.push(picture(subject.noun, Event { ..event, action, is_negated: @is_negated }))
+  }
+
+  found.extend(doings)
+  self = Context { subject, event }
+  if is_doer(outline.words, subject, outline.verb_at) {
+    @doings = Set.of(doings).keys()
+    @are_doings_wished = outline.is_wish
+  }
+
+  found
+}
+
+// Returns what the clause says happens to its subject, or else what the clause before said.
+fn Context.event_for(self, outline: Outline, subject: Mention) -> Event {
+  words = outline.words
+  var event = read_event(words, subject, outline.verb_at, outline.is_negated)
+  event.is_observation = words.has(:report) or (event.is_observation and not outline.is_wish)
+  is_bare = event.action is none
+    and not (event.is_observation or subject.is_aside or words.has(:unknown_verb))
+  if outline.is_linked and is_bare and not has_negation(words) and @event is some(earlier) {
+    event = Event {
+      ..earlier,
+      owner: if subject.owner == :unstated { earlier.owner } else { subject.owner },
+    }
+  }
+
+  if event.action is some(action) {
+    event.action = effect_through(words, subject, outline.verb_at, action)
+  }
+
+  event
+}
+
+// Mentions each other thing in the clause, except the whole that the subject is a part of.
+fn picture_others(mentions: [Mention], subject: Mention) -> List<Image> {
+  mentions.filter_map(other => {
+    if other.at == subject.at or is_whole_of(other.noun, subject.noun) { return none }
+    picture(other.noun, Event { owner: other.owner })
+  })
+}
+
+// If a clause with no subject goes on with a wish for earlier things, returns where its verb is.
+fn Context.find_sequel(self, outline: Outline) -> Size? {
+  goes_on = outline.words.has(:sequel)
+    and not @doings.is_empty()
+    and (@are_doings_wished or outline.is_wish)
+  if goes_on { outline.verb_at } else { none }
+}
+
+fn Context.read_sequel(edit self, clause: Clause, verb_at: Size) -> List<Image> {
+  found = @doings.filter_map(earlier => picture_sequel(clause, verb_at, earlier))
+  self = Context { subject: @subject, doings: copy found, are_doings_wished: true }
+  found
+}
+
+// Returns the verb that ends a clause with no subject, since its object may be the next clause's.
+fn find_dangling_verb(outline: Outline) -> Action? {
+  words = outline.words
+  some(:verb(action)) = words.last() else return none
+  if outline.verb_at == words.size - 1 and not words.has(:preposition) { action } else { none }
+}
+
+fn picture_qualities(outline: Outline, has_subject: Bool) -> List<Image> {
+  is_negated = outline.is_negated
+  about: Person = if not has_subject and describes_speaker(outline.words) {
+    :speaker
+  } else {
+    :unstated
+  }
+
+  outline.words.filter_map(word => match word {
+    :quality(quality) => Image.quality(quality, Stance { is_negated, about })
+    :listeners_quality(quality) => Image.quality(quality, Stance { is_negated, about: :listener })
+    else => none
+  })
 }
 
 // Says whether the thing comes before its verb, as in "may your root grow" or "may it shrivel".
