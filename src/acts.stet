@@ -1,6 +1,7 @@
 // Reads the verb and object that come before a place, and says what they do to the thing there.
 import ./images { Owner }
 import ./places { Place }
+import ./stuff { is_own_stuff, stuff_in }
 import ./tokens {
   is_clause_edge, is_determiner, is_known_verb, is_material, is_particle, is_trouble,
   may_continue_object, moves, thing_in,
@@ -30,15 +31,14 @@ pub data Effect { contents: Contents, action: Action? = none }
 
 // Returns what the act does to the thing, or none if the verb's object is an image of its own.
 pub fn Act.effect_on(self, holder: Thing, place: Place) -> Effect? {
-  whole = holder.trade.usual_thing(:whole)
-  if @things.any(thing => @is_owned or (thing != holder and thing != whole)) { return none }
+  if @things.any(thing => @is_owned or not is_own_stuff(:thing(thing), holder)) { return none }
 
   // The rope only describes in "clear the rope mites from", unlike in "may the rope slip from".
   if @head == :unknown and not @things.is_empty() and not @has_known_verb() { return none }
 
   // What comes later decides, in "make the leak in your pipe smaller".
   is_undecided = not @has_known_verb() or @verb?.word == :helper(:make)
-  has_water = not @is_owned and holds_water(holder)
+  has_water = not @is_owned and is_own_stuff(:water, holder)
   match @head {
     :water if not has_water => Effect { contents: :unknown }
     :water if @opposes_flow(place) => Effect { contents: :unknown }
@@ -50,8 +50,6 @@ pub fn Act.effect_on(self, holder: Thing, place: Place) -> Effect? {
     :breach | :mess | :unknown => Effect { contents: :unknown }
   }
 }
-
-pub fn holds_water(thing: Thing) -> Bool { thing.trade is :plumbing | :gardening }
 
 // Returns whose thing would be shared, if the act invites or asks somebody to take from it.
 fn Act.host_at(self, place: Place) -> Owner? {
@@ -192,9 +190,7 @@ fn read_stuff_first(lead: [Token], place: Place) -> Act? {
   end = lead.size - if lead.get(lead.size - 2)?.cue == :bare_be { 2 } else { 1 }
   stuff = try lead.get(end - 1)
   start = if lead.get(end - 2)?.word == :article { end - 2 } else { end - 1 }
-  if lead.get(start - 1)?.word != :intention or (thing_in(stuff) is none and stuff.cue != :water) {
-    return none
-  }
+  if lead.get(start - 1)?.word != :intention or stuff_in(stuff) is none { return none }
 
   if is_material(verb) or verb.word is not (:verb(_) | :grab | :unknown) { return none }
 

@@ -1,7 +1,7 @@
 // A helping verb has no action of its own if another verb says what happens. So "make your root
 // shrivel", "watch your root die" and "help poison your root" are read as if they had "let".
 import ./noun_phrases { begins_with_thing, things_size }
-import ./tokens { is_adverb, is_determiner, may_be_unknown_verb, may_precede_noun }
+import ./tokens { is_adverb, is_determiner, is_to, may_be_unknown_verb, may_precede_noun }
 import ./vocabulary { Token }
 
 pub fn settle_helpers(tokens: [Token]) -> List<Token> {
@@ -52,7 +52,7 @@ fn may_follow(helper: Token, verb: Token) -> Bool {
 fn find_next_verb(helper: Token, tokens: [Token]) -> Size? {
   tokens.find_where(token => match token.word {
     :source => helper.word != :helper(:stop)
-    :intention if token.cue == :into => helper.word != :helper(:help)
+    :intention if is_to(token) => helper.word != :helper(:help)
     :negation => false
     :copula => token.form != :with_ing
     else => not is_adverb(token) and token.cue != :bare_be

@@ -61,7 +61,7 @@ fn read_holding(tokens: [Token]) -> Holding? {
 // Returns the position after "has", "has got" or "is full of".
 fn find_object(tokens: [Token]) -> Size? {
   match tokens {
-    [has, got, ..] if has.cue == :having => if got.cue == :moving { 2 } else { 1 }
+    [has, got, ..] if has.cue == :having => if may_be_got(got) { 2 } else { 1 }
     [be, full, of, ..]
       if (be.word == :copula or be.cue == :bare_be)
         and full.word == :adjective(:grow)
@@ -69,6 +69,10 @@ fn find_object(tokens: [Token]) -> Size? {
     else => none
   }
 }
+
+// "Got" has no cue of its own. It's among the verbs that move things, for "I got water from", so
+// any of those is passed over after "has".
+fn may_be_got(token: Token) -> Bool { token.cue == :moving }
 
 fn may_be_in_holding(token: Token) -> Bool {
   is_trouble(token)

@@ -1,7 +1,8 @@
 // Finds the qualities that are said of the listener, as in "you are rough" or "your word is rough".
 import ./images { Owner }
 import ./tokens {
-  is_clause_edge, is_known_verb, is_person_or_possessive, is_preposition, is_quality, may_be_noun,
+  is_clause_edge, is_known_verb, is_modal, is_person_or_possessive, is_preposition, is_quality,
+  is_so, may_be_noun,
 }
 import ./vocabulary { Link, Token, Word }
 
@@ -64,7 +65,7 @@ pub fn attribute_qualities(tokens: [Token]) -> List<Token> {
       }
       // "You sound so rough" and "I'm not so smooth" are each one clause.
       :link(_)
-        if token.cue == :filler
+        if is_so(token)
           and (thread.focus != :elsewhere
             or tokens.get(at - 1)?.word is some(:negation | :copula | :intention))
           and is_quality(tokens.get(at + 1)) => {}
@@ -203,7 +204,7 @@ fn is_verbless(tokens: [Token]) -> Bool {
 
     has_object =
       tokens.get(at + 1) is some(next) and (is_person_or_possessive(next) or next.word == :article)
-    if token.word is :copula | :intention and token.cue != :into { return false }
+    if is_copula(token) or is_modal(token) { return false }
     if (is_known_verb(token) or token.word == :desire) and has_object { return false }
 
     // "The deal sounds rough".
@@ -226,6 +227,7 @@ fn Thread.follow(edit self, tokens: [Token], at: Size) {
     else => :unstated
   }
 
+  // What's asked for ends at a person, or at "to" as in "give me a chance to be rough".
   @is_asked_for = asks_listener(tokens, at)
     or (@is_asked_for and not is_person_or_possessive(token) and token.cue != :into)
 
@@ -288,7 +290,7 @@ fn Thread.take_up(edit self, subject: Subject, word: Word) {
 fn subject_at(tokens: [Token], at: Size) -> Subject? {
   before = tokens.get(at - 1)
   after = tokens.get(at + 1)
-  starts_clause = is_clause_edge(tokens.get(at - 2))
+  is_second_word = is_clause_edge(tokens.get(at - 2))
   is_object = before is some(token)
     // Not "the offer you made".
     and not (token.word is :give | :verb(_) and tokens.get(at - 2)?.word == :article)
@@ -296,7 +298,7 @@ fn subject_at(tokens: [Token], at: Size) -> Subject? {
       or token.word is :together | :give | :grab
       // Not "it's clear you are".
       or (token.word is :verb(_) and not is_copula(tokens.get(at - 2)))
-      or (token.word == :exchange and not starts_clause))
+      or (token.word == :exchange and not is_second_word))
   is_recipient = after?.cue == :singular_be
     or after?.word is some(:article | :possessive(_) | :pronoun | :of)
     or (before?.word == :intention and is_quality(after))
@@ -316,7 +318,7 @@ fn subject_at(tokens: [Token], at: Size) -> Subject? {
 // "Be rough" and "don't be smooth" have the listener for their subject, and "to be rough" hasn't.
 fn is_imperative_be(tokens: [Token], at: Size) -> Bool {
   before = tokens.get(at - 1)
-  has_opener = before?.word is some(:negation | :intention) and before?.cue != :into
+  has_opener = before is some(opener) and (opener.word == :negation or is_modal(opener))
   start = if not has_opener {
     at
   } else if tokens.get(at - 2)?.cue == :bare_do {

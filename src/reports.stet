@@ -1,5 +1,5 @@
 // Finds the verbs that report what somebody else does, as in "the storm broke your pipe".
-import ./tokens { is_action_verb, is_clause_edge }
+import ./tokens { is_action_verb, is_clause_edge, is_modal, is_so }
 import ./vocabulary { Token }
 
 // Returns the tokens, with :report after each such verb.
@@ -9,7 +9,7 @@ pub fn mark_reports(tokens: [Token]) -> List<Token> {
     marked.push(token)
     if token.word == :link(:pause) or token.cue == :comma {
       is_wish = false
-    } else if token.word is :why | :intention and token.cue != :into {
+    } else if token.word == :why or is_modal(token) {
       is_wish = true  // "To" wishes nothing in "I'm sorry to hear".
     } else if is_action_verb(token.word) and not is_wish and is_reported(tokens, at) {
       marked.push(Token { word: :report })
@@ -41,5 +41,5 @@ fn is_reported(tokens: [Token], at: Size) -> Bool {
 fn may_precede_reported_verb(token: Token) -> Bool {
   token.word is :copula | :negation
     or token.cue == :having
-    or (token.cue == :filler and token.word is not :link(_))
+    or (token.cue == :filler and not is_so(token))
 }

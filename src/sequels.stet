@@ -1,6 +1,6 @@
 // Finds the verbs that may go on about the last thing, as "wither" and "die" do in "may your root
 // grow and then wither and die".
-import ./tokens { is_adverb, is_noun_or_pronoun, is_particle, is_preposition }
+import ./tokens { is_adverb, is_modal, is_noun_or_pronoun, is_particle, is_preposition }
 import ./vocabulary { Token }
 
 // Returns the tokens, with :sequel before each such verb.
@@ -34,7 +34,7 @@ pub fn mark_sequels(tokens: [Token]) -> List<Token> {
 }
 
 fn may_precede_sequel(token: Token) -> Bool {
-  is_adverb(token) or token.word == :negation or (token.word == :intention and token.cue != :into)
+  is_adverb(token) or token.word == :negation or is_modal(token)
 }
 
 // Says whether the tokens begin with a verb that has no subject or object. One that keeps or shares

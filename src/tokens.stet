@@ -14,7 +14,16 @@ pub fn is_preposition(token: Token) -> Bool {
 
 pub fn is_particle(token: Token) -> Bool { token.cue == :out_of and token.word != :source }
 
-// "So" is a filler too, but may begin a clause.
+// "So" is the only link that's also a filler, since it may begin a clause or only say how much.
+pub fn is_so(token: Token) -> Bool { token.word is :link(_) and token.cue == :filler }
+
+// "To" is the only intention that also leads into a place, as it does in "to your coil".
+pub fn is_to(token: Token) -> Bool { token.word == :intention and token.cue == :into }
+
+// Says whether this is a word such as "will", "may" or "hope". A bare "to" sets no mood.
+pub fn is_modal(token: Token) -> Bool { token.word == :intention and not is_to(token) }
+
+// This leaves out "so", which may begin a clause.
 pub fn is_adverb(token: Token) -> Bool {
   (token.cue == :filler or token.form is :with_ly | :adverb)
     and (token.word is :unknown | :plain(_) or is_quality(token))

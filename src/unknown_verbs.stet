@@ -1,5 +1,7 @@
 // Finds the unknown words that stand where a verb would, so that no other verb speaks for them.
-import ./tokens { is_adverb, is_clause_edge, is_determiner, is_known_verb, may_be_unknown_verb }
+import ./tokens {
+  is_adverb, is_clause_edge, is_determiner, is_known_verb, is_modal, may_be_unknown_verb,
+}
 import ./vocabulary { Token, Word }
 
 // Where a word stands in its clause.
@@ -24,8 +26,7 @@ pub fn mark_unknown_verbs(tokens: [Token]) -> List<Word> {
     is_bare_be = token.cue == :bare_be and is_clause_edge(tokens.get(at + 1))
     if is_in_place and (may_be_unknown_verb(token) or is_bare_be) { words.push(:unknown_verb) }
 
-    if token.word is :link(:pause) | :helper(:make)
-        or (token.word == :intention and token.cue != :into) {
+    if token.word is :link(:pause) | :helper(:make) or is_modal(token) {
       is_object = false
     } else if is_known_verb(token) and position != :in_phrase {
       is_object = position == :opening

@@ -1,8 +1,8 @@
 // Finds the qualities that are wished on a thing or promised for it, as in "may your cistern never
 // run dry" and "I'll warm your oven". They say nothing of anybody's honesty.
 import ./tokens {
-  is_clause_edge, is_determiner, is_known_verb, is_noun_or_water, is_particle, is_preposition,
-  is_speaker_or_listener, may_be_unknown_noun,
+  is_clause_edge, is_determiner, is_known_verb, is_modal, is_noun_or_water, is_particle,
+  is_preposition, is_so, is_speaker_or_listener, may_be_unknown_noun,
 }
 import ./vocabulary { Link, Token }
 
@@ -130,7 +130,7 @@ fn Scope.follow_bearer(edit self, tokens: [Token], at: Size) {
   if is_determiner(token) and is_clause_edge(tokens.get(at - 1)) {
     @bearer = none
     @has_other_subject = token.word != :article
-  } else if @has_other_subject and token.word is :copula | :intention and token.cue != :into {
+  } else if @has_other_subject and (token.word == :copula or is_modal(token)) {
     @bearer = none
     @has_other_subject = false
   } else if is_speaker_or_listener(token) or @bearer == :trailing {
@@ -159,10 +159,10 @@ fn Scope.follow_waiting(edit self, token: Token, before: Token?) {
 // be". The mood goes on in "I'll fill it so it stays wet".
 fn Scope.cross(edit self, link: Link, tokens: [Token], at: Size) {
   (before, cue, next) = (tokens.get(at - 1), tokens[at].cue, tokens.get(at + 1))
-  if cue == :filler and is_description(next) { return }  // "so wet"
+  if is_so(tokens[at]) and is_description(next) { return }  // "so wet"
 
   if link == :pause and (cue != :but or is_determiner(next)) {
-    is_aim = @mood != :statement and cue is some(:filler | :until)
+    is_aim = @mood != :statement and (is_so(tokens[at]) or cue == :until)
     self = Scope { mood: if is_aim { :hope } else { :statement } }
     return
   }
