@@ -1,6 +1,7 @@
 // Cuts a line into lower-case words and punctuation marks. It spells out contractions, and rewords
 // set phrases that would mislead if they were read a word at a time.
 import unicode
+import ./forms { is_non_verb }
 import ./vocabulary { is_root_word }
 
 const marks = ".,;:!?—–…"
@@ -14,11 +15,13 @@ const contractions = """
 const apostrophes: Map<Text, Text> =
   Map.of(contractions.words().list(), word => (word.replace("'", ""), "{word}"))
 
+// These are read as they stand, so that the set phrase "do not worry" isn't dropped from them. They
+// do deny something, since what I'm not to worry about won't happen.
+const kept_phrases: List<Text> = ["i do not worry", "do not worry about"]
+
 // Each has what's read in its place. The first one that fits is used.
 const set_phrases: List<(Text, Text)> = [
-  // What I'm not to worry about won't happen. These come before the plain "do not worry".
-  ("i do not worry", "i do not worry"),
-  ("do not worry about", "do not worry about"),
+  // These deny too, so they come before the plain "do not worry".
   ("do not worry that your", "deny your"),
   ("do not worry that my", "deny my"),
   ("do not worry that the", "deny the"),
@@ -123,22 +126,26 @@ const set_phrases: List<(Text, Text)> = [
 
 data Rewording { from: List<Text>, to: List<Text> }
 
-// These are listed by their first word.
-const rewordings: Map<Text, List<Rewording>> = set_phrases
-  .map(((from, to)) => Rewording { from: split_words(from), to: split_words(to) })
-  .group_by(phrase => phrase.from[0])
+fn all_rewordings() -> List<Rewording> {
+  kept_phrases.map(phrase => Rewording { from: split_words(phrase), to: split_words(phrase) })
+    + set_phrases.map(((from, to)) => Rewording { from: split_words(from), to: split_words(to) })
+}
 
-// Says whether the word is a contraction, or is part of a wording that `spell_out` reads or writes.
-pub fn is_in_set_phrase(word: Str) -> Bool {
+// These are listed by their first word.
+const rewordings: Map<Text, List<Rewording>> = all_rewordings().group_by(phrase => phrase.from[0])
+
+// Says whether `spell_out` ever looks for this word or writes it. Such a word can't be taught, even
+// if it has no meaning of its own.
+pub fn is_used_by_spelling(word: Str) -> Bool {
   phrase_words.has(word)
-    or word is "rather" | "sooner" | "than" | "worse"
+    or word is "rather" | "sooner" | "than"
+    or is_listed_comparison(word)
     or is_holding_back(word)
     or may_follow_denial(word)
     or expand(word) != [word]
 }
 
-const phrase_words: Set<Text> =
-  Set.of(set_phrases.flat_map(((from, to)) => split_words("{from} {to}")))
+const phrase_words: Set<Text> = Set.of(all_rewordings().flat_map(phrase => phrase.from + phrase.to))
 
 pub fn spell_out(line: Str) -> List<Text> {
   words = drop_degrees(split_words(line))
@@ -188,8 +195,14 @@ fn find_degree(words: [Text]) -> Size? {
 
 // An unknown word such as "healthier" is taken for one, but not "water" or "after".
 fn is_comparison(word: Str) -> Bool {
-  word is "more" | "less" | "worse" | "better" | "lighter" | "lower"
+  is_listed_comparison(word)
     or (word.ends_with("er") and not is_root_word(word) and not is_non_verb(word))
+}
+
+// The rule for -er misses these. Three don't end in it, and the vocabulary has "better", "lighter"
+// and "lower" as words of their own, as it has "water".
+fn is_listed_comparison(word: Str) -> Bool {
+  word is "more" | "less" | "worse" | "better" | "lighter" | "lower"
 }
 
 // Makes "I will not hesitate to cut" "I will cut", and "do not forget to be" "be".
@@ -308,50 +321,6 @@ fn expand(quoted: Str) -> List<Text> {
     (_, "s") => [base, "'s"]  // What this is depends on the words that follow.
     else => [base]
   }
-}
-
-// What a word's spelling shows of its grammar, whether or not the word is a known one.
-pub type Form =
-  | base
-  | with_s  // a plural, or a verb as in "it cuts"
-  | past
-  | with_ing
-  | with_ly
-  | adverb       // This includes a time, as in "all night".
-  | preposition  // one that says nothing of where anything goes
-
-// These can't be verbs, though they may stand where one would.
-const non_verbs: Map<Text, Form> = Map.of_pairs(
-  words_in(:adverb, """
-    almost anyway course day ever evening likewise maybe morning night often overnight perhaps
-    time today truly week year
-    """)
-    + words_in(:preposition, """
-      about after against along among around as before behind beside besides during except once plus
-      since than
-      """)
-)
-
-fn words_in(form: Form, words: Str) -> List<(Text, Form)> {
-  words.words().map(word => ("{word}", form))
-}
-
-const irregular_pasts: Set<Text> = Set.of(
-  """
-    ate broke burnt drank gave grew hid lost shrank spent spilt stole swept threw took tore undid wore
-    """.words()
-    .map(word => "{word}")
-)
-
-pub fn is_non_verb(spelling: Str) -> Bool { non_verbs.has(spelling) }
-
-pub fn form_of(spelling: Str) -> Form {
-  if irregular_pasts.has(spelling) { return :past }
-  if non_verbs.get(spelling) is some(form) { return form }
-  if spelling.size > 5 and spelling.ends_with("ly") { return :with_ly }  // unlike "sully"
-  if spelling.size > 4 and spelling.ends_with("ing") { return :with_ing }
-  if spelling.size <= 3 or spelling.ends_with("ss") or spelling.ends_with("eed") { return :base }
-  if spelling.ends_with("s") { :with_s } else if spelling.ends_with("ed") { :past } else { :base }
 }
 
 fn auxiliary(stem: Str) -> Str {

@@ -1,6 +1,7 @@
 // The English that residents know, and what each word literally does. It's the same in every town.
+import ./forms { Form, form_of, is_non_verb }
 import ./images { Foreign, Owner, Quality }
-import ./spelling { Form, form_of, is_in_set_phrase, is_non_verb, spell_out }
+import ./spelling { is_used_by_spelling, spell_out }
 import ./topics { Idea }
 import ./trades { Action, Thing }
 
@@ -66,54 +67,63 @@ pub type Contents =
   | unknown
   | part  // It's unknown too, but to add, mend or share it does the same to the thing.
 
-// What a word does in a phrase such as "pour water into", apart from anything that it does alone.
+// A finer kind of word than `Word` gives, for the steps that have to tell "pour" from "share" or a
+// comma from "and". A spelling has one cue at most, and may have one though its word is :unknown.
 pub type Cue =
-  | moving     // These verbs carry something in whichever direction the preposition says.
+  // Verbs, by what they do with their object
+  | moving     // These carry something in whichever direction the preposition says.
   | putting    // These move something too, and "in" or "on" after them says where it ends up.
   | getting    // "Get" moves things too, and says that its subject receives one.
-  | expecting  // The subject of these verbs receives their object, and doesn't supply it.
+  | expecting  // The subject of these receives their object, and doesn't supply it.
   | taking
-  | stopping  // These verbs put a breach right, though they'd keep, grow or end a thing.
+  | stopping  // These put a breach right, though they'd keep, grow or end a thing.
   | piercing  // These make a breach, and don't remove it.
   | ending    // "Put an end to" is a verb, and has no object called an end.
-  | into
-  | within
-  | out_of
-  | water
-  | amount
-  | breach
-  | mess
   | wanting
   | supplying  // What follows "give me" or "promise me" is up to the listener.
   | staying
   | growing
   | watching
   | leaving
-  | somebody
+  // Auxiliaries, and the words that begin a wish
   | having
-  | them
-  | object_form
-  | we
-  | resident  // A resident's name or job is taken to be the listener's.
-  | comma
-  | dash
-  | apostrophe_s
   | bare_do
+  | bare_be
+  | singular_be
+  | plural_be
   | letting
   | would
   | hoping
   | wishing
+  // Directions
+  | into
+  | within
+  | out_of
+  // What a thing can hold
+  | water
+  | amount
+  | breach
+  | mess
+  // People and pronouns
+  | somebody
+  | them
+  | object_form  // "Me" and "us"
+  | we
+  | resident  // A resident's name or job is taken to be the listener's.
+  | there
+  // Punctuation
+  | comma
+  | dash
+  | apostrophe_s
+  // Conjunctions
   | but
   | then
   | meanwhile
   | sequence
   | until
   | condition
-  | there
-  | bare_be
-  | singular_be
-  | plural_be
-  | filler  // These words change nothing, and are never an object.
+  // Words that change nothing, and are never an object
+  | filler
 
 pub data Token {
   word: Word,
@@ -247,8 +257,8 @@ fn other_words() -> List<(Word, Str)> {
 }
 
 table cue_words(cue: Cue) -> Str {
-  :putting      => "add put pour wind wound throw threw thrown toss dump spill spilt scatter pile heap stack sprinkle"
   :moving       => "move shift transfer carry pump got scoop shovel ladle spoon"
+  :putting      => "add put pour wind wound throw threw thrown toss dump spill spilt scatter pile heap stack sprinkle"
   :getting      => "get"
   :expecting    => "expect receive deserve count rely depend"
   :taking       => "pull draw drew drawn dig dug gather harvest collect fetch extract subtract withdraw"
@@ -257,6 +267,21 @@ table cue_words(cue: Cue) -> Str {
     cut slash chop hack tear tore torn rip burn burnt smash break broke broken gnaw nibble wear eat
     """
   :ending       => "end stop"
+  :wanting      => "want need like demand"
+  :supplying    => "give gave offer sell sold tell told promise swear assure show make made quote"
+  :staying      => "stay remain"
+  :growing      => "grow grew grown"
+  :watching     => "watch"
+  :leaving      => "leave leaving"
+  :having       => "has have had"
+  :bare_do      => "do"
+  :bare_be      => "be"
+  :singular_be  => "is was"
+  :plural_be    => "are were"
+  :letting      => "let"
+  :would        => "would should"
+  :hoping       => "hope"
+  :wishing      => "wish"
   :into         => "to into onto"
   :within       => "in on inside within upon over"
   :out_of       => "from off out away"
@@ -267,38 +292,23 @@ table cue_words(cue: Cue) -> Str {
     """
   :breach       => "leak hole crack"
   :mess         => "mud dirt dust weed"
+  :somebody     => "somebody someone something anybody anyone who he she they"
+  :them         => "them"
+  :object_form  => "me us"
+  :we           => "we"
   :resident     => """
     hessa odo marl ines tobit wren ropemaker plumber baker lamplighter gardener beekeeper
     """
-  :wanting      => "want need like demand"
-  :supplying    => "give gave offer sell sold tell told promise swear assure show make made quote"
-  :object_form  => "me us"
-  :we           => "we"
-  :having       => "has have had"
-  :them         => "them"
-  :somebody     => "somebody someone something anybody anyone who he she they"
-  :growing      => "grow grew grown"
-  :watching     => "watch"
-  :leaving      => "leave leaving"
-  :staying      => "stay remain"
+  :there        => "there"
   :comma        => ","
   :dash         => "— –"
   :apostrophe_s => "'s"
-  :bare_do      => "do"
-  :letting      => "let"
-  :would        => "would should"
-  :hoping       => "hope"
-  :wishing      => "wish"
   :but          => "but"
   :then         => "then"
   :meanwhile    => "as whilst"
   :sequence     => "before after"
   :until        => "until"
   :condition    => "if"
-  :there        => "there"
-  :bare_be      => "be"
-  :singular_be  => "is was"
-  :plural_be    => "are were"
   :filler       => """
     so all both just right back up down now soon again also too very really only even still always
     first next here tonight tomorrow daily well fast hard simply gently slowly quickly quietly
@@ -347,7 +357,7 @@ const dictionary: Map<Text, Token> = build_dictionary()
 // Says whether anything is ever read from this spelling, which is one word in lower case.
 pub fn is_in_vocabulary(spelling: Str) -> Bool {
   look_up(spelling) != Token { word: :unknown }
-    or is_in_set_phrase(spelling)
+    or is_used_by_spelling(spelling)
     or is_non_verb(spelling)
 }
 
