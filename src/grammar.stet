@@ -71,35 +71,39 @@ fn Outline.new(clause: Clause, context: Context) -> Outline {
   words = clause.words[..]
   verb_at = find_main_verb(words)
   is_linked = clause.link != :pause
-  is_statement = words.has(:copula) or (words.has(:liking) and verb_at is none)
   Outline {
     words,
     verb_at,
     is_linked,
     is_negated: has_negation(words) or (clause.link == :either and context.is_negated),
-    is_wish: words.has(:intention) or (is_linked and context.is_wish and not is_statement),
+    is_wish: words.has(:intention)
+      or (is_linked and context.is_wish and not is_statement(words, verb_at)),
   }
+}
+
+fn is_statement(words: [Word], verb_at: Size?) -> Bool {
+  words.has(:copula) or (verb_at is none and words.has(:liking))
 }
 
 // Returns what happens to the subject and to any things listed with it, and keeps that for the next
 // clause.
 fn Context.read_subject(edit self, outline: Outline, subject: Mention) -> List<Image> {
   event = @event_for(outline, subject)
-  doings = [picture(subject.noun, event)] + picture_listed(outline.words, subject, event)
+  var found: List<Image> = [picture(subject.noun, event)]
+  found.append(picture_listed(outline.words, subject, event))
 
-  var found = List<Image>()
+  var next = Context { subject, event }
+  if is_doer(outline.words, subject, outline.verb_at) {
+    next.doings = Set.of(found).keys()
+    next.are_doings_wished = outline.is_wish
+  }
+
   shares_object = outline.is_linked and outline.verb_at == 0 and subject.contents is none
   if shares_object and @dangling_verb is some(action) {
-    found.push(picture(subject.noun, Event { ..event, action, is_negated: @is_negated }))
+    found.insert(0, picture(subject.noun, Event { ..event, action, is_negated: @is_negated }))
   }
 
-  found.extend(doings)
-  self = Context { subject, event }
-  if is_doer(outline.words, subject, outline.verb_at) {
-    @doings = Set.of(doings).keys()
-    @are_doings_wished = outline.is_wish
-  }
-
+  self = next
   found
 }
 

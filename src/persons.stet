@@ -204,7 +204,7 @@ fn is_verbless(tokens: [Token]) -> Bool {
 
     has_object =
       tokens.get(at + 1) is some(next) and (is_person_or_possessive(next) or next.word == :article)
-    if is_copula(token) or is_modal(token) { return false }
+    if token.word == :copula or is_modal(token) { return false }
     if (is_known_verb(token) or token.word == :desire) and has_object { return false }
 
     // "The deal sounds rough".

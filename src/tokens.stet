@@ -21,7 +21,7 @@ pub fn is_so(token: Token) -> Bool { token.word is :link(_) and token.cue == :fi
 pub fn is_to(token: Token) -> Bool { token.word == :intention and token.cue == :into }
 
 // Says whether this is a word such as "will", "may" or "hope". A bare "to" sets no mood.
-pub fn is_modal(token: Token) -> Bool { token.word == :intention and not is_to(token) }
+pub inline fn is_modal(token: Token) -> Bool { token.word == :intention and not is_to(token) }
 
 // This leaves out "so", which may begin a clause.
 pub fn is_adverb(token: Token) -> Bool {
