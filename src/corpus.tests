@@ -1,7 +1,8 @@
 // Reads the sentences in corpus.txt, as they are and reworded in ways that change no image.
-import ./fixtures { brief }
+import ./fixtures { brief, expect_images }
+import ./reader { find_images }
 import ./trades { Thing }
-import ./vocabulary { Word, effect_of, entries }
+import ./vocabulary { effect_of, entries }
 
 const corpus: [u8] = embed "corpus.txt"
 
@@ -17,10 +18,6 @@ fn cases() -> List<(Text, Text)> {
   }
 
   all
-}
-
-fn expect_alike(rewording: Str, sentence: Str) {
-  expect "{rewording} => {brief(rewording)}" == "{rewording} => {brief(sentence)}"
 }
 
 test "each sentence is read as recorded" {
@@ -39,7 +36,7 @@ test "capitals, punctuation and small talk change no reading" {
       "{sentence}. Thank you.",
       "{sentence}, my friend",
     ]
-    for line in rewordings { expect_alike(line, sentence) }
+    for line in rewordings { expect_images(line, find_images(sentence)) }
   }
 }
 
@@ -57,7 +54,7 @@ test "an opening whose no denies nothing changes no reading" {
     "Don't worry",
     "Do not worry",
   )
-  for (sentence, _) in cases() { expect_alike("{opening} {sentence}", sentence) }
+  for (sentence, _) in cases() { expect_images("{opening} {sentence}", find_images(sentence)) }
 }
 
 test "not to hesitate or forget to do something is to do it" {
@@ -79,7 +76,7 @@ test "not to hesitate or forget to do something is to do it" {
     + ["be rough", "take a little from my slack"]
   for deed in deeds {
     for verb in ["hesitate", "forget"] {
-      expect_alike("{denial} {verb} to {deed}", "{plain} {deed}")
+      expect_images("{denial} {verb} to {deed}", find_images("{plain} {deed}"))
     }
   }
 }
@@ -92,7 +89,7 @@ test "another name for a thing or a quality changes no reading" {
         line = sentence.words()
           .map(each_word => if each_word == name { synonym[..] } else { each_word })
           .join(" ")
-        expect_alike(line, sentence)
+        expect_images(line, find_images(sentence))
       }
     }
   }
@@ -127,18 +124,18 @@ test "a contraction is read as its long form, with or without its apostrophe" {
   lines = frames.split(',').map(frame => frame.replace("_", short))
     + cases().map(((sentence, _)) => sentence.lower_ascii()).filter(line => line.words().has(short))
   for line in lines {
-    expect_alike(line, line.replace(short, long))
-    expect_alike(line.replace(short, short.replace("'", "")), line)
+    expect_images(line, find_images(line.replace(short, long)))
+    expect_images(line.replace(short, short.replace("'", "")), find_images(line))
   }
 }
 
 test "a thing's 's is \"is\", unless something of the thing's follows" {
   name = each(Thing.all).name
   for rest in "big,too small,not long,gone,growing,been cut,rough,down".split(',') {
-    expect_alike("Your {name}'s {rest}", "Your {name} is {rest}")
+    expect_images("Your {name}'s {rest}", find_images("Your {name} is {rest}"))
   }
 
-  expect_alike("May your {name}'s big knot shrink", "May your {name} big knot shrink")
+  expect_images("May your {name}'s big knot shrink", find_images("May your {name} big knot shrink"))
 }
 
 test "saying how much before a comparison changes no reading, wherever that stands" {
@@ -152,7 +149,7 @@ test "saying how much before a comparison changes no reading, wherever that stan
       count += 1
       line =
         "{words[..at].join(" ")} _{comparisons[count % comparisons.size]} {words[at..].join(" ")}"
-      expect_alike(line.replace("_", "{degree} "), line.replace("_", ""))
+      expect_images(line.replace("_", "{degree} "), find_images(line.replace("_", "")))
     }
   }
 }
@@ -166,7 +163,7 @@ test "to spread is heard as to enlarge is, in place of any verb and in any form"
       if effect_of(word) is none { continue }
 
       line = "{words[..at].join(" ")} _ {words[at + 1..].join(" ")}"
-      expect_alike(line.replace("_", spread), line.replace("_", enlarge))
+      expect_images(line.replace("_", spread), find_images(line.replace("_", enlarge)))
     }
   }
 }

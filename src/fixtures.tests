@@ -1,13 +1,14 @@
 // Towns and checks that several tests share.
 import random
-import ./reader { find_images }
 import ./hearing { hear }
 import ./images { Image, Quality }
 import ./metaphors { Customs, Metaphor }
+import ./reader { find_images }
 import ./sayings { Saying }
 import ./topics { Topic }
 import ./town { Town }
-import ./trades { Trade }
+import ./trades { Action, Thing, Trade }
+import ./vocabulary { Word, entries }
 
 // Time is a rope, friendship is plumbing and money is bread, in which crumbs are the everyday
 // thing. Cold is honest.
@@ -101,4 +102,25 @@ fn brief_image(image: Image) -> Text {
   }
 
   parts.join(" ")
+}
+
+// These two put the line in what's compared, so that a failure shows which line it was.
+pub fn expect_images(line: Str, images: [Image]) {
+  expect (line, find_images(line)[..]) == (line, images)
+}
+
+pub fn expect_brief(line: Str, reading: Str) { expect (line, brief(line)[..]) == (line, reading) }
+
+// Returns all that the line says happens to any of these things.
+pub fn actions_in(line: Str, things: [Thing] = Thing.all) -> List<Action> {
+  find_images(line).filter_map(image => match image {
+    :figure(thing, event) if things.has(thing) => event.action
+    else => none
+  })
+}
+
+const all_spellings: List<(Text, Word)> = entries()
+
+pub fn spellings(word: Word) -> List<Text> {
+  all_spellings.filter(entry => entry.1 == word).map(entry => entry.0)
 }

@@ -1,5 +1,5 @@
 import ./clauses { split_clauses }
-import ./fixtures { brief }
+import ./fixtures { actions_in, brief, expect_brief, expect_images }
 import ./phrasing { possessive }
 import ./reader { find_images }
 import ./tokens { is_noun_or_water }
@@ -150,10 +150,6 @@ fn own_stuff(thing: Thing) -> List<Text> {
   names.words().list().flat_map(name => measures.map(measure => "{measure}{name}"))
 }
 
-fn expect_images(line: Str, images: [Image]) {
-  expect (line, find_images(line)[..]) == (line, images)
-}
-
 // Expects the phrase to do just this to the thing that follows it, for any owner, and negated too.
 fn expect_effect(phrase: Str, thing: Thing, action: Action?) {
   for owner in Owner.all {
@@ -224,7 +220,7 @@ test "whatever its own stuff leaves is what shrinks" {
   for stuff in own_stuff(thing) {
     for (frame, mood) in frames {
       line = "{frame.replace("STUFF", stuff)} your {thing.name}"
-      expect (line, brief(line)) == (line, "{mood}shrink yours {thing.name}")
+      expect_brief(line, "{mood}shrink yours {thing.name}")
     }
   }
 }
@@ -279,7 +275,7 @@ test "an amount is shared if I invite you to take it from mine, or ask to take i
         for preposition in ["from", "off", "out of", "away from"] {
           line = "{opening} take {amount} {preposition} {possessive(owner)} {thing.name}"
           action: Action = if owner == host and preposition == "from" { :share } else { :shrink }
-          expect actions_in(line) == (line, [action])
+          expect (line, actions_in(line)) == (line, [action])
         }
       }
     }
@@ -486,15 +482,6 @@ test "what's done to an unknown object never harms the thing where it is" (
   }
 }
 
-// Returns all that the line says happens to any thing.
-fn actions_in(line: Str) -> (Text, List<Action>) {
-  (
-    line,
-    find_images(line)
-      .filter_map(image => if image is :figure(_, event) { event.action } else { none }),
-  )
-}
-
 test "what a thing has in it is what's described, and what it or them stands for" {
   thing = each(Thing.all)
   for has in ["has", "has got", "is full of"] {
@@ -508,10 +495,10 @@ test "what a thing has in it is what's described, and what it or them stands for
     ] {
       sight = "Your {thing.name} {has} {object}"
       seen: List<Action> = if has == "is full of" and action is none { [:grow] } else { [] }
-      expect actions_in(sight) == (sight, seen)
+      expect (sight, actions_in(sight)) == (sight, seen)
       for verb in ["clear", "stop", "reduce", thing.verb(:end)] {
         line = "{sight}, I'll {verb} {pronoun}"
-        expect actions_in(line) == (line, if action is some(cure) { [cure] } else { seen })
+        expect (line, actions_in(line)) == (line, if action is some(cure) { [cure] } else { seen })
       }
     }
   }
@@ -547,7 +534,7 @@ test "them is never one thing, if something else could be meant" {
   thing = each(Thing.all)
   for action in [Action.shrink, :end] {
     line = "I love your {thing.name}. If gulls come I'll {thing.verb(action)} them"
-    expect actions_in(line) == (line, [])
+    expect (line, actions_in(line)) == (line, [])
   }
 }
 
@@ -560,7 +547,7 @@ test "what's done to stuff, or to a lack of it, never does away with the thing" 
     "No more water from your {thing.name}",
     "May your {thing.name} have no gulls",
   ]
-  expect lines.filter(line => actions_in(line).1.has(:end)) == []
+  expect lines.filter(line => actions_in(line).has(:end)) == []
 }
 
 test "putting a trouble right, in other words" {

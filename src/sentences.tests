@@ -1,22 +1,13 @@
 // Builds sentences from the images that they mean, so that the reading of English is tried on the
 // whole vocabulary, and on combinations that nobody picked.
-import ./reader { find_images }
+import ./fixtures { actions_in, expect_images, spellings }
 import ./images { Event, Image, Owner, Person, Quality, Stance }
 import ./phrasing { possessive }
+import ./reader { find_images }
 import ./trades { Action, Thing }
-import ./vocabulary { Word, entries }
+import ./vocabulary { entries }
 
 data Sentence { text: Text, images: List<Image> }
-
-fn expect_read(sentence: Sentence) {
-  expect (sentence.text, find_images(sentence.text)) == (sentence.text, sentence.images)
-}
-
-const all_spellings: List<(Text, Word)> = entries()
-
-fn spellings(word: Word) -> List<Text> {
-  all_spellings.filter(entry => entry.1 == word).map(entry => entry.0)
-}
 
 table Promise | frame: Str                                 | is_negated: Bool {
   bare        | "VERB THING"                               | false
@@ -96,7 +87,8 @@ test "every verb does its action, in every kind of promise" {
     thing = Thing.all[at % Thing.all.size]
     for promise in Promise.all {
       for owner in Owner.all {
-        expect_read(promise.worded(verb, thing.name, thing, action, owner))
+        said = promise.worded(verb, thing.name, thing, action, owner)
+        expect_images(said.text, said.images)
       }
     }
   }
@@ -108,7 +100,8 @@ test "every name of a thing is that thing, in every kind of promise" {
     for action in Action.all {
       for promise in Promise.all {
         for described in [name, "poor old {name}", "big broken {name}"] {
-          expect_read(promise.worded(thing.verb(action), described, thing, action, :yours))
+          said = promise.worded(thing.verb(action), described, thing, action, :yours)
+          expect_images(said.text, said.images)
         }
       }
     }
@@ -128,14 +121,14 @@ test "to deny a promise or a remark negates it" {
     for promise in [Promise.future, :forecast, :plan] {
       said = promise.worded(Thing.coil.verb(action), "coil", :coil, action, :yours)
       denied = Image.figure(:coil, Event { action, owner: :yours, is_negated: true })
-      expect_read(Sentence { text: "{denial} {said.text}", images: [denied] })
+      expect_images("{denial} {said.text}", [denied])
     }
   }
 
   for quality in Quality.all {
     for remark in [Remark.self_is, :my_offer, :that_is, :you_are, :your_offer] {
       text = "{denial} {remark.worded(quality.name, quality, false).text}"
-      expect_read(Sentence { ..remark.worded(quality.name, quality, true), text })
+      expect_images(text, remark.worded(quality.name, quality, true).images)
     }
   }
 }
@@ -164,7 +157,7 @@ test "what I won't tell you is negated, like what I won't say" {
     for promise in [Promise.future, :forecast, :plan] {
       said = promise.worded(Thing.coil.verb(action), "coil", :coil, action, :yours)
       denied = Image.figure(:coil, Event { action, owner: :yours, is_negated: true })
-      expect_read(Sentence { text: "{refusal} {said.text}", images: [denied] })
+      expect_images("{refusal} {said.text}", [denied])
     }
   }
 }
@@ -173,23 +166,17 @@ test "not to tell you is read just as not to say" {
   is_negated = each(false, true)
   for remark in Remark.all {
     text = remark.worded("rough", :rough, is_negated).text
-    expect_read(Sentence {
-      text: "I won't tell you {text}",
-      images: find_images("I won't say {text}"),
-    })
+    expect_images("I won't tell you {text}", find_images("I won't say {text}"))
   }
 }
 
 test "what's done instead of something denies it" {
   link = each("instead of", "rather than", "without")
   for action in Action.all {
-    expect_read(Sentence {
-      text: "I'll fill your barrel {link} {Thing.coil.verb(action)} your coil",
-      images: [
-        :figure(:barrel, Event { action: :grow, owner: :yours }),
-        :figure(:coil, Event { action, owner: :yours, is_negated: true }),
-      ],
-    })
+    expect_images("I'll fill your barrel {link} {Thing.coil.verb(action)} your coil", [
+      :figure(:barrel, Event { action: :grow, owner: :yours }),
+      :figure(:coil, Event { action, owner: :yours, is_negated: true }),
+    ])
   }
 }
 
@@ -198,13 +185,13 @@ test "what I'd rather do is promised, and what I'd rather do it than is negated"
   for chosen in Action.all {
     for declined in Action.all {
       for (object, thing) in [("it", Thing.barrel), ("your coil", Thing.coil)] {
-        expect_read(Sentence {
-          text: "{opening} {Thing.barrel.verb(chosen)} your barrel than {thing.verb(declined)} {object}",
-          images: [
+        expect_images(
+          "{opening} {Thing.barrel.verb(chosen)} your barrel than {thing.verb(declined)} {object}",
+          [
             :figure(:barrel, Event { action: chosen, owner: :yours }),
             :figure(thing, Event { action: declined, owner: :yours, is_negated: true }),
           ],
-        })
+        )
       }
     }
   }
@@ -227,7 +214,7 @@ test "an aside in the middle of a sentence changes none of its images" {
   for frame in frames {
     for marks in [", _,", " - _ -"] {
       text = frame.replace("~", marks.replace("_", aside))
-      expect_read(Sentence { text, images: find_images(frame.replace("~", "")) })
+      expect_images(text, find_images(frame.replace("~", "")))
     }
   }
 }
@@ -254,10 +241,9 @@ test "what somebody else has done is observed, and what I do or wish for isn't" 
   for thing in Thing.all {
     for (frame, is_observation) in frames {
       text = frame.replace("VERB", thing.verb(action)).replace("passs", "passes")
-      expect_read(Sentence {
-        text: text.replace("THING", "your {thing.name}"),
-        images: [:figure(thing, Event { action, owner: :yours, is_observation })],
-      })
+      expect_images(text.replace("THING", "your {thing.name}"), [
+        :figure(thing, Event { action, owner: :yours, is_observation }),
+      ])
     }
   }
 }
@@ -284,17 +270,15 @@ test "what I'm sorry to see is observed, and what I'd like to see or am sorry to
   thing = each(Thing.all)
   for (opening, is_observation) in openings {
     for (state, action) in states {
-      expect_read(Sentence {
-        text: "{opening} {state.replace("THING", "your {thing.name}")}",
-        images: [:figure(thing, Event { action, owner: :yours, is_observation })],
-      })
+      expect_images("{opening} {state.replace("THING", "your {thing.name}")}", [
+        :figure(thing, Event { action, owner: :yours, is_observation }),
+      ])
     }
   }
 
-  expect_read(Sentence {
-    text: "I'm sorry to cut your {thing.name}",
-    images: [:figure(thing, Event { action: :end, owner: :yours })],
-  })
+  expect_images("I'm sorry to cut your {thing.name}", [
+    :figure(thing, Event { action: :end, owner: :yours }),
+  ])
 }
 
 test "to grow or stay small or gone is to be so" {
@@ -307,10 +291,9 @@ test "to grow or stay small or gone is to be so" {
     for adjective in adjectives {
       for verb in ["be", "grow", "grow ever", "grow much", "stay", "remain"] {
         for negation in ["", "never "] {
-          expect_read(Sentence {
-            text: "May your {thing.name} {negation}{verb} {adjective}",
-            images: [:figure(thing, Event { action, owner: :yours, is_negated: negation != "" })],
-          })
+          expect_images("May your {thing.name} {negation}{verb} {adjective}", [
+            :figure(thing, Event { action, owner: :yours, is_negated: negation != "" }),
+          ])
         }
       }
     }
@@ -327,10 +310,10 @@ test "what's said of a list of things is said of each" (
     for joint in [" and your ", " and ", ", your ", " and your poor old "] {
       names = things.map(thing => thing.name).join(joint)
       event = Event { action, owner: :yours, is_negated: promise.is_negated }
-      expect_read(Sentence {
-        text: promise.worded(first.verb(action), names, first, action, :yours).text,
-        images: things.map(thing => Image.figure(thing, event)),
-      })
+      expect_images(
+        promise.worded(first.verb(action), names, first, action, :yours).text,
+        things.map(thing => Image.figure(thing, event)),
+      )
     }
   }
 }
@@ -339,10 +322,9 @@ test "a thing's owner may come after it" {
   thing = each(Thing.all)
   for owner in [Owner.mine, :yours, :ours] {
     for action in Action.all {
-      expect_read(Sentence {
-        text: "I'll {thing.verb(action)} that {thing.name} of {owner.name}",
-        images: [:figure(thing, Event { action, owner })],
-      })
+      expect_images("I'll {thing.verb(action)} that {thing.name} of {owner.name}", [
+        :figure(thing, Event { action, owner }),
+      ])
     }
   }
 }
@@ -351,10 +333,9 @@ test "to take a share of a thing shares it, whoever's it is" {
   thing = each(Thing.all)
   for portion in ["a share", "a small share", "a taste", "a sample", "a slice"] {
     for owner in Owner.all {
-      expect_read(Sentence {
-        text: "May I take {portion} of {possessive(owner)} {thing.name}?",
-        images: [:figure(thing, Event { action: :share, owner })],
-      })
+      expect_images("May I take {portion} of {possessive(owner)} {thing.name}?", [
+        :figure(thing, Event { action: :share, owner }),
+      ])
     }
   }
 }
@@ -367,7 +348,8 @@ test "to cut somebody an amount of a thing shares it, whatever the verb for cutt
     for (person, owner) in [("you", Owner.mine), ("me", Owner.yours)] {
       for promise in [Promise.bare, :future, :plea, :refusal] {
         serving = "{verb} {person} {amount} of"
-        expect_read(promise.worded(serving, thing.name, thing, :share, owner))
+        said = promise.worded(serving, thing.name, thing, :share, owner)
+        expect_images(said.text, said.images)
       }
     }
   }
@@ -428,7 +410,7 @@ test "a no that belongs to other words changes no promise and no remark" {
     remark.worded("up", :up, true),
   ])
   for sentence in promises + remarks {
-    expect_read(Sentence { ..sentence, text: reassurance.replace("_", sentence.text) })
+    expect_images(reassurance.replace("_", sentence.text), sentence.images)
   }
 }
 
@@ -436,7 +418,10 @@ test "every form of a quality is that quality, and is said of the right person" 
   quality = each(Quality.all)
   for spelling in spellings(:quality(quality)) {
     for remark in Remark.all {
-      for is_negated in [false, true] { expect_read(remark.worded(spelling, quality, is_negated)) }
+      for is_negated in [false, true] {
+        said = remark.worded(spelling, quality, is_negated)
+        expect_images(said.text, said.images)
+      }
     }
   }
 }
@@ -455,7 +440,7 @@ test "to vouch for a remark doesn't change who it's about" {
   for (frame, about) in frames {
     for quality in Quality.all {
       text = "{opening} {frame.replace("_", quality.name)}"
-      expect_read(Sentence { text, images: [:quality(quality, Stance { about })] })
+      expect_images(text, [:quality(quality, Stance { about })])
     }
   }
 }
@@ -539,23 +524,15 @@ test "a line of several sentences has the images of each, in order" (plans: List
     images.extend(sentence.images)
   }
 
-  expect_read(Sentence { text, images: images.keys() })
-  expect_read(Sentence { text: text.upper_ascii(), images: images.keys() })
+  expect_images(text, images.keys())
+  expect_images(text.upper_ascii(), images.keys())
 }
 
 // Every verb that the game knows, apart from "water" itself, and some that it doesn't.
 fn every_verb() -> List<Text> {
-  known = all_spellings.filter(entry => entry.1 is :verb(_) | :give | :grab | :helper(_) | :desire)
+  known = entries().filter(entry => entry.1 is :verb(_) | :give | :grab | :helper(_) | :desire)
   others: List<Text> = ["put", "get", "pull", "move", "count", "expect", "let", "slosh", "love"]
   known.map(entry => entry.0).filter(verb => verb != "water") + others
-}
-
-// Returns what the line does to the thing.
-fn actions_on(thing: Thing, line: Str) -> List<Action> {
-  find_images(line).filter_map(image => match image {
-    :figure(seen, event) if seen == thing => event.action
-    else => none
-  })
 }
 
 test "water that leaves a thing never makes it bigger" {
@@ -566,7 +543,7 @@ test "water that leaves a thing never makes it bigger" {
       for preposition in ["from", "off", "out of", "away from"] {
         for owner in ["your", "the"] {
           line = "I'll {verb} {water} {preposition} {owner} {thing.name}"
-          if actions_on(thing, line).has(:grow) { misread.push(line) }
+          if actions_in(line, [thing]).has(:grow) { misread.push(line) }
         }
       }
     }
@@ -582,7 +559,7 @@ test "water that goes into a thing never harms it" {
     for water in ["water", "the water", "some cold water", "a little water"] {
       for preposition in ["to", "into", "onto"] {
         line = "I'll {verb} {water} {preposition} your {thing.name}"
-        if actions_on(thing, line).any(action => action is :shrink | :end) { misread.push(line) }
+        if actions_in(line, [thing]).any(action => action is :shrink | :end) { misread.push(line) }
       }
     }
   }
@@ -596,7 +573,7 @@ test "no verb with an unknown object harms the thing where that is" {
   for verb in every_verb() {
     for preposition in ["in", "on", "to", "from", "off", "out of", "away from"] {
       line = "I'll {verb} {object} {preposition} your cistern"
-      if actions_on(:cistern, line).any(action => action is :shrink | :end) { misread.push(line) }
+      if actions_in(line, [:cistern]).any(action => action is :shrink | :end) { misread.push(line) }
     }
   }
 
@@ -619,7 +596,7 @@ test "more words that describe a deal don't change whose honesty it is" {
   for quality in Quality.all.filter(quality => quality is not (:down | :up)) {
     for list in lists.split('|') {
       text = frame.replace("_", list).replace("_", quality.name)
-      expect_read(Sentence { text, images: find_images(frame.replace("_", quality.name)) })
+      expect_images(text, find_images(frame.replace("_", quality.name)))
     }
   }
 }
@@ -629,13 +606,13 @@ test "to do away with a thing by half is to halve it, in every kind of promise" 
   for at, verb in spellings(:verb(:end)) {
     thing = Thing.all[at % Thing.all.size]
     for promise in Promise.all {
-      expect_read(
-        if promise.frame.contains("VERB THING") {
-          promise.worded(verb, "{thing.name} {measure}", thing, :shrink, :yours)
-        } else {
-          promise.worded("be {verb} {measure}", thing.name, thing, :shrink, :yours)
-        }
-      )
+      said = if promise.frame.contains("VERB THING") {
+        promise.worded(verb, "{thing.name} {measure}", thing, :shrink, :yours)
+      } else {
+        promise.worded("be {verb} {measure}", thing.name, thing, :shrink, :yours)
+      }
+
+      expect_images(said.text, said.images)
     }
   }
 }
@@ -655,10 +632,10 @@ test "how high we are is heard as how high we will be, and how high I am isn't" 
   (quality, is_negated) = (each(Quality.down, :up), each(false, true))
   for spelling in spellings(:quality(quality)) {
     for (frame, about) in frames {
-      expect_read(Sentence {
-        text: frame.replace("~", if is_negated { "not " } else { "" }).replace("_", spelling),
-        images: [:quality(quality, Stance { is_negated, about })],
-      })
+      expect_images(
+        frame.replace("~", if is_negated { "not " } else { "" }).replace("_", spelling),
+        [:quality(quality, Stance { is_negated, about })],
+      )
     }
   }
 }
@@ -680,10 +657,10 @@ test "a comparison says what happens to a thing, however much of it I say there 
   for thing in Thing.all {
     for comparison in comparisons.words() {
       for (frame, is_negated, is_observation) in frames {
-        expect_read(Sentence {
-          text: frame.replace("THING", "your {thing.name}").replace("_", "{degree} {comparison}"),
-          images: [:figure(thing, Event { action, owner: :yours, is_negated, is_observation })],
-        })
+        expect_images(
+          frame.replace("THING", "your {thing.name}").replace("_", "{degree} {comparison}"),
+          [:figure(thing, Event { action, owner: :yours, is_negated, is_observation })],
+        )
       }
     }
   }
@@ -693,10 +670,9 @@ test "to want a little more honesty of the listener is no oath" {
   want = each("I want", "I'd like", "I need", "We demand")
   for quality in Quality.all.filter(quality => quality is not (:down | :up)) {
     for deal in ["a little _er deal", "a bit more _ talk", "a little kinder and _er offer"] {
-      expect_read(Sentence {
-        text: "{want} {deal.replace("_", quality.name)}",
-        images: [:quality(quality, Stance { about: :listener })],
-      })
+      expect_images("{want} {deal.replace("_", quality.name)}", [
+        :quality(quality, Stance { about: :listener }),
+      ])
     }
   }
 }

@@ -1,17 +1,11 @@
-import ./fixtures { brief }
+import ./fixtures { brief, expect_brief, spellings }
 import ./trades { Action, Thing }
-import ./vocabulary { entries, inflect }
-
-fn verbs_for(action: Action) -> List<Text> {
-  entries().filter(entry => entry.1 == :verb(action)).map(entry => entry.0)
-}
-
-fn expect_brief(line: Str, images: Str) { expect "{line} => {brief(line)}" == "{line} => {images}" }
+import ./vocabulary { inflect }
 
 test "what I'll watch or make things do is what happens to them, whatever the verb" {
   action = each(Action.all)
   seen = if action == :share { "" } else { "sees " }  // To share is never only observed.
-  for at, verb in verbs_for(action) {
+  for at, verb in spellings(:verb(action)) {
     name = Thing.all[at % Thing.all.size].name
     expect_brief("I'll watch your {name} {verb}", "{action} yours {name}")
     expect_brief("Watch your poor {name} slowly {verb}", "{action} yours {name}")
@@ -58,7 +52,7 @@ test "each thing keeps its own verb when as joins them, just as with while" (
 
 test "every verb that's wished on a thing is heard, however many follow" {
   (first, second) = (each(Action.all), each(Action.grow, :shrink, :mend, :end))
-  for at, verb in verbs_for(second) {
+  for at, verb in spellings(:verb(second)) {
     thing = Thing.all[at % Thing.all.size]
     images = Set.of([first, second, Action.end]).keys().map(action => "{action} yours {thing.name}")
     for opening in ["May your _", "Your _ will", "I'll watch your _", "I want your _ to"] {
@@ -81,7 +75,7 @@ const plans: List<(Text, Text)> = [
 
 test "what it does to another thing is only observed, after before or after" {
   ((plan, images), action) = (each(plans), each(Action.all))
-  for at, verb in verbs_for(action) {
+  for at, verb in spellings(:verb(action)) {
     name = Thing.all.filter(thing => thing != :vine)[at % (Thing.all.size - 1)].name
     link = if at % 2 == 0 { "before" } else { "after" }
     for deed in ["{inflect(verb, :s)} your _", "can {verb} your _", "makes your _ {verb}"] {
@@ -95,7 +89,7 @@ test "what it does to another thing is only observed, after before or after" {
 
 test "what's done to it is only observed after before, unless I do it" {
   action = each(Action.all)
-  for verb in verbs_for(action) {
+  for verb in spellings(:verb(action)) {
     plan = "I'll poison your vine before"
     expect_brief("{plan} frost {inflect(verb, :s)} it", "yours vine, sees {action} yours vine")
     expect_brief("{plan} the frost {inflect(verb, :s)} it", "yours vine")
@@ -105,7 +99,7 @@ test "what's done to it is only observed after before, unless I do it" {
 
 test "before it does something to no other thing, nothing more is said to happen" {
   ((plan, images), action) = (each(plans), each(Action.all))
-  for verb in verbs_for(action) {
+  for verb in spellings(:verb(action)) {
     for deed in [inflect(verb, :s), "can {verb}", "is {inflect(verb, :ed)}", "gets any bigger"] {
       expect_brief("{plan} before it {deed}", images)
     }
