@@ -1,4 +1,6 @@
 // One visit to Underside. It takes the player's lines and returns paragraphs, and uses no ports.
+part asking, teaching
+
 import random
 import ./coinage { Gist, Phrasebook, gist_of }
 import ./commands { read_command }
@@ -315,28 +317,6 @@ fn is_relevant(scene: Scene, need: Need) -> Bool {
     :idea(_, _, idea) => need.topic() == idea.topic
     :sense(:safe | :dangerous) => need == :safety
     :sense(:honest | :deceitful) => need == :sincerity
-  }
-}
-
-fn Game.ask(edit self, question: Str) -> List<Text> {
-  subjects = questions.find_subjects(@lessons.translate(question).text)
-  if subjects.is_empty() { return questions.answer(@town, @listener, none) }
-
-  for subject in subjects {
-    if subject is :noun(:thing(thing)) { @notebook.note_answer(thing) }
-  }
-
-  subjects.flat_map(subject => questions.answer(@town, @listener, subject))
-}
-
-fn Game.teach(edit self, lesson: Lesson) -> Text {
-  name = @listener.called
-  match @lessons.teach(lesson, @town) {
-    :taught(action) => "You mime it, and {name} passes it on: "
-      + "\"{lesson.word}\" is \"{lesson.verb}\" ({literal_effect(action)})."
-    :word_in_use => "{name} already has a use for \"{lesson.word}\"."
-    :unknown_verb =>
-      "{name} doesn't know \"{lesson.verb}\" as a verb. (Type `words` for some verbs.)"
   }
 }
 
