@@ -1,8 +1,9 @@
 // Towns and checks that several tests share.
 import random
 import ./hearing { hear }
-import ./images { Image, Quality }
+import ./images { Event, Image, Owner, Quality }
 import ./metaphors { Customs, Metaphor }
+import ./phrasing { possessive }
 import ./reader { find_images }
 import ./sayings { Saying }
 import ./topics { Topic }
@@ -123,4 +124,23 @@ const all_spellings: List<(Text, Word)> = entries()
 
 pub fn spellings(word: Word) -> List<Text> {
   all_spellings.filter(entry => entry.1 == word).map(entry => entry.0)
+}
+
+// Expects the phrase to do just this to the thing that follows it, for any owner, and negated too.
+pub fn expect_effect(phrase: Str, thing: Thing, action: Action?) {
+  for owner in Owner.all {
+    for is_negated in [false, true] {
+      line =
+        "{if is_negated { "I won't" } else { "I'll" }} {phrase} {possessive(owner)} {thing.name}"
+      image = Image.figure(thing, Event { action, owner, is_negated })
+      expect_images(line, [image])
+    }
+  }
+}
+
+// Every verb that the game knows, apart from "water" itself, and some that it doesn't.
+pub fn every_verb() -> List<Text> {
+  known = entries().filter(entry => entry.1 is :verb(_) | :give | :grab | :helper(_) | :desire)
+  others: List<Text> = ["put", "get", "pull", "move", "count", "expect", "let", "slosh", "love"]
+  known.map(entry => entry.0).filter(verb => verb != "water") + others
 }

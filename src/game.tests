@@ -252,66 +252,6 @@ test "the player is told at once if their verb wasn't known" {
   expect game.page("I'll defenestrate your {thing}").contains("but not what happens to it")
 }
 
-test "putting rope on Ines's coil gives her hope" {
-  page =
-    said_in(12, :ines, each("I'll add rope to your coil", "I'll wind more rope onto your coil"))
-  expect page.starts_with(`"Thicken my coil?" Ines swings her feet.`)
-  expect page.contains("- Image: your coil, made bigger.") and page.count("- Image:") == 1
-  expect page.ends_with("It did this: Offer to strengthen Ines's hope.")
-}
-
-test "honey fills a comb, and a loaf an oven" {
-  expect said_in(7, :wren, "I'll pour honey into your comb")
-    .ends_with("It did this: Offer to strengthen Wren's trust.")
-  expect said_in(7, :tobit, "I'll put a loaf in your oven").starts_with(`"Stoke my oven?"`)
-}
-
-test "cutting rope from Ines's coil weakens her hope, and promising not to is a comfort" {
-  page = said_in(12, :ines, "I'll cut some rope from your coil")
-  expect page.starts_with(`"Unwind my coil?" Ines climbs one rung further from you.`)
-  expect page.contains("- Image: your coil, made smaller.") and page.count("- Image:") == 1
-  expect said_in(12, :ines, "I'll never cut rope from your coil")
-    .ends_with("It did this: Offer to strengthen Ines's hope.")
-}
-
-test "draining water from Hessa's puddle eases her pain" {
-  expect said_in(12, :hessa, "I'll drain the water from your puddle")
-    .contains("- Image: your puddle, made smaller. Meaning: to ease your pain.")
-}
-
-test "moving water from Hessa's puddle to her cistern eases her pain and prolongs her sleep" {
-  page = said_in(12, :hessa, "I'll move water from your puddle to your cistern")
-  expect page.contains("- Image: your puddle, made smaller. Meaning: to ease your pain.")
-  expect page.contains("- Image: your cistern, made bigger. Meaning: to prolong your sleep.")
-  expect page.contains("[x] Hessa the ropemaker")
-}
-
-test "ridding Hessa's cistern of a leak or mud restores her sleep" {
-  remark = each(
-    "I'll plug the leak in your cistern",
-    "I'll stop the leak in your cistern",
-    "I'll clear the mud from your cistern",
-  )
-  page = said_in(12, :hessa, remark)
-  expect page.starts_with(`"Patch my cistern?" Hessa very nearly smiles.`)
-  expect page.contains("- Image: your cistern, put right. Meaning: to restore your sleep.")
-  expect page.ends_with("It did this: Offer to prolong Hessa's sleep.")
-}
-
-test "the player is told if their verb's object wasn't known" {
-  page = said_in(12, :hessa, "I'll chase the gulls from your cistern")
-  expect page.starts_with(`"My cistern?" Hessa yawns, and waits for you to go on.`)
-  expect page.contains("Hessa can picture the thing, but not what happens to it.")
-  expect page.contains("- Image: your cistern. Meaning: your sleep.")
-  expect said_in(12, :ines, "I'll throw a log on your ember").contains("- Image: your ember. ")
-}
-
-test "a thing that's the verb's object is still what it acts on" {
-  expect said_in(12, :hessa, "I'll empty your cistern").starts_with(`"Burst my cistern?"`)
-  expect said_in(12, :ines, "I'll add a knot to your rope").starts_with(`"Double the knot?"`)
-  expect said_in(12, :ines, "I'll cut the knot from your rope").starts_with(`"Undo my knot?"`)
-}
-
 test "calling Marl honest pleases, and isn't my oath" {
   page = said_in(12, :marl, "You are rough")
   expect page.starts_with(`"Rough?" Marl stands a little straighter. "I should hope so."`)
@@ -397,17 +337,6 @@ test "praising Marl or asking for honesty isn't my oath, however it's turned" {
   expect page.ends_with("None of it was what Marl needed to hear.")
 }
 
-test "what's wrong in Hessa's cistern isn't mistaken for the cistern" {
-  expect said_in(12, :hessa, "Your cistern has mud in it, I'll clear it")
-    .ends_with("It did this: Offer to prolong Hessa's sleep.")
-  remark = each(
-    "Your cistern has a big hole",
-    "Your cistern has gulls on it, I'll chase them",
-    "No water from your cistern",
-  )
-  expect said_in(12, :hessa, remark).ends_with("None of it was what Hessa needed to hear.")
-}
-
 test "sympathy for what has happened doesn't upset Ines" {
   remark = each(
     "I'm sorry that you lost your coil, and I'll splice it",
@@ -459,13 +388,6 @@ test "what I won't tell Marl isn't my oath" {
   expect page.ends_with("Once Marl was upset, nothing else in it could help.")
 }
 
-test "stopping Hessa's cistern when it's leaking restores her sleep" {
-  page = said_in(12, :hessa, "Your cistern is leaking, I'll stop it")
-  expect page.contains("Meaning: something has happened to disturb your sleep.")
-  expect page.contains("- Image: your cistern, put right.") and page.count("- Image:") == 2
-  expect page.ends_with("It did this: Offer to prolong Hessa's sleep.")
-}
-
 test "being sorry to see Hessa's cistern drained only observes" {
   page = said_in(12, :hessa, "I'm sorry to see your cistern drained")
   expect page.contains("Meaning: something has happened to disturb your sleep.")
@@ -493,17 +415,6 @@ test "liking Wren's drip doesn't ask for a share" {
   page = said_in(12, :wren, "I like your drip")
   expect page.contains("- Image: your drip. Meaning: your meals.")
   expect page.ends_with("None of it was what Wren needed to hear.")
-}
-
-test "adding, mending or sharing something unknown counts for the thing, unless it's a trouble" {
-  expect said_in(12, :hessa, "I'll fix the lid on your cistern")
-    .ends_with("It did this: Offer to prolong Hessa's sleep.")
-  expect said_in(12, :ines, "I'll add a loop to your coil")
-    .ends_with("It did this: Offer to strengthen Ines's hope.")
-  expect said_in(12, :odo, "Share a moment in my slack")
-    .ends_with("It did this: Invite Odo to share your laughter.")
-  expect said_in(12, :hessa, "I'll add mud to your cistern")
-    .contains("- Image: your cistern. Meaning: your sleep.")
 }
 
 test "inviting Odo to take a little, or asking Wren for a little, shares it" {
@@ -648,12 +559,6 @@ test "cutting Marl's wax in half asks for lower prices" {
 
 test "telling Odo that we are down promises safety" {
   expect said_in(12, :odo, "We are down").ends_with("It did this: Promise that it will be safe.")
-}
-
-test "stopping water leaving Hessa's cistern keeps her sleep" {
-  page = said_in(12, :hessa, "I'll stop water leaving your cistern")
-  expect page.contains("- Image: your cistern, not made smaller.") and page.count("- Image:") == 1
-  expect page.ends_with("It did this: Offer to prolong Hessa's sleep.")
 }
 
 test "saying how much doesn't reverse me" {

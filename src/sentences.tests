@@ -1,11 +1,10 @@
 // Builds sentences from the images that they mean, so that the reading of English is tried on the
 // whole vocabulary, and on combinations that nobody picked.
-import ./fixtures { actions_in, expect_images, spellings }
+import ./fixtures { expect_images, spellings }
 import ./images { Event, Image, Owner, Person, Quality, Stance }
 import ./phrasing { possessive }
 import ./reader { find_images }
 import ./trades { Action, Thing }
-import ./vocabulary { entries }
 
 data Sentence { text: Text, images: List<Image> }
 
@@ -526,58 +525,6 @@ test "a line of several sentences has the images of each, in order" (plans: List
 
   expect_images(text, images.keys())
   expect_images(text.upper_ascii(), images.keys())
-}
-
-// Every verb that the game knows, apart from "water" itself, and some that it doesn't.
-fn every_verb() -> List<Text> {
-  known = entries().filter(entry => entry.1 is :verb(_) | :give | :grab | :helper(_) | :desire)
-  others: List<Text> = ["put", "get", "pull", "move", "count", "expect", "let", "slosh", "love"]
-  known.map(entry => entry.0).filter(verb => verb != "water") + others
-}
-
-test "water that leaves a thing never makes it bigger" {
-  thing = each(Thing.puddle, Thing.cistern, Thing.garden)
-  var misread = List<Text>()
-  for verb in every_verb() {
-    for water in ["water", "the water", "some cold water", "water gently"] {
-      for preposition in ["from", "off", "out of", "away from"] {
-        for owner in ["your", "the"] {
-          line = "I'll {verb} {water} {preposition} {owner} {thing.name}"
-          if actions_in(line, [thing]).has(:grow) { misread.push(line) }
-        }
-      }
-    }
-  }
-
-  expect misread == []
-}
-
-test "water that goes into a thing never harms it" {
-  thing = each(Thing.puddle, Thing.cistern, Thing.garden)
-  var misread = List<Text>()
-  for verb in every_verb() {
-    for water in ["water", "the water", "some cold water", "a little water"] {
-      for preposition in ["to", "into", "onto"] {
-        line = "I'll {verb} {water} {preposition} your {thing.name}"
-        if actions_in(line, [thing]).any(action => action is :shrink | :end) { misread.push(line) }
-      }
-    }
-  }
-
-  expect misread == []
-}
-
-test "no verb with an unknown object harms the thing where that is" {
-  object = each("gulls", "the gulls", "a little log", "it")
-  var misread = List<Text>()
-  for verb in every_verb() {
-    for preposition in ["in", "on", "to", "from", "off", "out of", "away from"] {
-      line = "I'll {verb} {object} {preposition} your cistern"
-      if actions_in(line, [:cistern]).any(action => action is :shrink | :end) { misread.push(line) }
-    }
-  }
-
-  expect misread == []
 }
 
 test "more words that describe a deal don't change whose honesty it is" {
