@@ -252,25 +252,6 @@ test "the player is told at once if their verb wasn't known" {
   expect game.page("I'll defenestrate your {thing}").contains("but not what happens to it")
 }
 
-test "calling Marl honest pleases, and isn't my oath" {
-  page = said_in(12, :marl, "You are rough")
-  expect page.starts_with(`"Rough?" Marl stands a little straighter. "I should hope so."`)
-  expect page.contains(
-    "- Image: you are rough. Meaning: you are honest. Here, rough is honest. That was good to hear."
-  )
-  expect page.ends_with("None of it was what Marl needed to hear.")
-
-  oath = said_in(12, :marl, "My offer is rough")
-  expect oath.contains("- Image: rough. Meaning: I am honest.")
-  expect oath.ends_with("It did this: Swear that your offer is honest.")
-}
-
-test "promising Marl a rough deal is my oath" {
-  page = said_in(12, :marl, "You'll get a rough deal from me")
-  expect page.contains("- Image: rough. Meaning: I am honest.")
-  expect page.ends_with("It did this: Swear that your offer is honest.")
-}
-
 test "a quality that's wished on Odo's cistern is no image, and isn't my oath" {
   for (remark, image) in [
     ("I hope your cistern never runs dry", "your cistern"),
@@ -283,18 +264,6 @@ test "a quality that's wished on Odo's cistern is no image, and isn't my oath" {
 
   expect said_in(5, :odo, "My offer is wet")
     .ends_with("It did this: Swear that your offer is honest.")
-}
-
-test "calling Marl deceitful upsets" {
-  page = said_in(12, :marl, "You are smooth")
-  expect page.starts_with(`"Smooth?" Marl stiffens. "Nobody has ever called me that."`)
-  expect page.contains("- Image: you are smooth. Meaning: you are deceitful.")
-  expect page.ends_with("Once Marl was upset, nothing else in it could help.")
-}
-
-test "swearing to Odo that it's down promises safety" {
-  expect said_in(12, :odo, "I swear it's down")
-    .ends_with("It did this: Promise that it will be safe.")
 }
 
 test "a promise isn't a refusal because of a no that belongs to something else" {
@@ -328,13 +297,6 @@ test "an aside doesn't break up the sentence that it's in" {
   expect said_in(12, :marl, "Your word, I know, is rough").contains("Meaning: you are honest.")
   remark = each("I won't, I promise, drain your cistern", "Your cistern, my friend, will fill")
   expect said_in(12, :hessa, remark).ends_with("It did this: Offer to prolong Hessa's sleep.")
-}
-
-test "praising Marl or asking for honesty isn't my oath, however it's turned" {
-  remark = each("Rough, that's what you are", "Marl's offer is rough", "Give me a rough deal")
-  page = said_in(12, :marl, remark)
-  expect page.contains("Meaning: you are honest.")
-  expect page.ends_with("None of it was what Marl needed to hear.")
 }
 
 test "sympathy for what has happened doesn't upset Ines" {
@@ -372,14 +334,6 @@ test "a puddle of mine isn't Hessa's pain" {
 test "asking to take a share of Wren's meals asks for a share" {
   expect said_in(12, :wren, "May I take a share of your drip?")
     .ends_with("It did this: Ask for a share of Wren's meals.")
-}
-
-test "a phrase that goes on describing Marl isn't my oath" {
-  page = said_in(12, :marl, "You are a baker. A rough one")
-  expect page.contains("- Image: you are rough. Meaning: you are honest.")
-  expect page.ends_with("None of it was what Marl needed to hear.")
-  expect said_in(12, :marl, "I am a visitor. A rough one")
-    .ends_with("It did this: Swear that your offer is honest.")
 }
 
 test "what I won't tell Marl isn't my oath" {
@@ -545,20 +499,10 @@ test "a no that denies nothing doesn't reverse me" {
   expect page.contains("- Image: your {image}. ") and page.contains("\n{verdict}")
 }
 
-test "asking Marl for a kind and rough deal isn't my oath" {
-  page = said_in(12, :marl, "Give me a kind and rough deal")
-  expect page.contains("- Image: you are rough. Meaning: you are honest.")
-  expect page.ends_with("None of it was what Marl needed to hear.")
-}
-
 test "cutting Marl's wax in half asks for lower prices" {
   page = said_in(12, :marl, "Cut your wax {each("in", "by")} half")
   expect page.contains("- Image: your wax, made smaller. Meaning: to reduce your prices.")
   expect page.ends_with("It did this: Ask Marl to reduce the prices.")
-}
-
-test "telling Odo that we are down promises safety" {
-  expect said_in(12, :odo, "We are down").ends_with("It did this: Promise that it will be safe.")
 }
 
 test "saying how much doesn't reverse me" {

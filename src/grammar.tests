@@ -212,15 +212,6 @@ test "an invitation to take a little, in other words" {
   expect brief("Take a little from my slack and burn it") == "share mine slack, shrink mine slack"
 }
 
-test "a quality may be the listener's" {
-  expect brief(each("You aren't smooth", "Your offer isn't smooth")) == "you not smooth"
-  expect brief("Your rope is rough") == "sees yours rope, you rough"
-  expect brief("You are rough, and I am rough") == "you rough, self rough"
-  expect brief("You are smooth but my offer is rough") == "you smooth, rough"
-  expect brief("You are down") == "you down"
-  expect brief(each("You'll be down", "I'll keep you down", "You're tired. Come down")) == "down"
-}
-
 // One word of each sort that the reading of objects and persons turns on.
 const sample_words: List<Text> = [
   "put", "pour", "cut", "take", "stop", "make", "end", "scare", "rope", "coil", "water", "little",

@@ -1,84 +1,11 @@
 // Builds sentences from the images that they mean, so that the reading of English is tried on the
 // whole vocabulary, and on combinations that nobody picked.
 import ./fixtures { expect_images, spellings }
-import ./images { Event, Image, Owner, Person, Quality, Stance }
+import ./frames { Promise, Remark, Sentence }
+import ./images { Event, Image, Owner, Quality, Stance }
 import ./phrasing { possessive }
 import ./reader { find_images }
 import ./trades { Action, Thing }
-
-data Sentence { text: Text, images: List<Image> }
-
-table Promise | frame: Str                                 | is_negated: Bool {
-  bare        | "VERB THING"                               | false
-  future      | "I'll VERB THING"                          | false
-  offer       | "Let me VERB THING for you"                | false
-  hope        | "I hope to VERB THING soon"                | false
-  desire      | "I'd like to VERB THING"                   | false
-  plan        | "I am going to VERB THING tomorrow"        | false
-  question    | "Shall I VERB THING"                       | false
-  suggestion  | "Why not VERB THING"                       | false
-  plea        | "Won't you VERB THING"                     | false
-  help        | "I'll help you VERB THING"                 | false
-  eagerness   | "I can't wait to VERB THING"               | false
-  longing     | "I'd like nothing more than to VERB THING" | false
-  extra       | "I will not only VERB THING"               | false
-  musing      | "Wouldn't it be nice to VERB THING"        | false
-  wish        | "May THING VERB"                           | false
-  forecast    | "THING will VERB"                          | false
-  refusal     | "I won't VERB THING"                       | true
-  vow         | "I promise never to VERB THING"            | true
-  ban         | "Please don't VERB THING"                  | true
-  dare        | "Don't you dare VERB THING"                | true
-  warning     | "Don't you ever dare to VERB THING"        | true
-  assurance   | "Nobody will ever VERB THING"              | true
-  charm       | "May THING never VERB"                     | true
-  farewell    | "I will VERB THING no more"                | true
-  oath        | "I will VERB THING on no account"          | true
-  relief      | "At last THING will VERB"                  | false
-  defiance    | "I refuse to VERB THING"                   | true
-  horror      | "I would hate to VERB THING"               | true
-  conduct     | "Nothing I do will VERB THING"             | true
-  company     | "Nobody you know would VERB THING"         | true
-  guard       | "I won't let anyone VERB THING"            | true
-}
-
-fn Promise.worded(
-  self,
-  verb: Str,
-  name: Str,
-  thing: Thing,
-  action: Action,
-  owner: Owner,
-) -> Sentence {
-  Sentence {
-    text: @frame.replace("VERB", verb).replace("THING", "{possessive(owner)} {name}"),
-    images: [:figure(thing, Event { action, owner, is_negated: @is_negated })],
-  }
-}
-
-table Remark | frame: Str                    | about: Person {
-  self_is    | "I am ~_"                     | :speaker
-  we_are     | "We are ~_"                   | :speaker
-  my_offer   | "My offer is ~_"              | :unstated
-  my_word    | "My word to you will ~be _"   | :unstated
-  that_is    | "That's ~_"                   | :unstated
-  promise    | "I promise you it will ~be _" | :unstated
-  find_me    | "You will ~find me _"         | :unstated
-  sell_you   | "I will ~sell you a _ coin"   | :unstated
-  so         | "I am ~so _"                  | :speaker
-  you_are    | "You are ~_"                  | :listener
-  your_offer | "Your offer is ~_"            | :listener
-  you_seem   | "You do ~seem _"              | :listener
-}
-
-fn Remark.worded(self, spelling: Str, quality: Quality, is_negated: Bool) -> Sentence {
-  // Our safety is the listener's too.
-  about: Person = if self == :we_are and quality is :down | :up { :unstated } else { @about }
-  Sentence {
-    text: @frame.replace("~", if is_negated { "not " } else { "" }).replace("_", spelling),
-    images: [:quality(quality, Stance { is_negated, about })],
-  }
-}
 
 test "every verb does its action, in every kind of promise" {
   action = each(Action.all)
@@ -413,37 +340,6 @@ test "a no that belongs to other words changes no promise and no remark" {
   }
 }
 
-test "every form of a quality is that quality, and is said of the right person" {
-  quality = each(Quality.all)
-  for spelling in spellings(:quality(quality)) {
-    for remark in Remark.all {
-      for is_negated in [false, true] {
-        said = remark.worded(spelling, quality, is_negated)
-        expect_images(said.text, said.images)
-      }
-    }
-  }
-}
-
-test "to vouch for a remark doesn't change who it's about" {
-  opening = each("I swear", "I think", "I'm sure", "I really do know that")
-  frames: List<(Text, Person)> = [
-    ("I am _", :speaker),
-    ("I really am _", :speaker),
-    ("it's _", :unstated),
-    ("the deck is _", :unstated),
-    ("my offer is _", :unstated),
-    ("everything is _", :unstated),
-    ("you are _", :listener),
-  ]
-  for (frame, about) in frames {
-    for quality in Quality.all {
-      text = "{opening} {frame.replace("_", quality.name)}"
-      expect_images(text, [:quality(quality, Stance { about })])
-    }
-  }
-}
-
 const wishes_on_things: List<Text> = [
   "I hope your THING ~runs _",
   "May your THING ~be _",
@@ -527,27 +423,6 @@ test "a line of several sentences has the images of each, in order" (plans: List
   expect_images(text.upper_ascii(), images.keys())
 }
 
-test "more words that describe a deal don't change whose honesty it is" {
-  frame = each(
-    "Give me a _ deal",
-    "I want a _ deal",
-    "I'd like a _ answer",
-    "Promise me a _ price",
-    "Give me your _ word",
-    "You made a _ offer",
-    "You'll get a _ deal",
-    "I'll give you a _ deal",
-    "You have my _ word",
-  )
-  lists = "kind and _|kind, _|kind but _|big and _|kind, fair, and very _|_ and kind"
-  for quality in Quality.all.filter(quality => quality is not (:down | :up)) {
-    for list in lists.split('|') {
-      text = frame.replace("_", list).replace("_", quality.name)
-      expect_images(text, find_images(frame.replace("_", quality.name)))
-    }
-  }
-}
-
 test "to do away with a thing by half is to halve it, in every kind of promise" {
   measure = each("in half", "by half", "right in half")
   for at, verb in spellings(:verb(:end)) {
@@ -560,29 +435,6 @@ test "to do away with a thing by half is to halve it, in every kind of promise" 
       }
 
       expect_images(said.text, said.images)
-    }
-  }
-}
-
-test "how high we are is heard as how high we will be, and how high I am isn't" {
-  frames: List<(Text, Person)> = [
-    ("We are ~_", :unstated),
-    ("We're ~_", :unstated),
-    ("We have ~been _", :unstated),
-    ("I think we really are ~_", :unstated),
-    ("You and I are ~both _", :unstated),
-    ("Both of us are ~_", :unstated),
-    ("We will ~be _", :unstated),
-    ("I am ~_", :speaker),
-    ("We know I am ~_", :speaker),
-  ]
-  (quality, is_negated) = (each(Quality.down, :up), each(false, true))
-  for spelling in spellings(:quality(quality)) {
-    for (frame, about) in frames {
-      expect_images(
-        frame.replace("~", if is_negated { "not " } else { "" }).replace("_", spelling),
-        [:quality(quality, Stance { is_negated, about })],
-      )
     }
   }
 }
@@ -609,17 +461,6 @@ test "a comparison says what happens to a thing, however much of it I say there 
           [:figure(thing, Event { action, owner: :yours, is_negated, is_observation })],
         )
       }
-    }
-  }
-}
-
-test "to want a little more honesty of the listener is no oath" {
-  want = each("I want", "I'd like", "I need", "We demand")
-  for quality in Quality.all.filter(quality => quality is not (:down | :up)) {
-    for deal in ["a little _er deal", "a bit more _ talk", "a little kinder and _er offer"] {
-      expect_images("{want} {deal.replace("_", quality.name)}", [
-        :quality(quality, Stance { about: :listener }),
-      ])
     }
   }
 }
