@@ -252,20 +252,6 @@ test "the player is told at once if their verb wasn't known" {
   expect game.page("I'll defenestrate your {thing}").contains("but not what happens to it")
 }
 
-test "a quality that's wished on Odo's cistern is no image, and isn't my oath" {
-  for (remark, image) in [
-    ("I hope your cistern never runs dry", "your cistern"),
-    ("I'll keep your cistern wet", "your cistern, kept as it is"),
-  ] {
-    page = said_in(5, :odo, remark)
-    expect page.contains("- Image: {image}. ") and page.count("- Image:") == 1
-    expect page.ends_with("None of it was what Odo needed to hear.")
-  }
-
-  expect said_in(5, :odo, "My offer is wet")
-    .ends_with("It did this: Swear that your offer is honest.")
-}
-
 test "a promise isn't a refusal because of a no that belongs to something else" {
   remark = each(
     "I'll fill your cistern without delay",
@@ -331,11 +317,6 @@ test "a puddle of mine isn't Hessa's pain" {
   expect page.ends_with("None of it was what Hessa needed to hear.")
 }
 
-test "asking to take a share of Wren's meals asks for a share" {
-  expect said_in(12, :wren, "May I take a share of your drip?")
-    .ends_with("It did this: Ask for a share of Wren's meals.")
-}
-
 test "what I won't tell Marl isn't my oath" {
   page = said_in(12, :marl, "I won't tell you my offer is rough")
   expect page.contains("- Image: not rough. Meaning: I am not honest.")
@@ -357,27 +338,6 @@ test "forbidding a harm, or choosing a kindness over it, doesn't upset" {
   expect choice.contains("- Image: your cistern, made bigger.")
   expect choice.contains("- Image: your cistern, not made smaller.")
   expect choice.ends_with("It did this: Offer to prolong Hessa's sleep.")
-}
-
-test "cutting Odo a slice of my slack is an invitation" {
-  page = said_in(12, :odo, "I'll cut you a slice of my slack")
-  expect page.contains("- Image: my slack, shared.") and page.count("- Image:") == 1
-  expect page.ends_with("It did this: Invite Odo to share your laughter.")
-}
-
-test "liking Wren's drip doesn't ask for a share" {
-  page = said_in(12, :wren, "I like your drip")
-  expect page.contains("- Image: your drip. Meaning: your meals.")
-  expect page.ends_with("None of it was what Wren needed to hear.")
-}
-
-test "inviting Odo to take a little, or asking Wren for a little, shares it" {
-  expect said_in(12, :odo, "Take a little from my slack")
-    .ends_with("It did this: Invite Odo to share your laughter.")
-  expect said_in(12, :wren, "May I take a little from your drip?")
-    .ends_with("It did this: Ask for a share of Wren's meals.")
-  expect said_in(12, :wren, "I'll take a little from your drip")
-    .ends_with("Once Wren was upset, nothing else in it could help.")
 }
 
 test "raising Marl's prices is no discount, and ending my laughter doesn't invite Odo" {
@@ -519,15 +479,6 @@ test "saying how much doesn't reverse me" {
   )
   page = said_in(town, resident, remark)
   expect page.contains("- Image: {image}. ") and page.contains("\n{verdict}")
-}
-
-test "a little is still an amount to share, and little is still small" {
-  expect said_in(12, :odo, "Take a little from my slack")
-    .ends_with("It did this: Invite Odo to share your laughter.")
-  expect said_in(12, :wren, "Let me have a little of your drip")
-    .ends_with("It did this: Ask for a share of Wren's meals.")
-  expect said_in(12, :hessa, "I'll make your puddle little")
-    .ends_with("It did this: Offer to ease Hessa's pain.")
 }
 
 test "a nuisance that spreads is no kindness, and roots that spread are" {

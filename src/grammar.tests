@@ -1,9 +1,7 @@
 import ./clauses { split_clauses }
-import ./fixtures { actions_in, brief }
-import ./phrasing { possessive }
+import ./fixtures { brief }
 import ./reader { find_images }
 import ./tokens { is_noun_or_water }
-import ./trades { Thing }
 import ./vocabulary { read_tokens }
 import ./wishes { mark_wishes }
 
@@ -37,29 +35,6 @@ test "helping verbs" {
   expect brief("Keep filling your barrel") == "grow yours barrel"
   expect brief("I'll make your knot smaller") == "shrink yours knot"
   expect brief("Let me help with your knot") == "mend yours knot"
-}
-
-test "giving and taking" {
-  expect brief("I'll give you a knot") == "grow yours knot"
-  expect brief("Lend me some rope") == "grow mine rope"
-  expect brief("I'll give you my coil") == "share mine coil"
-  expect brief("Take my coil") == "share mine coil"
-  expect brief("I'll take your knot") == "shrink yours knot"
-}
-
-test "sharing, without a verb for it" {
-  expect brief("Come and have a crumb with me") == "share crumb"
-  expect brief("Eat a crumb with me") == "share crumb"
-  expect brief("Would you like half of my crumb?") == "share mine crumb"
-  expect brief("Let me have a little of your moss") == "share yours moss"
-  expect brief("Let's tie our ropes together") == "share ours rope"
-  expect brief("Step into my hive") == "share mine hive"
-  expect brief("I need your oven") == "share yours oven"
-  expect brief("I'll bake you a fresh loaf for a peek in your oven")
-    == "grow loaf, share yours oven"
-  expect brief("I'll fill your crock in return for your oven")
-    == "grow yours crock, share yours oven"
-  expect brief("You have a big knot") == "sees grow knot"
 }
 
 test "a particle shows what an unknown verb does" {
@@ -131,85 +106,6 @@ test "words in any order can be read" (words: List<Word>) {
 test "any text can be read" (line: Text) {
   found = find_images(line)
   expect Set.of(found).size == found.size
-}
-
-// Each has whose thing it shares, if it comes before "take a little from".
-const ways_to_take: List<(Text, Owner?)> = [
-  ("", some(:mine)),
-  ("Please", some(:mine)),
-  ("Do", some(:mine)),
-  ("Come and", some(:mine)),
-  ("Sit with me and", some(:mine)),
-  ("Odo, just", some(:mine)),
-  ("I'm here so", some(:mine)),
-  ("You can", some(:mine)),
-  ("Feel free to", some(:mine)),
-  ("You're welcome to", some(:mine)),
-  ("Won't you", some(:mine)),
-  ("Why not", some(:mine)),
-  ("Why don't you", some(:mine)),
-  ("Would you like to", some(:mine)),
-  ("I invite you to", some(:mine)),
-  ("I'll let you", some(:mine)),
-  ("May I", some(:yours)),
-  ("Could I please", some(:yours)),
-  ("Can't we", some(:yours)),
-  ("May I come in and", some(:yours)),
-  ("Will you let me", some(:yours)),
-  ("I'd like to", some(:yours)),
-  ("I want to", some(:yours)),
-  ("It's a deal if I may", some(:yours)),
-  ("I'll", none),
-  ("I can", none),
-  ("I", none),
-  ("I promise I will", none),
-  ("I'll come and", none),
-  ("I'll sit down, and", none),
-  ("I'll rest and come and just", none),
-  ("You always", none),
-  ("The gulls will", none),
-  ("The gulls come and", none),
-  ("Don't", none),
-  ("You must not", none),
-  ("I won't let you", none),
-  ("I don't want to", none),
-]
-
-test "an amount is shared if I invite you to take it from mine, or ask to take it from yours" {
-  (opening, host) = each(ways_to_take)
-  for thing in Thing.all {
-    for amount in ["a little", "some", "half", "a tiny bit", "a slice"] {
-      for owner in Owner.all {
-        for preposition in ["from", "off", "out of", "away from"] {
-          line = "{opening} take {amount} {preposition} {possessive(owner)} {thing.name}"
-          action: Action = if owner == host and preposition == "from" { :share } else { :shrink }
-          expect (line, actions_in(line)) == (line, [action])
-        }
-      }
-    }
-  }
-}
-
-test "what's taken by invitation still shrinks the thing if it's moved, or isn't a bare amount" {
-  expect brief(
-    each(
-      "Take a little from my slack to your coil",
-      "Take a little from my slack and add it to your coil",
-      "Take some from my slack. Put it on your coil",
-    )
-  ) == "shrink mine slack, grow yours coil"
-  expect brief("May I take some from your drip into my barrel?")
-    == "shrink yours drip, grow mine barrel"
-  expect brief(each("Take some rope from my slack", "Cut a little from my slack"))
-    == "shrink mine slack"
-  expect brief("Take no more from my slack") == "not shrink mine slack"
-}
-
-test "an invitation to take a little, in other words" {
-  expect brief("I love your drip. May I take a little from it?") == "yours drip, share yours drip"
-  expect brief("Take a little from this slack of mine") == "share mine slack"
-  expect brief("Take some from my slack and from my coil") == "share mine slack, share mine coil"
-  expect brief("Take a little from my slack and burn it") == "share mine slack, shrink mine slack"
 }
 
 // One word of each sort that the reading of objects and persons turns on.

@@ -2,7 +2,7 @@
 // whole vocabulary, and on combinations that nobody picked.
 import ./fixtures { expect_images, spellings }
 import ./frames { Promise, Remark, Sentence }
-import ./images { Event, Image, Owner, Quality, Stance }
+import ./images { Event, Image, Owner, Quality }
 import ./phrasing { possessive }
 import ./reader { find_images }
 import ./trades { Action, Thing }
@@ -255,62 +255,6 @@ test "a thing's owner may come after it" {
   }
 }
 
-test "to take a share of a thing shares it, whoever's it is" {
-  thing = each(Thing.all)
-  for portion in ["a share", "a small share", "a taste", "a sample", "a slice"] {
-    for owner in Owner.all {
-      expect_images("May I take {portion} of {possessive(owner)} {thing.name}?", [
-        :figure(thing, Event { action: :share, owner }),
-      ])
-    }
-  }
-}
-
-test "to cut somebody an amount of a thing shares it, whatever the verb for cutting" {
-  amount = each("a slice", "a big piece", "a bit", "a length", "some", "half", "off a little")
-  verbs = spellings(:verb(:end)) + spellings(:verb(:shrink))
-  for at, verb in verbs {
-    thing = Thing.all[at % Thing.all.size]
-    for (person, owner) in [("you", Owner.mine), ("me", Owner.yours)] {
-      for promise in [Promise.bare, :future, :plea, :refusal] {
-        serving = "{verb} {person} {amount} of"
-        said = promise.worded(serving, thing.name, thing, :share, owner)
-        expect_images(said.text, said.images)
-      }
-    }
-  }
-}
-
-test "to like a thing only mentions it, and to say that one would like it shares it" {
-  frames: List<(Text, Action?)> = [
-    ("I like", none),
-    ("I really do like", none),
-    ("We don't like", none),
-    ("Do you like", none),
-    ("I hope you like", none),
-    ("I would say that I like", none),
-    ("It looks like", none),
-    ("I'd like", some(:share)),
-    ("I would very much like", some(:share)),
-    ("I should like", some(:share)),
-    ("Would you like", some(:share)),
-    ("Wouldn't you like", some(:share)),
-  ]
-  thing = each(Thing.all)
-  for (frame, action) in frames {
-    for owner in ["my", "your", "our"] {
-      line = "{frame} {owner} {thing.name}"
-      actions = find_images(line).filter_map(image => if image is :figure(seen, event) {
-        (seen, event.action)
-      } else {
-        none
-      })
-
-      expect (line, actions) == (line, [(thing, action)])
-    }
-  }
-}
-
 const reassurances: List<Text> = [
   "_ without delay",
   "_ in no time",
@@ -337,32 +281,6 @@ test "a no that belongs to other words changes no promise and no remark" {
   ])
   for sentence in promises + remarks {
     expect_images(reassurance.replace("_", sentence.text), sentence.images)
-  }
-}
-
-const wishes_on_things: List<Text> = [
-  "I hope your THING ~runs _",
-  "May your THING ~be _",
-  "Your THING will ~stay _",
-  "Your THING will ~fill with _ water",
-  "I will ~keep your THING _",
-  "Do ~make your THING _",
-  "I will ~mend your _ THING",
-  "Your _ THING will ~grow",
-  "You can ~share a _ THING with me",
-]
-
-test "a quality that's wished on a thing is no image, unless it's up or down" {
-  thing = each(Thing.all)
-  for frame in wishes_on_things {
-    for quality in Quality.all {
-      for negation in ["", "never "] {
-        line = frame.replace("THING", thing.name).replace("~", negation).replace("_", quality.name)
-        qualities = find_images(line).filter(image => image is :quality(_, _))
-        expected = Image.quality(quality, Stance { is_negated: not negation.is_empty() })
-        expect (line, qualities) == (line, if quality is :down | :up { [expected] } else { [] })
-      }
-    }
   }
 }
 

@@ -1,12 +1,13 @@
-import ./reader { find_images }
+import ./game { said_in }
 import ./images { Image, Quality, Stance }
+import ./reader { find_images }
 import ./trades { Thing }
 
 fn qualities_in(line: Str) -> (Text, List<Image>) {
   (line, find_images(line).filter(image => image is :quality(_, _)))
 }
 
-const wishes: List<Text> = [
+const wishes_on_anybodys: List<Text> = [
   "I hope WHOSE THING never runs _",
   "I hope WHOSE THING is never _",
   "I wish WHOSE THING were _",
@@ -38,7 +39,7 @@ const wishes: List<Text> = [
 ]
 
 test "whatever is wished on anybody's thing says nothing of anybody's honesty" {
-  frame = each(wishes)
+  frame = each(wishes_on_anybodys)
   for quality in Quality.all.filter(quality => quality is not (:down | :up)) {
     for thing in Thing.all {
       for whose in ["your", "my", "our", "the"] {
@@ -47,6 +48,45 @@ test "whatever is wished on anybody's thing says nothing of anybody's honesty" {
       }
     }
   }
+}
+
+const wishes_on_yours: List<Text> = [
+  "I hope your THING ~runs _",
+  "May your THING ~be _",
+  "Your THING will ~stay _",
+  "Your THING will ~fill with _ water",
+  "I will ~keep your THING _",
+  "Do ~make your THING _",
+  "I will ~mend your _ THING",
+  "Your _ THING will ~grow",
+  "You can ~share a _ THING with me",
+]
+
+test "a quality that's wished on a thing is no image, unless it's up or down" {
+  thing = each(Thing.all)
+  for frame in wishes_on_yours {
+    for quality in Quality.all {
+      for negation in ["", "never "] {
+        line = frame.replace("THING", thing.name).replace("~", negation).replace("_", quality.name)
+        expected = Image.quality(quality, Stance { is_negated: not negation.is_empty() })
+        expect qualities_in(line) == (line, if quality is :down | :up { [expected] } else { [] })
+      }
+    }
+  }
+}
+
+test "a quality that's wished on Odo's cistern is no image, and isn't my oath" {
+  for (remark, image) in [
+    ("I hope your cistern never runs dry", "your cistern"),
+    ("I'll keep your cistern wet", "your cistern, kept as it is"),
+  ] {
+    page = said_in(5, :odo, remark)
+    expect page.contains("- Image: {image}. ") and page.count("- Image:") == 1
+    expect page.ends_with("None of it was what Odo needed to hear.")
+  }
+
+  expect said_in(5, :odo, "My offer is wet")
+    .ends_with("It did this: Swear that your offer is honest.")
 }
 
 test "an oath still counts beside a promise about a thing" {
