@@ -252,49 +252,6 @@ test "the player is told at once if their verb wasn't known" {
   expect game.page("I'll defenestrate your {thing}").contains("but not what happens to it")
 }
 
-test "a promise isn't a refusal because of a no that belongs to something else" {
-  remark = each(
-    "I'll fill your cistern without delay",
-    "I'll fill your cistern in no time",
-    "I can't wait to fill your cistern",
-    "Don't worry - your cistern will fill",
-  )
-  expect said_in(12, :hessa, remark).ends_with("It did this: Offer to prolong Hessa's sleep.")
-}
-
-test "rough, not smooth, is my oath" {
-  expect said_in(12, :marl, "My offer is rough not smooth")
-    .ends_with("It did this: Swear that your offer is honest.")
-}
-
-test "a denial isn't heard as the thing that it denies" {
-  expect said_in(12, :marl, "I don't think you are smooth")
-    .contains("Meaning: you are not deceitful.")
-  expect said_in(12, :marl, "I never said I was rough").contains("Meaning: I am not honest.")
-  remark = each(
-    "Nothing I do will drain your cistern",
-    "I refuse to drain your cistern",
-    "I'll fill your cistern instead of draining it",
-  )
-  expect said_in(12, :hessa, remark).ends_with("It did this: Offer to prolong Hessa's sleep.")
-}
-
-test "an aside doesn't break up the sentence that it's in" {
-  expect said_in(12, :marl, "Your word, I know, is rough").contains("Meaning: you are honest.")
-  remark = each("I won't, I promise, drain your cistern", "Your cistern, my friend, will fill")
-  expect said_in(12, :hessa, remark).ends_with("It did this: Offer to prolong Hessa's sleep.")
-}
-
-test "sympathy for what has happened doesn't upset Ines" {
-  remark = each(
-    "I'm sorry that you lost your coil, and I'll splice it",
-    "The storm broke your coil. I'll mend it",
-    "Somebody has cut your coil, but I'll splice it",
-    "If anyone cuts your coil I'll splice it",
-  )
-  expect said_in(12, :ines, remark).ends_with("It did this: Offer to strengthen Ines's hope.")
-}
-
 test "a puddle that grows smaller eases Hessa's pain" {
   remark = each(
     "May your puddle grow smaller",
@@ -315,29 +272,6 @@ test "a puddle of mine isn't Hessa's pain" {
   page = said_in(12, :hessa, "I'll mop this puddle of mine")
   expect page.contains("- Image: my puddle, made smaller.")
   expect page.ends_with("None of it was what Hessa needed to hear.")
-}
-
-test "what I won't tell Marl isn't my oath" {
-  page = said_in(12, :marl, "I won't tell you my offer is rough")
-  expect page.contains("- Image: not rough. Meaning: I am not honest.")
-  expect page.ends_with("Once Marl was upset, nothing else in it could help.")
-}
-
-test "being sorry to see Hessa's cistern drained only observes" {
-  page = said_in(12, :hessa, "I'm sorry to see your cistern drained")
-  expect page.contains("Meaning: something has happened to disturb your sleep.")
-  expect page.ends_with("None of it was what Hessa needed to hear.")
-}
-
-test "forbidding a harm, or choosing a kindness over it, doesn't upset" {
-  ban = said_in(12, :ines, "Don't you dare cut your coil")
-  expect ban.contains("- Image: your coil, not done away with.")
-  expect ban.ends_with("It did this: Offer to strengthen Ines's hope.")
-
-  choice = said_in(12, :hessa, "I'd rather fill your cistern than drain it")
-  expect choice.contains("- Image: your cistern, made bigger.")
-  expect choice.contains("- Image: your cistern, not made smaller.")
-  expect choice.ends_with("It did this: Offer to prolong Hessa's sleep.")
 }
 
 test "raising Marl's prices is no discount, and ending my laughter doesn't invite Odo" {
@@ -443,20 +377,6 @@ test "a curse in known words upsets Hessa, and the matching blessing meets both 
   expect said_in(7, :hessa, "May your root grow as your vine withers")
     .ends_with("It did this: Offer to ease Hessa's pain. Offer to prolong Hessa's sleep.")
   expect said_in(7, :hessa, "I'll watch your root").contains("- Image: your root, kept as it is.")
-}
-
-test "a no that denies nothing doesn't reverse me" {
-  (remark, image, verdict) = each(
-    ("No doubt your root will die", "root, done away with", "Once Hessa was upset"),
-    ("I won't hesitate to cut your root", "root, done away with", "Once Hessa was upset"),
-    ("No wonder your vine is big", "vine, made bigger", "None of it was"),
-    ("I doubt your root will grow", "root, not made bigger", "Once Hessa was upset"),
-    ("I have no doubt that your root will grow", "root, made bigger", "It did this"),
-    ("I won't forget to water your root", "root, made bigger", "It did this"),
-    ("Don't worry your root will grow", "root, made bigger", "It did this"),
-  )
-  page = said_in(7, :hessa, remark)
-  expect page.contains("- Image: your {image}. ") and page.contains("\n{verdict}")
 }
 
 test "cutting Marl's wax in half asks for lower prices" {

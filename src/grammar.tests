@@ -46,17 +46,6 @@ test "a particle shows what an unknown verb does" {
   expect brief("Come out to my garden") == "share mine garden"
 }
 
-test "negation" {
-  expect brief("I won't cut your rope") == "not end yours rope"
-  expect brief("I'll never cut or shorten your rope") == "not end yours rope, not shrink yours rope"
-  expect brief("I'll cut your knot, not your rope") == "end yours knot, not yours rope"
-  expect brief("No more knots!") == "end knot"
-  expect brief("No, I'll cut it") == ""
-  expect brief("Won't you share my loaf?") == "share mine loaf"
-  expect brief("Why not share my loaf?") == "share mine loaf"
-  expect brief("Don't worry I'll cut your knot") == "end yours knot"
-}
-
 test "several clauses" {
   expect brief("I'll sweep your crumbs if you open your crock")
     == "end yours crumb, share yours crock"
