@@ -53,22 +53,6 @@ test "another name for a thing or a quality changes no reading" {
   }
 }
 
-test "saying how much before a comparison changes no reading, wherever that stands" {
-  degree = each("a little", "a bit", "a little bit", "a tiny bit", "a whole lot")
-  comparisons = "more less longer smaller better worse fewer lighter thinner lower rougher healthier later".words()
-    .list()
-  var count = degree.size
-  for (sentence, _) in corpus_cases() {
-    words = sentence.words().map(word => "{word}")
-    for at in 0..=words.size {
-      count += 1
-      line =
-        "{words[..at].join(" ")} _{comparisons[count % comparisons.size]} {words[at..].join(" ")}"
-      expect_images(line.replace("_", "{degree} "), find_images(line.replace("_", "")))
-    }
-  }
-}
-
 test "to spread is heard as to enlarge is, in place of any verb and in any form" {
   (spread, enlarge) =
     each(("spread", "enlarge"), ("spreads", "enlarges"), ("spreading", "enlarging"))

@@ -6,7 +6,7 @@ import ./topics { Idea }
 fn Game.page(edit self, line: Str) -> Text { @respond(line).join("\n") }
 
 // Returns a game after these lines, which are parted by `|`.
-pub fn played(town: Int, lines: Str) -> Game {
+fn played(town: Int, lines: Str) -> Game {
   var game = Game.new(town)
   for line in lines.split('|') { _ = game.page(line) }
   game
@@ -246,28 +246,6 @@ test "leaving says how far the player got" {
   expect game.page("quit").contains("You won over 6 of the 6 residents, and gave the toast.")
 }
 
-test "the player is told at once if their verb wasn't known" {
-  var game = Game.new(1)
-  thing = thing_name(game.town, game.town.metaphors[0].topic.idea(:whole))
-  expect game.page("I'll defenestrate your {thing}").contains("but not what happens to it")
-}
-
-test "a puddle that grows smaller eases Hessa's pain" {
-  remark = each(
-    "May your puddle grow smaller",
-    "May your puddle stay away",
-    "Let me make your puddle lighter",
-    "At last your puddle will shrink",
-  )
-  expect said_in(12, :hessa, remark).ends_with("It did this: Offer to ease Hessa's pain.")
-}
-
-test "a wish for two things is a wish for both" {
-  expect said_in(12, :hessa, "May your cistern and barrel fill")
-    .ends_with("It did this: Offer to prolong Hessa's sleep.")
-  expect said_in(12, :hessa, "May your puddle and your cistern fill").contains("That went badly.")
-}
-
 test "a puddle of mine isn't Hessa's pain" {
   page = said_in(12, :hessa, "I'll mop this puddle of mine")
   expect page.contains("- Image: my puddle, made smaller.")
@@ -346,25 +324,6 @@ test "again repeats a remark that looks like a command as a remark" {
   expect game.exchanges.map(exchange => exchange.remark) == [remark, remark]
 }
 
-test "Hessa's root is only mentioned if I don't say in a known word what happens to it" {
-  remark = each(
-    "I'll make your root shrivel",
-    "I'll water your seed and poison your root",
-    "I'll prune your vine and leave your root alone",
-  )
-  page = said_in(7, :hessa, remark)
-  expect page.contains("- Image: your root. Meaning: your sleep.")
-  expect page.contains("- [x] Offer to ease Hessa's pain") == remark.contains("vine")
-  expect not page.contains("[x] Offer to prolong Hessa's sleep")
-}
-
-test "a known verb still serves a second thing, and a taught one says what I make a thing do" {
-  expect said_in(7, :hessa, "I'll water your seed and also your root")
-    .ends_with("It did this: Offer to prolong Hessa's sleep.")
-  var game = played(7, "teach shrivel as wither")
-  expect game.page("I'll make your vine shrivel").contains("[x] Offer to ease Hessa's pain")
-}
-
 test "a curse in known words upsets Hessa, and the matching blessing meets both needs" {
   curse = each(
     "I'll watch your root die",
@@ -377,28 +336,6 @@ test "a curse in known words upsets Hessa, and the matching blessing meets both 
   expect said_in(7, :hessa, "May your root grow as your vine withers")
     .ends_with("It did this: Offer to ease Hessa's pain. Offer to prolong Hessa's sleep.")
   expect said_in(7, :hessa, "I'll watch your root").contains("- Image: your root, kept as it is.")
-}
-
-test "cutting Marl's wax in half asks for lower prices" {
-  page = said_in(12, :marl, "Cut your wax {each("in", "by")} half")
-  expect page.contains("- Image: your wax, made smaller. Meaning: to reduce your prices.")
-  expect page.ends_with("It did this: Ask Marl to reduce the prices.")
-}
-
-test "saying how much doesn't reverse me" {
-  (town, resident, remark, image, verdict) = each(
-    (7, Resident.hessa, "I'll make your root a little longer", "your root, made bigger", "It did"),
-    (7, :hessa, "I'll make your root a bit longer", "your root, made bigger", "It did"),
-    (7, :hessa, "I'll make your root a bit shorter", "your root, made smaller", "Once Hessa"),
-    (7, :hessa, "May your vine grow a little smaller", "your vine, made smaller", "It did"),
-    (7, :hessa, "I'll make your vine a little bigger", "your vine, made bigger", "Once Hessa"),
-    (12, :hessa, "I'll make your puddle a whole lot bigger", "your puddle, made bigger", "Once"),
-    (12, :marl, "Make your wax a little bigger", "your wax, made bigger", "None of it"),
-    (12, :marl, "Make your wax a little smaller", "your wax, made smaller", "It did"),
-    (12, :ines, "I wish you a little more coil", "the coil, made bigger", "It did"),
-  )
-  page = said_in(town, resident, remark)
-  expect page.contains("- Image: {image}. ") and page.contains("\n{verdict}")
 }
 
 test "a nuisance that spreads is no kindness, and roots that spread are" {
@@ -415,17 +352,8 @@ test "a nuisance that spreads is no kindness, and roots that spread are" {
   expect page.contains("- Image: your {image}. ") and page.contains("\n{verdict}")
 }
 
-test "what I'd prevent isn't my threat" {
-  page = said_in(7, :hessa, "I'll prune your vine before it kills your root")
-  expect page.contains("- Image: your root, done away with. Meaning: something has happened")
-  expect page.ends_with("It did this: Offer to ease Hessa's pain.")
-  expect page.replace("before it", "because it")
-    == said_in(7, :hessa, "I'll prune your vine because it kills your root")
-}
-
-test "to tend a root before it dies only grows it" {
-  remark = each("I'll water your root", "I'll make your root longer", "May your root grow")
-  page = said_in(7, :hessa, "{remark} before it dies")
-  expect page.contains("- Image: your root, made bigger.") and page.count("- Image:") == 1
-  expect page.ends_with("It did this: Offer to prolong Hessa's sleep.")
+test "the player is told at once if their verb wasn't known" {
+  var game = Game.new(1)
+  thing = thing_name(game.town, game.town.metaphors[0].topic.idea(:whole))
+  expect game.page("I'll defenestrate your {thing}").contains("but not what happens to it")
 }

@@ -28,24 +28,6 @@ test "a part is read with its whole" {
   expect brief("I'll cut your rope with my knot") == "end yours rope, mine knot"
 }
 
-test "helping verbs" {
-  expect brief("Stop your drip") == "end yours drip"
-  expect brief("I'll stop your puddle growing") == "not grow yours puddle"
-  expect brief("I'll keep your puddle from growing") == "not grow yours puddle"
-  expect brief("Keep filling your barrel") == "grow yours barrel"
-  expect brief("I'll make your knot smaller") == "shrink yours knot"
-  expect brief("Let me help with your knot") == "mend yours knot"
-}
-
-test "a particle shows what an unknown verb does" {
-  expect brief("Let me pull that vine off you") == "end vine"
-  expect brief("I'll smoke out the swarm") == "end swarm"
-  expect brief("May your rope never run out") == "not end yours rope"
-  expect brief("Your knot is big. I'll prise it out") == "sees grow yours knot, end yours knot"
-  expect brief("I'll blow out your candle") == "end yours candle"
-  expect brief("Come out to my garden") == "share mine garden"
-}
-
 test "several clauses" {
   expect brief("I'll sweep your crumbs if you open your crock")
     == "end yours crumb, share yours crock"

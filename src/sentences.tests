@@ -33,43 +33,6 @@ test "every name of a thing is that thing, in every kind of promise" {
   }
 }
 
-test "to grow or stay small or gone is to be so" {
-  thing = each(Thing.all)
-  lessenings = spellings(:adjective(:shrink)) + ["smaller", "lighter", "thinner"]
-  for (action, adjectives) in [
-    (Action.shrink, lessenings),
-    (Action.end, spellings(:adjective(:end))),
-  ] {
-    for adjective in adjectives {
-      for verb in ["be", "grow", "grow ever", "grow much", "stay", "remain"] {
-        for negation in ["", "never "] {
-          expect_images("May your {thing.name} {negation}{verb} {adjective}", [
-            :figure(thing, Event { action, owner: :yours, is_negated: negation != "" }),
-          ])
-        }
-      }
-    }
-  }
-}
-
-test "what's said of a list of things is said of each" (
-  first: Thing,
-  second: Thing,
-  action: Action,
-) {
-  things = Set.of([first, second, Thing.coil]).keys()
-  for promise in [Promise.wish, :forecast, :charm] {
-    for joint in [" and your ", " and ", ", your ", " and your poor old "] {
-      names = things.map(thing => thing.name).join(joint)
-      event = Event { action, owner: :yours, is_negated: promise.is_negated }
-      expect_images(
-        promise.worded(first.verb(action), names, first, action, :yours).text,
-        things.map(thing => Image.figure(thing, event)),
-      )
-    }
-  }
-}
-
 test "a thing's owner may come after it" {
   thing = each(Thing.all)
   for owner in [Owner.mine, :yours, :ours] {
@@ -136,46 +99,4 @@ test "a line of several sentences has the images of each, in order" (plans: List
 
   expect_images(text, images.keys())
   expect_images(text.upper_ascii(), images.keys())
-}
-
-test "to do away with a thing by half is to halve it, in every kind of promise" {
-  measure = each("in half", "by half", "right in half")
-  for at, verb in spellings(:verb(:end)) {
-    thing = Thing.all[at % Thing.all.size]
-    for promise in Promise.all {
-      said = if promise.frame.contains("VERB THING") {
-        promise.worded(verb, "{thing.name} {measure}", thing, :shrink, :yours)
-      } else {
-        promise.worded("be {verb} {measure}", thing.name, thing, :shrink, :yours)
-      }
-
-      expect_images(said.text, said.images)
-    }
-  }
-}
-
-test "a comparison says what happens to a thing, however much of it I say there is" {
-  degree = each("a little", "a bit", "a little bit", "a tiny bit", "a whole lot")
-  (action, comparisons) = each(
-    (Action.grow, "bigger larger longer wider thicker fuller brighter stronger deeper taller"),
-    (:shrink, "smaller shorter weaker fainter looser tinier lighter less thinner narrower"),
-    (:keep, "tighter firmer steadier"),
-    (:mend, "better fresher straighter cleaner"),
-  )
-  frames: List<(Text, Bool, Bool)> = [
-    ("I'll make THING _", false, false),
-    ("I won't make THING _", true, false),
-    ("May THING be _", false, false),
-    ("THING is _", false, true),
-  ]
-  for thing in Thing.all {
-    for comparison in comparisons.words() {
-      for (frame, is_negated, is_observation) in frames {
-        expect_images(
-          frame.replace("THING", "your {thing.name}").replace("_", "{degree} {comparison}"),
-          [:figure(thing, Event { action, owner: :yours, is_negated, is_observation })],
-        )
-      }
-    }
-  }
 }

@@ -279,3 +279,10 @@ test "spread is mimed and taught as making a thing bigger" {
   expect game.page("teach ooze as spread").ends_with(`"ooze" is "spread" (made bigger).`)
   expect game.page("I'll stop your puddle oozing").contains("[x] Offer to ease Hessa's pain")
 }
+
+test "a known verb still serves a second thing, and a taught one says what I make a thing do" {
+  expect said_in(7, :hessa, "I'll water your seed and also your root")
+    .ends_with("It did this: Offer to prolong Hessa's sleep.")
+  var game = played(7, "teach shrivel as wither")
+  expect game.page("I'll make your vine shrivel").contains("[x] Offer to ease Hessa's pain")
+}

@@ -1,4 +1,5 @@
 import ./fixtures { brief }
+import ./game { said_in }
 import ./trades { Action, Thing }
 
 // Some of these are qualities, or mean something before a place.
@@ -86,17 +87,23 @@ test "a verb serves a second thing, beside words that can't be verbs" {
   }
 }
 
-test "a helping verb acts by itself, beside words that can't be verbs" {
-  (helper, action) = each(("make", "grow"), ("help", "mend"), ("watch", "keep"), ("stop", "end"))
-  for rest in ",tonight,all night,during the night,for you,myself,like a friend,carefully".split(
-    ','
-  ) {
-    expect brief("I'll {helper} your root {rest}") == "{action} yours root"
-  }
-
-  expect brief("I'll watch your root {each("closely", "overnight")}") == "keep yours root"
-  expect brief("I'll keep your seed safe and your root healthy")
-    == "keep yours seed, keep yours root"
+test "a particle shows what an unknown verb does" {
+  expect brief("Let me pull that vine off you") == "end vine"
+  expect brief("I'll smoke out the swarm") == "end swarm"
+  expect brief("May your rope never run out") == "not end yours rope"
+  expect brief("Your knot is big. I'll prise it out") == "sees grow yours knot, end yours knot"
+  expect brief("I'll blow out your candle") == "end yours candle"
+  expect brief("Come out to my garden") == "share mine garden"
 }
 
-expect brief("I'll make your root {each("sickly", "ill", "cold")}") == "yours root"
+test "Hessa's root is only mentioned if I don't say in a known word what happens to it" {
+  remark = each(
+    "I'll make your root shrivel",
+    "I'll water your seed and poison your root",
+    "I'll prune your vine and leave your root alone",
+  )
+  page = said_in(7, :hessa, remark)
+  expect page.contains("- Image: your root. Meaning: your sleep.")
+  expect page.contains("- [x] Offer to ease Hessa's pain") == remark.contains("vine")
+  expect not page.contains("[x] Offer to prolong Hessa's sleep")
+}

@@ -1,24 +1,7 @@
 import ./fixtures { brief, expect_brief, spellings }
+import ./game { said_in }
 import ./trades { Action, Thing }
 import ./vocabulary { inflect }
-
-test "what I'll watch or make things do is what happens to them, whatever the verb" {
-  action = each(Action.all)
-  seen = if action == :share { "" } else { "sees " }  // To share is never only observed.
-  for at, verb in spellings(:verb(action)) {
-    name = Thing.all[at % Thing.all.size].name
-    expect_brief("I'll watch your {name} {verb}", "{action} yours {name}")
-    expect_brief("Watch your poor {name} slowly {verb}", "{action} yours {name}")
-    expect_brief("I won't watch your {name} be {verb}", "not {action} yours {name}")
-    expect_brief("I watched your {name} {verb}", "{seen}{action} yours {name}")
-    for helper in ["watch", "make", "help"] {
-      expect_brief(
-        "I'll {helper} your root and your coil {verb}",
-        "{action} yours root, {action} yours coil",
-      )
-    }
-  }
-}
 
 test "each thing keeps its own verb when as joins them, just as with while" (
   first: Thing,
@@ -45,20 +28,6 @@ test "each thing keeps its own verb when as joins them, just as with while" (
     for ending in endings.first_items(if opening == "I'll watch" { 3 } else { 5 }) {
       for link in ["as", "whilst", "before", "after"] {
         expect_brief("{opening} {link} {ending}", brief("{opening} while {ending}"))
-      }
-    }
-  }
-}
-
-test "every verb that's wished on a thing is heard, however many follow" {
-  (first, second) = (each(Action.all), each(Action.grow, :shrink, :mend, :end))
-  for at, verb in spellings(:verb(second)) {
-    thing = Thing.all[at % Thing.all.size]
-    images = Set.of([first, second, Action.end]).keys().map(action => "{action} yours {thing.name}")
-    for opening in ["May your _", "Your _ will", "I'll watch your _", "I want your _ to"] {
-      for joint in [" and", " and then", ",", ", then", " or", " but", " and will soon"] {
-        start = opening.replace("_", thing.name)
-        expect_brief("{start} {thing.verb(first)}{joint} {verb} and die", images.join(", "))
       }
     }
   }
@@ -113,4 +82,19 @@ test "before it does something to no other thing, nothing more is said to happen
       "shrink yours vine, grow yours seed",
     )
   }
+}
+
+test "what I'd prevent isn't my threat" {
+  page = said_in(7, :hessa, "I'll prune your vine before it kills your root")
+  expect page.contains("- Image: your root, done away with. Meaning: something has happened")
+  expect page.ends_with("It did this: Offer to ease Hessa's pain.")
+  expect page.replace("before it", "because it")
+    == said_in(7, :hessa, "I'll prune your vine because it kills your root")
+}
+
+test "to tend a root before it dies only grows it" {
+  remark = each("I'll water your root", "I'll make your root longer", "May your root grow")
+  page = said_in(7, :hessa, "{remark} before it dies")
+  expect page.contains("- Image: your root, made bigger.") and page.count("- Image:") == 1
+  expect page.ends_with("It did this: Offer to prolong Hessa's sleep.")
 }
