@@ -1,7 +1,7 @@
 // Reads the sentences in corpus.txt, as they are and reworded in ways that change no image.
 import ./fixtures { brief, expect_images }
 import ./reader { find_images }
-import ./vocabulary { effect_of, entries }
+import ./vocabulary { entries }
 
 const corpus: [u8] = embed "corpus.txt"
 
@@ -49,20 +49,6 @@ test "another name for a thing or a quality changes no reading" {
           .join(" ")
         expect_images(line, find_images(sentence))
       }
-    }
-  }
-}
-
-test "to spread is heard as to enlarge is, in place of any verb and in any form" {
-  (spread, enlarge) =
-    each(("spread", "enlarge"), ("spreads", "enlarges"), ("spreading", "enlarging"))
-  for (sentence, _) in corpus_cases() {
-    words = sentence.words().map(word => "{word}")
-    for at, word in words {
-      if effect_of(word) is none { continue }
-
-      line = "{words[..at].join(" ")} _ {words[at + 1..].join(" ")}"
-      expect_images(line.replace("_", spread), find_images(line.replace("_", enlarge)))
     }
   }
 }

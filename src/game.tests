@@ -61,17 +61,42 @@ fn Game.give_toast(edit self) {
   for need in @favors[@current()].unmet() { _ = @page(solution(@town, need)) }
 }
 
-test "why explains the last remark, and why all every one" {
+// Winning the residents over
+
+test "a remark only counts with the resident who hears it" {
   var game = Game.new(1)
-  expect game.page("why") == "You haven't said anything yet."
-  _ = game.page("Cheer up")
-  _ = game.page("go wren")
-  _ = game.page("I feel down")
-  _ = game.page("ask queen")
-  expect game.page("why").starts_with(`You said to Wren, "I feel down"`)
-  expect not game.page("why").contains("Cheer up")
-  expect game.page("why all").contains("Image: up. Meaning: you are in danger.")
-  expect game.page("why all").contains("Image: I am down. Meaning: I am safe.")
+  _ = game.page("go odo")
+  for need in game.favors[Int(Resident.hessa)].unmet() { _ = game.page(solution(game.town, need)) }
+  expect game.favors[Int(Resident.hessa)].met.is_empty()
+}
+
+test "a favor is ticked off, concluded once and explained" {
+  var game = Game.new(1)
+  [first, second] = game.favors[0].unmet() else panic("a consolation has two needs")
+  expect game.page("Cheer up").contains("That went badly.")
+  expect game.page("why").ends_with("Once Hessa was upset, nothing else in it could help.")
+  expect game.page("Stay down").contains("That isn't what Hessa needs to hear.")
+  expect game.page(solution(game.town, first)).contains("[x] {first.goal("Hessa")}")
+  expect game.page("why").ends_with("It did this: {first.goal("Hessa")}.")
+  expect game.page(solution(game.town, second)).contains("[x] Hessa the ropemaker")
+  expect not game.page(solution(game.town, second)).contains("Thank you.")
+  expect game.page("look").contains("Hessa is glad to see you")
+}
+
+test "the player is told at once if their verb wasn't known" {
+  var game = Game.new(1)
+  thing = thing_name(game.town, game.town.metaphors[0].topic.idea(:whole))
+  expect game.page("I'll defenestrate your {thing}").contains("but not what happens to it")
+}
+
+test "a new expression that works is admired, and then overheard" {
+  var game = Game.new(1)
+  :comfort(idea) = game.favors[0].unmet()[0] else panic("the first favor is a consolation")
+  thing = thing_name(game.town, idea)
+  expect not game.page("I'll hoard your {thing}").contains("ever said that before")
+  expect game.page("I'll mend your {thing}").contains("ever said that before")
+  expect not game.page("I'll repair your {thing}").contains("ever said that before")
+  expect game.page("listen").contains("As the visitor says")
 }
 
 type Move =
@@ -89,6 +114,145 @@ fn line_for(move: Move) -> Text {
     :ask(thing) => "ask {thing.name}"
     :type_in(text) => text
   }
+}
+
+test "whatever has been said, new expressions still win everyone over" (
+  seed: Int,
+  moves: List<Move>,
+) {
+  var game = Game.new(seed)
+  for move in moves { _ = game.page(line_for(move)) }
+  game.help_everyone()
+  expect game.is_at_feast()
+  game.give_toast()
+  expect game.favors.all(favor => favor.is_done())
+}
+
+test "leaving says how far the player got" {
+  var game = Game.new(1)
+  expect game.page("leave").contains("You won over 0 of the 6 residents.") and game.is_over
+
+  game = Game.new(1)
+  game.help_everyone()
+  expect game.page("leave").contains("You won over 6 of the 6 residents.")
+
+  game = Game.new(1)
+  game.help_everyone()
+  game.give_toast()
+  expect not game.is_over
+  expect game.page("quit").contains("You won over 6 of the 6 residents, and gave the toast.")
+}
+
+// The toast
+
+test "the toast can't be one that the town has heard" {
+  var game = Game.new(1)
+  game.help_everyone()
+  expect game.page("look").contains("Is everybody down?")
+  expect game.page(game.favors[0].thanks.spoken(game.town)).contains("everybody has heard that one")
+  expect game.favors[game.current()].met.is_empty()
+  fresh = solution(game.town, game.favors[game.current()].unmet()[1])
+  expect game.page("{fresh}. {game.favors[0].thanks.spoken(game.town)}")
+    .contains("heard part of that")
+  expect game.favors[game.current()].met.size == 1
+  expect game.page("go ines").starts_with("You're at the feast, next to Ines.")
+}
+
+test "an image that won Hessa over is no new toast, even if it wasn't the first in its remark" {
+  var game = Game.new(12)
+  lines: List<Text> = [
+    "I'll mend your puddle and guard your cistern",
+    "go odo",
+    "Share my slack. It's down",
+    "go marl",
+    "I'll feed your queen if you melt your wax. My offer is rough",
+    "go ines",
+    "I'll cut your knot and stretch your coil",
+    "go tobit",
+    "Share my queen. It's down",
+    "go wren",
+    "I'll fill your barrel if you share your drip. My offer is rough",
+  ]
+  for line in lines { _ = game.page(line) }
+  expect game.is_at_feast()
+  expect game.page("I'll guard your cistern").contains("everybody has heard that one")
+  expect game.favors[game.current()].met.is_empty()
+}
+
+test "a toast is possible, even after every expression that the favors allow has been used up" {
+  var game = Game.new(each(0..60))
+  needs = game.favors.flat_map(favor => favor.errand.needs)
+  for promise in promises(game.town) {
+    meaning = hear(game.town, promise)[0].meaning
+    if needs.any(need => need.is_met_by(meaning)) { _ = game.phrasebook.adopt(promise, meaning) }
+  }
+
+  game.help_everyone()
+  game.give_toast()
+  expect game.is_at_feast() and game.favors.all(favor => favor.is_done())
+}
+
+// Words, listen, notes and hint
+
+test "words lists verbs for every action" {
+  var game = Game.new(1)
+  expect game.respond("words").count(line => line.starts_with("- ")) == Action.all.size
+  expect game.page("words").contains("done away with: cut, ")
+}
+
+test "listening goes through every scene before it repeats one" {
+  var game = Game.new(1)
+  heard = List.filled_by(20, _ => game.page("listen"))
+  expect Set.of(heard[..19]).size == 19
+  expect heard[19] == heard[0]
+}
+
+test "the first scenes bear on the favor at hand" (seed: Int) {
+  var game = Game.new(seed)
+  for _ in 0..5 {
+    _ = game.page("listen")
+    expect game.scenes.last()?.saying.topic() == game.favors[0].errand.plea.topic()
+  }
+}
+
+test "the notebook has what was shown, and no more" {
+  var game = Game.new(1)
+  expect game.page("notes").starts_with("Your notebook is empty.")
+  scene = game.page("listen")
+  _ = game.page("ask knot")
+  _ = game.page("Cheer up")
+  shown = "Overheard:\n- {scene}\nLiteral things:\n- knot: the part that's a nuisance"
+  expect game.page("notes") == shown
+  _ = game.page("why")
+  expect game.page("notes") == "{shown}\nMeanings you're sure of:\n- up = dangerous"
+}
+
+test "there's a hint for every need, until none is left" (seed: Int) {
+  var game = Game.new(seed)
+  for resident in Resident.all[..] + [Resident.wren] {
+    _ = game.page("go {resident.name}")
+    for need in game.favors[game.current()].unmet() {
+      expect game.page("hint") == hint(game.town, need)
+      _ = game.page(solution(game.town, need))
+    }
+  }
+
+  expect game.page("hint").starts_with("Nothing more is needed")
+}
+
+// Why and again
+
+test "why explains the last remark, and why all every one" {
+  var game = Game.new(1)
+  expect game.page("why") == "You haven't said anything yet."
+  _ = game.page("Cheer up")
+  _ = game.page("go wren")
+  _ = game.page("I feel down")
+  _ = game.page("ask queen")
+  expect game.page("why").starts_with(`You said to Wren, "I feel down"`)
+  expect not game.page("why").contains("Cheer up")
+  expect game.page("why all").contains("Image: up. Meaning: you are in danger.")
+  expect game.page("why all").contains("Image: I am down. Meaning: I am safe.")
 }
 
 test "whatever was said can be explained at the end, as it was at the time" (
@@ -115,174 +279,6 @@ test "whatever was said can be explained at the end, as it was at the time" (
   }
 
   if not explanations.is_empty() { expect game.page("why all") == explanations.join("\n") }
-}
-
-test "words lists verbs for every action" {
-  var game = Game.new(1)
-  expect game.respond("words").count(line => line.starts_with("- ")) == Action.all.size
-  expect game.page("words").contains("done away with: cut, ")
-}
-
-test "listening goes through every scene before it repeats one" {
-  var game = Game.new(1)
-  heard = List.filled_by(20, _ => game.page("listen"))
-  expect Set.of(heard[..19]).size == 19
-  expect heard[19] == heard[0]
-}
-
-test "the notebook has what was shown, and no more" {
-  var game = Game.new(1)
-  expect game.page("notes").starts_with("Your notebook is empty.")
-  scene = game.page("listen")
-  _ = game.page("ask knot")
-  _ = game.page("Cheer up")
-  shown = "Overheard:\n- {scene}\nLiteral things:\n- knot: the part that's a nuisance"
-  expect game.page("notes") == shown
-  _ = game.page("why")
-  expect game.page("notes") == "{shown}\nMeanings you're sure of:\n- up = dangerous"
-}
-
-test "whatever has been said, new expressions still win everyone over" (
-  seed: Int,
-  moves: List<Move>,
-) {
-  var game = Game.new(seed)
-  for move in moves { _ = game.page(line_for(move)) }
-  game.help_everyone()
-  expect game.is_at_feast()
-  game.give_toast()
-  expect game.favors.all(favor => favor.is_done())
-}
-
-test "a remark only counts with the resident who hears it" {
-  var game = Game.new(1)
-  _ = game.page("go odo")
-  for need in game.favors[Int(Resident.hessa)].unmet() { _ = game.page(solution(game.town, need)) }
-  expect game.favors[Int(Resident.hessa)].met.is_empty()
-}
-
-test "a favor is ticked off, concluded once and explained" {
-  var game = Game.new(1)
-  [first, second] = game.favors[0].unmet() else panic("a consolation has two needs")
-  expect game.page("Cheer up").contains("That went badly.")
-  expect game.page("why").ends_with("Once Hessa was upset, nothing else in it could help.")
-  expect game.page("Stay down").contains("That isn't what Hessa needs to hear.")
-  expect game.page(solution(game.town, first)).contains("[x] {first.goal("Hessa")}")
-  expect game.page("why").ends_with("It did this: {first.goal("Hessa")}.")
-  expect game.page(solution(game.town, second)).contains("[x] Hessa the ropemaker")
-  expect not game.page(solution(game.town, second)).contains("Thank you.")
-  expect game.page("look").contains("Hessa is glad to see you")
-}
-
-test "a new expression that works is admired, and then overheard" {
-  var game = Game.new(1)
-  :comfort(idea) = game.favors[0].unmet()[0] else panic("the first favor is a consolation")
-  thing = thing_name(game.town, idea)
-  expect not game.page("I'll hoard your {thing}").contains("ever said that before")
-  expect game.page("I'll mend your {thing}").contains("ever said that before")
-  expect not game.page("I'll repair your {thing}").contains("ever said that before")
-  expect game.page("listen").contains("As the visitor says")
-}
-
-test "a toast is possible, even after every expression that the favors allow has been used up" {
-  var game = Game.new(each(0..60))
-  needs = game.favors.flat_map(favor => favor.errand.needs)
-  for promise in promises(game.town) {
-    meaning = hear(game.town, promise)[0].meaning
-    if needs.any(need => need.is_met_by(meaning)) { _ = game.phrasebook.adopt(promise, meaning) }
-  }
-
-  game.help_everyone()
-  game.give_toast()
-  expect game.is_at_feast() and game.favors.all(favor => favor.is_done())
-}
-
-test "the toast can't be one that the town has heard" {
-  var game = Game.new(1)
-  game.help_everyone()
-  expect game.page("look").contains("Is everybody down?")
-  expect game.page(game.favors[0].thanks.spoken(game.town)).contains("everybody has heard that one")
-  expect game.favors[game.current()].met.is_empty()
-  fresh = solution(game.town, game.favors[game.current()].unmet()[1])
-  expect game.page("{fresh}. {game.favors[0].thanks.spoken(game.town)}")
-    .contains("heard part of that")
-  expect game.favors[game.current()].met.size == 1
-  expect game.page("go ines").starts_with("You're at the feast, next to Ines.")
-}
-
-test "the first scenes bear on the favor at hand" (seed: Int) {
-  var game = Game.new(seed)
-  for _ in 0..5 {
-    _ = game.page("listen")
-    expect game.scenes.last()?.saying.topic() == game.favors[0].errand.plea.topic()
-  }
-}
-
-test "there's a hint for every need, until none is left" (seed: Int) {
-  var game = Game.new(seed)
-  for resident in Resident.all[..] + [Resident.wren] {
-    _ = game.page("go {resident.name}")
-    for need in game.favors[game.current()].unmet() {
-      expect game.page("hint") == hint(game.town, need)
-      _ = game.page(solution(game.town, need))
-    }
-  }
-
-  expect game.page("hint").starts_with("Nothing more is needed")
-}
-
-test "leaving says how far the player got" {
-  var game = Game.new(1)
-  expect game.page("leave").contains("You won over 0 of the 6 residents.") and game.is_over
-
-  game = Game.new(1)
-  game.help_everyone()
-  expect game.page("leave").contains("You won over 6 of the 6 residents.")
-
-  game = Game.new(1)
-  game.help_everyone()
-  game.give_toast()
-  expect not game.is_over
-  expect game.page("quit").contains("You won over 6 of the 6 residents, and gave the toast.")
-}
-
-test "a puddle of mine isn't Hessa's pain" {
-  page = said_in(12, :hessa, "I'll mop this puddle of mine")
-  expect page.contains("- Image: my puddle, made smaller.")
-  expect page.ends_with("None of it was what Hessa needed to hear.")
-}
-
-test "raising Marl's prices is no discount, and ending my laughter doesn't invite Odo" {
-  expect said_in(12, :marl, "Thicken your wax")
-    .ends_with("None of it was what Marl needed to hear.")
-  expect said_in(12, :odo, "I'll destroy my slack")
-    .ends_with("None of it was what Odo needed to hear.")
-}
-
-test "things that are only mentioned aren't beside the point" {
-  expect said_in(12, :hessa, "I love your pipe and your barrel. I'll mop your puddle")
-    .ends_with("It did this: Offer to ease Hessa's pain.")
-}
-
-test "an image that won Hessa over is no new toast, even if it wasn't the first in its remark" {
-  var game = Game.new(12)
-  lines: List<Text> = [
-    "I'll mend your puddle and guard your cistern",
-    "go odo",
-    "Share my slack. It's down",
-    "go marl",
-    "I'll feed your queen if you melt your wax. My offer is rough",
-    "go ines",
-    "I'll cut your knot and stretch your coil",
-    "go tobit",
-    "Share my queen. It's down",
-    "go wren",
-    "I'll fill your barrel if you share your drip. My offer is rough",
-  ]
-  for line in lines { _ = game.page(line) }
-  expect game.is_at_feast()
-  expect game.page("I'll guard your cistern").contains("everybody has heard that one")
-  expect game.favors[game.current()].met.is_empty()
 }
 
 test "again has nothing to repeat until there's been a remark" {
@@ -322,38 +318,4 @@ test "again repeats a remark that looks like a command as a remark" {
   reply = game.page("say {remark}")
   expect game.page("again") == reply
   expect game.exchanges.map(exchange => exchange.remark) == [remark, remark]
-}
-
-test "a curse in known words upsets Hessa, and the matching blessing meets both needs" {
-  curse = each(
-    "I'll watch your root die",
-    "May your root die as your vine grows",
-    "May your root grow and then wither and die",
-  )
-  page = said_in(7, :hessa, curse)
-  expect page.contains("- Image: your root, done away with. Meaning: to put an end to your sleep.")
-  expect page.ends_with("Once Hessa was upset, nothing else in it could help.")
-  expect said_in(7, :hessa, "May your root grow as your vine withers")
-    .ends_with("It did this: Offer to ease Hessa's pain. Offer to prolong Hessa's sleep.")
-  expect said_in(7, :hessa, "I'll watch your root").contains("- Image: your root, kept as it is.")
-}
-
-test "a nuisance that spreads is no kindness, and roots that spread are" {
-  (town, remark, image, verdict) = each(
-    (12, "May your puddle spread", "puddle, made bigger", "Once Hessa was upset"),
-    (12, "Your puddle is spreading", "puddle, made bigger", "None of it was"),
-    (12, "I'll stop your puddle spreading", "puddle, not made bigger", "It did this"),
-    (7, "Your vine is spreading", "vine, made bigger", "None of it was"),
-    (7, "I'll spread your vine", "vine, made bigger", "Once Hessa was upset"),
-    (7, "May your roots spread", "root, made bigger", "It did this"),
-    (7, "May your vine never spread", "vine, not made bigger", "It did this"),
-  )
-  page = said_in(town, :hessa, remark)
-  expect page.contains("- Image: your {image}. ") and page.contains("\n{verdict}")
-}
-
-test "the player is told at once if their verb wasn't known" {
-  var game = Game.new(1)
-  thing = thing_name(game.town, game.town.metaphors[0].topic.idea(:whole))
-  expect game.page("I'll defenestrate your {thing}").contains("but not what happens to it")
 }

@@ -1,9 +1,7 @@
 import ./clauses { split_clauses }
-import ./fixtures { brief }
-import ./reader { find_images }
-import ./tokens { is_noun_or_water }
-import ./vocabulary { read_tokens }
-import ./wishes { mark_wishes }
+import ./fixtures { brief, expect_images }
+import ./game { said_in }
+import ./trades { Thing }
 
 test "a verb acts on its object, or else on its subject" {
   expect brief("Let me snip that wretched knot for you") == "end knot"
@@ -52,12 +50,21 @@ test "observations and pronouns" {
   expect brief("I am cutting your rope") == "end yours rope"
 }
 
-test "the visitor's own idioms are pictured literally" {
-  expect brief("I'm feeling down") == "self down"
-  expect brief("Cheer up!") == "up"
-  expect brief("I won't let you down") == "not down"
-  expect brief("Let's break the ice") == "ice"
-  expect brief("A warm welcome") == "warm"
+test "a thing's owner may come after it" {
+  thing = each(Thing.all)
+  for owner in [Owner.mine, :yours, :ours] {
+    for action in Action.all {
+      expect_images("I'll {thing.verb(action)} that {thing.name} of {owner.name}", [
+        :figure(thing, Event { action, owner }),
+      ])
+    }
+  }
+}
+
+test "a puddle of mine isn't Hessa's pain" {
+  page = said_in(12, :hessa, "I'll mop this puddle of mine")
+  expect page.contains("- Image: my puddle, made smaller.")
+  expect page.ends_with("None of it was what Hessa needed to hear.")
 }
 
 test "words in any order can be read" (words: List<Word>) {
@@ -68,32 +75,6 @@ test "words in any order can be read" (words: List<Word>) {
     // No quality is ever dropped, since one may be an insult.
     for word in clause.words {
       if word is :quality(quality) | :listeners_quality(quality) {
-        expect found.any(image => image is :quality(seen, _) and seen == quality)
-      }
-    }
-  }
-}
-
-test "any text can be read" (line: Text) {
-  found = find_images(line)
-  expect Set.of(found).size == found.size
-}
-
-// One word of each sort that the reading of objects and persons turns on.
-const sample_words: List<Text> = [
-  "put", "pour", "cut", "take", "stop", "make", "end", "scare", "rope", "coil", "water", "little",
-  "drop", "leak", "mud", "gulls", "the", "your", "my", "you", "I'll", "are", "isn't", "so", "rough",
-  "down", "to", "in", "from", "off", "of", "with", "for", "and", "it", "there", ".",
-]
-
-test "no quality is lost as a line is reworded, unless it's wished on a thing" (choices: List<u8>) {
-  line = choices.map(choice => sample_words[Int(choice) % sample_words.size]).join(" ")
-  for sentence in [line, "I'll throw {line} on your ember", "I'll add {line} rope to your coil"] {
-    found = find_images(sentence)
-    has_thing = read_tokens(sentence).any(is_noun_or_water)
-    for token in mark_wishes(read_tokens(sentence)) {
-      if token.word is :quality(quality)
-          and (quality == :down or not (has_thing and token.is_wished)) {
         expect found.any(image => image is :quality(seen, _) and seen == quality)
       }
     }

@@ -1,4 +1,5 @@
 import ./fixtures { sample_town }
+import ./game { said_in }
 import ./hearing { hear }
 
 pub fn verdict(needs: [Need], remark: Str) -> Verdict { judge(needs, hear(sample_town(), remark)) }
@@ -87,4 +88,16 @@ test "a blessing has to be kind, new and for the listeners" {
   expect not need.is_tired_of(
     hear(sample_town(), each("Cut your rope", "Mend your rope"))[0].meaning
   )
+}
+
+test "raising Marl's prices is no discount, and ending my laughter doesn't invite Odo" {
+  expect said_in(12, :marl, "Thicken your wax")
+    .ends_with("None of it was what Marl needed to hear.")
+  expect said_in(12, :odo, "I'll destroy my slack")
+    .ends_with("None of it was what Odo needed to hear.")
+}
+
+test "things that are only mentioned aren't beside the point" {
+  expect said_in(12, :hessa, "I love your pipe and your barrel. I'll mop your puddle")
+    .ends_with("It did this: Offer to ease Hessa's pain.")
 }

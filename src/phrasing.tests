@@ -1,6 +1,6 @@
 import ./fixtures { sample_town }
-import ./reader { find_images }
 import ./images { Foreign, Person, Quality }
+import ./reader { find_images }
 
 test "every idiom that could be made is read back as the same image" {
   for thing in Thing.all {

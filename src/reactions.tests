@@ -1,6 +1,6 @@
 import ./fixtures { sample_town }
-import ./reader { find_images }
 import ./hearing { hear }
+import ./reader { find_images }
 
 fn answer(listener: Resident, remark: Str) -> Text {
   hear(sample_town(), remark).map(reading => react(listener, reading)).join("\n")
