@@ -1,5 +1,5 @@
 #!/bin/sh
-# Plays the built program, $PROGRAM, through a pipe.
+# The built game reads CR LF lines from a pipe, and leaves when its input ends.
 set -eu
 
 expect_text() {
