@@ -48,10 +48,12 @@ const help: List<Text> = [
 
 const nothing_said = "You haven't said anything yet."
 
+// Each resident has a favor, in the order of Resident.all, and the toast follows those.
+const toast_at = Resident.all.size
+
 pub type Game {
   pub readonly town: Town,
   listener: Resident,
-  // Each resident has one, in the order of Resident.all. The toast follows those.
   favors: List<Favor>,
   scenes: List<Scene>,  // The one that has gone unheard the longest is first.
   phrasebook: Phrasebook,
@@ -66,8 +68,8 @@ pub type Game {
   // No word that I could swear to my honesty with is ever taught as a verb.
   claim @lessons.spares_honesty(@town)
 
-  // Each of the six residents has a favor, and there's at most one toast.
-  claim @favors.size is 6 | 7
+  // Each resident has a favor, and there's at most one toast.
+  claim @favors.size == Resident.all.size or has_toast(@favors)
 
   // Whatever has been said, every need has an image that meets it. That includes the toast's.
   claim every favor in @favors {
@@ -75,15 +77,15 @@ pub type Game {
   }
 
   // Until the feast, nothing wears out the wishes that are spare for the toast.
-  claim if @favors.size == 6 {
+  claim if not has_toast(@favors) {
     (every gist in @phrasebook.in_use { not is_spare(gist) }) and every favor in @favors {
       every need in favor.errand.needs { refuses_spare_wishes(need) }
     }
   }
 
   // The feast never takes the player away from a resident who still needs something.
-  claim if @favors.size == 7 {
-    every at in 0..6 { @favors[at].is_done() }
+  claim if has_toast(@favors) {
+    every at in 0..Resident.all.size { @favors[at].is_done() }
   }
 
   // The remark that wins over the last resident starts the feast.
@@ -104,8 +106,8 @@ pub type Game {
   }
 
   // No such expression is ever a new toast.
-  claim if @favors.size == 7 {
-    every need in @favors[6].errand.needs {
+  claim if has_toast(@favors) {
+    every need in @favors[toast_at].errand.needs {
       need is :blessing(_, worn_out) and every exchange in @exchanges {
         every gist: Gist {
           if has_won(exchange, gist) { worn_out.has(gist) }
@@ -119,6 +121,9 @@ pub type Game {
     @exchanges.size >= (old @exchanges).size
       and @exchanges[..(old @exchanges).size] == old @exchanges
   }
+
+// Says whether the feast has begun. It's for claims, and is kept apart from `is_at_feast`.
+spec fn has_toast(favors: [Favor]) -> Bool { favors.size == Resident.all.size + 1 }
 
 // Says whether one of the remark's images met a resident's need, and came to this.
 spec fn has_won(exchange: Exchange, gist: Gist) -> Bool {
@@ -150,12 +155,12 @@ pub fn Game.opening(self) -> List<Text> { [arrival, greeting] + help + @look() }
 
 // Says whether there's a resident left to win over, or else a toast to give or already given.
 spec fn Game.has_goal(self) -> Bool {
-  @favors.size == 7 or @favors.any(favor => not favor.is_done())
+  has_toast(@favors) or @favors.any(favor => not favor.is_done())
 }
 
 // Says whether the feast has begun, and no part of the toast can be made this way.
 spec fn Game.has_worn_out(self, gist: Gist) -> Bool {
-  @favors.size == 7 and every need in @favors[6].errand.needs {
+  has_toast(@favors) and every need in @favors[toast_at].errand.needs {
     need is :blessing(_, worn_out) and worn_out.has(gist)
   }
 }
@@ -168,7 +173,7 @@ spec fn is_credited(
   listener: Resident,
   readings: [Reading],
 ) -> Bool {
-  addressed = if before.size == 7 { 6 } else { Int(listener) }
+  addressed = if has_toast(before) { toast_at } else { Int(listener) }
   after.size >= before.size and every at, favor in before {
     if at == addressed {
       after[at].errand == favor.errand and has_heard(favor, after[at], readings)
@@ -187,15 +192,21 @@ spec fn Game.remark_in(self, line: Str) -> Text? {
   }
 }
 
+// Says whether the record has the remark as it was said, who heard it, the lessons that it used and
+// all of its images.
+spec fn Game.is_record_of(self, remark: Str, record: Exchange) -> Bool {
+  record.remark == remark
+    and record.listener == @listener
+    and record.lessons == @lessons.translate(remark).lessons
+    and record.readings == hear(@town, @lessons.translate(remark).text)
+}
+
 pub fn Game.respond(edit self, line: Str) -> List<Text> {
   // A remark is recorded as it was said, with who heard it. No other command adds a record.
   claim if (old self).remark_in(line) is some(remark) {
     @exchanges.size == (old @exchanges).size + 1
-      and @exchanges.last() is some(exchange)
-      and exchange.listener == old @listener
-      and exchange.remark == remark
-      and exchange.lessons == @lessons.translate(remark).lessons
-      and exchange.readings == hear(@town, @lessons.translate(remark).text)
+      and @exchanges.last() is some(record)
+      and (old self).is_record_of(remark, record)
   } else {
     @exchanges == old @exchanges
   }
@@ -262,11 +273,11 @@ pub fn Game.leave(edit self) -> List<Text> {
   [departure] + farewell.account(@town, @phrasebook.coined.keys(), @exchanges, @lessons)
 }
 
-fn Game.is_at_feast(self) -> Bool { @favors.size > Resident.all.size }
+fn Game.is_at_feast(self) -> Bool { @favors.size > toast_at }
 
 // Returns the position of the favor that the player's remarks count toward.
 fn Game.current(self) -> Size {
-  if @is_at_feast() { Resident.all.size } else { Int(@listener) }
+  if @is_at_feast() { toast_at } else { Int(@listener) }
 }
 
 fn Game.look(self) -> List<Text> {
@@ -322,26 +333,19 @@ fn is_relevant(scene: Scene, need: Need) -> Bool {
 
 fn Game.say(edit self, remark: Str) -> List<Text> {
   spec heard = hear(old @town, (old @lessons).translate(remark).text)
+  spec addressed = (old @favors)[(old self).current()]
 
-  // Every remark is recorded, with all of its images.
   claim @exchanges.size == (old @exchanges).size + 1
-  claim @exchanges[@exchanges.size - 1].readings == heard
-  claim @exchanges[@exchanges.size - 1].listener == old @listener
-  claim @exchanges[@exchanges.size - 1].remark == remark
-  claim @exchanges[@exchanges.size - 1].lessons == @lessons.translate(remark).lessons
-
-  // The listener answers the very meanings that are recorded.
-  claim every at, reading in @exchanges[@exchanges.size - 1].readings {
-    result.get(at) == react(old @listener, reading)
-  }
-
   claim is_credited(old @favors, @favors, old @listener, heard)
 
-  // The record has the verdict that counted toward the favor.
-  spec addressed = (old @favors)[(old self).current()]
-  claim if not addressed.is_done() and not heard.is_empty() {
-    @exchanges[@exchanges.size - 1].verdict == judge(addressed.errand.needs, heard)
-  }
+  // Every remark is recorded. The listener answers the very meanings that are in the record, and it
+  // has the verdict that counted toward the favor.
+  claim @exchanges.last() is some(record)
+    and (old self).is_record_of(remark, record)
+    and (every at, reading in record.readings { result.get(at) == react(old @listener, reading) })
+    and if not addressed.is_done() and not heard.is_empty() {
+      record.verdict == judge(addressed.errand.needs, heard)
+    }
 
   translation = @lessons.translate(remark)
   readings = hear(@town, translation.text)

@@ -90,7 +90,8 @@ pub fn Need.is_met_by(self, meaning: Meaning) -> Bool {
     }
   }
 
-  // With that idea, it's met by just the verbs and owners that say what the checklist asks for.
+  // With that idea, it's met by just the verbs and owners that say what the checklist asks for. So
+  // a toast is never one that's worn out.
   claim if meaning is :idea(idea, event) {
     result == match self {
       :comfort(needed) => idea == needed and is_comfort(idea, event)
@@ -109,11 +110,6 @@ pub fn Need.is_met_by(self, meaning: Meaning) -> Bool {
       and self is :invitation(_) | :request(_) | :discount
       and meaning is :idea(_, event) {
     event.action != :end
-  }
-
-  // A toast is never one that's worn out.
-  claim if result and self is :blessing(_, worn_out) and meaning is :idea(idea, event) {
-    every gist in worn_out { gist.idea != idea or gist.action != event.action }
   }
 
   // To do as the checklist says is always enough.
