@@ -10,10 +10,10 @@ import ./tokens { is_known_verb, is_noun_or_pronoun, is_preposition, may_be_unkn
 import ./vocabulary { Token }
 
 // What I've said of my own since the last link, leaving out any prospect.
-type Plan { has_begun: Bool = false, is_stopping: Bool = false }
+type Undertaking { has_begun: Bool = false, is_stopping: Bool = false }
 
 // What the clause that's being read has had, even if that's a prospect.
-type Lead { has_thing: Bool = false, has_verb: Bool = false }
+type ClauseSoFar { has_thing: Bool = false, has_verb: Bool = false }
 
 // What's read in place of a conjunction and the `size` tokens after it.
 data Prospect { reworded: List<Token>, size: Size }
@@ -22,21 +22,21 @@ data Prospect { reworded: List<Token>, size: Size }
 const boundary = Token { word: :link(:pause), cue: :until }
 
 pub fn settle_conjunctions(tokens: [Token]) -> List<Token> {
-  var settled = List<Token>(), at = 0, plan = Plan {}, lead = Lead {}
+  var settled = List<Token>(), at = 0, undertaking = Undertaking {}, so_far = ClauseSoFar {}
   while at < tokens.size {
     token = tokens[at]
     at += 1
     if not is_conjunction(token) {
       settled.push(token)
-      plan.add(token)
-      lead.add(token)
-    } else if plan.read_prospect(token, tokens[at..]) is some(prospect) {
+      undertaking.add(token)
+      so_far.add(token)
+    } else if undertaking.read_prospect(token, tokens[at..]) is some(prospect) {
       settled.extend(prospect.reworded)
-      for reworded in prospect.reworded { lead.add(reworded) }
+      for reworded in prospect.reworded { so_far.add(reworded) }
       at += prospect.size
-    } else if lead.is_ended_by(token, tokens[at..]) {
+    } else if so_far.is_ended_by(token, tokens[at..]) {
       settled.push(Token { word: :link(:pause) })
-      lead = Lead {}
+      so_far = ClauseSoFar {}
     } else {
       settled.push(passed_over(token))
     }
@@ -49,17 +49,17 @@ fn is_conjunction(token: Token) -> Bool { token.cue is some(:meanwhile | :sequen
 
 fn passed_over(token: Token) -> Token { Token { word: :unknown, form: token.form } }
 
-fn Plan.add(edit self, token: Token) {
+fn Undertaking.add(edit self, token: Token) {
   if token.word is :link(_) {
-    self = Plan {}
+    self = Undertaking {}
   } else if is_known_verb(token) {
-    self = Plan { has_begun: true, is_stopping: token.word == :helper(:stop) }
+    self = Undertaking { has_begun: true, is_stopping: token.word == :helper(:stop) }
   } else if is_noun_or_pronoun(token) or token.word == :speaker {
     @has_begun = true
   }
 }
 
-fn Plan.read_prospect(self, conjunction: Token, rest: [Token]) -> Prospect? {
+fn Undertaking.read_prospect(self, conjunction: Token, rest: [Token]) -> Prospect? {
   if conjunction.cue != :sequence or not @has_begun { return none }
 
   size = prospect_size(rest)
@@ -119,9 +119,9 @@ fn says_what_happens(token: Token) -> Bool {
   is_known_verb(token) or token.word is :adjective(_) | :particle
 }
 
-fn Lead.add(edit self, token: Token) {
+fn ClauseSoFar.add(edit self, token: Token) {
   if token.word is :link(_) {
-    self = Lead {}
+    self = ClauseSoFar {}
     return
   }
 
@@ -133,7 +133,7 @@ fn Lead.add(edit self, token: Token) {
   @has_thing = @has_thing or is_noun_or_pronoun(token)
 }
 
-fn Lead.is_ended_by(self, conjunction: Token, rest: [Token]) -> Bool {
+fn ClauseSoFar.is_ended_by(self, conjunction: Token, rest: [Token]) -> Bool {
   @has_verb and if @has_thing { names_thing(conjunction, rest) } else { begins_with_thing(rest) }
 }
 
